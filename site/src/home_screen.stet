@@ -1,0 +1,19 @@
+// The first screen lists someone's cases.
+import ../../src/cases
+import ./layout { Shell }
+
+view HomeScreen() at "/" in Shell {
+  live cases = await Server.cases.mine()
+
+  <title>"Your cases"</title>
+  <h1>"Your cases"</h1>
+  if @cases.is_empty() {
+    <div class="empty">
+      <h2>"You have no cases yet"</h2>
+      <p>"A case appears here when a caseworker opens one."</p>
+    </div>
+  }
+  <ul class="list">
+    for case in @cases { <li>{case.address}</li> }
+  </ul>
+}
