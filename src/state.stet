@@ -3,6 +3,7 @@
 import server/members
 import server/saved_state
 import server/store
+import ../share/calendar { Zone }
 import ./case { Case }
 import ./office_time { day_at }
 import ./roles { Role }
@@ -11,17 +12,22 @@ import ./roles { Role }
 pub type UserName = Text
   where not it.is_blank() and it.char_count() <= 100, "Enter a name of up to 100 characters."
 
-pub data CaseIndexes { person: store.Index<Text> }
+pub data CaseIndexes { person: store.Index<Text>, open_for_tenant: store.Index<Text> }
 
 pub CaseIndexes is store.Indexes<Text, Case> {
   fn add_keys(edit self, _id: Text, case: Case) {
     @person.add(case.tenant.id)
     @person.add(case.landlord.id)
     @person.add(case.caseworker.id)
+
+    // With two cases open, a tenant could have the same day added back in both.
+    @open_for_tenant.add_unique(case.tenant.id)
   }
 }
 
 pub type State {
+  // The office's time zone. A case takes this when it's opened, and keeps it.
+  pub zone: Zone = :eastern,
   pub names: store.Table<Text, UserName> = store.Table(),                           // by user id
   pub cases: store.Table<Text, Case, store.InMemory, CaseIndexes> = store.Table(),  // by id
 }
@@ -48,7 +54,7 @@ pub State is saved_state.Stored {
   // This runs after every change, whichever mutation or job made it. If a rule is broken, nothing
   // is saved.
   fn rules(before: State, after: State, edit tx: saved_state.Tx) {
-    State { names, cases } = after
+    State { zone: _, names, cases } = after
     is_staff = tx.role >= Role.caseworker.rank()
 
     only_own_name = names.all_changes(before.names, (member_id, _, _) => member_id == tx.user_id)

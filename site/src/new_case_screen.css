@@ -1,0 +1,1 @@
+.new-case { max-width: 46rem }

@@ -1,0 +1,48 @@
+// The form with which a caseworker opens a case.
+import router
+import ../../src/office
+import ../../src/opening
+import ./layout { Field, Shell }
+
+view NewCaseScreen() at "/cases/new" in Shell {
+  live zone = await Server.office.zone()
+
+  <title>"Open a case"</title>
+  <hgroup>
+    <h1>"Open a case"</h1>
+    <p>"You'll be its caseworker. Anyone who has no account yet gets an invitation by email."</p>
+  </hgroup>
+  <form
+    class="card new-case"
+    on.submit={
+      _ = await Server.opening.open(form)
+      router.push("/")
+    }
+  >
+    <div class="columns">
+      <Field label="Tenant's name" name="tenant_name" required autocomplete="off"/>
+      <Field label="Tenant's email" name="tenant_email" type="email" required autocomplete="off"/>
+    </div>
+    <div class="columns">
+      <Field label="Landlord's name" name="landlord_name" required autocomplete="off"/>
+      <Field
+        label="Landlord's email"
+        name="landlord_email"
+        type="email"
+        required
+        autocomplete="off"
+      />
+    </div>
+    <div class="columns">
+      <Field label="Address of the home" name="address" required autocomplete="off"/>
+      <Field label="Last day of the voucher" name="deadline" type="date" required/>
+    </div>
+    <p class="muted">
+      "Check these, since they can't be changed later. The count starts today, and each day ends at midnight, {@zone.title}."
+    </p>
+    <footer>
+      <button type="button" on.click={router.push("/")}>"Cancel"</button>
+      <button class="primary">"Open the case"</button>
+    </footer>
+  </form>
+}

@@ -1,0 +1,118 @@
+// A caseworker opens a case, which invites its tenant and landlord if they have no account.
+import calls
+import codec
+import time
+import server/backend { After, Staff, Tx }
+import server/members
+import server/password_reset
+import ./account
+import ./account_mail
+import ./case { Case, Person }
+import ./office_time { day_at }
+import ./state { database, State, UserName }
+
+pub data NewCase {
+  address: case.Address,
+  deadline: time.Date,
+  tenant_name: UserName,
+  tenant_email: Text,
+  landlord_name: UserName,
+  landlord_email: Text,
+}
+
+// A voucher lasts a few months, so a later deadline is a slip of the keyboard.
+const longest_term = 366
+
+// Returns the new case's id. That's random, since a counter would tell how many cases there are.
+export mutation open(_: Staff, details: NewCase) -> After<Opening, Text> {
+  account_mail.check_can_send()
+  After(Opening { id: codec.hex(Random.bytes(10)), details })
+}
+
+data Opening { id: Text, details: NewCase }
+
+Opening is backend.Change {
+  fn save(self, staff: Staff, edit db: State, edit tx: Tx) -> Text {
+    tenant_contact = Contact { name: @details.tenant_name, email: @details.tenant_email }
+    landlord_contact = Contact { name: @details.landlord_name, email: @details.landlord_email }
+    tenant = find_or_invite(staff, edit db, edit tx, tenant_contact, "tenant_email")
+    landlord = find_or_invite(staff, edit db, edit tx, landlord_contact, "landlord_email")
+    caseworker = Person { id: tx.user_id, name: account.name_of(db, tx.user_id) }
+    check_people(db, tenant, landlord, caseworker)
+
+    zone = db.zone
+    (today, deadline) = (day_at(tx.now, zone), @details.deadline.day_number())
+    check_term(deadline - today)
+    db.cases.insert(@id, Case {
+      address: @details.address,
+      tenant,
+      landlord,
+      caseworker,
+      zone,
+      opened_on: today,
+      original_deadline: deadline,
+    })
+
+    @id
+  }
+}
+
+data Contact { name: UserName, email: Text }
+
+// Someone who hasn't accepted an earlier invitation gets a new one, since that may have expired.
+fn find_or_invite(
+  staff: Staff,
+  edit db: State,
+  edit tx: Tx,
+  contact: Contact,
+  field: Str,
+) -> Person {
+  email = contact.email.trim()
+  if tx.members.by_name(email) is some(member) {
+    if member.disabled {
+      fail calls.invalid("That account has been disabled.", field: field)
+    }
+
+    if not member.invited or member.role > 0 {
+      return Person { id: member.id, name: account.name_of(db, member.id) }
+    }
+  }
+
+  invited = password_reset.invite(edit tx, email, members.as_staff(staff), database) catch _ {
+    fail calls.invalid("That address can't be invited. Check how it's spelled.", field: field)
+  }
+
+  db.names.put(invited.id, contact.name)
+  Person { id: invited.id, name: contact.name }
+}
+
+fn check_people(db: State, tenant: Person, landlord: Person, caseworker: Person) {
+  if tenant.id == caseworker.id {
+    fail calls.invalid("You can't be the tenant in your own case.", field: "tenant_email")
+  }
+
+  if landlord.id == caseworker.id {
+    fail calls.invalid("You can't be the landlord in your own case.", field: "landlord_email")
+  }
+
+  if landlord.id == tenant.id {
+    fail calls.invalid("The landlord can't also be the tenant.", field: "landlord_email")
+  }
+
+  if db.cases.find(it => it.open_for_tenant, tenant.id) is not none {
+    fail calls.invalid(
+      "This tenant already has an open case, which has to be closed first.",
+      field: "tenant_email",
+    )
+  }
+}
+
+fn check_term(days: Int) {
+  if days < 0 {
+    fail calls.invalid("That day has already passed.", field: "deadline")
+  }
+
+  if days > longest_term {
+    fail calls.invalid("Choose a day within a year.", field: "deadline")
+  }
+}

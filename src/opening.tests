@@ -1,0 +1,97 @@
+import test_tabs
+import server/scenarios { TestClient, anonymous, checkpoint, kill, start }
+import ./account { email_of, mailed_code, signed_in }
+import ./main { play }
+import ./people { invited }
+import ./reset
+import ./cases
+
+// A scene starts on March 1, 2027.
+pub fn date(text: Str) -> time.Date { time.Date.parse(text) else panic("not a date") }
+
+pub fn new_case(tenant: Str, landlord: Str, deadline: Str = "2027-03-20") -> NewCase {
+  NewCase {
+    address: "12 Elm St",
+    deadline: date(deadline),
+    tenant_name: tenant,
+    tenant_email: email_of(tenant),
+    landlord_name: landlord,
+    landlord_email: email_of(landlord),
+  }
+}
+
+// A case, and a client for each of its parties.
+pub data Cast { id: Text, tia: TestClient, leo: TestClient, cam: TestClient }
+
+// Cam opens a case for the tenant Tia and the landlord Leo.
+pub fn open_case(deadline: Str = "2027-03-20") -> Cast {
+  ((tia, _), (leo, _), (cam, _)) = (invited("Tia"), invited("Leo"), invited("Cam", :caseworker))
+  Cast { id: cam.send(Server.opening.open(new_case("Tia", "Leo", deadline))), tia, leo, cam }
+}
+
+fn refusal_of(caseworker: TestClient, details: NewCase) -> Text {
+  _ = caseworker.send(Server.opening.open(details)) catch e { return copy e.message }
+  "It was opened."
+}
+
+test "a caseworker opens a case, and a new tenant accepts the invitation"
+    with scenarios, test_tabs {
+  play(() => {
+    (leo, _) = invited("Leo")
+    (tab, since) = (invited("Cam", :caseworker).0.open_tab("/"), checkpoint())
+    tab.click("Open a case")
+    tab.type("Tenant's name", "Tia")
+    tab.type("Tenant's email", "tia@example.com")
+    tab.type("Landlord's name", "Leo")
+    tab.type("Landlord's email", "LEO@example.com")
+    tab.type("Address of the home", "12 Elm St")
+    tab.type("Last day of the voucher", "2027-02-28")
+    tab.click("Open the case")
+    expect tab.is_visible("That day has already passed.")
+    tab.type("Last day of the voucher", "2027-03-01")
+    tab.click("Open the case")
+    expect tab.is_visible("12 Elm St")
+
+    anonymous().send(Server.reset.set_password(mailed_code("tia", since), "a-password"))
+    for party in [signed_in("tia"), leo] { expect party.send(Server.cases.mine()).size == 1 }
+    expect signed_in("admin").send(Server.cases.mine()).is_empty()
+  })
+}
+
+test "a case that makes no sense is refused, and invites nobody" with scenarios {
+  play(() => {
+    cam = open_case().cam
+    (_, gone_id) = invited("Gone")
+    cam.send(Server.people.set_disabled(gone_id, true))
+    accounts = cam.send(Server.people.list())
+
+    expect refusal_of(cam, new_case("Tom", "tom")) == "The landlord can't also be the tenant."
+    expect refusal_of(cam, new_case("Cam", "Lou")) == "You can't be the tenant in your own case."
+    expect refusal_of(cam, new_case("Tom", "Cam")) == "You can't be the landlord in your own case."
+    expect refusal_of(cam, new_case("Tom", "Gone")) == "That account has been disabled."
+    expect refusal_of(cam, new_case("Tom", "L o u")).starts_with("That address can't be invited.")
+    expect refusal_of(cam, new_case("Tia", "Lou")).starts_with("This tenant already has an open")
+    expect refusal_of(cam, new_case("Tom", "Lou", each("2028-03-02", "9999-12-31")))
+      == "Choose a day within a year."
+    expect cam.send(Server.people.list()) == accounts
+  })
+}
+
+test "only staff can open a case" with scenarios {
+  play(() => {
+    expect open_case().leo.send(Server.opening.open(new_case("Tom", "Lou"))) fails e
+      and e.kind is :forbidden
+  })
+}
+
+test "a case is opened once, even if it's sent again after the server is killed" with scenarios {
+  play(() => {
+    cam = invited("Cam", :caseworker).0
+    same_call = cam.with_header("idempotency-key", "k1")
+    id = same_call.send(Server.opening.open(new_case("Tia", "Leo")))
+    kill()
+    start([])
+    expect same_call.send(Server.opening.open(new_case("Tia", "Leo"))) == id
+    expect cam.send(Server.cases.mine()).size == 1
+  })
+}
