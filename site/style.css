@@ -16,6 +16,11 @@
 .landlord { --party: var(--landlord); --party-text: light-dark(#855000, #f5c478) }
 .office { --party: var(--office); --party-text: light-dark(#523cb8, #bfb4fc) }
 .tenant, .landlord, .office { --party-tint: color-mix(in oklab, var(--party) 11%, var(--card)) }
+.tenant > .avatar, .landlord > .avatar, .office > .avatar {
+  flex: none;
+  background: color-mix(in oklab, var(--party) 20%, var(--card));
+  color: var(--party-text);
+}
 
 .logo { width: 1.5rem; height: 1.5rem; flex: none }
 .logo rect { fill: var(--party) }

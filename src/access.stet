@@ -1,19 +1,53 @@
 // Who may see and do what. Queries and mutations get their rows from these functions, and don't
 // test the user themselves.
+import calls
 import server/backend { User }
+import server/private_rows
 import ../share/party { Party }
 import ./case { Case }
+import ./message { Message }
 import ./roles { Role }
 import ./state { State }
 
+// A case and its messages, oldest first, as opened by one of its parties. Only this module can make
+// one, so a function that takes a Thread can't be reached by anyone else.
+pub check Thread {
+  pub readonly id: Text,
+  pub readonly case: Case,
+  pub readonly party: Party,
+  pub readonly messages: List<Message>,
+}
+
 // The side that a user is on in a case, or none if they have no part in it. A caseworker who has
 // lost that role no longer speaks for the office.
-pub fn party_of(user: User, case: Case) -> Party? {
+fn party_of(user: User, case: Case) -> Party? {
   if user.id == case.tenant.id { return :tenant }
   if user.id == case.landlord.id { return :landlord }
   if user.id == case.caseworker.id and user.role >= Role.caseworker.rank() { return :office }
   none
 }
+
+// This is the only way into a thread. A stranger gets the same answer whether or not it exists.
+pub fn thread(db: State, user: User, id: Str) -> Thread {
+  // Only the three parties can read a thread.
+  claim if succeeds {
+    db.cases.row(id) is some(named)
+      and (user.id == named.tenant.id
+        or user.id == named.landlord.id
+        or user.id == named.caseworker.id)
+  }
+
+  case = db.cases.get(id) else fail calls.not_found(no_such_case)
+  party = party_of(user, case) else fail calls.not_found(no_such_case)
+  reader = private_rows.read_as(id)
+  messages = List.filled_by(db.messages.count_under(id), number => {
+    db.message(reader, number) else panic("messages are numbered with no gaps")
+  })
+
+  Thread { id, case, party, messages }
+}
+
+const no_such_case = "That isn't one of your cases."
 
 // The ids of the cases that a user is a party to.
 pub fn case_ids(db: State, user: User) -> List<Text> {

@@ -3,8 +3,9 @@ import server/scenarios { anonymous }
 import server/two_worlds
 import ./account { joined, signed_in }
 import ./main { play }
-import ./opening { NewCase, new_case }
+import ./opening { NewCase, new_case, open_case }
 import ./people { invited }
+import ./thread { say }
 
 // This fails if a user can see or change what's another's, or use what's only for staff. It finds
 // each export by itself, so keep it when you replace the example. If the app is meant to share
@@ -18,8 +19,7 @@ test "each route keeps users apart" with scenarios {
 }
 
 // The test above lets a `:shared` route send anything. This one plays a scene twice, changing only
-// a secret, and fails if any route then sends an outsider something different. Copy it for each
-// thing that your app hides, such as a private title or a bid.
+// a secret, and fails if any route then sends an outsider something different.
 test "only staff can tell what a member's email address is" with scenarios {
   set_time_limit(5m)
   two_worlds.run(play, worlds => {
@@ -29,6 +29,18 @@ test "only staff can tell what a member's email address is" with scenarios {
       outsiders: [bo, anonymous()],
       () => admin.post_call(Server.people.invite("Ann", "ann@example.com", :member)),
       () => admin.post_call(Server.people.invite("Ann", "amy@example.com", :member)),
+    )
+  })
+}
+
+test "nobody outside a case can tell that something was written in it" with scenarios {
+  set_time_limit(5m)
+  two_worlds.run(play, worlds => {
+    cast = open_case()
+    _ = worlds.secretly(
+      owner: cast.tia,
+      outsiders: [invited("Lou").0, invited("Cole", :caseworker).0, signed_in("admin")],
+      () => cast.tia.post_call(Server.thread.post(cast.id, "My pay stubs are late")),
     )
   })
 }
@@ -48,7 +60,8 @@ fn set_up_users(name: Str) -> Customer {
     (invited("clerk-{name}", :caseworker), invited("left-{name}", :caseworker))
   _ = joined("landlord-{name}")
   details = NewCase { ..new_case(name, "landlord-{name}"), address: "12 {name} St" }
-  _ = clerk.send(Server.opening.open(details))
+  id = clerk.send(Server.opening.open(details))
+  say(user, id, "Hello from {name}")
   Customer {
     people: [user],
     staff: [copy admin, copy clerk],  // They may see every user's data.

@@ -1,12 +1,14 @@
 // What the server saves. Rows are held in memory, and each change is synced to a log on disk before
 // the reply is sent.
 import server/members
+import server/private_rows { Private, Reader }
 import server/saved_state
 import server/store
 import ../share/calendar { Zone }
 import ./case { Case }
-import ./office_time { day_at }
+import ./message { Message }
 import ./roles { Role }
+import ./rules
 
 // A form shows the message that follows each `where`.
 pub type UserName = Text
@@ -30,9 +32,18 @@ pub type State {
   pub zone: Zone = :eastern,
   pub names: store.Table<Text, UserName> = store.Table(),                           // by user id
   pub cases: store.Table<Text, Case, store.InMemory, CaseIndexes> = store.Table(),  // by id
+
+  // By the case's id and the message's number, which counts from 0. Each row's owner is its case.
+  pub messages: store.Table<(Text, Int), Private<Message>> = store.Table(),
 }
 
 pub State is store.Tables
+
+// A message from the thread that `reader` is for.
+pub fn State.message(self, reader: Reader, number: Int) -> Message? {
+  row = try @messages.get((reader.owner, number))
+  copy try row.read(reader)
+}
 
 pub const database = saved_state.Database<State>.new()
 
@@ -54,20 +65,27 @@ pub State is saved_state.Stored {
   // This runs after every change, whichever mutation or job made it. If a rule is broken, nothing
   // is saved.
   fn rules(before: State, after: State, edit tx: saved_state.Tx) {
-    State { zone: _, names, cases } = after
-    is_staff = tx.role >= Role.caseworker.rank()
+    State { zone: _, names, cases: _, messages: _ } = after
 
     only_own_name = names.all_changes(before.names, (member_id, _, _) => member_id == tx.user_id)
-    tx.guard_rule("only staff can set someone else's name", only_own_name or is_staff)
+    tx.guard_rule(
+      "only staff can set someone else's name",
+      only_own_name or tx.role >= Role.caseworker.rank(),
+    )
 
-    is_opened_today = cases.all_changes(before.cases, (_, old_case, new_case) => {
-      (none, some(case)) = (old_case, new_case) else return true
-      is_staff and case.caseworker.id == tx.user_id and case.opened_on == day_at(tx.now, case.zone)
-    })
-
-    tx.guard_rule("a case is opened by its caseworker, and dated that day", is_opened_today)
-
-    keeps_terms = cases.all_old_rows(before.cases, _ => false)
-    tx.guard_rule("a case keeps the terms that it was opened with", keeps_terms)
+    tx.guard_rule(
+      "a case is opened by its caseworker, and dated that day",
+      rules.opens_cases_today(before, after, tx),
+    )
+    tx.guard_rule(
+      "a case keeps the terms that it was opened with",
+      rules.keeps_terms(before, after),
+    )
+    tx.guard_rule("a thread only grows at its end", rules.only_appends(before, after))
+    tx.guard_rule(
+      "only a party writes in a thread, in their own name",
+      rules.is_signed_by_sender(before, after, tx),
+    )
+    tx.guard_rule("nobody can backdate a message", rules.is_dated_now(before, after, tx))
   }
 }

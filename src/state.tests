@@ -1,5 +1,6 @@
 // These tests break each rule in `State.rules` on purpose. The mutations never do, so nothing else
 // would notice if a rule were weakened or removed.
+import ../share/party { Party }
 import ./case { Person }
 
 // It's noon on day 10 at the office.
@@ -19,6 +20,14 @@ fn sample_case() -> Case {
   }
 }
 
+fn message_from(party: Party) -> Message {
+  Message { author: sample_case().person(party), party, sent_at: now, day: 10, text: "Hello" }
+}
+
+fn write(edit db: State, number: Int, message: Message) {
+  db.messages.put(("elm", number), Private("elm", message))
+}
+
 fn role_of(user_id: Str) -> Role {
   match user_id {
     "cam" | "cole" => :caseworker
@@ -32,6 +41,7 @@ fn role_of(user_id: Str) -> Role {
 fn broken_rule(user_id: Str, make_edit: fn(edit State)) -> Text? {
   var before = State {}
   before.cases.insert("elm", sample_case())
+  write(edit before, 0, message_from(:tenant))
   var after = copy before, tx = saved_state.fake_tx(user_id, now, role_of(user_id).rank())
   make_edit(edit after)
   saved_state.run_rules(before, after, edit tx)
@@ -67,4 +77,32 @@ test "a case keeps the terms that it was opened with" {
   )
   expect broken_rule("cam", db => db.cases.put("elm", altered)) == rule
   expect broken_rule("cam", db => db.cases.remove("elm")) == rule
+}
+
+test "a thread only grows at its end" {
+  rule = "a thread only grows at its end"
+  expect broken_rule("leo", db => write(edit db, 1, message_from(:landlord))) is none
+  expect broken_rule("leo", db => write(edit db, each(-1, 0, 2), message_from(:landlord))) == rule
+  expect broken_rule("tia", db => db.messages.remove(("elm", 0))) == rule
+}
+
+test "only a party writes in a thread, in their own name" {
+  rule = "only a party writes in a thread, in their own name"
+  from_office = message_from(:office)
+  expect broken_rule("cam", db => write(edit db, 1, from_office)) is none
+  expect broken_rule("leo", db => write(edit db, 1, from_office)) == rule
+  user = each("leo", "cole", "max")
+  expect broken_rule(user, db => write(edit db, 1, Message { ..from_office, author: person(user) }))
+    == rule
+}
+
+test "nobody can backdate a message" {
+  message = message_from(:office)
+  misdated = each(
+    Message { ..message, sent_at: now - 1ms },
+    Message { ..message, sent_at: now + 1ms },
+    Message { ..message, day: 9 },
+    Message { ..message, day: 11 },
+  )
+  expect broken_rule("cam", db => write(edit db, 1, misdated)) == "nobody can backdate a message"
 }

@@ -21,6 +21,6 @@ view HomeScreen() at "/" in Shell {
     </div>
   }
   <ul class="list">
-    for case in @cases { <li>{case.address}</li> }
+    for case in @cases { <li><a href="/cases/{case.id}">{case.address}</a></li> }
   </ul>
 }

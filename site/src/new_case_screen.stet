@@ -15,8 +15,8 @@ view NewCaseScreen() at "/cases/new" in Shell {
   <form
     class="card new-case"
     on.submit={
-      _ = await Server.opening.open(form)
-      router.push("/")
+      id = await Server.opening.open(form)
+      router.replace("/cases/{id}")
     }
   >
     <div class="columns">

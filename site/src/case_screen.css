@@ -1,0 +1,11 @@
+.case { display: grid; gap: 1.5rem 2rem; grid-template-columns: minmax(0, 1fr) }
+h1 { overflow-wrap: anywhere }
+
+@media (min-width: 56rem) {
+  .case { grid-template-columns: minmax(0, 1fr) 21rem; grid-template-rows: auto 1fr; align-items: start }
+  .conversation { grid-area: 1 / 1 / 3 }
+}
+
+.people ul { display: grid; gap: .6rem; margin: 0; padding: 0; list-style: none }
+.people li { display: flex; gap: .6rem; align-items: center; margin: 0; line-height: 1.25 }
+.people li small { display: block; color: var(--party-text); font-weight: 600 }

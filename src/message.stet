@@ -1,0 +1,16 @@
+// What the parties write in a case's thread.
+import ../share/calendar { Day }
+import ../share/party { Party }
+import ./case { Person }
+
+pub type MessageText = Text
+  where not it.is_blank() and it.char_count() <= 4_000, "Write a message of up to 4,000 characters."
+
+pub data Message {
+  author: Person,
+  party: Party,
+  sent_at: Moment,
+  // The office's day at `sent_at`. It's saved so that new time zone rules can't move it.
+  day: Day,
+  text: MessageText,
+}

@@ -1,0 +1,52 @@
+// The tests behind `State.rules`. Each is given the State before and after a change.
+import server/private_rows
+import server/saved_state { Tx }
+import ./case { Case }
+import ./message { Message }
+import ./office_time { day_at }
+import ./roles { Role }
+import ./state { State }
+
+// ## Cases
+
+pub fn opens_cases_today(before: State, after: State, tx: Tx) -> Bool {
+  after.cases.all_changes(before.cases, (_, old_case, new_case) => {
+    (none, some(case)) = (old_case, new_case) else return true
+    tx.role >= Role.caseworker.rank()
+      and case.caseworker.id == tx.user_id
+      and case.opened_on == day_at(tx.now, case.zone)
+  })
+}
+
+pub fn keeps_terms(before: State, after: State) -> Bool {
+  after.cases.all_old_rows(before.cases, _ => false)
+}
+
+// ## Messages
+
+pub fn only_appends(before: State, after: State) -> Bool {
+  after.messages.all_changes(before.messages, (key, old_row, _) => {
+    old_row is none and key.1 == before.messages.count_under(key.0)
+  })
+}
+
+pub fn is_signed_by_sender(before: State, after: State, tx: Tx) -> Bool {
+  all_new_messages(before, after, (_, case, message) => {
+    message.author.id == tx.user_id and message.author == case.person(message.party)
+  })
+}
+
+pub fn is_dated_now(before: State, after: State, tx: Tx) -> Bool {
+  all_new_messages(before, after, (_, case, message) => {
+    message.sent_at == tx.now and message.day == day_at(tx.now, case.zone)
+  })
+}
+
+// Tests each message that a change writes, with its case's id and the case as it was before.
+fn all_new_messages(before: State, after: State, holds: fn(Str, Case, Message) -> Bool) -> Bool {
+  after.messages.all_changes(before.messages, (key, _, new_row) => {
+    row = new_row else return true
+    case = before.cases.get(key.0) else return false
+    row.read(private_rows.read_as(key.0)) is some(message) and holds(key.0, case, message)
+  })
+}

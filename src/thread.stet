@@ -1,0 +1,89 @@
+// Reading a case's thread, and writing in it.
+import calls
+import server/backend { Now, Tx, User }
+import server/private_rows { Private }
+import ../share/calendar { Day, Zone }
+import ../share/party { Party }
+import ./access { Thread }
+import ./message { Message }
+import ./office_time { day_at }
+import ./state { State }
+
+pub type MessageText = message.MessageText
+
+pub data Names { tenant: Text, landlord: Text, caseworker: Text }
+
+pub data ShownMessage {
+  key number: Int,
+  author: Text,
+  party: Party,
+  sent_at: Moment,
+  day: Day,
+  text: Text,
+}
+
+pub data ShownThread {
+  id: Text,
+  address: Text,
+  names: Names,
+  my_party: Party,
+  zone: Zone,
+  today: Day,
+  messages: List<ShownMessage>,
+}
+
+export query show(user: User, now: Now, db: State, id: Text) -> ShownThread {
+  thread = access.thread(db, user, id)
+  case = thread.case
+  ShownThread {
+    id,
+    address: case.address,
+    names: Names {
+      tenant: case.tenant.name,
+      landlord: case.landlord.name,
+      caseworker: case.caseworker.name,
+    },
+    my_party: thread.party,
+    zone: case.zone,
+    today: day_at(now, case.zone),
+    messages: List.filled_by(
+      thread.messages.size,
+      number => shown(number, thread.messages[number]),
+    ),
+  }
+}
+
+fn shown(number: Int, message: Message) -> ShownMessage {
+  ShownMessage {
+    number,
+    author: message.author.name,
+    party: message.party,
+    sent_at: message.sent_at,
+    day: message.day,
+    text: message.text,
+  }
+}
+
+// The page sends neither a name nor a time, so there's nothing for a caller to forge.
+export mutation post(user: User, edit db: State, edit tx: Tx, id: Text, text: MessageText) {
+  thread = access.thread(db, user, id)
+  check_room(thread)
+  message = Message {
+    author: thread.case.person(thread.party),
+    party: thread.party,
+    sent_at: tx.now,
+    day: day_at(tx.now, thread.case.zone),
+    text,
+  }
+
+  db.messages.insert((id, thread.messages.size), Private(id, message))
+}
+
+// Each party has their own allowance, so that nobody can fill a thread and silence the others.
+const messages_per_party = 500
+
+fn check_room(thread: Thread) {
+  if thread.messages.count(it => it.party == thread.party) >= messages_per_party {
+    fail calls.invalid("You've sent the {messages_per_party} messages that one case has room for.")
+  }
+}

@@ -1,0 +1,83 @@
+import test_tabs { css, wait }
+import server/scenarios { TestClient, anonymous, kill, start }
+import ./account { signed_in }
+import ./main { play }
+import ./opening { open_case }
+import ./people { id_of, invited }
+import ./cases
+
+pub fn say(writer: TestClient, id: Str, text: MessageText) {
+  writer.send(Server.thread.post(id, text))
+}
+
+fn texts_in(reader: TestClient, id: Str) -> List<Text> {
+  reader.send(Server.thread.show(id)).messages.map(it => copy it.text)
+}
+
+test "the three parties share a thread, newest first, in the office's time"
+    with scenarios, test_tabs {
+  play(() => {
+    cast = open_case()
+    tab = cast.tia.open_tab("/cases/{cast.id}")
+    expect tab.is_visible("Nobody has written yet.")
+    tab.type("Your message", "Hello")
+    tab.click("Send")
+    expect tab.value("Your message") == ""
+    say(cast.leo, cast.id, "Welcome")
+    say(cast.cam, cast.id, "Let's begin")
+    wait(3s)
+    expect tab.texts(css(".message .author")) == ["Cam", "Leo", "Tia"]
+    expect tab.texts(css(".message .text")) == ["Let's begin", "Welcome", "Hello"]
+    expect tab.texts(css(".message time"))[2].starts_with("4:00")
+  })
+}
+
+test "nobody else can read a thread or write in it, or tell that it exists" with scenarios {
+  play(() => {
+    cast = open_case()
+    say(cast.tia, cast.id, "Hello")
+    for outsider in [invited("Lou").0, invited("Cole", :caseworker).0, signed_in("admin")] {
+      for id in [cast.id, "no-such-case"] {
+        expect texts_in(outsider, id) fails e and e.message == "That isn't one of your cases."
+        expect say(outsider, id, "Hi") fails e and e.message == "That isn't one of your cases."
+      }
+    }
+
+    expect texts_in(anonymous(), cast.id) fails e and e.kind is :signed_out
+    expect texts_in(cast.leo, cast.id) == ["Hello"]
+  })
+}
+
+test "a caseworker who loses that role loses their threads" with scenarios {
+  play(() => {
+    (cast, manager) = (open_case(), signed_in("admin"))
+    manager.send(Server.people.set_role(id_of(manager, "Cam"), :member))
+    expect texts_in(cast.cam, cast.id) fails e and e.kind is :not_found
+    expect cast.cam.send(Server.cases.mine()).is_empty()
+  })
+}
+
+test "a message is saved once if its reply is lost, and outlasts a restart"
+    with scenarios, test_tabs {
+  play(() => {
+    cast = open_case()
+    tab = cast.tia.open_tab("/cases/{cast.id}")
+    tab.type("Your message", "Hello")
+    tab.set_network(:lost_reply(1), only: "/_calls/thread/post")
+    tab.click("Send")
+    wait(20s)
+    kill()
+    start([])
+    expect texts_in(cast.cam, cast.id) == ["Hello"]
+  })
+}
+
+test "a party who floods the thread doesn't silence the others" with scenarios {
+  set_time_limit(2m)
+  play(() => {
+    cast = open_case()
+    for _ in 0..500 { say(cast.leo, cast.id, "Again") }
+    expect say(cast.leo, cast.id, "Again") fails e and e.message.contains("500 messages")
+    say(cast.tia, cast.id, "Hello")
+  })
+}
