@@ -39,12 +39,7 @@ pub fn thread(db: State, user: User, id: Str) -> Thread {
 
   case = db.cases.get(id) else fail calls.not_found(no_such_case)
   party = party_of(user, case) else fail calls.not_found(no_such_case)
-  reader = private_rows.read_as(id)
-  messages = List.filled_by(db.messages.count_under(id), number => {
-    db.message(reader, number) else panic("messages are numbered with no gaps")
-  })
-
-  Thread { id, case, party, messages }
+  Thread { id, case, party, messages: db.messages_for(private_rows.read_as(id)) }
 }
 
 const no_such_case = "That isn't one of your cases."

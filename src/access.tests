@@ -40,7 +40,9 @@ test "nobody outside a case can tell that something was written in it" with scen
     _ = worlds.secretly(
       owner: cast.tia,
       outsiders: [invited("Lou").0, invited("Cole", :caseworker).0, signed_in("admin")],
-      () => cast.tia.post_call(Server.thread.post(cast.id, "My pay stubs are late")),
+      () => cast.tia.post_call(
+        Server.thread.post(cast.id, :request(:office), "Book the inspection")
+      ),
     )
   })
 }

@@ -1,4 +1,5 @@
 // What the parties write in a case's thread.
+import ../share/act { Act }
 import ../share/calendar { Day }
 import ../share/party { Party }
 import ./case { Person }
@@ -12,5 +13,6 @@ pub data Message {
   sent_at: Moment,
   // The office's day at `sent_at`. It's saved so that new time zone rules can't move it.
   day: Day,
+  act: Act,
   text: MessageText,
 }

@@ -42,6 +42,17 @@ pub fn is_dated_now(before: State, after: State, tx: Tx) -> Bool {
   })
 }
 
+pub fn follows_requests(before: State, after: State) -> Bool {
+  all_new_messages(before, after, (id, _, message) => {
+    number = message.act.ends() else return message.act != :request(message.party)
+    earlier = before.messages_for(private_rows.read_as(id))
+    asking = earlier.get(number) else return false
+    :request(asked) = asking.act else return false
+    ender = if message.act is :answer(_) { asked } else { asking.party }
+    message.party == ender and earlier.all(other => other.act.ends() != number)
+  })
+}
+
 // Tests each message that a change writes, with its case's id and the case as it was before.
 fn all_new_messages(before: State, after: State, holds: fn(Str, Case, Message) -> Bool) -> Bool {
   after.messages.all_changes(before.messages, (key, _, new_row) => {

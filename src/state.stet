@@ -39,10 +39,12 @@ pub type State {
 
 pub State is store.Tables
 
-// A message from the thread that `reader` is for.
-pub fn State.message(self, reader: Reader, number: Int) -> Message? {
-  row = try @messages.get((reader.owner, number))
-  copy try row.read(reader)
+// The messages of the case that `reader` is for, oldest first.
+pub fn State.messages_for(self, reader: Reader) -> List<Message> {
+  List.filled_by(@messages.count_under(reader.owner), number => {
+    row = @messages.get((reader.owner, number)) else panic("messages are numbered with no gaps")
+    copy (row.read(reader) else panic("a message's owner is its case"))
+  })
 }
 
 pub const database = saved_state.Database<State>.new()
@@ -87,5 +89,9 @@ pub State is saved_state.Stored {
       rules.is_signed_by_sender(before, after, tx),
     )
     tx.guard_rule("nobody can backdate a message", rules.is_dated_now(before, after, tx))
+    tx.guard_rule(
+      "a request goes to another party, and ends once, by their answer or its withdrawal",
+      rules.follows_requests(before, after),
+    )
   }
 }

@@ -1,5 +1,6 @@
 // These tests break each rule in `State.rules` on purpose. The mutations never do, so nothing else
 // would notice if a rule were weakened or removed.
+import ../share/act { Act }
 import ../share/party { Party }
 import ./case { Person }
 
@@ -21,7 +22,14 @@ fn sample_case() -> Case {
 }
 
 fn message_from(party: Party) -> Message {
-  Message { author: sample_case().person(party), party, sent_at: now, day: 10, text: "Hello" }
+  Message {
+    author: sample_case().person(party),
+    party,
+    sent_at: now,
+    day: 10,
+    act: :remark,
+    text: "Hello",
+  }
 }
 
 fn write(edit db: State, number: Int, message: Message) {
@@ -36,12 +44,14 @@ fn role_of(user_id: Str) -> Role {
   }
 }
 
-// Returns the rule that stops this edit by `user_id`, starting from a State that has the case
-// "elm".
+// Returns the rule that stops this edit by `user_id`. It starts from the case "elm", in which the
+// tenant's request 0 to the office is open, and the landlord has answered her request 1.
 fn broken_rule(user_id: Str, make_edit: fn(edit State)) -> Text? {
   var before = State {}
   before.cases.insert("elm", sample_case())
-  write(edit before, 0, message_from(:tenant))
+  write(edit before, 0, Message { ..message_from(:tenant), act: :request(:office) })
+  write(edit before, 1, Message { ..message_from(:tenant), act: :request(:landlord) })
+  write(edit before, 2, Message { ..message_from(:landlord), act: :answer(1) })
   var after = copy before, tx = saved_state.fake_tx(user_id, now, role_of(user_id).rank())
   make_edit(edit after)
   saved_state.run_rules(before, after, edit tx)
@@ -81,18 +91,18 @@ test "a case keeps the terms that it was opened with" {
 
 test "a thread only grows at its end" {
   rule = "a thread only grows at its end"
-  expect broken_rule("leo", db => write(edit db, 1, message_from(:landlord))) is none
-  expect broken_rule("leo", db => write(edit db, each(-1, 0, 2), message_from(:landlord))) == rule
+  expect broken_rule("leo", db => write(edit db, 3, message_from(:landlord))) is none
+  expect broken_rule("leo", db => write(edit db, each(-1, 0, 4), message_from(:landlord))) == rule
   expect broken_rule("tia", db => db.messages.remove(("elm", 0))) == rule
 }
 
 test "only a party writes in a thread, in their own name" {
   rule = "only a party writes in a thread, in their own name"
   from_office = message_from(:office)
-  expect broken_rule("cam", db => write(edit db, 1, from_office)) is none
-  expect broken_rule("leo", db => write(edit db, 1, from_office)) == rule
+  expect broken_rule("cam", db => write(edit db, 3, from_office)) is none
+  expect broken_rule("leo", db => write(edit db, 3, from_office)) == rule
   user = each("leo", "cole", "max")
-  expect broken_rule(user, db => write(edit db, 1, Message { ..from_office, author: person(user) }))
+  expect broken_rule(user, db => write(edit db, 3, Message { ..from_office, author: person(user) }))
     == rule
 }
 
@@ -104,5 +114,18 @@ test "nobody can backdate a message" {
     Message { ..message, day: 9 },
     Message { ..message, day: 11 },
   )
-  expect broken_rule("cam", db => write(edit db, 1, misdated)) == "nobody can backdate a message"
+  expect broken_rule("cam", db => write(edit db, 3, misdated)) == "nobody can backdate a message"
+}
+
+fn may(party: Party, act: Act) -> Bool {
+  message = Message { ..message_from(party), act }
+  broken_rule(message.author.id, db => write(edit db, 3, message)) is none
+}
+
+test "a request goes to another party, and ends once, by their answer or its withdrawal" {
+  expect may(:office, :request(:tenant)) and not may(:office, :request(:office))
+  expect Party.all.filter(party => may(party, :answer(0))) == [:office]
+  expect Party.all.filter(party => may(party, :withdrawal(0))) == [:tenant]
+  number = each(1, 2, 3)
+  expect not Party.all.any(party => may(party, :answer(number)) or may(party, :withdrawal(number)))
 }

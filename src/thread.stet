@@ -2,11 +2,13 @@
 import calls
 import server/backend { Now, Tx, User }
 import server/private_rows { Private }
+import ../share/act { Act }
 import ../share/calendar { Day, Zone }
 import ../share/party { Party }
 import ./access { Thread }
 import ./message { Message }
 import ./office_time { day_at }
+import ./requests
 import ./state { State }
 
 pub type MessageText = message.MessageText
@@ -19,7 +21,11 @@ pub data ShownMessage {
   party: Party,
   sent_at: Moment,
   day: Day,
+  act: Act,
   text: Text,
+  is_open_request: Bool,
+  // For a request, the number of the message that answered or withdrew it.
+  ended_by: Int?,
 }
 
 pub data ShownThread {
@@ -46,40 +52,53 @@ export query show(user: User, now: Now, db: State, id: Text) -> ShownThread {
     my_party: thread.party,
     zone: case.zone,
     today: day_at(now, case.zone),
-    messages: List.filled_by(
-      thread.messages.size,
-      number => shown(number, thread.messages[number]),
-    ),
+    messages: List.filled_by(thread.messages.size, number => shown(thread, number)),
   }
 }
 
-fn shown(number: Int, message: Message) -> ShownMessage {
+fn shown(thread: Thread, number: Int) -> ShownMessage {
+  message = thread.messages[number]
+  is_request = message.act is :request(_)
+  ended_by = if is_request { requests.ending_of(thread.messages, number) } else { none }
   ShownMessage {
     number,
     author: message.author.name,
     party: message.party,
     sent_at: message.sent_at,
     day: message.day,
+    act: message.act,
     text: message.text,
+    is_open_request: is_request and ended_by is none,
+    ended_by,
   }
 }
 
 // The page sends neither a name nor a time, so there's nothing for a caller to forge.
-export mutation post(user: User, edit db: State, edit tx: Tx, id: Text, text: MessageText) {
+export mutation post(
+  user: User,
+  edit db: State,
+  edit tx: Tx,
+  id: Text,
+  act: Act,
+  text: MessageText,
+) {
   thread = access.thread(db, user, id)
-  check_room(thread)
+  requests.check_act(thread.messages, thread.party, act)
+  if act.ends() is none { check_room(thread) }
   message = Message {
     author: thread.case.person(thread.party),
     party: thread.party,
     sent_at: tx.now,
     day: day_at(tx.now, thread.case.zone),
+    act,
     text,
   }
 
   db.messages.insert((id, thread.messages.size), Private(id, message))
 }
 
-// Each party has their own allowance, so that nobody can fill a thread and silence the others.
+// Each party has their own allowance, so that nobody can fill a thread and silence the others. A
+// request can always be ended, however many messages have been sent.
 const messages_per_party = 500
 
 fn check_room(thread: Thread) {

@@ -4,10 +4,11 @@ import ./account { signed_in }
 import ./main { play }
 import ./opening { open_case }
 import ./people { id_of, invited }
+import ./requests { answer, ask }
 import ./cases
 
 pub fn say(writer: TestClient, id: Str, text: MessageText) {
-  writer.send(Server.thread.post(id, text))
+  writer.send(Server.thread.post(id, :remark, text))
 }
 
 fn texts_in(reader: TestClient, id: Str) -> List<Text> {
@@ -78,6 +79,6 @@ test "a party who floods the thread doesn't silence the others" with scenarios {
     cast = open_case()
     for _ in 0..500 { say(cast.leo, cast.id, "Again") }
     expect say(cast.leo, cast.id, "Again") fails e and e.message.contains("500 messages")
-    say(cast.tia, cast.id, "Hello")
+    answer(cast.leo, cast.id, ask(cast.tia, cast.id, :landlord))
   })
 }

@@ -1,13 +1,16 @@
 // One case, as one of its parties sees it.
 import avatar { Avatar }
+import ../../share/act { Act }
 import ../../share/party { Party }
 import ../../src/thread { ShownThread }
 import ./composer { Composer }
 import ./layout { Shell }
 import ./messages { Messages }
+import ./open_requests { OpenRequests }
 
 view CaseScreen(id: Text) at "/cases/{id}" in Shell {
   live thread = await Server.thread.show(id)
+  var act = Act.remark
 
   <title>{@thread.address}</title>
   <header>
@@ -17,8 +20,15 @@ view CaseScreen(id: Text) at "/cases/{id}" in Shell {
     </hgroup>
   </header>
   <div class="case">
+    <OpenRequests
+      thread={@thread}
+      on.answer={
+        @act = :answer(value)
+        Window.focus("composer")
+      }
+    />
     <div class="conversation stack">
-      <Composer thread={@thread}/>
+      <Composer thread={@thread} act={edit @act}/>
       <Messages thread={@thread}/>
     </div>
     <People thread={@thread}/>

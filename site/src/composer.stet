@@ -1,15 +1,62 @@
-// The form in which a party writes.
+// The form in which a party sends a message, makes a request or answers one.
+import icons { Icon }
+import ../../share/act { Act }
+import ../../share/party { Party }
 import ../../src/thread { ShownThread }
 
-pub view Composer(thread: ShownThread) {
+pub view Composer(thread: ShownThread, edit act: Act) {
   <form
     class="card composer"
     on.submit={
-      await Server.thread.post(thread.id, form)
+      await Server.thread.post(thread.id, @act, form)
       form.reset()
+      @act = :remark
     }
   >
-    <div><textarea name="text" aria-label="Your message" required></textarea></div>
-    <footer><button class="primary">"Send"</button></footer>
+    if @act is :answer(number) {
+      <div class="answering">
+        <p><strong>"Answering: "</strong> {thread.messages.get(number)?.text else ""}</p>
+        <button
+          type="button"
+          class="ghost icon small"
+          aria-label="Send as a message instead"
+          on.click={@act = :remark}
+        >
+          <Icon name={icons.x}/>
+        </button>
+      </div>
+    } else {
+      <div class="segmented" role="group" aria-label="What to send">
+        <Choice act={edit @act} choice={:remark}>"Message"</Choice>
+        for party in Party.all if party != thread.my_party key party {
+          <Choice act={edit @act} choice={:request(party)}>"Ask {party.phrase}"</Choice>
+        }
+      </div>
+    }
+    <div><textarea id="composer" name="text" aria-label="Your message" required></textarea></div>
+    <div class="send">
+      <p class="muted">{consequence(@act)}</p>
+      <button class="primary">
+        match @act {
+          :request(_) => "Send request"
+          :answer(_) => "Send answer"
+          else => "Send"
+        }
+      </button>
+    </div>
   </form>
+}
+
+view Choice(edit act: Act, choice: Act, children: view()) {
+  <button type="button" aria-pressed={@act == choice} on.click={@act = choice}>children()</button>
+}
+
+// A plain message doesn't stop the clock, so people are told what theirs will do before it's sent.
+fn consequence(act: Act) -> Text {
+  match act {
+    :request(:office) => "Each day that ends before the office answers is added back."
+    :request(party) => "The wait is {party.phrase}'s until they answer."
+    :answer(_) => "This ends the wait. If it isn't done yet, send a message instead."
+    else => "A message starts no wait. If you need something, ask for it."
+  }
 }

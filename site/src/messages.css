@@ -14,3 +14,19 @@
 .side { color: var(--party-text); font-size: .8rem; font-weight: 600 }
 time { color: var(--muted-foreground); font-size: .8rem }
 .text { margin: 0; white-space: pre-wrap; overflow-wrap: anywhere }
+
+.asked { display: grid; gap: .2rem; padding: .6rem .85rem; border-radius: var(--radius); background: var(--party-tint) }
+.act { color: var(--party-text); font-size: .8rem; font-weight: 700 }
+.outcome, .asked .link { font-size: .8rem }
+.outcome { color: var(--muted-foreground) }
+.quote {
+  overflow: hidden;
+  padding-inline-start: .6rem;
+  border-inline-start: 2px solid var(--border);
+  color: var(--muted-foreground);
+  font-size: .85rem;
+  text-decoration: none;
+  text-overflow: ellipsis;
+  white-space: nowrap;
+}
+.quote .act { margin-inline-end: .5rem }

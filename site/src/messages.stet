@@ -1,7 +1,8 @@
 // A thread's messages, newest first, under the day on which they were sent.
 import avatar { Avatar }
+import ../../share/party { Party }
 import ../../src/thread { ShownMessage, ShownThread }
-import ./words { clock_time, weekday_date }
+import ./words { clock_time, short_date, weekday_date }
 
 pub view Messages(thread: ShownThread) {
   if thread.messages.is_empty() { <p class="empty">"Nobody has written yet."</p> }
@@ -24,7 +25,59 @@ view MessageCard(thread: ShownThread, message: ShownMessage) {
         <span class="side">{message.party.title}</span>
         <time datetime="{message.sent_at}">{clock_time(message.sent_at, thread.zone)}</time>
       </div>
-      <p class="text">{message.text}</p>
+      match message.act {
+        :remark => <p class="text">{message.text}</p>
+        :request(asked) => <Request thread={thread} request={message} asked={asked}/>
+        :answer(number) | :withdrawal(number) => <Ending
+          thread={thread}
+          ending={message}
+          number={number}
+        />
+      }
     </div>
   </article>
+}
+
+view Request(thread: ShownThread, request: ShownMessage, asked: Party) {
+  live ending = request.ended_by.map(number => copy thread.messages[number])
+
+  // An answer may not have settled the matter, and the app can't judge that.
+  live may_repeat = request.party == thread.my_party
+    and @ending?.act == :answer(request.number)
+    and not thread.messages[request.number + 1..].any(later => {
+      later.act == request.act and later.text == request.text
+    })
+
+  <div class="asked {asked.name}">
+    <span class="act">"Asked {asked.phrase}"</span>
+    <p class="text">{request.text}</p>
+    <div class="byline">
+      <span class="outcome">
+        match @ending {
+          some(ended) if ended.act is :answer(_) => "Answered {short_date(ended.day)}"
+          some(ended) => "Withdrawn {short_date(ended.day)}"
+          none => "Still open"
+        }
+      </span>
+      if @may_repeat {
+        <button
+          class="link"
+          on.click={await Server.thread.post(thread.id, request.act, request.text)}
+        >
+          "Ask again"
+        </button>
+      }
+    </div>
+  </div>
+}
+
+// A message that answers or withdraws the request with this number.
+view Ending(thread: ShownThread, ending: ShownMessage, number: Int) {
+  <a class="quote" href="#message-{number}">
+    <span class="act">
+      if ending.act is :answer(_) { "Answered a request" } else { "Withdrew a request" }
+    </span>
+    {thread.messages.get(number)?.text else ""}
+  </a>
+  <p class="text">{ending.text}</p>
 }

@@ -1,0 +1,16 @@
+.composer { gap: .75rem; padding: 1rem }
+.composer textarea { min-height: 4.5rem; scroll-margin-block: 9rem }
+.segmented { justify-self: start; max-width: 100% }
+.send, .answering { display: flex; gap: 1rem; align-items: center; justify-content: space-between }
+.send p { margin: 0; font-size: .85rem }
+.send button, .answering button { flex: none }
+.answering { padding: .35rem .35rem .35rem .75rem; border-radius: var(--radius); background: var(--muted) }
+.answering p { margin: 0; overflow: hidden; text-overflow: ellipsis; white-space: nowrap }
+
+@media (max-width: 30rem) {
+  .segmented button { padding-inline: .55rem; font-size: .85rem }
+}
+
+@media print {
+  .composer { display: none }
+}

@@ -1,0 +1,20 @@
+aside { --gap: .75rem }
+.request {
+  display: grid;
+  gap: .4rem;
+  padding: .75rem .9rem;
+  border: 1px solid color-mix(in oklab, var(--party) 35%, var(--card));
+  border-radius: var(--radius);
+  background: var(--party-tint);
+}
+.heading { display: flex; gap: .75rem; align-items: center; justify-content: space-between }
+h3, .age { margin: 0; color: var(--party-text); font: 700 .85rem var(--font-sans) }
+.text {
+  display: -webkit-box;
+  margin: 0;
+  overflow: hidden;
+  overflow-wrap: anywhere;
+  -webkit-box-orient: vertical;
+  -webkit-line-clamp: 4;
+}
+a { color: var(--muted-foreground); font-size: .8rem }

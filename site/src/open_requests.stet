@@ -1,0 +1,70 @@
+// The requests that are still open, beginning with those that wait on the reader.
+import widgets/dialog
+import ../../share/party { Party }
+import ../../src/thread { ShownMessage, ShownThread }
+import ./words { short_date }
+
+// `on.answer` is given the number of the request that the reader wants to answer.
+pub view OpenRequests(thread: ShownThread, on.answer: Int) {
+  live open = thread.messages
+    .filter(message => message.is_open_request)
+    .sorted_by(message => message.act != :request(thread.my_party))
+
+  <aside class="stack" aria-label="Open requests">
+    <h2>"Open requests"</h2>
+    if @open.is_empty() { <p class="muted">"Nobody is being waited on."</p> }
+    for message in @open {
+      if message.act is :request(asked) {
+        <RequestCard
+          thread={thread}
+          request={message}
+          asked={asked}
+          on.answer={on.answer(message.number)}
+        />
+      }
+    }
+  </aside>
+}
+
+view RequestCard(thread: ShownThread, request: ShownMessage, asked: Party, on.answer) {
+  live days_open = thread.today - request.day
+
+  fn withdraw() {
+    is_sure = await dialog.confirm(
+      "Withdraw this request?",
+      detail: if asked is :office {
+        "It will stop adding days back. Those that were already added stay."
+      } else {
+        "The wait on {asked.phrase} will end."
+      },
+      accept: "Withdraw it",
+    )
+    if is_sure {
+      await Server.thread.post(thread.id, :withdrawal(request.number), "This is no longer needed.")
+    }
+  }
+
+  <article class="request {asked.name}">
+    <div class="heading">
+      <h3>
+        if asked == thread.my_party { "Waiting on you" } else { "Waiting on {asked.phrase}" }
+      </h3>
+      <span class="age">
+        if @days_open > 0 { {@days_open.with_noun("day", "days")} } else { "New" }
+      </span>
+    </div>
+    <p class="text">{request.text}</p>
+    <div class="heading">
+      <a href="#message-{request.number}">"{request.author}, {short_date(request.day)}"</a>
+      if asked == thread.my_party {
+        <button class="small primary" aria-label="Answer: {request.text}" on.click={on.answer()}>
+          "Answer"
+        </button>
+      } else if request.party == thread.my_party {
+        <button class="small" aria-label="Withdraw: {request.text}" on.click={await withdraw()}>
+          "Withdraw"
+        </button>
+      }
+    </div>
+  </article>
+}

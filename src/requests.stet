@@ -1,0 +1,51 @@
+// Requests aren't saved by themselves. They're read from the messages, so the two can't disagree.
+import calls
+import ../share/act { Act }
+import ../share/party { Party }
+import ./message { Message }
+
+// The number of the message that answered or withdrew a request, or none if it's still open.
+pub fn ending_of(messages: [Message], request: Int) -> Int? {
+  messages.find_where(message => message.act.ends() == request)
+}
+
+// Refuses what `party` may not do next in this thread.
+pub fn check_act(messages: [Message], party: Party, act: Act) {
+  // The rules would all hold if everything were refused, so this says exactly what's accepted.
+  claim succeeds == match act {
+    :remark => true
+    :request(to) => to != party
+    :answer(number) => is_open(messages, number) and messages[number].act == :request(party)
+    :withdrawal(number) => is_open(messages, number) and messages[number].party == party
+  }
+
+  if act == :request(party) {
+    fail calls.invalid("Choose one of the other two parties to ask.")
+  }
+
+  number = act.ends() else return
+  asking = messages.get(number) else fail calls.invalid(no_such_request)
+  :request(asked) = asking.act else fail calls.invalid(no_such_request)
+  if act is :answer(_) and party != asked {
+    fail calls.forbidden("Only {asked.phrase} can answer that request.")
+  }
+
+  if act is :withdrawal(_) and party != asking.party {
+    fail calls.forbidden("Only {asking.party.phrase} can withdraw that request.")
+  }
+
+  if ending_of(messages, number) is some(ending) {
+    how = if messages[ending].act is :answer(_) { "answered" } else { "withdrawn" }
+    fail calls.invalid(
+      "That request has already been {how}. You can send this as a message instead."
+    )
+  }
+}
+
+const no_such_request = "There's no such request in this thread."
+
+spec fn is_open(messages: [Message], number: Int) -> Bool {
+  0 <= number < messages.size
+    and messages[number].act is :request(_)
+    and every later in messages { later.act.ends() != number }
+}
