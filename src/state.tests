@@ -9,7 +9,7 @@ const now = Moment.epoch() + 24h * 10 + 17h
 
 fn person(id: Str) -> Person { Person { id, name: id } }
 
-fn sample_case() -> Case {
+pub fn sample_case() -> Case {
   Case {
     address: "12 Elm St",
     tenant: person("tia"),

@@ -5,7 +5,9 @@ import server/private_rows { Private }
 import ../share/act { Act }
 import ../share/calendar { Day, Zone }
 import ../share/party { Party }
+import ../share/timeline { Timeline }
 import ./access { Thread }
+import ./deadline
 import ./message { Message }
 import ./office_time { day_at }
 import ./requests
@@ -34,7 +36,7 @@ pub data ShownThread {
   names: Names,
   my_party: Party,
   zone: Zone,
-  today: Day,
+  timeline: Timeline,
   messages: List<ShownMessage>,
 }
 
@@ -51,7 +53,7 @@ export query show(user: User, now: Now, db: State, id: Text) -> ShownThread {
     },
     my_party: thread.party,
     zone: case.zone,
-    today: day_at(now, case.zone),
+    timeline: deadline.timeline_of(case, thread.messages, day_at(now, case.zone)),
     messages: List.filled_by(thread.messages.size, number => shown(thread, number)),
   }
 }

@@ -9,7 +9,7 @@ pub view Messages(thread: ShownThread) {
   for message in thread.messages.reversed() {
     if thread.messages.get(message.number + 1)?.day != message.day {
       <h3 class="day-heading">
-        if message.day == thread.today { "Today" } else { {weekday_date(message.day)} }
+        if message.day == thread.timeline.today { "Today" } else { {weekday_date(message.day)} }
       </h3>
     }
     <MessageCard thread={thread} message={message}/>

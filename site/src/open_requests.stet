@@ -27,7 +27,7 @@ pub view OpenRequests(thread: ShownThread, on.answer: Int) {
 }
 
 view RequestCard(thread: ShownThread, request: ShownMessage, asked: Party, on.answer) {
-  live days_open = thread.today - request.day
+  live days_open = thread.timeline.today - request.day
 
   fn withdraw() {
     is_sure = await dialog.confirm(

@@ -1,0 +1,59 @@
+// Whose days these were, and what that does to the deadline. The server and the page both use this,
+// so every figure and every bar comes from the same few lines.
+import ./calendar { Day }
+import ./party { Party }
+
+// The time for which one request was open. `request` is the number of the message that made it.
+pub data Wait { request: Int, party: Party, asked_on: Day, ended_on: Day? }
+
+// A request that's ended on the day that it was made is open at the end of no day.
+pub fn Wait.is_open_at_end_of(self, day: Int) -> Bool {
+  @asked_on <= day and not (@ended_on is some(ended_on) and ended_on <= day)
+}
+
+// Every day from `first_day` up to `today` has ended. Today hasn't, so it doesn't count yet.
+pub data Timeline { first_day: Day, today: Day, original_deadline: Day, waits: List<Wait> }
+
+// For today, this says who will have been waited on if nothing changes before midnight.
+pub fn Timeline.waited_on(self, party: Party, day: Int) -> Bool {
+  @waits.any(wait => wait.party == party and wait.is_open_at_end_of(day))
+}
+
+pub fn Timeline.parties_on(self, day: Int) -> List<Party> {
+  Party.all.filter(party => @waited_on(party, day))
+}
+
+pub fn Timeline.days_waited_on(self, party: Party) -> Int {
+  claim result == range_list(@first_day, @today).count(day => @waited_on(party, day))
+
+  var days = 0
+  for day in @first_day..@today {
+    if @waited_on(party, day) { days += 1 }
+  }
+
+  days
+}
+
+pub fn Timeline.days_added_back(self) -> Int { @days_waited_on(:office) }
+
+// The last day on which the home can be approved.
+pub fn Timeline.deadline(self) -> Int { @original_deadline + @days_added_back() }
+
+// This is 0 on the last day, and negative after it.
+pub fn Timeline.days_left(self) -> Int { @deadline() - @today }
+
+// When midnight comes, a tenant who is waiting on the office has as many days left as before, and
+// any other has one fewer.
+pub proof fn waiting_on_the_office_costs_nothing(before: Timeline, after: Timeline) {
+  require before.first_day <= before.today and after.today == before.today + 1
+  require identical(after, Timeline { ..before, today: after.today })
+  claim after.days_left()
+    == before.days_left() - if before.waited_on(:office, before.today) { 0 } else { 1 }
+}
+
+// However many requests there are, the deadline never comes earlier, and never moves by more days
+// than have passed.
+pub proof fn no_day_counts_twice(timeline: Timeline) {
+  claim timeline.original_deadline <= timeline.deadline()
+  claim timeline.days_added_back() <= max(0, timeline.today - timeline.first_day)
+}

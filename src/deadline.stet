@@ -1,0 +1,95 @@
+// Reads a case's timeline from its messages.
+import ../share/calendar { Day }
+import ../share/party { Party }
+import ../share/timeline { Timeline, Wait }
+import ./case { Case }
+import ./message { Message }
+
+pub fn timeline_of(case: Case, messages: [Message], today: Day) -> Timeline {
+  // The bar shows a party on just the days that ended with a request to them open.
+  claim every party: Party {
+    every day: Int {
+      result.waited_on(party, day) == had_open_request(messages, party, day)
+    }
+  }
+
+  // Each such day of the office's is added back once, and no other day is.
+  claim result.deadline()
+    == case.original_deadline
+      + range_list(case.opened_on, today).count(day => had_open_request(messages, :office, day))
+
+  Timeline {
+    first_day: case.opened_on,
+    today,
+    original_deadline: case.original_deadline,
+    waits: waits_in(messages),
+  }
+}
+
+// Nothing that anyone writes today can take back a day that was added, or add one that has ended.
+pub proof fn the_past_is_settled(case: Case, messages: [Message], more: [Message], today: Day) {
+  require more.size == messages.size + 1 and more[messages.size].day >= today
+  require every number in 0..messages.size { identical(more[number], messages[number]) }
+  claim timeline_of(case, more, today).deadline() == timeline_of(case, messages, today).deadline()
+
+  prove every day in case.opened_on..today {
+    had_open_request(more, :office, day) == had_open_request(messages, :office, day)
+  }
+}
+
+fn waits_in(messages: [Message]) -> List<Wait> {
+  claim every wait in result { is_wait_in(messages, wait) }
+  claim every number, message in messages {
+    if message.act is :request(_) {
+      any wait in result { wait.request == number }
+    }
+  }
+
+  var waits = List<Wait>()
+  for request, message in messages {
+    invariant every wait in waits { is_wait_in(messages, wait) }
+    invariant every number in 0..request {
+      if messages[number].act is :request(_) {
+        any wait in waits { wait.request == number }
+      }
+    }
+
+    :request(party) = message.act else continue
+    waits.push(Wait {
+      request,
+      party,
+      asked_on: message.day,
+      ended_on: ended_on(messages, request),
+    })
+  }
+
+  waits
+}
+
+fn ended_on(messages: [Message], request: Int) -> Day? {
+  claim if result is some(day) {
+    (any ending in messages { ending.act.ends() == request and ending.day == day })
+      and every other in messages { other.act.ends() != request or other.day >= day }
+  } else {
+    every other in messages { other.act.ends() != request }
+  }
+
+  messages.filter(it => it.act.ends() == request).map(it => it.day).min()
+}
+
+spec fn is_wait_in(messages: [Message], wait: Wait) -> Bool {
+  messages.get(wait.request) is some(asking)
+    and asking.act == :request(wait.party)
+    and asking.day == wait.asked_on
+    and wait.ended_on == ended_on(messages, wait.request)
+}
+
+// The office's policy, in terms of the messages alone: by the end of `day`, someone had asked
+// `party` for something, and nobody had answered or withdrawn that.
+spec fn had_open_request(messages: [Message], party: Party, day: Int) -> Bool {
+  any number, asking in messages {
+    asking.act == :request(party) and asking.day <= day and every other in messages {
+      other.day > day or (other.act != :answer(number) and other.act != :withdrawal(number))
+    }
+  }
+}
