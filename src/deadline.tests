@@ -1,6 +1,8 @@
+import test_tabs { BrowserTab, css, open_blank_tab }
 import time
 import server/scenarios { kill, start, wait }
 import ../share/act { Act }
+import ./account { sign_in_by_form }
 import ./case { Person }
 import ./main { play }
 import ./opening { Cast, open_case }
@@ -74,5 +76,104 @@ test "days are added back while the server is down, and stay if the request is w
     withdraw(cast.tia, cast.id, request)
     wait(48h)
     expect deadline_of(cast) == "2027-03-05"
+  })
+}
+
+// ## On the page
+
+// Plays March 1 to 9, with a voucher that ran to March 12. These are open at each day's end:
+//
+//     March     1 2 3 4 5 6 7 8
+//     tenant    x . . . . . . .
+//     landlord  . x x x . . . x
+//     office    . . x x x . . .    (two requests on the 4th, and a quick one on the 7th)
+pub fn play_nine_days() -> Cast {
+  cast = open_case(deadline: "2027-03-12")
+  id = cast.id
+  stubs = ask(cast.cam, id, :tenant, "Send your pay stubs")
+  wait(24h)
+  answer(cast.tia, id, stubs)
+  lease = ask(cast.tia, id, :landlord, "Send the lease")
+  wait(24h)
+  inspection = ask(cast.tia, id, :office, "Book the inspection")
+  wait(24h)
+  rent = ask(cast.leo, id, :office, "Approve the rent")
+  wait(24h)
+  answer(cast.leo, id, lease)
+  answer(cast.cam, id, inspection)
+  wait(24h)
+  answer(cast.cam, id, rent)
+  wait(24h)
+  answer(cast.cam, id, ask(cast.tia, id, :office, "Is it passed?"))
+  wait(24h)
+  _ = ask(cast.cam, id, :landlord, "Fix the smoke alarm")
+  wait(24h)
+  cast
+}
+
+// Which columns of the bar match `selector`, as in "x..x".
+pub fn columns(tab: BrowserTab, selector: Str) -> Text {
+  marks = List.filled_by(tab.count(css(".bar .day")), index => {
+    if tab.count(css(".bar .day:nth-child({index + 1}){selector}")) > 0 { "x" } else { "." }
+  })
+
+  marks.join("")
+}
+
+test "the figures and the bar say whose days these were" with scenarios, test_tabs {
+  play(() => {
+    cast = play_nine_days()
+
+    // It's still March 8 where this reader is, which changes nothing.
+    tab = open_blank_tab()
+    tab.set_time_zone("Pacific/Honolulu")
+    tab.visit("/cases/{cast.id}")
+    sign_in_by_form(tab, "tia", "a-password")
+    expect tab.texts(css(".figure")) == ["Monday, Mar 15", "6 days", "3 days"]
+    expect tab.is_visible("It was Mar 12")
+    expect tab.texts(css(".lane-totals span")) == ["1 day", "4 days", "3 days"]
+    expect tab.texts(css(".axis span")) == ["Mar 1", "Mar 15"]
+    expect columns(tab, " .tenant") == "x.............."
+    expect columns(tab, " .landlord") == ".xxx...xx......"
+    expect columns(tab, " .office") == "..xxx.........."
+    expect columns(tab, ".ended") == "xxxxxxxx......."
+    expect columns(tab, ".today") == "........x......"
+    expect columns(tab, ".added") == "............xxx"
+    expect tab.texts(css(".request .age")) == ["1 day"]
+  })
+}
+
+test "picking a day tells what it waited on" with scenarios, test_tabs {
+  play(() => {
+    cast = play_nine_days()
+    tab = cast.leo.open_tab("/cases/{cast.id}")
+    expect tab.texts(css(".story")) == ["Today is waiting on the landlord."]
+    expect tab.is_disabled("Day after")
+    tab.click(css(".bar .day:nth-child(4)"))
+    expect tab.texts(css(".story"))
+      == ["Thursday, Mar 4 ended waiting on the landlord and the office, so it was added back."]
+    expect tab.texts(css(".reason"))
+      == ["Landlord: Send the lease", "Office: Book the inspection", "Office: Approve the rent"]
+    for _ in 0..3 { tab.click("Day after") }
+    expect tab.texts(css(".story")) == ["Sunday, Mar 7 ended waiting on nobody."]
+  })
+}
+
+test "an open page follows midnight, to the last day and past it" with scenarios, test_tabs {
+  play(() => {
+    cast = open_case(deadline: "2027-03-01")
+    request = ask(cast.tia, cast.id, :office)
+    wait(19h + 58m)
+    tab = cast.tia.open_tab("/cases/{cast.id}")
+    expect tab.texts(css(".figure")) == ["Monday, Mar 1", "Last day", "0 days"]
+    test_tabs.wait(3m)
+    expect tab.texts(css(".figure")) == ["Tuesday, Mar 2", "Last day", "1 day"]
+    tab.close()
+
+    answer(cast.cam, cast.id, request)
+    wait(48h)
+    later = cast.tia.open_tab("/cases/{cast.id}")
+    expect later.texts(css(".figure")) == ["Tuesday, Mar 2", "Ran out 2 days ago", "1 day"]
+    expect columns(later, ".late") == "..xx"
   })
 }

@@ -7,6 +7,7 @@ import ./composer { Composer }
 import ./layout { Shell }
 import ./messages { Messages }
 import ./open_requests { OpenRequests }
+import ./standing { Standing }
 
 view CaseScreen(id: Text) at "/cases/{id}" in Shell {
   live thread = await Server.thread.show(id)
@@ -19,6 +20,7 @@ view CaseScreen(id: Text) at "/cases/{id}" in Shell {
       <p>"Voucher held by {@thread.names.tenant}"</p>
     </hgroup>
   </header>
+  <Standing thread={@thread}/>
   <div class="case">
     <OpenRequests
       thread={@thread}

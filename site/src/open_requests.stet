@@ -2,7 +2,7 @@
 import widgets/dialog
 import ../../share/party { Party }
 import ../../src/thread { ShownMessage, ShownThread }
-import ./words { short_date }
+import ./words { days, short_date }
 
 // `on.answer` is given the number of the request that the reader wants to answer.
 pub view OpenRequests(thread: ShownThread, on.answer: Int) {
@@ -50,7 +50,7 @@ view RequestCard(thread: ShownThread, request: ShownMessage, asked: Party, on.an
         if asked == thread.my_party { "Waiting on you" } else { "Waiting on {asked.phrase}" }
       </h3>
       <span class="age">
-        if @days_open > 0 { {@days_open.with_noun("day", "days")} } else { "New" }
+        if @days_open > 0 { {days(@days_open)} } else { "New" }
       </span>
     </div>
     <p class="text">{request.text}</p>

@@ -2,15 +2,41 @@
 import locale
 import time
 import ../../share/calendar { Day, Zone }
+import ../../share/party { Party }
+import ../../share/timeline { Timeline }
 
-pub fn date_of(day: Day) -> time.Date { time.Date.from_day_number(day) }
+pub fn date_of(day: Int) -> time.Date { time.Date.from_day_number(Day(day)) }
 
 // As in "Mar 4".
-pub fn short_date(day: Day) -> Text { locale.date(date_of(day), :month_and_day) }
+pub fn short_date(day: Int) -> Text { locale.date(date_of(day), :month_and_day) }
 
 // As in "Thursday, Mar 4".
-pub fn weekday_date(day: Day) -> Text { "{locale.date(date_of(day), :weekday)}, {short_date(day)}" }
+pub fn weekday_date(day: Int) -> Text { "{locale.date(date_of(day), :weekday)}, {short_date(day)}" }
 
 pub fn clock_time(moment: Moment, zone: Zone) -> Text {
   locale.moment_time(moment, zone: zone.tz_name)
+}
+
+pub fn days(count: Int) -> Text { count.with_noun("day", "days") }
+
+pub fn time_left(timeline: Timeline) -> Text {
+  left = timeline.days_left()
+  if left > 0 { days(left) } else if left == 0 { "Last day" } else { "Ran out {days(-left)} ago" }
+}
+
+// As in "the landlord and the office".
+pub fn parties_phrase(parties: [Party]) -> Text {
+  if parties.is_empty() { "nobody" } else { locale.list(parties.map(party => Text(party.phrase))) }
+}
+
+// Says whose day this was, and whether it's added back.
+pub fn day_story(timeline: Timeline, day: Int) -> Text {
+  parties = parties_phrase(timeline.parties_on(day))
+  match (day < timeline.today, timeline.waited_on(:office, day)) {
+    (true, true) => "{weekday_date(day)} ended waiting on {parties}, so it was added back."
+    (true, false) => "{weekday_date(day)} ended waiting on {parties}."
+    (false, true) =>
+      "Today is waiting on {parties}. It's added back if the office hasn't answered by midnight."
+    (false, false) => "Today is waiting on {parties}."
+  }
 }

@@ -1,0 +1,73 @@
+// The bar of who was waited on. It has a column for each day, from the case's first to its
+// deadline.
+import ../../share/party { Party }
+import ../../share/timeline { Timeline }
+import ./words { day_story, days, short_date }
+
+// The full bar gives each party a lane, so that it can be read without telling colors apart.
+pub view DayBar(timeline: Timeline, picked: Int? = none, on.pick: Int) {
+  live deadline = timeline.deadline()
+  live last_day = max(@deadline, timeline.today)
+
+  <div class="chart">
+    <div class="lane-names">
+      for party in Party.all key party { <span class={party.name}>{party.title}</span> }
+    </div>
+    <div class="bar lanes" role="img" aria-label="Who was waited on each day">
+      for day in timeline.first_day..=@last_day key day {
+        <Column
+          timeline={timeline}
+          day={day}
+          deadline={@deadline}
+          class.picked={picked == day}
+          data-tip={if day <= timeline.today { day_story(timeline, day) }}
+          on.click={if day <= timeline.today { on.pick(day) }}
+        />
+      }
+    </div>
+    <div class="lane-totals">
+      for party in Party.all key party {
+        <span class={party.name}>{days(timeline.days_waited_on(party))}</span>
+      }
+    </div>
+    <div class="axis">
+      <span>{short_date(timeline.first_day)}</span>
+      <span>{short_date(@last_day)}</span>
+    </div>
+  </div>
+}
+
+// The same in one lane, for a list. A day that waited on several parties is split between them.
+pub view SmallBar(timeline: Timeline) {
+  live deadline = timeline.deadline()
+  live totals = Party.all.map(party => "{party.phrase} {days(timeline.days_waited_on(party))}")
+
+  <div class="bar small" role="img" aria-label="Waited on {@totals.join(", ")}">
+    for day in timeline.first_day..=max(@deadline, timeline.today) key day {
+      <Column timeline={timeline} day={day} deadline={@deadline}/>
+    }
+  </div>
+}
+
+view Column(timeline: Timeline, day: Int, deadline: Int, ...div) {
+  <div
+    class="day"
+    class.ended={day < timeline.today}
+    class.today={day == timeline.today}
+    class.added={timeline.original_deadline < day <= deadline}
+    class.late={day > deadline}
+    ...
+  >
+    if day <= timeline.today {
+      for party in timeline.parties_on(day) key party { <i class={party.name}></i> }
+    }
+  </div>
+}
+
+pub view Legend() {
+  <ul class="legend">
+    <li><i class="key ended"></i>"Ended"</li>
+    <li><i class="key"></i>"Still to come"</li>
+    <li><i class="key added"></i>"Added back"</li>
+  </ul>
+}

@@ -1,0 +1,90 @@
+// Where a case stands: its deadline, its bar, and the story of any one day.
+import icons { Icon }
+import ../../share/timeline { Timeline }
+import ../../src/thread { ShownThread }
+import ./day_bar { DayBar, Legend }
+import ./words { day_story, days, short_date, time_left, weekday_date }
+
+pub view Standing(thread: ShownThread) {
+  live timeline = thread.timeline
+
+  // None follows today, even past midnight.
+  var picked: Int? = none
+
+  <section class="card standing" aria-label="Deadline">
+    <Figures timeline={@timeline}/>
+    <DayBar timeline={@timeline} picked={@picked} on.pick={@picked = value}/>
+    <div class="below">
+      <DayDetail thread={thread} day={@picked else @timeline.today} on.pick={@picked = value}/>
+      <Legend/>
+    </div>
+  </section>
+}
+
+pub view Figures(timeline: Timeline) {
+  live added = timeline.days_added_back()
+
+  <dl class="figures">
+    <div>
+      <dt>"Deadline"</dt>
+      <dd class="figure">{weekday_date(timeline.deadline())}</dd>
+      <dd>
+        if @added > 0 {
+          "It was {short_date(timeline.original_deadline)}"
+        } else {
+          "As on the voucher"
+        }
+      </dd>
+    </div>
+    <div>
+      <dt>"Time left"</dt>
+      <dd class="figure" class.danger={timeline.days_left() <= 7}>{time_left(timeline)}</dd>
+      if timeline.waited_on(:office, timeline.today) and timeline.days_left() >= 0 {
+        <dd>"Paused while the office is asked"</dd>
+      }
+    </div>
+    <div class="office">
+      <dt>"Added back"</dt>
+      <dd class="figure">{days(@added)}</dd>
+      <dd>"Spent waiting on the office"</dd>
+    </div>
+  </dl>
+}
+
+view DayDetail(thread: ShownThread, day: Int, on.pick: Int) {
+  live timeline = thread.timeline
+
+  <div class="day-detail">
+    <div class="steps">
+      <button
+        class="icon small"
+        aria-label="Day before"
+        disabled={day <= @timeline.first_day}
+        on.click={on.pick(day - 1)}
+      >
+        <Icon name={icons.chevron_left}/>
+      </button>
+      <button
+        class="icon small"
+        aria-label="Day after"
+        disabled={day >= @timeline.today}
+        on.click={on.pick(day + 1)}
+      >
+        <Icon name={icons.chevron_right}/>
+      </button>
+    </div>
+    <div class="told" aria-live="polite">
+      <p class="story">{day_story(@timeline, day)}</p>
+
+      // Today's requests are already listed beside the thread.
+      for wait in @timeline.waits
+          if day < @timeline.today and wait.is_open_at_end_of(day)
+          key wait.request {
+        <a class="reason {wait.party.name}" href="#message-{wait.request}">
+          <strong>"{wait.party.title}: "</strong>
+          {thread.messages[wait.request].text}
+        </a>
+      }
+    </div>
+  </div>
+}
