@@ -11,8 +11,21 @@ pub fn Wait.is_open_at_end_of(self, day: Int) -> Bool {
   @asked_on <= day and not (@ended_on is some(ended_on) and ended_on <= day)
 }
 
-// Every day from `first_day` up to `today` has ended. Today hasn't, so it doesn't count yet.
-pub data Timeline { first_day: Day, today: Day, original_deadline: Day, waits: List<Wait> }
+// Every day from `first_day` up to `today` has ended. Today hasn't, so it doesn't count yet. In a
+// closed case, `today` stays at the day on which it was closed.
+pub data Timeline {
+  first_day: Day,
+  today: Day,
+  original_deadline: Day,
+  waits: List<Wait>,
+  is_closed: Bool = false,
+}
+
+pub fn Timeline.is_today(self, day: Int) -> Bool { day == @today and not @is_closed }
+
+pub fn Timeline.open_waits(self) -> List<Wait> {
+  @waits.filter(wait => not @is_closed and wait.ended_on is none)
+}
 
 // For today, this says who will have been waited on if nothing changes before midnight.
 pub fn Timeline.waited_on(self, party: Party, day: Int) -> Bool {

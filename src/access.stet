@@ -42,6 +42,16 @@ pub fn thread(db: State, user: User, id: Str) -> Thread {
   Thread { id, case, party, messages: db.messages_for(private_rows.read_as(id)) }
 }
 
+pub fn thread_as_caseworker(db: State, user: User, id: Str) -> Thread {
+  opened = thread(db, user, id)
+  if opened.party != :office { fail calls.forbidden("Only the caseworker can do that.") }
+  opened
+}
+
+pub fn Thread.check_not_closed(self) {
+  if @case.closing is not none { fail calls.invalid("This case has been closed.") }
+}
+
 const no_such_case = "That isn't one of your cases."
 
 // The ids of the cases that a user is a party to.

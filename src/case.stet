@@ -1,5 +1,6 @@
 // A case is one tenant's try at getting one home approved.
 import ../share/calendar { Day, Zone }
+import ../share/outcome { Outcome }
 import ../share/party { Party }
 
 // A form shows the message that follows each `where`.
@@ -8,6 +9,8 @@ pub type Address = Text
 
 // Someone's account, and the name that they go by in this case.
 pub data Person { id: Text, name: Text }
+
+pub data Closing { outcome: Outcome, day: Day }
 
 pub data Case {
   address: Address,
@@ -18,6 +21,7 @@ pub data Case {
   opened_on: Day,
   // The voucher's last day, before any are added back.
   original_deadline: Day,
+  closing: Closing? = none,
 } where tenant.id != landlord.id and tenant.id != caseworker.id and landlord.id != caseworker.id
 
 pub fn Case.person(self, party: Party) -> read Person {

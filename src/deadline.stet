@@ -15,19 +15,21 @@ pub fn timeline_of(case: Case, messages: [Message], today: Day) -> Timeline {
 
   // Each such day of the office's is added back once, and no other day is.
   claim result.deadline()
-    == case.original_deadline
-      + range_list(case.opened_on, today).count(day => had_open_request(messages, :office, day))
+    == case.original_deadline + range_list(case.opened_on, case.closing?.day else today)
+      .count(day => had_open_request(messages, :office, day))
 
   Timeline {
     first_day: case.opened_on,
-    today,
+    today: case.closing?.day else today,
     original_deadline: case.original_deadline,
     waits: waits_in(messages),
+    is_closed: case.closing is not none,
   }
 }
 
 // Nothing that anyone writes today can take back a day that was added, or add one that has ended.
 pub proof fn the_past_is_settled(case: Case, messages: [Message], more: [Message], today: Day) {
+  require case.closing is none
   require more.size == messages.size + 1 and more[messages.size].day >= today
   require every number in 0..messages.size { identical(more[number], messages[number]) }
   claim timeline_of(case, more, today).deadline() == timeline_of(case, messages, today).deadline()

@@ -2,12 +2,15 @@
 import calls
 import codec
 import time
-import server/backend { After, Staff, Tx }
+import server/backend { After, Now, Staff, Tx, User }
 import server/members
 import server/password_reset
+import ../share/calendar { Day }
+import ./access
 import ./account
 import ./account_mail
 import ./case { Case, Person }
+import ./deadline
 import ./office_time { day_at }
 import ./state { database, State, UserName }
 
@@ -18,6 +21,20 @@ pub data NewCase {
   tenant_email: Text,
   landlord_name: UserName,
   landlord_email: Text,
+}
+
+// What a new case can take from an earlier one, when the tenant tries another home.
+pub data CarriedOver { tenant_name: Text, tenant_email: Text, deadline: time.Date }
+
+export query carried_over(user: User, now: Now, id: Text?) -> CarriedOver? {
+  earlier = access.thread_as_caseworker(database.state(), user, try id)
+  last_day =
+    deadline.timeline_of(earlier.case, earlier.messages, day_at(now, earlier.case.zone)).deadline()
+  CarriedOver {
+    tenant_name: earlier.case.tenant.name,
+    tenant_email: database.members().get(earlier.case.tenant.id)?.name else "",
+    deadline: time.Date.from_day_number(Day(last_day)),
+  }
 }
 
 // A voucher lasts a few months, so a later deadline is a slip of the keyboard.
@@ -41,8 +58,8 @@ Opening is backend.Change {
     check_people(db, tenant, landlord, caseworker)
 
     zone = db.zone
-    (today, deadline) = (day_at(tx.now, zone), @details.deadline.day_number())
-    check_term(deadline - today)
+    (today, last_day) = (day_at(tx.now, zone), @details.deadline.day_number())
+    check_term(last_day - today)
     db.cases.insert(@id, Case {
       address: @details.address,
       tenant,
@@ -50,7 +67,7 @@ Opening is backend.Change {
       caseworker,
       zone,
       opened_on: today,
-      original_deadline: deadline,
+      original_deadline: last_day,
     })
 
     @id

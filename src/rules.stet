@@ -2,6 +2,7 @@
 import server/private_rows
 import server/saved_state { Tx }
 import ./case { Case }
+import ./deadline
 import ./message { Message }
 import ./office_time { day_at }
 import ./roles { Role }
@@ -19,7 +20,27 @@ pub fn opens_cases_today(before: State, after: State, tx: Tx) -> Bool {
 }
 
 pub fn keeps_terms(before: State, after: State) -> Bool {
-  after.cases.all_old_rows(before.cases, _ => false)
+  after.cases.all_changes(before.cases, (_, old_case, new_case) => {
+    was = old_case else return true
+    new_case is some(case) and case == Case { ..was, closing: case.closing }
+  })
+}
+
+pub fn closes_fairly(before: State, after: State, tx: Tx) -> Bool {
+  after.cases.all_changes(before.cases, (id, old_case, new_case) => {
+    closing = new_case?.closing else return true
+    was = old_case else return false
+    messages = before.messages_for(private_rows.read_as(id))
+    was.caseworker.id == tx.user_id
+      and closing.day == day_at(tx.now, was.zone)
+      and (closing.outcome != :expired
+        or deadline.timeline_of(was, messages, closing.day).deadline() < closing.day)
+  })
+}
+
+pub fn leaves_closed_cases(before: State, after: State) -> Bool {
+  after.cases.all_old_rows(before.cases, case => case.closing is none)
+    and all_new_messages(before, after, (_, case, _) => case.closing is none)
 }
 
 // ## Messages

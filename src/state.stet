@@ -23,7 +23,7 @@ pub CaseIndexes is store.Indexes<Text, Case> {
     @person.add(case.caseworker.id)
 
     // With two cases open, a tenant could have the same day added back in both.
-    @open_for_tenant.add_unique(case.tenant.id)
+    if case.closing is none { @open_for_tenant.add_unique(case.tenant.id) }
   }
 }
 
@@ -83,6 +83,11 @@ pub State is saved_state.Stored {
       "a case keeps the terms that it was opened with",
       rules.keeps_terms(before, after),
     )
+    tx.guard_rule(
+      "only its caseworker closes a case, on that day, and not as expired while days are left",
+      rules.closes_fairly(before, after, tx),
+    )
+    tx.guard_rule("a closed case never changes", rules.leaves_closed_cases(before, after))
     tx.guard_rule("a thread only grows at its end", rules.only_appends(before, after))
     tx.guard_rule(
       "only a party writes in a thread, in their own name",

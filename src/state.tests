@@ -1,8 +1,10 @@
 // These tests break each rule in `State.rules` on purpose. The mutations never do, so nothing else
 // would notice if a rule were weakened or removed.
 import ../share/act { Act }
+import ../share/calendar { Day }
+import ../share/outcome { Outcome }
 import ../share/party { Party }
-import ./case { Person }
+import ./case { Closing, Person }
 
 // It's noon on day 10 at the office.
 const now = Moment.epoch() + 24h * 10 + 17h
@@ -46,9 +48,9 @@ fn role_of(user_id: Str) -> Role {
 
 // Returns the rule that stops this edit by `user_id`. It starts from the case "elm", in which the
 // tenant's request 0 to the office is open, and the landlord has answered her request 1.
-fn broken_rule(user_id: Str, make_edit: fn(edit State)) -> Text? {
+fn broken_rule(user_id: Str, case: Case = sample_case(), make_edit: fn(edit State)) -> Text? {
   var before = State {}
-  before.cases.insert("elm", sample_case())
+  before.cases.insert("elm", case)
   write(edit before, 0, Message { ..message_from(:tenant), act: :request(:office) })
   write(edit before, 1, Message { ..message_from(:tenant), act: :request(:landlord) })
   write(edit before, 2, Message { ..message_from(:landlord), act: :answer(1) })
@@ -128,4 +130,26 @@ test "a request goes to another party, and ends once, by their answer or its wit
   expect Party.all.filter(party => may(party, :withdrawal(0))) == [:tenant]
   number = each(1, 2, 3)
   expect not Party.all.any(party => may(party, :answer(number)) or may(party, :withdrawal(number)))
+}
+
+fn closed(case: Case, outcome: Outcome, day: Day = 10) -> Case {
+  Case { ..case, closing: Closing { outcome, day } }
+}
+
+test "only its caseworker closes a case, on that day, and not as expired while days are left" {
+  case = sample_case()
+  expect broken_rule("cam", db => db.cases.put("elm", closed(case, :approved))) is none
+  expect broken_rule(each("tia", "cole", "max"), db => db.cases.put("elm", closed(case, :approved)))
+    is not none
+  expect broken_rule("cam", db => db.cases.put("elm", closed(case, :approved, day: 9))) is not none
+
+  ending = Case { ..case, original_deadline: Day(each(9, 10)) }
+  refusal = broken_rule("cam", case: ending, db => db.cases.put("elm", closed(ending, :expired)))
+  expect (refusal is none) == (ending.original_deadline == 9)
+}
+
+test "a closed case never changes" {
+  (rule, case) = ("a closed case never changes", closed(sample_case(), :approved))
+  expect broken_rule("cam", case: case, db => db.cases.put("elm", sample_case())) == rule
+  expect broken_rule("cam", case: case, db => write(edit db, 3, message_from(:office))) == rule
 }

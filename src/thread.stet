@@ -4,6 +4,7 @@ import server/backend { Now, Tx, User }
 import server/private_rows { Private }
 import ../share/act { Act }
 import ../share/calendar { Day, Zone }
+import ../share/outcome { Outcome }
 import ../share/party { Party }
 import ../share/timeline { Timeline }
 import ./access { Thread }
@@ -25,7 +26,6 @@ pub data ShownMessage {
   day: Day,
   act: Act,
   text: Text,
-  is_open_request: Bool,
   // For a request, the number of the message that answered or withdrew it.
   ended_by: Int?,
 }
@@ -37,6 +37,7 @@ pub data ShownThread {
   my_party: Party,
   zone: Zone,
   timeline: Timeline,
+  outcome: Outcome?,
   messages: List<ShownMessage>,
 }
 
@@ -54,6 +55,7 @@ export query show(user: User, now: Now, db: State, id: Text) -> ShownThread {
     my_party: thread.party,
     zone: case.zone,
     timeline: deadline.timeline_of(case, thread.messages, day_at(now, case.zone)),
+    outcome: case.closing?.outcome,
     messages: List.filled_by(thread.messages.size, number => shown(thread, number)),
   }
 }
@@ -70,7 +72,6 @@ fn shown(thread: Thread, number: Int) -> ShownMessage {
     day: message.day,
     act: message.act,
     text: message.text,
-    is_open_request: is_request and ended_by is none,
     ended_by,
   }
 }
@@ -85,6 +86,7 @@ export mutation post(
   text: MessageText,
 ) {
   thread = access.thread(db, user, id)
+  thread.check_not_closed()
   requests.check_act(thread.messages, thread.party, act)
   if act.ends() is none { check_room(thread) }
   message = Message {

@@ -1,8 +1,10 @@
 // One case, as one of its parties sees it.
 import avatar { Avatar }
 import ../../share/act { Act }
+import ../../share/outcome { Outcome }
 import ../../share/party { Party }
 import ../../src/thread { ShownThread }
+import ./close_dialog { CloseDialog }
 import ./composer { Composer }
 import ./layout { Shell }
 import ./messages { Messages }
@@ -12,6 +14,7 @@ import ./standing { Standing }
 view CaseScreen(id: Text) at "/cases/{id}" in Shell {
   live thread = await Server.thread.show(id)
   var act = Act.remark
+  var is_closing = false
 
   <title>{@thread.address}</title>
   <header>
@@ -19,21 +22,41 @@ view CaseScreen(id: Text) at "/cases/{id}" in Shell {
       <h1>{@thread.address}</h1>
       <p>"Voucher held by {@thread.names.tenant}"</p>
     </hgroup>
+    if @thread.my_party is :office and @thread.outcome is none {
+      <button on.click={@is_closing = true}>"Close the case"</button>
+    }
   </header>
+  if @is_closing {
+    <CloseDialog thread={@thread} on.close={@is_closing = false}/>
+  }
+  if @thread.outcome is some(outcome) { <ClosedNotice thread={@thread} outcome={outcome}/> }
   <Standing thread={@thread}/>
   <div class="case">
-    <OpenRequests
-      thread={@thread}
-      on.answer={
-        @act = :answer(value)
-        Window.focus("composer")
-      }
-    />
+    if @thread.outcome is none {
+      <OpenRequests
+        thread={@thread}
+        on.answer={
+          @act = :answer(value)
+          Window.focus("composer")
+        }
+      />
+    }
     <div class="conversation stack">
-      <Composer thread={@thread} act={edit @act}/>
+      if @thread.outcome is none { <Composer thread={@thread} act={edit @act}/> }
       <Messages thread={@thread}/>
     </div>
     <People thread={@thread}/>
+  </div>
+}
+
+view ClosedNotice(thread: ShownThread, outcome: Outcome) {
+  <div class="alert closed" class.success={outcome is :approved} role="status">
+    <p>
+      <strong>"{outcome.title}."</strong> " This case is closed, and its thread is kept as it was."
+    </p>
+    if thread.my_party is :office and outcome is :fell_through {
+      <a class="button" href="/cases/new?after={thread.id}">"Try another home"</a>
+    }
   </div>
 }
 

@@ -53,12 +53,12 @@ view Column(timeline: Timeline, day: Int, deadline: Int, ...div) {
   <div
     class="day"
     class.ended={day < timeline.today}
-    class.today={day == timeline.today}
+    class.today={timeline.is_today(day)}
     class.added={timeline.original_deadline < day <= deadline}
     class.late={day > deadline}
     ...
   >
-    if day <= timeline.today {
+    if day < timeline.today or timeline.is_today(day) {
       for party in timeline.parties_on(day) key party { <i class={party.name}></i> }
     }
   </div>

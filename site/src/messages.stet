@@ -9,7 +9,7 @@ pub view Messages(thread: ShownThread) {
   for message in thread.messages.reversed() {
     if thread.messages.get(message.number + 1)?.day != message.day {
       <h3 class="day-heading">
-        if message.day == thread.timeline.today { "Today" } else { {weekday_date(message.day)} }
+        if thread.timeline.is_today(message.day) { "Today" } else { {weekday_date(message.day)} }
       </h3>
     }
     <MessageCard thread={thread} message={message}/>
@@ -43,6 +43,7 @@ view Request(thread: ShownThread, request: ShownMessage, asked: Party) {
 
   // An answer may not have settled the matter, and the app can't judge that.
   live may_repeat = request.party == thread.my_party
+    and not thread.timeline.is_closed
     and @ending?.act == :answer(request.number)
     and not thread.messages[request.number + 1..].any(later => {
       later.act == request.act and later.text == request.text
@@ -56,6 +57,7 @@ view Request(thread: ShownThread, request: ShownMessage, asked: Party) {
         match @ending {
           some(ended) if ended.act is :answer(_) => "Answered {short_date(ended.day)}"
           some(ended) => "Withdrawn {short_date(ended.day)}"
+          none if thread.timeline.is_closed => "Open when the case closed"
           none => "Still open"
         }
       </span>

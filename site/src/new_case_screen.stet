@@ -4,8 +4,10 @@ import ../../src/office
 import ../../src/opening
 import ./layout { Field, Shell }
 
-view NewCaseScreen() at "/cases/new" in Shell {
+// `after` is the id of a case whose home fell through.
+view NewCaseScreen(after: Text? = none) at "/cases/new" in Shell {
   live zone = await Server.office.zone()
+  live earlier = await Server.opening.carried_over(after)
 
   <title>"Open a case"</title>
   <hgroup>
@@ -20,8 +22,21 @@ view NewCaseScreen() at "/cases/new" in Shell {
     }
   >
     <div class="columns">
-      <Field label="Tenant's name" name="tenant_name" required autocomplete="off"/>
-      <Field label="Tenant's email" name="tenant_email" type="email" required autocomplete="off"/>
+      <Field
+        label="Tenant's name"
+        name="tenant_name"
+        value={@earlier?.tenant_name}
+        required
+        autocomplete="off"
+      />
+      <Field
+        label="Tenant's email"
+        name="tenant_email"
+        value={@earlier?.tenant_email}
+        type="email"
+        required
+        autocomplete="off"
+      />
     </div>
     <div class="columns">
       <Field label="Landlord's name" name="landlord_name" required autocomplete="off"/>
@@ -35,8 +50,17 @@ view NewCaseScreen() at "/cases/new" in Shell {
     </div>
     <div class="columns">
       <Field label="Address of the home" name="address" required autocomplete="off"/>
-      <Field label="Last day of the voucher" name="deadline" type="date" required/>
+      <Field
+        label="Last day of the voucher"
+        name="deadline"
+        value={@earlier?.deadline}
+        type="date"
+        required
+      />
     </div>
+    if @earlier is not none {
+      <p class="alert">"That last day includes the days that were added back for the last home."</p>
+    }
     <p class="muted">
       "Check these, since they can't be changed later. The count starts today, and each day ends at midnight, {@zone.title}."
     </p>

@@ -6,22 +6,18 @@ import ./words { days, short_date }
 
 // `on.answer` is given the number of the request that the reader wants to answer.
 pub view OpenRequests(thread: ShownThread, on.answer: Int) {
-  live open = thread.messages
-    .filter(message => message.is_open_request)
-    .sorted_by(message => message.act != :request(thread.my_party))
+  live open = thread.timeline.open_waits().sorted_by(wait => wait.party != thread.my_party)
 
   <aside class="stack" aria-label="Open requests">
     <h2>"Open requests"</h2>
     if @open.is_empty() { <p class="muted">"Nobody is being waited on."</p> }
-    for message in @open {
-      if message.act is :request(asked) {
-        <RequestCard
-          thread={thread}
-          request={message}
-          asked={asked}
-          on.answer={on.answer(message.number)}
-        />
-      }
+    for wait in @open key wait.request {
+      <RequestCard
+        thread={thread}
+        request={thread.messages[wait.request]}
+        asked={wait.party}
+        on.answer={on.answer(wait.request)}
+      />
     }
   </aside>
 }

@@ -37,10 +37,15 @@ pub view Figures(timeline: Timeline) {
       </dd>
     </div>
     <div>
-      <dt>"Time left"</dt>
-      <dd class="figure" class.danger={timeline.days_left() <= 7}>{time_left(timeline)}</dd>
-      if timeline.waited_on(:office, timeline.today) and timeline.days_left() >= 0 {
-        <dd>"Paused while the office is asked"</dd>
+      if timeline.is_closed {
+        <dt>"Closed"</dt>
+        <dd class="figure">{short_date(timeline.today)}</dd>
+      } else {
+        <dt>"Time left"</dt>
+        <dd class="figure" class.danger={timeline.days_left() <= 7}>{time_left(timeline)}</dd>
+        if timeline.waited_on(:office, timeline.today) and timeline.days_left() >= 0 {
+          <dd>"Paused until the office answers"</dd>
+        }
       }
     </div>
     <div class="office">

@@ -31,6 +31,10 @@ pub fn parties_phrase(parties: [Party]) -> Text {
 
 // Says whose day this was, and whether it's added back.
 pub fn day_story(timeline: Timeline, day: Int) -> Text {
+  if timeline.is_closed and day == timeline.today {
+    return "The case was closed on {weekday_date(day)}, so the count stopped there."
+  }
+
   parties = parties_phrase(timeline.parties_on(day))
   match (day < timeline.today, timeline.waited_on(:office, day)) {
     (true, true) => "{weekday_date(day)} ended waiting on {parties}, so it was added back."

@@ -1,0 +1,31 @@
+// A caseworker closes a case, which stops its count for good.
+import calls { Seen }
+import server/backend { Tx, User }
+import ../share/outcome { Outcome }
+import ./access
+import ./case { Case, Closing }
+import ./deadline
+import ./office_time { day_at }
+import ./state { State }
+
+// `open_requests` are those that the caseworker was shown, so that they don't cut off one that
+// they haven't read.
+export mutation close(
+  user: User,
+  edit db: State,
+  edit tx: Tx,
+  id: Text,
+  open_requests: Seen<List<Int>>,
+  outcome: Outcome,
+) {
+  thread = access.thread_as_caseworker(db, user, id)
+  thread.check_not_closed()
+  today = day_at(tx.now, thread.case.zone)
+  timeline = deadline.timeline_of(thread.case, thread.messages, today)
+  open_requests.check_unchanged(timeline.open_waits().map(wait => wait.request))
+  if outcome is :expired and timeline.days_left() >= 0 {
+    fail calls.invalid("The voucher hasn't run out, counting the days that were added back.")
+  }
+
+  db.cases.put(id, Case { ..thread.case, closing: Closing { outcome, day: today } })
+}
