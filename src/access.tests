@@ -1,20 +1,25 @@
 import server/access_test { Customer }
-import server/scenarios { anonymous }
+import server/scenarios { TestClient, anonymous }
 import server/two_worlds
 import ./account { joined, signed_in }
+import ./closing { close_case }
 import ./main { play }
 import ./opening { NewCase, new_case, open_case }
 import ./people { invited }
-import ./thread { say }
+import ./requests { answer, ask, withdraw }
+import ./thread
 
-// This fails if a user can see or change what's another's, or use what's only for staff. It finds
-// each export by itself, so keep it when you replace the example. If the app is meant to share
-// something, list that here.
-test "each route keeps users apart" with scenarios {
+// This fails if a party to one case can see or change another, or if anyone can use what's above
+// their role. It finds each export by itself.
+test "each route keeps cases apart" with scenarios {
   set_time_limit(5m)
-  access_test.run(play, set_up_users, [
+  access_test.run(play, set_up_case, [
     :shared("/_calls/account/join"),
     :shared("/_calls/reset/*"),
+    // Every caseworker has the same list of accounts, and can open a case for anyone on it.
+    :shared("/_calls/people/*"),
+    :shared("/_calls/office/zone"),
+    :shared("/_calls/opening/open"),
   ])
 }
 
@@ -47,28 +52,45 @@ test "nobody outside a case can tell that something was written in it" with scen
   })
 }
 
+const only_for_staff = "/_calls/people/* /_calls/office/* /_calls/opening/* /_calls/closing/*"
+
 // List what a lower role may use after `except`, so that a route that's added later is refused too.
-const only_for_admins = """
-  /_calls/people/* except /_calls/people/list /_calls/people/invite /_calls/people/withdraw
-  /_calls/people/set_disabled
+const only_for_managers = """
+  /_calls/people/* /_calls/office/* except /_calls/people/list /_calls/people/invite
+  /_calls/people/withdraw /_calls/people/set_disabled /_calls/office/zone
   """
 
-// This is called for each of two users, on one server. If the test can't make an export work, it
-// prints a line to add here, and a release waits for that.
-fn set_up_users(name: Str) -> Customer {
-  (user, signed_out, admin) = (joined(name), joined("old-{name}"), signed_in("admin"))
+// This is called twice on one server. Each call makes a case with three parties of its own.
+fn set_up_case(name: Str) -> Customer {
+  (manager, signed_out) = (signed_in("admin"), joined("old-{name}"))
   expect signed_out.post("/_calls/sign_out", "").status() == 204
-  ((clerk, _), (leaver, leaver_id)) =
-    (invited("clerk-{name}", :caseworker), invited("left-{name}", :caseworker))
-  _ = joined("landlord-{name}")
-  details = NewCase { ..new_case(name, "landlord-{name}"), address: "12 {name} St" }
-  id = clerk.send(Server.opening.open(details))
-  say(user, id, "Hello from {name}")
+  (tenant, (landlord, _), (caseworker, _)) =
+    (joined(name), invited("landlord-{name}"), invited("caseworker-{name}", :caseworker))
+  (leaver, leaver_id) = invited("left-{name}")
+
+  earlier = open_for(caseworker, name, "left-{name}")
+  _ = leaver.send(Server.thread.show(earlier))
+  close_case(caseworker, earlier, :fell_through)
+  _ = caseworker.send(Server.opening.carried_over(earlier))
+
+  id = open_for(caseworker, name, "landlord-{name}")
+  answer(caseworker, id, ask(tenant, id, :office, "A question from {name}"))
+  withdraw(caseworker, id, ask(caseworker, id, :landlord))
   Customer {
-    people: [user],
-    staff: [copy admin, copy clerk],  // They may see every user's data.
-    staff_only: ["/_calls/people/*", "/_calls/office/*", "/_calls/opening/open"],
-    refused: [(signed_out, "/_calls/account/my_name"), (clerk, only_for_admins)],
-    leavers: [(leaver, admin.new_call(Server.people.set_disabled(leaver_id, true)))],
+    people: [copy caseworker, copy tenant, copy landlord],
+    // The second test below shows that a manager learns nothing of a thread.
+    staff: [copy manager],
+    refused: [
+      (signed_out, "/_calls/account/my_name"),
+      (tenant, only_for_staff),
+      (landlord, only_for_staff),
+      (caseworker, only_for_managers),
+    ],
+    leavers: [(leaver, manager.new_call(Server.people.set_disabled(leaver_id, true)))],
   }
+}
+
+fn open_for(caseworker: TestClient, tenant: Str, landlord: Str) -> Text {
+  details = NewCase { ..new_case(tenant, landlord), address: "12 {tenant} St" }
+  caseworker.send(Server.opening.open(details))
 }
