@@ -27,6 +27,11 @@ pub fn Timeline.open_waits(self) -> List<Wait> {
   @waits.filter(wait => not @is_closed and wait.ended_on is none)
 }
 
+// How many days ago the oldest open request to `party` was made, or none if there isn't one.
+pub fn Timeline.longest_open_wait(self, party: Party) -> Int? {
+  @open_waits().filter(wait => wait.party == party).map(wait => Int(@today) - wait.asked_on).max()
+}
+
 // For today, this says who will have been waited on if nothing changes before midnight.
 pub fn Timeline.waited_on(self, party: Party, day: Int) -> Bool {
   @waits.any(wait => wait.party == party and wait.is_open_at_end_of(day))
@@ -54,6 +59,8 @@ pub fn Timeline.deadline(self) -> Int { @original_deadline + @days_added_back() 
 
 // This is 0 on the last day, and negative after it.
 pub fn Timeline.days_left(self) -> Int { @deadline() - @today }
+
+pub fn Timeline.is_running_short(self) -> Bool { @days_left() <= 7 }
 
 // When midnight comes, a tenant who is waiting on the office has as many days left as before, and
 // any other has one fewer.

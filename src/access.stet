@@ -54,8 +54,10 @@ pub fn Thread.check_not_closed(self) {
 
 const no_such_case = "That isn't one of your cases."
 
-// The ids of the cases that a user is a party to.
-pub fn case_ids(db: State, user: User) -> List<Text> {
-  named_in = db.cases.all_with_key(it => it.person, user.id).keys()
-  named_in.filter(id => db.cases.get(id) is some(case) and party_of(user, case) is not none)
+// The ids of the cases that a user is a party to, either the closed ones or the open ones.
+pub fn case_ids(db: State, user: User, are_closed: Bool) -> List<Text> {
+  db.cases.all_with_key(it => it.person, user.id).keys().filter(id => {
+    case = db.cases.get(id) else return false
+    party_of(user, case) is not none and are_closed == (case.closing is not none)
+  })
 }

@@ -78,7 +78,7 @@ fn set_up_case(name: Str) -> Customer {
   withdraw(caseworker, id, ask(caseworker, id, :landlord))
   Customer {
     people: [copy caseworker, copy tenant, copy landlord],
-    // The second test below shows that a manager learns nothing of a thread.
+    // The last test above shows that a manager learns nothing of a thread.
     staff: [copy manager],
     refused: [
       (signed_out, "/_calls/account/my_name"),

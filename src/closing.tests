@@ -82,7 +82,8 @@ test "the next home starts from the deadline that was earned, in a thread of its
     cam.type("Address of the home", "3 Oak St")
     cam.click("Open the case")
     expect cam.texts(css(".figure")) == ["Monday, Mar 15", "6 days", "0 days"]
-    expect cast.tia.send(Server.cases.mine()).size == 2
-    expect cast.leo.send(Server.cases.mine()).size == 1
+    expect cast.tia.send(Server.cases.mine()).map(it => copy it.address) == ["3 Oak St"]
+    expect cast.tia.send(Server.cases.mine(true)).size == 1
+    expect cast.leo.send(Server.cases.mine()).is_empty()
   })
 }

@@ -42,7 +42,7 @@ pub view Figures(timeline: Timeline) {
         <dd class="figure">{short_date(timeline.today)}</dd>
       } else {
         <dt>"Time left"</dt>
-        <dd class="figure" class.danger={timeline.days_left() <= 7}>{time_left(timeline)}</dd>
+        <dd class="figure" class.danger={timeline.is_running_short()}>{time_left(timeline)}</dd>
         if timeline.waited_on(:office, timeline.today) and timeline.days_left() >= 0 {
           <dd>"Paused until the office answers"</dd>
         }

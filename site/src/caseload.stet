@@ -1,0 +1,109 @@
+// A caseworker's cases, beginning with those that have waited longest on the office.
+import fields
+import extra/data_table { DataTable, column }
+import ../../src/cases { Summary }
+import ./case_cards { WaitingOn }
+import ./day_bar { SmallBar }
+import ./words { days, short_date, time_left }
+
+pub view CaseloadStats(cases: List<Summary>) {
+  live waiting_on_me =
+    cases.count(case => case.timeline.longest_open_wait(case.my_party) is not none)
+  live running_short = cases.count(case => case.timeline.is_running_short())
+
+  <dl class="stats">
+    <div><dt>"Open cases"</dt><dd>{cases.size}</dd></div>
+    <div><dt>"Waiting on you"</dt><dd>{@waiting_on_me}</dd></div>
+    <div><dt>"A week or less left"</dt><dd>{@running_short}</dd></div>
+    <div>
+      <dt>"Days added back"</dt><dd>{cases.sum(case => case.timeline.days_added_back())}</dd>
+    </div>
+  </dl>
+}
+
+// What the table sorts and searches by. `index` is the case's place in the list.
+pub data Row {
+  index: Int,
+  tenant: Text,
+  address: Text,
+  landlord: Text,
+  my_wait: Int?,
+  days_left: Int,
+  added_back: Int,
+  outcome: Text,
+  closed_on: Int,
+}
+
+pub Row is fields.Fields
+
+fn row_of(index: Int, case: Summary) -> Row {
+  Row {
+    index,
+    tenant: case.tenant,
+    address: case.address,
+    landlord: case.landlord,
+    my_wait: case.timeline.longest_open_wait(case.my_party),
+    days_left: case.timeline.days_left(),
+    added_back: case.timeline.days_added_back(),
+    outcome: case.outcome?.title else "",
+    closed_on: case.timeline.today,
+  }
+}
+
+fn columns_for(are_closed: Bool) -> List<data_table.Column> {
+  var columns: List<data_table.Column> = [
+    column("tenant", "Tenant and home", cell_class: "wrap", also_shows: ["address", "landlord"]),
+    column("bar", "Whose days", has_data: false),
+  ]
+
+  if are_closed {
+    columns.push(column("outcome", "Outcome", filter: true))
+    columns.push(column("closed_on", "Closed", searchable: false))
+  } else {
+    columns.push(column("my_wait", "Waiting on", cell_class: "wrap", searchable: false))
+    columns.push(column("days_left", "Time left", searchable: false))
+  }
+
+  columns.push(column("added_back", "Added back", searchable: false))
+  columns
+}
+
+pub view Caseload(cases: List<Summary>, are_closed: Bool = false) {
+  live rows = List.filled_by(cases.size, index => row_of(index, cases[index]))
+  live table = data_table.table(
+    @rows,
+    row => copy cases[row.index].id,
+    columns_for(are_closed),
+    default_sort: if are_closed { "-closed_on" } else { "-my_wait,days_left" },
+  )
+
+  if cases.is_empty() {
+    <p class="empty">
+      if are_closed {
+        "You haven't closed a case yet."
+      } else {
+        "When a tenant finds a home, open a case for it."
+      }
+    </p>
+  } else {
+    <DataTable table={@table} label="Cases" class="caseload">
+      view cell(row, field) {
+        case = cases.get(row.index) else return
+        match field {
+          "tenant" => <div>
+            <a class="row-link" href="/cases/{case.id}">{case.tenant}</a>
+            <small>{case.address}</small>
+          </div>
+          "bar" => <SmallBar timeline={case.timeline}/>
+          "my_wait" => <WaitingOn case={case}/>
+          "days_left" => <span class.danger={case.timeline.is_running_short()}>
+            {time_left(case.timeline)}
+          </span>
+          "added_back" => "{days(row.added_back)}"
+          "closed_on" => "{short_date(row.closed_on)}"
+          else => "{row.outcome}"
+        }
+      }
+    </DataTable>
+  }
+}
