@@ -8,6 +8,7 @@ import ./opening { NewCase, new_case, open_case }
 import ./people { invited }
 import ./requests { answer, ask, withdraw }
 import ./thread
+import ./handover
 
 // This fails if a party to one case can see or change another, or if anyone can use what's above
 // their role. It finds each export by itself.
@@ -19,7 +20,10 @@ test "each route keeps cases apart" with scenarios {
     // Every caseworker has the same list of accounts, and can open a case for anyone on it.
     :shared("/_calls/people/*"),
     :shared("/_calls/office/zone"),
+    :shared("/_calls/handover/colleagues"),
     :shared("/_calls/opening/open"),
+    // A case can be handed to any caseworker, who can then read it.
+    :shared_input("/_calls/handover/pass_case", "successor_id"),
   ])
 }
 
@@ -52,11 +56,12 @@ test "nobody outside a case can tell that something was written in it" with scen
   })
 }
 
-const only_for_staff = "/_calls/people/* /_calls/office/* /_calls/opening/* /_calls/closing/*"
+const only_for_staff =
+  "/_calls/people/* /_calls/office/* /_calls/opening/* /_calls/closing/* /_calls/handover/*"
 
 // List what a lower role may use after `except`, so that a route that's added later is refused too.
 const only_for_managers = """
-  /_calls/people/* /_calls/office/* except /_calls/people/list /_calls/people/invite
+  /_calls/people/* /_calls/office/* /_calls/handover/move_caseload except /_calls/people/list /_calls/people/invite
   /_calls/people/withdraw /_calls/people/set_disabled /_calls/office/zone
   """
 
@@ -64,7 +69,7 @@ const only_for_managers = """
 fn set_up_case(name: Str) -> Customer {
   (manager, signed_out) = (signed_in("admin"), joined("old-{name}"))
   expect signed_out.post("/_calls/sign_out", "").status() == 204
-  (tenant, (landlord, _), (caseworker, _)) =
+  (tenant, (landlord, _), (caseworker, caseworker_id)) =
     (joined(name), invited("landlord-{name}"), invited("caseworker-{name}", :caseworker))
   (leaver, leaver_id) = invited("left-{name}")
 
@@ -74,6 +79,9 @@ fn set_up_case(name: Str) -> Customer {
   _ = caseworker.send(Server.opening.carried_over(earlier))
 
   id = open_for(caseworker, name, "landlord-{name}")
+  (_, colleague_id) = invited("colleague-{name}", :caseworker)
+  caseworker.send(Server.handover.pass_case(id, colleague_id))
+  manager.send(Server.handover.move_caseload(colleague_id, caseworker_id))
   answer(caseworker, id, ask(tenant, id, :office, "A question from {name}"))
   withdraw(caseworker, id, ask(caseworker, id, :landlord))
   Customer {

@@ -12,6 +12,9 @@ pub data Person { id: Text, name: Text }
 
 pub data Closing { outcome: Outcome, day: Day }
 
+// A change of caseworker.
+pub data Handover { from: Person, to: Person, by: Person, day: Day }
+
 pub data Case {
   address: Address,
   tenant: Person,
@@ -21,6 +24,7 @@ pub data Case {
   opened_on: Day,
   // The voucher's last day, before any are added back.
   original_deadline: Day,
+  handovers: List<Handover> = [],
   closing: Closing? = none,
 } where tenant.id != landlord.id and tenant.id != caseworker.id and landlord.id != caseworker.id
 

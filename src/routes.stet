@@ -5,6 +5,7 @@ import ./account
 import ./account_mail
 import ./cases
 import ./closing
+import ./handover
 import ./office
 import ./opening
 import ./people
@@ -24,6 +25,7 @@ pub fn add(edit router: backend.Router) {
   account.add_routes(edit router)
   cases.add_routes(edit router)
   closing.add_routes(edit router)
+  handover.add_routes(edit router)
   office.add_routes(edit router)
   opening.add_routes(edit router)
   people.add_routes(edit router)

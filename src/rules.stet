@@ -22,7 +22,28 @@ pub fn opens_cases_today(before: State, after: State, tx: Tx) -> Bool {
 pub fn keeps_terms(before: State, after: State) -> Bool {
   after.cases.all_changes(before.cases, (_, old_case, new_case) => {
     was = old_case else return true
-    new_case is some(case) and case == Case { ..was, closing: case.closing }
+    case = new_case else return false
+    case.address == was.address
+      and case.tenant == was.tenant
+      and case.landlord == was.landlord
+      and case.zone == was.zone
+      and case.opened_on == was.opened_on
+      and case.original_deadline == was.original_deadline
+  })
+}
+
+pub fn records_handovers(before: State, after: State, tx: Tx) -> Bool {
+  after.cases.all_changes(before.cases, (_, old_case, new_case) => {
+    (some(was), some(case)) = (old_case, new_case) else return true
+    if case.caseworker == was.caseworker { return case.handovers == was.handovers }
+    latest = case.handovers.last() else return false
+    is_recorded = case.handovers[..case.handovers.size - 1] == was.handovers[..]
+      and latest.from == was.caseworker
+      and latest.to == case.caseworker
+      and latest.by.id == tx.user_id
+      and latest.day == day_at(tx.now, was.zone)
+    is_managing = tx.role >= Role.manager.rank() and case.caseworker.id != tx.user_id
+    is_recorded and (was.caseworker.id == tx.user_id or is_managing)
   })
 }
 

@@ -14,16 +14,22 @@ import ./rules
 pub type UserName = Text
   where not it.is_blank() and it.char_count() <= 100, "Enter a name of up to 100 characters."
 
-pub data CaseIndexes { person: store.Index<Text>, open_for_tenant: store.Index<Text> }
+pub data CaseIndexes {
+  person: store.Index<Text>,
+  open_for_caseworker: store.Index<Text>,
+  open_for_tenant: store.Index<Text>,
+}
 
 pub CaseIndexes is store.Indexes<Text, Case> {
   fn add_keys(edit self, _id: Text, case: Case) {
     @person.add(case.tenant.id)
     @person.add(case.landlord.id)
     @person.add(case.caseworker.id)
+    if case.closing is not none { return }
+    @open_for_caseworker.add(case.caseworker.id)
 
     // With two cases open, a tenant could have the same day added back in both.
-    if case.closing is none { @open_for_tenant.add_unique(case.tenant.id) }
+    @open_for_tenant.add_unique(case.tenant.id)
   }
 }
 
@@ -38,6 +44,11 @@ pub type State {
 }
 
 pub State is store.Tables
+
+// The ids of the open cases in which someone is the caseworker.
+pub fn State.open_cases_of(self, caseworker_id: Str) -> List<Text> {
+  @cases.all_with_key(it => it.open_for_caseworker, caseworker_id).keys()
+}
 
 // The messages of the case that `reader` is for, oldest first.
 pub fn State.messages_for(self, reader: Reader) -> List<Message> {
@@ -86,6 +97,10 @@ pub State is saved_state.Stored {
     tx.guard_rule(
       "only its caseworker closes a case, on that day, and not as expired while days are left",
       rules.closes_fairly(before, after, tx),
+    )
+    tx.guard_rule(
+      "a case is handed over on the record, by its caseworker or by a manager who doesn't take it",
+      rules.records_handovers(before, after, tx),
     )
     tx.guard_rule("a closed case never changes", rules.leaves_closed_cases(before, after))
     tx.guard_rule("a thread only grows at its end", rules.only_appends(before, after))

@@ -4,7 +4,7 @@ import ../share/act { Act }
 import ../share/calendar { Day }
 import ../share/outcome { Outcome }
 import ../share/party { Party }
-import ./case { Closing, Person }
+import ./case { Closing, Handover, Person }
 
 // It's noon on day 10 at the office.
 const now = Moment.epoch() + 24h * 10 + 17h
@@ -152,4 +152,26 @@ test "a closed case never changes" {
   (rule, case) = ("a closed case never changes", closed(sample_case(), :approved))
   expect broken_rule("cam", case: case, db => db.cases.put("elm", sample_case())) == rule
   expect broken_rule("cam", case: case, db => write(edit db, 3, message_from(:office))) == rule
+}
+
+fn handed(to: Str, by: Str, day: Day = 10) -> Case {
+  handover = Handover { from: person("cam"), to: person(to), by: person(by), day }
+  Case { ..sample_case(), caseworker: person(to), handovers: [handover] }
+}
+
+fn may_save(user_id: Str, case: Case) -> Bool {
+  broken_rule(user_id, db => db.cases.put("elm", case)) is none
+}
+
+test "a case is handed over on the record, by its caseworker or by a manager who doesn't take it" {
+  expect may_save("cam", handed("cole", "cam")) and may_save("max", handed("cole", "max"))
+  expect not may_save("max", handed("max", "max"))
+  expect not may_save("cole", handed("cole", "cole")) and not may_save("tia", handed("cole", "tia"))
+  expect not may_save("max", handed("cole", "cam"))
+  expect not may_save("cam", handed("cole", "cam", day: 9))
+  expect not may_save("cam", Case { ..sample_case(), caseworker: person("cole") })
+
+  moved = handed("cole", "max")
+  erased = Case { ..moved, handovers: [] }
+  expect broken_rule("cole", case: moved, db => db.cases.put("elm", erased)) is not none
 }

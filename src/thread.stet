@@ -18,6 +18,8 @@ pub type MessageText = message.MessageText
 
 pub data Names { tenant: Text, landlord: Text, caseworker: Text }
 
+pub data ShownHandover { from: Text, to: Text, by: Text, day: Day }
+
 pub data ShownMessage {
   key number: Int,
   author: Text,
@@ -34,6 +36,7 @@ pub data ShownThread {
   id: Text,
   address: Text,
   names: Names,
+  handovers: List<ShownHandover>,
   my_party: Party,
   zone: Zone,
   timeline: Timeline,
@@ -52,6 +55,12 @@ export query show(user: User, now: Now, db: State, id: Text) -> ShownThread {
       landlord: case.landlord.name,
       caseworker: case.caseworker.name,
     },
+    handovers: case.handovers.map(it => ShownHandover {
+      from: it.from.name,
+      to: it.to.name,
+      by: it.by.name,
+      day: it.day,
+    }),
     my_party: thread.party,
     zone: case.zone,
     timeline: deadline.timeline_of(case, thread.messages, day_at(now, case.zone)),

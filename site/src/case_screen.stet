@@ -1,20 +1,23 @@
 // One case, as one of its parties sees it.
 import avatar { Avatar }
+import router
 import ../../share/act { Act }
 import ../../share/outcome { Outcome }
 import ../../share/party { Party }
 import ../../src/thread { ShownThread }
 import ./close_dialog { CloseDialog }
 import ./composer { Composer }
+import ./handover_dialog { HandoverDialog }
 import ./layout { Shell }
 import ./messages { Messages }
 import ./open_requests { OpenRequests }
 import ./standing { Standing }
+import ./words { short_date }
+import ../../src/handover
 
 view CaseScreen(id: Text) at "/cases/{id}" in Shell {
   live thread = await Server.thread.show(id)
   var act = Act.remark
-  var is_closing = false
 
   <title>{@thread.address}</title>
   <header>
@@ -23,12 +26,9 @@ view CaseScreen(id: Text) at "/cases/{id}" in Shell {
       <p>"Voucher held by {@thread.names.tenant}"</p>
     </hgroup>
     if @thread.my_party is :office and @thread.outcome is none {
-      <button on.click={@is_closing = true}>"Close the case"</button>
+      <CaseworkerButtons thread={@thread}/>
     }
   </header>
-  if @is_closing {
-    <CloseDialog thread={@thread} on.close={@is_closing = false}/>
-  }
   if @thread.outcome is some(outcome) { <ClosedNotice thread={@thread} outcome={outcome}/> }
   <Standing thread={@thread}/>
   <div class="case">
@@ -47,6 +47,29 @@ view CaseScreen(id: Text) at "/cases/{id}" in Shell {
     </div>
     <People thread={@thread}/>
   </div>
+}
+
+view CaseworkerButtons(thread: ShownThread) {
+  var is_handing_over = false
+  var is_closing = false
+
+  <button on.click={@is_handing_over = true}>"Hand over"</button>
+  <button on.click={@is_closing = true}>"Close the case"</button>
+  if @is_closing {
+    <CloseDialog thread={thread} on.close={@is_closing = false}/>
+  }
+  if @is_handing_over {
+    <HandoverDialog
+      title="Hand this case to a colleague"
+      on.close={@is_handing_over = false}
+      on.choose={
+        await Server.handover.pass_case(thread.id, value)
+        router.replace("/")
+      }
+    >
+      "They'll read the whole thread and take on its open requests. You won't be able to open it again."
+    </HandoverDialog>
+  }
 }
 
 view ClosedNotice(thread: ShownThread, outcome: Outcome) {
@@ -79,6 +102,16 @@ view People(thread: ShownThread) {
         </li>
       }
     </ul>
+    for i, handover in thread.handovers key i {
+      <p class="handover">
+        "On {short_date(handover.day)}, "
+        if handover.by == handover.from {
+          "{handover.from} handed this case to {handover.to}."
+        } else {
+          "{handover.by} moved this case from {handover.from} to {handover.to}."
+        }
+      </p>
+    }
     <p class="muted">
       <small>
         "Nobody else can. Messages are dated as they arrive, in {thread.zone.title}, and can't be changed or removed."

@@ -1,0 +1,70 @@
+import test_tabs { css }
+import server/scenarios { wait }
+import ./account { signed_in }
+import ./closing { close_case }
+import ./main { play }
+import ./opening { new_case, open_case }
+import ./people { id_of, invited }
+import ./requests { answer, ask }
+import ./thread
+import ./cases
+
+test "a caseworker hands a case over, and the office's wait goes on" with scenarios, test_tabs {
+  play(() => {
+    (cast, (cole, _)) = (open_case(), invited("Cole", :caseworker))
+    request = ask(cast.tia, cast.id, :office)
+    wait(24h)
+    cam = cast.cam.open_tab("/cases/{cast.id}")
+    cam.click("Hand over")
+    cam.type("New caseworker", "Cole")
+    cam.click("Hand it over")
+    expect cam.address() == "/"
+    cam.close()
+    expect cast.cam.send(Server.thread.show(cast.id)) fails e and e.kind is :not_found
+
+    wait(24h)
+    answer(cole, cast.id, request)
+    tia = cast.tia.open_tab("/cases/{cast.id}")
+    expect tia.texts(css(".handover")) == ["On Mar 2, Cam handed this case to Cole."]
+    expect tia.texts(css(".figure"))[2] == "2 days"
+  })
+}
+
+test "a case goes only from its caseworker to another caseworker" with scenarios {
+  play(() => {
+    (cast, manager) = (open_case(), signed_in("admin"))
+    ((cole, cole_id), (_, lou_id)) = (invited("Cole", :caseworker), invited("Lou"))
+    expect cast.tia.send(Server.handover.pass_case(cast.id, cole_id)) fails e
+      and e.kind is :forbidden
+    expect cole.send(Server.handover.pass_case(cast.id, cole_id)) fails e and e.kind is :not_found
+
+    manager.send(Server.people.set_disabled(cole_id, true))
+    for unfit in [lou_id, cole_id, "nobody"] {
+      expect cast.cam.send(Server.handover.pass_case(cast.id, unfit)) fails e
+        and e.message == "Choose someone who is a caseworker now."
+    }
+
+    leo_id = id_of(manager, "Leo")
+    manager.send(Server.people.set_role(leo_id, :caseworker))
+    expect cast.cam.send(Server.handover.pass_case(cast.id, leo_id)) fails e
+      and e.message == "Leo can't take over a case that they're already part of."
+  })
+}
+
+test "a manager moves a leaver's open cases, but not to themselves" with scenarios {
+  play(() => {
+    (cast, manager) = (open_case(), signed_in("admin"))
+    ((cole, cole_id), cam_id) = (invited("Cole", :caseworker), id_of(manager, "Cam"))
+    close_case(cast.cam, cast.cam.send(Server.opening.open(new_case("Tom", "Leo"))), :approved)
+    manager.send(Server.people.set_disabled(cam_id, true))
+
+    expect manager.send(Server.handover.move_caseload(cam_id, id_of(manager, "admin"))) fails e
+      and e.message.contains("to yourself")
+    expect cole.send(Server.handover.move_caseload(cam_id, cole_id)) fails e
+      and e.message == "Only a manager can do that."
+    manager.send(Server.handover.move_caseload(cam_id, cole_id))
+    expect cole.send(Server.cases.mine()).map(it => copy it.id) == [cast.id]
+    expect cole.send(Server.cases.mine(true)).is_empty()
+    expect cast.tia.send(Server.thread.show(cast.id)).handovers[0].by == "Office manager"
+  })
+}
