@@ -13,7 +13,7 @@ The brief is silent on these. Each says what the app does until the office decid
 | A visitor | Sign in, or reset a password. Nobody joins without an invitation. |
 | A tenant or a landlord | Read and write in the threads of their own cases: send a message, ask another party for something, answer what they were asked, and withdraw what they asked. |
 | A caseworker | Do the same in their own cases, where they speak for the office. Open a case, close one of theirs, or hand it to a colleague. See the list of accounts, and invite or disable tenants and landlords. |
-| A manager | Do what a caseworker does. Give out roles, set the office's name and time zone, see how many open cases each caseworker has, and move them to another. A manager reads no thread but their own. |
+| A manager | Do what a caseworker does. Give out roles, set the office's time zone, see how many open cases each caseworker has, and move them to another. A manager reads no thread but their own. |
 
 ## Rules that must always hold
 1. Only a case's tenant, landlord and caseworker can read its thread or write in it. They're three different people.

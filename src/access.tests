@@ -1,6 +1,7 @@
 import server/access_test { Customer }
 import server/scenarios { TestClient, anonymous }
 import server/two_worlds
+import ../share/calendar { Zone }
 import ./account { joined, signed_in }
 import ./closing { close_case }
 import ./main { play }
@@ -9,6 +10,7 @@ import ./people { invited }
 import ./requests { answer, ask, withdraw }
 import ./thread
 import ./handover
+import ./office
 
 // This fails if a party to one case can see or change another, or if anyone can use what's above
 // their role. It finds each export by itself.
@@ -82,6 +84,8 @@ fn set_up_case(name: Str) -> Customer {
   (_, colleague_id) = invited("colleague-{name}", :caseworker)
   caseworker.send(Server.handover.pass_case(id, colleague_id))
   manager.send(Server.handover.move_caseload(colleague_id, caseworker_id))
+  _ = manager.send(Server.office.caseloads())
+  _ = manager.send(Server.office.set_zone(calls.Edit.of(Zone.eastern, Zone.eastern)))
   answer(caseworker, id, ask(tenant, id, :office, "A question from {name}"))
   withdraw(caseworker, id, ask(caseworker, id, :landlord))
   Customer {

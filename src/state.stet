@@ -78,12 +78,16 @@ pub State is saved_state.Stored {
   // This runs after every change, whichever mutation or job made it. If a rule is broken, nothing
   // is saved.
   fn rules(before: State, after: State, edit tx: saved_state.Tx) {
-    State { zone: _, names, cases: _, messages: _ } = after
+    State { zone, names, cases: _, messages: _ } = after
 
     only_own_name = names.all_changes(before.names, (member_id, _, _) => member_id == tx.user_id)
     tx.guard_rule(
       "only staff can set someone else's name",
       only_own_name or tx.role >= Role.caseworker.rank(),
+    )
+    tx.guard_rule(
+      "only a manager sets the time zone",
+      zone == before.zone or tx.role >= Role.manager.rank(),
     )
 
     tx.guard_rule(

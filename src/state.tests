@@ -66,6 +66,11 @@ test "only staff can set someone else's name" {
     == "only staff can set someone else's name"
 }
 
+test "only a manager sets the time zone" {
+  expect broken_rule("max", db => { db.zone = :hawaii }) is none
+  expect broken_rule("cam", db => { db.zone = :hawaii }) == "only a manager sets the time zone"
+}
+
 test "a case is opened by its caseworker, and dated that day" {
   rule = "a case is opened by its caseworker, and dated that day"
   case = Case { ..sample_case(), tenant: person("tom"), opened_on: 10 }

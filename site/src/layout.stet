@@ -3,6 +3,7 @@ import avatar { Avatar }
 import icons { Icon }
 import router
 import widgets/dialog
+import widgets/toasts
 import widgets/tooltips
 import ../../src/account
 import ./sign_in { SignInAgain }
@@ -26,6 +27,7 @@ pub view Narrow(children: view()) in Layout { <main class="flow narrow">children
 pub view Shell(children: view()) in Layout {
   live name = await Server.account.my_name()
   live is_staff = await Server.account.is_staff()
+  live is_manager = await Server.account.is_manager()
   live section = router.segments().first() else "cases"
 
   // This brings what the other parties have written, and the new day at midnight.
@@ -44,6 +46,12 @@ pub view Shell(children: view()) in Layout {
             <Icon name={icons.users}/>
             "People"
           </a>
+          if @is_manager {
+            <a href="/office" aria-current={if @section == "office" { "page" }}>
+              <Icon name={icons.landmark}/>
+              "Office"
+            </a>
+          }
         </nav>
       }
       <div class="row end">
@@ -56,6 +64,7 @@ pub view Shell(children: view()) in Layout {
     </header>
     <main class="flow">children()</main>
     <dialog.ConfirmDialog/>
+    <toasts.ToastList/>
     <tooltips.Tooltips/>
   </div>
 }

@@ -1,0 +1,46 @@
+import test_tabs { css }
+import server/scenarios { wait }
+import ./account { signed_in }
+import ./main { play }
+import ./opening { new_case, open_case }
+import ./people { id_of, invited }
+import ./requests { ask }
+import ./thread
+
+test "a manager sees that a leaver's cases need someone, and moves them" with scenarios, test_tabs {
+  play(() => {
+    (cast, manager, _) = (open_case(), signed_in("admin"), invited("Cole", :caseworker))
+    _ = cast.cam.send(Server.opening.open(new_case("Tom", "Leo")))
+    manager.send(Server.people.set_disabled(id_of(manager, "Cam"), true))
+    tab = manager.open_tab("/office")
+    expect tab.texts(css("li small")) == ["2 open cases", "0 open cases", "0 open cases"]
+    expect tab.is_visible("Needs a new caseworker")
+    expect not tab.received_text().contains("Elm St")
+
+    tab.click("Move Cam's cases")
+    expect tab.texts(css("dialog option")) == ["Choose…", "Cole"]
+    tab.type("New caseworker", "Cole")
+    tab.click("Hand it over")
+    expect tab.texts(css("li small")) == ["2 open cases", "0 open cases"]
+    expect tab.has_text(css("li:first-child"), "Cole")
+  })
+}
+
+test "a new time zone applies to new cases, and moves no day in the others"
+    with scenarios, test_tabs {
+  play(() => {
+    cast = open_case()
+    expect cast.cam.send(Server.office.set_zone(Edit.of(Zone.eastern, Zone.pacific))) fails e
+      and e.message == "Only a manager can do that."
+    tab = signed_in("admin").open_tab("/office")
+    tab.type(css("select"), "Pacific time")
+    tab.click("Save")
+    tab.close()
+
+    western = cast.cam.send(Server.opening.open(new_case("Tom", "Leo")))
+    for id in [cast.id, western] { _ = ask(cast.leo, id, :office) }
+    wait(21h)  // It's now 1 in the morning in New York, and 10 at night in Los Angeles.
+    expect cast.leo.send(Server.thread.show(cast.id)).timeline.days_added_back() == 1
+    expect cast.leo.send(Server.thread.show(western)).timeline.days_added_back() == 0
+  })
+}
