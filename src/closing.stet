@@ -5,6 +5,7 @@ import ../share/outcome { Outcome }
 import ./access
 import ./case { Case, Closing }
 import ./deadline
+import ./notices
 import ./office_time { day_at }
 import ./state { State }
 
@@ -28,4 +29,6 @@ export mutation close(
   }
 
   db.cases.put(id, Case { ..thread.case, closing: Closing { outcome, day: today } })
+  notices.add(edit tx, thread.case.tenant.id, id, :closed)
+  notices.add(edit tx, thread.case.landlord.id, id, :closed)
 }

@@ -5,6 +5,7 @@ import server/members { Member }
 import ./access
 import ./account
 import ./case { Case, Handover, Person }
+import ./notices
 import ./office_time { day_at }
 import ./roles { Role }
 import ./state { database, State }
@@ -27,6 +28,7 @@ export mutation pass_case(user: User, edit db: State, edit tx: Tx, id: Text, suc
   thread = access.thread_as_caseworker(db, user, id)
   thread.check_not_closed()
   db.cases.put(id, handed_over(db, tx, thread.case, successor_id))
+  notices.add(edit tx, successor_id, id, :handed_over)
 }
 
 // For a caseworker who has left or is away. The manager sees nothing of the cases themselves.
@@ -41,6 +43,7 @@ export mutation move_caseload(
   for id in db.open_cases_of(caseworker_id) {
     case = db.cases.get(id) else panic("it was just listed")
     db.cases.put(id, handed_over(db, tx, case, successor_id))
+    notices.add(edit tx, successor_id, id, :handed_over)
   }
 }
 

@@ -11,6 +11,7 @@ import ./account
 import ./account_mail
 import ./case { Case, Person }
 import ./deadline
+import ./notices
 import ./office_time { day_at }
 import ./state { database, State, UserName }
 
@@ -60,6 +61,8 @@ Opening is backend.Change {
     zone = db.zone
     (today, last_day) = (day_at(tx.now, zone), @details.deadline.day_number())
     check_term(last_day - today)
+    notices.add(edit tx, tenant.id, @id, :opened)
+    notices.add(edit tx, landlord.id, @id, :opened)
     db.cases.insert(@id, Case {
       address: @details.address,
       tenant,

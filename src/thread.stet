@@ -10,6 +10,7 @@ import ../share/timeline { Timeline }
 import ./access { Thread }
 import ./deadline
 import ./message { Message }
+import ./notices
 import ./office_time { day_at }
 import ./requests
 import ./state { State }
@@ -108,6 +109,18 @@ export mutation post(
   }
 
   db.messages.insert((id, thread.messages.size), Private(id, message))
+  notify(edit tx, thread, act)
+}
+
+fn notify(edit tx: Tx, thread: Thread, act: Act) {
+  match act {
+    :request(asked) => notices.add(edit tx, thread.case.person(asked).id, thread.id, :asked)
+    :answer(request) => {
+      asker = thread.case.person(thread.messages[request].party)
+      notices.add(edit tx, asker.id, thread.id, :answered)
+    }
+    :remark | :withdrawal(_) => {}
+  }
 }
 
 // Each party has their own allowance, so that nobody can fill a thread and silence the others. A
