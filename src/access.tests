@@ -7,6 +7,7 @@ import ./closing { close_case }
 import ./main { play }
 import ./opening { NewCase, new_case, open_case }
 import ./people { invited }
+import ./posting { pdf }
 import ./requests { answer, ask, withdraw }
 import ./thread
 import ./handover
@@ -52,7 +53,7 @@ test "nobody outside a case can tell that something was written in it" with scen
       owner: cast.tia,
       outsiders: [invited("Lou").0, invited("Cole", :caseworker).0, signed_in("admin")],
       () => cast.tia.post_call(
-        Server.thread.post(cast.id, :request(:office), "Book the inspection")
+        Server.posting.post(cast.id, :request(:office), "Book the inspection")
       ),
     )
   })
@@ -86,6 +87,8 @@ fn set_up_case(name: Str) -> Customer {
   manager.send(Server.handover.move_caseload(colleague_id, caseworker_id))
   _ = manager.send(Server.office.caseloads())
   _ = manager.send(Server.office.set_zone(calls.Edit.of(Zone.eastern, Zone.eastern)))
+  tenant.send(Server.posting.post(id, :remark, "My lease", pdf("The lease of {name}")))
+  expect landlord.get("/files/{id}/0").status() == 200
   answer(caseworker, id, ask(tenant, id, :office, "A question from {name}"))
   withdraw(caseworker, id, ask(caseworker, id, :landlord))
   Customer {

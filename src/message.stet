@@ -1,4 +1,5 @@
 // What the parties write in a case's thread.
+import server/backend_uploads { SavedFile }
 import ../share/act { Act }
 import ../share/calendar { Day }
 import ../share/party { Party }
@@ -15,4 +16,5 @@ pub data Message {
   day: Day,
   act: Act,
   text: MessageText,
+  file: SavedFile? = none,
 }

@@ -4,19 +4,20 @@ import server/scenarios { TestClient }
 import ./main { play }
 import ./opening { open_case }
 import ./thread { say }
+import ./posting
 
 // Returns the request's number.
 pub fn ask(asker: TestClient, id: Str, to: Party, text: Str = "Please send the form") -> Int {
-  asker.send(Server.thread.post(id, :request(to), thread.MessageText(text)))
+  asker.send(Server.posting.post(id, :request(to), posting.MessageText(text)))
   asker.send(Server.thread.show(id)).messages.size - 1
 }
 
 pub fn answer(answerer: TestClient, id: Str, request: Int, text: Str = "Here it is") {
-  answerer.send(Server.thread.post(id, :answer(request), thread.MessageText(text)))
+  answerer.send(Server.posting.post(id, :answer(request), posting.MessageText(text)))
 }
 
 pub fn withdraw(asker: TestClient, id: Str, request: Int) {
-  asker.send(Server.thread.post(id, :withdrawal(request), "Never mind"))
+  asker.send(Server.posting.post(id, :withdrawal(request), "Never mind"))
 }
 
 test "a tenant asks the office, which answers, and the tenant asks again"
@@ -103,9 +104,9 @@ test "when an answer and a withdrawal are sent at once, just one ends the reques
     cast = open_case()
     request = ask(cast.tia, cast.id, :office)
     calls = [
-      cast.cam.new_call(Server.thread.post(cast.id, :answer(request), "Done")),
-      cast.tia.new_call(Server.thread.post(cast.id, :withdrawal(request), "Never mind")),
-      cast.leo.new_call(Server.thread.post(cast.id, :remark, "Any news?")),
+      cast.cam.new_call(Server.posting.post(cast.id, :answer(request), "Done")),
+      cast.tia.new_call(Server.posting.post(cast.id, :withdrawal(request), "Never mind")),
+      cast.leo.new_call(Server.posting.post(cast.id, :remark, "Any news?")),
     ]
     statuses = tasks.map(calls, call => call.send().status())
     expect (statuses[0] < 300) != (statuses[1] < 300) and statuses[2] < 300

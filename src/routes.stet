@@ -1,6 +1,7 @@
 // The server's routes.
 import server/backend
 import server/http
+import server/verbs { Verbs }
 import ./account
 import ./account_mail
 import ./cases
@@ -10,6 +11,7 @@ import ./notices
 import ./office
 import ./opening
 import ./people
+import ./posting
 import ./reset
 import ./state { database }
 import ./thread
@@ -30,8 +32,10 @@ pub fn add(edit router: backend.Router) {
   office.add_routes(edit router)
   opening.add_routes(edit router)
   people.add_routes(edit router)
+  posting.add_routes(edit router)
   reset.add_routes(edit router)
   thread.add_routes(edit router)
+  router.stream("GET /files/:id/:number", thread.send_file)
   backend.add_sign_out(edit router, database)
   router.background(() => account_mail.send_codes(database))
   router.background(() => account_mail.send_links(database))

@@ -1,5 +1,6 @@
 // What the server saves. Rows are held in memory, and each change is synced to a log on disk before
 // the reply is sent.
+import server/attachments
 import server/members
 import server/private_rows { Private, Reader }
 import server/saved_state
@@ -68,11 +69,14 @@ pub const store_options: saved_state.Options = saved_state.Options {
     // So that a manager who leaves can be removed by another.
     top_role: Role.manager.rank(),
   },
+  // So that one account can't fill the disk.
+  files: attachments.Options { max_bytes_per_owner: 2_000_000_000 },
 }
 
 pub State is saved_state.Stored {
   keeps_members = true
   keeps_jobs = true
+  keeps_files = true
   staff_role = Role.caseworker.rank()  // The lowest rank for an export that takes `Staff`.
 
   // This runs after every change, whichever mutation or job made it. If a rule is broken, nothing

@@ -1,7 +1,8 @@
-// Reading a case's thread, and writing in it.
+// Reading a case's thread.
 import calls
-import server/backend { Now, Tx, User }
-import server/private_rows { Private }
+import server/backend { Now, Request, User }
+import server/backend_uploads
+import server/http
 import ../share/act { Act }
 import ../share/calendar { Day, Zone }
 import ../share/outcome { Outcome }
@@ -9,13 +10,9 @@ import ../share/party { Party }
 import ../share/timeline { Timeline }
 import ./access { Thread }
 import ./deadline
-import ./message { Message }
-import ./notices
 import ./office_time { day_at }
 import ./requests
-import ./state { State }
-
-pub type MessageText = message.MessageText
+import ./state { database, State }
 
 pub data Names { tenant: Text, landlord: Text, caseworker: Text }
 
@@ -29,6 +26,7 @@ pub data ShownMessage {
   day: Day,
   act: Act,
   text: Text,
+  file_name: Text?,
   // For a request, the number of the message that answered or withdrew it.
   ended_by: Int?,
 }
@@ -82,53 +80,23 @@ fn shown(thread: Thread, number: Int) -> ShownMessage {
     day: message.day,
     act: message.act,
     text: message.text,
+    file_name: message.file?.name,
     ended_by,
   }
 }
 
-// The page sends neither a name nor a time, so there's nothing for a caller to forge.
-export mutation post(
-  user: User,
-  edit db: State,
-  edit tx: Tx,
-  id: Text,
-  act: Act,
-  text: MessageText,
+// Sends the file of a message. A query can't return a file, so this is a route of its own.
+pub fn send_file(
+  caller: http.SignedIn<Text>,
+  edit out: http.Stream,
+  request: Request,
+  id: Str,
+  number: Str,
 ) {
-  thread = access.thread(db, user, id)
-  thread.check_not_closed()
-  requests.check_act(thread.messages, thread.party, act)
-  if act.ends() is none { check_room(thread) }
-  message = Message {
-    author: thread.case.person(thread.party),
-    party: thread.party,
-    sent_at: tx.now,
-    day: day_at(tx.now, thread.case.zone),
-    act,
-    text,
-  }
-
-  db.messages.insert((id, thread.messages.size), Private(id, message))
-  notify(edit tx, thread, act)
-}
-
-fn notify(edit tx: Tx, thread: Thread, act: Act) {
-  match act {
-    :request(asked) => notices.add(edit tx, thread.case.person(asked).id, thread.id, :asked)
-    :answer(request) => {
-      asker = thread.case.person(thread.messages[request].party)
-      notices.add(edit tx, asker.id, thread.id, :answered)
-    }
-    :remark | :withdrawal(_) => {}
-  }
-}
-
-// Each party has their own allowance, so that nobody can fill a thread and silence the others. A
-// request can always be ended, however many messages have been sent.
-const messages_per_party = 500
-
-fn check_room(thread: Thread) {
-  if thread.messages.count(it => it.party == thread.party) >= messages_per_party {
-    fail calls.invalid("You've sent the {messages_per_party} messages that one case has room for.")
-  }
+  folder = database.upload_folder()
+  backend_uploads.send(request, caller, database.state(), folder, edit out, (db, user) => {
+    thread = access.thread(db, user, id)
+    position = number.to_int() else fail calls.not_found()
+    thread.messages.get(position)?.file else fail calls.not_found()
+  })
 }

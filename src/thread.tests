@@ -6,9 +6,10 @@ import ./opening { open_case }
 import ./people { id_of, invited }
 import ./requests { answer, ask }
 import ./cases
+import ./posting
 
-pub fn say(writer: TestClient, id: Str, text: MessageText) {
-  writer.send(Server.thread.post(id, :remark, text))
+pub fn say(writer: TestClient, id: Str, text: posting.MessageText) {
+  writer.send(Server.posting.post(id, :remark, text))
 }
 
 fn texts_in(reader: TestClient, id: Str) -> List<Text> {
@@ -64,7 +65,7 @@ test "a message is saved once if its reply is lost, and outlasts a restart"
     cast = open_case()
     tab = cast.tia.open_tab("/cases/{cast.id}")
     tab.type("Your message", "Hello")
-    tab.set_network(:lost_reply(1), only: "/_calls/thread/post")
+    tab.set_network(:lost_reply(1), only: "/_calls/posting/post")
     tab.click("Send")
     wait(20s)
     kill()

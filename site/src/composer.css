@@ -1,6 +1,8 @@
 .composer { gap: .75rem; padding: 1rem }
 .composer textarea { min-height: 4.5rem; scroll-margin-block: 9rem }
 .segmented { justify-self: start; max-width: 100% }
+.attach { display: flex; gap: .5rem; align-items: center; color: var(--muted-foreground) }
+.attach input { min-width: 0; font-size: .85rem }
 .send, .answering { display: flex; gap: 1rem; align-items: center; justify-content: space-between }
 .send p { margin: 0; font-size: .85rem }
 .send button, .answering button { flex: none }

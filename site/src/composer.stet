@@ -3,12 +3,13 @@ import icons { Icon }
 import ../../share/act { Act }
 import ../../share/party { Party }
 import ../../src/thread { ShownThread }
+import ../../src/posting
 
 pub view Composer(thread: ShownThread, edit act: Act) {
   <form
     class="card composer"
     on.submit={
-      await Server.thread.post(thread.id, @act, form)
+      await Server.posting.post(thread.id, @act, form)
       form.reset()
       @act = :remark
     }
@@ -34,6 +35,13 @@ pub view Composer(thread: ShownThread, edit act: Act) {
       </div>
     }
     <div><textarea id="composer" name="text" aria-label="Your message" required></textarea></div>
+    <div>
+      <label class="attach">
+        <Icon name={icons.paperclip}/>
+        <span class="sr-only">"Attach a PDF or photo"</span>
+        <input type="file" name="file" accept="application/pdf,image/jpeg,image/png"/>
+      </label>
+    </div>
     <div class="send">
       <p class="muted">{consequence(@act)}</p>
       <button class="primary">

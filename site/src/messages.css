@@ -30,3 +30,16 @@ time { color: var(--muted-foreground); font-size: .8rem }
   white-space: nowrap;
 }
 .quote .act { margin-inline-end: .5rem }
+.attachment {
+  display: flex;
+  gap: .4rem;
+  align-items: center;
+  justify-self: start;
+  padding: .25rem .6rem;
+  border: 1px solid var(--border);
+  border-radius: var(--radius);
+  background: var(--card);
+  font-size: .85rem;
+  text-decoration: none;
+  overflow-wrap: anywhere;
+}

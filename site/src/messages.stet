@@ -1,8 +1,10 @@
 // A thread's messages, newest first, under the day on which they were sent.
 import avatar { Avatar }
+import icons { Icon }
 import ../../share/party { Party }
 import ../../src/thread { ShownMessage, ShownThread }
 import ./words { clock_time, short_date, weekday_date }
+import ../../src/posting
 
 pub view Messages(thread: ShownThread) {
   if thread.messages.is_empty() { <p class="empty">"Nobody has written yet."</p> }
@@ -34,6 +36,17 @@ view MessageCard(thread: ShownThread, message: ShownMessage) {
           number={number}
         />
       }
+      if message.file_name is some(name) {
+        <a
+          class="attachment"
+          href="/files/{thread.id}/{message.number}"
+          target="_blank"
+          rel="external"
+        >
+          <Icon name={icons.paperclip}/>
+          {name}
+        </a>
+      }
     </div>
   </article>
 }
@@ -64,7 +77,7 @@ view Request(thread: ShownThread, request: ShownMessage, asked: Party) {
       if @may_repeat {
         <button
           class="link"
-          on.click={await Server.thread.post(thread.id, request.act, request.text)}
+          on.click={await Server.posting.post(thread.id, request.act, request.text)}
         >
           "Ask again"
         </button>

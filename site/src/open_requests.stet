@@ -3,6 +3,7 @@ import widgets/dialog
 import ../../share/party { Party }
 import ../../src/thread { ShownMessage, ShownThread }
 import ./words { days, short_date }
+import ../../src/posting
 
 // `on.answer` is given the number of the request that the reader wants to answer.
 pub view OpenRequests(thread: ShownThread, on.answer: Int) {
@@ -36,7 +37,7 @@ view RequestCard(thread: ShownThread, request: ShownMessage, asked: Party, on.an
       accept: "Withdraw it",
     )
     if is_sure {
-      await Server.thread.post(thread.id, :withdrawal(request.number), "This is no longer needed.")
+      await Server.posting.post(thread.id, :withdrawal(request.number), "This is no longer needed.")
     }
   }
 

@@ -1,0 +1,50 @@
+import test_tabs { css }
+import server/scenarios { anonymous, kill, start, wait }
+import ./account { signed_in }
+import ./main { play }
+import ./opening { open_case }
+import ./people { invited }
+
+pub fn pdf(contents: Str) -> calls.Upload<10_000_000> {
+  calls.Upload {
+    client_file_name: "lease.pdf",
+    client_content_type: "application/pdf",
+    bytes: concat(["%PDF-1.7\n", contents]),
+  }
+}
+
+test "a message's file is kept, for the three parties alone" with scenarios, test_tabs {
+  play(() => {
+    cast = open_case()
+    tab = cast.leo.open_tab("/cases/{cast.id}")
+    tab.add_file("lease.pdf", "application/pdf", pdf("The lease").bytes)
+    tab.type("Attach a PDF or photo", "lease.pdf")
+    tab.type("Your message", "Here's the lease")
+    tab.click("Send")
+    tab.type("Your message", "That's all")
+    tab.click("Send")
+    expect tab.texts(css(".attachment")) == ["lease.pdf"]
+    address = tab.attribute(css(".attachment"), "href") else panic("it's a link")
+    tab.close()
+
+    wait(72h)
+    kill()
+    start([])
+    for party in [cast.tia, cast.leo, cast.cam] { expect party.get(address).contains("The lease") }
+    for outsider in [invited("Lou").0, invited("Cole", :caseworker).0, signed_in("admin")] {
+      expect outsider.get(address).status() == 404
+    }
+
+    expect anonymous().get(address).status() == 401
+  })
+}
+
+test "a file that's neither a PDF nor a photo is refused, whatever it's called" with scenarios {
+  play(() => {
+    cast = open_case()
+    page = calls.Upload<10_000_000> { ..pdf(""), bytes: concat(["<script>alert(1)</script>"]) }
+    expect cast.leo.send(Server.posting.post(cast.id, :remark, "Open this", page)) fails e
+      and e.message == "Choose a PDF, or a JPEG or PNG photo."
+    expect cast.leo.get("/files/{cast.id}/{each("0", "-1", "x")}").status() == 404
+  })
+}
