@@ -28,6 +28,10 @@
 .me { display: flex; gap: .5rem; align-items: center; color: inherit; text-decoration: none }
 .narrow-form { max-width: 32rem }
 
+@media print {
+  .screen-only { display: none }
+}
+
 .sign-in { width: 100%; max-width: 24rem; margin-inline: auto }
 .signed-out { visibility: hidden }
 .sign-in-again { width: 26rem; border: 0; background: none; box-shadow: none }

@@ -177,3 +177,36 @@ test "an open page follows midnight, to the last day and past it" with scenarios
     expect columns(later, ".late") == "..xx"
   })
 }
+
+test "the record accounts for each day that has ended" with scenarios, test_tabs {
+  play(() => {
+    cast = play_nine_days()
+    tab = cast.tia.open_tab("/cases/{cast.id}")
+    tab.click("Record of days")
+    expect tab.texts(css("tbody td:nth-child(1)"))
+      == ["Mar 1", "Mar 2", "Mar 3", "Mar 4", "Mar 5", "Mar 6 to Mar 7", "Mar 8"]
+    expect tab.texts(css(".open p.office")) == [
+      "Office: Book the inspection",
+      "Office: Book the inspection",
+      "Office: Approve the rent",
+      "Office: Approve the rent",
+    ]
+    expect tab.texts(css("tbody td:nth-child(3)"))
+      == ["None", "None", "1 day", "1 day", "1 day", "None", "None"]
+    expect tab.texts(css("tbody td:nth-child(4)"))
+      == ["Mar 12", "Mar 12", "Mar 13", "Mar 14", "Mar 15", "Mar 15", "Mar 15"]
+  })
+}
+
+test "the record joins days that ended alike, and is empty on the first" with scenarios, test_tabs {
+  play(() => {
+    cast = open_case(deadline: "2027-03-20")
+    _ = ask(cast.tia, cast.id, :office, "Book it")
+    first = cast.tia.open_tab("/cases/{cast.id}/record")
+    expect first.is_visible("No day has ended yet.")
+    first.close()
+    wait(72h)
+    expect cast.tia.open_tab("/cases/{cast.id}/record").texts(css("tbody td"))
+      == ["Mar 1 to Mar 3", "Office: Book it", "3 days", "Mar 23"]
+  })
+}

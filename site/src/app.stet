@@ -9,6 +9,7 @@ import ./home_screen
 import ./new_case_screen
 import ./office_screen
 import ./people_screen
+import ./record_screen
 import ./reset_screens
 import ./welcome { Welcome }
 

@@ -25,6 +25,7 @@ view CaseScreen(id: Text) at "/cases/{id}" in Shell {
       <h1>{@thread.address}</h1>
       <p>"Voucher held by {@thread.names.tenant}"</p>
     </hgroup>
+    <a class="button" href="/cases/{id}/record">"Record of days"</a>
     if @thread.my_party is :office and @thread.outcome is none {
       <CaseworkerButtons thread={@thread}/>
     }
