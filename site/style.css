@@ -26,6 +26,16 @@
 .logo rect { fill: var(--party) }
 .brand { font-family: var(--font-heading) }
 .me { display: flex; gap: .5rem; align-items: center; color: inherit; text-decoration: none }
+.unread {
+  margin-inline-start: .4rem;
+  padding: .05rem .45rem;
+  border-radius: 1rem;
+  background: var(--primary);
+  color: var(--primary-foreground);
+  font: 600 .72rem var(--font-sans);
+  vertical-align: middle;
+  white-space: nowrap;
+}
 .narrow-form { max-width: 32rem }
 
 @media print {

@@ -7,6 +7,7 @@ import ./access
 import ./deadline
 import ./office_time { day_at }
 import ./state { State }
+import ./unread
 
 pub data Summary {
   key id: Text,
@@ -16,6 +17,7 @@ pub data Summary {
   my_party: Party,
   timeline: Timeline,
   outcome: Outcome?,
+  unread: Int,
 }
 
 // The nearest deadline comes first. Closed cases pile up over the years, so they're asked for
@@ -33,6 +35,7 @@ export query mine(user: User, now: Now, db: State, are_closed: Bool = false) -> 
       my_party: thread.party,
       timeline: deadline.timeline_of(case, thread.messages, day_at(now, case.zone)),
       outcome: case.closing?.outcome,
+      unread: unread.count_in(db, thread),
     })
   }
 

@@ -15,6 +15,7 @@ import ./posting
 import ./reset
 import ./state { database }
 import ./thread
+import ./unread
 
 // To keep one user from filling the server, add `calls_per_tenant` (`stet doc OVERLOAD`).
 pub fn config() -> http.Config {
@@ -35,6 +36,7 @@ pub fn add(edit router: backend.Router) {
   posting.add_routes(edit router)
   reset.add_routes(edit router)
   thread.add_routes(edit router)
+  unread.add_routes(edit router)
   router.stream("GET /files/:id/:number", thread.send_file)
   backend.add_sign_out(edit router, database)
   router.background(() => account_mail.send_codes(database))

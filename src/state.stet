@@ -42,6 +42,9 @@ pub type State {
 
   // By the case's id and the message's number, which counts from 0. Each row's owner is its case.
   pub messages: store.Table<(Text, Int), Private<Message>> = store.Table(),
+
+  // How many of a case's messages someone has seen, by their id and the case's.
+  pub read_up_to: store.Table<(Text, Text), Int> = store.Table(),
 }
 
 pub State is store.Tables
@@ -82,7 +85,7 @@ pub State is saved_state.Stored {
   // This runs after every change, whichever mutation or job made it. If a rule is broken, nothing
   // is saved.
   fn rules(before: State, after: State, edit tx: saved_state.Tx) {
-    State { zone, names, cases: _, messages: _ } = after
+    State { zone, names, cases: _, messages: _, read_up_to: _ } = after
 
     only_own_name = names.all_changes(before.names, (member_id, _, _) => member_id == tx.user_id)
     tx.guard_rule(

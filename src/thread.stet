@@ -13,6 +13,7 @@ import ./deadline
 import ./office_time { day_at }
 import ./requests
 import ./state { database, State }
+import ./unread
 
 pub data Names { tenant: Text, landlord: Text, caseworker: Text }
 
@@ -41,6 +42,7 @@ pub data ShownThread {
   timeline: Timeline,
   outcome: Outcome?,
   messages: List<ShownMessage>,
+  first_unread: Int,
 }
 
 export query show(user: User, now: Now, db: State, id: Text) -> ShownThread {
@@ -65,6 +67,7 @@ export query show(user: User, now: Now, db: State, id: Text) -> ShownThread {
     timeline: deadline.timeline_of(case, thread.messages, day_at(now, case.zone)),
     outcome: case.closing?.outcome,
     messages: List.filled_by(thread.messages.size, number => shown(thread, number)),
+    first_unread: unread.first_unread(db, thread),
   }
 }
 

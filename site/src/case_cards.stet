@@ -15,7 +15,7 @@ view CaseCard(case: Summary) {
 
   <li class="card case-card">
     <div>
-      <h3><a href="/cases/{case.id}">{case.address}</a></h3>
+      <h3><a href="/cases/{case.id}">{case.address}</a> <Unread case={case}/></h3>
       <p class="muted">
         if case.my_party is :tenant { "Landlord: {case.landlord}" } else { "Tenant: {case.tenant}" }
       </p>
@@ -55,4 +55,8 @@ pub view WaitingOn(case: Summary) {
       }
     }
   </span>
+}
+
+pub view Unread(case: Summary) {
+  if case.unread > 0 { <span class="unread">"{case.unread} new"</span> }
 }

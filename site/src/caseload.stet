@@ -2,7 +2,7 @@
 import fields
 import extra/data_table { DataTable, column }
 import ../../src/cases { Summary }
-import ./case_cards { WaitingOn }
+import ./case_cards { Unread, WaitingOn }
 import ./day_bar { SmallBar }
 import ./words { days, short_date, time_left }
 
@@ -92,6 +92,7 @@ pub view Caseload(cases: List<Summary>, are_closed: Bool = false) {
         match field {
           "tenant" => <div>
             <a class="row-link" href="/cases/{case.id}">{case.tenant}</a>
+            <Unread case={case}/>
             <small>{case.address}</small>
           </div>
           "bar" => <SmallBar timeline={case.timeline}/>

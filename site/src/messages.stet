@@ -5,8 +5,22 @@ import ../../share/party { Party }
 import ../../src/thread { ShownMessage, ShownThread }
 import ./words { clock_time, short_date, weekday_date }
 import ../../src/posting
+import ../../src/unread
 
 pub view Messages(thread: ShownThread) {
+  // This keeps its first value, so that what's new stays marked while it's being read.
+  var first_new = thread.first_unread
+  live count = thread.messages.size
+
+  task mark_read {
+    restart on @count
+
+    // If this fails, the messages just stay new, which isn't worth a notice.
+    if @count > thread.first_unread {
+      await Server.unread.mark_read(thread.id, @count) catch _ {}
+    }
+  }
+
   if thread.messages.is_empty() { <p class="empty">"Nobody has written yet."</p> }
   for message in thread.messages.reversed() {
     if thread.messages.get(message.number + 1)?.day != message.day {
@@ -14,11 +28,15 @@ pub view Messages(thread: ShownThread) {
         if thread.timeline.is_today(message.day) { "Today" } else { {weekday_date(message.day)} }
       </h3>
     }
-    <MessageCard thread={thread} message={message}/>
+    <MessageCard
+      thread={thread}
+      message={message}
+      is_new={message.number >= @first_new and message.party != thread.my_party}
+    />
   }
 }
 
-view MessageCard(thread: ShownThread, message: ShownMessage) {
+view MessageCard(thread: ShownThread, message: ShownMessage, is_new: Bool) {
   <article class="message {message.party.name}" id="message-{message.number}">
     <Avatar name={message.author}/>
     <div class="body">
@@ -26,6 +44,7 @@ view MessageCard(thread: ShownThread, message: ShownMessage) {
         <strong class="author">{message.author}</strong>
         <span class="side">{message.party.title}</span>
         <time datetime="{message.sent_at}">{clock_time(message.sent_at, thread.zone)}</time>
+        if is_new { <span class="unread">"New"</span> }
       </div>
       match message.act {
         :remark => <p class="text">{message.text}</p>
