@@ -54,6 +54,10 @@ pub fn State.open_cases_of(self, caseworker_id: Str) -> List<Text> {
   @cases.all_with_key(it => it.open_for_caseworker, caseworker_id).keys()
 }
 
+pub fn State.is_in_open_case(self, person_id: Str) -> Bool {
+  @cases.all_with_key(it => it.person, person_id).values().any(case => case.closing is none)
+}
+
 // The messages of the case that `reader` is for, oldest first.
 pub fn State.messages_for(self, reader: Reader) -> List<Message> {
   List.filled_by(@messages.count_under(reader.owner), number => {

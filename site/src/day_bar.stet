@@ -49,9 +49,11 @@ pub view SmallBar(timeline: Timeline) {
   </div>
 }
 
+// Clicking a column is a shortcut. From the keyboard, the buttons under the bar pick a day.
 view Column(timeline: Timeline, day: Int, deadline: Int, ...div) {
   <div
     class="day"
+    role="presentation"
     class.ended={day < timeline.today}
     class.today={timeline.is_today(day)}
     class.added={timeline.original_deadline < day <= deadline}

@@ -14,6 +14,8 @@ view NewCaseScreen(after: Text? = none) at "/cases/new" in Shell {
     <h1>"Open a case"</h1>
     <p>"You'll be its caseworker. Anyone who has no account yet gets an invitation by email."</p>
   </hgroup>
+
+  // allow(unchecked-edit): it adds a case, and only suggests values from the earlier one.
   <form
     class="card new-case"
     on.submit={

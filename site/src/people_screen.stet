@@ -1,76 +1,122 @@
 // The staff's list of accounts. For anyone else the query is refused, and they get the error page.
+import fields
+import icons { Icon }
+import extra/data_table { DataTable, column }
+import widgets/dialog
+import widgets/menus
+import widgets/toasts
 import ../../src/account
 import ../../src/people { Person }
 import ../../src/roles { Role }
 import ./layout { Field, Shell }
 
+pub data Row { person: Person, role: Text, status: Text }
+
+pub Row is fields.Fields
+
+fn row_of(person: Person) -> Row {
+  status = if person.is_disabled {
+    "Disabled"
+  } else if person.is_invited {
+    "Invited"
+  } else {
+    "Active"
+  }
+
+  Row { person, role: person.role.title, status }
+}
+
 view PeopleScreen() at "/people" in Shell {
   live everyone = await Server.people.list()
   live is_manager = await Server.account.is_manager()
+  live columns = [
+    column("person.name", "Name"),
+    column("person.email", "Email"),
+    column("role", "Role", filter: true),
+    column("status", "Status", filter: true),
+    data_table.actions_column("Change"),
+  ]
+  live table = data_table.table(
+    @everyone.map(row_of),
+    row => copy row.person.id,
+    @columns,
+    default_sort: "person.name",
+  )
+  var is_inviting = false
 
   <title>"People"</title>
-  <h1>"People"</h1>
-  <ul class="list">
-    for person in @everyone { <PersonRow person={person} is_manager={@is_manager}/> }
-  </ul>
-  <h2>"Invite someone"</h2>
-  <form
-    class="card"
-    on.submit={
-      await Server.people.invite(form)
-      form.reset()
+  <header>
+    <hgroup>
+      <h1>"People"</h1>
+      <p>"Opening a case invites its tenant and landlord for you."</p>
+    </hgroup>
+    <button class="primary" on.click={@is_inviting = true}>"Invite someone"</button>
+  </header>
+  if @is_inviting {
+    <InviteDialog is_manager={@is_manager} on.close={@is_inviting = false}/>
+  }
+  <DataTable table={@table} label="People">
+    view cell(row, field) {
+      if field != "actions" {
+        {@table.cell_text(row, field)}
+      } else if row.person.may_change {
+        <PersonMenu person={row.person} is_manager={@is_manager}/>
+      }
     }
-  >
-    <Field label="Their name" name="name" required autocomplete="off"/>
-    <Field label="Their email" name="email" type="email" required autocomplete="off"/>
-    <label>
-      "Their role"
-      <select name="role">
-        for role in Role.all.filter(it => @is_manager or it is :member) key role {
-          <option value={role}>{role.name}</option>
-        }
-      </select>
-    </label>
-    if @is_manager {
-      <p class="muted">"A manager can demote or disable any other manager, including you."</p>
-    }
-    <button class="primary">"Invite"</button>
-  </form>
+  </DataTable>
 }
 
-view PersonRow(person: Person, is_manager: Bool) {
-  <li tabindex="-1">
-    <div>
-      "{person.name} ({person.email})"
-      <small>
-        {person.role.name}
-        if person.is_invited { ", invited" }
-      </small>
-    </div>
-    if person.may_change {
-      for role in Role.all.filter(it => is_manager and it != person.role) key role {
-        <button
-          aria-label="Make {person.email} {role.name}"
-          on.click={await Server.people.set_role(person.id, role)}
-        >
-          "Make {role.name}"
-        </button>
-      }
-      verb = if person.is_disabled { "Enable" } else { "Disable" }
-      <button
-        aria-label="{verb} {person.email}"
-        on.click={await Server.people.set_disabled(person.id, not person.is_disabled)}
-      >
-        {verb}
-      </button>
-      if person.is_invited {
-        <button
-          aria-label="Delete {person.email}"
-          on.click={await Server.people.withdraw(person.id)}
-        >
-          "Delete"
-        </button>
-      }
+view PersonMenu(person: Person, is_manager: Bool) {
+  fn invite_again() {
+    await Server.people.invite(account.UserName(person.name), person.email, person.role)
+    toasts.show("A new invitation is on its way.", kind: :success)
+  }
+
+  <menus.Menu class="ghost icon" aria-label="Change {person.email}">
+    view label() { <Icon name={icons.ellipsis}/> }
+    for role in Role.all if is_manager and role != person.role key role {
+      <menus.MenuItem on.click={await Server.people.set_role(person.id, role)}>
+        "Make a {role.title.lower_ascii()}"
+      </menus.MenuItem>
     }
-  </li>
+    <menus.MenuItem on.click={await Server.people.set_disabled(person.id, not person.is_disabled)}>
+      if person.is_disabled { "Enable the account" } else { "Disable the account" }
+    </menus.MenuItem>
+    if person.is_invited {
+      <menus.MenuItem on.click={await invite_again()}>"Invite again"</menus.MenuItem>
+      <menus.MenuItem on.click={await Server.people.withdraw(person.id)}>
+        "Withdraw the invitation"
+      </menus.MenuItem>
+    }
+  </menus.Menu>
+}
+
+view InviteDialog(is_manager: Bool, on.close) {
+  <dialog.Dialog aria-label="Invite someone" on.close={on.close()}>
+    <form
+      on.submit={
+        await Server.people.invite(form)
+        on.close()
+      }
+    >
+      <h2>"Invite someone"</h2>
+      <Field label="Their name" name="name" required autocomplete="off"/>
+      <Field label="Their email" name="email" type="email" required autocomplete="off"/>
+      <label>
+        "Their role"
+        <select name="role">
+          for role in Role.all if is_manager or role is :member key role {
+            <option value={role}>{role.title}</option>
+          }
+        </select>
+      </label>
+      if is_manager {
+        <p class="muted">"A manager can demote or disable any other, including you."</p>
+      }
+      <footer>
+        <button type="button" on.click={on.close()}>"Cancel"</button>
+        <button class="primary">"Invite"</button>
+      </footer>
+    </form>
+  </dialog.Dialog>
 }
