@@ -36,6 +36,7 @@
   vertical-align: middle;
   white-space: nowrap;
 }
+form > p { max-width: none; margin: 0 }
 .narrow-form { max-width: 32rem }
 
 @media print {

@@ -24,12 +24,12 @@ test "a landlord's card shows the time left, the bar and who is waited on"
     _ = ask(cast.leo, cast.id, :office)
     tab = cast.leo.open_tab("/")
     expect tab.texts(css(".facts > *")) == ["6 days left", "Deadline Mar 15, 3 days added back"]
-    expect tab.texts(css(".badge")) == ["Waiting on you · 1 day", "Office"]
+    expect tab.texts(css(".badge")) == ["You · 1 day", "Office"]
     expect columns(tab, " .office") == "..xxx...x......"
 
     close_case(cast.cam, cast.id, :approved)
     tab.reload()
-    expect tab.texts(css(".facts > *")) == ["The home was approved", "Closed Mar 9"]
+    expect tab.texts(css(".facts > *")) == ["The home was approved", "Closed Mar 9, 2027"]
   })
 }
 
@@ -45,8 +45,7 @@ test "a caseload begins with what waits on the office, and then what's running o
     tab = cast.cam.open_tab("/")
     expect tab.texts(css(".stats dd")) == ["3", "1", "1", "3"]
     expect tab.texts(css(".row-link")) == ["Tom", "Tia", "Uma"]
-    expect tab.texts(css(".waiting-on"))
-      == ["Waiting on you", "Landlord · 1 day", "No open request"]
+    expect tab.texts(css(".waiting-on")) == ["You", "Landlord · 1 day", "nobody"]
     expect tab.texts(css("tbody td:nth-child(4)")) == ["30 days", "6 days", "8 days"]
     expect tab.texts(css("tbody td:nth-child(5)")) == ["0 days", "3 days", "0 days"]
     tab.click("Closed")

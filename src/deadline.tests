@@ -152,8 +152,11 @@ test "picking a day tells what it waited on" with scenarios, test_tabs {
     tab.click(css(".bar .day:nth-child(4)"))
     expect tab.texts(css(".story"))
       == ["Thursday, Mar 4 ended waiting on the landlord and the office, so it was added back."]
-    expect tab.texts(css(".reason"))
-      == ["Landlord: Send the lease", "Office: Book the inspection", "Office: Approve the rent"]
+    expect tab.texts(css(".reason")) == [
+      "To the landlord: Send the lease",
+      "To the office: Book the inspection",
+      "To the office: Approve the rent",
+    ]
     for _ in 0..3 { tab.click("Day after") }
     expect tab.texts(css(".story")) == ["Sunday, Mar 7 ended waiting on nobody."]
   })
@@ -186,10 +189,10 @@ test "the record accounts for each day that has ended" with scenarios, test_tabs
     expect tab.texts(css("tbody td:nth-child(1)"))
       == ["Mar 1", "Mar 2", "Mar 3", "Mar 4", "Mar 5", "Mar 6 to Mar 7", "Mar 8"]
     expect tab.texts(css(".open p.office")) == [
-      "Office: Book the inspection",
-      "Office: Book the inspection",
-      "Office: Approve the rent",
-      "Office: Approve the rent",
+      "To the office: Book the inspection",
+      "To the office: Book the inspection",
+      "To the office: Approve the rent",
+      "To the office: Approve the rent",
     ]
     expect tab.texts(css("tbody td:nth-child(3)"))
       == ["None", "None", "1 day", "1 day", "1 day", "None", "None"]
@@ -207,6 +210,6 @@ test "the record joins days that ended alike, and is empty on the first" with sc
     first.close()
     wait(72h)
     expect cast.tia.open_tab("/cases/{cast.id}/record").texts(css("tbody td"))
-      == ["Mar 1 to Mar 3", "Office: Book it", "3 days", "Mar 23"]
+      == ["Mar 1 to Mar 3", "To the office: Book it", "3 days", "Mar 23"]
   })
 }

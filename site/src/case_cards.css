@@ -14,6 +14,7 @@
 .facts { display: flex; flex-wrap: wrap; gap: 0 1rem; align-items: baseline; justify-content: space-between }
 .facts span { color: var(--muted-foreground); font-size: .85rem }
 
+.waits { display: flex; gap: .3rem; align-items: baseline; font-size: .9rem }
 .waiting-on { display: inline-flex; flex-wrap: wrap; gap: .3rem }
 .badge { background: color-mix(in oklab, var(--party) 16%, var(--card)); color: var(--party-text) }
 .badge.mine { background: var(--party-text); color: var(--card) }

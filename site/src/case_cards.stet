@@ -2,7 +2,7 @@
 import ../../share/party { Party }
 import ../../src/cases { Summary }
 import ./day_bar { SmallBar }
-import ./words { days, short_date, time_left }
+import ./words { days, full_date, short_date, time_left }
 
 pub view CaseCards(cases: List<Summary>) {
   <ul class="cards">
@@ -24,7 +24,7 @@ view CaseCard(case: Summary) {
     <p class="facts">
       if case.outcome is some(outcome) {
         <strong>{outcome.title}</strong>
-        <span>"Closed {short_date(@timeline.today)}"</span>
+        <span>"Closed {full_date(@timeline.today)}"</span>
       } else {
         <strong class.danger={@timeline.is_running_short()}>
           if @timeline.days_left() > 0 {
@@ -38,18 +38,20 @@ view CaseCard(case: Summary) {
         </span>
       }
     </p>
-    if case.outcome is none { <WaitingOn case={case}/> }
+    if case.outcome is none {
+      <p class="waits"><span class="muted">"Waiting on"</span> <WaitingOn case={case}/></p>
+    }
   </li>
 }
 
 // A badge for each party that's being waited on, with the age of their oldest open request.
 pub view WaitingOn(case: Summary) {
   <span class="waiting-on">
-    if case.timeline.open_waits().is_empty() { <span class="muted">"No open request"</span> }
+    if case.timeline.open_waits().is_empty() { <span class="muted">"nobody"</span> }
     for party in Party.all key party {
       if case.timeline.longest_open_wait(party) is some(age) {
         <span class="badge {party.name}" class.mine={party == case.my_party}>
-          if party == case.my_party { "Waiting on you" } else { {party.title} }
+          if party == case.my_party { "You" } else { {party.title} }
           if age > 0 { " · {days(age)}" }
         </span>
       }

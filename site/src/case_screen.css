@@ -1,5 +1,9 @@
-.case { display: grid; gap: 1.5rem 2rem; grid-template-columns: minmax(0, 1fr) }
+.case { display: grid; margin-top: 1.5rem; gap: 1.5rem 2rem; grid-template-columns: minmax(0, 1fr) }
 h1 { overflow-wrap: anywhere }
+
+@media (max-width: 40rem) {
+  header > button, header > .button { padding-inline: .5rem; font-size: .85rem }
+}
 
 @media (min-width: 56rem) {
   .case { grid-template-columns: minmax(0, 1fr) 21rem; grid-template-rows: auto 1fr; align-items: start }

@@ -12,7 +12,7 @@ import ./layout { Shell }
 import ./messages { Messages }
 import ./open_requests { OpenRequests }
 import ./standing { Standing }
-import ./words { short_date }
+import ./words { full_date, short_date }
 import ../../src/handover
 
 view CaseScreen(id: Text) at "/cases/{id}" in Shell {
@@ -23,7 +23,10 @@ view CaseScreen(id: Text) at "/cases/{id}" in Shell {
   <header>
     <hgroup>
       <h1>{@thread.address}</h1>
-      <p>"Voucher held by {@thread.names.tenant}"</p>
+      <p>
+        <a href="/">"Your cases"</a>
+        " · {@thread.names.tenant}'s voucher · Opened {full_date(@thread.timeline.first_day)}"
+      </p>
     </hgroup>
     <a class="button" href="/cases/{id}/record">"Record of days"</a>
     if @thread.my_party is :office and @thread.outcome is none {

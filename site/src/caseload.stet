@@ -4,7 +4,7 @@ import extra/data_table { DataTable, column }
 import ../../src/cases { Summary }
 import ./case_cards { Unread, WaitingOn }
 import ./day_bar { SmallBar }
-import ./words { days, short_date, time_left }
+import ./words { days, full_date, time_left }
 
 pub view CaseloadStats(cases: List<Summary>) {
   live waiting_on_me =
@@ -101,7 +101,7 @@ pub view Caseload(cases: List<Summary>, are_closed: Bool = false) {
             {time_left(case.timeline)}
           </span>
           "added_back" => "{days(row.added_back)}"
-          "closed_on" => "{short_date(row.closed_on)}"
+          "closed_on" => "{full_date(row.closed_on)}"
           else => "{row.outcome}"
         }
       }

@@ -37,9 +37,13 @@ pub view Composer(thread: ShownThread, edit act: Act) {
     <div><textarea id="composer" name="text" aria-label="Your message" required></textarea></div>
     <div>
       <label class="attach">
-        <Icon name={icons.paperclip}/>
-        <span class="sr-only">"Attach a PDF or photo"</span>
-        <input type="file" name="file" accept="application/pdf,image/jpeg,image/png"/>
+        <input
+          type="file"
+          name="file"
+          aria-label="Attach a PDF or photo"
+          accept="application/pdf,image/jpeg,image/png"
+        />
+        <small>"A PDF or photo, up to 10 MB. All three of you can open it."</small>
       </label>
     </div>
     <div class="send">

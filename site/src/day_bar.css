@@ -16,7 +16,7 @@
 .day, .key { background: color-mix(in oklab, var(--foreground) 4%, var(--card)) }
 .day.ended, .key.ended { background: color-mix(in oklab, var(--foreground) 12%, var(--card)) }
 .day.added, .key.added { background: color-mix(in oklab, var(--office) 28%, var(--card)) }
-.day.late { background: color-mix(in oklab, var(--destructive) 16%, var(--card)) }
+.day.late, .key.late { background: color-mix(in oklab, var(--destructive) 16%, var(--card)) }
 .day i { background: var(--party) }
 
 /* Today isn't anyone's until it has ended. */
@@ -55,6 +55,7 @@
 /* On a phone the bar takes the whole width, and the totals go under it. */
 @media (max-width: 40rem) {
   .chart { grid-template-columns: minmax(0, 1fr) }
+  .lanes .day::after { content: none }
   .axis { grid-area: 2 / 1 }
   .lane-names, .lane-totals { grid-template: auto / repeat(3, 1fr); text-align: center }
   .lane-names { grid-row: 3 }

@@ -66,10 +66,13 @@ view Column(timeline: Timeline, day: Int, deadline: Int, ...div) {
   </div>
 }
 
-pub view Legend() {
+pub view Legend(timeline: Timeline) {
   <ul class="legend">
     <li><i class="key ended"></i>"Ended"</li>
-    <li><i class="key"></i>"Still to come"</li>
+    <li>
+      <i class="key"></i>if timeline.is_closed { "Not used" } else { "Still to come" }
+    </li>
     <li><i class="key added"></i>"Added back"</li>
+    if timeline.days_left() < 0 { <li><i class="key late"></i>"Past the deadline"</li> }
   </ul>
 }

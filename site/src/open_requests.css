@@ -9,6 +9,7 @@ aside { --gap: .75rem }
 }
 .heading { display: flex; gap: .75rem; align-items: center; justify-content: space-between }
 h3, .age { margin: 0; color: var(--party-text); font: 700 .85rem var(--font-sans) }
+.request > * { margin: 0 }
 .text {
   display: -webkit-box;
   margin: 0;

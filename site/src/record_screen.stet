@@ -1,14 +1,13 @@
 // A case's account of its days, to print for a hearing or for the office's file.
 import fields
 import icons { Icon }
-import locale
 import extra/data_table { column }
 import ../../share/timeline { Timeline }
 import ../../src/thread { ShownThread }
 import ./day_bar { DayBar, Legend }
 import ./layout { Shell }
 import ./standing { Figures }
-import ./words { date_of, days, short_date }
+import ./words { days, full_date, short_date }
 
 view RecordScreen(id: Text) at "/cases/{id}/record" in Shell {
   live thread = await Server.thread.show(id)
@@ -18,7 +17,7 @@ view RecordScreen(id: Text) at "/cases/{id}/record" in Shell {
   <header>
     <hgroup>
       <h1>"Record of days"</h1>
-      <p>"{@thread.address}, as of {locale.date(date_of(@timeline.today), :long)}"</p>
+      <p>"{@thread.address}, as of {full_date(@timeline.today)}"</p>
     </hgroup>
     <a class="button screen-only" href="/cases/{id}">"Back to the thread"</a>
     <button class="primary screen-only" on.click={Window.print()}>
@@ -33,7 +32,7 @@ view RecordScreen(id: Text) at "/cases/{id}/record" in Shell {
   <div class="card stack">
     <Figures timeline={@timeline}/>
     <DayBar timeline={@timeline}/>
-    <Legend/>
+    <Legend timeline={@timeline}/>
   </div>
   <Stretches thread={@thread}/>
 }
@@ -77,7 +76,7 @@ fn Stretch.dates(self) -> Text {
 view Stretches(thread: ShownThread) {
   live stretches = stretches_of(thread.timeline)
   live columns = [
-    column("first_day", "Days", sortable: false),
+    column("dates", "Days", has_data: false),
     column("open", "Open at each day's end", cell_class: "wrap", has_data: false),
     column("added_back", "Added back", sortable: false),
     column("deadline", "Deadline", sortable: false),
@@ -90,7 +89,7 @@ view Stretches(thread: ShownThread) {
     <data_table.Table table={@table} label="Days">
       view cell(stretch, field) {
         match field {
-          "first_day" => "{stretch.dates()}"
+          "dates" => "{stretch.dates()}"
           "open" => <OpenAtEnd thread={thread} requests={stretch.requests}/>
           "added_back" => if stretch.added_back > 0 {
             <strong>{days(stretch.added_back)}</strong>
@@ -110,7 +109,7 @@ view OpenAtEnd(thread: ShownThread, requests: List<Int>) {
     for number in requests key number {
       request = thread.messages[number]
       if request.act is :request(asked) {
-        <p class={asked.name}><strong>"{asked.title}: "</strong> {request.text}</p>
+        <p class={asked.name}><strong>"To {asked.phrase}: "</strong> {request.text}</p>
       }
     }
   </div>

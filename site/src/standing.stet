@@ -16,7 +16,7 @@ pub view Standing(thread: ShownThread) {
     <DayBar timeline={@timeline} picked={@picked} on.pick={@picked = value}/>
     <div class="below">
       <DayDetail thread={thread} day={@picked else @timeline.today} on.pick={@picked = value}/>
-      <Legend/>
+      <Legend timeline={@timeline}/>
     </div>
   </section>
 }
@@ -86,7 +86,7 @@ view DayDetail(thread: ShownThread, day: Int, on.pick: Int) {
           if day < @timeline.today and wait.is_open_at_end_of(day)
           key wait.request {
         <a class="reason {wait.party.name}" href="#message-{wait.request}">
-          <strong>"{wait.party.title}: "</strong>
+          <strong>"To {wait.party.phrase}: "</strong>
           {thread.messages[wait.request].text}
         </a>
       }

@@ -12,4 +12,6 @@
 .welcome :global(.logo) { width: 3rem; height: 3rem }
 h1 { font-size: clamp(2.1rem, 5vw, 3.2rem); line-height: 1.1 }
 .lead { font-size: 1.1rem; color: var(--muted-foreground) }
+figure { margin: 0 }
+figcaption { margin-top: .5rem; color: var(--muted-foreground); font-size: .85rem }
 .hint { text-align: center }

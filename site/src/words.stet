@@ -5,10 +5,13 @@ import ../../share/calendar { Day, Zone }
 import ../../share/party { Party }
 import ../../share/timeline { Timeline }
 
-pub fn date_of(day: Int) -> time.Date { time.Date.from_day_number(Day(day)) }
+fn date_of(day: Int) -> time.Date { time.Date.from_day_number(Day(day)) }
 
 // As in "Mar 4".
 pub fn short_date(day: Int) -> Text { locale.date(date_of(day), :month_and_day) }
+
+// As in "Mar 4, 2027".
+pub fn full_date(day: Int) -> Text { locale.date(date_of(day)) }
 
 // As in "Thursday, Mar 4".
 pub fn weekday_date(day: Int) -> Text { "{locale.date(date_of(day), :weekday)}, {short_date(day)}" }
