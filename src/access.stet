@@ -1,7 +1,7 @@
 // Who may see and do what. Queries and mutations get their rows from these functions, and don't
 // test the user themselves.
 import calls
-import server/backend { Staff, User }
+import server/backend { Tx, User }
 import server/private_rows
 import ../share/party { Party }
 import ./case { Case }
@@ -63,9 +63,9 @@ pub fn case_ids(db: State, user: User, are_closed: Bool) -> List<Text> {
 }
 
 // A manager who could give themselves a case could read any thread.
-pub fn check_may_move_cases(staff: Staff, successor_id: Str) {
-  roles.check_at_least(staff.role, :manager)
-  if successor_id == staff.id {
+pub fn check_may_move_cases(tx: Tx, successor_id: Str) {
+  roles.check_at_least(tx.role, :manager)
+  if successor_id == tx.user_id {
     fail calls.forbidden("You can't move cases to yourself. Their caseworker can hand them to you.")
   }
 }

@@ -8,6 +8,7 @@ import ./case { Case, Handover, Person }
 import ./notices
 import ./office_time { day_at }
 import ./roles { Role }
+import ./rules
 import ./state { database, State }
 
 pub data Colleague { key id: Text, name: Text }
@@ -33,21 +34,31 @@ export mutation pass_case(user: User, edit db: State, edit tx: Tx, id: Text, suc
 
 // For a caseworker who has left or is away. The manager sees nothing of the cases themselves.
 export mutation move_caseload(
-  staff: Staff,
+  _: Staff,
   edit db: State,
   edit tx: Tx,
   caseworker_id: Text,
   successor_id: Text,
 ) {
-  access.check_may_move_cases(staff, successor_id)
+  access.check_may_move_cases(tx, successor_id)
+  before = copy db.cases
   for id in db.open_cases_of(caseworker_id) {
-    case = db.cases.get(id) else panic("it was just listed")
+    invariant every key: Text {
+      identical(db.cases.row(key), before.row(key))
+        or (before.row(key) is some(was)
+          and db.cases.row(key) is some(moved)
+          and is_handed_over(was, moved, tx, successor_id))
+    }
+
+    case = before.get(id) else panic("it was just listed")
     db.cases.put(id, handed_over(db, tx, case, successor_id))
     notices.add(edit tx, successor_id, id, :handed_over)
   }
 }
 
 fn handed_over(db: State, tx: Tx, case: Case, successor_id: Str) -> Case {
+  claim if succeeds { is_handed_over(case, result, tx, successor_id) }
+
   if not (tx.members.get(successor_id) is some(member) and can_take_cases(member)) {
     fail calls.invalid("Choose someone who is a caseworker now.")
   }
@@ -67,4 +78,12 @@ fn handed_over(db: State, tx: Tx, case: Case, successor_id: Str) -> Case {
   }
 
   Case { ..case, caseworker: successor, handovers: case.handovers + [handover] }
+}
+
+// Only the caseworker has changed, and one handover has been added, in the sender's name.
+spec fn is_handed_over(was: Case, case: Case, tx: Tx, successor_id: Str) -> Bool {
+  identical(case, Case { ..was, caseworker: case.caseworker, handovers: case.handovers })
+    and case.caseworker.id == successor_id
+    and successor_id != was.caseworker.id
+    and rules.adds_handover(was, case, tx)
 }

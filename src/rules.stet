@@ -36,15 +36,18 @@ pub fn records_handovers(before: State, after: State, tx: Tx) -> Bool {
   after.cases.all_changes(before.cases, (_, old_case, new_case) => {
     (some(was), some(case)) = (old_case, new_case) else return true
     if case.caseworker == was.caseworker { return case.handovers == was.handovers }
-    latest = case.handovers.last() else return false
-    is_recorded = case.handovers[..case.handovers.size - 1] == was.handovers[..]
-      and latest.from == was.caseworker
-      and latest.to == case.caseworker
-      and latest.by.id == tx.user_id
-      and latest.day == day_at(tx.now, was.zone)
     is_managing = tx.role >= Role.manager.rank() and case.caseworker.id != tx.user_id
-    is_recorded and (was.caseworker.id == tx.user_id or is_managing)
+    adds_handover(was, case, tx) and (was.caseworker.id == tx.user_id or is_managing)
   })
+}
+
+pub fn adds_handover(was: Case, case: Case, tx: Tx) -> Bool {
+  latest = case.handovers.last() else return false
+  case.handovers[..case.handovers.size - 1] == was.handovers[..]
+    and latest.from == was.caseworker
+    and latest.to == case.caseworker
+    and latest.by.id == tx.user_id
+    and latest.day == day_at(tx.now, was.zone)
 }
 
 pub fn closes_fairly(before: State, after: State, tx: Tx) -> Bool {

@@ -87,46 +87,68 @@ pub State is saved_state.Stored {
   staff_role = Role.caseworker.rank()  // The lowest rank for an export that takes `Staff`.
 
   // This runs after every change, whichever mutation or job made it. If a rule is broken, nothing
-  // is saved.
+  // is saved. `stet prove` shows that no mutation breaks one. Most of the tests are in rules.stet.
   fn rules(before: State, after: State, edit tx: saved_state.Tx) {
     State { zone, names, cases: _, messages: _, read_up_to: _ } = after
 
     only_own_name = names.all_changes(before.names, (member_id, _, _) => member_id == tx.user_id)
-    tx.guard_rule(
+    kept_names = tx.keeps_rule(
       "only staff can set someone else's name",
       only_own_name or tx.role >= Role.caseworker.rank(),
     )
-    tx.guard_rule(
+    proved require kept_names
+
+    kept_zone = tx.keeps_rule(
       "only a manager sets the time zone",
       zone == before.zone or tx.role >= Role.manager.rank(),
     )
+    proved require kept_zone
 
-    tx.guard_rule(
+    kept_opening = tx.keeps_rule(
       "a case is opened by its caseworker, and dated that day",
       rules.opens_cases_today(before, after, tx),
     )
-    tx.guard_rule(
+    proved require kept_opening
+
+    kept_terms = tx.keeps_rule(
       "a case keeps the terms that it was opened with",
       rules.keeps_terms(before, after),
     )
-    tx.guard_rule(
+    proved require kept_terms
+
+    kept_closing = tx.keeps_rule(
       "only its caseworker closes a case, on that day, and not as expired while days are left",
       rules.closes_fairly(before, after, tx),
     )
-    tx.guard_rule(
+    proved require kept_closing
+
+    kept_handovers = tx.keeps_rule(
       "a case is handed over on the record, by its caseworker or by a manager who doesn't take it",
       rules.records_handovers(before, after, tx),
     )
-    tx.guard_rule("a closed case never changes", rules.leaves_closed_cases(before, after))
-    tx.guard_rule("a thread only grows at its end", rules.only_appends(before, after))
-    tx.guard_rule(
+    proved require kept_handovers
+
+    kept_closed =
+      tx.keeps_rule("a closed case never changes", rules.leaves_closed_cases(before, after))
+    proved require kept_closed
+
+    kept_order = tx.keeps_rule("a thread only grows at its end", rules.only_appends(before, after))
+    proved require kept_order
+
+    kept_authors = tx.keeps_rule(
       "only a party writes in a thread, in their own name",
       rules.is_signed_by_sender(before, after, tx),
     )
-    tx.guard_rule("nobody can backdate a message", rules.is_dated_now(before, after, tx))
-    tx.guard_rule(
+    proved require kept_authors
+
+    kept_dates =
+      tx.keeps_rule("nobody can backdate a message", rules.is_dated_now(before, after, tx))
+    proved require kept_dates
+
+    kept_requests = tx.keeps_rule(
       "a request goes to another party, and ends once, by their answer or its withdrawal",
       rules.follows_requests(before, after),
     )
+    proved require kept_requests
   }
 }
