@@ -29,12 +29,22 @@ fn party_of(user: User, case: Case) -> Party? {
 
 // This is the only way into a thread. A stranger gets the same answer whether or not it exists.
 pub fn thread(db: State, user: User, id: Str) -> Thread {
-  // Only the three parties can read a thread.
-  claim if succeeds {
-    db.cases.row(id) is some(named)
+  // The three parties can read a thread, and nobody else can.
+  claim succeeds
+    == (db.cases.row(id) is some(named)
       and (user.id == named.tenant.id
         or user.id == named.landlord.id
-        or user.id == named.caseworker.id)
+        or (user.id == named.caseworker.id and user.role >= Role.caseworker.rank())))
+
+  // What they get is that case's thread, as their own side.
+  claim if succeeds {
+    db.cases.row(id) == result.case
+      and db.holds_messages(id, result.messages)
+      and user.id == match result.party {
+        :tenant => result.case.tenant.id
+        :landlord => result.case.landlord.id
+        :office => result.case.caseworker.id
+      }
   }
 
   case = db.cases.get(id) else fail calls.not_found(no_such_case)

@@ -60,10 +60,19 @@ pub fn State.is_in_open_case(self, person_id: Str) -> Bool {
 
 // The messages of the case that `reader` is for, oldest first.
 pub fn State.messages_for(self, reader: Reader) -> List<Message> {
+  // The rules and the code both call this, so only this claim would notice a mistake in it.
+  claim @holds_messages(reader.owner, result)
+
   List.filled_by(@messages.count_under(reader.owner), number => {
     row = @messages.get((reader.owner, number)) else panic("messages are numbered with no gaps")
     copy (row.read(reader) else panic("a message's owner is its case"))
   })
+}
+
+pub spec fn State.holds_messages(self, case_id: Str, messages: [Message]) -> Bool {
+  messages.size == @messages.count_under(case_id) and every number, message in messages {
+    identical(@messages.row((case_id, number)), some(Private(case_id, message)))
+  }
 }
 
 pub const database = saved_state.Database<State>.new()
