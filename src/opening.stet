@@ -98,7 +98,8 @@ fn find_or_invite(
     }
   }
 
-  invited = password_reset.invite(edit tx, email, members.as_staff(staff), database) catch _ {
+  invited = password_reset.invite(edit tx, email, members.as_staff(staff), database) catch e {
+    if e.status != 400 { fail e }
     fail calls.invalid("That address can't be invited. Check how it's spelled.", field: field)
   }
 

@@ -1,3 +1,4 @@
+import tasks
 import test_tabs
 import server/scenarios { TestClient, anonymous, checkpoint, kill, start }
 import ./account { email_of, mailed_code, signed_in }
@@ -93,5 +94,17 @@ test "a case is opened once, even if it's sent again after the server is killed"
     start([])
     expect same_call.send(Server.opening.open(new_case("Tia", "Leo"))) == id
     expect cam.send(Server.cases.mine()).size == 1
+  })
+}
+
+test "when two caseworkers open a case for one tenant at once, only one does" with scenarios {
+  play(() => {
+    calls = [invited("Cam", :caseworker).0, invited("Cole", :caseworker).0].map(caseworker => {
+      caseworker.new_call(Server.opening.open(new_case("Tia", "Leo")))
+    })
+
+    replies = tasks.map(calls, call => call.send())
+    expect replies.count(reply => reply.status() == 200) == 1
+    expect replies.count(reply => reply.contains("already has an open case")) == 1
   })
 }
