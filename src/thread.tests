@@ -83,3 +83,15 @@ test "a party who floods the thread doesn't silence the others" with scenarios {
     answer(cast.leo, cast.id, ask(cast.tia, cast.id, :landlord))
   })
 }
+
+test "a new name doesn't change who a message was from" with scenarios, test_tabs {
+  play(() => {
+    cast = open_case()
+    say(cast.leo, cast.id, "Hello")
+    tab = cast.leo.open_tab("/account")
+    tab.type("Your name", "The Office")
+    tab.click("Save name")
+    expect cast.leo.send(Server.account.my_name()) == "The Office"
+    expect cast.tia.send(Server.thread.show(cast.id)).messages[0].author == "Leo"
+  })
+}

@@ -1,12 +1,39 @@
 // A user's own account.
+import editing { Draft }
+import widgets/toasts
 import ../../src/account
 import ./layout { Field, Shell }
 
 view AccountScreen() at "/account" in Shell {
-  var is_changed = false
+  live name = await Server.account.my_name()
 
   <title>"Your account"</title>
-  <h1>"Your account"</h1>
+  <hgroup><h1>"Your account"</h1><p><a href="/">"Back to your cases"</a></p></hgroup>
+  <NameForm name={account.UserName(@name)}/>
+  <PasswordForm/>
+}
+
+view NameForm(name: account.UserName) {
+  var draft = Draft.of(name)
+
+  <form
+    class="card narrow-form"
+    edits={edit @draft}
+    key={1}
+    on.submit={
+      await Server.account.rename(form)
+      toasts.show("Your name has been saved.", kind: :success)
+    }
+  >
+    <Field label="Your name" value={edit @draft} required autocomplete="name"/>
+    <p class="muted">"Cases that you're already in keep the name that they have."</p>
+    <button>"Save name"</button>
+  </form>
+}
+
+view PasswordForm() {
+  var is_changed = false
+
   <form
     class="card narrow-form"
     on.submit={
