@@ -54,12 +54,14 @@ fn check_kind(file: SavedFile) {
   }
 }
 
-// Each party has their own allowance, so that nobody can fill a thread and silence the others. A
-// request can always be ended, however many messages have been sent.
+// Each party has their own allowance, so that nobody can fill a thread and silence the others.
+// Ending a request doesn't use it, or a flood of requests would use up the allowance of whoever
+// answered them.
 const messages_per_party = 500
 
 fn check_room(thread: Thread) {
-  if thread.messages.count(it => it.party == thread.party) >= messages_per_party {
+  sent = thread.messages.count(it => it.party == thread.party and it.act.ends() is none)
+  if sent >= messages_per_party {
     fail calls.invalid("You've sent the {messages_per_party} messages that one case has room for.")
   }
 }

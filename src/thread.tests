@@ -78,7 +78,11 @@ test "a party who floods the thread doesn't silence the others" with scenarios {
   set_time_limit(2m)
   play(() => {
     cast = open_case()
-    for _ in 0..500 { say(cast.leo, cast.id, "Again") }
+    for round in 0..500 {
+      cast.leo.send(Server.posting.post(cast.id, :request(:tenant), "Again"))
+      answer(cast.tia, cast.id, round * 2)
+    }
+
     expect say(cast.leo, cast.id, "Again") fails e and e.message.contains("500 messages")
     answer(cast.leo, cast.id, ask(cast.tia, cast.id, :landlord))
   })
