@@ -50,3 +50,14 @@ test "a clock that was set back takes no days away" {
   expect on_day_ten([wait_on(:office, 5, 3)]).deadline() == 30
   expect Timeline { ..on_day_ten([wait_on(:office, 0, none)]), today: -1 }.deadline() == 30
 }
+
+test "a party's wait is as old as their oldest open request" {
+  timeline =
+    on_day_ten([wait_on(:office, 8, none), wait_on(:office, 6, none), wait_on(:office, 1, 9)])
+  expect timeline.longest_open_wait(:office) == 4 and timeline.longest_open_wait(:tenant) is none
+}
+
+test "time is short with a week left" {
+  expect Timeline { ..on_day_ten([]), today: 23 }.is_running_short()
+  expect not Timeline { ..on_day_ten([]), today: 22 }.is_running_short()
+}

@@ -143,6 +143,31 @@ test "the figures and the bar say whose days these were" with scenarios, test_ta
   })
 }
 
+test "the thread dates each message and each answer, and puts the reader's turn first"
+    with scenarios, test_tabs {
+  play(() => {
+    cast = play_nine_days()
+    tab = cast.cam.open_tab("/cases/{cast.id}")
+    expect not tab.is_visible("Paused until the office answers")
+    _ = ask(cast.tia, cast.id, :office)
+    test_tabs.wait(3s)
+    expect tab.is_visible("Paused until the office answers")
+    expect tab.texts(css(".request h3")) == ["Waiting on you", "Waiting on the landlord"]
+    expect tab.texts(css(".outcome")) == [
+      "Still open",
+      "Still open",
+      "Answered Mar 7",
+      "Answered Mar 6",
+      "Answered Mar 5",
+      "Answered Mar 5",
+      "Answered Mar 2",
+    ]
+    expect tab.texts(css(".day-heading"))[..3] == ["Today", "Monday, Mar 8", "Sunday, Mar 7"]
+    expect tab.texts(css(".day-heading + .message .author"))
+      == ["Tia", "Cam", "Cam", "Cam", "Cam", "Leo", "Tia", "Tia", "Cam"]
+  })
+}
+
 test "picking a day tells what it waited on" with scenarios, test_tabs {
   play(() => {
     cast = play_nine_days()

@@ -38,6 +38,11 @@ test "a case goes only from its caseworker to another caseworker" with scenarios
       and e.kind is :forbidden
     expect cole.send(Server.handover.pass_case(cast.id, cole_id)) fails e and e.kind is :not_found
 
+    finished = cast.cam.send(Server.opening.open(new_case("Tom", "Leo")))
+    close_case(cast.cam, finished, :approved)
+    expect cast.cam.send(Server.handover.pass_case(finished, cole_id)) fails e
+      and e.message == "This case has been closed."
+
     manager.send(Server.people.set_disabled(cole_id, true))
     for unfit in [lou_id, cole_id, "nobody"] {
       expect cast.cam.send(Server.handover.pass_case(cast.id, unfit)) fails e
