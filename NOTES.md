@@ -6,6 +6,7 @@ The brief is silent on these. Each says what the app does until the office decid
 - **Is a day added back after the deadline has passed?** Yes, since the brief makes no exception. That never revives a voucher: each such day moves the deadline and the calendar by one day alike.
 - **Does "we're looking into it" answer a request?** The app can't judge that. Whoever was asked decides whether a message is an answer, and whoever asked can ask again. If they do so the same day, no day is lost.
 - **Who reads a thread when its caseworker leaves?** A manager can hand their cases to another caseworker, but not to themselves, and each thread records that. A manager who controls a second caseworker's account could still get in this way, though not unseen.
+- **What if the home falls through?** The caseworker closes the case and opens another, so that the new landlord can't read the old thread. The form suggests the deadline with its added days, but the caseworker can type another, since it may be a new voucher.
 
 ## Who may do what
 | Who | May |
@@ -23,5 +24,22 @@ The brief is silent on these. Each says what the app does until the office decid
 5. A day is added back once if any request to the office was open at its end, however many overlapped or whoever else was also late. No other day is added back.
 6. A tenant never loses a day by waiting on the office, and a day that was added back is never taken away.
 7. A case keeps the tenant, landlord, home, first day, original deadline and time zone that it was opened with.
-8. A tenant has one open case at a time, so no day is added back twice.
-9. A closed case never changes.
+8. A tenant has one open case at a time.
+9. Only its caseworker closes a case, and not as "ran out" while it has days left. A closed case never changes.
+10. Every change of caseworker is shown to the tenant and the landlord.
+
+## Other rules
+- A day ends at midnight in the office's time zone, which is Eastern until a manager changes it. Weekends and holidays count like any other day.
+- Today isn't added back until it has ended, so a request that's answered the same day adds nothing.
+- A landlord's request to the office adds days back, just as a tenant's does.
+- The count starts on the day that a case is opened, and stops on the day that it's closed. Neither earlier days nor the closing day are added back.
+- The deadline is the last day that can be used. A new case's is between today and 366 days from now.
+- A case stays open past its deadline until the caseworker closes it, and can still be closed as approved.
+- A case can't be corrected. The caseworker closes it as a mistake, and opens another.
+- Closing is refused once if the open requests have changed since the caseworker saw them.
+- Someone keeps the name in a case that their account had when they became part of it.
+- A caseworker who hands a case over, or loses their role, can no longer read it. Closed cases aren't handed over.
+- A message has up to 4,000 characters, and may have one PDF or picture of up to 10 MB. The file is kept as it was sent, including any place that a photo records. One account can store 2 GB.
+- Each side can send 500 messages in a case. Answers and withdrawals don't count.
+- People are emailed when a case is opened, closed or handed to them, when they're asked for something, and when their request is answered. Those mails have a link and none of the thread, and don't go to someone who hasn't accepted their invitation.
+- An invitation can't be withdrawn while its owner is part of an open case. Disabling an account doesn't stop a case's count.
