@@ -15,7 +15,7 @@ Open http://127.0.0.1:8081, and sign in as that first manager. Choose the time z
 These hold for every input, taking Stet's store on trust.
 
 - **The deadline** is the voucher's own plus one day for each ended day on which a request to the office was open, however many were, and whoever else was asked. Who was waited on each day follows from the messages in the same way.
-- **A tenant who is waiting on the office at midnight has as many days left as before.** A message that's dated today or later changes no day that has ended, and no more days are added than have passed.
+- **A tenant who is waiting on the office at midnight has as many days left as before.** Nothing that's written today takes back a day that was added, and no more days are added than have passed.
 - **One function opens a thread, and it does so for the three parties and nobody else.** No other code can look inside a saved message, apart from the store's rules. That each query passes it the real caller, and that a case's address and names stay hidden too, is only tested.
 - **No mutation can backdate a message,** write one in someone else's name, or change or remove one. Working out the office's day from the server's clock is only tested, and the clock itself is trusted.
 - **Only the party that was asked can answer a request, only the asker can withdraw it, and it ends once.** The check on a message accepts every such answer and withdrawal. That it's then saved is only tested.

@@ -4,14 +4,14 @@ import server/two_worlds
 import ../share/calendar { Zone }
 import ./account { joined, signed_in }
 import ./closing { close_case }
+import ./handover
 import ./main { play }
+import ./office
 import ./opening { NewCase, new_case, open_case }
 import ./people { invited }
 import ./posting { pdf }
 import ./requests { answer, ask, withdraw }
 import ./thread
-import ./handover
-import ./office
 
 // This fails if a party to one case can see or change another, or if anyone can use what's above
 // their role. It finds each export by itself.

@@ -25,7 +25,8 @@ view CaseScreen(id: Text) at "/cases/{id}" in Shell {
       <h1>{@thread.address}</h1>
       <p>
         <a href="/">"Your cases"</a>
-        " · {@thread.names.tenant}'s voucher · Opened {full_date(@thread.timeline.first_day)}"
+        " · {@thread.names.tenant}'s voucher · "
+        <span class="opened">"Opened {full_date(@thread.timeline.first_day)}"</span>
       </p>
     </hgroup>
     <a class="button" href="/cases/{id}/record">"Record of days"</a>

@@ -76,10 +76,10 @@ fn Stretch.dates(self) -> Text {
 view Stretches(thread: ShownThread) {
   live stretches = stretches_of(thread.timeline)
   live columns = [
-    column("dates", "Days", has_data: false),
+    column("dates", "Days", width: 170, has_data: false),
     column("open", "Open at each day's end", cell_class: "wrap", has_data: false),
-    column("added_back", "Added back", sortable: false),
-    column("deadline", "Deadline", sortable: false),
+    column("added_back", "Added back", sortable: false, width: 120),
+    column("deadline", "Deadline", sortable: false, width: 110),
   ]
   live table = data_table.table(@stretches, it => "{it.first_day}", @columns, is_paged: false)
 

@@ -29,11 +29,7 @@ pub view Figures(timeline: Timeline) {
       <dt>"Deadline"</dt>
       <dd class="figure">{weekday_date(timeline.deadline())}</dd>
       <dd>
-        if @added > 0 {
-          "It was {short_date(timeline.original_deadline)}"
-        } else {
-          "As on the voucher"
-        }
+        if @added > 0 { "It was {short_date(timeline.original_deadline)}" } else { "As first set" }
       </dd>
     </div>
     <div>
