@@ -7,6 +7,11 @@ import ./people { id_of, invited }
 import ./requests { ask }
 import ./thread
 
+pub fn choose_zone(chosen: Zone) {
+  manager = signed_in("admin")
+  _ = manager.send(Server.office.set_zone(Edit.of(manager.send(Server.office.zone()), chosen)))
+}
+
 test "a manager sees that a leaver's cases need someone, and moves them" with scenarios, test_tabs {
   play(() => {
     (cast, manager, _) = (open_case(), signed_in("admin"), invited("Cole", :caseworker))
