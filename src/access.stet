@@ -27,14 +27,18 @@ fn party_of(user: User, case: Case) -> Party? {
   none
 }
 
+// The same rule for claims, which is kept apart from the code that it judges.
+pub spec fn is_party(db: State, user: User, id: Str) -> Bool {
+  db.cases.row(id) is some(named)
+    and (user.id == named.tenant.id
+      or user.id == named.landlord.id
+      or (user.id == named.caseworker.id and user.role >= Role.caseworker.rank()))
+}
+
 // This is the only way into a thread. A stranger gets the same answer whether or not it exists.
 pub fn thread(db: State, user: User, id: Str) -> Thread {
   // The three parties can read a thread, and nobody else can.
-  claim succeeds
-    == (db.cases.row(id) is some(named)
-      and (user.id == named.tenant.id
-        or user.id == named.landlord.id
-        or (user.id == named.caseworker.id and user.role >= Role.caseworker.rank())))
+  claim succeeds == is_party(db, user, id)
 
   // What they get is that case's thread, as their own side.
   claim if succeeds {
@@ -66,10 +70,16 @@ const no_such_case = "That isn't one of your cases."
 
 // The ids of the cases that a user is a party to, either the closed ones or the open ones.
 pub fn case_ids(db: State, user: User, are_closed: Bool) -> List<Text> {
+  claim every id: Text { result.has(id) == is_listed(db, user, id, are_closed) }
+
   db.cases.all_with_key(it => it.person, user.id).keys().filter(id => {
     case = db.cases.get(id) else return false
     party_of(user, case) is not none and are_closed == (case.closing is not none)
   })
+}
+
+pub spec fn is_listed(db: State, user: User, id: Str, are_closed: Bool) -> Bool {
+  is_party(db, user, id) and are_closed == (db.cases.row(id)?.closing is not none)
 }
 
 // A manager who could give themselves a case could read any thread.

@@ -5,7 +5,6 @@ import ../share/party { Party }
 import ../share/timeline { Timeline }
 import ./access
 import ./deadline
-import ./office_time { day_at }
 import ./state { State }
 import ./unread
 
@@ -23,21 +22,45 @@ pub data Summary {
 // The nearest deadline comes first. Closed cases pile up over the years, so they're asked for
 // separately.
 export query mine(user: User, now: Now, db: State, are_closed: Bool = false) -> List<Summary> {
-  var summaries = List<Summary>()
-  for id in access.case_ids(db, user, are_closed) {
-    thread = access.thread(db, user, id)
-    case = thread.case
-    summaries.push(Summary {
-      id,
-      address: case.address,
-      tenant: case.tenant.name,
-      landlord: case.landlord.name,
-      my_party: thread.party,
-      timeline: deadline.timeline_of(case, thread.messages, day_at(now, case.zone)),
-      outcome: case.closing?.outcome,
-      unread: unread.count_in(db, thread),
-    })
+  // The list has the caller's own cases and no others, and never disagrees with a thread about its
+  // days.
+  claim if succeeds {
+    every summary in result {
+      access.is_party(db, user, summary.id)
+        and access.thread(db, user, summary.id) returns saved
+        and identical(summary.timeline, deadline.timeline_at(saved.case, saved.messages, now))
+    }
   }
 
+  // None is left out.
+  claim succeeds and every id: Text {
+    if access.is_listed(db, user, id, are_closed) {
+      any summary in result { summary.id == id }
+    }
+  }
+
+  summaries = access.case_ids(db, user, are_closed).map(id => summary_of(db, user, now, id))
   summaries.sorted_by(summary => summary.timeline.deadline())
+}
+
+fn summary_of(db: State, user: User, now: Now, id: Str) -> Summary {
+  claim succeeds == access.is_party(db, user, id)
+  claim if succeeds {
+    result.id == id
+      and access.thread(db, user, id) returns saved
+      and identical(result.timeline, deadline.timeline_at(saved.case, saved.messages, now))
+  }
+
+  thread = access.thread(db, user, id)
+  case = thread.case
+  Summary {
+    id,
+    address: case.address,
+    tenant: case.tenant.name,
+    landlord: case.landlord.name,
+    my_party: thread.party,
+    timeline: deadline.timeline_at(case, thread.messages, now),
+    outcome: case.closing?.outcome,
+    unread: unread.count_in(db, thread),
+  }
 }

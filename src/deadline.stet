@@ -4,6 +4,15 @@ import ../share/party { Party }
 import ../share/timeline { Timeline, Wait }
 import ./case { Case }
 import ./message { Message }
+import ./office_time { day_at }
+
+// A case's timeline when the server's clock says `now`. It goes by the zone that the case was
+// opened in, whatever the office's is since.
+pub fn timeline_at(case: Case, messages: [Message], now: Moment) -> Timeline {
+  claim identical(result, timeline_of(case, messages, day_at(now, case.zone)))
+
+  timeline_of(case, messages, day_at(now, case.zone))
+}
 
 pub fn timeline_of(case: Case, messages: [Message], today: Day) -> Timeline {
   // The bar shows a party on just the days that ended with a request to them open.

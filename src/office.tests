@@ -1,11 +1,15 @@
 import test_tabs { css }
 import server/scenarios { wait }
 import ./account { signed_in }
+import ./closing { close_case }
 import ./main { play }
-import ./opening { new_case, open_case }
+import ./opening { date, new_case, open_case }
+import ./office_time { day_of, set_clock, start_of }
 import ./people { id_of, invited }
-import ./requests { ask }
+import ./requests { answer, ask }
 import ./thread
+import ./cases
+import ./handover
 
 pub fn choose_zone(chosen: Zone) {
   manager = signed_in("admin")
@@ -47,5 +51,35 @@ test "a new time zone applies to new cases, and moves no day in the others"
     wait(21h)  // It's now 1 in the morning in New York, and 10 at night in Los Angeles.
     expect cast.leo.send(Server.thread.show(cast.id)).timeline.days_added_back() == 1
     expect cast.leo.send(Server.thread.show(western)).timeline.days_added_back() == 0
+  })
+}
+
+// The first moment is March 3 in Guam and March 2 in New York. The second is March 2 in New York
+// and March 1 in Hawaii.
+test "after the office changes its zone, a case's own dates all that's shown or saved"
+    with scenarios {
+  (later_zone, hours) = each((Zone.chamorro, 12), (Zone.hawaii, 1))
+  play(() => {
+    (cast, (cole, cole_id)) = (open_case(deadline: "2027-03-20"), invited("Cole", :caseworker))
+    request = ask(cast.tia, cast.id, :office)
+    choose_zone(later_zone)
+    today = day_of("2027-03-02")
+    set_clock(start_of(today, :eastern) + 1h * hours)
+
+    shown = cast.tia.send(Server.thread.show(cast.id))
+    expect shown.zone is :eastern and shown.timeline.today == today
+    expect shown.timeline.deadline() == day_of("2027-03-21")
+    for party in [copy cast.tia, copy cast.leo, copy cast.cam] {
+      expect party.send(Server.cases.mine()).map(it => copy it.timeline) == [shown.timeline]
+    }
+
+    expect cast.cam.send(Server.opening.carried_over(cast.id))?.deadline == date("2027-03-21")
+
+    answer(cast.cam, cast.id, request)
+    cast.cam.send(Server.handover.pass_case(cast.id, cole_id))
+    close_case(cole, cast.id, :approved)
+    closed = cast.tia.send(Server.thread.show(cast.id))
+    expect closed.messages[1].day == today and closed.handovers[0].day == today
+    expect closed.timeline.today == today
   })
 }

@@ -28,9 +28,17 @@ pub data NewCase {
 pub data CarriedOver { tenant_name: Text, tenant_email: Text, deadline: time.Date }
 
 export query carried_over(user: User, now: Now, id: Text?) -> CarriedOver? {
+  // The deadline that's suggested is the one that the earlier thread shows.
+  claim if succeeds and result is some(carried) {
+    any access.thread(_, _, asked) returned saved {
+      id == asked
+        and carried.deadline.day_number()
+          == deadline.timeline_at(saved.case, saved.messages, now).deadline()
+    }
+  }
+
   earlier = access.thread_as_caseworker(database.state(), user, try id)
-  last_day =
-    deadline.timeline_of(earlier.case, earlier.messages, day_at(now, earlier.case.zone)).deadline()
+  last_day = deadline.timeline_at(earlier.case, earlier.messages, now).deadline()
   CarriedOver {
     tenant_name: earlier.case.tenant.name,
     tenant_email: database.members().get(earlier.case.tenant.id)?.name else "",

@@ -10,7 +10,6 @@ import ../share/party { Party }
 import ../share/timeline { Timeline }
 import ./access { Thread }
 import ./deadline
-import ./office_time { day_at }
 import ./requests
 import ./state { database, State }
 import ./unread
@@ -46,6 +45,11 @@ pub data ShownThread {
 }
 
 export query show(user: User, now: Now, db: State, id: Text) -> ShownThread {
+  claim if succeeds {
+    access.thread(db, user, id) returns saved
+      and identical(result.timeline, deadline.timeline_at(saved.case, saved.messages, now))
+  }
+
   thread = access.thread(db, user, id)
   case = thread.case
   ShownThread {
@@ -64,7 +68,7 @@ export query show(user: User, now: Now, db: State, id: Text) -> ShownThread {
     }),
     my_party: thread.party,
     zone: case.zone,
-    timeline: deadline.timeline_of(case, thread.messages, day_at(now, case.zone)),
+    timeline: deadline.timeline_at(case, thread.messages, now),
     outcome: case.closing?.outcome,
     messages: List.filled_by(thread.messages.size, number => shown(thread, number)),
     first_unread: unread.first_unread(db, thread),
