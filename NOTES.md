@@ -6,6 +6,7 @@ The brief is silent on these. Each says what the app does until the office decid
 - **Is a day added back after the deadline has passed?** Yes, since the brief makes no exception. That never revives a voucher: each such day moves the deadline and the calendar by one day alike.
 - **Does "we're looking into it" answer a request?** The app can't judge that. Whoever was asked decides whether a message is an answer, and whoever asked can ask again. If they do so the same day, no day is lost.
 - **Who reads a thread when its caseworker leaves?** A manager can hand their cases to another caseworker, but not to themselves, and each thread records that. A manager who controls a second caseworker's account could still get in this way, though not unseen.
+- **What if the server's clock is wrong?** The app can't tell a clock that was set back from a fast one that was put right. A case's day never goes back past its first day or its latest message, so it waits there for the clock. That leaves two risks. A day that has ended since the latest message can still be lost, if the clock is set back into it and the request is ended or the case closed before it catches up. And a message sent while the clock ran days fast moves its case on by those days. That can't close it as "ran out", but to give them back the caseworker has to close it as a mistake and open another.
 - **What if the home falls through?** The caseworker closes the case and opens another, so that the new landlord can't read the old thread. The form suggests the deadline with its added days, but the caseworker can type another, since it may be a new voucher.
 
 ## Who may do what
@@ -18,7 +19,7 @@ The brief is silent on these. Each says what the app does until the office decid
 
 ## Rules that must always hold
 1. Only a case's tenant, landlord and caseworker can read its thread or write in it. They're three different people.
-2. Nobody can backdate a message. It's dated by the server when it arrives.
+2. Nobody can backdate a message. It's dated by the server when it arrives, and never earlier than the message before it or its case's first day.
 3. Nobody can write in someone else's name, and no message is ever changed or removed.
 4. A request goes to another party. Only that party can answer it, only the party that asked can withdraw it, and it ends only once.
 5. A day is added back once if any request to the office was open at its end, however many overlapped or whoever else was also late. No other day is added back.
@@ -30,6 +31,7 @@ The brief is silent on these. Each says what the app does until the office decid
 
 ## Other rules
 - A day ends at midnight in the office's time zone, which is Eastern until a manager changes it. Weekends and holidays count like any other day.
+- While the server's clock is behind a case's latest message, a new one is still accepted, and gets that one's day and time. A closing gets that day too. A handover is dated by the clock alone.
 - Today isn't added back until it has ended, so a request that's answered the same day adds nothing.
 - A landlord's request to the office adds days back, just as a tenant's does.
 - The count starts on the day that a case is opened, and stops on the day that it's closed. Neither earlier days nor the closing day are added back.

@@ -21,10 +21,12 @@ export mutation close(
 ) {
   thread = access.thread_as_caseworker(db, user, id)
   thread.check_not_closed()
-  today = day_at(tx.now, thread.case.zone)
+  today = deadline.today_in(thread.case, thread.messages, tx.now)
   timeline = deadline.timeline_of(thread.case, thread.messages, today)
   open_requests.check_unchanged(timeline.open_waits().map(wait => wait.request))
-  if outcome is :expired and timeline.days_left() >= 0 {
+
+  // This goes by the clock, since a message from a clock that ran fast leaves `today` ahead of it.
+  if outcome is :expired and timeline.deadline() >= day_at(tx.now, thread.case.zone) {
     fail calls.invalid("The voucher hasn't run out, counting the days that were added back.")
   }
 

@@ -6,12 +6,23 @@ import ./case { Case }
 import ./message { Message }
 import ./office_time { day_at }
 
-// A case's timeline when the server's clock says `now`. It goes by the zone that the case was
-// opened in, whatever the office's is since.
+// A case's timeline when the server's clock says `now`.
 pub fn timeline_at(case: Case, messages: [Message], now: Moment) -> Timeline {
-  claim identical(result, timeline_of(case, messages, day_at(now, case.zone)))
+  timeline_of(case, messages, today_in(case, messages, now))
+}
 
-  timeline_of(case, messages, day_at(now, case.zone))
+// Which day it is in a case. That goes by the zone that it was opened in, whatever the office's is
+// since. If the server's clock is set back, the case waits for it to catch up, or a message could
+// be dated in a day that has already been added back.
+pub fn today_in(case: Case, messages: [Message], now: Moment) -> Day {
+  claim result >= day_at(now, case.zone) and result >= case.opened_on
+  claim if messages.last() is some(latest) { result >= latest.day }
+  claim result == day_at(now, case.zone)
+    or result == case.opened_on
+    or messages.last()?.day == result
+
+  by_clock = max(day_at(now, case.zone), case.opened_on)
+  max(by_clock, messages.last()?.day else by_clock)
 }
 
 pub fn timeline_of(case: Case, messages: [Message], today: Day) -> Timeline {
@@ -46,6 +57,25 @@ pub proof fn the_past_is_settled(case: Case, messages: [Message], more: [Message
   prove every day in case.opened_on..today {
     had_open_request(more, :office, day) == had_open_request(messages, :office, day)
   }
+}
+
+// A message that's dated as the rules ask leaves the deadline where it was. From then on it's never
+// earlier than that, whatever the clock says.
+pub proof fn no_message_takes_back_a_day(
+  case: Case,
+  messages: [Message],
+  more: [Message],
+  now: Moment,
+  later: Moment,
+) {
+  require case.closing is none
+  require more.size == messages.size + 1
+    and more[messages.size].day == today_in(case, messages, now)
+  require every number in 0..messages.size { identical(more[number], messages[number]) }
+  claim timeline_at(case, more, now).deadline() == timeline_at(case, messages, now).deadline()
+  claim timeline_at(case, more, later).deadline() >= timeline_at(case, messages, now).deadline()
+
+  the_past_is_settled(case, messages, more, today_in(case, messages, now))
 }
 
 fn waits_in(messages: [Message]) -> List<Wait> {

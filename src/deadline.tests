@@ -1,14 +1,16 @@
 import test_tabs { BrowserTab, css, open_blank_tab }
 import time
-import server/scenarios { kill, start, wait }
+import server/scenarios { kill, move_clock, start, wait }
 import ../share/act { Act }
-import ./account { sign_in_by_form }
+import ./account { sign_in_by_form, signed_in }
 import ./case { Person }
+import ./closing { close_case }
 import ./main { play }
+import ./office_time { day_of, set_clock, start_of }
 import ./opening { Cast, open_case }
 import ./requests { answer, ask, withdraw }
 import ./state { sample_case }
-import ./thread
+import ./thread { say }
 
 type Step = midnight | asks(Party) | ends(u8)
 
@@ -76,6 +78,66 @@ test "days are added back while the server is down, and stay if the request is w
     withdraw(cast.tia, cast.id, request)
     wait(48h)
     expect deadline_of(cast) == "2027-03-05"
+  })
+}
+
+// ## When the server's clock is set back
+
+test "an answer can't take back a day that had ended when the last message was written"
+    with scenarios {
+  play(() => {
+    var cast = open_case(deadline: "2027-03-20")
+    request = ask(cast.tia, cast.id, :office)
+    wait(48h)
+    say(cast.tia, cast.id, "Any news?")
+    expect deadline_of(cast) == "2027-03-22"
+
+    move_clock(each(-2h, -30h, -24h * 400))
+
+    // A session that seems to have begun a year from now is ended.
+    cast = Cast { ..cast, tia: signed_in("Tia"), cam: signed_in("Cam") }
+    answer(cast.cam, cast.id, request)
+    thread = cast.tia.send(Server.thread.show(cast.id))
+    expect thread.messages[2].day == day_of("2027-03-03")
+    expect thread.messages[2].sent_at == thread.messages[1].sent_at
+    expect deadline_of(cast) == "2027-03-22"
+
+    set_clock(start_of(day_of("2027-03-05"), :eastern))
+    expect deadline_of(Cast { ..cast, tia: signed_in("Tia") }) == "2027-03-22"
+  })
+}
+
+test "nor can the clock itself, or closing the case" with scenarios {
+  play(() => {
+    cast = open_case(deadline: "2027-03-20")
+    _ = ask(cast.tia, cast.id, :office)
+    wait(48h)
+    say(cast.tia, cast.id, "Any news?")
+    move_clock(-48h)
+    expect deadline_of(cast) == "2027-03-22"
+    close_case(cast.cam, cast.id, :fell_through)
+    expect deadline_of(cast) == "2027-03-22"
+  })
+}
+
+test "a request is still accepted, and isn't dated before its case" with scenarios {
+  play(() => {
+    cast = open_case(deadline: "2027-03-20")
+    move_clock(-72h)
+    _ = ask(cast.tia, cast.id, :office)
+    expect cast.tia.send(Server.thread.show(cast.id)).messages[0].day == day_of("2027-03-01")
+    move_clock(96h)
+    expect deadline_of(cast) == "2027-03-21"
+  })
+}
+
+test "a message from a clock that ran fast doesn't let a voucher be called expired" with scenarios {
+  play(() => {
+    cast = open_case(deadline: "2027-03-05")
+    move_clock(24h * 10)
+    say(cast.leo, cast.id, "Hello")
+    move_clock(-24h * 10)
+    expect close_case(cast.cam, cast.id, :expired) fails e and e.message.contains("hasn't run out")
   })
 }
 

@@ -12,7 +12,7 @@ pub data Message {
   author: Person,
   party: Party,
   sent_at: Moment,
-  // The office's day at `sent_at`. It's saved so that new time zone rules can't move it.
+  // The case's day when it was sent. It's saved so that new time zone rules can't move it.
   day: Day,
   act: Act,
   text: MessageText,

@@ -5,9 +5,9 @@ import server/backend_uploads { SavedFile }
 import server/private_rows { Private }
 import ../share/act { Act }
 import ./access { Thread }
+import ./deadline
 import ./message { Message }
 import ./notices
-import ./office_time { day_at }
 import ./requests
 import ./state { State }
 
@@ -36,8 +36,8 @@ Post is backend_uploads.Change {
     message = Message {
       author: thread.case.person(thread.party),
       party: thread.party,
-      sent_at: tx.now,
-      day: day_at(tx.now, thread.case.zone),
+      sent_at: max(tx.now, thread.messages.last()?.sent_at else tx.now),
+      day: deadline.today_in(thread.case, thread.messages, tx.now),
       act: @act,
       text: @text,
       file,

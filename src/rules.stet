@@ -56,9 +56,9 @@ pub fn closes_fairly(before: State, after: State, tx: Tx) -> Bool {
     was = old_case else return false
     messages = before.messages_for(private_rows.read_as(id))
     was.caseworker.id == tx.user_id
-      and closing.day == day_at(tx.now, was.zone)
+      and closing.day == day_after(messages.last(), was, tx)
       and (closing.outcome != :expired
-        or deadline.timeline_of(was, messages, closing.day).deadline() < closing.day)
+        or deadline.timeline_of(was, messages, closing.day).deadline() < day_at(tx.now, was.zone))
   })
 }
 
@@ -82,8 +82,19 @@ pub fn is_signed_by_sender(before: State, after: State, tx: Tx) -> Bool {
 }
 
 pub fn is_dated_now(before: State, after: State, tx: Tx) -> Bool {
-  all_new_messages(before, after, (_, case, message) => {
-    message.sent_at == tx.now and message.day == day_at(tx.now, case.zone)
+  all_new_messages(before, after, (id, case, message) => {
+    latest = latest_message(before, id)
+    message.sent_at
+        == (if latest is some(it) and it.sent_at > tx.now { it.sent_at } else { tx.now })
+      and message.day == day_after(latest, case, tx)
+  })
+}
+
+pub fn keeps_dates_in_order(before: State, after: State) -> Bool {
+  all_new_messages(before, after, (id, case, message) => {
+    if message.day < case.opened_on { return false }
+    latest = latest_message(before, id) else return true
+    latest.day <= message.day and latest.sent_at <= message.sent_at
   })
 }
 
@@ -105,4 +116,16 @@ fn all_new_messages(before: State, after: State, holds: fn(Str, Case, Message) -
     case = before.cases.get(key.0) else return false
     row.read(private_rows.read_as(key.0)) is some(message) and holds(key.0, case, message)
   })
+}
+
+fn latest_message(state: State, id: Str) -> Message? {
+  count = state.messages.count_under(id)
+  if count == 0 { return none }
+  row = try state.messages.get((id, count - 1))
+  copy row.read(private_rows.read_as(id))
+}
+
+// The day of whatever follows a case's latest message. It's the clock's, unless that was set back.
+fn day_after(latest: Message?, case: Case, tx: Tx) -> Int {
+  max(day_at(tx.now, case.zone), max(case.opened_on, latest?.day else case.opened_on))
 }

@@ -150,6 +150,12 @@ pub State is saved_state.Stored {
     )
     proved require kept_authors
 
+    kept_date_order = tx.keeps_rule(
+      "a message is dated no earlier than the one before it, or than its case",
+      rules.keeps_dates_in_order(before, after),
+    )
+    proved require kept_date_order
+
     kept_dates =
       tx.keeps_rule("nobody can backdate a message", rules.is_dated_now(before, after, tx))
     proved require kept_dates

@@ -48,13 +48,18 @@ fn role_of(user_id: Str) -> Role {
 
 // Returns the rule that stops this edit by `user_id`. It starts from the case "elm", in which the
 // tenant's request 0 to the office is open, and the landlord has answered her request 1.
-fn broken_rule(user_id: Str, case: Case = sample_case(), make_edit: fn(edit State)) -> Text? {
+fn broken_rule(
+  user_id: Str,
+  case: Case = sample_case(),
+  clock: Moment = now,
+  make_edit: fn(edit State),
+) -> Text? {
   var before = State {}
   before.cases.insert("elm", case)
   write(edit before, 0, Message { ..message_from(:tenant), act: :request(:office) })
   write(edit before, 1, Message { ..message_from(:tenant), act: :request(:landlord) })
   write(edit before, 2, Message { ..message_from(:landlord), act: :answer(1) })
-  var after = copy before, tx = saved_state.fake_tx(user_id, now, role_of(user_id).rank())
+  var after = copy before, tx = saved_state.fake_tx(user_id, clock, role_of(user_id).rank())
   make_edit(edit after)
   saved_state.run_rules(before, after, edit tx)
   tx.broken_rule.map(error => "{error.text()}")
@@ -113,15 +118,32 @@ test "only a party writes in a thread, in their own name" {
     == rule
 }
 
+// It's two days since the latest message, so each of these would be in order.
 test "nobody can backdate a message" {
-  message = message_from(:office)
+  clock = now + 48h
+  message = Message { ..message_from(:office), sent_at: clock, day: 12 }
+  expect broken_rule("cam", clock: clock, db => write(edit db, 3, message)) is none
   misdated = each(
-    Message { ..message, sent_at: now - 1ms },
-    Message { ..message, sent_at: now + 1ms },
-    Message { ..message, day: 9 },
+    Message { ..message, sent_at: clock - 1ms },
+    Message { ..message, sent_at: clock + 1ms },
     Message { ..message, day: 11 },
+    Message { ..message, day: 13 },
   )
-  expect broken_rule("cam", db => write(edit db, 3, misdated)) == "nobody can backdate a message"
+  expect broken_rule("cam", clock: clock, db => write(edit db, 3, misdated))
+    == "nobody can backdate a message"
+}
+
+test "a message is dated no earlier than the one before it, or than its case" {
+  rule = "a message is dated no earlier than the one before it, or than its case"
+  (clock, message) = (now - 24h, message_from(:office))
+  expect broken_rule("cam", clock: clock, db => write(edit db, 3, message)) is none
+  by_clock = each(Message { ..message, sent_at: clock }, Message { ..message, day: 9 })
+  expect broken_rule("cam", clock: clock, db => write(edit db, 3, by_clock)) == rule
+
+  later = Case { ..sample_case(), opened_on: 11 }
+  expect broken_rule("cam", case: later, db => write(edit db, 3, message)) == rule
+  expect broken_rule("cam", case: later, db => write(edit db, 3, Message { ..message, day: 11 }))
+    is none
 }
 
 fn may(party: Party, act: Act) -> Bool {
@@ -151,6 +173,14 @@ test "only its caseworker closes a case, on that day, and not as expired while d
   ending = Case { ..case, original_deadline: Day(each(9, 10)) }
   refusal = broken_rule("cam", case: ending, db => db.cases.put("elm", closed(ending, :expired)))
   expect (refusal is none) == (ending.original_deadline == 9)
+}
+
+test "with the clock set back, a case isn't closed before its latest message, or expired by it" {
+  (case, clock) = (Case { ..sample_case(), original_deadline: 9 }, now - 24h)
+  closings = [closed(case, :approved), closed(case, :approved, day: 9), closed(case, :expired)]
+  expect closings.map(
+    it => broken_rule("cam", case: case, clock: clock, db => db.cases.put("elm", it)) is none
+  ) == [true, false, false]
 }
 
 test "a closed case never changes" {
