@@ -19,6 +19,18 @@ export mutation close(
   open_requests: Seen<List<Int>>,
   outcome: Outcome,
 ) {
+  // The case is closed as was asked, and keeps the deadline that it had, whatever the clock says.
+  claim if succeeds {
+    access.thread(old db, user, id) returns was
+      and was.party is :office
+      and db.cases.row(id) is some(closed)
+      and closed.closing?.outcome == outcome
+      and every later: Moment {
+        deadline.timeline_at(closed, was.messages, later).deadline()
+          == deadline.timeline_at(was.case, was.messages, old tx.now).deadline()
+      }
+  }
+
   thread = access.thread_as_caseworker(db, user, id)
   thread.check_not_closed()
   today = deadline.today_in(thread.case, thread.messages, tx.now)

@@ -20,6 +20,8 @@ export mutation post(
   text: MessageText,
   file: calls.Upload<10_000_000>? = none,
 ) -> After<Post, ()> {
+  claim succeeds and identical(result.value, Post { id, act, text, file })
+
   After(Post { id, act, text, file })
 }
 
@@ -27,6 +29,40 @@ data Post { id: Text, act: Act, text: MessageText, file: calls.Upload<10_000_000
 
 Post is backend_uploads.Change {
   fn save(self, user: User, edit db: State, edit tx: Tx, file: SavedFile?) {
+    // The rules would all hold if nothing were saved, so this says exactly what's accepted.
+    claim succeeds
+      == (access.is_party(old db, user, @id)
+        and access.thread(old db, user, @id) returns was
+        and is_acceptable(was, @act, file))
+
+    // It's saved at the end of that thread, as it was sent, and no case or other message changes.
+    claim if succeeds {
+      access.thread(old db, user, @id) returns was
+        and identical(
+          db.messages.row((@id, was.messages.size)),
+          some(Private(@id, as_sent(was, self, file, old tx.now))),
+        )
+        and db.messages.differs_only_at(old db.messages, (@id, was.messages.size))
+        and identical(db.cases, old db.cases)
+    }
+
+    // A thread is as long as this count, so the message is then part of it.
+    claim if succeeds {
+      db.messages.count_in(:under(@id)) == (old db.messages).count_in(:under(@id)) + 1
+    }
+
+    // A refusal could cost a tenant days. Until they've sent 500 messages of their own, nothing
+    // that the others do in an open case can stop them from asking the office.
+    claim if access.is_party(old db, user, @id)
+        and access.thread(old db, user, @id) returns was
+        and was.case.tenant.id == user.id
+        and was.case.closing is none
+        and was.messages.count(it => it.party is :tenant) < 500
+        and @act == :request(:office)
+        and file is none {
+      succeeds
+    }
+
     thread = access.thread(db, user, @id)
     thread.check_not_closed()
     requests.check_act(thread.messages, thread.party, @act)
@@ -45,6 +81,75 @@ Post is backend_uploads.Change {
 
     db.messages.insert((@id, thread.messages.size), Private(@id, message))
     notify(edit tx, thread, @act)
+  }
+}
+
+// After a post, the thread has that one message more. Its deadline is never again earlier than it
+// was just before, whatever the clock says later. Nothing calls this: `stet prove` proves it.
+pub fn posting_takes_back_no_day(
+  edit db: State,
+  edit tx: Tx,
+  user: User,
+  id: Text,
+  act: Act,
+  text: MessageText,
+  upload: calls.Upload<10_000_000>?,
+  file: SavedFile?,
+  later: Moment,
+) -> Bool fails nothing {
+  claim result
+
+  was = access.thread(db, user, id) catch _ { return true }
+  now = tx.now
+  today = deadline.today_in(was.case, was.messages, now)
+  post = Post { id, act, text, file: upload }
+  post.save(user, edit db, edit tx, file) catch _ { return true }
+  saved = access.thread(db, user, id) catch _ { return false }
+  earned = deadline.timeline_at(was.case, was.messages, now).deadline()
+  shown = deadline.timeline_at(saved.case, saved.messages, later).deadline()
+  proof adds_one(old db, db, id, was.messages, saved.messages, as_sent(was, post, file, now))
+  prove saved.messages[was.messages.size].day == today
+  proof deadline.no_message_takes_back_a_day(was.case, was.messages, saved.messages, now, later)
+  saved.messages.size == was.messages.size + 1
+    and saved.messages[was.messages.size].day == today
+    and shown >= earned
+}
+
+proof fn adds_one(
+  before: State,
+  after: State,
+  id: Str,
+  messages: [Message],
+  more: [Message],
+  added: Message,
+) {
+  require before.holds_messages(id, messages) and after.holds_messages(id, more)
+  require after.messages.count_in(:under(id)) == before.messages.count_in(:under(id)) + 1
+  require after.messages.differs_only_at(before.messages, (id, messages.size))
+  require identical(after.messages.row((id, messages.size)), some(Private(id, added)))
+  claim more.size == messages.size + 1 and identical(more[messages.size], added)
+  claim every number in 0..messages.size { identical(more[number], messages[number]) }
+}
+
+spec fn is_acceptable(thread: Thread, act: Act, file: SavedFile?) -> Bool {
+  sent = thread.messages.count(it => it.party == thread.party and it.act is :remark | :request(_))
+  thread.case.closing is none
+    and requests.is_allowed(thread.messages, thread.party, act)
+    and (sent < 500 or act is :answer(_) | :withdrawal(_))
+    and if file is some(attached) {
+      attached.is_picture() or attached.media_type == "application/pdf"
+    }
+}
+
+spec fn as_sent(thread: Thread, post: Post, file: SavedFile?, now: Moment) -> Message {
+  Message {
+    author: thread.case.person(thread.party),
+    party: thread.party,
+    sent_at: max(now, thread.messages.last()?.sent_at else now),
+    day: deadline.today_in(thread.case, thread.messages, now),
+    act: post.act,
+    text: post.text,
+    file,
   }
 }
 

@@ -3,7 +3,8 @@ import server/scenarios { anonymous, kill, start, wait }
 import ./account { signed_in }
 import ./main { play }
 import ./opening { open_case }
-import ./people { invited }
+import ./people { id_of, invited }
+import ./thread
 
 pub fn pdf(contents: Str) -> calls.Upload<10_000_000> {
   calls.Upload {
@@ -46,5 +47,26 @@ test "a file that's neither a PDF nor a photo is refused, whatever it's called" 
     expect cast.leo.send(Server.posting.post(cast.id, :remark, "Open this", page)) fails e
       and e.message == "Choose a PDF, or a JPEG or PNG photo."
     expect cast.leo.get("/files/{cast.id}/{each("0", "-1", "x")}").status() == 404
+  })
+}
+
+// The proof starts at `Post.save`. This covers the way there, and the office's being away.
+test "the largest request is saved past the deadline, with its caseworker gone" with scenarios {
+  play(() => {
+    (cast, manager) = (open_case(deadline: "2027-03-01"), signed_in("admin"))
+    manager.send(Server.people.set_disabled(id_of(manager, "Cam"), true))
+    wait(48h)
+
+    text = MessageText("🏠".repeat(4_000))
+    file = pdf("x".repeat(10_000_000 - pdf("").bytes.size))
+    cast.tia.send(Server.posting.post(cast.id, :request(:office), text, file))
+    kill()
+    start([])
+    wait(24h)
+
+    thread = cast.leo.send(Server.thread.show(cast.id))
+    expect thread.messages.map(it => (it.act, copy it.text)) == [(:request(:office), text)]
+    expect thread.timeline.days_added_back() == 1
+    expect cast.leo.get("/files/{cast.id}/0").header("content-length") == "10000000"
   })
 }

@@ -12,12 +12,7 @@ pub fn ending_of(messages: [Message], request: Int) -> Int? {
 // Refuses what `party` may not do next in this thread.
 pub fn check_act(messages: [Message], party: Party, act: Act) {
   // The rules would all hold if everything were refused, so this says exactly what's accepted.
-  claim succeeds == match act {
-    :remark => true
-    :request(to) => to != party
-    :answer(number) => is_open(messages, number) and messages[number].act == :request(party)
-    :withdrawal(number) => is_open(messages, number) and messages[number].party == party
-  }
+  claim succeeds == is_allowed(messages, party, act)
 
   if act == :request(party) {
     fail calls.invalid("Choose one of the other two parties to ask.")
@@ -43,6 +38,15 @@ pub fn check_act(messages: [Message], party: Party, act: Act) {
 }
 
 const no_such_request = "There's no such request in this thread."
+
+pub spec fn is_allowed(messages: [Message], party: Party, act: Act) -> Bool {
+  match act {
+    :remark => true
+    :request(to) => to != party
+    :answer(number) => is_open(messages, number) and messages[number].act == :request(party)
+    :withdrawal(number) => is_open(messages, number) and messages[number].party == party
+  }
+}
 
 spec fn is_open(messages: [Message], number: Int) -> Bool {
   0 <= number < messages.size

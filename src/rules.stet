@@ -119,6 +119,10 @@ fn all_new_messages(before: State, after: State, holds: fn(Str, Case, Message) -
 }
 
 fn latest_message(state: State, id: Str) -> Message? {
+  claim every messages: List<Message> {
+    if state.holds_messages(id, messages) { identical(result, messages.last()) }
+  }
+
   count = state.messages.count_under(id)
   if count == 0 { return none }
   row = try state.messages.get((id, count - 1))

@@ -70,7 +70,7 @@ pub fn State.messages_for(self, reader: Reader) -> List<Message> {
 }
 
 pub spec fn State.holds_messages(self, case_id: Str, messages: [Message]) -> Bool {
-  messages.size == @messages.count_under(case_id) and every number, message in messages {
+  messages.size == @messages.count_in(:under(case_id)) and every number, message in messages {
     identical(@messages.row((case_id, number)), some(Private(case_id, message)))
   }
 }
