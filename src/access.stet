@@ -68,6 +68,11 @@ pub fn Thread.check_not_closed(self) {
 
 const no_such_case = "That isn't one of your cases."
 
+// The refusal that tells a stranger nothing, not even whether there's such a case.
+pub spec fn tells_nothing(refusal: calls.CallError) -> Bool {
+  identical(refusal, calls.not_found(no_such_case))
+}
+
 // The ids of the cases that a user is a party to, either the closed ones or the open ones.
 pub fn case_ids(db: State, user: User, are_closed: Bool) -> List<Text> {
   claim every id: Text { result.has(id) == is_listed(db, user, id, are_closed) }

@@ -43,7 +43,7 @@ export query mine(user: User, now: Now, db: State, are_closed: Bool = false) -> 
   summaries.sorted_by(summary => summary.timeline.deadline())
 }
 
-fn summary_of(db: State, user: User, now: Now, id: Str) -> Summary {
+pub fn summary_of(db: State, user: User, now: Now, id: Str) -> Summary {
   claim succeeds == access.is_party(db, user, id)
   claim if succeeds {
     result.id == id

@@ -19,6 +19,10 @@ export mutation close(
   open_requests: Seen<List<Int>>,
   outcome: Outcome,
 ) {
+  claim if not access.is_party(old db, user, id) {
+    fails calls.CallError(refusal) and access.tells_nothing(refusal)
+  }
+
   // The case is closed as was asked, and keeps the deadline that it had, whatever the clock says.
   claim if succeeds {
     access.thread(old db, user, id) returns was

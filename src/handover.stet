@@ -26,6 +26,10 @@ fn can_take_cases(member: Member) -> Bool {
 }
 
 export mutation pass_case(user: User, edit db: State, edit tx: Tx, id: Text, successor_id: Text) {
+  claim if not access.is_party(old db, user, id) {
+    fails calls.CallError(refusal) and access.tells_nothing(refusal)
+  }
+
   thread = access.thread_as_caseworker(db, user, id)
   thread.check_not_closed()
   db.cases.put(id, handed_over(db, tx, thread.case, successor_id))

@@ -13,12 +13,27 @@ import server/http
 import server/private_rows
 import server/saved_state
 import ./access
+import ./cases
+import ./closing
+import ./handover
+import ./opening
 import ./people
+import ./posting
+import ./privacy
 import ./routes
 import ./state { database }
+import ./thread
+import ./unread
 
 // Nothing else can look inside a saved message, so a query can't show one without asking access.
 claim never uses private_rows.read_as except [access.thread, state.State.rules]
+
+// And only these ask it. Each has a claim that it does so for its own caller, which a new one needs
+// too. If that's a query, add it to privacy.stet as well.
+claim never uses access.thread except [
+  thread.show, thread.send_file, cases.mine, opening.carried_over,
+  posting.Post.save, unread.mark_read, closing.close, handover.pass_case,
+]
 
 fn main() {
   system.private_file_modes()  // so that this machine's other users can't read what it saves

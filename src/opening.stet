@@ -28,10 +28,13 @@ pub data NewCase {
 pub data CarriedOver { tenant_name: Text, tenant_email: Text, deadline: time.Date }
 
 export query carried_over(user: User, now: Now, id: Text?) -> CarriedOver? {
-  // The deadline that's suggested is the one that the earlier thread shows.
+  // Only the earlier case's caseworker gets anything, and it's the deadline that its thread shows.
   claim if succeeds and result is some(carried) {
-    any access.thread(_, _, asked) returned saved {
-      id == asked
+    any access.thread(_, reader, asked) returned saved {
+      identical(reader, user)
+        and id == asked
+        and saved.party is :office
+        and carried.tenant_name == saved.case.tenant.name
         and carried.deadline.day_number()
           == deadline.timeline_at(saved.case, saved.messages, now).deadline()
     }

@@ -29,6 +29,10 @@ data Post { id: Text, act: Act, text: MessageText, file: calls.Upload<10_000_000
 
 Post is backend_uploads.Change {
   fn save(self, user: User, edit db: State, edit tx: Tx, file: SavedFile?) {
+    claim if not access.is_party(old db, user, @id) {
+      fails calls.CallError(refusal) and access.tells_nothing(refusal)
+    }
+
     // The rules would all hold if nothing were saved, so this says exactly what's accepted.
     claim succeeds
       == (access.is_party(old db, user, @id)

@@ -1,7 +1,7 @@
 // Reading a case's thread.
 import calls
 import server/backend { Now, Request, User }
-import server/backend_uploads
+import server/backend_uploads { SavedFile }
 import server/http
 import ../share/act { Act }
 import ../share/calendar { Day, Zone }
@@ -45,15 +45,48 @@ pub data ShownThread {
 }
 
 export query show(user: User, now: Now, db: State, id: Text) -> ShownThread {
+  claim succeeds == access.is_party(db, user, id)
+
+  // They're shown every message and every change of caseworker, as it was saved.
   claim if succeeds {
     access.thread(db, user, id) returns saved
+      and shows_all_of(saved, result)
       and identical(result.timeline, deadline.timeline_at(saved.case, saved.messages, now))
   }
 
   thread = access.thread(db, user, id)
+  shown_thread(thread, now, unread.first_unread(db, thread))
+}
+
+spec fn shows_all_of(saved: Thread, page: ShownThread) -> Bool {
+  page.my_party == saved.party
+    and page.messages.size == saved.messages.size
+    and page.handovers.size == saved.case.handovers.size
+    and (every number, message in saved.messages {
+      it = page.messages[number]
+      it.number == number
+        and it.author == message.author.name
+        and it.party == message.party
+        and it.sent_at == message.sent_at
+        and it.day == message.day
+        and it.act == message.act
+        and it.text == message.text
+    })
+    and every number, handover in saved.case.handovers {
+      page.handovers[number] == ShownHandover {
+        from: handover.from.name,
+        to: handover.to.name,
+        by: handover.by.name,
+        day: handover.day,
+      }
+    }
+}
+
+// This isn't given the store, so it can show nothing but the thread that was opened.
+fn shown_thread(thread: Thread, now: Now, first_unread: Int) -> ShownThread {
   case = thread.case
   ShownThread {
-    id,
+    id: thread.id,
     address: case.address,
     names: Names {
       tenant: case.tenant.name,
@@ -71,7 +104,7 @@ export query show(user: User, now: Now, db: State, id: Text) -> ShownThread {
     timeline: deadline.timeline_at(case, thread.messages, now),
     outcome: case.closing?.outcome,
     messages: List.filled_by(thread.messages.size, number => shown(thread, number)),
-    first_unread: unread.first_unread(db, thread),
+    first_unread,
   }
 }
 
@@ -100,10 +133,29 @@ pub fn send_file(
   id: Str,
   number: Str,
 ) {
+  // The file is looked up for whoever sent the request.
+  claim before backend_uploads.send<State>(_, sent_for) { identical(sent_for, caller) }
+
   folder = database.upload_folder()
   backend_uploads.send(request, caller, database.state(), folder, edit out, (db, user) => {
-    thread = access.thread(db, user, id)
-    position = number.to_int() else fail calls.not_found()
-    thread.messages.get(position)?.file else fail calls.not_found()
+    claim if succeeds {
+      file_of(db, user, id, number) returns found and identical(result, found)
+    }
+
+    file_of(db, user, id, number)
   })
+}
+
+pub fn file_of(db: State, user: User, id: Str, number: Str) -> SavedFile {
+  // The three parties get each message's own file, and nobody else gets any.
+  claim if succeeds { access.is_party(db, user, id) }
+  claim if access.thread(db, user, id) returns saved
+      and number.to_int() is some(position)
+      and saved.messages.get(position)?.file is some(attached) {
+    succeeds and identical(result, attached)
+  }
+
+  thread = access.thread(db, user, id)
+  position = number.to_int() else fail calls.not_found()
+  thread.messages.get(position)?.file else fail calls.not_found()
 }

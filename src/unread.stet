@@ -1,4 +1,5 @@
 // How far each party has read. Nobody else is shown that.
+import calls
 import server/backend { User }
 import ./access { Thread }
 import ./state { State }
@@ -11,6 +12,10 @@ pub fn count_in(db: State, thread: Thread) -> Int {
 
 // `shown` is how many messages the page has drawn, so one that has arrived since stays unread.
 export mutation mark_read(user: User, edit db: State, id: Text, shown: Int) {
+  claim if not access.is_party(old db, user, id) {
+    fails calls.CallError(refusal) and access.tells_nothing(refusal)
+  }
+
   thread = access.thread(db, user, id)
   if first_unread(db, thread) < shown <= thread.messages.size {
     db.read_up_to.put((user.id, id), shown)
