@@ -1,5 +1,6 @@
+import time
 import server/access_test { Customer }
-import server/scenarios { TestClient, anonymous }
+import server/scenarios { TestClient, anonymous, checkpoint, move_clock }
 import server/two_worlds
 import ../share/calendar { Zone }
 import ./account { joined, signed_in }
@@ -7,11 +8,12 @@ import ./closing { close_case }
 import ./handover
 import ./main { play }
 import ./office
-import ./opening { NewCase, new_case, open_case }
+import ./opening { NewCase, date, new_case, open_case }
 import ./people { invited }
 import ./posting { pdf }
 import ./requests { answer, ask, withdraw }
 import ./thread
+import ./unread
 
 // This fails if a party to one case can see or change another, or if anyone can use what's above
 // their role. It finds each export by itself.
@@ -59,6 +61,35 @@ test "nobody outside a case can tell that something was written in it" with scen
   })
 }
 
+// Any query can read the table of cases, so this is what would catch a new one that gave it away.
+test "nobody outside a case can tell its address or its deadline" with scenarios {
+  set_time_limit(5m)
+  two_worlds.run(play, worlds => {
+    cam = invited("Cam", :caseworker).0
+    elm = new_case("Tia", "Leo", deadline: "2027-03-20")
+    oak = NewCase { ..new_case("Tia", "Leo", deadline: "2027-04-08"), address: "3 Oak St" }
+    _ = worlds.secretly_either(
+      owner: cam,
+      outsiders: [invited("Lou").0, invited("Cole", :caseworker).0, signed_in("admin")],
+      () => cam.post_call(Server.opening.open(elm)),
+      () => cam.post_call(Server.opening.open(oak)),
+    )
+  })
+}
+
+test "the other parties can't tell how far someone has read" with scenarios {
+  set_time_limit(5m)
+  two_worlds.run(play, worlds => {
+    cast = open_case()
+    _ = ask(cast.cam, cast.id, :tenant)
+    _ = worlds.secretly(
+      owner: cast.tia,
+      outsiders: [copy cast.leo, copy cast.cam],
+      () => cast.tia.post_call(Server.unread.mark_read(cast.id, 1)),
+    )
+  })
+}
+
 const only_for_staff =
   "/_calls/people/* /_calls/office/* /_calls/opening/* /_calls/closing/* /_calls/handover/*"
 
@@ -91,6 +122,12 @@ fn set_up_case(name: Str) -> Customer {
   expect landlord.get("/files/{id}/0").status() == 200
   answer(caseworker, id, ask(tenant, id, :office, "A question from {name}"))
   withdraw(caseworker, id, ask(caseworker, id, :landlord))
+
+  close_case(caseworker, open_for(caseworker, "other-{name}", "landlord-{name}"), :mistake)
+  today = time.date(Moment.epoch() + 1ms * checkpoint().at)
+  lapsed = open_for(caseworker, "other-{name}", "landlord-{name}", last_day: today)
+  move_clock(24h)
+  close_case(caseworker, lapsed, :expired)
   Customer {
     people: [copy caseworker, copy tenant, copy landlord],
     // The last test above shows that a manager learns nothing of a thread.
@@ -105,7 +142,12 @@ fn set_up_case(name: Str) -> Customer {
   }
 }
 
-fn open_for(caseworker: TestClient, tenant: Str, landlord: Str) -> Text {
-  details = NewCase { ..new_case(tenant, landlord), address: "12 {tenant} St" }
+fn open_for(
+  caseworker: TestClient,
+  tenant: Str,
+  landlord: Str,
+  last_day: time.Date = date("2027-03-20"),
+) -> Text {
+  details = NewCase { ..new_case(tenant, landlord), address: "12 {tenant} St", deadline: last_day }
   caseworker.send(Server.opening.open(details))
 }
