@@ -62,6 +62,13 @@ data Opening { id: Text, details: NewCase }
 
 Opening is backend.Change {
   fn save(self, staff: Staff, edit db: State, edit tx: Tx) -> Text {
+    // These can never be corrected, so they have to be saved just as they were typed.
+    claim if succeeds {
+      db.cases.row(result) is some(opened)
+        and opened.original_deadline == @details.deadline.day_number()
+        and opened.address == @details.address
+    }
+
     tenant_contact = Contact { name: @details.tenant_name, email: @details.tenant_email }
     landlord_contact = Contact { name: @details.landlord_name, email: @details.landlord_email }
     tenant = find_or_invite(staff, edit db, edit tx, tenant_contact, "tenant_email")

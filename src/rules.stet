@@ -19,6 +19,23 @@ pub fn opens_cases_today(before: State, after: State, tx: Tx) -> Bool {
   })
 }
 
+pub fn opens_cases_afresh(before: State, after: State) -> Bool {
+  after.cases.all_changes(before.cases, (_, old_case, new_case) => {
+    (none, some(case)) = (old_case, new_case) else return true
+    case.zone == before.zone
+      and case.opened_on <= case.original_deadline <= case.opened_on + 366
+      and case.handovers.is_empty()
+  })
+}
+
+// No rule lets a case reopen or change its tenant, so only a new one has to be tested.
+pub fn opens_one_case_per_tenant(before: State, after: State) -> Bool {
+  after.cases.all_changes(before.cases, (_, old_case, new_case) => {
+    (none, some(case)) = (old_case, new_case) else return true
+    after.cases.count_by(it => it.open_for_tenant, case.tenant.id) == 1
+  })
+}
+
 pub fn keeps_terms(before: State, after: State) -> Bool {
   after.cases.all_changes(before.cases, (_, old_case, new_case) => {
     was = old_case else return true

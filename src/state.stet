@@ -98,7 +98,7 @@ pub State is saved_state.Stored {
   // This runs after every change, whichever mutation or job made it. If a rule is broken, nothing
   // is saved. `stet prove` shows that no mutation breaks one. Most of the tests are in rules.stet.
   fn rules(before: State, after: State, edit tx: saved_state.Tx) {
-    State { zone, names, cases: _, messages: _, read_up_to: _ } = after
+    State { zone, names, cases: _, messages: _, read_up_to } = after
 
     only_own_name = names.all_changes(before.names, (member_id, _, _) => member_id == tx.user_id)
     kept_names = tx.keeps_rule(
@@ -106,6 +106,10 @@ pub State is saved_state.Stored {
       only_own_name or tx.role >= Role.caseworker.rank(),
     )
     proved require kept_names
+
+    only_own_place = read_up_to.all_changes(before.read_up_to, (key, _, _) => key.0 == tx.user_id)
+    kept_places = tx.keeps_rule("nobody marks messages as read for someone else", only_own_place)
+    proved require kept_places
 
     kept_zone = tx.keeps_rule(
       "only a manager sets the time zone",
@@ -118,6 +122,18 @@ pub State is saved_state.Stored {
       rules.opens_cases_today(before, after, tx),
     )
     proved require kept_opening
+
+    kept_start = tx.keeps_rule(
+      "a new case has the office's zone, a deadline within 366 days, and no history",
+      rules.opens_cases_afresh(before, after),
+    )
+    proved require kept_start
+
+    kept_one_case = tx.keeps_rule(
+      "a tenant has one open case at a time",
+      rules.opens_one_case_per_tenant(before, after),
+    )
+    proved require kept_one_case
 
     kept_terms = tx.keeps_rule(
       "a case keeps the terms that it was opened with",

@@ -71,6 +71,12 @@ test "only staff can set someone else's name" {
     == "only staff can set someone else's name"
 }
 
+test "nobody marks messages as read for someone else" {
+  expect broken_rule("tia", db => db.read_up_to.put(("tia", "elm"), 3)) is none
+  expect broken_rule("cam", db => db.read_up_to.put(("tia", "elm"), 3))
+    == "nobody marks messages as read for someone else"
+}
+
 test "only a manager sets the time zone" {
   expect broken_rule("max", db => { db.zone = :hawaii }) is none
   expect broken_rule("cam", db => { db.zone = :hawaii }) == "only a manager sets the time zone"
@@ -84,6 +90,28 @@ test "a case is opened by its caseworker, and dated that day" {
   expect broken_rule("cam", db => db.cases.put("oak", Case { ..case, opened_on: 9 })) == rule
   expect broken_rule("tia", db => db.cases.put("oak", Case { ..case, caseworker: person("tia") }))
     == rule
+}
+
+test "a new case has the office's zone, a deadline within 366 days, and no history" {
+  case = Case { ..sample_case(), tenant: person("tom"), opened_on: 10 }
+  fair = Case { ..case, original_deadline: Day(each(10, 376)) }
+  expect broken_rule("cam", db => db.cases.put("oak", fair)) is none
+  unfair = each(
+    Case { ..case, zone: :central },
+    Case { ..case, original_deadline: 9 },
+    Case { ..case, original_deadline: 377 },
+    Case { ..case, handovers: handed("cole", "cam").handovers },
+  )
+  expect broken_rule("cam", db => db.cases.put("oak", unfair))
+    == "a new case has the office's zone, a deadline within 366 days, and no history"
+}
+
+test "a tenant has one open case at a time" {
+  second = Case { ..sample_case(), opened_on: 10 }
+  expect broken_rule("cam", db => db.cases.put("oak", second))
+    == "a tenant has one open case at a time"
+  first = closed(sample_case(), :fell_through)
+  expect broken_rule("cam", case: first, db => db.cases.put("oak", second)) is none
 }
 
 test "a case keeps the terms that it was opened with" {
