@@ -1,12 +1,11 @@
 // A case's account of its days, to print for a hearing or for the office's file.
-import fields
 import icons { Icon }
 import extra/data_table { column }
-import ../../share/timeline { Timeline }
 import ../../src/thread { ShownThread }
 import ./day_bar { DayBar, Legend }
 import ./layout { Shell }
 import ./standing { Figures }
+import ./stretches { Stretch, stretches_of }
 import ./words { days, full_date, short_date }
 
 view RecordScreen(id: Text) at "/cases/{id}/record" in Shell {
@@ -37,40 +36,9 @@ view RecordScreen(id: Text) at "/cases/{id}/record" in Shell {
   <Stretches thread={@thread}/>
 }
 
-// Days in a row that ended with the same requests open. `deadline` is where they left it.
-pub data Stretch {
-  first_day: Int,
-  length: Int,
-  requests: List<Int>,
-  added_back: Int,
-  deadline: Int,
-}
-
-pub Stretch is fields.Fields
-
-fn stretches_of(timeline: Timeline) -> List<Stretch> {
-  var stretches = List<Stretch>(), deadline: Int = timeline.original_deadline
-  for day in timeline.first_day..timeline.today {
-    requests = timeline.waits.filter(wait => wait.is_open_at_end_of(day)).map(wait => wait.request)
-    if stretches.last()?.requests != requests {
-      stretches.push(Stretch { first_day: day, length: 0, requests, added_back: 0, deadline })
-    }
-
-    edit stretch = stretches[stretches.size - 1]
-    stretch.length += 1
-    if timeline.waited_on(:office, day) {
-      deadline += 1
-      stretch.added_back += 1
-      stretch.deadline = deadline
-    }
-  }
-
-  stretches
-}
-
-fn Stretch.dates(self) -> Text {
-  first = short_date(@first_day)
-  if @length == 1 { first } else { "{first} to {short_date(@first_day + @length - 1)}" }
+fn dates_of(stretch: Stretch) -> Text {
+  (first, last) = (stretch.first_day, stretch.first_day + stretch.length - 1)
+  if first == last { short_date(first) } else { "{short_date(first)} to {short_date(last)}" }
 }
 
 view Stretches(thread: ShownThread) {
@@ -89,7 +57,7 @@ view Stretches(thread: ShownThread) {
     <data_table.Table table={@table} label="Days">
       view cell(stretch, field) {
         match field {
-          "dates" => "{stretch.dates()}"
+          "dates" => "{dates_of(stretch)}"
           "open" => <OpenAtEnd thread={thread} requests={stretch.requests}/>
           "added_back" => if stretch.added_back > 0 {
             <strong>{days(stretch.added_back)}</strong>
