@@ -1,0 +1,143 @@
+// Plays generated steps on the real server and on a clerk's tally, which is written from NOTES.md
+// and shares no code with the server's.
+import calls { Seen }
+import server/scenarios { TestClient, kill, start }
+import ../share/act { Act }
+import ../share/calendar { Zone }
+import ../share/outcome { Outcome }
+import ../share/party { Party }
+import ./cases
+import ./closing
+import ./main { play }
+import ./office { choose_zone }
+import ./office_time { day_of, set_clock, start_of }
+import ./opening { Cast, open_case }
+import ./posting
+import ./thread
+
+type Few = Int where 0 <= it <= 3
+type Hours = Int where -48 <= it <= 72
+
+// An answer or a withdrawal picks one of the first messages, whether or not it's an open request.
+type Step =
+  | says(Party)
+  | asks(by: Party, to: Party)
+  | answers(by: Party, request: Few)
+  | withdraws(by: Party, request: Few)
+  | clock_moves(Hours)
+  | office_moves(Zone)
+  | restart
+  | closes(Outcome)
+
+type Steps = List<Step> where it.size <= 14
+
+data Request { number: Int, by: Party, to: Party }
+
+// Days count from the case's first, and the voucher ran to day 1.
+type Clerk {
+  // Hours on the server's clock since the first day began.
+  hour: Int = 12,
+  // The days of the messages, and the days before the last of them that were added back.
+  days: List<Int> = [],
+  added: Int = 0,
+  open: List<Request> = [],
+  closed_on: Int? = none,
+}
+
+fn Clerk.tallied_to(self) -> Int { @days.last() else 0 }
+
+fn Clerk.today(self) -> Int { @closed_on else max(@hour.floor_div(24), @tallied_to()) }
+
+fn Clerk.deadline(self) -> Int {
+  is_waiting = @open.any(request => request.to is :office)
+  1 + @added + if is_waiting { @today() - @tallied_to() } else { 0 }
+}
+
+// Returns whether the message is accepted.
+fn Clerk.file(edit self, by: Party, act: Act) -> Bool {
+  is_fair = match act {
+    :remark => true
+    :request(to) => to != by
+    :answer(number) => @open.any(request => request.number == number and request.to == by)
+    :withdrawal(number) => @open.any(request => request.number == number and request.by == by)
+  }
+
+  if not is_fair or @closed_on is not none { return false }
+  @added = @deadline() - 1
+  match act {
+    :remark => {}
+    :request(to) => @open.push(Request { number: @days.size, by, to })
+    :answer(number) | :withdrawal(number) => @open.retain(request => request.number != number)
+  }
+
+  @days.push(@today())
+  true
+}
+
+fn Clerk.close(edit self, outcome: Outcome) -> Bool {
+  has_days_left = @hour.floor_div(24) <= @deadline()
+  if @closed_on is not none or (outcome is :expired and has_days_left) { return false }
+  @closed_on = @today()
+  true
+}
+
+fn client_of(cast: Cast, party: Party) -> TestClient {
+  match party {
+    :tenant => cast.tia
+    :landlord => cast.leo
+    :office => cast.cam
+  }
+}
+
+fn post(cast: Cast, edit clerk: Clerk, by: Party, act: Act) {
+  reply = client_of(cast, by).post_call(Server.posting.post(cast.id, act, "Hello"))
+  expect reply.status() < 500 and (reply.status() < 300) == clerk.file(by, act)
+}
+
+// The tenant and the landlord each begin with a request to the office, so that most runs have days
+// to add back and something to answer.
+test "the server agrees with a clerk, whatever the clock and the office's zone do" (
+  zone: Zone,
+  steps: Steps,
+) with scenarios {
+  set_time_limit(5m)
+  play(() => {
+    first_day = day_of("2027-03-20")
+    var clerk = Clerk {}
+    set_clock(start_of(first_day, zone) + 1h * clerk.hour + 30m)
+    choose_zone(zone)
+    cast = open_case(deadline: "2027-03-21")
+    for asker in [Party.tenant, :landlord] { post(cast, edit clerk, asker, :request(:office)) }
+
+    for step in steps {
+      match step {
+        :says(by) => post(cast, edit clerk, by, :remark)
+        :asks(by, to) => post(cast, edit clerk, by, :request(to))
+        :answers(by, request) => post(cast, edit clerk, by, :answer(request))
+        :withdraws(by, request) => post(cast, edit clerk, by, :withdrawal(request))
+        :clock_moves(hours) => {
+          // This stops short of the change to summer time, and of the end of a session.
+          clerk.hour = (clerk.hour + hours).clamp(-96, 480)
+          set_clock(start_of(first_day, zone) + 1h * clerk.hour + 30m)
+        }
+        :office_moves(later_zone) => choose_zone(later_zone)
+        :restart => {
+          kill()
+          start([])
+        }
+        :closes(outcome) => {
+          seen = Seen.of(clerk.open.map(request => request.number))
+          reply = cast.cam.post_call(Server.closing.close(cast.id, seen, outcome))
+          expect reply.status() < 500 and (reply.status() < 300) == clerk.close(outcome)
+        }
+      }
+
+      shown = cast.tia.send(Server.thread.show(cast.id))
+      expect shown.messages.map(message => message.day - first_day) == clerk.days
+      expect shown.timeline.today - first_day == clerk.today()
+      expect shown.timeline.deadline() - first_day == clerk.deadline()
+      listed = cast.leo.send(Server.cases.mine(clerk.closed_on is not none))
+      expect listed.map(it => copy it.timeline) == [shown.timeline]
+    }
+  })
+}
