@@ -40,6 +40,7 @@ The brief is silent on these. Each says what the app does until the office decid
 - A case stays open past its deadline until the caseworker closes it, and can still be closed as approved.
 - A case can't be corrected. The caseworker closes it as a mistake, and opens another.
 - Closing is refused once if the open requests have changed since the caseworker saw them.
+- Staff can learn from a refusal that someone is part of an open case, as when they open a second one for a tenant, withdraw an invitation or move a caseload. It never names the case.
 - Someone keeps the name in a case that their account had when they became part of it.
 - A caseworker who hands a case over, or loses their role, can no longer read it. Closed cases aren't handed over.
 - A message has up to 4,000 characters, and may have one PDF or picture of up to 10 MB. The file is kept as it was sent, including any place that a photo records. One account can store 2 GB.

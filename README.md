@@ -12,23 +12,40 @@ Open http://127.0.0.1:8081, and sign in as that first manager. Choose the time z
 `stet prove` checks the claims, and `stet test --scripts` runs the tests. Those and `--watch` need Node 22.15 or later, and some tests need Chromium.
 
 ## What's proved
-These hold for every input, taking Stet's store on trust.
+These hold for every input, for calls that don't panic. They take on trust Stet's store, and that its library says who is calling.
 
-- **The deadline** is the voucher's own plus one day for each ended day on which a request to the office was open, however many were, and whoever else was asked. Who was waited on each day follows from the messages in the same way.
-- **A tenant who is waiting on the office at midnight has as many days left as before.** Nothing that's written today takes back a day that was added, and no more days are added than have passed.
-- **One function opens a thread, and it does so for the three parties and nobody else.** No other code can look inside a saved message, apart from the store's rules. That each query passes it the real caller, and that a case's address and names stay hidden too, is only tested.
-- **No mutation can backdate a message,** write one in someone else's name, or change or remove one. Working out the office's day from the server's clock is only tested, and the clock itself is trusted.
-- **Only the party that was asked can answer a request, only the asker can withdraw it, and it ends once.** The check on a message accepts every such answer and withdrawal. That it's then saved is only tested.
-- **No mutation can change a case's tenant, landlord, home, dates or time zone, or touch a closed case.** Only its caseworker closes it, and not as run out while it has days left. Each change of caseworker is recorded, and a manager can't move another's case to themselves.
+**Days**
+- **The deadline** is the voucher's own plus one day for each ended day on which a request to the office was open, however many were, and whoever else was asked. Who was waited on each day follows from the messages in the same way. No more days are added than have passed.
+- **The thread, the list of cases and the form for the next home all get that deadline,** by the case's own time zone. The rows of the printed record add up to it. Finding a zone's midnight is only tested, and so is drawing any of them.
+- **A tenant who is waiting on the office at midnight has as many days left as before.**
+- **Neither a message nor a closing takes back a day.** Once either is saved, the deadline is never earlier than it was at that moment, even if the server's clock is then set back. For days that have ended since a case's latest message, the clock is trusted ([NOTES.md](NOTES.md)).
 
-The rules about saved data are also checked on every write, as is the rule of one open case for each tenant.
+**Writing**
+- **A valid message is accepted, and saved as it was sent.** It's refused only if the sender isn't a party, the case is closed, the request or its ending isn't allowed, the sender's side has used its 500 messages, or the file is of the wrong kind. So nothing that the others write can stop a tenant from asking the office. The proof begins once the call has been read and its file stored, so the limits on size and storage aren't part of it.
+- **No mutation can backdate a message,** write one in someone else's name, or change or remove one. Its day is the latest of the clock's, the previous message's and the case's first, and its time is never before the previous message's.
+- **Only the party that was asked can answer a request, only the asker can withdraw it, and it ends once.**
+- **A case is saved with the address and deadline that were typed, and the office's time zone. A tenant has one open case at a time.**
+- **No mutation can change a case's tenant, landlord, home, dates or time zone, or touch a closed case.** Only its caseworker closes it, and not as run out while it has days left. Each change of caseworker is recorded, and a manager can't move another's case to themselves. That a valid opening, closing or handover is accepted is only tested.
+
+**Reading**
+- **One function opens a thread, and it does so for the three parties and nobody else.** No other code can look inside a saved message, apart from the store's rules. src/main.stet lists all that call it, and each is proved to do so for its own caller.
+- **A party is sent every message and every change of caseworker as it was saved, and each message's own file.** Their list has exactly their own cases.
+- **A thread, a file or a refusal of one is the same whatever other people's cases hold,** including whether they exist, and however far anyone else has read. So is each row in the list of cases. The list's order is proved not to depend on other people's messages. A stranger who tries to write in a case, mark it read, close it or hand it over gets one fixed refusal.
+- Those proofs don't cover how long a reply takes. Any query can read the table of cases, so that the other routes hide a case's address and deadline is only tested.
+
+The rules about saved data are also checked on every write, and no mutation skips their proof. They're about changes, so rows that an earlier release saved aren't checked again.
 
 ## What's only tested
-Everything on the page, including the drawing of the bar and the printed record. So are accounts, invitations, mail, files, the marks on new messages and the limits. Scenes run the page against the server as several people, with lost replies, stale screens, simultaneous calls, midnights and restarts. One test tries every route as a party to another case, and one checks that outsiders, including a manager, get the same replies whether or not a message was written.
+Everything on the page, including the drawing of the bar and the printed record. So are accounts, invitations, mail, storing files, the marks on new messages and the other limits.
+
+- Each zone's midnight is compared with offsets that were written by hand, for every day of 2027 and 2028.
+- Scenes run the page against the server as several people, with lost replies, stale screens, simultaneous calls, midnights, restarts and a clock that's set back.
+- src/clerk.tests plays generated steps on the server and on a clerk's tally, in any zone, and compares them after each.
+- One test tries every route as a party to another case. Others check that outsiders, including a manager, get the same replies whatever was written and whatever a case's address and deadline are, and that nobody can tell how far another party has read.
 
 ## Where things are
 - share/timeline.stet is the office's policy, and src/deadline.stet feeds it from the messages.
-- src/state.stet has the tables, src/rules.stet what every change must obey, and src/access.stet who may see what. Each other feature has a file in src/, with its tests beside it.
+- src/state.stet has the tables, src/rules.stet what every change must obey, src/access.stet who may see what, and src/privacy.stet the proofs that nothing else shows. Each other feature has a file in src/, with its tests beside it.
 - site/ is the page, which starts in site/src/app.stet.
 
 The page uses Stet's look, data tables, dialogs, menus, tabs, toasts, tooltips, avatars and icons. It leaves out `uploads`, whose queue sends each file by itself, since a file here is saved with its message or not at all. It leaves out `combobox`, since the only people to pick from are a few caseworkers. Stet has no chart, so the bar is drawn here.
