@@ -2,7 +2,7 @@ import test_tabs { css }
 import server/scenarios { TestClient, wait }
 import ./deadline { columns, play_nine_days }
 import ./main { play }
-import ./opening { open_case }
+import ./opening { new_case, open_case }
 import ./requests { answer, ask }
 import ./thread { say }
 import ./cases
@@ -85,5 +85,26 @@ test "the next home starts from the deadline that was earned, in a thread of its
     expect cast.tia.send(Server.cases.mine()).map(it => copy it.address) == ["3 Oak St"]
     expect cast.tia.send(Server.cases.mine(true)).size == 1
     expect cast.leo.send(Server.cases.mine()).is_empty()
+  })
+}
+
+test "the days that were added back outlast a case that was opened by mistake"
+    with scenarios, test_tabs {
+  play(() => {
+    cast = open_case(deadline: "2027-03-20")
+    close_case(cast.cam, cast.id, :fell_through)
+    mistyped = cast.cam.send(Server.opening.open(new_case("Tia", "Typo", "2027-03-20")))
+    _ = ask(cast.tia, mistyped, :office)
+    wait(24h * 5)
+    close_case(cast.cam, mistyped, :mistake)
+
+    cam = cast.cam.open_tab("/cases/{cast.id}")
+    cam.click("Try another home")
+    expect cam.value("Last day of the voucher") == ""
+    expect cam.has_text(css(".alert"), "Tia has had another case since")
+
+    cam.visit("/cases/{mistyped}")
+    cam.click("Open it again")
+    expect cam.value("Last day of the voucher") == "2027-03-25"
   })
 }
