@@ -1,9 +1,12 @@
 import tasks
 import test_tabs
-import server/scenarios { TestClient, anonymous, checkpoint, kill, start }
+import server/scenarios { TestClient, anonymous, checkpoint, kill, move_clock, start }
+import ../share/outcome { Outcome }
 import ./account { email_of, mailed_code, signed_in }
+import ./closing { close_case }
 import ./main { play }
 import ./people { invited }
+import ./requests { ask }
 import ./reset
 import ./cases
 
@@ -106,5 +109,42 @@ test "when two caseworkers open a case for one tenant at once, only one does" wi
     replies = tasks.map(calls, call => call.send())
     expect replies.count(reply => reply.status() == 200) == 1
     expect replies.count(reply => reply.contains("already has an open case")) == 1
+  })
+}
+
+type FewDays = Int where 0 <= it <= 2
+
+// One of a tenant's cases. It ends early, after some days of waiting on the office.
+data Attempt { days_before: FewDays, days_waited: FewDays, is_mistake: Bool }
+
+type Attempts = List<Attempt> where it.size <= 4
+
+test "whichever of a tenant's cases it starts from, no suggested deadline lacks a day" (
+  attempts: Attempts,
+) with scenarios {
+  set_time_limit(3m)
+  play(() => {
+    (tia, cam) = (invited("Tia").0, invited("Cam", :caseworker).0)
+    var earned = date("2027-04-30"), ids = List<Text>()
+
+    // A case in which she's the landlord has nothing to do with her voucher.
+    _ = cam.send(Server.opening.open(new_case("Tom", "Tia")))
+    for attempt in attempts {
+      move_clock(24h * attempt.days_before)
+      id = cam.send(Server.opening.open(new_case("Tia", "Leo", "{earned}")))
+      _ = ask(tia, id, :office)
+      move_clock(24h * attempt.days_waited)
+      close_case(cam, id, if attempt.is_mistake { Outcome.mistake } else { :fell_through })
+      earned = earned.plus_days(attempt.days_waited) else panic("it's in 2027")
+
+      expect cam.send(Server.opening.carried_over(id))?.deadline == earned
+      for older in ids {
+        if cam.send(Server.opening.carried_over(older))?.deadline is some(suggested) {
+          expect suggested == earned
+        }
+      }
+
+      ids.push(id)
+    }
   })
 }
