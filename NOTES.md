@@ -8,7 +8,7 @@ The brief is silent on these. Each says what the app does until the office decid
 - **Who reads a thread when its caseworker leaves?** A manager can hand their cases to another caseworker, but not to themselves, and each thread records that. A manager who controls a second caseworker's account could still get in this way, though not unseen.
 - **What if the server's clock is wrong?** The app can't tell a clock that was set back from a fast one that was put right. A case's day never goes back past its first day or its latest message, so it waits there for the clock. That leaves two risks. A day that has ended since the latest message can still be lost, if the clock is set back into it and the request is ended or the case closed before it catches up. And a message sent while the clock ran days fast moves its case on by those days. That can't close it as "ran out", but to give them back the caseworker has to close it as a mistake and open another.
 - **Should a tenant who has sent 500 messages still be able to ask the office?** Today they can't, and a wait that they can't record adds no days. Nothing that the others write uses up that allowance.
-- **What if the home falls through?** The caseworker closes the case and opens another, so that the new landlord can't read the old thread. The form suggests the deadline with its added days, but the caseworker can type another, since it may be a new voucher.
+- **What if the home falls through?** The caseworker closes the case and opens another, so that the new landlord can't read the old thread. The form suggests the deadline with its added days, if it's reached from the tenant's latest case. The caseworker can type another, since it may be a new voucher.
 
 ## Who may do what
 | Who | May |
@@ -38,9 +38,9 @@ The brief is silent on these. Each says what the app does until the office decid
 - The count starts on the day that a case is opened, and stops on the day that it's closed. Neither earlier days nor the closing day are added back.
 - The deadline is the last day that can be used. A new case's is between today and 366 days from now.
 - A case stays open past its deadline until the caseworker closes it, and can still be closed as approved.
-- A case can't be corrected. The caseworker closes it as a mistake, and opens another.
+- A case can't be corrected. The caseworker closes it as a mistake, and opens another, whose form suggests the deadline with its added days.
 - Closing is refused once if the open requests have changed since the caseworker saw them.
-- Staff can learn from a refusal that someone is part of an open case, as when they open a second one for a tenant, withdraw an invitation or move a caseload. It never names the case.
+- Staff can learn from a refusal that someone is part of an open case, as when they open a second one for a tenant, withdraw an invitation or move a caseload. The form for a next case also tells a past caseworker that the tenant has had a later one. Neither names the case.
 - Someone keeps the name in a case that their account had when they became part of it.
 - A caseworker who hands a case over, or loses their role, can no longer read it. Closed cases aren't handed over.
 - A message has up to 4,000 characters, and may have one PDF or picture of up to 10 MB. The file is kept as it was sent, including any place that a photo records. One account can store 2 GB.

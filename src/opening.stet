@@ -24,28 +24,39 @@ pub data NewCase {
   landlord_email: Text,
 }
 
-// What a new case can take from an earlier one, when the tenant tries another home.
-pub data CarriedOver { tenant_name: Text, tenant_email: Text, deadline: time.Date }
+// What a new case can take from an earlier one. There's no deadline if the tenant has had another
+// case since, which may have added days of its own.
+pub data CarriedOver { tenant_name: Text, tenant_email: Text, deadline: time.Date? }
 
 export query carried_over(user: User, now: Now, id: Text?) -> CarriedOver? {
   // Only the earlier case's caseworker gets anything, and it's the deadline that its thread shows.
   claim if succeeds and result is some(carried) {
-    any access.thread(_, reader, asked) returned saved {
+    any access.thread(stored, reader, asked) returned saved {
       identical(reader, user)
         and id == asked
         and saved.party is :office
         and carried.tenant_name == saved.case.tenant.name
-        and carried.deadline.day_number()
-          == deadline.timeline_at(saved.case, saved.messages, now).deadline()
+        and if carried.deadline is some(suggested) {
+          not stored.has_later_case(saved.case)
+            and suggested.day_number()
+              == deadline.timeline_at(saved.case, saved.messages, now).deadline()
+        } else {
+          stored.has_later_case(saved.case)
+        }
     }
   }
 
-  earlier = access.thread_as_caseworker(database.state(), user, try id)
+  db = database.state()
+  earlier = access.thread_as_caseworker(db, user, try id)
   last_day = deadline.timeline_at(earlier.case, earlier.messages, now).deadline()
   CarriedOver {
     tenant_name: earlier.case.tenant.name,
     tenant_email: database.members().get(earlier.case.tenant.id)?.name else "",
-    deadline: time.Date.from_day_number(Day(last_day)),
+    deadline: if db.has_later_case(earlier.case) {
+      none
+    } else {
+      time.Date.from_day_number(Day(last_day))
+    },
   }
 }
 

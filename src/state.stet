@@ -58,6 +58,16 @@ pub fn State.is_in_open_case(self, person_id: Str) -> Bool {
   @cases.all_with_key(it => it.person, person_id).values().any(case => case.closing is none)
 }
 
+// Whether this case's tenant has had another since. Two that were opened and closed on one day
+// aren't put in order, since neither can have added a day.
+pub fn State.has_later_case(self, case: Case) -> Bool {
+  @cases.all_with_key(it => it.person, case.tenant.id).values().any(other => {
+    other.tenant.id == case.tenant.id and span_of(other) > span_of(case)
+  })
+}
+
+fn span_of(case: Case) -> (Int, Int) { (case.opened_on, case.closing?.day else Int.max_value()) }
+
 // The messages of the case that `reader` is for, oldest first.
 pub fn State.messages_for(self, reader: Reader) -> List<Message> {
   // The rules and the code both call this, so only this claim would notice a mistake in it.

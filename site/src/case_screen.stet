@@ -82,8 +82,10 @@ view ClosedNotice(thread: ShownThread, outcome: Outcome) {
     <p>
       <strong>"{outcome.title}."</strong> " This case is closed, and its thread is kept as it was."
     </p>
-    if thread.my_party is :office and outcome is :fell_through {
-      <a class="button" href="/cases/new?after={thread.id}">"Try another home"</a>
+    if thread.my_party is :office and outcome is :fell_through | :mistake {
+      <a class="button" href="/cases/new?after={thread.id}">
+        if outcome is :mistake { "Open it again" } else { "Try another home" }
+      </a>
     }
   </div>
 }

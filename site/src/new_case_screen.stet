@@ -4,7 +4,7 @@ import ../../src/office
 import ../../src/opening
 import ./layout { Field, Shell }
 
-// `after` is the id of a case whose home fell through.
+// `after` is the id of a case whose home fell through, or that was opened by mistake.
 view NewCaseScreen(after: Text? = none) at "/cases/new" in Shell {
   live zone = await Server.office.zone()
   live earlier = await Server.opening.carried_over(after)
@@ -60,8 +60,16 @@ view NewCaseScreen(after: Text? = none) at "/cases/new" in Shell {
         required
       />
     </div>
-    if @earlier is not none {
-      <p class="alert">"That last day includes the days that were added back for the last home."</p>
+    if @earlier is some(earlier) {
+      if earlier.deadline is none {
+        <p class="alert warning">
+          "{earlier.tenant_name} has had another case since, which may have added days back. Take the last day from the latest one."
+        </p>
+      } else {
+        <p class="alert">
+          "That last day includes the days that were added back in the last case."
+        </p>
+      }
     }
     <p class="muted">
       "Check these, since they can't be changed later. The count starts today, and each day ends at midnight, {@zone.title}."
