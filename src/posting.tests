@@ -4,7 +4,8 @@ import ./account { signed_in }
 import ./main { play }
 import ./opening { open_case }
 import ./people { id_of, invited }
-import ./thread
+import ./requests { ask }
+import ./thread { say }
 
 pub fn pdf(contents: Str) -> calls.Upload<10_000_000> {
   calls.Upload {
@@ -68,5 +69,16 @@ test "the largest request is saved past the deadline, with its caseworker gone" 
     expect thread.messages.map(it => (it.act, copy it.text)) == [(:request(:office), text)]
     expect thread.timeline.days_added_back() == 1
     expect cast.leo.get("/files/{cast.id}/0").header("content-length") == "10000000"
+  })
+}
+
+test "a tenant who has sent 500 messages still gets back the days that she waits" with scenarios {
+  set_time_limit(2m)
+  play(() => {
+    cast = open_case()
+    for _ in 0..500 { say(cast.tia, cast.id, "Any news?") }
+    _ = ask(cast.tia, cast.id, :office)
+    wait(72h)
+    expect cast.tia.send(Server.thread.show(cast.id)).timeline.days_added_back() == 3
   })
 }
