@@ -55,13 +55,14 @@ Post is backend_uploads.Change {
       db.messages.count_in(:under(@id)) == (old db.messages).count_in(:under(@id)) + 1
     }
 
-    // A refusal could cost a tenant days. Until they've sent 500 messages of their own, nothing
-    // that the others do in an open case can stop them from asking the office.
+    // A refusal could cost a tenant days. In an open case they can always ask the office, unless
+    // they've both sent 500 messages and made a request of it today that it hasn't answered.
     claim if access.is_party(old db, user, @id)
         and access.thread(old db, user, @id) returns was
         and was.case.tenant.id == user.id
         and was.case.closing is none
-        and was.messages.count(it => it.party is :tenant) < 500
+        and (was.messages.count(it => it.party is :tenant) < 500
+          or not has_unanswered_today(was, old tx.now))
         and @act == :request(:office)
         and file is none {
       succeeds
@@ -143,6 +144,16 @@ spec fn is_acceptable(thread: Thread, act: Act, file: SavedFile?) -> Bool {
     and if file is some(attached) {
       attached.is_picture() or attached.media_type == "application/pdf"
     }
+}
+
+// This party has asked the office for something today, and it hasn't answered that.
+spec fn has_unanswered_today(thread: Thread, now: Moment) -> Bool {
+  any number, asking in thread.messages {
+    asking.party == thread.party
+      and asking.act == :request(:office)
+      and asking.day == deadline.today_in(thread.case, thread.messages, now)
+      and every other in thread.messages { other.act != :answer(number) }
+  }
 }
 
 spec fn as_sent(thread: Thread, post: Post, file: SavedFile?, now: Moment) -> Message {
