@@ -7,7 +7,6 @@ The brief is silent on these. Each says what the app does until the office decid
 - **Does "we're looking into it" answer a request?** The app can't judge that. Whoever was asked decides whether a message is an answer, and whoever asked can ask again. If they do so the same day, no day is lost.
 - **Who reads a thread when its caseworker leaves?** A manager can hand their cases to another caseworker, but not to themselves, and each thread records that. A manager who controls a second caseworker's account could still get in this way, though not unseen.
 - **What if the server's clock is wrong?** The app can't tell a clock that was set back from a fast one that was put right. A case's day never goes back past its first day or its latest message, so it waits there for the clock. That leaves two risks. A day that has ended since the latest message can still be lost, if the clock is set back into it and the request is ended or the case closed before it catches up. And a message sent while the clock ran days fast moves its case on by those days. That can't close it as "ran out", but to give them back the caseworker has to close it as a mistake and open another.
-- **Should a tenant who has sent 500 messages still be able to ask the office?** Today they can't, and a wait that they can't record adds no days. Nothing that the others write uses up that allowance.
 - **What if the home falls through?** The caseworker closes the case and opens another, so that the new landlord can't read the old thread. The form suggests the deadline with its added days, if it's reached from the tenant's latest case. The caseworker can type another, since it may be a new voucher.
 
 ## Who may do what
@@ -44,6 +43,6 @@ The brief is silent on these. Each says what the app does until the office decid
 - Someone keeps the name in a case that their account had when they became part of it.
 - A caseworker who hands a case over, or loses their role, can no longer read it. Closed cases aren't handed over.
 - A message has up to 4,000 characters, and may have one PDF or picture of up to 10 MB. The file is kept as it was sent, including any place that a photo records. One account can store 2 GB.
-- Each side can send 500 messages in a case. Answers and withdrawals don't count.
+- Each side can send 500 messages in a case. Answers and withdrawals don't count. After that, a tenant or a landlord can still ask the office once a day, and again whenever it answers.
 - People are emailed when a case is opened, closed or handed to them, when they're asked for something, and when their request is answered. Those mails have a link and none of the thread, and don't go to someone who hasn't accepted their invitation.
 - An invitation can't be withdrawn while its owner is part of an open case. Disabling an account doesn't stop a case's count.

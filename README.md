@@ -21,7 +21,7 @@ These hold for every input, for calls that don't panic. They take on trust Stet'
 - **Neither a message nor a closing takes back a day.** Once either is saved, the deadline is never earlier than it was at that moment, even if the server's clock is then set back. For days that have ended since a case's latest message, the clock is trusted ([NOTES.md](NOTES.md)).
 
 **Writing**
-- **A valid message is accepted, and saved as it was sent.** It's refused only if the sender isn't a party, the case is closed, the request or its ending isn't allowed, the sender's side has used its 500 messages, or the file is of the wrong kind. So in an open case, nothing that the others write can stop a tenant from asking the office. The proof begins once the call has been read and its file stored, so the limits on size and storage aren't part of it.
+- **A valid message is accepted, and saved as it was sent.** It's refused only if the sender isn't a party, the case is closed, the request or its ending isn't allowed, the sender's side has used its 500 messages, or the file is of the wrong kind. Even past those 500, a tenant in an open case can ask the office, unless they've already asked it that day and had no answer. The proof begins once the call has been read and its file stored, so the limits on size and storage aren't part of it.
 - **No mutation can backdate a message,** write one in someone else's name, or change or remove one. Its day is the latest of the clock's, the previous message's and the case's first, and its time is never before the previous message's.
 - **Only the party that was asked can answer a request, only the asker can withdraw it, and it ends once.**
 - **A case is saved with the address and deadline that were typed, and the office's time zone. A tenant has one open case at a time.**

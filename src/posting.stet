@@ -37,7 +37,7 @@ Post is backend_uploads.Change {
     claim succeeds
       == (access.is_party(old db, user, @id)
         and access.thread(old db, user, @id) returns was
-        and is_acceptable(was, @act, file))
+        and is_acceptable(was, @act, file, old tx.now))
 
     // It's saved at the end of that thread, as it was sent, and no case or other message changes.
     claim if succeeds {
@@ -71,7 +71,7 @@ Post is backend_uploads.Change {
     thread = access.thread(db, user, @id)
     thread.check_not_closed()
     requests.check_act(thread.messages, thread.party, @act)
-    if @act.ends() is none { check_room(thread) }
+    check_room(thread, @act, tx.now)
     if file is some(attached) { check_kind(attached) }
 
     message = Message {
@@ -136,14 +136,20 @@ proof fn adds_one(
   claim every number in 0..messages.size { identical(more[number], messages[number]) }
 }
 
-spec fn is_acceptable(thread: Thread, act: Act, file: SavedFile?) -> Bool {
-  sent = thread.messages.count(it => it.party == thread.party and it.act is :remark | :request(_))
+spec fn is_acceptable(thread: Thread, act: Act, file: SavedFile?, now: Moment) -> Bool {
   thread.case.closing is none
     and requests.is_allowed(thread.messages, thread.party, act)
-    and (sent < 500 or act is :answer(_) | :withdrawal(_))
+    and has_room(thread, act, now)
     and if file is some(attached) {
       attached.is_picture() or attached.media_type == "application/pdf"
     }
+}
+
+spec fn has_room(thread: Thread, act: Act, now: Moment) -> Bool {
+  sent = thread.messages.count(it => it.party == thread.party and it.act is :remark | :request(_))
+  sent < 500
+    or act is :answer(_) | :withdrawal(_)
+    or (act == :request(:office) and not has_unanswered_today(thread, now))
 }
 
 // This party has asked the office for something today, and it hasn't answered that.
@@ -179,11 +185,38 @@ fn check_kind(file: SavedFile) {
 // answered them.
 const messages_per_party = 500
 
-fn check_room(thread: Thread) {
+fn check_room(thread: Thread, act: Act, now: Moment) {
+  claim succeeds == has_room(thread, act, now)
+
   sent = thread.messages.count(it => it.party == thread.party and it.act.ends() is none)
-  if sent >= messages_per_party {
-    fail calls.invalid("You've sent the {messages_per_party} messages that one case has room for.")
+  if sent < messages_per_party or act.ends() is not none { return }
+
+  // A wait that couldn't be recorded would add no days back. One request a day is enough for that,
+  // and keeps a thread from being filled by asking and withdrawing.
+  if act == :request(:office) and not has_asked_office(thread, now) { return }
+  fail calls.invalid(
+    "You've sent the {messages_per_party} messages that one case has room for."
+      + if thread.party is :office {
+        ""
+      } else {
+        " You can still ask the office once a day, and again when it answers."
+      }
+  )
+}
+
+// A request that the office has answered doesn't count, since that may not have settled it.
+fn has_asked_office(thread: Thread, now: Moment) -> Bool {
+  today = deadline.today_in(thread.case, thread.messages, now)
+  for number, message in thread.messages {
+    if message.party == thread.party
+        and message.act == :request(:office)
+        and message.day == today
+        and thread.messages.all(other => other.act != :answer(number)) {
+      return true
+    }
   }
+
+  false
 }
 
 fn notify(edit tx: Tx, thread: Thread, act: Act) {

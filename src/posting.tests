@@ -1,10 +1,11 @@
 import test_tabs { css }
 import server/scenarios { anonymous, kill, start, wait }
+import ../share/party { Party }
 import ./account { signed_in }
 import ./main { play }
 import ./opening { open_case }
 import ./people { id_of, invited }
-import ./requests { ask }
+import ./requests { answer, ask, withdraw }
 import ./thread { say }
 
 pub fn pdf(contents: Str) -> calls.Upload<10_000_000> {
@@ -80,5 +81,12 @@ test "a tenant who has sent 500 messages still gets back the days that she waits
     _ = ask(cast.tia, cast.id, :office)
     wait(72h)
     expect cast.tia.send(Server.thread.show(cast.id)).timeline.days_added_back() == 3
+
+    // She can ask again each day, and when she's answered, but can't go on filling the thread.
+    answer(cast.cam, cast.id, ask(cast.tia, cast.id, :office), "We're looking into it")
+    withdraw(cast.tia, cast.id, ask(cast.tia, cast.id, :office))
+    for party in [Party.office, :landlord] {
+      expect ask(cast.tia, cast.id, party) fails e and e.message.contains("once a day")
+    }
   })
 }
