@@ -52,6 +52,17 @@ test "a file that's neither a PDF nor a photo is refused, whatever it's called" 
   })
 }
 
+test "a script that begins as a PDF does isn't handed out as a script" with scenarios {
+  play(() => {
+    cast = open_case()
+    script = calls.Upload<10_000_000> { ..pdf("del *.*"), client_file_name: "lease.bat" }
+    cast.leo.send(Server.posting.post(cast.id, :remark, "Here's the lease", script))
+    download = cast.cam.get("/files/{cast.id}/0")
+    expect download.header("content-disposition").contains(`filename="lease.bat.pdf"`)
+    expect cast.cam.send(Server.thread.show(cast.id)).messages[0].file_name == "lease.bat.pdf"
+  })
+}
+
 // The proof starts at `Post.save`. This covers the way there, and the office's being away.
 test "the largest request is saved past the deadline, with its caseworker gone" with scenarios {
   play(() => {
