@@ -1,3 +1,4 @@
+import codec
 import test_tabs { css }
 import server/scenarios { anonymous, kill, start, wait }
 import ../share/party { Party }
@@ -60,6 +61,42 @@ test "a script that begins as a PDF does isn't handed out as a script" with scen
     download = cast.cam.get("/files/{cast.id}/0")
     expect download.header("content-disposition").contains(`filename="lease.bat.pdf"`)
     expect cast.cam.send(Server.thread.show(cast.id)).messages[0].file_name == "lease.bat.pdf"
+  })
+}
+
+// Each kind of file that's accepted, by its first bytes in hex and its usual ending.
+const kinds: List<(Text, Text)> = [
+  ("255044462d312e370a", ".pdf"),
+  ("89504e470d0a1a0a0000000d49484452", ".png"),
+  ("ffd8ffe000104a464946", ".jpg"),
+  ("47494638396101000100", ".gif"),
+  ("52494646240000005745425056503820", ".webp"),
+]
+
+// The last is as long as a name can be, with a script's ending just inside that.
+const name_parts: List<Text> = ["lease", ".pdf", ".JPEG", ".bat", ".", "{"é".repeat(125)}x.bat"]
+
+test "whatever a file was called, it's shown and downloaded as the kind that it is" with scenarios {
+  play(() => {
+    cast = open_case()
+    (start, ending) = kinds[each(0..kinds.size)]
+    bytes = codec.from_hex(start) else panic("it's hex")
+    for name in name_parts.flat_map(first => name_parts.map(second => "{first}{second}")) {
+      file = calls.Upload<10_000_000> {
+        client_file_name: name,
+        client_content_type: "text/html",
+        bytes,
+      }
+
+      cast.leo.send(Server.posting.post(cast.id, :remark, "Open this", file))
+    }
+
+    for message in cast.cam.send(Server.thread.show(cast.id)).messages {
+      shown = message.file_name else panic("each has a file")
+      header = cast.cam.get("/files/{cast.id}/{message.number}").header("content-disposition")
+      expect shown.ends_with(ending) and header.ends_with(ending)
+      expect header.contains("{ending}\"; filename*=")
+    }
   })
 }
 
