@@ -42,7 +42,7 @@ The brief is silent on these. Each says what the app does until the office decid
 - Staff can learn from a refusal that someone is part of an open case, as when they open a second one for a tenant, withdraw an invitation or move a caseload. The form for a next case also tells a past caseworker that the tenant has had a later one. Neither names the case.
 - Someone keeps the name in a case that their account had when they became part of it.
 - A caseworker who hands a case over, or loses their role, can no longer read it. Closed cases aren't handed over.
-- A message has up to 4,000 characters, and may have one PDF or picture of up to 10 MB. The file is kept as it was sent, including any place that a photo records. One account can store 2 GB.
+- A message has up to 4,000 characters, and may have one PDF or picture of up to 10 MB. The file is kept as it was sent, including any place that a photo records. It's shown and downloaded with the ending of its real kind, so lease.bat becomes lease.bat.pdf. One account can store 2 GB.
 - Each side can send 500 messages in a case. Answers and withdrawals don't count. After that, a tenant or a landlord can still ask the office once a day, and again whenever it answers.
 - People are emailed when a case is opened, closed or handed to them, when they're asked for something, and when their request is answered. Those mails have a link and none of the thread, and don't go to someone who hasn't accepted their invitation.
 - An invitation can't be withdrawn while its owner is part of an open case. Disabling an account doesn't stop a case's count.

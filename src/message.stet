@@ -18,3 +18,24 @@ pub data Message {
   text: MessageText,
   file: SavedFile? = none,
 }
+
+// The name under which a file is shown and downloaded. Its kind was checked by its first bytes, but
+// a computer opens it by its name's ending, so the sender doesn't get to choose that.
+pub fn safe_name(file: SavedFile) -> Text {
+  ending = ending_for(file.media_type)
+  (stem, given) = file.name.cut_last('.')
+  given_ending = (given else "").lower_ascii()
+  has_ending = given_ending == ending or (given_ending == "jpeg" and ending == "jpg")
+
+  // This leaves room for the ending, which a browser or a disk would otherwise cut off.
+  "{(if has_ending { stem } else { file.name[..] }).first_bytes(200)}.{ending}"
+}
+
+table ending_for(media_type: Str) -> Str {
+  "application/pdf" => "pdf"
+  "image/png"       => "png"
+  "image/jpeg"      => "jpg"
+  "image/gif"       => "gif"
+  "image/webp"      => "webp"
+  else              => "bin"
+}

@@ -10,6 +10,7 @@ import ../share/party { Party }
 import ../share/timeline { Timeline }
 import ./access { Thread }
 import ./deadline
+import ./message { safe_name }
 import ./requests
 import ./state { database, State }
 import ./unread
@@ -120,7 +121,7 @@ fn shown(thread: Thread, number: Int) -> ShownMessage {
     day: message.day,
     act: message.act,
     text: message.text,
-    file_name: message.file?.name,
+    file_name: message.file.map(file => safe_name(file)),
     ended_by,
   }
 }
@@ -152,10 +153,11 @@ pub fn file_of(db: State, user: User, id: Str, number: Str) -> SavedFile {
   claim if access.thread(db, user, id) returns saved
       and number.to_int() is some(position)
       and saved.messages.get(position)?.file is some(attached) {
-    succeeds and identical(result, attached)
+    succeeds and identical(result, SavedFile { ..attached, name: safe_name(attached) })
   }
 
   thread = access.thread(db, user, id)
   position = number.to_int() else fail calls.not_found()
-  thread.messages.get(position)?.file else fail calls.not_found()
+  file = thread.messages.get(position)?.file else fail calls.not_found()
+  SavedFile { ..file, name: safe_name(file) }
 }
