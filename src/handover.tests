@@ -1,6 +1,6 @@
 import test_tabs { css }
-import server/scenarios { wait }
-import ./account { signed_in }
+import server/scenarios { TestClient, wait }
+import ./account { UserName, signed_in }
 import ./closing { close_case }
 import ./main { play }
 import ./opening { new_case, open_case }
@@ -71,5 +71,45 @@ test "a manager moves a leaver's open cases, but not to themselves" with scenari
     expect cole.send(Server.cases.mine()).map(it => copy it.id) == [cast.id]
     expect cole.send(Server.cases.mine(true)).is_empty()
     expect cast.tia.send(Server.thread.show(cast.id)).handovers[0].by == "Office manager"
+  })
+}
+
+fn rename(person: TestClient, name: UserName) {
+  was = UserName(person.send(Server.account.my_name()))
+  _ = person.send(Server.account.rename(calls.Edit.of(was, name)))
+}
+
+test "a manager who takes the caseworker's name can't pass a move off as theirs"
+    with scenarios, test_tabs {
+  play(() => {
+    (cast, manager, (_, cole_id)) = (open_case(), signed_in("admin"), invited("Cole", :caseworker))
+    rename(manager, "Cam")
+    manager.send(Server.handover.move_caseload(id_of(manager, "Cam"), cole_id))
+    expect cast.tia.open_tab("/cases/{cast.id}").texts(css(".handover"))
+      == ["On Mar 1, a manager, Cam, moved this case from Cam to Cole."]
+  })
+}
+
+test "a caseworker who has changed their name still hands over their own case"
+    with scenarios, test_tabs {
+  play(() => {
+    (cast, (_, cole_id)) = (open_case(), invited("Cole", :caseworker))
+    rename(cast.cam, "Camille")
+    cast.cam.send(Server.handover.pass_case(cast.id, cole_id))
+    expect cast.tia.open_tab("/cases/{cast.id}").texts(css(".handover"))
+      == ["On Mar 1, Cam handed this case to Cole."]
+  })
+}
+
+test "caseworkers who share a name can be told apart wherever one is chosen"
+    with scenarios, test_tabs {
+  play(() => {
+    cast = open_case()
+    for name in ["Cole", "Dee"] { rename(invited(name, :caseworker).0, "Cam") }
+    cam = cast.cam.open_tab("/cases/{cast.id}")
+    cam.click("Hand over")
+    expect cam.texts(css("dialog option"))[2..]
+      == ["Cam (cole@example.com)", "Cam (dee@example.com)"]
+    expect signed_in("admin").open_tab("/office").has_text(css("li:first-child"), "cam@example.com")
   })
 }
