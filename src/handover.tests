@@ -70,7 +70,7 @@ test "a manager moves a leaver's open cases, but not to themselves" with scenari
     manager.send(Server.handover.move_caseload(cam_id, cole_id))
     expect cole.send(Server.cases.mine()).map(it => copy it.id) == [cast.id]
     expect cole.send(Server.cases.mine(true)).is_empty()
-    expect cast.tia.send(Server.thread.show(cast.id)).handovers[0].by == "Office manager"
+    expect cast.tia.send(Server.thread.show(cast.id)).handovers[0].manager == "Office manager"
   })
 }
 

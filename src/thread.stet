@@ -17,7 +17,8 @@ import ./unread
 
 pub data Names { tenant: Text, landlord: Text, caseworker: Text }
 
-pub data ShownHandover { from: Text, to: Text, by: Text, day: Day }
+// `manager` is who moved the case, unless its caseworker handed it over.
+pub data ShownHandover { from: Text, to: Text, manager: Text?, day: Day }
 
 pub data ShownMessage {
   key number: Int,
@@ -77,7 +78,7 @@ spec fn shows_all_of(saved: Thread, page: ShownThread) -> Bool {
       page.handovers[number] == ShownHandover {
         from: handover.from.name,
         to: handover.to.name,
-        by: handover.by.name,
+        manager: if handover.by.id == handover.from.id { none } else { handover.by.name },
         day: handover.day,
       }
     }
@@ -97,7 +98,7 @@ fn shown_thread(thread: Thread, now: Now, first_unread: Int) -> ShownThread {
     handovers: case.handovers.map(it => ShownHandover {
       from: it.from.name,
       to: it.to.name,
-      by: it.by.name,
+      manager: if it.by.name == it.from.name { none } else { it.by.name },
       day: it.day,
     }),
     my_party: thread.party,

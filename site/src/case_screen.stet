@@ -112,10 +112,10 @@ view People(thread: ShownThread) {
     for i, handover in thread.handovers key i {
       <p class="handover">
         "On {short_date(handover.day)}, "
-        if handover.by == handover.from {
-          "{handover.from} handed this case to {handover.to}."
+        if handover.manager is some(manager) {
+          "a manager, {manager}, moved this case from {handover.from} to {handover.to}."
         } else {
-          "{handover.by} moved this case from {handover.from} to {handover.to}."
+          "{handover.from} handed this case to {handover.to}."
         }
       </p>
     }
