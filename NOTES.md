@@ -27,7 +27,7 @@ The brief is silent on these. Each says what the app does until the office decid
 7. A case keeps the tenant, landlord, home, first day, original deadline and time zone that it was opened with.
 8. A tenant has one open case at a time.
 9. Only its caseworker closes a case, and not as "ran out" while it has days left. A closed case never changes.
-10. Every change of caseworker is shown to the tenant and the landlord.
+10. Every change of caseworker is shown to the tenant and the landlord, with whether a manager made it.
 
 ## Other rules
 - A day ends at midnight in the office's time zone, which is Eastern until a manager changes it. Weekends and holidays count like any other day.

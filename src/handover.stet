@@ -11,14 +11,19 @@ import ./roles { Role }
 import ./rules
 import ./state { database, State }
 
-pub data Colleague { key id: Text, name: Text }
+// People choose their own names, so only the email address says who this is.
+pub data Colleague { key id: Text, name: Text, email: Text }
 
 // The other people who could take a case.
 export query colleagues(staff: Staff) -> List<Colleague> {
   database.members()
     .list().items
     .filter(member => can_take_cases(member) and member.id != staff.id)
-    .map(member => Colleague { id: member.id, name: account.name_of(database.state(), member.id) })
+    .map(member => Colleague {
+      id: member.id,
+      name: account.name_of(database.state(), member.id),
+      email: member.name,
+    })
 }
 
 fn can_take_cases(member: Member) -> Bool {

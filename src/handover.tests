@@ -16,7 +16,7 @@ test "a caseworker hands a case over, and the office's wait goes on" with scenar
     wait(24h)
     cam = cast.cam.open_tab("/cases/{cast.id}")
     cam.click("Hand over")
-    cam.type("New caseworker", "Cole")
+    cam.type("New caseworker", "Cole (cole@example.com)")
     cam.click("Hand it over")
     expect cam.address() == "/"
     cam.close()

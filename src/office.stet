@@ -16,7 +16,7 @@ export mutation set_zone(staff: Staff, edit db: State, change: Edit<Zone>) -> Zo
 }
 
 // `is_away` means that they can no longer open their cases, which then need someone else.
-pub data Caseload { key id: Text, name: Text, open_cases: Int, is_away: Bool }
+pub data Caseload { key id: Text, name: Text, email: Text, open_cases: Int, is_away: Bool }
 
 export query caseloads(staff: Staff) -> List<Caseload> {
   roles.check_at_least(staff.role, :manager)
@@ -24,6 +24,7 @@ export query caseloads(staff: Staff) -> List<Caseload> {
   everyone = database.members().list().items.map(member => Caseload {
     id: member.id,
     name: account.name_of(db, member.id),
+    email: member.name,
     open_cases: db.open_cases_of(member.id).size,
     is_away: member.disabled or member.role < Role.caseworker.rank(),
   })

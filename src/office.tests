@@ -27,8 +27,8 @@ test "a manager sees that a leaver's cases need someone, and moves them" with sc
     expect not tab.received_text().contains("Elm St")
 
     tab.click("Move Cam's cases")
-    expect tab.texts(css("dialog option")) == ["Choose…", "Cole"]
-    tab.type("New caseworker", "Cole")
+    expect tab.texts(css("dialog option")) == ["Choose…", "Cole (cole@example.com)"]
+    tab.type("New caseworker", "Cole (cole@example.com)")
     tab.click("Hand it over")
     expect tab.texts(css("li small")) == ["2 open cases", "0 open cases"]
     expect tab.has_text(css("li:first-child"), "Cole")

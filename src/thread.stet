@@ -98,7 +98,7 @@ fn shown_thread(thread: Thread, now: Now, first_unread: Int) -> ShownThread {
     handovers: case.handovers.map(it => ShownHandover {
       from: it.from.name,
       to: it.to.name,
-      manager: if it.by.name == it.from.name { none } else { it.by.name },
+      manager: if it.by.id == it.from.id { none } else { it.by.name },
       day: it.day,
     }),
     my_party: thread.party,

@@ -21,7 +21,9 @@ pub view HandoverDialog(title: Str, except: Str = "", children: view(), on.choos
           "New caseworker"
           <select name="successor" required>
             <option value="">"Choose…"</option>
-            for colleague in @choices { <option value={colleague.id}>{colleague.name}</option> }
+            for colleague in @choices {
+              <option value={colleague.id}>"{colleague.name} ({colleague.email})"</option>
+            }
           </select>
         </label>
       } else if @colleagues is not none {

@@ -33,7 +33,7 @@ view CaseloadRow(caseload: Caseload) {
 
   <li>
     <div>
-      {caseload.name}
+      "{caseload.name} ({caseload.email})"
       <small>{caseload.open_cases.with_noun("open case", "open cases")}</small>
     </div>
     if caseload.is_away { <span class="badge danger">"Needs a new caseworker"</span> }
