@@ -3,11 +3,13 @@
 ## Open questions
 The brief is silent on these. Each says what the app does until the office decides otherwise.
 
-- **Is a day added back after the deadline has passed?** Yes, since the brief makes no exception. That never revives a voucher: each such day moves the deadline and the calendar by one day alike.
-- **Does "we're looking into it" answer a request?** The app can't judge that. Whoever was asked decides whether a message is an answer, and whoever asked can ask again. If they do so the same day, no day is lost.
-- **Who reads a thread when its caseworker leaves?** A manager can hand their cases to another caseworker, but not to themselves, and each thread records that. A manager who controls a second caseworker's account could still get in this way, though not unseen.
-- **What if the server's clock is wrong?** The app can't tell a clock that was set back from a fast one that was put right. A case's day never goes back past its first day or its latest message, so it waits there for the clock. That leaves two risks. A day that has ended since the latest message can still be lost, if the clock is set back into it and the request is ended or the case closed before it catches up. And a message sent while the clock ran days fast moves its case on by those days. That can't close it as "ran out", but to give them back the caseworker has to close it as a mistake and open another.
-- **What if the home falls through?** The caseworker closes the case and opens another, so that the new landlord can't read the old thread. The form suggests the deadline with its added days, if it's reached from the tenant's latest case. The caseworker can type another, since it may be a new voucher.
+- **Is a day added back after the deadline has passed?** Yes, since the brief makes no exception. That never revives a voucher: each such day moves the deadline and the calendar by one day alike. But the record then gives the moved date as the deadline, though the voucher ran out before it.
+- **Does "we're looking into it" answer a request?** The app can't judge that. Whoever was asked decides whether a message is an answer, and whoever asked can ask again. If they do so the same day, no day is lost. An answer just before midnight costs the tenant that day.
+- **Who reads a thread when its caseworker leaves?** A manager can hand their cases to another caseworker, but not to themselves, and each thread records that. A manager who controls a second caseworker's account could still get in this way. The thread then says that a manager moved the case, but it shows only names, which people choose for themselves, so the second account can go by the caseworker's.
+- **What if the server's clock is wrong?** The app can't tell a clock that was set back from a fast one that was put right. A case's day never goes back past its first day or its latest message, so it waits there for the clock. That leaves two risks. A day that has ended since the latest message can still be lost, if the clock is set back into it and the request is ended or the case closed before it catches up. And a message sent while the clock ran days fast moves its case on by those days. Until the clock gets there, waiting on the office adds nothing, and the case can be closed as "ran out" once the clock passes its deadline. To give the days back, the caseworker has to close it as a mistake and open another.
+- **What if the home falls through?** The caseworker closes the case and opens another, so that the new landlord can't read the old thread. The form suggests the deadline with its added days, if it's reached from the tenant's latest case. The caseworker can type another, since it may be a new voucher. Open requests aren't carried over, so a tenant who is still waiting on the office has to ask again.
+- **Should any caseworker be able to disable any tenant?** They can, even in a colleague's open case. The count goes on, the tenant can't ask the office, and the thread doesn't show it.
+- **What if a mistyped email address is someone else's?** That account joins the case, under its own name and with no warning, and can read the thread even once it's closed as a mistake.
 
 ## Who may do what
 | Who | May |
@@ -41,8 +43,8 @@ The brief is silent on these. Each says what the app does until the office decid
 - Closing is refused once if the open requests have changed since the caseworker saw them.
 - Staff can learn from a refusal that someone is part of an open case, as when they open a second one for a tenant, withdraw an invitation or move a caseload. The form for a next case also tells a past caseworker that the tenant has had a later one. Neither names the case.
 - Someone keeps the name in a case that their account had when they became part of it.
-- A caseworker who hands a case over, or loses their role, can no longer read it. Closed cases aren't handed over.
+- A caseworker who hands a case over, or loses their role, can no longer read it. Closed cases aren't handed over. A caseload is moved whole, so it can't go to someone who is a tenant or a landlord in one of its cases.
 - A message has up to 4,000 characters, and may have one PDF or picture of up to 10 MB. The file is kept as it was sent, including any place that a photo records. It's shown and downloaded with the ending of its real kind, so lease.bat becomes lease.bat.pdf. One account can store 2 GB.
 - Each side can send 500 messages in a case. Answers and withdrawals don't count. After that, a tenant or a landlord can still ask the office once a day, and again whenever it answers.
 - People are emailed when a case is opened, closed or handed to them, when they're asked for something, and when their request is answered. Those mails have a link and none of the thread, and don't go to someone who hasn't accepted their invitation.
-- An invitation can't be withdrawn while its owner is part of an open case. Disabling an account doesn't stop a case's count.
+- An invitation can't be withdrawn while its owner is part of an open case.

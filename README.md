@@ -16,20 +16,20 @@ These hold for every input, for calls that don't panic. They take on trust Stet'
 
 **Days**
 - **The deadline** is the voucher's own plus one day for each ended day on which a request to the office was open, however many were, and whoever else was asked. Who was waited on each day follows from the messages in the same way. No more days are added than have passed.
-- **The thread, the list of cases and the form for the next home all get that deadline,** by the case's own time zone. The rows of the printed record add up to it. Finding a zone's midnight is only tested, and so is drawing any of them.
+- **The thread, the list of cases and the form for the next home all get that deadline,** by the case's own time zone. The form gets it only from the tenant's latest case. The rows of the printed record add up to it. Finding a zone's midnight and the latest case is only tested, and so is drawing any of them.
 - **A tenant who is waiting on the office at midnight has as many days left as before.**
 - **Neither a message nor a closing takes back a day.** Once either is saved, the deadline is never earlier than it was at that moment, even if the server's clock is then set back. For days that have ended since a case's latest message, the clock is trusted ([NOTES.md](NOTES.md)).
 
 **Writing**
 - **A valid message is accepted, and saved as it was sent.** It's refused only if the sender isn't a party, the case is closed, the request or its ending isn't allowed, the sender's side has used its 500 messages, or the file is of the wrong kind. Even past those 500, a tenant in an open case can ask the office, unless they've already asked it that day and had no answer. The proof begins once the call has been read and its file stored, so the limits on size and storage aren't part of it.
-- **No mutation can backdate a message,** write one in someone else's name, or change or remove one. Its day is the latest of the clock's, the previous message's and the case's first, and its time is never before the previous message's.
+- **No mutation can backdate a message,** write one under someone else's account, or change or remove one. Its day is the latest of the clock's, the previous message's and the case's first, and its time is never before the previous message's.
 - **Only the party that was asked can answer a request, only the asker can withdraw it, and it ends once.**
-- **A case is saved with the address and deadline that were typed, and the office's time zone. A tenant has one open case at a time.**
+- **A case is saved with the address and deadline that were typed, and the office's time zone. A tenant has one open case at a time.** That its tenant and landlord are the people whose email addresses were typed is only tested.
 - **No mutation can change a case's tenant, landlord, home, dates or time zone, or touch a closed case.** Only its caseworker closes it, and not as run out while it has days left. Each change of caseworker is recorded, and a manager can't move another's case to themselves. That a valid opening, closing or handover is accepted is only tested.
 
 **Reading**
 - **One function opens a thread, and it does so for the three parties and nobody else.** No other code can look inside a saved message, apart from the store's rules. src/main.stet lists all that call it, and each is proved to do so for its own caller.
-- **A party is sent every message and every change of caseworker as it was saved, and each message's own file.** Their list has exactly their own cases.
+- **A party is sent every message and every change of caseworker as it was saved, and each message's own file.** They're told whether a manager made the change. Their list has exactly their own cases. The names of the parties and the files, and the mark that says a request was answered, are only tested.
 - **A thread, a file or a refusal of one is the same whatever other people's cases hold,** including whether they exist, and however far anyone else has read. So is each row in the list of cases. The list's order is proved not to depend on other people's messages. A stranger who tries to write in a case, mark it read, close it or hand it over gets one fixed refusal.
 - Those proofs don't cover how long a reply takes. Any query can read the table of cases, so that the other routes hide a case's address and deadline is only tested.
 
@@ -41,6 +41,7 @@ Everything on the page, including the drawing of the bar and the printed record.
 - Each zone's midnight is compared with offsets that were written by hand, for every day of 2027 and 2028.
 - Scenes run the page against the server as several people, with lost replies, stale screens, simultaneous calls, midnights, restarts and a clock that's set back.
 - src/clerk.tests plays generated steps on the server and on a clerk's tally, in any zone, and compares them after each.
+- Generated runs of a tenant's cases check that no suggested deadline lacks a day that was added back.
 - One test tries every route as a party to another case. Others check that outsiders, including a manager, get the same replies whatever was written and whatever a case's address and deadline are, and that nobody can tell how far another party has read.
 
 ## Where things are
