@@ -1,5 +1,5 @@
 import tasks
-import test_tabs
+import test_tabs { BrowserTab, css }
 import server/scenarios { TestClient, anonymous, checkpoint, kill, move_clock, start }
 import ../share/outcome { Outcome }
 import ./account { email_of, mailed_code, signed_in }
@@ -111,6 +111,78 @@ test "when two caseworkers open a case for one tenant at once, only one does" wi
     expect replies.count(reply => reply.contains("already has an open case")) == 1
   })
 }
+
+// ## An address that's someone else's
+
+// Sends the form for Tom's case, with the landlord "Leo" at Lou's address.
+fn send_mistyped(cam: TestClient) -> BrowserTab {
+  tab = cam.open_tab("/cases/new")
+  for (label, text) in mistyped_form { tab.type(label, text) }
+  tab.click("Open the case")
+  tab
+}
+
+const mistyped_form: List<(Text, Text)> = [
+  ("Tenant's name", "Tom"),
+  ("Tenant's email", "tom@example.com"),
+  ("Landlord's name", "Leo"),
+  ("Landlord's email", "lou@example.com"),
+  ("Address of the home", "3 Oak St"),
+  ("Last day of the voucher", "2027-03-20"),
+]
+
+// Invites someone who doesn't accept, and returns the code that they were mailed.
+fn only_invited(name: Str) -> Text {
+  since = checkpoint()
+  signed_in("admin").send(Server.people.invite(name, email_of(name), :member))
+  mailed_code(name, since)
+}
+
+test "an account with another name joins a case only once it's confirmed, and keeps its name"
+    with scenarios, test_tabs {
+  has_accepted = each(true, false)
+  play(() => {
+    cam = open_case().cam
+    if has_accepted { _ = invited("Lou") } else { _ = only_invited("Lou") }
+    (accounts, since) = (cam.send(Server.people.list()), checkpoint())
+    tab = send_mistyped(cam)
+    test_tabs.wait(1m)
+    expect cam.send(Server.cases.mine()).size == 1
+    expect cam.send(Server.people.list()) == accounts and since.outgoing_calls("MAIL").is_empty()
+    expect tab.texts(css(".mismatch p"))
+      == ["You typed Leo as the landlord, but lou@example.com belongs to Lou."]
+    for (label, text) in mistyped_form { expect tab.value(label) == text }
+
+    tab.click("Lou is the landlord, and may read this thread")
+    tab.click("Open the case")
+    opened = cam.send(Server.cases.mine()).filter(it => it.address == "3 Oak St")
+    expect opened.map(it => "{it.tenant} and {it.landlord}") == ["Tom and Lou"]
+    expect tab.address() == "/cases/{opened[0].id}"
+    expect cam.send(Server.people.list()).filter(it => it.name != "Tom") == accounts
+  })
+}
+
+test "a confirmation doesn't pass to another address, and capitals and spaces need none"
+    with scenarios, test_tabs {
+  play(() => {
+    (cast, _, _) = (open_case(), invited("Lou"), invited("Ann"))
+    tab = send_mistyped(cast.cam)
+    tab.click("Lou is the landlord, and may read this thread")
+    tab.type("Landlord's email", "ann@example.com")
+    tab.click("Open the case")
+    expect cast.cam.send(Server.cases.mine()).size == 1
+    expect tab.texts(css(".mismatch p"))
+      == ["You typed Leo as the landlord, but ann@example.com belongs to Ann."]
+    expect not tab.is_checked("Ann is the landlord, and may read this thread")
+
+    tab.type("Landlord's name", " LEO ")
+    tab.type("Landlord's email", "leo@example.com")
+    tab.click("Open the case")
+    expect cast.leo.send(Server.cases.mine()).map(it => copy it.landlord) == ["Leo", "Leo"]
+  })
+}
+
+// ## The next case
 
 type FewDays = Int where 0 <= it <= 2
 
