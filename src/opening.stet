@@ -2,10 +2,12 @@
 import calls
 import codec
 import time
+import unicode
 import server/backend { After, Now, Staff, Tx, User }
 import server/members
 import server/password_reset
 import ../share/calendar { Day }
+import ../share/party { Party }
 import ./access
 import ./account
 import ./account_mail
@@ -22,6 +24,16 @@ pub data NewCase {
   tenant_email: Text,
   landlord_name: UserName,
   landlord_email: Text,
+}
+
+// An account that a typed address belongs to, though its name isn't the one that was typed. The
+// caseworker confirms it by sending it back, so that covers only what they were shown.
+pub data Mismatch {
+  party: Party,
+  typed_name: Text,
+  email: Text,
+  account_id: Text,
+  account_name: Text,
 }
 
 // What a new case can take from an earlier one. There's no deadline if the tenant has had another
@@ -64,12 +76,16 @@ export query carried_over(user: User, now: Now, id: Text?) -> CarriedOver? {
 const longest_term = 366
 
 // Returns the new case's id. That's random, since a counter would tell how many cases there are.
-export mutation open(_: Staff, details: NewCase) -> After<Opening, Text> {
+export mutation open(
+  _: Staff,
+  details: NewCase,
+  confirmed: List<Mismatch> = [],
+) -> After<Opening, Text> {
   account_mail.check_can_send()
-  After(Opening { id: codec.hex(Random.bytes(10)), details })
+  After(Opening { id: codec.hex(Random.bytes(10)), details, confirmed })
 }
 
-data Opening { id: Text, details: NewCase }
+data Opening { id: Text, details: NewCase, confirmed: List<Mismatch> }
 
 Opening is backend.Change {
   fn save(self, staff: Staff, edit db: State, edit tx: Tx) -> Text {
@@ -78,6 +94,18 @@ Opening is backend.Change {
       db.cases.row(result) is some(opened)
         and opened.original_deadline == @details.deadline.day_number()
         and opened.address == @details.address
+    }
+
+    // No existing account joins a case unless the caseworker typed its name or confirmed it.
+    claim if succeeds {
+      db.cases.row(result) is some(opened)
+        and was_meant(old db, opened.tenant.id, :tenant, @details.tenant_name, @confirmed)
+        and was_meant(old db, opened.landlord.id, :landlord, @details.landlord_name, @confirmed)
+    }
+
+    // Nobody is renamed.
+    claim every id: Text {
+      if (old db).names.row(id) is some(name) { db.names.row(id) == name }
     }
 
     tenant_contact = Contact { name: @details.tenant_name, email: @details.tenant_email }
@@ -103,6 +131,13 @@ Opening is backend.Change {
     })
 
     @id
+  }
+}
+
+spec fn was_meant(db: State, id: Str, party: Party, typed: Str, confirmed: [Mismatch]) -> Bool {
+  name = db.names.row(id) else return true
+  unicode.name_key(name) == unicode.name_key(typed) or any shown in confirmed {
+    shown.account_id == id and shown.account_name == name and shown.party == party
   }
 }
 
