@@ -9,7 +9,6 @@ The brief is silent on these. Each says what the app does until the office decid
 - **What if the server's clock is wrong?** The app can't tell a clock that was set back from a fast one that was put right. A case's day never goes back past its first day or its latest message, so it waits there for the clock. That leaves two risks. A day that has ended since the latest message can still be lost, if the clock is set back into it and the request is ended or the case closed before it catches up. And a message sent while the clock ran days fast moves its case on by those days. Until the clock gets there, waiting on the office adds nothing, and the case can be closed as "ran out" once the clock passes its deadline. To give the days back, the caseworker has to close it as a mistake and open another.
 - **What if the home falls through?** The caseworker closes the case and opens another, so that the new landlord can't read the old thread. The form suggests the deadline with its added days, if it's reached from the tenant's latest case. The caseworker can type another, since it may be a new voucher. Open requests aren't carried over, so a tenant who is still waiting on the office has to ask again.
 - **Should any caseworker be able to disable any tenant?** They can, even in a colleague's open case. The count goes on, the tenant can't ask the office, and the thread doesn't show it.
-- **What if a mistyped email address is someone else's?** That account joins the case, under its own name and with no warning, and can read the thread even once it's closed as a mistake.
 
 ## Who may do what
 | Who | May |
@@ -30,6 +29,7 @@ The brief is silent on these. Each says what the app does until the office decid
 8. A tenant has one open case at a time.
 9. Only its caseworker closes a case, and not as "ran out" while it has days left. A closed case never changes.
 10. Every change of caseworker is shown to the tenant and the landlord, with whether a manager made it.
+11. No existing account joins a case unless the caseworker typed its name or confirmed it. Opening a case never renames an account.
 
 ## Other rules
 - A day ends at midnight in the office's time zone, which is Eastern until a manager changes it. Weekends and holidays count like any other day.
@@ -39,6 +39,7 @@ The brief is silent on these. Each says what the app does until the office decid
 - The count starts on the day that a case is opened, and stops on the day that it's closed. Neither earlier days nor the closing day are added back.
 - The deadline is the last day that can be used. A new case's is between today and 366 days from now.
 - A case stays open past its deadline until the caseworker closes it, and can still be closed as approved.
+- If a new case's tenant or landlord has the address of an account with another name, invited or active, the caseworker is shown both names and the address. Capitals and outer spaces don't count, and accents do. Nothing is saved or mailed until each such account is confirmed. A confirmation covers only the account, the side, the names and the address that were shown.
 - A case can't be corrected. The caseworker closes it as a mistake, and opens another, whose form suggests the deadline with its added days.
 - Closing is refused once if the open requests have changed since the caseworker saw them.
 - Staff can learn from a refusal that someone is part of an open case, as when they open a second one for a tenant, withdraw an invitation or move a caseload. The form for a next case also tells a past caseworker that the tenant has had a later one. Neither names the case.

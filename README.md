@@ -11,6 +11,12 @@ Open http://127.0.0.1:8081, and sign in as that first manager. Choose the time z
 
 `stet prove` checks the claims, and `stet test --scripts` runs the tests. Those and `--watch` need Node 22.15 or later, and some tests need Chromium.
 
+## What it can't catch
+**Some mistyped email addresses.** The caseworker is asked only when an address belongs to an account with another name. So these slips get through, and whoever they let in can read the thread even once it's closed as a mistake:
+- The wrong address has no account. Its owner is invited under the name that was typed, so the same slip passes next time too. Inviting an address under People names it in the same way, even if it had been invited under another name.
+- The wrong account has the same name. People choose their own names.
+- The name and the address are both the wrong person's, or the caseworker confirms the wrong account.
+
 ## What's proved
 These hold for every input, for calls that don't panic. They take on trust Stet's store, and that its library says who is calling.
 
@@ -25,6 +31,7 @@ These hold for every input, for calls that don't panic. They take on trust Stet'
 - **No mutation can backdate a message,** write one under someone else's account, or change or remove one. Its day is the latest of the clock's, the previous message's and the case's first, and its time is never before the previous message's.
 - **Only the party that was asked can answer a request, only the asker can withdraw it, and it ends once.**
 - **A case is saved with the address and deadline that were typed, and the office's time zone. A tenant has one open case at a time.** That its tenant and landlord are the people whose email addresses were typed is only tested.
+- **No existing account becomes a case's tenant or landlord unless its name was typed or the call confirms that account for that side, and opening a case renames nobody.** That the page confirms only what was ticked, and that a refusal saves and mails nothing, is only tested.
 - **No mutation can change a case's tenant, landlord, home, dates or time zone, or touch a closed case.** Only its caseworker closes it, and not as run out while it has days left. Each change of caseworker is recorded, and a manager can't move another's case to themselves. That a valid opening, closing or handover is accepted is only tested.
 
 **Reading**

@@ -27,6 +27,7 @@ test "each route keeps cases apart" with scenarios {
     :shared("/_calls/office/zone"),
     :shared("/_calls/handover/colleagues"),
     :shared("/_calls/opening/open"),
+    :shared("/_calls/opening/mismatches"),
     // A case can be handed to any caseworker, who can then read it.
     :shared_input("/_calls/handover/pass_case", "successor_id"),
   ])

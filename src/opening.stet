@@ -26,6 +26,19 @@ pub data NewCase {
   landlord_email: Text,
 }
 
+// What was typed for one party.
+data Contact { party: Party, name: UserName, email: Text }
+
+fn NewCase.tenant(self) -> Contact {
+  Contact { party: :tenant, name: @tenant_name, email: @tenant_email.trim() }
+}
+
+fn NewCase.landlord(self) -> Contact {
+  Contact { party: :landlord, name: @landlord_name, email: @landlord_email.trim() }
+}
+
+fn Contact.email_field(self) -> Text { "{@party.name}_email" }
+
 // An account that a typed address belongs to, though its name isn't the one that was typed. The
 // caseworker confirms it by sending it back, so that covers only what they were shown.
 pub data Mismatch {
@@ -34,6 +47,26 @@ pub data Mismatch {
   email: Text,
   account_id: Text,
   account_name: Text,
+}
+
+fn Contact.mismatch_with(self, found: Person) -> Mismatch? {
+  if unicode.name_key(found.name) == unicode.name_key(@name) { return none }
+  Mismatch {
+    party: @party,
+    typed_name: @name,
+    email: @email,
+    account_id: found.id,
+    account_name: found.name,
+  }
+}
+
+// The accounts that have to be confirmed before this case can be opened.
+export query mismatches(_: Staff, details: NewCase) -> List<Mismatch> {
+  [details.tenant(), details.landlord()].filter_map(contact => {
+    member = try database.members().by_name(contact.email)
+    if member.disabled { return none }  // It's refused, confirmed or not.
+    contact.mismatch_with(person_of(database.state(), member.id))
+  })
 }
 
 // What a new case can take from an earlier one. There's no deadline if the tenant has had another
@@ -108,12 +141,15 @@ Opening is backend.Change {
       if (old db).names.row(id) is some(name) { db.names.row(id) == name }
     }
 
-    tenant_contact = Contact { name: @details.tenant_name, email: @details.tenant_email }
-    landlord_contact = Contact { name: @details.landlord_name, email: @details.landlord_email }
-    tenant = find_or_invite(staff, edit db, edit tx, tenant_contact, "tenant_email")
-    landlord = find_or_invite(staff, edit db, edit tx, landlord_contact, "landlord_email")
-    caseworker = Person { id: tx.user_id, name: account.name_of(db, tx.user_id) }
-    check_people(db, tenant, landlord, caseworker)
+    // A refusal below undoes these invitations, and their mail.
+    (tenant_contact, landlord_contact) = (@details.tenant(), @details.landlord())
+    tenant = find_or_invite(staff, edit db, edit tx, tenant_contact)
+    landlord = find_or_invite(staff, edit db, edit tx, landlord_contact)
+    caseworker = person_of(db, tx.user_id)
+    check_people(tenant, landlord, caseworker)
+    check_meant(tenant_contact, tenant, @confirmed)
+    check_meant(landlord_contact, landlord, @confirmed)
+    check_no_open_case(db, tenant)
 
     zone = db.zone
     (today, last_day) = (day_at(tx.now, zone), @details.deadline.day_number())
@@ -141,25 +177,15 @@ spec fn was_meant(db: State, id: Str, party: Party, typed: Str, confirmed: [Mism
   }
 }
 
-data Contact { name: UserName, email: Text }
-
 // Someone who hasn't accepted an earlier invitation gets a new one, since that may have expired.
-fn find_or_invite(
-  staff: Staff,
-  edit db: State,
-  edit tx: Tx,
-  contact: Contact,
-  field: Str,
-) -> Person {
-  email = contact.email.trim()
+fn find_or_invite(staff: Staff, edit db: State, edit tx: Tx, contact: Contact) -> Person {
+  (email, field) = (contact.email, contact.email_field())
   if tx.members.by_name(email) is some(member) {
     if member.disabled {
       fail calls.invalid("That account has been disabled.", field: field)
     }
 
-    if not member.invited or member.role > 0 {
-      return Person { id: member.id, name: account.name_of(db, member.id) }
-    }
+    if not member.invited or member.role > 0 { return person_of(db, member.id) }
   }
 
   invited = password_reset.invite(edit tx, email, members.as_staff(staff), database) catch e {
@@ -167,11 +193,22 @@ fn find_or_invite(
     fail calls.invalid("That address can't be invited. Check how it's spelled.", field: field)
   }
 
-  db.names.put(invited.id, contact.name)
-  Person { id: invited.id, name: contact.name }
+  if not db.names.has(invited.id) { db.names.insert(invited.id, contact.name) }
+  person_of(db, invited.id)
 }
 
-fn check_people(db: State, tenant: Person, landlord: Person, caseworker: Person) {
+fn person_of(db: State, id: Str) -> Person { Person { id, name: account.name_of(db, id) } }
+
+fn check_meant(contact: Contact, found: Person, confirmed: [Mismatch]) {
+  if contact.mismatch_with(found) is some(mismatch) and not confirmed.has(mismatch) {
+    fail calls.invalid(
+      "That's {found.name}'s address. Correct it, or confirm the account.",
+      field: contact.email_field(),
+    )
+  }
+}
+
+fn check_people(tenant: Person, landlord: Person, caseworker: Person) {
   if tenant.id == caseworker.id {
     fail calls.invalid("You can't be the tenant in your own case.", field: "tenant_email")
   }
@@ -183,7 +220,9 @@ fn check_people(db: State, tenant: Person, landlord: Person, caseworker: Person)
   if landlord.id == tenant.id {
     fail calls.invalid("The landlord can't also be the tenant.", field: "landlord_email")
   }
+}
 
+fn check_no_open_case(db: State, tenant: Person) {
   if db.cases.find(it => it.open_for_tenant, tenant.id) is not none {
     fail calls.invalid(
       "This tenant already has an open case, which has to be closed first.",

@@ -9,6 +9,7 @@ import ./people { invited }
 import ./requests { ask }
 import ./reset
 import ./cases
+import ./thread
 
 // A scene starts on March 1, 2027.
 pub fn date(text: Str) -> time.Date { time.Date.parse(text) else panic("not a date") }
@@ -33,8 +34,8 @@ pub fn open_case(deadline: Str = "2027-03-20") -> Cast {
   Cast { id: cam.send(Server.opening.open(new_case("Tia", "Leo", deadline))), tia, leo, cam }
 }
 
-fn refusal_of(caseworker: TestClient, details: NewCase) -> Text {
-  _ = caseworker.send(Server.opening.open(details)) catch e { return copy e.message }
+fn refusal_of(caseworker: TestClient, details: NewCase, confirmed: [Mismatch] = []) -> Text {
+  _ = caseworker.send(Server.opening.open(details, confirmed)) catch e { return copy e.message }
   "It was opened."
 }
 
@@ -179,6 +180,49 @@ test "a confirmation doesn't pass to another address, and capitals and spaces ne
     tab.type("Landlord's email", "leo@example.com")
     tab.click("Open the case")
     expect cast.leo.send(Server.cases.mine()).map(it => copy it.landlord) == ["Leo", "Leo"]
+  })
+}
+
+test "each account needs its own confirmation, which covers only what was shown" with scenarios {
+  play(() => {
+    (cam, _, _) = (invited("Cam", :caseworker).0, invited("Ann"), only_invited("Lou"))
+    details = NewCase { ..new_case("Ann", "Lou"), tenant_name: "Tom", landlord_name: "Leo" }
+    shown = cam.send(Server.opening.mismatches(details))
+    expect shown.map(it => "{it.typed_name} is {it.account_name}") == ["Tom is Ann", "Leo is Lou"]
+    expect refusal_of(cam, details, [shown[0]]).starts_with("That's Lou's address.")
+    expect refusal_of(cam, details, [shown[1]]).starts_with("That's Ann's address.")
+    swapped = NewCase { ..new_case("Lou", "Ann"), tenant_name: "Leo", landlord_name: "Tom" }
+    expect refusal_of(cam, swapped, shown).starts_with("That's Lou's address.")
+
+    // Another account now has Lou's name and address.
+    cam.send(Server.people.withdraw(shown[1].account_id))
+    _ = only_invited("Lou")
+    expect refusal_of(cam, details, shown).starts_with("That's Lou's address.")
+    expect refusal_of(cam, details, cam.send(Server.opening.mismatches(details)))
+      == "It was opened."
+  })
+}
+
+test "an invitation still works after its address was typed by mistake" with scenarios {
+  play(() => {
+    (cam, code) = (invited("Cam", :caseworker).0, only_invited("Lou"))
+    details = NewCase { ..new_case("Tom", "Leo"), landlord_email: " LOU@example.com " }
+    expect cam.send(Server.opening.mismatches(details)).size == 1
+    expect refusal_of(cam, details).starts_with("That's Lou's address.")
+    anonymous().send(Server.reset.set_password(code, "a-password"))
+    expect signed_in("Lou").send(Server.cases.mine()).is_empty()
+  })
+}
+
+test "capitals and outer spaces don't count in any alphabet, and aren't saved" with scenarios {
+  play(() => {
+    cam = invited("Cam", :caseworker).0
+    cam.send(Server.people.invite("Léo", "leo@example.com", :member))
+    expect refusal_of(cam, new_case("Tom", "Leo")).starts_with("That's Léo's address.")
+    details = NewCase { ..new_case("Tom", "Leo"), landlord_name: "\u{a0}LÉO " }
+    id = cam.send(Server.opening.open(details))
+    expect cam.send(Server.thread.show(id)).names.landlord == "Léo"
+    expect cam.send(Server.people.list()).any(it => it.name == "Léo")
   })
 }
 

@@ -1,13 +1,15 @@
 // The form with which a caseworker opens a case.
 import router
 import ../../src/office
-import ../../src/opening
+import ../../src/opening { Mismatch }
 import ./layout { Field, Shell }
 
 // `after` is the id of a case whose home fell through, or that was opened by mistake.
 view NewCaseScreen(after: Text? = none) at "/cases/new" in Shell {
   live zone = await Server.office.zone()
   live earlier = await Server.opening.carried_over(after)
+  var mismatches = List<Mismatch>()
+  var confirmed = List<Mismatch>()
 
   <title>"Open a case"</title>
   <hgroup>
@@ -19,7 +21,8 @@ view NewCaseScreen(after: Text? = none) at "/cases/new" in Shell {
   <form
     class="card new-case"
     on.submit={
-      id = await Server.opening.open(form)
+      @mismatches = await Server.opening.mismatches(form)
+      id = await Server.opening.open(form, confirmed: @confirmed)
       router.replace("/cases/{id}")
     }
   >
@@ -50,6 +53,9 @@ view NewCaseScreen(after: Text? = none) at "/cases/new" in Shell {
         autocomplete="off"
       />
     </div>
+    for mismatch in @mismatches key mismatch.party {
+      <MismatchWarning mismatch={mismatch} confirmed={edit @confirmed}/>
+    }
     <div class="columns">
       <Field label="Address of the home" name="address" required autocomplete="off"/>
       <Field
@@ -79,4 +85,24 @@ view NewCaseScreen(after: Text? = none) at "/cases/new" in Shell {
       <button class="primary">"Open the case"</button>
     </footer>
   </form>
+}
+
+view MismatchWarning(mismatch: Mismatch, edit confirmed: List<Mismatch>) {
+  <div class="alert warning mismatch">
+    <p>
+      "You typed " <strong>{mismatch.typed_name}</strong>
+      " as {mismatch.party.phrase}, but {mismatch.email} belongs to "
+      <strong>{mismatch.account_name}</strong> "."
+    </p>
+    <label>
+      <input
+        type="checkbox"
+        checked={@confirmed.has(mismatch)}
+        on.change={
+          if checked { @confirmed.push(mismatch) } else { @confirmed.retain(it => it != mismatch) }
+        }
+      />
+      "{mismatch.account_name} is {mismatch.party.phrase}, and may read this thread"
+    </label>
+  </div>
 }
