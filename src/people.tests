@@ -1,10 +1,12 @@
+import tasks
 import test_tabs { open_tab }
 import server/scenarios { TestClient, anonymous, checkpoint }
 import ./account { email_of, mailed_code, signed_in }
 import ./closing { close_case }
 import ./main { play }
-import ./opening { new_case }
+import ./opening { new_case, open_case }
 import ./people
+import ./requests { ask }
 import ./reset
 import ./roles { Role }
 import ./cases
@@ -82,5 +84,76 @@ test "an invitation can be sent again, and is withdrawn only once its case is cl
     close_case(cam, id, :mistake)
     cam.send(Server.people.withdraw(typo_id))
     expect signed_in("Tia").send(Server.thread.show(id)).names.landlord == "Typo"
+  })
+}
+
+// ## Disabling a party to a case
+
+const close_it_first =
+  "They're a tenant or a landlord in an open case, which has to be closed first."
+
+test "a tenant or a landlord can't be disabled until their cases are closed, and a caseworker can"
+    with scenarios {
+  play(() => {
+    (cast, (cole, _), manager) = (open_case(), invited("Cole", :caseworker), signed_in("admin"))
+    (tia_id, leo_id) = (id_of(cole, "Tia"), id_of(cole, "Leo"))
+    for staff in [copy cast.cam, copy cole, copy manager] {
+      for id in [tia_id, leo_id] {
+        expect staff.send(Server.people.set_disabled(id, true)) fails e
+          and e.message == close_it_first
+        staff.send(Server.people.set_disabled(id, false))
+      }
+    }
+
+    for party in [copy cast.tia, copy cast.leo] { _ = ask(party, cast.id, :office) }
+
+    _ = cast.cam.send(Server.opening.open(new_case("Tom", "Leo")))
+    close_case(cast.cam, cast.id, :approved)
+    cole.send(Server.people.set_disabled(tia_id, true))
+    expect cast.tia.send(Server.cases.mine()) fails e and e.kind is :signed_out
+    for id in [leo_id, id_of(cole, "Tom")] {
+      expect cole.send(Server.people.set_disabled(id, true)) fails e and e.message == close_it_first
+    }
+
+    manager.send(Server.people.set_disabled(id_of(cole, "Cam"), true))
+    expect cast.cam.send(Server.cases.mine()) fails e and e.kind is :signed_out
+  })
+}
+
+test "nor can staff who are a tenant or a landlord, and the page says why"
+    with scenarios, test_tabs {
+  play(() => {
+    (cam, _, _) =
+      (invited("Cam", :caseworker).0, invited("Max", :manager), invited("Cole", :caseworker))
+    _ = cam.send(Server.opening.open(new_case("Max", "Cole")))
+    for name in ["max", "cole"] {
+      tab = signed_in("admin").open_tab("/people")
+      tab.click("Change {email_of(name)}")
+      tab.click("Disable the account")
+      expect tab.screen().contains(close_it_first)
+      tab.close()
+    }
+
+    expect cam.send(Server.people.list()).all(person => not person.is_disabled)
+  })
+}
+
+test "when someone's case is opened just as they're disabled, only one of those happens"
+    with scenarios {
+  is_opened_first = each(true, false)
+  play(() => {
+    (cam, cole) = (invited("Cam", :caseworker).0, invited("Cole", :caseworker).0)
+    (_, tom_id) = invited("Tom")
+    var racing = [
+      cam.new_call(Server.opening.open(new_case("Tom", "Leo"))),
+      cole.new_call(Server.people.set_disabled(tom_id, true)),
+    ]
+
+    if not is_opened_first { racing.reverse() }
+    replies = tasks.map(racing, call => call.send())
+    expect replies.count(reply => reply.status() < 300) == 1
+    expect replies.any(it => it.contains(close_it_first) or it.contains("has been disabled"))
+    expect cam.send(Server.cases.mine()).is_empty()
+      == cam.send(Server.people.list()).any(person => person.is_disabled)
   })
 }
