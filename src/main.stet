@@ -10,6 +10,7 @@ import server/compression
 import server/config
 import server/earlier_pages
 import server/http
+import server/members
 import server/private_rows
 import server/saved_state
 import ./access
@@ -34,6 +35,11 @@ claim never uses access.thread except [
   thread.show, thread.send_file, cases.mine, opening.carried_over,
   posting.Post.save, unread.mark_read, closing.close, handover.pass_case,
 ]
+
+// Only these shut anyone out, and each claims that it's no tenant or landlord of an open case.
+claim never uses members.disable except [people.set_disabled]
+claim never uses members.withdraw_invitation except [people.withdraw]
+claim never uses members.remove_account except [people.withdraw]
 
 fn main() {
   system.private_file_modes()  // so that this machine's other users can't read what it saves

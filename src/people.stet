@@ -73,6 +73,9 @@ Invitation is backend.Change {
 
 // Removes someone who hasn't accepted, which ends their link and frees their address.
 export mutation withdraw(staff: Staff, edit db: State, edit tx: Tx, id: Text) {
+  claim if succeeds { may_be_shut_out(db, id) }
+  claim before members.withdraw_invitation(_, removed, _, _) { removed == id }
+
   members.withdraw_invitation(edit tx, id, members.as_staff(staff), database)
   if db.is_in_open_case(id) {
     fail calls.invalid("They're part of an open case, which has to be closed first.")
@@ -89,14 +92,25 @@ export mutation set_role(staff: Staff, edit _db: State, edit tx: Tx, id: Text, r
 // For someone who has left. They're signed out and can't sign in, and their rows stay.
 export mutation set_disabled(
   staff: Staff,
-  edit _db: State,
+  edit db: State,
   edit tx: Tx,
   id: Text,
   is_disabled: Bool,
 ) {
+  claim if succeeds and is_disabled { may_be_shut_out(db, id) }
+  claim before members.disable(_, disabled, _, _) { is_disabled and disabled == id }
+
   if is_disabled {
     members.disable(edit tx, id, members.as_staff(staff), database)
   } else {
     members.enable(edit tx, id, members.as_staff(staff), database)
+  }
+}
+
+spec fn may_be_shut_out(db: State, person_id: Str) -> Bool {
+  every case_id: Text {
+    if db.cases.row(case_id) is some(case) and case.closing is none {
+      case.tenant.id != person_id and case.landlord.id != person_id
+    }
   }
 }
