@@ -8,14 +8,13 @@ The brief is silent on these. Each says what the app does until the office decid
 - **Who reads a thread when its caseworker leaves?** A manager can hand their cases to another caseworker, but not to themselves, and each thread records that. A manager who controls a second caseworker's account could still get in this way. The thread then says that a manager moved the case, but it shows only names, which people choose for themselves, so the second account can go by the caseworker's.
 - **What if the server's clock is wrong?** The app can't tell a clock that was set back from a fast one that was put right. A case's day never goes back past its first day or its latest message, so it waits there for the clock. That leaves two risks. A day that has ended since the latest message can still be lost, if the clock is set back into it and the request is ended or the case closed before it catches up. And a message sent while the clock ran days fast moves its case on by those days. Until the clock gets there, waiting on the office adds nothing, and the case can be closed as "ran out" once the clock passes its deadline. To give the days back, the caseworker has to close it as a mistake and open another.
 - **What if the home falls through?** The caseworker closes the case and opens another, so that the new landlord can't read the old thread. The form suggests the deadline with its added days, if it's reached from the tenant's latest case. The caseworker can type another, since it may be a new voucher. Open requests aren't carried over, so a tenant who is still waiting on the office has to ask again.
-- **Should any caseworker be able to disable any tenant?** They can, even in a colleague's open case. The count goes on, the tenant can't ask the office, and the thread doesn't show it.
 
 ## Who may do what
 | Who | May |
 |-|-|
 | A visitor | Sign in, or reset a password. Nobody joins without an invitation. |
 | A tenant or a landlord | Read and write in the threads of their own cases: send a message, ask another party for something, answer what they were asked, and withdraw what they asked. |
-| A caseworker | Do the same in their own cases, where they speak for the office. Open a case, close one of theirs, or hand it to a colleague. See the list of accounts, and invite or disable tenants and landlords. |
+| A caseworker | Do the same in their own cases, where they speak for the office. Open a case, close one of theirs, or hand it to a colleague. See the list of accounts, invite or enable tenants and landlords, and disable those who have no open case. |
 | A manager | Do what a caseworker does. Give out roles, set the office's time zone, see how many open cases each caseworker has, and move them to another. A manager reads no thread but their own. |
 
 ## Rules that must always hold
@@ -30,6 +29,7 @@ The brief is silent on these. Each says what the app does until the office decid
 9. Only its caseworker closes a case, and not as "ran out" while it has days left. A closed case never changes.
 10. Every change of caseworker is shown to the tenant and the landlord, with whether a manager made it.
 11. No existing account joins a case unless the caseworker typed its name or confirmed it. Opening a case never renames an account.
+12. Nobody can disable the tenant or landlord of an open case, whatever their role. Someone who is only its caseworker can be disabled.
 
 ## Other rules
 - A day ends at midnight in the office's time zone, which is Eastern until a manager changes it. Weekends and holidays count like any other day.
@@ -42,7 +42,7 @@ The brief is silent on these. Each says what the app does until the office decid
 - If a new case's tenant or landlord has the address of an account with another name, invited or active, the caseworker is shown both names and the address. Capitals and outer spaces don't count, and accents do. Nothing is saved or mailed until each such account is confirmed. A confirmation covers only the account, the side, the names and the address that were shown.
 - A case can't be corrected. The caseworker closes it as a mistake, and opens another, whose form suggests the deadline with its added days.
 - Closing is refused once if the open requests have changed since the caseworker saw them.
-- Staff can learn from a refusal that someone is part of an open case, as when they open a second one for a tenant, withdraw an invitation or move a caseload. The form for a next case also tells a past caseworker that the tenant has had a later one. Neither names the case.
+- Staff can learn from a refusal that someone is part of an open case, as when they open a second one for a tenant, disable an account, withdraw an invitation or move a caseload. The form for a next case also tells a past caseworker that the tenant has had a later one. Neither names the case.
 - Someone keeps the name in a case that their account had when they became part of it.
 - A caseworker who hands a case over, or loses their role, can no longer read it. Closed cases aren't handed over. A caseload is moved whole, so it can't go to someone who is a tenant or a landlord in one of its cases.
 - A message has up to 4,000 characters, and may have one PDF or picture of up to 10 MB. The file is kept as it was sent, including any place that a photo records. It's shown and downloaded with the ending of its real kind, so lease.bat becomes lease.bat.pdf. One account can store 2 GB.

@@ -32,6 +32,7 @@ These hold for every input, for calls that don't panic. They take on trust Stet'
 - **Only the party that was asked can answer a request, only the asker can withdraw it, and it ends once.**
 - **A case is saved with the address and deadline that were typed, and the office's time zone. A tenant has one open case at a time.** That its tenant and landlord are the people whose email addresses were typed is only tested.
 - **No existing account becomes a case's tenant or landlord unless its name was typed or the call confirms that account for that side, and opening a case renames nobody.** That the page confirms only what was ticked, and that a refusal saves and mails nothing, is only tested.
+- **No mutation disables or removes the tenant or landlord of an open case.** That anyone else can be disabled, and that a disabled account gets no new case, is only tested. Someone whom an earlier release disabled stays so until staff enable them.
 - **No mutation can change a case's tenant, landlord, home, dates or time zone, or touch a closed case.** Only its caseworker closes it, and not as run out while it has days left. Each change of caseworker is recorded, and a manager can't move another's case to themselves. That a valid opening, closing or handover is accepted is only tested.
 
 **Reading**

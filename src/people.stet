@@ -101,7 +101,14 @@ export mutation set_disabled(
   claim before members.disable(_, disabled, _, _) { is_disabled and disabled == id }
 
   if is_disabled {
+    // This comes first, so that only someone who may disable them hears of their case.
     members.disable(edit tx, id, members.as_staff(staff), database)
+    open_cases = db.cases_of(id).filter(case => case.closing is none)
+    if open_cases.any(case => case.tenant.id == id or case.landlord.id == id) {
+      fail calls.invalid(
+        "They're a tenant or a landlord in an open case, which has to be closed first."
+      )
+    }
   } else {
     members.enable(edit tx, id, members.as_staff(staff), database)
   }

@@ -54,14 +54,19 @@ pub fn State.open_cases_of(self, caseworker_id: Str) -> List<Text> {
   @cases.all_with_key(it => it.open_for_caseworker, caseworker_id).keys()
 }
 
+// The cases, open or closed, in which someone is any of the three parties.
+pub fn State.cases_of(self, person_id: Str) -> List<Case> {
+  @cases.all_with_key(it => it.person, person_id).values()
+}
+
 pub fn State.is_in_open_case(self, person_id: Str) -> Bool {
-  @cases.all_with_key(it => it.person, person_id).values().any(case => case.closing is none)
+  @cases_of(person_id).any(case => case.closing is none)
 }
 
 // Whether this case's tenant has had another since. Two that were opened and closed on one day
 // aren't put in order, since neither can have added a day.
 pub fn State.has_later_case(self, case: Case) -> Bool {
-  @cases.all_with_key(it => it.person, case.tenant.id).values().any(other => {
+  @cases_of(case.tenant.id).any(other => {
     other.tenant.id == case.tenant.id and span_of(other) > span_of(case)
   })
 }
