@@ -62,6 +62,29 @@ pub fn Timeline.days_left(self) -> Int { @deadline() - @today }
 
 pub fn Timeline.is_running_short(self) -> Bool { @days_left() <= 7 }
 
+// The day at whose end the voucher ran out, if it has.
+pub fn Timeline.ran_out_on(self) -> Int? {
+  claim if result is some(day) { @was_last_and_not_added_back(day) }
+  claim every day in @first_day..(result else @today) { not @was_last_and_not_added_back(day) }
+
+  // No voucher is said to have run out while it has days left, or the reverse.
+  claim if @first_day <= @original_deadline { (result is none) == (@days_left() >= 0) }
+
+  // The deadline is past it by just the days that were added afterwards.
+  claim if result is some(day) {
+    @deadline() - day == range_list(day + 1, @today).count(later => @waited_on(:office, later))
+  }
+
+  if @days_left() < 0 { @deadline() } else { none }
+}
+
+spec fn Timeline.was_last_and_not_added_back(self, day: Int) -> Bool {
+  added_before = range_list(@first_day, day).count(earlier => @waited_on(:office, earlier))
+  @first_day <= day < @today
+    and day == @original_deadline + added_before
+    and not @waited_on(:office, day)
+}
+
 // When midnight comes, a tenant who is waiting on the office has as many days left as before, and
 // any other has one fewer.
 pub proof fn waiting_on_the_office_costs_nothing(before: Timeline, after: Timeline) {
@@ -76,4 +99,15 @@ pub proof fn waiting_on_the_office_costs_nothing(before: Timeline, after: Timeli
 pub proof fn no_day_counts_twice(timeline: Timeline) {
   claim timeline.original_deadline <= timeline.deadline()
   claim timeline.days_added_back() <= max(0, timeline.today - timeline.first_day)
+}
+
+// Once a voucher has run out, no later wait revives it or moves the day on which it did.
+pub proof fn running_out_is_final(before: Timeline, after: Timeline) {
+  require after.first_day == before.first_day and after.today >= before.today
+  require after.original_deadline == before.original_deadline
+  require every day in before.first_day..before.today {
+    after.waited_on(:office, day) == before.waited_on(:office, day)
+  }
+
+  claim if before.ran_out_on() is some(day) { after.ran_out_on() == day }
 }

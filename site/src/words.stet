@@ -23,8 +23,9 @@ pub fn clock_time(moment: Moment, zone: Zone) -> Text {
 pub fn days(count: Int) -> Text { count.with_noun("day", "days") }
 
 pub fn time_left(timeline: Timeline) -> Text {
+  if timeline.ran_out_on() is some(day) { return "Ran out {days(timeline.today - day)} ago" }
   left = timeline.days_left()
-  if left > 0 { days(left) } else if left == 0 { "Last day" } else { "Ran out {days(-left)} ago" }
+  if left > 0 { days(left) } else { "Last day" }
 }
 
 // As in "the landlord and the office".
