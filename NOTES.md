@@ -3,7 +3,6 @@
 ## Open questions
 The brief is silent on these. Each says what the app does until the office decides otherwise.
 
-- **Is a day added back after the deadline has passed?** Yes, since the brief makes no exception. That never revives a voucher: each such day moves the deadline and the calendar by one day alike. But the record then gives the moved date as the deadline, though the voucher ran out before it.
 - **Does "we're looking into it" answer a request?** The app can't judge that. Whoever was asked decides whether a message is an answer, and whoever asked can ask again. If they do so the same day, no day is lost. An answer just before midnight costs the tenant that day.
 - **Who reads a thread when its caseworker leaves?** A manager can hand their cases to another caseworker, but not to themselves, and each thread records that. A manager who controls a second caseworker's account could still get in this way. The thread then says that a manager moved the case, but it shows only names, which people choose for themselves, so the second account can go by the caseworker's.
 - **What if the server's clock is wrong?** The app can't tell a clock that was set back from a fast one that was put right. A case's day never goes back past its first day or its latest message, so it waits there for the clock. That leaves two risks. A day that has ended since the latest message can still be lost, if the clock is set back into it and the request is ended or the case closed before it catches up. And a message sent while the clock ran days fast moves its case on by those days. Until the clock gets there, waiting on the office adds nothing, and the case can be closed as "ran out" once the clock passes its deadline. To give the days back, the caseworker has to close it as a mistake and open another.
@@ -38,6 +37,8 @@ The brief is silent on these. Each says what the app does until the office decid
 - A landlord's request to the office adds days back, just as a tenant's does.
 - The count starts on the day that a case is opened, and stops on the day that it's closed. Neither earlier days nor the closing day are added back.
 - The deadline is the last day that can be used. A new case's is between today and 366 days from now.
+- A voucher ran out at the end of the first day that was its last day and wasn't added back. "Ran out N days ago" counts from that day on every screen, and a caseload sorts by it.
+- Days are still added back after that, and move the deadline, but they never revive the voucher. Today's story says so. If there are any, the thread and the record, open or closed, give the day that it ran out and how many came after.
 - A case stays open past its deadline until the caseworker closes it, and can still be closed as approved.
 - If a new case's tenant or landlord has the address of an account with another name, invited or active, the caseworker is shown both names and the address. Capitals and outer spaces don't count, and accents do. Nothing is saved or mailed until each such account is confirmed. A confirmation covers only the account, the side, the names and the address that were shown.
 - A case can't be corrected. The caseworker closes it as a mistake, and opens another, whose form suggests the deadline with its added days.

@@ -24,6 +24,7 @@ These hold for every input, for calls that don't panic. They take on trust Stet'
 - **The deadline** is the voucher's own plus one day for each ended day on which a request to the office was open, however many were, and whoever else was asked. Who was waited on each day follows from the messages in the same way. No more days are added than have passed.
 - **The thread, the list of cases and the form for the next home all get that deadline,** by the case's own time zone. The form gets it only from the tenant's latest case. The rows of the printed record add up to it. Finding a zone's midnight and the latest case is only tested, and so is drawing any of them.
 - **A tenant who is waiting on the office at midnight has as many days left as before.**
+- **A voucher ran out at the end of the first day that was its last and wasn't added back.** No later wait revives it or moves that day, and the deadline is past it by just the days that were added afterwards. What each screen says of it is only tested.
 - **Neither a message nor a closing takes back a day.** Once either is saved, the deadline is never earlier than it was at that moment, even if the server's clock is then set back. For days that have ended since a case's latest message, the clock is trusted ([NOTES.md](NOTES.md)).
 
 **Writing**

@@ -54,7 +54,8 @@ pub fn Timeline.days_waited_on(self, party: Party) -> Int {
 
 pub fn Timeline.days_added_back(self) -> Int { @days_waited_on(:office) }
 
-// The last day on which the home can be approved.
+// The last day on which the home can be approved. Days that are added after the voucher has run out
+// move this too, so it doesn't say when that was.
 pub fn Timeline.deadline(self) -> Int { @original_deadline + @days_added_back() }
 
 // This is 0 on the last day, and negative after it.
@@ -72,11 +73,21 @@ pub fn Timeline.ran_out_on(self) -> Int? {
 
   // The deadline is past it by just the days that were added afterwards.
   claim if result is some(day) {
-    @deadline() - day == range_list(day + 1, @today).count(later => @waited_on(:office, later))
+    @deadline() - day == range_list(day, @today).count(later => @waited_on(:office, later))
   }
 
-  if @days_left() < 0 { @deadline() } else { none }
+  var last_day: Int = @original_deadline
+  for day in @first_day..@today {
+    invariant if @first_day <= @original_deadline { day <= last_day }
+
+    if @waited_on(:office, day) { last_day += 1 } else if day == last_day { return day }
+  }
+
+  none
 }
+
+// The same as `days_left`, but once the voucher has run out it counts from the day that it did.
+pub fn Timeline.days_to_last_day(self) -> Int { (@ran_out_on() else @deadline()) - @today }
 
 spec fn Timeline.was_last_and_not_added_back(self, day: Int) -> Bool {
   added_before = range_list(@first_day, day).count(earlier => @waited_on(:office, earlier))

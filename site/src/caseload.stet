@@ -43,7 +43,7 @@ fn row_of(index: Int, case: Summary) -> Row {
     address: case.address,
     landlord: case.landlord,
     my_wait: case.timeline.longest_open_wait(case.my_party),
-    days_left: case.timeline.days_left(),
+    days_left: case.timeline.days_to_last_day(),
     added_back: case.timeline.days_added_back(),
     outcome: case.outcome?.title else "",
     closed_on: case.timeline.today,

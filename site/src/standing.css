@@ -5,6 +5,7 @@
 .figures dt, .figures dd { margin: 0; color: var(--muted-foreground); font-size: .85rem; font-weight: 400 }
 .figures .figure { color: var(--party-text, var(--foreground)); font: 600 1.75rem / 1.25 var(--font-heading) }
 .figures .figure.danger { color: var(--destructive) }
+.ran-out { max-width: none; margin: 0 }
 
 .below { display: flex; flex-wrap: wrap; gap: .75rem 2rem; align-items: baseline; padding-top: 1rem; border-top: 1px solid var(--border) }
 .day-detail { display: flex; flex: 1 1 24rem; gap: .75rem; align-items: start; min-width: 0 }

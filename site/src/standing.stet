@@ -3,7 +3,7 @@ import icons { Icon }
 import ../../share/timeline { Timeline }
 import ../../src/thread { ShownThread }
 import ./day_bar { DayBar, Legend }
-import ./words { day_story, days, short_date, time_left, weekday_date }
+import ./words { day_story, days, full_date, short_date, time_left, weekday_date }
 
 pub view Standing(thread: ShownThread) {
   live timeline = thread.timeline
@@ -50,6 +50,12 @@ pub view Figures(timeline: Timeline) {
       <dd>"Spent waiting on the office"</dd>
     </div>
   </dl>
+  if timeline.ran_out_on() is some(day) and day < timeline.deadline() {
+    <p class="ran-out">
+      "The voucher ran out at the end of " <strong>{full_date(day)}</strong>
+      ", and {timeline.deadline() - day} of the added days came after that."
+    </p>
+  }
 }
 
 view DayDetail(thread: ShownThread, day: Int, on.pick: Int) {

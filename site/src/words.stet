@@ -23,9 +23,8 @@ pub fn clock_time(moment: Moment, zone: Zone) -> Text {
 pub fn days(count: Int) -> Text { count.with_noun("day", "days") }
 
 pub fn time_left(timeline: Timeline) -> Text {
-  if timeline.ran_out_on() is some(day) { return "Ran out {days(timeline.today - day)} ago" }
-  left = timeline.days_left()
-  if left > 0 { days(left) } else { "Last day" }
+  left = timeline.days_to_last_day()
+  if left > 0 { days(left) } else if left == 0 { "Last day" } else { "Ran out {days(-left)} ago" }
 }
 
 // As in "the landlord and the office".
@@ -40,11 +39,14 @@ pub fn day_story(timeline: Timeline, day: Int) -> Text {
   }
 
   parties = parties_phrase(timeline.parties_on(day))
-  match (day < timeline.today, timeline.waited_on(:office, day)) {
+  story = match (day < timeline.today, timeline.waited_on(:office, day)) {
     (true, true) => "{weekday_date(day)} ended waiting on {parties}, so it was added back."
     (true, false) => "{weekday_date(day)} ended waiting on {parties}."
     (false, true) =>
       "Today is waiting on {parties}. It's added back if the office hasn't answered by midnight."
     (false, false) => "Today is waiting on {parties}."
   }
+
+  if day < timeline.today or timeline.ran_out_on() is none { return story }
+  "{story} Added days won't revive a voucher that has run out."
 }
