@@ -19,7 +19,11 @@ pub data Timeline {
   original_deadline: Day,
   waits: List<Wait>,
   is_closed: Bool = false,
+  // How far an open case's `today` is ahead of the server's clock. No day ends until that's 0.
+  days_ahead: Int = 0,
 }
+
+pub fn Timeline.is_ahead_of_clock(self) -> Bool { @days_ahead > 0 }
 
 pub fn Timeline.is_today(self, day: Int) -> Bool { day == @today and not @is_closed }
 

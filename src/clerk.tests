@@ -48,6 +48,10 @@ fn Clerk.tallied_to(self) -> Int { @days.last() else 0 }
 
 fn Clerk.today(self) -> Int { @closed_on else max(@hour.floor_div(24), @tallied_to()) }
 
+fn Clerk.days_ahead(self) -> Int {
+  if @closed_on is none { max(0, @tallied_to() - @hour.floor_div(24)) } else { 0 }
+}
+
 fn Clerk.deadline(self) -> Int {
   is_waiting = @open.any(request => request.to is :office)
   1 + @added + if is_waiting { @today() - @tallied_to() } else { 0 }
@@ -75,8 +79,8 @@ fn Clerk.file(edit self, by: Party, act: Act) -> Bool {
 }
 
 fn Clerk.close(edit self, outcome: Outcome) -> Bool {
-  has_days_left = @hour.floor_div(24) <= @deadline()
-  if @closed_on is not none or (outcome is :expired and has_days_left) { return false }
+  may_expire = @hour.floor_div(24) > @deadline() and @days_ahead() == 0
+  if @closed_on is not none or (outcome is :expired and not may_expire) { return false }
   @closed_on = @today()
   true
 }
@@ -136,6 +140,7 @@ test "the server agrees with a clerk, whatever the clock and the office's zone d
       expect shown.messages.map(message => message.day - first_day) == clerk.days
       expect shown.timeline.today - first_day == clerk.today()
       expect shown.timeline.deadline() - first_day == clerk.deadline()
+      expect shown.timeline.days_ahead == clerk.days_ahead()
       listed = cast.leo.send(Server.cases.mine(clerk.closed_on is not none))
       expect listed.map(it => copy it.timeline) == [shown.timeline]
     }

@@ -8,6 +8,9 @@ import ./office_time { day_at }
 
 // A case's timeline when the server's clock says `now`.
 pub fn timeline_at(case: Case, messages: [Message], now: Moment) -> Timeline {
+  claim result.days_ahead
+    == if case.closing is none { result.today - day_at(now, case.zone) } else { 0 }
+
   timeline_of(case, messages, today_in(case, messages, now))
 }
 
@@ -76,6 +79,17 @@ pub proof fn no_message_takes_back_a_day(
   claim timeline_at(case, more, later).deadline() >= timeline_at(case, messages, now).deadline()
 
   the_past_is_settled(case, messages, more, today_in(case, messages, now))
+}
+
+// When the clock passes midnight, a tenant who is waiting on the office gets that day back, unless
+// her case said that it was ahead of the clock.
+pub proof fn no_day_is_lost_in_silence(case: Case, messages: [Message], now: Moment, next: Moment) {
+  require case.closing is none and day_at(next, case.zone) == day_at(now, case.zone) + 1
+  require had_open_request(messages, :office, today_in(case, messages, now))
+
+  spec shown = timeline_at(case, messages, now)
+  claim timeline_at(case, messages, next).deadline()
+    == shown.deadline() + if shown.is_ahead_of_clock() { 0 } else { 1 }
 }
 
 fn waits_in(messages: [Message]) -> List<Wait> {

@@ -79,6 +79,14 @@ pub fn closes_fairly(before: State, after: State, tx: Tx) -> Bool {
   })
 }
 
+pub fn expires_by_the_clock(before: State, after: State, tx: Tx) -> Bool {
+  after.cases.all_changes(before.cases, (_, _, new_case) => {
+    case = new_case else return true
+    closing = case.closing else return true
+    closing.outcome != :expired or closing.day <= day_at(tx.now, case.zone)
+  })
+}
+
 pub fn leaves_closed_cases(before: State, after: State) -> Bool {
   after.cases.all_old_rows(before.cases, case => case.closing is none)
     and all_new_messages(before, after, (_, case, _) => case.closing is none)

@@ -162,6 +162,12 @@ pub State is saved_state.Stored {
     )
     proved require kept_closing
 
+    kept_expiry = tx.keeps_rule(
+      "a case that's ahead of the clock isn't closed as expired",
+      rules.expires_by_the_clock(before, after, tx),
+    )
+    proved require kept_expiry
+
     kept_handovers = tx.keeps_rule(
       "a case is handed over on the record, by its caseworker or by a manager who doesn't take it",
       rules.records_handovers(before, after, tx),

@@ -211,6 +211,14 @@ test "with the clock set back, a case isn't closed before its latest message, or
   ) == [true, false, false]
 }
 
+test "a case that's ahead of the clock isn't closed as expired" {
+  (case, clock) = (Case { ..sample_case(), original_deadline: 6 }, now - 24h)
+  expired = closed(case, :expired)
+  expect broken_rule("cam", case: case, db => db.cases.put("elm", expired)) is none
+  expect broken_rule("cam", case: case, clock: clock, db => db.cases.put("elm", expired))
+    == "a case that's ahead of the clock isn't closed as expired"
+}
+
 test "a closed case never changes" {
   (rule, case) = ("a closed case never changes", closed(sample_case(), :approved))
   expect broken_rule("cam", case: case, db => db.cases.put("elm", sample_case())) == rule
