@@ -5,7 +5,7 @@ The brief is silent on these. Each says what the app does until the office decid
 
 - **Does "we're looking into it" answer a request?** The app can't judge that. Whoever was asked decides whether a message is an answer, and whoever asked can ask again. If they do so the same day, no day is lost. An answer just before midnight costs the tenant that day.
 - **Who reads a thread when its caseworker leaves?** A manager can hand their cases to another caseworker, but not to themselves, and each thread records that. A manager who controls a second caseworker's account could still get in this way. The thread then says that a manager moved the case, but it shows only names, which people choose for themselves, so the second account can go by the caseworker's.
-- **What if the server's clock is wrong?** The app can't tell a clock that was set back from a fast one that was put right. A case's day never goes back past its first day or its latest message, so it waits there for the clock. That leaves two risks. A day that has ended since the latest message can still be lost, if the clock is set back into it and the request is ended or the case closed before it catches up. And a message sent while the clock ran days fast moves its case on by those days. Until the clock gets there, waiting on the office adds nothing, and the case can be closed as "ran out" once the clock passes its deadline. To give the days back, the caseworker has to close it as a mistake and open another.
+- **What if the server's clock is wrong?** The app can't tell a clock that was set back from a fast one that was put right. Either can still cost a tenant days, despite rule 6. [README.md](README.md#what-it-cant-catch) says how.
 - **What if the home falls through?** The caseworker closes the case and opens another, so that the new landlord can't read the old thread. The form suggests the deadline with its added days, if it's reached from the tenant's latest case. The caseworker can type another, since it may be a new voucher. Open requests aren't carried over, so a tenant who is still waiting on the office has to ask again.
 
 ## Who may do what
@@ -25,7 +25,7 @@ The brief is silent on these. Each says what the app does until the office decid
 6. A tenant never loses a day by waiting on the office, and a day that was added back is never taken away.
 7. A case keeps the tenant, landlord, home, first day, original deadline and time zone that it was opened with.
 8. A tenant has one open case at a time.
-9. Only its caseworker closes a case, and not as "ran out" while it has days left. A closed case never changes.
+9. Only its caseworker closes a case, and not as "ran out" while it has days left or its day is ahead of the clock's. A closed case never changes.
 10. Every change of caseworker is shown to the tenant and the landlord, with whether a manager made it.
 11. No existing account joins a case unless the caseworker typed its name or confirmed it. Opening a case never renames an account.
 12. Nobody can disable the tenant or landlord of an open case, whatever their role. Someone who is only its caseworker can be disabled.
@@ -33,6 +33,7 @@ The brief is silent on these. Each says what the app does until the office decid
 ## Other rules
 - A day ends at midnight in the office's time zone, which is Eastern until a manager changes it. Weekends and holidays count like any other day.
 - While the server's clock is behind a case's latest message, a new one is still accepted, and gets that one's day and time. A closing gets that day too. A handover is dated by the clock alone.
+- While an open case's day is ahead of the clock's, its thread and record give both dates and say that no days are being counted, and nothing in the thread promises a day back. Its caseworker is told to close it as a mistake and open it again, if the clock is right now.
 - Today isn't added back until it has ended, so a request that's answered the same day adds nothing.
 - A landlord's request to the office adds days back, just as a tenant's does.
 - The count starts on the day that a case is opened, and stops on the day that it's closed. Neither earlier days nor the closing day are added back.

@@ -17,15 +17,20 @@ Open http://127.0.0.1:8081, and sign in as that first manager. Choose the time z
 - The wrong account has the same name. People choose their own names.
 - The name and the address are both the wrong person's, or the caseworker confirms the wrong account.
 
+**A wrong clock.** The app can't know which clock was right, so a case's day never goes back past its first day or its latest message. It waits there for the clock, and its thread and record say so.
+- Days that a tenant waits on the office meanwhile are never added back. If the case is closed as a mistake and opened again, the suggested deadline lacks them, so the caseworker has to add them by hand. It does include any that the fast clock added, if a request to the office was open when it jumped.
+- The lists have no notice, and nobody is mailed. Once the clock catches up the notice goes, and the case can be closed as "ran out". So it can while the clock is still fast.
+- A day that has ended since the latest message can be lost, if the clock is set back into it and the request is ended or the case closed before it catches up.
+
 ## What's proved
 These hold for every input, for calls that don't panic. They take on trust Stet's store, and that its library says who is calling.
 
 **Days**
 - **The deadline** is the voucher's own plus one day for each ended day on which a request to the office was open, however many were, and whoever else was asked. Who was waited on each day follows from the messages in the same way. No more days are added than have passed.
 - **The thread, the list of cases and the form for the next home all get that deadline,** by the case's own time zone. The form gets it only from the tenant's latest case. The rows of the printed record add up to it. Finding a zone's midnight and the latest case is only tested, and so is drawing any of them.
-- **A tenant who is waiting on the office at midnight has as many days left as before.**
+- **A tenant who is waiting on the office at midnight has as many days left as before.** She gets that day back, unless the page was told that her case is ahead of the clock. Drawing that notice is only tested.
 - **A voucher ran out at the end of the first day that was its last and wasn't added back.** No later wait revives it or moves that day, and the deadline is past it by just the days that were added afterwards. What each screen says of it is only tested.
-- **Neither a message nor a closing takes back a day.** Once either is saved, the deadline is never earlier than it was at that moment, even if the server's clock is then set back. For days that have ended since a case's latest message, the clock is trusted ([NOTES.md](NOTES.md)).
+- **Neither a message nor a closing takes back a day.** Once either is saved, the deadline is never earlier than it was at that moment, even if the server's clock is then set back. For days that have ended since a case's latest message, the clock is trusted.
 
 **Writing**
 - **A valid message is accepted, and saved as it was sent.** It's refused only if the sender isn't a party, the case is closed, the request or its ending isn't allowed, the sender's side has used its 500 messages, or the file is of the wrong kind. Even past those 500, a tenant in an open case can ask the office, unless they've already asked it that day and had no answer. The proof begins once the call has been read and its file stored, so the limits on size and storage aren't part of it.
@@ -34,7 +39,7 @@ These hold for every input, for calls that don't panic. They take on trust Stet'
 - **A case is saved with the address and deadline that were typed, and the office's time zone. A tenant has one open case at a time.** That its tenant and landlord are the people whose email addresses were typed is only tested.
 - **No existing account becomes a case's tenant or landlord unless its name was typed or the call confirms that account for that side, and opening a case renames nobody.** That the page confirms only what was ticked, and that a refusal saves and mails nothing, is only tested.
 - **No mutation disables or removes the tenant or landlord of an open case.** That anyone else can be disabled, and that a disabled account gets no new case, is only tested. Someone whom an earlier release disabled stays so until staff enable them.
-- **No mutation can change a case's tenant, landlord, home, dates or time zone, or touch a closed case.** Only its caseworker closes it, and not as run out while it has days left. Each change of caseworker is recorded, and a manager can't move another's case to themselves. That a valid opening, closing or handover is accepted is only tested.
+- **No mutation can change a case's tenant, landlord, home, dates or time zone, or touch a closed case.** Only its caseworker closes it, and not as run out while it has days left or is ahead of the clock. Each change of caseworker is recorded, and a manager can't move another's case to themselves. That a valid opening, closing or handover is accepted is only tested.
 
 **Reading**
 - **One function opens a thread, and it does so for the three parties and nobody else.** No other code can look inside a saved message, apart from the store's rules. src/main.stet lists all that call it, and each is proved to do so for its own caller.

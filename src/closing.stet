@@ -37,16 +37,19 @@ export mutation close(
 
   thread = access.thread_as_caseworker(db, user, id)
   thread.check_not_closed()
-  today = deadline.today_in(thread.case, thread.messages, tx.now)
-  timeline = deadline.timeline_of(thread.case, thread.messages, today)
+  timeline = deadline.timeline_at(thread.case, thread.messages, tx.now)
   open_requests.check_unchanged(timeline.open_waits().map(wait => wait.request))
 
-  // This goes by the clock, since a message from a clock that ran fast leaves `today` ahead of it.
+  // This goes by the clock, since a message from a clock that ran fast leaves the case ahead of it.
   if outcome is :expired and timeline.deadline() >= day_at(tx.now, thread.case.zone) {
     fail calls.invalid("The voucher hasn't run out, counting the days that were added back.")
   }
 
-  db.cases.put(id, Case { ..thread.case, closing: Closing { outcome, day: today } })
+  if outcome is :expired and timeline.is_ahead_of_clock() {
+    fail calls.invalid("This case can't be closed as run out while it's ahead of the clock.")
+  }
+
+  db.cases.put(id, Case { ..thread.case, closing: Closing { outcome, day: timeline.today } })
   notices.add(edit tx, thread.case.tenant.id, id, :closed)
   notices.add(edit tx, thread.case.landlord.id, id, :closed)
 }

@@ -11,7 +11,11 @@ pub fn timeline_at(case: Case, messages: [Message], now: Moment) -> Timeline {
   claim result.days_ahead
     == if case.closing is none { result.today - day_at(now, case.zone) } else { 0 }
 
-  timeline_of(case, messages, today_in(case, messages, now))
+  today = today_in(case, messages, now)
+  Timeline {
+    ..timeline_of(case, messages, today),
+    days_ahead: if case.closing is none { today - day_at(now, case.zone) } else { 0 },
+  }
 }
 
 // Which day it is in a case. That goes by the zone that it was opened in, whatever the office's is

@@ -3,6 +3,7 @@ import test_tabs { css }
 import server/scenarios { move_clock, wait }
 import ./closing { close_case }
 import ./main { play }
+import ./office_time { day_of, set_clock, start_of }
 import ./opening { Cast, open_case }
 import ./requests { ask }
 import ./thread { say }
@@ -47,8 +48,7 @@ test "all three are told that no days are being counted, until the clock catches
       tab.close()
     }
 
-    // This is two minutes before March 26.
-    wait(24h * 24 + 19h + 58m)
+    set_clock(start_of(day_of("2027-03-26"), :eastern) - 2m)
     tia = cast.tia.open_tab("/cases/{cast.id}{screen}")
     expect tia.has_text(css(".ahead"), "clock is at Mar 25, 2027")
     test_tabs.wait(3m)

@@ -11,7 +11,7 @@ import ./handover_dialog { HandoverDialog }
 import ./layout { Shell }
 import ./messages { Messages }
 import ./open_requests { OpenRequests }
-import ./standing { Standing }
+import ./standing { ClockNotice, Standing }
 import ./words { full_date, short_date }
 import ../../src/handover
 
@@ -35,6 +35,7 @@ view CaseScreen(id: Text) at "/cases/{id}" in Shell {
     }
   </header>
   if @thread.outcome is some(outcome) { <ClosedNotice thread={@thread} outcome={outcome}/> }
+  <ClockNotice thread={@thread}/>
   <Standing thread={@thread}/>
   <div class="case">
     if @thread.outcome is none {

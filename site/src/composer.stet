@@ -2,6 +2,7 @@
 import icons { Icon }
 import ../../share/act { Act }
 import ../../share/party { Party }
+import ../../share/timeline { Timeline }
 import ../../src/thread { ShownThread }
 import ../../src/posting
 
@@ -47,7 +48,7 @@ pub view Composer(thread: ShownThread, edit act: Act) {
       </label>
     </div>
     <div class="send">
-      <p class="muted">{consequence(@act)}</p>
+      <p class="muted">{consequence(@act, thread.timeline)}</p>
       <button class="primary">
         match @act {
           :request(_) => "Send request"
@@ -64,8 +65,9 @@ view Choice(edit act: Act, choice: Act, children: view()) {
 }
 
 // A plain message doesn't stop the clock, so people are told what theirs will do before it's sent.
-fn consequence(act: Act) -> Text {
+fn consequence(act: Act, timeline: Timeline) -> Text {
   match act {
+    :request(:office) if timeline.is_ahead_of_clock() => "No days are being counted, so none is added back yet."
     :request(:office) => "Each day that ends before the office answers is added back."
     :request(party) => "The wait is {party.phrase}'s until they answer."
     :answer(_) => "This ends the wait. If it isn't done yet, send a message instead."

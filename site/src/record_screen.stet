@@ -4,7 +4,7 @@ import extra/data_table { column }
 import ../../src/thread { ShownThread }
 import ./day_bar { DayBar, Legend }
 import ./layout { Shell }
-import ./standing { Figures }
+import ./standing { ClockNotice, Figures }
 import ./stretches { Stretch, stretches_of }
 import ./words { days, full_date, short_date }
 
@@ -24,6 +24,7 @@ view RecordScreen(id: Text) at "/cases/{id}/record" in Shell {
       "Print"
     </button>
   </header>
+  <ClockNotice thread={@thread}/>
   <p class="policy">
     "The tenant is {@thread.names.tenant}, the landlord {@thread.names.landlord} and the caseworker {@thread.names.caseworker}. "
     "A day is added back once if any request to the office was open at its end, which is midnight, {@thread.zone.title}."

@@ -1,5 +1,8 @@
 .standing { display: grid; gap: 1rem }
 
+.ahead { display: grid; gap: .25rem }
+.ahead p { max-width: none; margin: 0 }
+
 .figures { display: grid; grid-template-columns: repeat(2, auto); gap: .75rem 3.5rem; justify-content: start; margin: 0 }
 .figures > div:first-child { grid-column: 1 / -1 }
 .figures dt, .figures dd { margin: 0; color: var(--muted-foreground); font-size: .85rem; font-weight: 400 }

@@ -21,6 +21,23 @@ pub view Standing(thread: ShownThread) {
   </section>
 }
 
+pub view ClockNotice(thread: ShownThread) {
+  live timeline = thread.timeline
+
+  if @timeline.is_ahead_of_clock() {
+    <div class="alert warning ahead" role="status">
+      <p>
+        <strong>"No days are being counted."</strong>
+        " This case is at {full_date(@timeline.today)},"
+        " but the server's clock is at {full_date(@timeline.today - @timeline.days_ahead)}."
+      </p>
+      if thread.my_party is :office {
+        <p>"If the clock is right now, close this case as a mistake and open it again."</p>
+      }
+    </div>
+  }
+}
+
 pub view Figures(timeline: Timeline) {
   live added = timeline.days_added_back()
 
@@ -39,7 +56,7 @@ pub view Figures(timeline: Timeline) {
       } else {
         <dt>"Time left"</dt>
         <dd class="figure" class.danger={timeline.is_running_short()}>{time_left(timeline)}</dd>
-        if timeline.waited_on(:office, timeline.today) and timeline.days_left() >= 0 {
+        if timeline.waited_on(:office, timeline.today) and timeline.days_left() >= 0 and not timeline.is_ahead_of_clock() {
           <dd>"Paused until the office answers"</dd>
         }
       }

@@ -42,9 +42,9 @@ pub fn day_story(timeline: Timeline, day: Int) -> Text {
   story = match (day < timeline.today, timeline.waited_on(:office, day)) {
     (true, true) => "{weekday_date(day)} ended waiting on {parties}, so it was added back."
     (true, false) => "{weekday_date(day)} ended waiting on {parties}."
-    (false, true) =>
+    (false, true) if not timeline.is_ahead_of_clock() =>
       "Today is waiting on {parties}. It's added back if the office hasn't answered by midnight."
-    (false, false) => "Today is waiting on {parties}."
+    (false, _) => "Today is waiting on {parties}."
   }
 
   if day < timeline.today or timeline.ran_out_on() is none { return story }
