@@ -7,6 +7,7 @@ import ./office_time { day_of, set_clock, start_of }
 import ./opening { Cast, open_case }
 import ./requests { ask }
 import ./thread { say }
+import ./cases
 
 // It's March 1, and the case is at March 26.
 fn case_ahead(deadline: Str = "2027-03-20") -> Cast {
@@ -67,5 +68,34 @@ test "nothing else in the thread then promises a day back" with scenarios, test_
       "No days are being counted, so none is added back yet.",
     ]
     expect not tab.is_visible("Paused until the office answers")
+  })
+}
+
+test "a case that's opened again is the tenant's latest, though it closes on an earlier date"
+    with scenarios, test_tabs {
+  play(() => {
+    cast = case_ahead()
+    close_case(cast.cam, cast.id, :mistake)
+    tab = cast.cam.open_tab("/cases/{cast.id}")
+    expect tab.count(css(".ahead")) == 0
+    tab.click("Open it again")
+    expect tab.value("Last day of the voucher") == "2027-03-20"
+    tab.type("Landlord's name", "Leo")
+    tab.type("Landlord's email", "leo@example.com")
+    tab.type("Address of the home", "12 Elm St")
+    tab.click("Open the case")
+    expect tab.texts(css(".figure, .ahead")) == ["Saturday, Mar 20", "19 days", "0 days"]
+    tab.close()
+
+    reopened = cast.tia.send(Server.cases.mine())[0].id
+    _ = ask(cast.tia, reopened, :office)
+    wait(24h * 5)
+    close_case(cast.cam, reopened, :fell_through)
+    later = cast.cam.open_tab("/cases/{reopened}")
+    later.click("Try another home")
+    expect later.value("Last day of the voucher") == "2027-03-25"
+    later.visit("/cases/{cast.id}")
+    later.click("Open it again")
+    expect later.value("Last day of the voucher") == ""
   })
 }
