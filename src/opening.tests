@@ -229,9 +229,11 @@ test "capitals and outer spaces don't count in any alphabet, and aren't saved" w
 // ## The next case
 
 type FewDays = Int where 0 <= it <= 2
+type ClockChange = Int where -3 <= it <= 2
 
-// One of a tenant's cases. It ends early, after some days of waiting on the office.
-data Attempt { days_before: FewDays, days_waited: FewDays, is_mistake: Bool }
+// One of a tenant's cases. It ends early, after some days of waiting on the office. The clock may
+// be set back before it's opened, so the cases' dates can be in any order.
+data Attempt { days_before: ClockChange, days_waited: FewDays, is_mistake: Bool }
 
 type Attempts = List<Attempt> where it.size <= 4
 
@@ -255,9 +257,7 @@ test "whichever of a tenant's cases it starts from, no suggested deadline lacks 
 
       expect cam.send(Server.opening.carried_over(id))?.deadline == earned
       for older in ids {
-        if cam.send(Server.opening.carried_over(older))?.deadline is some(suggested) {
-          expect suggested == earned
-        }
+        expect cam.send(Server.opening.carried_over(older))?.deadline is none
       }
 
       ids.push(id)
