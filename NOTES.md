@@ -43,6 +43,7 @@ The brief is silent on these. Each says what the app does until the office decid
 - A case stays open past its deadline until the caseworker closes it, and can still be closed as approved.
 - If a new case's tenant or landlord has the address of an account with another name, invited or active, the caseworker is shown both names and the address. Capitals and outer spaces don't count, and accents do. Nothing is saved or mailed until each such account is confirmed. A confirmation covers only the account, the side, the names and the address that were shown.
 - A case can't be corrected. The caseworker closes it as a mistake, and opens another, whose form suggests the deadline with its added days.
+- A tenant's latest case is the one opened last, whatever its dates.
 - Closing is refused once if the open requests have changed since the caseworker saw them.
 - Staff can learn from a refusal that someone is part of an open case, as when they open a second one for a tenant, disable an account, withdraw an invitation or move a caseload. The form for a next case also tells a past caseworker that the tenant has had a later one. Neither names the case.
 - Someone keeps the name in a case that their account had when they became part of it.

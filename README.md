@@ -21,13 +21,14 @@ Open http://127.0.0.1:8081, and sign in as that first manager. Choose the time z
 - Days that a tenant waits on the office meanwhile are never added back. If the case is closed as a mistake and opened again, the suggested deadline lacks them, so the caseworker has to add them by hand. It does include any that the fast clock added, if a request to the office was open when it jumped.
 - The lists have no notice, and nobody is mailed. Once the clock catches up the notice goes, and the case can be closed as "ran out". So it can while the clock is still fast.
 - A day that has ended since the latest message can be lost, if the clock is set back into it and the request is ended or the case closed before it catches up.
+- Earlier releases didn't save the order of a tenant's cases. Among the closed ones that they saved, the latest is judged by dates and outcomes, which a wrong clock can defeat.
 
 ## What's proved
 These hold for every input, for calls that don't panic. They take on trust Stet's store, and that its library says who is calling.
 
 **Days**
 - **The deadline** is the voucher's own plus one day for each ended day on which a request to the office was open, however many were, and whoever else was asked. Who was waited on each day follows from the messages in the same way. No more days are added than have passed.
-- **The thread, the list of cases and the form for the next home all get that deadline,** by the case's own time zone. The form gets it only from the tenant's latest case. The rows of the printed record add up to it. Finding a zone's midnight and the latest case is only tested, and so is drawing any of them.
+- **The thread, the list of cases and the form for the next home all get that deadline,** by the case's own time zone. The form gets it only from the tenant's latest case, which is the one opened last. The rows of the printed record add up to it. Finding a zone's midnight is only tested, and so are the order of cases that an earlier release saved, and drawing any of this.
 - **A tenant who is waiting on the office at midnight has as many days left as before.** She gets that day back, unless the page was told that her case is ahead of the clock. Drawing that notice is only tested.
 - **A voucher ran out at the end of the first day that was its last and wasn't added back.** No later wait revives it or moves that day, and the deadline is past it by just the days that were added afterwards. What each screen says of it is only tested.
 - **Neither a message nor a closing takes back a day.** Once either is saved, the deadline is never earlier than it was at that moment, even if the server's clock is then set back. For days that have ended since a case's latest message, the clock is trusted.
@@ -55,7 +56,7 @@ Everything on the page, including the drawing of the bar and the printed record.
 - Each zone's midnight is compared with offsets that were written by hand, for every day of 2027 and 2028.
 - Scenes run the page against the server as several people, with lost replies, stale screens, simultaneous calls, midnights, restarts and a clock that's set back.
 - src/clerk.tests plays generated steps on the server and on a clerk's tally, in any zone, and compares them after each.
-- Generated runs of a tenant's cases check that no suggested deadline lacks a day that was added back.
+- Generated runs of a tenant's cases check that no suggested deadline lacks a day that was added back, with their dates in any order.
 - One test tries every route as a party to another case. Others check that outsiders, including a manager, get the same replies whatever was written and whatever a case's address and deadline are, and that nobody can tell how far another party has read.
 
 ## Where things are

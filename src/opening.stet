@@ -164,6 +164,7 @@ Opening is backend.Change {
       zone,
       opened_on: today,
       original_deadline: last_day,
+      number: db.next_case_number(tenant.id),
     })
 
     @id

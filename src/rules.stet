@@ -36,6 +36,13 @@ pub fn opens_one_case_per_tenant(before: State, after: State) -> Bool {
   })
 }
 
+pub fn numbers_cases_in_order(before: State, after: State) -> Bool {
+  after.cases.all_changes(before.cases, (_, old_case, new_case) => {
+    (none, some(case)) = (old_case, new_case) else return true
+    case.number == before.next_case_number(case.tenant.id)
+  })
+}
+
 pub fn keeps_terms(before: State, after: State) -> Bool {
   after.cases.all_changes(before.cases, (_, old_case, new_case) => {
     was = old_case else return true
@@ -46,6 +53,7 @@ pub fn keeps_terms(before: State, after: State) -> Bool {
       and case.zone == was.zone
       and case.opened_on == was.opened_on
       and case.original_deadline == was.original_deadline
+      and case.number == was.number
   })
 }
 

@@ -63,15 +63,33 @@ pub fn State.is_in_open_case(self, person_id: Str) -> Bool {
   @cases_of(person_id).any(case => case.closing is none)
 }
 
-// Whether this case's tenant has had another since. Two that were opened and closed on one day
-// aren't put in order, since neither can have added a day.
-pub fn State.has_later_case(self, case: Case) -> Bool {
-  @cases_of(case.tenant.id).any(other => {
-    other.tenant.id == case.tenant.id and span_of(other) > span_of(case)
-  })
+pub fn State.next_case_number(self, tenant_id: Str) -> Int {
+  claim result > 0 and every id: Text {
+    if @cases.row(id) is some(other) and other.tenant.id == tenant_id { other.number < result }
+  }
+
+  var latest = 0
+  for case in @cases_of(tenant_id) {
+    if case.tenant.id == tenant_id { latest = max(latest, case.number) }
+  }
+
+  latest + 1
 }
 
-fn span_of(case: Case) -> (Int, Int) { (case.opened_on, case.closing?.day else Int.max_value()) }
+// Whether this case's tenant has had another since.
+pub fn State.has_later_case(self, case: Case) -> Bool {
+  claim if case.number > 0 {
+    result == any id: Text {
+      @cases.row(id) is some(other)
+        and other.tenant.id == case.tenant.id
+        and other.number > case.number
+    }
+  }
+
+  @cases_of(case.tenant.id).any(other => {
+    other.tenant.id == case.tenant.id and other.was_opened_after(case)
+  })
+}
 
 // The messages of the case that `reader` is for, oldest first.
 pub fn State.messages_for(self, reader: Reader) -> List<Message> {
@@ -149,6 +167,12 @@ pub State is saved_state.Stored {
       rules.opens_one_case_per_tenant(before, after),
     )
     proved require kept_one_case
+
+    kept_numbers = tx.keeps_rule(
+      "a new case comes after all of its tenant's others",
+      rules.numbers_cases_in_order(before, after),
+    )
+    proved require kept_numbers
 
     kept_terms = tx.keeps_rule(
       "a case keeps the terms that it was opened with",

@@ -20,6 +20,7 @@ pub fn sample_case() -> Case {
     zone: :eastern,
     opened_on: 5,
     original_deadline: 65,
+    number: 1,
   }
 }
 
@@ -107,11 +108,36 @@ test "a new case has the office's zone, a deadline within 366 days, and no histo
 }
 
 test "a tenant has one open case at a time" {
-  second = Case { ..sample_case(), opened_on: 10 }
+  second = Case { ..sample_case(), opened_on: 10, number: 2 }
   expect broken_rule("cam", db => db.cases.put("oak", second))
     == "a tenant has one open case at a time"
   first = closed(sample_case(), :fell_through)
   expect broken_rule("cam", case: first, db => db.cases.put("oak", second)) is none
+}
+
+test "a new case comes after all of its tenant's others" {
+  first = closed(sample_case(), :fell_through)
+  second = Case { ..sample_case(), opened_on: 10, number: each(0, 1) }
+  expect broken_rule("cam", case: first, db => db.cases.put("oak", second))
+    == "a new case comes after all of its tenant's others"
+}
+
+fn unnumbered(opened_on: Day) -> Case { Case { ..sample_case(), opened_on, number: 0 } }
+
+test "cases that were saved with no number are still put in order" {
+  (first, second) = each(
+    (closed(unnumbered(1), :fell_through, 3), closed(unnumbered(3), :mistake, 3)),
+    (closed(unnumbered(1), :fell_through, 1), closed(unnumbered(1), :mistake, 6)),
+    // In these, the clock ran fast during the first.
+    (closed(unnumbered(1), :mistake, 26), closed(unnumbered(1), :fell_through, 6)),
+    (closed(unnumbered(26), :mistake, 26), unnumbered(1)),
+    (closed(unnumbered(26), :fell_through, 27), closed(sample_case(), :mistake)),
+  )
+
+  var db = State {}
+  db.cases.insert("oak", first)
+  db.cases.insert("elm", second)
+  expect db.has_later_case(first) and not db.has_later_case(second)
 }
 
 test "a case keeps the terms that it was opened with" {
@@ -120,6 +146,7 @@ test "a case keeps the terms that it was opened with" {
   altered = each(
     Case { ..case, original_deadline: 64 },
     Case { ..case, opened_on: 6 },
+    Case { ..case, number: 2 },
     Case { ..case, zone: :hawaii },
     Case { ..case, address: "14 Elm St" },
     Case { ..case, tenant: person("tom") },
