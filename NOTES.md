@@ -1,12 +1,7 @@
 # Notes
 
 ## Open questions
-The brief is silent on these. Each says what the app does until the office decides otherwise.
-
-- **Does "we're looking into it" answer a request?** The app can't judge that. Whoever was asked decides whether a message is an answer, and whoever asked can ask again. If they do so the same day, no day is lost. An answer just before midnight costs the tenant that day.
-- **Who reads a thread when its caseworker leaves?** A manager can hand their cases to another caseworker, but not to themselves, and each thread records that. A manager who controls a second caseworker's account could still get in this way. The thread then says that a manager moved the case, but it shows only names, which people choose for themselves, so the second account can go by the caseworker's.
 - **What if the server's clock is wrong?** The app can't tell a clock that was set back from a fast one that was put right. Either can still cost a tenant days, despite rule 6. [README.md](README.md#what-it-cant-catch) says how.
-- **What if the home falls through?** The caseworker closes the case and opens another, so that the new landlord can't read the old thread. The form suggests the deadline with its added days, if it's reached from the tenant's latest case. The caseworker can type another, since it may be a new voucher. Open requests aren't carried over, so a tenant who is still waiting on the office has to ask again.
 
 ## Who may do what
 | Who | May |
@@ -34,6 +29,7 @@ The brief is silent on these. Each says what the app does until the office decid
 - A day ends at midnight in the office's time zone, which is Eastern until a manager changes it. Weekends and holidays count like any other day.
 - While the server's clock is behind a case's latest message, a new one is still accepted, and gets that one's day and time. A closing gets that day too. A handover is dated by the clock alone.
 - While an open case's day is ahead of the clock's, its thread and record give both dates and say that no days are being counted, and nothing in the thread promises a day back. Its caseworker is told to close it as a mistake and open it again, if the clock is right now.
+- Whoever was asked decides what's an answer, even at 23:55. Whoever asked can ask again, and loses no day if that's before midnight.
 - Today isn't added back until it has ended, so a request that's answered the same day adds nothing.
 - A landlord's request to the office adds days back, just as a tenant's does.
 - The count starts on the day that a case is opened, and stops on the day that it's closed. Neither earlier days nor the closing day are added back.
@@ -42,11 +38,13 @@ The brief is silent on these. Each says what the app does until the office decid
 - Days are still added back after that, and move the deadline, but they never revive the voucher. Today's story says so. If there are any, the thread and the record, open or closed, give the day that it ran out and how many came after.
 - A case stays open past its deadline until the caseworker closes it, and can still be closed as approved.
 - If a new case's tenant or landlord has the address of an account with another name, invited or active, the caseworker is shown both names and the address. Capitals and outer spaces don't count, and accents do. Nothing is saved or mailed until each such account is confirmed. A confirmation covers only the account, the side, the names and the address that were shown.
-- A case can't be corrected. The caseworker closes it as a mistake, and opens another, whose form suggests the deadline with its added days.
-- A tenant's latest case is the one opened last, whatever its dates.
+- A case can't be corrected. The caseworker closes it as a mistake, and opens another, as they do when a home falls through. All three parties can still read a case that was closed as a mistake.
+- The form for the next case suggests the deadline with its added days, but only from the tenant's latest case. That's the one opened last, whatever its dates. The caseworker can type another, since it may be a new voucher.
+- A new case doesn't inherit open requests, so a tenant who is still waiting on the office has to ask again.
 - Closing is refused once if the open requests have changed since the caseworker saw them.
 - Staff can learn from a refusal that someone is part of an open case, as when they open a second one for a tenant, disable an account, withdraw an invitation or move a caseload. The form for a next case also tells a past caseworker that the tenant has had a later one. Neither names the case.
 - Someone keeps the name in a case that their account had when they became part of it.
+- A manager may move a caseload to another caseworker, but not to themselves. The app can't tell who holds an account.
 - A caseworker who hands a case over, or loses their role, can no longer read it. Closed cases aren't handed over. A caseload is moved whole, so it can't go to someone who is a tenant or a landlord in one of its cases.
 - A message has up to 4,000 characters, and may have one PDF or picture of up to 10 MB. The file is kept as it was sent, including any place that a photo records. It's shown and downloaded with the ending of its real kind, so lease.bat becomes lease.bat.pdf. One account can store 2 GB.
 - Each side can send 500 messages in a case. Answers and withdrawals don't count. After that, a tenant or a landlord can still ask the office once a day, and again whenever it answers.

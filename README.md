@@ -17,6 +17,8 @@ Open http://127.0.0.1:8081, and sign in as that first manager. Choose the time z
 - The wrong account has the same name. People choose their own names.
 - The name and the address are both the wrong person's, or the caseworker confirms the wrong account.
 
+**Who holds an account.** A manager may move a caseload, so one who also holds a caseworker's account can move cases to it and read them. Each thread then says that a manager moved it. But it shows only names, so that account can go by the first caseworker's.
+
 **A wrong clock.** The app can't know which clock was right, so a case's day never goes back past its first day or its latest message. It waits there for the clock, and its thread and record say so.
 - Days that a tenant waits on the office meanwhile are never added back. If the case is closed as a mistake and opened again, the suggested deadline lacks them, so the caseworker has to add them by hand. It does include any that the fast clock added, if a request to the office was open when it jumped.
 - The lists have no notice, and nobody is mailed. Once the clock catches up the notice goes, and the case can be closed as "ran out". So it can while the clock is still fast.
