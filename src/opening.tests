@@ -183,6 +183,26 @@ test "a confirmation doesn't pass to another address, and capitals and spaces ne
   })
 }
 
+test "a confirmation can be taken back, and a lost reply doesn't open the case twice"
+    with scenarios, test_tabs {
+  lost_replies = each(1, 2)
+  play(() => {
+    (cam, _) = (invited("Cam", :caseworker).0, invited("Lou"))
+    tab = send_mistyped(cam)
+    for _ in 0..2 { tab.click("Lou is the landlord, and may read this thread") }
+    tab.click("Open the case")
+    expect cam.send(Server.cases.mine()).is_empty()
+
+    tab.click("Lou is the landlord, and may read this thread")
+    tab.set_network(:lost_reply(lost_replies))
+    tab.click("Open the case")
+    test_tabs.wait(1m)
+    expect cam.send(Server.cases.mine()).map(it => "/cases/{it.id}") == [tab.address()]
+    tab.visit("/cases/new")
+    expect tab.value("Tenant's name") == "" and tab.count(css(".mismatch")) == 0
+  })
+}
+
 test "each account needs its own confirmation, which covers only what was shown" with scenarios {
   play(() => {
     (cam, _, _) = (invited("Cam", :caseworker).0, invited("Ann"), only_invited("Lou"))
