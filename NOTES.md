@@ -28,7 +28,7 @@
 ## Other rules
 - A day ends at midnight in the office's time zone, which is Eastern until a manager changes it. Weekends and holidays count like any other day.
 - While the server's clock is behind a case's latest message, a new one is still accepted, and gets that one's day and time. A closing gets that day too. A handover is dated by the clock alone.
-- While an open case's day is ahead of the clock's, its thread and record give both dates and say that no days are being counted, and nothing in the thread promises a day back. Its caseworker is told to close it as a mistake and open it again, if the clock is right now.
+- While an open case's day is ahead of the clock's, its thread and record give both dates and say that no days are being counted, and neither today's story nor the form for a request promises a day back. Its caseworker is told to close it as a mistake and open it again, if the clock is right now.
 - Whoever was asked decides what's an answer, even at 23:55. Whoever asked can ask again, and loses no day if that's before midnight.
 - Today isn't added back until it has ended, so a request that's answered the same day adds nothing.
 - A landlord's request to the office adds days back, just as a tenant's does.

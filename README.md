@@ -21,7 +21,8 @@ Open http://127.0.0.1:8081, and sign in as that first manager. Choose the time z
 
 **A wrong clock.** The app can't know which clock was right, so a case's day never goes back past its first day or its latest message. It waits there for the clock, and its thread and record say so.
 - Days that a tenant waits on the office meanwhile are never added back. If the case is closed as a mistake and opened again, the suggested deadline lacks them, so the caseworker has to add them by hand. It does include any that the fast clock added, if a request to the office was open when it jumped.
-- The lists have no notice, and nobody is mailed. Once the clock catches up the notice goes, and the case can be closed as "ran out". So it can while the clock is still fast.
+- Time left goes by the case's day, so it may say "Ran out". The lists have no notice beside that, and nobody is mailed.
+- While the clock is still fast, and once it has caught up, there's no notice, and the case can be closed as "ran out".
 - A day that has ended since the latest message can be lost, if the clock is set back into it and the request is ended or the case closed before it catches up.
 - Earlier releases didn't save the order of a tenant's cases. Among the closed ones that they saved, the latest is judged by dates and outcomes, which a wrong clock can defeat.
 
@@ -31,7 +32,7 @@ These hold for every input, for calls that don't panic. They take on trust Stet'
 **Days**
 - **The deadline** is the voucher's own plus one day for each ended day on which a request to the office was open, however many were, and whoever else was asked. Who was waited on each day follows from the messages in the same way. No more days are added than have passed.
 - **The thread, the list of cases and the form for the next home all get that deadline,** by the case's own time zone. The form gets it only from the tenant's latest case, which is the one opened last. The rows of the printed record add up to it. Finding a zone's midnight is only tested, and so are the order of cases that an earlier release saved, and drawing any of this.
-- **A tenant who is waiting on the office at midnight has as many days left as before.** She gets that day back, unless the page was told that her case is ahead of the clock. Drawing that notice is only tested.
+- **A tenant who is waiting on the office at midnight has as many days left as before.** The day is added back, unless their timeline says that the case is ahead of the clock. Drawing that notice is only tested.
 - **A voucher ran out at the end of the first day that was its last and wasn't added back.** No later wait revives it or moves that day, and the deadline is past it by just the days that were added afterwards. What each screen says of it is only tested.
 - **Neither a message nor a closing takes back a day.** Once either is saved, the deadline is never earlier than it was at that moment, even if the server's clock is then set back. For days that have ended since a case's latest message, the clock is trusted.
 
@@ -74,6 +75,6 @@ Stet's pages are experimental, and `stet doc KNOWN.pages` lists their known bugs
 For a hosting service, run `stet release --verify --target x86_64-linux-gnu` and then `stet deploy docker`, which adds a Dockerfile and out/backup. Ship everything in out/, and give it these settings. `stet doc DEPLOY BACKUPS` has the rest.
 - HOST=0.0.0.0 serves other machines, and PORT is 8080 by default. HOSTS lists the names that people call it by, separated by commas, such as notes.example.com or a router's nas.lan or nas.fritz.box. The server refuses any other, apart from an address or a local name such as localhost.
 - STET_BEHIND_PROXY=https says that a proxy in front of it handles TLS. With no proxy, as on a local network, set it to `none`. Passwords and cookies then travel unencrypted.
-- DATA is the folder that it saves in, which has to be on a disk that lasts. After the first start, set DATA_THERE=1, so that it won't start empty if that disk is missing. Back it up with `out/backup --from FOLDER --to NEW_FOLDER`, and never with cp.
+- DATA is the folder that it saves in, which has to be on a disk that lasts. After the first start, set DATA_THERE=1, so that it won't start empty if that disk is missing. Back it up with `out/backup --from FOLDER --to NEW_FOLDER`, and never with cp. Do that before an upgrade too, since releases that didn't number a tenant's cases can't read what this one saves.
 - ADMIN_EMAIL and ADMIN_PASSWORD add a manager. Use an address that's yours, since its mail can reset the password. If no manager can sign in, a new address adds another.
 - SMTP is the mail relay's HOST:PORT, and SMTP_LOGIN is user:password@HOST if it needs a login. MAIL_FROM is the sender's address, and SITE_URL is where a mail's links lead. The server starts without these, but nobody can be invited and no case can be opened. SMTP=log prints each mail instead.

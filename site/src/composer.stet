@@ -67,7 +67,8 @@ view Choice(edit act: Act, choice: Act, children: view()) {
 // A plain message doesn't stop the clock, so people are told what theirs will do before it's sent.
 fn consequence(act: Act, timeline: Timeline) -> Text {
   match act {
-    :request(:office) if timeline.is_ahead_of_clock() => "No days are being counted, so none is added back yet."
+    :request(:office) if timeline.is_ahead_of_clock() =>
+      "No days are being counted, so none is added back yet."
     :request(:office) => "Each day that ends before the office answers is added back."
     :request(party) => "The wait is {party.phrase}'s until they answer."
     :answer(_) => "This ends the wait. If it isn't done yet, send a message instead."

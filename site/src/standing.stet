@@ -40,6 +40,9 @@ pub view ClockNotice(thread: ShownThread) {
 
 pub view Figures(timeline: Timeline) {
   live added = timeline.days_added_back()
+  live is_paused = timeline.waited_on(:office, timeline.today)
+    and timeline.days_left() >= 0
+    and not timeline.is_ahead_of_clock()
 
   <dl class="figures">
     <div>
@@ -56,9 +59,7 @@ pub view Figures(timeline: Timeline) {
       } else {
         <dt>"Time left"</dt>
         <dd class="figure" class.danger={timeline.is_running_short()}>{time_left(timeline)}</dd>
-        if timeline.waited_on(:office, timeline.today) and timeline.days_left() >= 0 and not timeline.is_ahead_of_clock() {
-          <dd>"Paused until the office answers"</dd>
-        }
+        if @is_paused { <dd>"Paused until the office answers"</dd> }
       }
     </div>
     <div class="office">
