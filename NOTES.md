@@ -1,35 +1,46 @@
 # Notes
 
 ## Open questions
-- **What if the server's clock is wrong?** The app can't tell a clock that was set back from a fast one that was put right. Either can still cost a tenant days, despite rule 6. [README.md](README.md#what-it-cant-catch) says how.
+- **May a caseworker who has sent 500 messages still name the office next?** The ticket allows that "whenever a tenant or a landlord could still ask it". It's taken to mean that only those two may, each when they could ask, since a caseworker could otherwise add tasks without end. The office's later work is then counted only if it's a review or someone asks for it.
 
 ## Who may do what
 | Who | May |
 |-|-|
 | A visitor | Sign in, or reset a password. Nobody joins without an invitation. |
-| A tenant or a landlord | Read and write in the threads of their own cases: send a message, ask another party for something, answer what they were asked, and withdraw what they asked. |
-| A caseworker | Do the same in their own cases, where they speak for the office. Open a case, close one of theirs, or hand it to a colleague. See the list of accounts, invite or enable tenants and landlords, and disable those who have no open case. |
+| A tenant or a landlord | Read and write in the threads of their own cases: send a message, ask another party for something, answer what they were asked or promise it for a date, and withdraw what they asked. |
+| A caseworker | Do the same in their own cases, where they speak for the office, and record tasks for it. Open a case, close one of theirs, or hand it to a colleague. See the list of accounts, invite or enable tenants and landlords, and disable those who have no open case. |
 | A manager | Do what a caseworker does. Give out roles, set the office's time zone, see how many open cases each caseworker has, and move them to another. A manager reads no thread but their own. |
 
 ## Rules that must always hold
 1. Only a case's tenant, landlord and caseworker can read its thread or write in it. They're three different people.
 2. Nobody can backdate a message. It's dated by the server when it arrives, and never earlier than the message before it or its case's first day.
 3. Nobody can write in someone else's name, and no message is ever changed or removed.
-4. A request goes to another party. Only that party can answer it, only the party that asked can withdraw it, and it ends only once.
-5. A day is added back once if any request to the office was open at its end, however many overlapped or whoever else was also late. No other day is added back.
-6. A tenant never loses a day by waiting on the office, and a day that was added back is never taken away.
+4. A request goes to another party, unless it's a task, which the office asks of itself. Only the party that was asked can answer it or promise it, only the party that asked can withdraw it, and it ends only once. Nobody can withdraw a review or a task.
+5. A day is added back once if any request to the office was open at its end, however many overlapped or whoever else was also late. No other day is added back. Reviews and tasks are requests to the office.
+6. A tenant never loses a day by waiting on the office, and a day that was added back is never taken away. A wrong clock keeps the limits that [README.md](README.md#what-it-cant-catch) gives.
 7. A case keeps the tenant, landlord, home, first day, original deadline and time zone that it was opened with.
 8. A tenant has one open case at a time.
 9. Only its caseworker closes a case, and not as "ran out" while it has days left or its day is ahead of the clock's. A closed case never changes.
 10. Every change of caseworker is shown to the tenant and the landlord, with whether a manager made it.
 11. No existing account joins a case unless the caseworker typed its name or confirmed it. Opening a case never renames an account.
 12. Nobody can disable the tenant or landlord of an open case, whatever their role. Someone who is only its caseworker can be disabled.
+13. Once the office has the answer that it asked for, every day of the open case is added back until the office answers, whatever the tenant or the landlord does. That answer opens a review.
+14. An answer and the request that it opens are saved together or refused together.
+15. A promise never ends a wait or changes any count of days.
+16. Every day that has ended in a saved case counts as it did before an upgrade. So answers that were saved before there were reviews open nothing.
 
 ## Other rules
 - A day ends at midnight in the office's time zone, which is Eastern until a manager changes it. Weekends and holidays count like any other day.
 - While the server's clock is behind a case's latest message, a new one is still accepted, and gets that one's day and time. A closing gets that day too. A handover is dated by the clock alone.
 - While an open case's day is ahead of the clock's, its thread and record give both dates and say that no days are being counted, and neither today's story nor the form for a request promises a day back. Its caseworker is told to close it as a mistake and open it again, if the clock is right now.
 - Whoever was asked decides what's an answer, even at 23:55. Whoever asked can ask again, and loses no day if that's before midnight.
+- The form says beforehand that an answer will open a review. A review is shown with the words of the request that was answered, and counts as made by whoever answered it. If they ask again, that's an ordinary request, in the words of their answer.
+- An answer that opens a review can't name who is next. Any other may name anyone whom its sender could ask, and is then also a request to them, in the same words. If the office names itself, that's a task.
+- The caseworker's form has them choose who is next, or nobody, with nothing chosen at first. For the others it starts at nobody.
+- A promise is a message that gives an open request a date, from the case's today to 366 days later. The form for an answer offers it. A later promise replaces the earlier one, and the thread keeps both.
+- All three see "Promised for Mar 26" on the open request, with the year if it's another, and from the next day "1 day overdue" too.
+- The record says which requests were reviews and which were tasks. It lists every promise, with who gave it and when, its date, and the day that its request ended, if it has.
+- A caseload begins with the cases where its reader is overdue, most overdue first, and marks them. Next come those with a request to the reader that has no promise, by the longest such wait, and then the rest. Ties, and the rest, go by time left.
 - Today isn't added back until it has ended, so a request that's answered the same day adds nothing.
 - A landlord's request to the office adds days back, just as a tenant's does.
 - The count starts on the day that a case is opened, and stops on the day that it's closed. Neither earlier days nor the closing day are added back.
@@ -47,6 +58,7 @@
 - A manager may move a caseload to another caseworker, but not to themselves. The app can't tell who holds an account.
 - A caseworker who hands a case over, or loses their role, can no longer read it. Closed cases aren't handed over. A caseload is moved whole, so it can't go to someone who is a tenant or a landlord in one of its cases.
 - A message has up to 4,000 characters, and may have one PDF or picture of up to 10 MB. The file is kept as it was sent, including any place that a photo records. It's shown and downloaded with the ending of its real kind, so lease.bat becomes lease.bat.pdf. One account can store 2 GB.
-- Each side can send 500 messages in a case. Answers and withdrawals don't count. After that, a tenant or a landlord can still ask the office once a day, and again whenever it answers.
-- People are emailed when a case is opened, closed or handed to them, when they're asked for something, and when their request is answered. Those mails have a link and none of the thread, and don't go to someone who hasn't accepted their invitation.
+- Each side can send 500 messages in a case. Promises, tasks and answers that name someone count, and other answers and withdrawals don't. After that, a tenant or a landlord can still ask the office, or name it next, once a day, and again whenever it answers. An answer that opens a review is never refused for this, and doesn't use that day's request.
+- People are emailed when a case is opened, closed or handed to them. A message mails whoever it starts a wait on, and whoever made the request that it answers or promises, which for the office is its caseworker now. It sends a person one mail at most, "waiting on you" if that applies, and none to its sender. Those mails have a link and none of the thread, and don't go to someone who hasn't accepted their invitation.
+- Inviting someone again under People may correct their name, until they accept.
 - An invitation can't be withdrawn while its owner is part of an open case.
