@@ -14,3 +14,13 @@ pub fn Act.ends(self) -> Int? {
     :remark | :request(_) => none
   }
 }
+
+// A task is a request that the office makes of itself.
+pub type Kind = request | task
+
+// The kind of request that this makes when `sender` sends it, if it makes one.
+pub fn Act.kind(self, sender: Party) -> Kind {
+  if sender is :office and self == :request(:office) { :task } else { :request }
+}
+
+pub fn may_ask(asker: Party, asked: Party) -> Bool { asker != asked or asker is :office }

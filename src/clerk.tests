@@ -31,7 +31,7 @@ type Step =
 
 type Steps = List<Step> where it.size <= 14
 
-data Request { number: Int, by: Party, to: Party }
+data Request { number: Int, by: Party, to: Party, may_be_withdrawn: Bool }
 
 // Days count from the case's first, and the voucher ran to day 1.
 type Clerk {
@@ -61,16 +61,18 @@ fn Clerk.deadline(self) -> Int {
 fn Clerk.file(edit self, by: Party, act: Act) -> Bool {
   is_fair = match act {
     :remark => true
-    :request(to) => to != by
+    :request(to) => to != by or by is :office
     :answer(number) => @open.any(request => request.number == number and request.to == by)
-    :withdrawal(number) => @open.any(request => request.number == number and request.by == by)
+    :withdrawal(number) => @open.any(
+      request => request.number == number and request.by == by and request.may_be_withdrawn
+    )
   }
 
   if not is_fair or @closed_on is not none { return false }
   @added = @deadline() - 1
   match act {
     :remark => {}
-    :request(to) => @open.push(Request { number: @days.size, by, to })
+    :request(to) => @open.push(Request { number: @days.size, by, to, may_be_withdrawn: by != to })
     :answer(number) | :withdrawal(number) => @open.retain(request => request.number != number)
   }
 

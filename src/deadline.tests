@@ -45,7 +45,7 @@ test "the deadline matches a clerk's nightly tally" (steps: List<Step>) {
   }
 }
 
-fn deadline_of(cast: Cast) -> Text {
+pub fn deadline_of(cast: Cast) -> Text {
   timeline = cast.tia.send(Server.thread.show(cast.id)).timeline
   "{time.Date.from_day_number(Day(timeline.deadline()))}"
 }

@@ -9,7 +9,7 @@ import ./thread { say }
 import ./handover
 
 // The first sentence of each mail to this person.
-fn mail_to(name: Str, since: Checkpoint) -> List<Text> {
+pub fn mail_to(name: Str, since: Checkpoint) -> List<Text> {
   since.outgoing_calls("MAIL {email_of(name)}").map(sent => Text(sent.body.cut('.').0))
 }
 

@@ -1,6 +1,6 @@
 import test_tabs { css }
 import time
-import server/scenarios { checkpoint, move_clock }
+import server/scenarios { checkpoint, move_clock, wait }
 import ./main { play }
 import ./office { choose_zone }
 import ./opening { open_case }
@@ -70,6 +70,12 @@ test "the hour that's skipped or repeated when clocks change moves no day" {
 
 // Sets the clock of a scene's server, forward or back.
 pub fn set_clock(moment: Moment) { move_clock(moment - Moment.epoch() - 1ms * checkpoint().at) }
+
+// Waits until a time of day in March 2027, at an office in Eastern time.
+pub fn wait_until_march(day: Int, time_of_day: Duration = 12h) {
+  moment = start_of(day_of("2027-03-01") + day - 1, :eastern) + time_of_day
+  wait(moment - Moment.epoch() - 1ms * checkpoint().at)
+}
 
 // It's summer, so that Arizona's midnight isn't Denver's.
 test "in every zone, the page shows the office's time, and its midnight adds the day back"

@@ -4,10 +4,11 @@ import server/backend { After, Tx, User }
 import server/backend_uploads { SavedFile }
 import server/private_rows { Private }
 import ../share/act { Act }
+import ../share/party { Party }
 import ./access { Thread }
 import ./deadline
 import ./message { Message }
-import ./notices
+import ./notices { News }
 import ./requests
 import ./state { State }
 
@@ -149,7 +150,9 @@ spec fn has_room(thread: Thread, act: Act, now: Moment) -> Bool {
   sent = thread.messages.count(it => it.party == thread.party and it.act is :remark | :request(_))
   sent < 500
     or act is :answer(_) | :withdrawal(_)
-    or (act == :request(:office) and not has_unanswered_today(thread, now))
+    or (thread.party is not :office
+      and act == :request(:office)
+      and not has_unanswered_today(thread, now))
 }
 
 // This party has asked the office for something today, and it hasn't answered that.
@@ -193,7 +196,12 @@ fn check_room(thread: Thread, act: Act, now: Moment) {
 
   // A wait that couldn't be recorded would add no days back. One request a day is enough for that,
   // and keeps a thread from being filled by asking and withdrawing.
-  if act == :request(:office) and not has_asked_office(thread, now) { return }
+  if thread.party is not :office
+      and act == :request(:office)
+      and not has_asked_office(thread, now) {
+    return
+  }
+
   fail calls.invalid(
     "You've sent the {messages_per_party} messages that one case has room for."
       + if thread.party is :office {
@@ -220,12 +228,17 @@ fn has_asked_office(thread: Thread, now: Moment) -> Bool {
 }
 
 fn notify(edit tx: Tx, thread: Thread, act: Act) {
-  match act {
-    :request(asked) => notices.add(edit tx, thread.case.person(asked).id, thread.id, :asked)
-    :answer(request) => {
-      asker = thread.case.person(thread.messages[request].party)
-      notices.add(edit tx, asker.id, thread.id, :answered)
+  for party in Party.all {
+    if news_for(thread, act, party) is some(news) {
+      notices.add(edit tx, thread.case.person(party).id, thread.id, news)
     }
-    :remark | :withdrawal(_) => {}
   }
+}
+
+// The one mail, if any, that `party` gets about a new message.
+fn news_for(thread: Thread, act: Act, party: Party) -> News? {
+  if party == thread.party { return none }
+  if act == :request(party) { return :asked }
+  if act is :answer(request) and thread.messages[request].party == party { return :answered }
+  none
 }

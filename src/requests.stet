@@ -1,6 +1,6 @@
 // Requests aren't saved by themselves. They're read from the messages, so the two can't disagree.
 import calls
-import ../share/act { Act }
+import ../share/act { Act, may_ask }
 import ../share/party { Party }
 import ./message { Message }
 
@@ -14,7 +14,7 @@ pub fn check_act(messages: [Message], party: Party, act: Act) {
   // The rules would all hold if everything were refused, so this says exactly what's accepted.
   claim succeeds == is_allowed(messages, party, act)
 
-  if act == :request(party) {
+  if act is :request(to) and not may_ask(party, to) {
     fail calls.invalid("Choose one of the other two parties to ask.")
   }
 
@@ -23,6 +23,11 @@ pub fn check_act(messages: [Message], party: Party, act: Act) {
   :request(asked) = asking.act else fail calls.invalid(no_such_request)
   if act is :answer(_) and party != asked {
     fail calls.forbidden("Only {asked.phrase} can answer that request.")
+  }
+
+  kind = asking.act.kind(asking.party)
+  if act is :withdrawal(_) and kind is not :request {
+    fail calls.forbidden("Nobody can withdraw a {kind.name}. Only the office's answer ends it.")
   }
 
   if act is :withdrawal(_) and party != asking.party {
@@ -42,9 +47,11 @@ const no_such_request = "There's no such request in this thread."
 pub spec fn is_allowed(messages: [Message], party: Party, act: Act) -> Bool {
   match act {
     :remark => true
-    :request(to) => to != party
+    :request(to) => to != party or party is :office
     :answer(number) => is_open(messages, number) and messages[number].act == :request(party)
-    :withdrawal(number) => is_open(messages, number) and messages[number].party == party
+    :withdrawal(number) => is_open(messages, number)
+      and messages[number].party == party
+      and not (party is :office and messages[number].act == :request(:office))
   }
 }
 

@@ -69,11 +69,13 @@ test "only the party that was asked can answer, and only the asker can withdraw"
   })
 }
 
-test "nobody asks themselves, or answers what isn't a request" with scenarios {
+test "no tenant or landlord asks themselves, and nobody answers what isn't a request"
+    with scenarios {
   play(() => {
     cast = open_case()
     say(cast.tia, cast.id, "Hello")
-    expect ask(cast.cam, cast.id, :office) fails e and e.message.contains("other two parties")
+    expect ask(cast.tia, cast.id, :tenant) fails e and e.message.contains("other two parties")
+    expect ask(cast.leo, cast.id, :landlord) fails e and e.message.contains("other two parties")
     for number in [-1, 0, 1, Int.max_value()] {
       expect answer(cast.cam, cast.id, number) fails e and e.message == no_such_request
     }

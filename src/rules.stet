@@ -1,6 +1,7 @@
 // The tests behind `State.rules`. Each is given the State before and after a change.
 import server/private_rows
 import server/saved_state { Tx }
+import ../share/act { may_ask }
 import ./case { Case }
 import ./deadline
 import ./message { Message }
@@ -133,12 +134,21 @@ pub fn keeps_dates_in_order(before: State, after: State) -> Bool {
 
 pub fn follows_requests(before: State, after: State) -> Bool {
   all_new_messages(before, after, (id, _, message) => {
-    number = message.act.ends() else return message.act != :request(message.party)
+    if message.act is :request(to) and not may_ask(message.party, to) { return false }
+    number = message.act.ends() else return true
     earlier = before.messages_for(private_rows.read_as(id))
     asking = earlier.get(number) else return false
     :request(asked) = asking.act else return false
     ender = if message.act is :answer(_) { asked } else { asking.party }
     message.party == ender and earlier.all(other => other.act.ends() != number)
+  })
+}
+
+pub fn withdraws_no_office_work(before: State, after: State) -> Bool {
+  all_new_messages(before, after, (id, _, message) => {
+    :withdrawal(number) = message.act else return true
+    earlier = before.messages_for(private_rows.read_as(id))
+    earlier.get(number) is some(asking) and asking.act.kind(asking.party) is :request
   })
 }
 

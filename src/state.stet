@@ -222,9 +222,13 @@ pub State is saved_state.Stored {
     proved require kept_dates
 
     kept_requests = tx.keeps_rule(
-      "a request goes to another party, and ends once, by their answer or its withdrawal",
+      "a request goes to another party or is a task, and ends once, by its answer or its withdrawal",
       rules.follows_requests(before, after),
     )
     proved require kept_requests
+
+    kept_work =
+      tx.keeps_rule("nobody withdraws a task", rules.withdraws_no_office_work(before, after))
+    proved require kept_work
   }
 }

@@ -48,11 +48,13 @@ fn role_of(user_id: Str) -> Role {
 }
 
 // Returns the rule that stops this edit by `user_id`. It starts from the case "elm", in which the
-// tenant's request 0 to the office is open, and the landlord has answered her request 1.
+// tenant's request 0 to the office is open, and the landlord has answered her request 1. Any
+// `later` messages follow those.
 fn broken_rule(
   user_id: Str,
   case: Case = sample_case(),
   clock: Moment = now,
+  later: [(Party, Act)] = [],
   make_edit: fn(edit State),
 ) -> Text? {
   var before = State {}
@@ -60,6 +62,10 @@ fn broken_rule(
   write(edit before, 0, Message { ..message_from(:tenant), act: :request(:office) })
   write(edit before, 1, Message { ..message_from(:tenant), act: :request(:landlord) })
   write(edit before, 2, Message { ..message_from(:landlord), act: :answer(1) })
+  for i, (party, act) in later {
+    write(edit before, 3 + i, Message { ..message_from(party), act })
+  }
+
   var after = copy before, tx = saved_state.fake_tx(user_id, clock, role_of(user_id).rank())
   make_edit(edit after)
   saved_state.run_rules(before, after, edit tx)
@@ -201,17 +207,25 @@ test "a message is dated no earlier than the one before it, or than its case" {
     is none
 }
 
-fn may(party: Party, act: Act) -> Bool {
+fn may(party: Party, act: Act, later: [(Party, Act)] = []) -> Bool {
   message = Message { ..message_from(party), act }
-  broken_rule(message.author.id, db => write(edit db, 3, message)) is none
+  broken_rule(message.author.id, later: later, db => write(edit db, 3 + later.size, message))
+    is none
 }
 
-test "a request goes to another party, and ends once, by their answer or its withdrawal" {
-  expect may(:office, :request(:tenant)) and not may(:office, :request(:office))
+test "a request goes to another party or is a task, and ends once, by its answer or its withdrawal" {
+  expect may(:office, :request(:tenant))
+  expect Party.all.filter(party => may(party, :request(party))) == [:office]
   expect Party.all.filter(party => may(party, :answer(0))) == [:office]
   expect Party.all.filter(party => may(party, :withdrawal(0))) == [:tenant]
   number = each(1, 2, 3)
   expect not Party.all.any(party => may(party, :answer(number)) or may(party, :withdrawal(number)))
+}
+
+test "nobody withdraws a task" {
+  later: List<(Party, Act)> = [(:office, :request(:office))]
+  expect Party.all.filter(party => may(party, :answer(3), later: later)) == [:office]
+  expect not Party.all.any(party => may(party, :withdrawal(3), later: later))
 }
 
 fn closed(case: Case, outcome: Outcome, day: Day = 10) -> Case {

@@ -1,6 +1,6 @@
 .composer { gap: .75rem; padding: 1rem }
 .composer textarea { min-height: 4.5rem; scroll-margin-block: 9rem }
-.segmented { justify-self: start; max-width: 100% }
+.segmented { flex-wrap: wrap; justify-self: start; max-width: 100% }
 .attach { display: flex; flex-wrap: wrap; gap: .25rem .75rem; align-items: baseline }
 .attach input { width: 15rem; padding: 0; border: 0; background: none; box-shadow: none; font-size: .85rem }
 .send, .answering { display: flex; gap: 1rem; align-items: center; justify-content: space-between }

@@ -1,6 +1,6 @@
 // The form in which a party sends a message, makes a request or answers one.
 import icons { Icon }
-import ../../share/act { Act }
+import ../../share/act { Act, may_ask }
 import ../../share/party { Party }
 import ../../share/timeline { Timeline }
 import ../../src/thread { ShownThread }
@@ -30,8 +30,10 @@ pub view Composer(thread: ShownThread, edit act: Act) {
     } else {
       <div class="segmented" role="group" aria-label="What to send">
         <Choice act={edit @act} choice={:remark}>"Message"</Choice>
-        for party in Party.all if party != thread.my_party key party {
-          <Choice act={edit @act} choice={:request(party)}>"Ask {party.phrase}"</Choice>
+        for party in Party.all if may_ask(thread.my_party, party) key party {
+          <Choice act={edit @act} choice={:request(party)}>
+            if party == thread.my_party { "Office task" } else { "Ask {party.phrase}" }
+          </Choice>
         }
       </div>
     }
@@ -51,6 +53,7 @@ pub view Composer(thread: ShownThread, edit act: Act) {
       <p class="muted">{consequence(@act, thread.timeline)}</p>
       <button class="primary">
         match @act {
+          :request(party) if party == thread.my_party => "Record task"
           :request(_) => "Send request"
           :answer(_) => "Send answer"
           else => "Send"

@@ -3,6 +3,7 @@ import avatar { Avatar }
 import icons { Icon }
 import ../../share/party { Party }
 import ../../src/thread { ShownMessage, ShownThread }
+import ./request_words { kind_of }
 import ./words { clock_time, short_date, weekday_date }
 import ../../src/posting
 import ../../src/unread
@@ -82,7 +83,12 @@ view Request(thread: ShownThread, request: ShownMessage, asked: Party) {
     })
 
   <div class="asked {asked.name}">
-    <span class="act">"Asked {asked.phrase}"</span>
+    <span class="act">
+      match kind_of(request) {
+        :request => "Asked {asked.phrase}"
+        :task => "Recorded a task for the office"
+      }
+    </span>
     <p class="text">{request.text}</p>
     <div class="byline">
       <span class="outcome">
@@ -107,11 +113,17 @@ view Request(thread: ShownThread, request: ShownMessage, asked: Party) {
 
 // A message that answers or withdraws the request with this number.
 view Ending(thread: ShownThread, ending: ShownMessage, number: Int) {
+  live request = thread.messages[number]
+
   <a class="quote" href="#message-{number}">
     <span class="act">
-      if ending.act is :answer(_) { "Answered a request" } else { "Withdrew a request" }
+      if ending.act is :answer(_) {
+        "Answered a {kind_of(@request).name}"
+      } else {
+        "Withdrew a request"
+      }
     </span>
-    {thread.messages.get(number)?.text else ""}
+    {@request.text}
   </a>
   <p class="text">{ending.text}</p>
 }

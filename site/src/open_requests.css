@@ -10,6 +10,7 @@ aside { --gap: .75rem }
 .heading { display: flex; gap: .75rem; align-items: center; justify-content: space-between }
 h3, .age { margin: 0; color: var(--party-text); font: 700 .85rem var(--font-sans) }
 .request > * { margin: 0 }
+.kind { color: var(--muted-foreground); font-size: .8rem; font-weight: 600 }
 .text {
   display: -webkit-box;
   margin: 0;

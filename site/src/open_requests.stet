@@ -2,6 +2,7 @@
 import widgets/dialog
 import ../../share/party { Party }
 import ../../src/thread { ShownMessage, ShownThread }
+import ./request_words { kind_of, label_of }
 import ./words { days, short_date }
 import ../../src/posting
 
@@ -50,6 +51,7 @@ view RequestCard(thread: ShownThread, request: ShownMessage, asked: Party, on.an
         if @days_open > 0 { {days(@days_open)} } else { "New" }
       </span>
     </div>
+    if kind_of(request) is not :request { <p class="kind">{label_of(request, asked)}</p> }
     <p class="text">{request.text}</p>
     <div class="heading">
       <a href="#message-{request.number}">"{request.author}, {short_date(request.day)}"</a>
@@ -57,7 +59,7 @@ view RequestCard(thread: ShownThread, request: ShownMessage, asked: Party, on.an
         <button class="small primary" aria-label="Answer: {request.text}" on.click={on.answer()}>
           "Answer"
         </button>
-      } else if request.party == thread.my_party {
+      } else if request.party == thread.my_party and kind_of(request) is :request {
         <button class="small" aria-label="Withdraw: {request.text}" on.click={await withdraw()}>
           "Withdraw"
         </button>

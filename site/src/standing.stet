@@ -3,6 +3,7 @@ import icons { Icon }
 import ../../share/timeline { Timeline }
 import ../../src/thread { ShownThread }
 import ./day_bar { DayBar, Legend }
+import ./request_words { label_of }
 import ./words { day_story, days, full_date, short_date, time_left, weekday_date }
 
 pub view Standing(thread: ShownThread) {
@@ -106,7 +107,7 @@ view DayDetail(thread: ShownThread, day: Int, on.pick: Int) {
           if day < @timeline.today and wait.is_open_at_end_of(day)
           key wait.request {
         <a class="reason {wait.party.name}" href="#message-{wait.request}">
-          <strong>"To {wait.party.phrase}: "</strong>
+          <strong>"{label_of(thread.messages[wait.request], wait.party)}: "</strong>
           {thread.messages[wait.request].text}
         </a>
       }
