@@ -1,18 +1,47 @@
 import ./party { Party }
 
-// What a message does. An answer or a withdrawal gives the number of the message that asked.
-pub type Act = remark | request(to: Party) | answer(request: Int) | withdrawal(request: Int)
+// What a message does. `request` is the number of the message that asked. An answer that opens a
+// request is one message, so neither can be saved without the other.
+pub type Act =
+  | remark
+  | request(to: Party)
+  | answer(request: Int)
+  | withdrawal(request: Int)
+  | answer_with_next(request: Int, next: Party)
+
+// The party that this starts a wait on, if it starts one.
+pub fn Act.asks(self) -> Party? {
+  claim every party: Party {
+    (result == party)
+      == (self == :request(party) or (self is :answer_with_next(_, next) and next == party))
+  }
+
+  match self {
+    :request(party) | :answer_with_next(_, party) => party
+    :remark | :answer(_) | :withdrawal(_) => none
+  }
+}
+
+// The number of the request that this answers, if it answers one.
+pub fn Act.answers(self) -> Int? {
+  claim every number: Int {
+    (result == number)
+      == (self == :answer(number) or any next: Party { self == :answer_with_next(number, next) })
+  }
+
+  match self {
+    :answer(request) | :answer_with_next(request, _) => request
+    :remark | :request(_) | :withdrawal(_) => none
+  }
+}
 
 // The number of the request that this ends, if it ends one.
 pub fn Act.ends(self) -> Int? {
   claim every number: Int {
-    (result == number) == (self == :answer(number) or self == :withdrawal(number))
+    (result == number) == (@answers() == number or self == :withdrawal(number))
   }
 
-  match self {
-    :answer(request) | :withdrawal(request) => request
-    :remark | :request(_) => none
-  }
+  if self is :withdrawal(request) { request } else { @answers() }
 }
 
 // A task is a request that the office makes of itself.
@@ -20,7 +49,7 @@ pub type Kind = request | task
 
 // The kind of request that this makes when `sender` sends it, if it makes one.
 pub fn Act.kind(self, sender: Party) -> Kind {
-  if sender is :office and self == :request(:office) { :task } else { :request }
+  if sender is :office and @asks() == :office { :task } else { :request }
 }
 
 pub fn may_ask(asker: Party, asked: Party) -> Bool { asker != asked or asker is :office }

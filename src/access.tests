@@ -11,7 +11,7 @@ import ./office
 import ./opening { NewCase, date, new_case, open_case }
 import ./people { invited }
 import ./posting { pdf }
-import ./requests { answer, ask, withdraw }
+import ./requests { answer, answer_with_next, ask, withdraw }
 import ./thread
 import ./unread
 
@@ -122,6 +122,7 @@ fn set_up_case(name: Str) -> Customer {
   tenant.send(Server.posting.post(id, :remark, "My lease", pdf("The lease of {name}")))
   expect landlord.get("/files/{id}/0").status() == 200
   answer(caseworker, id, ask(tenant, id, :office, "A question from {name}"))
+  _ = answer_with_next(landlord, id, ask(tenant, id, :landlord), :office)
   withdraw(caseworker, id, ask(caseworker, id, :landlord))
 
   close_case(caseworker, open_for(caseworker, "other-{name}", "landlord-{name}"), :mistake)

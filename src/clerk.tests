@@ -23,6 +23,7 @@ type Step =
   | says(Party)
   | asks(by: Party, to: Party)
   | answers(by: Party, request: Few)
+  | passes_on(by: Party, request: Few, next: Party)
   | withdraws(by: Party, request: Few)
   | clock_moves(Hours)
   | office_moves(Zone)
@@ -57,12 +58,23 @@ fn Clerk.deadline(self) -> Int {
   1 + @added + if is_waiting { @today() - @tallied_to() } else { 0 }
 }
 
+fn Clerk.is_asked(self, party: Party, number: Int) -> Bool {
+  @open.any(request => request.number == number and request.to == party)
+}
+
+fn Clerk.start_wait(edit self, by: Party, to: Party) {
+  @open.push(Request { number: @days.size, by, to, may_be_withdrawn: by != to })
+}
+
+fn Clerk.end_wait(edit self, number: Int) { @open.retain(request => request.number != number) }
+
 // Returns whether the message is accepted.
 fn Clerk.file(edit self, by: Party, act: Act) -> Bool {
   is_fair = match act {
     :remark => true
     :request(to) => to != by or by is :office
-    :answer(number) => @open.any(request => request.number == number and request.to == by)
+    :answer(number) => @is_asked(by, number)
+    :answer_with_next(number, next) => @is_asked(by, number) and (next != by or by is :office)
     :withdrawal(number) => @open.any(
       request => request.number == number and request.by == by and request.may_be_withdrawn
     )
@@ -72,8 +84,12 @@ fn Clerk.file(edit self, by: Party, act: Act) -> Bool {
   @added = @deadline() - 1
   match act {
     :remark => {}
-    :request(to) => @open.push(Request { number: @days.size, by, to, may_be_withdrawn: by != to })
-    :answer(number) | :withdrawal(number) => @open.retain(request => request.number != number)
+    :request(to) => @start_wait(by, to)
+    :answer(number) | :withdrawal(number) => @end_wait(number)
+    :answer_with_next(number, next) => {
+      @end_wait(number)
+      @start_wait(by, next)
+    }
   }
 
   @days.push(@today())
@@ -120,6 +136,8 @@ test "the server agrees with a clerk, whatever the clock and the office's zone d
         :says(by) => post(cast, edit clerk, by, :remark)
         :asks(by, to) => post(cast, edit clerk, by, :request(to))
         :answers(by, request) => post(cast, edit clerk, by, :answer(request))
+        :passes_on(by, request, next) =>
+          post(cast, edit clerk, by, :answer_with_next(request, next))
         :withdraws(by, request) => post(cast, edit clerk, by, :withdrawal(request))
         :clock_moves(hours) => {
           // This stops short of the change to summer time, and of the end of a session.
@@ -143,6 +161,10 @@ test "the server agrees with a clerk, whatever the clock and the office's zone d
       expect shown.timeline.today - first_day == clerk.today()
       expect shown.timeline.deadline() - first_day == clerk.deadline()
       expect shown.timeline.days_ahead == clerk.days_ahead()
+      expect shown.timeline.waits
+          .filter(it => it.ended_on is none)
+          .map(it => (it.request, it.party))
+        == clerk.open.map(it => (it.number, it.to))
       listed = cast.leo.send(Server.cases.mine(clerk.closed_on is not none))
       expect listed.map(it => copy it.timeline) == [shown.timeline]
     }

@@ -99,7 +99,7 @@ pub proof fn no_day_is_lost_in_silence(case: Case, messages: [Message], now: Mom
 fn waits_in(messages: [Message]) -> List<Wait> {
   claim every wait in result { is_wait_in(messages, wait) }
   claim every number, message in messages {
-    if message.act is :request(_) {
+    if message.act.asks() is not none {
       any wait in result { wait.request == number }
     }
   }
@@ -108,12 +108,12 @@ fn waits_in(messages: [Message]) -> List<Wait> {
   for request, message in messages {
     invariant every wait in waits { is_wait_in(messages, wait) }
     invariant every number in 0..request {
-      if messages[number].act is :request(_) {
+      if messages[number].act.asks() is not none {
         any wait in waits { wait.request == number }
       }
     }
 
-    :request(party) = message.act else continue
+    party = message.act.asks() else continue
     waits.push(Wait {
       request,
       party,
@@ -138,7 +138,7 @@ fn ended_on(messages: [Message], request: Int) -> Day? {
 
 spec fn is_wait_in(messages: [Message], wait: Wait) -> Bool {
   messages.get(wait.request) is some(asking)
-    and asking.act == :request(wait.party)
+    and asking.act.asks() == wait.party
     and asking.day == wait.asked_on
     and wait.ended_on == ended_on(messages, wait.request)
 }
@@ -147,8 +147,8 @@ spec fn is_wait_in(messages: [Message], wait: Wait) -> Bool {
 // `party` for something, and nobody had answered or withdrawn that.
 spec fn had_open_request(messages: [Message], party: Party, day: Int) -> Bool {
   any number, asking in messages {
-    asking.act == :request(party) and asking.day <= day and every other in messages {
-      other.day > day or (other.act != :answer(number) and other.act != :withdrawal(number))
+    asking.act.asks() == party and asking.day <= day and every other in messages {
+      other.day > day or (other.act.answers() != number and other.act != :withdrawal(number))
     }
   }
 }

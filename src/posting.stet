@@ -147,11 +147,14 @@ spec fn is_acceptable(thread: Thread, act: Act, file: SavedFile?, now: Moment) -
 }
 
 spec fn has_room(thread: Thread, act: Act, now: Moment) -> Bool {
-  sent = thread.messages.count(it => it.party == thread.party and it.act is :remark | :request(_))
+  sent = thread.messages.count(it => {
+    it.party == thread.party and it.act is :remark | :request(_) | :answer_with_next(_, _)
+  })
+
   sent < 500
     or act is :answer(_) | :withdrawal(_)
     or (thread.party is not :office
-      and act == :request(:office)
+      and act is :request(:office) | :answer_with_next(_, :office)
       and not has_unanswered_today(thread, now))
 }
 
@@ -159,9 +162,9 @@ spec fn has_room(thread: Thread, act: Act, now: Moment) -> Bool {
 spec fn has_unanswered_today(thread: Thread, now: Moment) -> Bool {
   any number, asking in thread.messages {
     asking.party == thread.party
-      and asking.act == :request(:office)
+      and asking.act is :request(:office) | :answer_with_next(_, :office)
       and asking.day == deadline.today_in(thread.case, thread.messages, now)
-      and every other in thread.messages { other.act != :answer(number) }
+      and every other in thread.messages { other.act.answers() != number }
   }
 }
 
@@ -184,21 +187,24 @@ fn check_kind(file: SavedFile) {
 }
 
 // Each party has their own allowance, so that nobody can fill a thread and silence the others.
-// Ending a request doesn't use it, or a flood of requests would use up the allowance of whoever
-// answered them.
 const messages_per_party = 500
+
+// Just ending a request is free, or a flood of requests would use up the allowance of whoever
+// answered them.
+table uses_allowance(act: Act) -> Bool {
+  :remark or :request(_) or :answer_with_next(_, _) => true
+  :answer(_) or :withdrawal(_)                      => false
+}
 
 fn check_room(thread: Thread, act: Act, now: Moment) {
   claim succeeds == has_room(thread, act, now)
 
-  sent = thread.messages.count(it => it.party == thread.party and it.act.ends() is none)
-  if sent < messages_per_party or act.ends() is not none { return }
+  sent = thread.messages.count(it => it.party == thread.party and uses_allowance(it.act))
+  if sent < messages_per_party or not uses_allowance(act) { return }
 
   // A wait that couldn't be recorded would add no days back. One request a day is enough for that,
   // and keeps a thread from being filled by asking and withdrawing.
-  if thread.party is not :office
-      and act == :request(:office)
-      and not has_asked_office(thread, now) {
+  if thread.party is not :office and act.asks() == :office and not has_asked_office(thread, now) {
     return
   }
 
@@ -217,9 +223,9 @@ fn has_asked_office(thread: Thread, now: Moment) -> Bool {
   today = deadline.today_in(thread.case, thread.messages, now)
   for number, message in thread.messages {
     if message.party == thread.party
-        and message.act == :request(:office)
+        and message.act.asks() == :office
         and message.day == today
-        and thread.messages.all(other => other.act != :answer(number)) {
+        and thread.messages.all(other => other.act.answers() != number) {
       return true
     }
   }
@@ -238,7 +244,7 @@ fn notify(edit tx: Tx, thread: Thread, act: Act) {
 // The one mail, if any, that `party` gets about a new message.
 fn news_for(thread: Thread, act: Act, party: Party) -> News? {
   if party == thread.party { return none }
-  if act == :request(party) { return :asked }
-  if act is :answer(request) and thread.messages[request].party == party { return :answered }
+  if act.asks() == party { return :asked }
+  if act.answers() is some(request) and thread.messages[request].party == party { return :answered }
   none
 }

@@ -6,7 +6,7 @@ import ./account { signed_in }
 import ./main { play }
 import ./opening { open_case }
 import ./people { id_of, invited }
-import ./requests { answer, ask, withdraw }
+import ./requests { answer, answer_with_next, ask, withdraw }
 import ./thread { say }
 
 pub fn pdf(contents: Str) -> calls.Upload<10_000_000> {
@@ -136,5 +136,27 @@ test "a tenant who has sent 500 messages still gets back the days that she waits
     for party in [Party.office, :landlord] {
       expect ask(cast.tia, cast.id, party) fails e and e.message.contains("once a day")
     }
+  })
+}
+
+test "naming someone is one of the 500, and after them she can name the office as she can ask it"
+    with scenarios {
+  set_time_limit(2m)
+  play(() => {
+    cast = open_case()
+    asked = List.filled_by(4, _ => ask(cast.leo, cast.id, :tenant))
+    for _ in 0..499 { say(cast.tia, cast.id, "Any news?") }
+    _ = answer_with_next(cast.tia, cast.id, asked[0], :landlord)
+    expect answer_with_next(cast.tia, cast.id, asked[1], :landlord) fails e
+      and e.message.contains("500 messages")
+
+    today = answer_with_next(cast.tia, cast.id, asked[1], :office)
+    expect answer_with_next(cast.tia, cast.id, asked[2], :office) fails e
+      and e.message.contains("once a day")
+    expect ask(cast.tia, cast.id, :office) fails e and e.message.contains("once a day")
+
+    _ = answer_with_next(cast.cam, cast.id, today, :landlord)
+    _ = answer_with_next(cast.tia, cast.id, asked[2], :office)
+    answer(cast.tia, cast.id, asked[3])
   })
 }

@@ -14,14 +14,14 @@ pub fn check_act(messages: [Message], party: Party, act: Act) {
   // The rules would all hold if everything were refused, so this says exactly what's accepted.
   claim succeeds == is_allowed(messages, party, act)
 
-  if act is :request(to) and not may_ask(party, to) {
+  if act.asks() is some(to) and not may_ask(party, to) {
     fail calls.invalid("Choose one of the other two parties to ask.")
   }
 
   number = act.ends() else return
   asking = messages.get(number) else fail calls.invalid(no_such_request)
-  :request(asked) = asking.act else fail calls.invalid(no_such_request)
-  if act is :answer(_) and party != asked {
+  asked = asking.act.asks() else fail calls.invalid(no_such_request)
+  if act is not :withdrawal(_) and party != asked {
     fail calls.forbidden("Only {asked.phrase} can answer that request.")
   }
 
@@ -35,7 +35,7 @@ pub fn check_act(messages: [Message], party: Party, act: Act) {
   }
 
   if ending_of(messages, number) is some(ending) {
-    how = if messages[ending].act is :answer(_) { "answered" } else { "withdrawn" }
+    how = if messages[ending].act is :withdrawal(_) { "withdrawn" } else { "answered" }
     fail calls.invalid(
       "That request has already been {how}. You can send this as a message instead."
     )
@@ -48,15 +48,21 @@ pub spec fn is_allowed(messages: [Message], party: Party, act: Act) -> Bool {
   match act {
     :remark => true
     :request(to) => to != party or party is :office
-    :answer(number) => is_open(messages, number) and messages[number].act == :request(party)
+    :answer(number) => is_waiting_on(messages, number, party)
+    :answer_with_next(number, next) =>
+      is_waiting_on(messages, number, party) and (next != party or party is :office)
     :withdrawal(number) => is_open(messages, number)
       and messages[number].party == party
-      and not (party is :office and messages[number].act == :request(:office))
+      and not (party is :office and messages[number].act.asks() == :office)
   }
+}
+
+spec fn is_waiting_on(messages: [Message], number: Int, party: Party) -> Bool {
+  is_open(messages, number) and messages[number].act.asks() == party
 }
 
 spec fn is_open(messages: [Message], number: Int) -> Bool {
   0 <= number < messages.size
-    and messages[number].act is :request(_)
+    and messages[number].act.asks() is not none
     and every later in messages { later.act.ends() != number }
 }

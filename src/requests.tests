@@ -16,6 +16,24 @@ pub fn answer(answerer: TestClient, id: Str, request: Int, text: Str = "Here it 
   answerer.send(Server.posting.post(id, :answer(request), posting.MessageText(text)))
 }
 
+// Returns the number of the request that this opens.
+pub fn answer_with_next(
+  answerer: TestClient,
+  id: Str,
+  request: Int,
+  next: Party,
+  text: Str = "Over to you",
+) -> Int {
+  act = Act.answer_with_next(request, next)
+  answerer.send(Server.posting.post(id, act, posting.MessageText(text)))
+  answerer.send(Server.thread.show(id)).messages.size - 1
+}
+
+// The number of each open request, and whom it waits on.
+pub fn open_requests(reader: TestClient, id: Str) -> List<(Int, Party)> {
+  reader.send(Server.thread.show(id)).timeline.open_waits().map(it => (it.request, it.party))
+}
+
 pub fn withdraw(asker: TestClient, id: Str, request: Int) {
   asker.send(Server.posting.post(id, :withdrawal(request), "Never mind"))
 }
@@ -37,6 +55,7 @@ test "a tenant asks the office, which answers, and the tenant asks again"
 
     cam.click("Answer: Book the inspection")
     cam.type("Your message", "We're looking into it")
+    cam.click("Nobody")
     cam.click("Send answer")
     wait(3s)
     expect tia.count(css(".request")) == 0

@@ -134,12 +134,12 @@ pub fn keeps_dates_in_order(before: State, after: State) -> Bool {
 
 pub fn follows_requests(before: State, after: State) -> Bool {
   all_new_messages(before, after, (id, _, message) => {
-    if message.act is :request(to) and not may_ask(message.party, to) { return false }
+    if message.act.asks() is some(to) and not may_ask(message.party, to) { return false }
     number = message.act.ends() else return true
     earlier = before.messages_for(private_rows.read_as(id))
     asking = earlier.get(number) else return false
-    :request(asked) = asking.act else return false
-    ender = if message.act is :answer(_) { asked } else { asking.party }
+    asked = asking.act.asks() else return false
+    ender = if message.act is :withdrawal(_) { asking.party } else { asked }
     message.party == ender and earlier.all(other => other.act.ends() != number)
   })
 }

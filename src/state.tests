@@ -222,8 +222,21 @@ test "a request goes to another party or is a task, and ends once, by its answer
   expect not Party.all.any(party => may(party, :answer(number)) or may(party, :withdrawal(number)))
 }
 
+test "an answer names only someone whom its sender could ask, and is then a request to them" {
+  later: List<(Party, Act)> = [
+    (:office, :answer_with_next(0, :landlord)),
+    (:tenant, :request(:landlord)),
+  ]
+  expect Party.all.all(next => may(:office, :answer_with_next(0, next)))
+  expect not may(:landlord, :answer_with_next(0, :tenant))
+  expect not may(:office, :answer(0), later: later)
+  expect Party.all.filter(party => may(party, :answer(3), later: later)) == [:landlord]
+  expect Party.all.filter(next => may(:landlord, :answer_with_next(4, next), later: later))
+    == [:tenant, :office]
+}
+
 test "nobody withdraws a task" {
-  later: List<(Party, Act)> = [(:office, :request(:office))]
+  later: List<(Party, Act)> = [(:office, each(Act.request(:office), :answer_with_next(0, :office)))]
   expect Party.all.filter(party => may(party, :answer(3), later: later)) == [:office]
   expect not Party.all.any(party => may(party, :withdrawal(3), later: later))
 }

@@ -112,7 +112,7 @@ fn shown_thread(thread: Thread, now: Now, first_unread: Int) -> ShownThread {
 
 fn shown(thread: Thread, number: Int) -> ShownMessage {
   message = thread.messages[number]
-  is_request = message.act is :request(_)
+  is_request = message.act.asks() is not none
   ended_by = if is_request { requests.ending_of(thread.messages, number) } else { none }
   ShownMessage {
     number,

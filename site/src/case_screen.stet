@@ -1,12 +1,11 @@
 // One case, as one of its parties sees it.
 import avatar { Avatar }
 import router
-import ../../share/act { Act }
 import ../../share/outcome { Outcome }
 import ../../share/party { Party }
 import ../../src/thread { ShownThread }
 import ./close_dialog { CloseDialog }
-import ./composer { Composer }
+import ./composer { Composer, Intent, start_answer }
 import ./handover_dialog { HandoverDialog }
 import ./layout { Shell }
 import ./messages { Messages }
@@ -17,7 +16,7 @@ import ../../src/handover
 
 view CaseScreen(id: Text) at "/cases/{id}" in Shell {
   live thread = await Server.thread.show(id)
-  var act = Act.remark
+  var intent = Intent.sending(:remark)
 
   <title>{@thread.address}</title>
   <header>
@@ -42,13 +41,13 @@ view CaseScreen(id: Text) at "/cases/{id}" in Shell {
       <OpenRequests
         thread={@thread}
         on.answer={
-          @act = :answer(value)
+          @intent = start_answer(@thread, value)
           Window.focus("composer")
         }
       />
     }
     <div class="conversation stack">
-      if @thread.outcome is none { <Composer thread={@thread} act={edit @act}/> }
+      if @thread.outcome is none { <Composer thread={@thread} intent={edit @intent}/> }
       <Messages thread={@thread}/>
     </div>
     <People thread={@thread}/>

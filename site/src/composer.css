@@ -3,6 +3,7 @@
 .segmented { flex-wrap: wrap; justify-self: start; max-width: 100% }
 .attach { display: flex; flex-wrap: wrap; gap: .25rem .75rem; align-items: baseline }
 .attach input { width: 15rem; padding: 0; border: 0; background: none; box-shadow: none; font-size: .85rem }
+.next { display: flex; flex-wrap: wrap; gap: .35rem .75rem; align-items: center }
 .send, .answering { display: flex; gap: 1rem; align-items: center; justify-content: space-between }
 .send p { margin: 0; font-size: .85rem }
 .send button, .answering button { flex: none }

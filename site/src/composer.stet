@@ -6,32 +6,54 @@ import ../../share/timeline { Timeline }
 import ../../src/thread { ShownThread }
 import ../../src/posting
 
-pub view Composer(thread: ShownThread, edit act: Act) {
+// What the form is set to send.
+pub type Intent = sending(Act) | answering(request: Int, next: Next)
+pub type Next = undecided | nobody | party(Party)
+
+// The office's work is lost from the count if nobody is next, so its caseworker has to choose that.
+pub fn start_answer(thread: ShownThread, request: Int) -> Intent {
+  :answering(request, if thread.my_party is :office { :undecided } else { :nobody })
+}
+
+// This is none while there's still something to choose.
+fn act_for(intent: Intent) -> Act? {
+  match intent {
+    :sending(act) => act
+    :answering(_, :undecided) => none
+    :answering(request, :nobody) => :answer(request)
+    :answering(request, :party(next)) => :answer_with_next(request, next)
+  }
+}
+
+pub view Composer(thread: ShownThread, edit intent: Intent) {
+  live act = act_for(@intent)
+
   <form
     class="card composer"
     on.submit={
-      await Server.posting.post(thread.id, @act, form)
+      chosen = @act else return
+      await Server.posting.post(thread.id, chosen, form)
       form.reset()
-      @act = :remark
+      @intent = :sending(:remark)
     }
   >
-    if @act is :answer(number) {
+    if @intent is :answering(number, _) {
       <div class="answering">
         <p><strong>"Answering: "</strong> {thread.messages.get(number)?.text else ""}</p>
         <button
           type="button"
           class="ghost icon small"
           aria-label="Send as a message instead"
-          on.click={@act = :remark}
+          on.click={@intent = :sending(:remark)}
         >
           <Icon name={icons.x}/>
         </button>
       </div>
     } else {
       <div class="segmented" role="group" aria-label="What to send">
-        <Choice act={edit @act} choice={:remark}>"Message"</Choice>
+        <Choice intent={edit @intent} choice={:sending(:remark)}>"Message"</Choice>
         for party in Party.all if may_ask(thread.my_party, party) key party {
-          <Choice act={edit @act} choice={:request(party)}>
+          <Choice intent={edit @intent} choice={:sending(:request(party))}>
             if party == thread.my_party { "Office task" } else { "Ask {party.phrase}" }
           </Choice>
         }
@@ -49,32 +71,61 @@ pub view Composer(thread: ShownThread, edit act: Act) {
         <small>"A PDF or photo, up to 10 MB. All three of you can open it."</small>
       </label>
     </div>
+    if @intent is :answering(number, _) {
+      <WhoIsNext thread={thread} request={number} intent={edit @intent}/>
+    }
     <div class="send">
-      <p class="muted">{consequence(@act, thread.timeline)}</p>
-      <button class="primary">
-        match @act {
-          :request(party) if party == thread.my_party => "Record task"
-          :request(_) => "Send request"
-          :answer(_) => "Send answer"
-          else => "Send"
+      <p class="muted">
+        if @act is some(act) { {consequence(act, thread.timeline)} } else { "Choose who's next." }
+      </p>
+      <button class="primary" disabled={@act is none}>
+        match @intent {
+          :sending(:request(party)) if party == thread.my_party => "Record task"
+          :sending(:request(_)) => "Send request"
+          :sending(_) => "Send"
+          :answering(_, _) => "Send answer"
         }
       </button>
     </div>
   </form>
 }
 
-view Choice(edit act: Act, choice: Act, children: view()) {
-  <button type="button" aria-pressed={@act == choice} on.click={@act = choice}>children()</button>
+view WhoIsNext(thread: ShownThread, request: Int, edit intent: Intent) {
+  <div class="next" role="group" aria-label="Who's next?">
+    <strong>"Who's next?"</strong>
+    <div class="segmented">
+      for party in Party.all if may_ask(thread.my_party, party) key party {
+        <Choice intent={edit @intent} choice={:answering(request, :party(party))}>
+          {party.title}
+        </Choice>
+      }
+      <Choice intent={edit @intent} choice={:answering(request, :nobody)}>"Nobody"</Choice>
+    </div>
+  </div>
+}
+
+view Choice(edit intent: Intent, choice: Intent, children: view()) {
+  <button type="button" aria-pressed={@intent == choice} on.click={@intent = choice}>
+    children()
+  </button>
 }
 
 // A plain message doesn't stop the clock, so people are told what theirs will do before it's sent.
 fn consequence(act: Act, timeline: Timeline) -> Text {
   match act {
-    :request(:office) if timeline.is_ahead_of_clock() =>
-      "No days are being counted, so none is added back yet."
-    :request(:office) => "Each day that ends before the office answers is added back."
-    :request(party) => "The wait is {party.phrase}'s until they answer."
+    :request(party) => wait_on(party, timeline)
     :answer(_) => "This ends the wait. If it isn't done yet, send a message instead."
-    else => "A message starts no wait. If you need something, ask for it."
+    :answer_with_next(_, next) =>
+      "This ends the wait, and asks {next.phrase} in the same words. {wait_on(next, timeline)}"
+    :remark | :withdrawal(_) => "A message starts no wait. If you need something, ask for it."
+  }
+}
+
+fn wait_on(party: Party, timeline: Timeline) -> Text {
+  match party {
+    :office if timeline.is_ahead_of_clock() =>
+      "No days are being counted, so none is added back yet."
+    :office => "Each day that ends before the office answers is added back."
+    :tenant | :landlord => "The wait is {party.phrase}'s until they answer."
   }
 }

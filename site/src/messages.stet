@@ -47,14 +47,13 @@ view MessageCard(thread: ShownThread, message: ShownMessage, is_new: Bool) {
         <time datetime="{message.sent_at}">{clock_time(message.sent_at, thread.zone)}</time>
         if is_new { <span class="unread">"New"</span> }
       </div>
-      match message.act {
-        :remark => <p class="text">{message.text}</p>
-        :request(asked) => <Request thread={thread} request={message} asked={asked}/>
-        :answer(number) | :withdrawal(number) => <Ending
-          thread={thread}
-          ending={message}
-          number={number}
-        />
+      if message.act.ends() is some(number) {
+        <Quote thread={thread} reply={message} number={number}/>
+      }
+      if message.act.asks() is some(asked) {
+        <Request thread={thread} request={message} asked={asked}/>
+      } else {
+        <p class="text">{message.text}</p>
       }
       if message.file_name is some(name) {
         <a
@@ -77,9 +76,9 @@ view Request(thread: ShownThread, request: ShownMessage, asked: Party) {
   // An answer may not have settled the matter, and the app can't judge that.
   live may_repeat = request.party == thread.my_party
     and not thread.timeline.is_closed
-    and @ending?.act == :answer(request.number)
+    and @ending?.act.answers() == request.number
     and not thread.messages[request.number + 1..].any(later => {
-      later.act == request.act and later.text == request.text
+      later.act.asks() == asked and later.text == request.text
     })
 
   <div class="asked {asked.name}">
@@ -93,8 +92,8 @@ view Request(thread: ShownThread, request: ShownMessage, asked: Party) {
     <div class="byline">
       <span class="outcome">
         match @ending {
-          some(ended) if ended.act is :answer(_) => "Answered {short_date(ended.day)}"
-          some(ended) => "Withdrawn {short_date(ended.day)}"
+          some(ended) if ended.act is :withdrawal(_) => "Withdrawn {short_date(ended.day)}"
+          some(ended) => "Answered {short_date(ended.day)}"
           none if thread.timeline.is_closed => "Open when the case closed"
           none => "Still open"
         }
@@ -102,7 +101,7 @@ view Request(thread: ShownThread, request: ShownMessage, asked: Party) {
       if @may_repeat {
         <button
           class="link"
-          on.click={await Server.posting.post(thread.id, request.act, request.text)}
+          on.click={await Server.posting.post(thread.id, :request(asked), request.text)}
         >
           "Ask again"
         </button>
@@ -111,19 +110,18 @@ view Request(thread: ShownThread, request: ShownMessage, asked: Party) {
   </div>
 }
 
-// A message that answers or withdraws the request with this number.
-view Ending(thread: ShownThread, ending: ShownMessage, number: Int) {
+// The request with this number, and what `reply` does to it.
+view Quote(thread: ShownThread, reply: ShownMessage, number: Int) {
   live request = thread.messages[number]
 
   <a class="quote" href="#message-{number}">
     <span class="act">
-      if ending.act is :answer(_) {
-        "Answered a {kind_of(@request).name}"
-      } else {
+      if reply.act is :withdrawal(_) {
         "Withdrew a request"
+      } else {
+        "Answered a {kind_of(@request).name}"
       }
     </span>
     {@request.text}
   </a>
-  <p class="text">{ending.text}</p>
 }

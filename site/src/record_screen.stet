@@ -78,7 +78,7 @@ view OpenAtEnd(thread: ShownThread, requests: List<Int>) {
     if requests.is_empty() { <span class="muted">"Nothing"</span> }
     for number in requests key number {
       request = thread.messages[number]
-      if request.act is :request(asked) {
+      if request.act.asks() is some(asked) {
         <p class={asked.name}><strong>"{label_of(request, asked)}: "</strong> {request.text}</p>
       }
     }
