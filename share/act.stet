@@ -8,16 +8,21 @@ pub type Act =
   | answer(request: Int)
   | withdrawal(request: Int)
   | answer_with_next(request: Int, next: Party)
+  // An answer to the office is saved as this. Those that earlier releases saved are plain answers.
+  | answer_for_review(request: Int)
 
 // The party that this starts a wait on, if it starts one.
 pub fn Act.asks(self) -> Party? {
   claim every party: Party {
     (result == party)
-      == (self == :request(party) or (self is :answer_with_next(_, next) and next == party))
+      == (self == :request(party)
+        or (self is :answer_with_next(_, next) and next == party)
+        or (self is :answer_for_review(_) and party is :office))
   }
 
   match self {
     :request(party) | :answer_with_next(_, party) => party
+    :answer_for_review(_) => :office
     :remark | :answer(_) | :withdrawal(_) => none
   }
 }
@@ -26,11 +31,13 @@ pub fn Act.asks(self) -> Party? {
 pub fn Act.answers(self) -> Int? {
   claim every number: Int {
     (result == number)
-      == (self == :answer(number) or any next: Party { self == :answer_with_next(number, next) })
+      == (self == :answer(number)
+        or self == :answer_for_review(number)
+        or any next: Party { self == :answer_with_next(number, next) })
   }
 
   match self {
-    :answer(request) | :answer_with_next(request, _) => request
+    :answer(request) | :answer_with_next(request, _) | :answer_for_review(request) => request
     :remark | :request(_) | :withdrawal(_) => none
   }
 }
@@ -44,12 +51,17 @@ pub fn Act.ends(self) -> Int? {
   if self is :withdrawal(request) { request } else { @answers() }
 }
 
-// A task is a request that the office makes of itself.
-pub type Kind = request | task
+// The office reviews each answer that it asked for. A task is a request that it makes of itself.
+pub type Kind = request | review | task
 
 // The kind of request that this makes when `sender` sends it, if it makes one.
 pub fn Act.kind(self, sender: Party) -> Kind {
+  if self is :answer_for_review(_) { return :review }
   if sender is :office and @asks() == :office { :task } else { :request }
 }
 
 pub fn may_ask(asker: Party, asked: Party) -> Bool { asker != asked or asker is :office }
+
+pub fn opens_review(asker: Party, answerer: Party) -> Bool {
+  asker is :office and answerer is not :office
+}

@@ -122,7 +122,10 @@ fn set_up_case(name: Str) -> Customer {
   tenant.send(Server.posting.post(id, :remark, "My lease", pdf("The lease of {name}")))
   expect landlord.get("/files/{id}/0").status() == 200
   answer(caseworker, id, ask(tenant, id, :office, "A question from {name}"))
-  _ = answer_with_next(landlord, id, ask(tenant, id, :landlord), :office)
+  answer(caseworker, id, answer_with_next(landlord, id, ask(tenant, id, :landlord), :office))
+  papers = ask(caseworker, id, :tenant)
+  tenant.send(Server.posting.post(id, :answer_for_review(papers), "My ID"))
+  answer(caseworker, id, papers + 1)
   withdraw(caseworker, id, ask(caseworker, id, :landlord))
 
   close_case(caseworker, open_for(caseworker, "other-{name}", "landlord-{name}"), :mistake)

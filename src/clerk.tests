@@ -62,6 +62,12 @@ fn Clerk.is_asked(self, party: Party, number: Int) -> Bool {
   @open.any(request => request.number == number and request.to == party)
 }
 
+fn Clerk.is_reviewed(self, number: Int) -> Bool {
+  @open.any(
+    request => request.number == number and request.by is :office and request.to is not :office
+  )
+}
+
 fn Clerk.start_wait(edit self, by: Party, to: Party) {
   @open.push(Request { number: @days.size, by, to, may_be_withdrawn: by != to })
 }
@@ -74,7 +80,9 @@ fn Clerk.file(edit self, by: Party, act: Act) -> Bool {
     :remark => true
     :request(to) => to != by or by is :office
     :answer(number) => @is_asked(by, number)
-    :answer_with_next(number, next) => @is_asked(by, number) and (next != by or by is :office)
+    :answer_with_next(number, next) =>
+      @is_asked(by, number) and (next != by or by is :office) and not @is_reviewed(number)
+    :answer_for_review(number) => @is_asked(by, number) and @is_reviewed(number)
     :withdrawal(number) => @open.any(
       request => request.number == number and request.by == by and request.may_be_withdrawn
     )
@@ -85,7 +93,14 @@ fn Clerk.file(edit self, by: Party, act: Act) -> Bool {
   match act {
     :remark => {}
     :request(to) => @start_wait(by, to)
-    :answer(number) | :withdrawal(number) => @end_wait(number)
+    :withdrawal(number) => @end_wait(number)
+    :answer(number) | :answer_for_review(number) => {
+      if @is_reviewed(number) {
+        @open.push(Request { number: @days.size, by, to: :office, may_be_withdrawn: false })
+      }
+
+      @end_wait(number)
+    }
     :answer_with_next(number, next) => {
       @end_wait(number)
       @start_wait(by, next)

@@ -155,6 +155,7 @@ pub fn play_nine_days() -> Cast {
   stubs = ask(cast.cam, id, :tenant, "Send your pay stubs")
   wait(24h)
   answer(cast.tia, id, stubs)
+  answer(cast.cam, id, stubs + 1)  // The review ends the same day.
   lease = ask(cast.tia, id, :landlord, "Send the lease")
   wait(24h)
   inspection = ask(cast.tia, id, :office, "Book the inspection")
@@ -222,6 +223,7 @@ test "the thread dates each message and each answer, and puts the reader's turn 
       "Answered Mar 6",
       "Answered Mar 5",
       "Answered Mar 5",
+      "Answered Mar 2",
       "Answered Mar 2",
     ]
     expect tab.texts(css(".day-heading"))[..3] == ["Today", "Monday, Mar 8", "Sunday, Mar 7"]

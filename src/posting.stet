@@ -40,7 +40,8 @@ Post is backend_uploads.Change {
         and access.thread(old db, user, @id) returns was
         and is_acceptable(was, @act, file, old tx.now))
 
-    // It's saved at the end of that thread, as it was sent, and no case or other message changes.
+    // It's saved at the end of that thread, as it was sent but for any review that it opens, and no
+    // case or other message changes.
     claim if succeeds {
       access.thread(old db, user, @id) returns was
         and identical(
@@ -72,7 +73,8 @@ Post is backend_uploads.Change {
     thread = access.thread(db, user, @id)
     thread.check_not_closed()
     requests.check_act(thread.messages, thread.party, @act)
-    check_room(thread, @act, tx.now)
+    act = requests.with_review(thread.messages, thread.party, @act)
+    check_room(thread, act, tx.now)
     if file is some(attached) { check_kind(attached) }
 
     message = Message {
@@ -80,13 +82,13 @@ Post is backend_uploads.Change {
       party: thread.party,
       sent_at: max(tx.now, thread.messages.last()?.sent_at else tx.now),
       day: deadline.today_in(thread.case, thread.messages, tx.now),
-      act: @act,
+      act,
       text: @text,
       file,
     }
 
     db.messages.insert((@id, thread.messages.size), Private(@id, message))
-    notify(edit tx, thread, @act)
+    notify(edit tx, thread, act)
   }
 }
 
@@ -152,13 +154,13 @@ spec fn has_room(thread: Thread, act: Act, now: Moment) -> Bool {
   })
 
   sent < 500
-    or act is :answer(_) | :withdrawal(_)
+    or act is :answer(_) | :answer_for_review(_) | :withdrawal(_)
     or (thread.party is not :office
       and act is :request(:office) | :answer_with_next(_, :office)
       and not has_unanswered_today(thread, now))
 }
 
-// This party has asked the office for something today, and it hasn't answered that.
+// This party has asked the office for something today, other than a review, and it hasn't answered.
 spec fn has_unanswered_today(thread: Thread, now: Moment) -> Bool {
   any number, asking in thread.messages {
     asking.party == thread.party
@@ -174,7 +176,11 @@ spec fn as_sent(thread: Thread, post: Post, file: SavedFile?, now: Moment) -> Me
     party: thread.party,
     sent_at: max(now, thread.messages.last()?.sent_at else now),
     day: deadline.today_in(thread.case, thread.messages, now),
-    act: post.act,
+    act: match post.act {
+      :answer(number) if requests.is_answer_to_office(thread.messages, number, thread.party) =>
+        :answer_for_review(number)
+      else => post.act
+    },
     text: post.text,
     file,
   }
@@ -189,11 +195,11 @@ fn check_kind(file: SavedFile) {
 // Each party has their own allowance, so that nobody can fill a thread and silence the others.
 const messages_per_party = 500
 
-// Just ending a request is free, or a flood of requests would use up the allowance of whoever
+// An ending that names nobody is free, or a flood of requests would use up the allowance of whoever
 // answered them.
 table uses_allowance(act: Act) -> Bool {
-  :remark or :request(_) or :answer_with_next(_, _) => true
-  :answer(_) or :withdrawal(_)                      => false
+  :remark or :request(_) or :answer_with_next(_, _)     => true
+  :answer(_) or :answer_for_review(_) or :withdrawal(_) => false
 }
 
 fn check_room(thread: Thread, act: Act, now: Moment) {
@@ -224,6 +230,7 @@ fn has_asked_office(thread: Thread, now: Moment) -> Bool {
   for number, message in thread.messages {
     if message.party == thread.party
         and message.act.asks() == :office
+        and uses_allowance(message.act)
         and message.day == today
         and thread.messages.all(other => other.act.answers() != number) {
       return true

@@ -1,6 +1,6 @@
 // Requests aren't saved by themselves. They're read from the messages, so the two can't disagree.
 import calls
-import ../share/act { Act, may_ask }
+import ../share/act { Act, may_ask, opens_review }
 import ../share/party { Party }
 import ./message { Message }
 
@@ -34,12 +34,28 @@ pub fn check_act(messages: [Message], party: Party, act: Act) {
     fail calls.forbidden("Only {asking.party.phrase} can withdraw that request.")
   }
 
+  is_reviewed = opens_review(asking.party, party)
+  if act is :answer_with_next(_, _) and is_reviewed {
+    fail calls.invalid("The office reviews this answer next, so it can't name anyone.")
+  }
+
+  if act is :answer_for_review(_) and not is_reviewed {
+    fail calls.invalid("Only an answer to the office is reviewed.")
+  }
+
   if ending_of(messages, number) is some(ending) {
     how = if messages[ending].act is :withdrawal(_) { "withdrawn" } else { "answered" }
     fail calls.invalid(
       "That request has already been {how}. You can send this as a message instead."
     )
   }
+}
+
+// What's saved for an act that's allowed. An answer to the office opens its review whatever the
+// page sent, so that nobody has to ask.
+pub fn with_review(messages: [Message], party: Party, act: Act) -> Act {
+  :answer(number) = act else return act
+  if opens_review(messages[number].party, party) { :answer_for_review(number) } else { act }
 }
 
 const no_such_request = "There's no such request in this thread."
@@ -49,12 +65,20 @@ pub spec fn is_allowed(messages: [Message], party: Party, act: Act) -> Bool {
     :remark => true
     :request(to) => to != party or party is :office
     :answer(number) => is_waiting_on(messages, number, party)
-    :answer_with_next(number, next) =>
-      is_waiting_on(messages, number, party) and (next != party or party is :office)
+    :answer_with_next(number, next) => is_waiting_on(messages, number, party)
+      and (next != party or party is :office)
+      and not is_answer_to_office(messages, number, party)
+    :answer_for_review(number) =>
+      is_waiting_on(messages, number, party) and is_answer_to_office(messages, number, party)
     :withdrawal(number) => is_open(messages, number)
       and messages[number].party == party
+      and messages[number].act is not :answer_for_review(_)
       and not (party is :office and messages[number].act.asks() == :office)
   }
+}
+
+pub spec fn is_answer_to_office(messages: [Message], number: Int, party: Party) -> Bool {
+  party is :tenant | :landlord and messages.get(number)?.party == :office
 }
 
 spec fn is_waiting_on(messages: [Message], number: Int, party: Party) -> Bool {

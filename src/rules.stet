@@ -1,7 +1,7 @@
 // The tests behind `State.rules`. Each is given the State before and after a change.
 import server/private_rows
 import server/saved_state { Tx }
-import ../share/act { may_ask }
+import ../share/act { may_ask, opens_review }
 import ./case { Case }
 import ./deadline
 import ./message { Message }
@@ -141,6 +141,15 @@ pub fn follows_requests(before: State, after: State) -> Bool {
     asked = asking.act.asks() else return false
     ender = if message.act is :withdrawal(_) { asking.party } else { asked }
     message.party == ender and earlier.all(other => other.act.ends() != number)
+  })
+}
+
+pub fn reviews_answers(before: State, after: State) -> Bool {
+  all_new_messages(before, after, (id, _, message) => {
+    number = message.act.answers() else return true
+    earlier = before.messages_for(private_rows.read_as(id))
+    earlier.get(number) is some(asking)
+      and (message.act is :answer_for_review(_)) == opens_review(asking.party, message.party)
   })
 }
 

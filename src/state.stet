@@ -227,8 +227,16 @@ pub State is saved_state.Stored {
     )
     proved require kept_requests
 
-    kept_work =
-      tx.keeps_rule("nobody withdraws a task", rules.withdraws_no_office_work(before, after))
+    kept_reviews = tx.keeps_rule(
+      "an answer to the office opens a review, and no other does",
+      rules.reviews_answers(before, after),
+    )
+    proved require kept_reviews
+
+    kept_work = tx.keeps_rule(
+      "nobody withdraws a review or a task",
+      rules.withdraws_no_office_work(before, after),
+    )
     proved require kept_work
   }
 }

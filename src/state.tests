@@ -230,13 +230,27 @@ test "an answer names only someone whom its sender could ask, and is then a requ
   expect Party.all.all(next => may(:office, :answer_with_next(0, next)))
   expect not may(:landlord, :answer_with_next(0, :tenant))
   expect not may(:office, :answer(0), later: later)
-  expect Party.all.filter(party => may(party, :answer(3), later: later)) == [:landlord]
+  expect Party.all.filter(party => may(party, :answer_for_review(3), later: later)) == [:landlord]
   expect Party.all.filter(next => may(:landlord, :answer_with_next(4, next), later: later))
     == [:tenant, :office]
 }
 
-test "nobody withdraws a task" {
-  later: List<(Party, Act)> = [(:office, each(Act.request(:office), :answer_with_next(0, :office)))]
+test "an answer to the office opens a review, and no other does" {
+  party = each(Party.tenant, :landlord)
+  later: List<(Party, Act)> = [(:office, :request(party)), (:office, :request(:office))]
+  expect may(party, :answer_for_review(3), later: later)
+  expect not may(party, each(Act.answer(3), :answer_with_next(3, :office)), later: later)
+  expect not may(:office, :answer_for_review(each(0, 4)), later: later)
+}
+
+test "nobody withdraws a review or a task" {
+  later: List<(Party, Act)> = [
+    each(
+      (Party.office, Act.request(:office)),
+      (:office, :answer_with_next(0, :office)),
+      (:tenant, :answer_for_review(1)),
+    ),
+  ]
   expect Party.all.filter(party => may(party, :answer(3), later: later)) == [:office]
   expect not Party.all.any(party => may(party, :withdrawal(3), later: later))
 }

@@ -1,9 +1,10 @@
 // The form in which a party sends a message, makes a request or answers one.
 import icons { Icon }
-import ../../share/act { Act, may_ask }
+import ../../share/act { Act, may_ask, opens_review }
 import ../../share/party { Party }
 import ../../share/timeline { Timeline }
 import ../../src/thread { ShownThread }
+import ./request_words { words_of }
 import ../../src/posting
 
 // What the form is set to send.
@@ -16,9 +17,11 @@ pub fn start_answer(thread: ShownThread, request: Int) -> Intent {
 }
 
 // This is none while there's still something to choose.
-fn act_for(intent: Intent) -> Act? {
+fn act_for(thread: ShownThread, intent: Intent) -> Act? {
   match intent {
     :sending(act) => act
+    :answering(request, _) if opens_review(thread.messages[request].party, thread.my_party) =>
+      :answer_for_review(request)
     :answering(_, :undecided) => none
     :answering(request, :nobody) => :answer(request)
     :answering(request, :party(next)) => :answer_with_next(request, next)
@@ -26,7 +29,7 @@ fn act_for(intent: Intent) -> Act? {
 }
 
 pub view Composer(thread: ShownThread, edit intent: Intent) {
-  live act = act_for(@intent)
+  live act = act_for(thread, @intent)
 
   <form
     class="card composer"
@@ -39,7 +42,7 @@ pub view Composer(thread: ShownThread, edit intent: Intent) {
   >
     if @intent is :answering(number, _) {
       <div class="answering">
-        <p><strong>"Answering: "</strong> {thread.messages.get(number)?.text else ""}</p>
+        <p><strong>"Answering: "</strong> {words_of(thread, number)}</p>
         <button
           type="button"
           class="ghost icon small"
@@ -71,7 +74,7 @@ pub view Composer(thread: ShownThread, edit intent: Intent) {
         <small>"A PDF or photo, up to 10 MB. All three of you can open it."</small>
       </label>
     </div>
-    if @intent is :answering(number, _) {
+    if @intent is :answering(number, _) and @act is not some(:answer_for_review(_)) {
       <WhoIsNext thread={thread} request={number} intent={edit @intent}/>
     }
     <div class="send">
@@ -117,6 +120,8 @@ fn consequence(act: Act, timeline: Timeline) -> Text {
     :answer(_) => "This ends the wait. If it isn't done yet, send a message instead."
     :answer_with_next(_, next) =>
       "This ends the wait, and asks {next.phrase} in the same words. {wait_on(next, timeline)}"
+    :answer_for_review(_) =>
+      "This ends your wait, and asks the office to review your answer. {wait_on(:office, timeline)}"
     :remark | :withdrawal(_) => "A message starts no wait. If you need something, ask for it."
   }
 }

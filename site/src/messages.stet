@@ -3,7 +3,7 @@ import avatar { Avatar }
 import icons { Icon }
 import ../../share/party { Party }
 import ../../src/thread { ShownMessage, ShownThread }
-import ./request_words { kind_of }
+import ./request_words { kind_of, words_of }
 import ./words { clock_time, short_date, weekday_date }
 import ../../src/posting
 import ../../src/unread
@@ -50,10 +50,12 @@ view MessageCard(thread: ShownThread, message: ShownMessage, is_new: Bool) {
       if message.act.ends() is some(number) {
         <Quote thread={thread} reply={message} number={number}/>
       }
+      // A request has the message's words, unless it's a review.
+      if message.act.asks() is none or kind_of(message) is :review {
+        <p class="text">{message.text}</p>
+      }
       if message.act.asks() is some(asked) {
         <Request thread={thread} request={message} asked={asked}/>
-      } else {
-        <p class="text">{message.text}</p>
       }
       if message.file_name is some(name) {
         <a
@@ -85,10 +87,11 @@ view Request(thread: ShownThread, request: ShownMessage, asked: Party) {
     <span class="act">
       match kind_of(request) {
         :request => "Asked {asked.phrase}"
+        :review => "Opened a review by the office"
         :task => "Recorded a task for the office"
       }
     </span>
-    <p class="text">{request.text}</p>
+    <p class="text">{words_of(thread, request.number)}</p>
     <div class="byline">
       <span class="outcome">
         match @ending {
@@ -112,16 +115,14 @@ view Request(thread: ShownThread, request: ShownMessage, asked: Party) {
 
 // The request with this number, and what `reply` does to it.
 view Quote(thread: ShownThread, reply: ShownMessage, number: Int) {
-  live request = thread.messages[number]
-
   <a class="quote" href="#message-{number}">
     <span class="act">
       if reply.act is :withdrawal(_) {
         "Withdrew a request"
       } else {
-        "Answered a {kind_of(@request).name}"
+        "Answered a {kind_of(thread.messages[number]).name}"
       }
     </span>
-    {@request.text}
+    {words_of(thread, number)}
   </a>
 }

@@ -2,7 +2,7 @@
 import widgets/dialog
 import ../../share/party { Party }
 import ../../src/thread { ShownMessage, ShownThread }
-import ./request_words { kind_of, label_of }
+import ./request_words { kind_of, label_of, words_of }
 import ./words { days, short_date }
 import ../../src/posting
 
@@ -26,6 +26,7 @@ pub view OpenRequests(thread: ShownThread, on.answer: Int) {
 
 view RequestCard(thread: ShownThread, request: ShownMessage, asked: Party, on.answer) {
   live days_open = thread.timeline.today - request.day
+  live words = words_of(thread, request.number)
 
   fn withdraw() {
     is_sure = await dialog.confirm(
@@ -52,15 +53,15 @@ view RequestCard(thread: ShownThread, request: ShownMessage, asked: Party, on.an
       </span>
     </div>
     if kind_of(request) is not :request { <p class="kind">{label_of(request, asked)}</p> }
-    <p class="text">{request.text}</p>
+    <p class="text">{@words}</p>
     <div class="heading">
       <a href="#message-{request.number}">"{request.author}, {short_date(request.day)}"</a>
       if asked == thread.my_party {
-        <button class="small primary" aria-label="Answer: {request.text}" on.click={on.answer()}>
+        <button class="small primary" aria-label="Answer: {@words}" on.click={on.answer()}>
           "Answer"
         </button>
       } else if request.party == thread.my_party and kind_of(request) is :request {
-        <button class="small" aria-label="Withdraw: {request.text}" on.click={await withdraw()}>
+        <button class="small" aria-label="Withdraw: {@words}" on.click={await withdraw()}>
           "Withdraw"
         </button>
       }

@@ -4,7 +4,7 @@ import extra/data_table { column }
 import ../../src/thread { ShownThread }
 import ./day_bar { DayBar, Legend }
 import ./layout { Shell }
-import ./request_words { label_of }
+import ./request_words { label_of, words_of }
 import ./standing { ClockNotice, Figures }
 import ./stretches { Stretch, stretches_of }
 import ./words { days, full_date, short_date }
@@ -79,7 +79,9 @@ view OpenAtEnd(thread: ShownThread, requests: List<Int>) {
     for number in requests key number {
       request = thread.messages[number]
       if request.act.asks() is some(asked) {
-        <p class={asked.name}><strong>"{label_of(request, asked)}: "</strong> {request.text}</p>
+        <p class={asked.name}>
+          <strong>"{label_of(request, asked)}: "</strong> {words_of(thread, number)}
+        </p>
       }
     }
   </div>

@@ -1,7 +1,7 @@
 // What a request is called, which is the same on every screen.
 import ../../share/act { Kind }
 import ../../share/party { Party }
-import ../../src/thread { ShownMessage }
+import ../../src/thread { ShownMessage, ShownThread }
 
 pub fn kind_of(request: ShownMessage) -> Kind { request.act.kind(request.party) }
 
@@ -9,6 +9,17 @@ pub fn kind_of(request: ShownMessage) -> Kind { request.act.kind(request.party) 
 pub fn label_of(request: ShownMessage, asked: Party) -> Text {
   match kind_of(request) {
     :request => "To {asked.phrase}"
+    :review => "Review by the office"
     :task => "Task for the office"
+  }
+}
+
+// A review goes by the words of the request that was answered.
+pub fn words_of(thread: ShownThread, number: Int) -> Text {
+  request = thread.messages[number]
+  if request.act is :answer_for_review(answered) {
+    thread.messages[answered].text
+  } else {
+    request.text
   }
 }

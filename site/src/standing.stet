@@ -3,7 +3,7 @@ import icons { Icon }
 import ../../share/timeline { Timeline }
 import ../../src/thread { ShownThread }
 import ./day_bar { DayBar, Legend }
-import ./request_words { label_of }
+import ./request_words { label_of, words_of }
 import ./words { day_story, days, full_date, short_date, time_left, weekday_date }
 
 pub view Standing(thread: ShownThread) {
@@ -108,7 +108,7 @@ view DayDetail(thread: ShownThread, day: Int, on.pick: Int) {
           key wait.request {
         <a class="reason {wait.party.name}" href="#message-{wait.request}">
           <strong>"{label_of(thread.messages[wait.request], wait.party)}: "</strong>
-          {thread.messages[wait.request].text}
+          {words_of(thread, wait.request)}
         </a>
       }
     </div>
