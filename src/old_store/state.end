@@ -1,0 +1,2 @@
+
+3281967407 10515 7 4 9223
