@@ -1,3 +1,4 @@
+import ./calendar { Day }
 import ./party { Party }
 
 // What a message does. `request` is the number of the message that asked. An answer that opens a
@@ -10,6 +11,7 @@ pub type Act =
   | answer_with_next(request: Int, next: Party)
   // An answer to the office is saved as this. Those that earlier releases saved are plain answers.
   | answer_for_review(request: Int)
+  | promise(request: Int, day: Day)
 
 // The party that this starts a wait on, if it starts one.
 pub fn Act.asks(self) -> Party? {
@@ -23,7 +25,7 @@ pub fn Act.asks(self) -> Party? {
   match self {
     :request(party) | :answer_with_next(_, party) => party
     :answer_for_review(_) => :office
-    :remark | :answer(_) | :withdrawal(_) => none
+    :remark | :answer(_) | :withdrawal(_) | :promise(_, _) => none
   }
 }
 
@@ -38,7 +40,7 @@ pub fn Act.answers(self) -> Int? {
 
   match self {
     :answer(request) | :answer_with_next(request, _) | :answer_for_review(request) => request
-    :remark | :request(_) | :withdrawal(_) => none
+    :remark | :request(_) | :withdrawal(_) | :promise(_, _) => none
   }
 }
 
@@ -50,6 +52,14 @@ pub fn Act.ends(self) -> Int? {
 
   if self is :withdrawal(request) { request } else { @answers() }
 }
+
+// The number of the request that this ends or promises.
+pub fn Act.replies_to(self) -> Int? {
+  if self is :promise(request, _) { request } else { @ends() }
+}
+
+// How far past a case's today a promise can be.
+pub const most_days_promised = 366
 
 // The office reviews each answer that it asked for. A task is a request that it makes of itself.
 pub type Kind = request | review | task

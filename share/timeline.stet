@@ -11,6 +11,9 @@ pub fn Wait.is_open_at_end_of(self, day: Int) -> Bool {
   @asked_on <= day and not (@ended_on is some(ended_on) and ended_on <= day)
 }
 
+// Whoever was asked has promised this request for this day. It plays no part in any count.
+pub data Promise { request: Int, day: Day }
+
 // Every day from `first_day` up to `today` has ended. Today hasn't, so it doesn't count yet. In a
 // closed case, `today` stays at the day on which it was closed.
 pub data Timeline {
@@ -18,6 +21,7 @@ pub data Timeline {
   today: Day,
   original_deadline: Day,
   waits: List<Wait>,
+  promises: List<Promise> = [],  // oldest first
   is_closed: Bool = false,
   // How far an open case's `today` is ahead of the server's clock. No day ends until that's 0.
   days_ahead: Int = 0,
@@ -34,6 +38,17 @@ pub fn Timeline.open_waits(self) -> List<Wait> {
 // How many days ago the oldest open request to `party` was made, or none if there isn't one.
 pub fn Timeline.longest_open_wait(self, party: Party) -> Int? {
   @open_waits().filter(wait => wait.party == party).map(wait => Int(@today) - wait.asked_on).max()
+}
+
+// A later promise replaces an earlier one.
+pub fn Timeline.promised_for(self, request: Int) -> Day? {
+  @promises.last_where(promise => promise.request == request)?.day
+}
+
+// For an open request. It's none until the day after the one that was promised.
+pub fn Timeline.days_overdue(self, request: Int) -> Int? {
+  day = try @promised_for(request)
+  if day < @today { Int(@today) - day } else { none }
 }
 
 // For today, this says who will have been waited on if nothing changes before midnight.

@@ -11,7 +11,7 @@ import ./office
 import ./opening { NewCase, date, new_case, open_case }
 import ./people { invited }
 import ./posting { pdf }
-import ./requests { answer, answer_with_next, ask, withdraw }
+import ./requests { answer, answer_with_next, ask, promise, withdraw }
 import ./thread
 import ./unread
 
@@ -125,6 +125,7 @@ fn set_up_case(name: Str) -> Customer {
   answer(caseworker, id, answer_with_next(landlord, id, ask(tenant, id, :landlord), :office))
   papers = ask(caseworker, id, :tenant)
   tenant.send(Server.posting.post(id, :answer_for_review(papers), "My ID"))
+  promise(caseworker, id, papers + 1, "2027-03-20")
   answer(caseworker, id, papers + 1)
   withdraw(caseworker, id, ask(caseworker, id, :landlord))
 

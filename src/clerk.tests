@@ -3,7 +3,7 @@
 import calls { Seen }
 import server/scenarios { TestClient, kill, start }
 import ../share/act { Act }
-import ../share/calendar { Zone }
+import ../share/calendar { Day, Zone }
 import ../share/outcome { Outcome }
 import ../share/party { Party }
 import ./cases
@@ -16,14 +16,16 @@ import ./posting
 import ./thread
 
 type Few = Int where 0 <= it <= 3
+type DaysAhead = Int where -1 <= it <= 3 or 365 <= it <= 367
 type Hours = Int where -48 <= it <= 72
 
-// An answer or a withdrawal picks one of the first messages, whether or not it's an open request.
+// A reply picks one of the first messages, whether or not it's an open request.
 type Step =
   | says(Party)
   | asks(by: Party, to: Party)
   | answers(by: Party, request: Few)
   | passes_on(by: Party, request: Few, next: Party)
+  | promises(by: Party, request: Few, ahead: DaysAhead)
   | withdraws(by: Party, request: Few)
   | clock_moves(Hours)
   | office_moves(Zone)
@@ -32,10 +34,11 @@ type Step =
 
 type Steps = List<Step> where it.size <= 14
 
-data Request { number: Int, by: Party, to: Party, may_be_withdrawn: Bool }
+data Request { number: Int, by: Party, to: Party, may_be_withdrawn: Bool, promised: Int? = none }
 
 // Days count from the case's first, and the voucher ran to day 1.
 type Clerk {
+  first_day: Int,
   // Hours on the server's clock since the first day began.
   hour: Int = 12,
   // The days of the messages, and the days before the last of them that were added back.
@@ -83,6 +86,7 @@ fn Clerk.file(edit self, by: Party, act: Act) -> Bool {
     :answer_with_next(number, next) =>
       @is_asked(by, number) and (next != by or by is :office) and not @is_reviewed(number)
     :answer_for_review(number) => @is_asked(by, number) and @is_reviewed(number)
+    :promise(number, day) => @is_asked(by, number) and 0 <= day - @first_day - @today() <= 366
     :withdrawal(number) => @open.any(
       request => request.number == number and request.by == by and request.may_be_withdrawn
     )
@@ -94,6 +98,11 @@ fn Clerk.file(edit self, by: Party, act: Act) -> Bool {
     :remark => {}
     :request(to) => @start_wait(by, to)
     :withdrawal(number) => @end_wait(number)
+    :promise(number, day) => {
+      for edit request in @open {
+        if request.number == number { request.promised = day }
+      }
+    }
     :answer(number) | :answer_for_review(number) => {
       if @is_reviewed(number) {
         @open.push(Request { number: @days.size, by, to: :office, may_be_withdrawn: false })
@@ -140,7 +149,7 @@ test "the server agrees with a clerk, whatever the clock and the office's zone d
   set_time_limit(5m)
   play(() => {
     first_day = day_of("2027-03-20")
-    var clerk = Clerk {}
+    var clerk = Clerk { first_day }
     set_clock(start_of(first_day, zone) + 1h * clerk.hour + 30m)
     choose_zone(zone)
     cast = open_case(deadline: "2027-03-21")
@@ -153,6 +162,10 @@ test "the server agrees with a clerk, whatever the clock and the office's zone d
         :answers(by, request) => post(cast, edit clerk, by, :answer(request))
         :passes_on(by, request, next) =>
           post(cast, edit clerk, by, :answer_with_next(request, next))
+        :promises(by, request, ahead) => {
+          day = Day(first_day + clerk.today() + ahead)
+          post(cast, edit clerk, by, :promise(request, day))
+        }
         :withdraws(by, request) => post(cast, edit clerk, by, :withdrawal(request))
         :clock_moves(hours) => {
           // This stops short of the change to summer time, and of the end of a session.
@@ -180,6 +193,10 @@ test "the server agrees with a clerk, whatever the clock and the office's zone d
           .filter(it => it.ended_on is none)
           .map(it => (it.request, it.party))
         == clerk.open.map(it => (it.number, it.to))
+      for request in clerk.open {
+        expect shown.timeline.promised_for(request.number).map(day => Int(day)) == request.promised
+      }
+
       listed = cast.leo.send(Server.cases.mine(clerk.closed_on is not none))
       expect listed.map(it => copy it.timeline) == [shown.timeline]
     }

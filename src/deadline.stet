@@ -1,7 +1,7 @@
 // Reads a case's timeline from its messages.
 import ../share/calendar { Day }
 import ../share/party { Party }
-import ../share/timeline { Timeline, Wait }
+import ../share/timeline { Promise, Timeline, Wait }
 import ./case { Case }
 import ./message { Message }
 import ./office_time { day_at }
@@ -50,6 +50,7 @@ pub fn timeline_of(case: Case, messages: [Message], today: Day) -> Timeline {
     today: case.closing?.day else today,
     original_deadline: case.original_deadline,
     waits: waits_in(messages),
+    promises: promises_in(messages),
     is_closed: case.closing is not none,
   }
 }
@@ -123,6 +124,13 @@ fn waits_in(messages: [Message]) -> List<Wait> {
   }
 
   waits
+}
+
+fn promises_in(messages: [Message]) -> List<Promise> {
+  messages.filter_map(message => {
+    :promise(request, day) = message.act else return none
+    Promise { request, day }
+  })
 }
 
 fn ended_on(messages: [Message], request: Int) -> Day? {

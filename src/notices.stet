@@ -16,6 +16,7 @@ pub table News | subject: Str {
   answered     | "Your request has been answered"
   handed_over  | "You've been handed a voucher case"
   closed       | "Your voucher case has been closed"
+  promised     | "Your request has been promised for a date"
 }
 
 data Notice { recipient_id: Text, case_id: Text, news: News }

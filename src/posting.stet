@@ -3,7 +3,8 @@ import calls
 import server/backend { After, Tx, User }
 import server/backend_uploads { SavedFile }
 import server/private_rows { Private }
-import ../share/act { Act }
+import ../share/act { Act, most_days_promised }
+import ../share/calendar { Day }
 import ../share/party { Party }
 import ./access { Thread }
 import ./deadline
@@ -74,6 +75,8 @@ Post is backend_uploads.Change {
     thread.check_not_closed()
     requests.check_act(thread.messages, thread.party, @act)
     act = requests.with_review(thread.messages, thread.party, @act)
+    today = deadline.today_in(thread.case, thread.messages, tx.now)
+    if act is :promise(_, day) { check_promised_day(day, today) }
     check_room(thread, act, tx.now)
     if file is some(attached) { check_kind(attached) }
 
@@ -81,7 +84,7 @@ Post is backend_uploads.Change {
       author: thread.case.person(thread.party),
       party: thread.party,
       sent_at: max(tx.now, thread.messages.last()?.sent_at else tx.now),
-      day: deadline.today_in(thread.case, thread.messages, tx.now),
+      day: today,
       act,
       text: @text,
       file,
@@ -142,6 +145,9 @@ proof fn adds_one(
 spec fn is_acceptable(thread: Thread, act: Act, file: SavedFile?, now: Moment) -> Bool {
   thread.case.closing is none
     and requests.is_allowed(thread.messages, thread.party, act)
+    and (if act is :promise(_, day) {
+      0 <= day - deadline.today_in(thread.case, thread.messages, now) <= 366
+    })
     and has_room(thread, act, now)
     and if file is some(attached) {
       attached.is_picture() or attached.media_type == "application/pdf"
@@ -150,7 +156,8 @@ spec fn is_acceptable(thread: Thread, act: Act, file: SavedFile?, now: Moment) -
 
 spec fn has_room(thread: Thread, act: Act, now: Moment) -> Bool {
   sent = thread.messages.count(it => {
-    it.party == thread.party and it.act is :remark | :request(_) | :answer_with_next(_, _)
+    it.party == thread.party
+      and it.act is :remark | :request(_) | :answer_with_next(_, _) | :promise(_, _)
   })
 
   sent < 500
@@ -186,6 +193,12 @@ spec fn as_sent(thread: Thread, post: Post, file: SavedFile?, now: Moment) -> Me
   }
 }
 
+fn check_promised_day(day: Day, today: Day) {
+  if not (today <= day <= today + most_days_promised) {
+    fail calls.invalid("Choose a date from today to {most_days_promised} days from now.")
+  }
+}
+
 fn check_kind(file: SavedFile) {
   if not file.is_picture() and file.media_type != "application/pdf" {
     fail calls.invalid("Choose a PDF, or a JPEG or PNG photo.", field: "file")
@@ -198,8 +211,8 @@ const messages_per_party = 500
 // An ending that names nobody is free, or a flood of requests would use up the allowance of whoever
 // answered them.
 table uses_allowance(act: Act) -> Bool {
-  :remark or :request(_) or :answer_with_next(_, _)     => true
-  :answer(_) or :answer_for_review(_) or :withdrawal(_) => false
+  :remark or :request(_) or :answer_with_next(_, _) or :promise(_, _) => true
+  :answer(_) or :answer_for_review(_) or :withdrawal(_)               => false
 }
 
 fn check_room(thread: Thread, act: Act, now: Moment) {
@@ -252,6 +265,6 @@ fn notify(edit tx: Tx, thread: Thread, act: Act) {
 fn news_for(thread: Thread, act: Act, party: Party) -> News? {
   if party == thread.party { return none }
   if act.asks() == party { return :asked }
-  if act.answers() is some(request) and thread.messages[request].party == party { return :answered }
-  none
+  if act is :withdrawal(_) or thread.messages[try act.replies_to()].party != party { return none }
+  if act is :promise(_, _) { :promised } else { :answered }
 }

@@ -18,11 +18,12 @@ pub fn check_act(messages: [Message], party: Party, act: Act) {
     fail calls.invalid("Choose one of the other two parties to ask.")
   }
 
-  number = act.ends() else return
+  number = act.replies_to() else return
   asking = messages.get(number) else fail calls.invalid(no_such_request)
   asked = asking.act.asks() else fail calls.invalid(no_such_request)
   if act is not :withdrawal(_) and party != asked {
-    fail calls.forbidden("Only {asked.phrase} can answer that request.")
+    verb = if act is :promise(_, _) { "promise" } else { "answer" }
+    fail calls.forbidden("Only {asked.phrase} can {verb} that request.")
   }
 
   kind = asking.act.kind(asking.party)
@@ -64,7 +65,7 @@ pub spec fn is_allowed(messages: [Message], party: Party, act: Act) -> Bool {
   match act {
     :remark => true
     :request(to) => to != party or party is :office
-    :answer(number) => is_waiting_on(messages, number, party)
+    :answer(number) | :promise(number, _) => is_waiting_on(messages, number, party)
     :answer_with_next(number, next) => is_waiting_on(messages, number, party)
       and (next != party or party is :office)
       and not is_answer_to_office(messages, number, party)

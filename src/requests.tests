@@ -2,6 +2,7 @@ import tasks
 import test_tabs { css, wait }
 import server/scenarios { TestClient }
 import ./main { play }
+import ./office_time { day_of }
 import ./opening { open_case }
 import ./thread { say }
 import ./posting
@@ -27,6 +28,10 @@ pub fn answer_with_next(
   act = Act.answer_with_next(request, next)
   answerer.send(Server.posting.post(id, act, posting.MessageText(text)))
   answerer.send(Server.thread.show(id)).messages.size - 1
+}
+
+pub fn promise(promiser: TestClient, id: Str, request: Int, date: Str) {
+  promiser.send(Server.posting.post(id, :promise(request, day_of(date)), "It's booked"))
 }
 
 // The number of each open request, and whom it waits on.

@@ -161,6 +161,16 @@ pub fn withdraws_no_office_work(before: State, after: State) -> Bool {
   })
 }
 
+pub fn promises_open_requests(before: State, after: State) -> Bool {
+  all_new_messages(before, after, (id, _, message) => {
+    :promise(number, day) = message.act else return true
+    earlier = before.messages_for(private_rows.read_as(id))
+    earlier.get(number)?.act.asks() == message.party
+      and earlier.all(other => other.act.ends() != number)
+      and message.day <= day <= message.day + 366
+  })
+}
+
 // Tests each message that a change writes, with its case's id and the case as it was before.
 fn all_new_messages(before: State, after: State, holds: fn(Str, Case, Message) -> Bool) -> Bool {
   after.messages.all_changes(before.messages, (key, _, new_row) => {

@@ -238,5 +238,11 @@ pub State is saved_state.Stored {
       rules.withdraws_no_office_work(before, after),
     )
     proved require kept_work
+
+    kept_promises = tx.keeps_rule(
+      "only whoever was asked promises an open request, for a day within 366",
+      rules.promises_open_requests(before, after),
+    )
+    proved require kept_promises
   }
 }

@@ -255,6 +255,13 @@ test "nobody withdraws a review or a task" {
   expect not Party.all.any(party => may(party, :withdrawal(3), later: later))
 }
 
+test "only whoever was asked promises an open request, for a day within 366" {
+  expect Party.all.filter(party => may(party, :promise(0, 10))) == [:office]
+  expect [9, 10, 376, 377].filter(day => may(:office, :promise(0, Day(day)))) == [10, 376]
+  expect not Party.all.any(party => may(party, :promise(each(1, 2, 3), 10)))
+  expect may(:office, :answer(0), later: [(:office, :promise(0, 10))])
+}
+
 fn closed(case: Case, outcome: Outcome, day: Day = 10) -> Case {
   Case { ..case, closing: Closing { outcome, day } }
 }

@@ -4,6 +4,7 @@
 .attach { display: flex; flex-wrap: wrap; gap: .25rem .75rem; align-items: baseline }
 .attach input { width: 15rem; padding: 0; border: 0; background: none; box-shadow: none; font-size: .85rem }
 .next { display: flex; flex-wrap: wrap; gap: .35rem .75rem; align-items: center }
+.next input { width: auto }
 .send, .answering { display: flex; gap: 1rem; align-items: center; justify-content: space-between }
 .send p { margin: 0; font-size: .85rem }
 .send button, .answering button { flex: none }

@@ -1,14 +1,16 @@
-// The form in which a party sends a message, makes a request or answers one.
+// The form in which a party sends a message, makes a request, or answers or promises one.
 import icons { Icon }
-import ../../share/act { Act, may_ask, opens_review }
+import time
+import ../../share/act { Act, may_ask, most_days_promised, opens_review }
 import ../../share/party { Party }
 import ../../share/timeline { Timeline }
 import ../../src/thread { ShownThread }
 import ./request_words { words_of }
+import ./words { date_of }
 import ../../src/posting
 
 // What the form is set to send.
-pub type Intent = sending(Act) | answering(request: Int, next: Next)
+pub type Intent = sending(Act) | answering(request: Int, next: Next) | promising(request: Int)
 pub type Next = undecided | nobody | party(Party)
 
 // The office's work is lost from the count if nobody is next, so its caseworker has to choose that.
@@ -17,7 +19,7 @@ pub fn start_answer(thread: ShownThread, request: Int) -> Intent {
 }
 
 // This is none while there's still something to choose.
-fn act_for(thread: ShownThread, intent: Intent) -> Act? {
+fn act_for(thread: ShownThread, intent: Intent, date: time.Date?) -> Act? {
   match intent {
     :sending(act) => act
     :answering(request, _) if opens_review(thread.messages[request].party, thread.my_party) =>
@@ -25,11 +27,13 @@ fn act_for(thread: ShownThread, intent: Intent) -> Act? {
     :answering(_, :undecided) => none
     :answering(request, :nobody) => :answer(request)
     :answering(request, :party(next)) => :answer_with_next(request, next)
+    :promising(request) => :promise(request, (try date).day_number())
   }
 }
 
 pub view Composer(thread: ShownThread, edit intent: Intent) {
-  live act = act_for(thread, @intent)
+  var date: time.Date? = none
+  live act = act_for(thread, @intent, @date)
 
   <form
     class="card composer"
@@ -37,10 +41,11 @@ pub view Composer(thread: ShownThread, edit intent: Intent) {
       chosen = @act else return
       await Server.posting.post(thread.id, chosen, form)
       form.reset()
+      @date = none
       @intent = :sending(:remark)
     }
   >
-    if @intent is :answering(number, _) {
+    if @intent is :answering(number, _) | :promising(number) {
       <div class="answering">
         <p><strong>"Answering: "</strong> {words_of(thread, number)}</p>
         <button
@@ -51,6 +56,15 @@ pub view Composer(thread: ShownThread, edit intent: Intent) {
         >
           <Icon name={icons.x}/>
         </button>
+      </div>
+      <div class="segmented" role="group" aria-label="Is it done?">
+        <Choice
+          intent={edit @intent}
+          choice={if @intent is :promising(_) { start_answer(thread, number) } else { @intent }}
+        >
+          "It's done"
+        </Choice>
+        <Choice intent={edit @intent} choice={:promising(number)}>"Promise a date"</Choice>
       </div>
     } else {
       <div class="segmented" role="group" aria-label="What to send">
@@ -77,9 +91,26 @@ pub view Composer(thread: ShownThread, edit intent: Intent) {
     if @intent is :answering(number, _) and @act is not some(:answer_for_review(_)) {
       <WhoIsNext thread={thread} request={number} intent={edit @intent}/>
     }
+    if @intent is :promising(_) {
+      <div>
+        <label class="next">
+          <strong>"Promised for"</strong>
+          <input
+            type="date"
+            value={edit @date}
+            min="{date_of(thread.timeline.today)}"
+            max="{date_of(thread.timeline.today + most_days_promised)}"
+          />
+        </label>
+      </div>
+    }
     <div class="send">
       <p class="muted">
-        if @act is some(act) { {consequence(act, thread.timeline)} } else { "Choose who's next." }
+        match @act {
+          some(act) => "{consequence(act, thread.timeline)}"
+          none if @intent is :promising(_) => "Choose a date."
+          none => "Choose who's next."
+        }
       </p>
       <button class="primary" disabled={@act is none}>
         match @intent {
@@ -87,6 +118,7 @@ pub view Composer(thread: ShownThread, edit intent: Intent) {
           :sending(:request(_)) => "Send request"
           :sending(_) => "Send"
           :answering(_, _) => "Send answer"
+          :promising(_) => "Send promise"
         }
       </button>
     </div>
@@ -117,11 +149,12 @@ view Choice(edit intent: Intent, choice: Intent, children: view()) {
 fn consequence(act: Act, timeline: Timeline) -> Text {
   match act {
     :request(party) => wait_on(party, timeline)
-    :answer(_) => "This ends the wait. If it isn't done yet, send a message instead."
+    :answer(_) => "This ends the wait. If it isn't done yet, promise a date instead."
     :answer_with_next(_, next) =>
       "This ends the wait, and asks {next.phrase} in the same words. {wait_on(next, timeline)}"
     :answer_for_review(_) =>
       "This ends your wait, and asks the office to review your answer. {wait_on(:office, timeline)}"
+    :promise(_, _) => "The request stays open, and the wait goes on. All three of you see the date."
     :remark | :withdrawal(_) => "A message starts no wait. If you need something, ask for it."
   }
 }

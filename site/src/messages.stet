@@ -4,7 +4,7 @@ import icons { Icon }
 import ../../share/party { Party }
 import ../../src/thread { ShownMessage, ShownThread }
 import ./request_words { kind_of, words_of }
-import ./words { clock_time, short_date, weekday_date }
+import ./words { clock_time, promised_for, short_date, weekday_date }
 import ../../src/posting
 import ../../src/unread
 
@@ -47,7 +47,7 @@ view MessageCard(thread: ShownThread, message: ShownMessage, is_new: Bool) {
         <time datetime="{message.sent_at}">{clock_time(message.sent_at, thread.zone)}</time>
         if is_new { <span class="unread">"New"</span> }
       </div>
-      if message.act.ends() is some(number) {
+      if message.act.replies_to() is some(number) {
         <Quote thread={thread} reply={message} number={number}/>
       }
       // A request has the message's words, unless it's a review.
@@ -117,10 +117,10 @@ view Request(thread: ShownThread, request: ShownMessage, asked: Party) {
 view Quote(thread: ShownThread, reply: ShownMessage, number: Int) {
   <a class="quote" href="#message-{number}">
     <span class="act">
-      if reply.act is :withdrawal(_) {
-        "Withdrew a request"
-      } else {
-        "Answered a {kind_of(thread.messages[number]).name}"
+      match reply.act {
+        :withdrawal(_) => "Withdrew a request"
+        :promise(_, day) => "{promised_for(day, thread.timeline.today)}"
+        else => "Answered a {kind_of(thread.messages[number]).name}"
       }
     </span>
     {words_of(thread, number)}

@@ -11,6 +11,7 @@ aside { --gap: .75rem }
 h3, .age { margin: 0; color: var(--party-text); font: 700 .85rem var(--font-sans) }
 .request > * { margin: 0 }
 .kind { color: var(--muted-foreground); font-size: .8rem; font-weight: 600 }
+.promise { flex-wrap: wrap; row-gap: .2rem; font-size: .85rem; font-weight: 600 }
 .text {
   display: -webkit-box;
   margin: 0;

@@ -3,7 +3,7 @@ import widgets/dialog
 import ../../share/party { Party }
 import ../../src/thread { ShownMessage, ShownThread }
 import ./request_words { kind_of, label_of, words_of }
-import ./words { days, short_date }
+import ./words { days, promised_for, short_date }
 import ../../src/posting
 
 // `on.answer` is given the number of the request that the reader wants to answer.
@@ -54,6 +54,14 @@ view RequestCard(thread: ShownThread, request: ShownMessage, asked: Party, on.an
     </div>
     if kind_of(request) is not :request { <p class="kind">{label_of(request, asked)}</p> }
     <p class="text">{@words}</p>
+    if thread.timeline.promised_for(request.number) is some(day) {
+      <p class="heading promise">
+        <span>{promised_for(day, thread.timeline.today)}</span>
+        if thread.timeline.days_overdue(request.number) is some(count) {
+          <span class="badge danger">"{days(count)} overdue"</span>
+        }
+      </p>
+    }
     <div class="heading">
       <a href="#message-{request.number}">"{request.author}, {short_date(request.day)}"</a>
       if asked == thread.my_party {

@@ -5,7 +5,7 @@ import ../../share/calendar { Day, Zone }
 import ../../share/party { Party }
 import ../../share/timeline { Timeline }
 
-fn date_of(day: Int) -> time.Date { time.Date.from_day_number(Day(day)) }
+pub fn date_of(day: Int) -> time.Date { time.Date.from_day_number(Day(day)) }
 
 // As in "Mar 4".
 pub fn short_date(day: Int) -> Text { locale.date(date_of(day), :month_and_day) }
@@ -21,6 +21,12 @@ pub fn clock_time(moment: Moment, zone: Zone) -> Text {
 }
 
 pub fn days(count: Int) -> Text { count.with_noun("day", "days") }
+
+// A promise can be for a year from now, which mustn't read as tomorrow.
+pub fn promised_for(day: Int, today: Int) -> Text {
+  is_this_year = date_of(day).year == date_of(today).year
+  "Promised for {if is_this_year { short_date(day) } else { full_date(day) }}"
+}
 
 pub fn time_left(timeline: Timeline) -> Text {
   left = timeline.days_to_last_day()

@@ -1,0 +1,120 @@
+// Dates that are promised for open requests.
+import test_tabs { css }
+import server/scenarios { checkpoint }
+import ../share/party { Party }
+import ./deadline { deadline_of }
+import ./main { play }
+import ./notices { mail_to }
+import ./office_time { wait_until_march }
+import ./opening { Cast, open_case }
+import ./requests { answer, answer_with_next, ask, open_requests, promise }
+import ./thread { say }
+
+// What the open requests say of their promises, which all three have to agree on.
+fn promised(cast: Cast) -> List<Text> {
+  seen = [copy cast.tia, copy cast.leo, copy cast.cam].map(party => {
+    tab = party.open_tab("/cases/{cast.id}")
+    texts = tab.texts(css(".request .promise span"))
+    tab.close()
+    texts
+  })
+
+  expect seen[1] == seen[0] and seen[2] == seen[0]
+  seen[0]
+}
+
+test "a promise is shown until it's replaced, is overdue from the next day, and moves no day"
+    with scenarios, test_tabs {
+  set_time_limit(2m)
+  play(() => {
+    cast = open_case()
+    request = ask(cast.tia, cast.id, :office, "Book the inspection")
+    wait_until_march(2)
+    since = checkpoint()
+    promise(cast.cam, cast.id, request, "2027-03-05")
+    wait_until_march(5, 23h + 50m)
+    expect mail_to("Tia", since) == ["Your request has been promised for a date"]
+    expect since.outgoing_calls("MAIL").size == 1
+    expect promised(cast) == ["Promised for Mar 5"]
+    wait_until_march(6, 1m)
+    expect promised(cast) == ["Promised for Mar 5", "1 day overdue"]
+    wait_until_march(7)
+    expect promised(cast) == ["Promised for Mar 5", "2 days overdue"]
+
+    for date in ["2027-03-06", "2028-03-08"] {
+      expect promise(cast.cam, cast.id, request, date) fails e
+        and e.message == "Choose a date from today to 366 days from now."
+    }
+
+    for other in [copy cast.tia, copy cast.leo] {
+      expect promise(other, cast.id, request, "2027-03-10") fails e
+        and e.message == "Only the office can promise that request."
+    }
+
+    promise(cast.cam, cast.id, request, "2027-03-10")
+    expect promised(cast) == ["Promised for Mar 10"]
+    wait_until_march(9)
+    answer(cast.cam, cast.id, request)
+    expect promise(cast.cam, cast.id, request, "2027-03-10") fails e
+      and e.message.contains("already been answered")
+
+    wait_until_march(12)
+    expect deadline_of(cast) == "2027-03-28"
+    tab = cast.leo.open_tab("/cases/{cast.id}")
+    expect tab.texts(css(".message .act"))
+      == ["Answered a request", "Promised for Mar 10", "Promised for Mar 5", "Asked the office"]
+  })
+}
+
+test "the form for an answer offers a promise, from today to 366 days on"
+    with scenarios, test_tabs {
+  play(() => {
+    cast = open_case()
+    request = ask(cast.cam, cast.id, :landlord, "Fix the smoke alarm")
+    leo = cast.leo.open_tab("/cases/{cast.id}")
+    for (date, shown) in [("2028-03-01", "Mar 1, 2028"), ("2027-03-01", "Mar 1")] {
+      leo.click("Answer: Fix the smoke alarm")
+      leo.type("Your message", "The electrician is booked")
+      leo.click("Promise a date")
+      expect leo.is_disabled("Send promise")
+      leo.type("Promised for", date)
+      leo.click("Send promise")
+      expect leo.texts(css(".request .promise span")) == ["Promised for {shown}"]
+      expect open_requests(cast.cam, cast.id) == [(request, :landlord)]
+    }
+
+    // He starts on a third, and thinks better of it. The review doesn't inherit a promise.
+    leo.click("Answer: Fix the smoke alarm")
+    leo.type("Your message", "It's fixed")
+    leo.click("Promise a date")
+    leo.type("Promised for", "2027-03-02")
+    leo.click("It's done")
+    leo.click("Send answer")
+    expect leo.texts(css(".request :is(.kind, .promise)")) == ["Review by the office"]
+  })
+}
+
+test "past their 500, nobody can promise or name the tenant, and they can still answer"
+    with scenarios {
+  set_time_limit(2m)
+  play(() => {
+    cast = open_case()
+    for _ in 0..499 { say(cast.tia, cast.id, "Any news?") }
+    question = ask(cast.tia, cast.id, :office)
+    form = ask(cast.cam, cast.id, :tenant)
+    expect promise(cast.tia, cast.id, form, "2027-03-05") fails e
+      and e.message.contains("500 messages")
+    answer(cast.tia, cast.id, form)
+
+    review = form + 1
+    for _ in 0..499 { promise(cast.cam, cast.id, review, "2027-03-05") }
+    for next in [Party.tenant, :office] {
+      expect answer_with_next(cast.cam, cast.id, review, next) fails e
+        and e.message.contains("500 messages")
+    }
+
+    expect open_requests(cast.cam, cast.id) == [(question, :office), (review, :office)]
+    answer(cast.cam, cast.id, review)
+    expect open_requests(cast.cam, cast.id) == [(question, :office)]
+  })
+}
