@@ -1,13 +1,14 @@
 // Dates that are promised for open requests.
-import test_tabs { css }
+import test_tabs { BrowserTab, css }
 import server/scenarios { checkpoint }
 import ../share/party { Party }
+import ./closing { close_case }
 import ./deadline { deadline_of }
 import ./main { play }
 import ./notices { mail_to }
 import ./office_time { wait_until_march }
 import ./opening { Cast, open_case }
-import ./requests { answer, answer_with_next, ask, open_requests, promise }
+import ./requests { answer, answer_with_next, ask, open_requests, promise, withdraw }
 import ./thread { say }
 
 // What the open requests say of their promises, which all three have to agree on.
@@ -21,6 +22,10 @@ fn promised(cast: Cast) -> List<Text> {
 
   expect seen[1] == seen[0] and seen[2] == seen[0]
   seen[0]
+}
+
+fn promise_column(record: BrowserTab, column: Int) -> List<Text> {
+  record.texts(css(".promises tbody td:nth-child({column})"))
 }
 
 test "a promise is shown until it's replaced, is overdue from the next day, and moves no day"
@@ -63,6 +68,36 @@ test "a promise is shown until it's replaced, is overdue from the next day, and 
     tab = cast.leo.open_tab("/cases/{cast.id}")
     expect tab.texts(css(".message .act"))
       == ["Answered a request", "Promised for Mar 10", "Promised for Mar 5", "Asked the office"]
+    tab.click("Record of days")
+    expect promise_column(tab, 1) == List.filled(2, "To the office: Book the inspection")
+    expect tab.texts(css(".promises small")).map(it => Text(it.cut(':').0))
+      == ["Mar 2, 2027, 12", "Mar 7, 2027, 12"]
+    expect promise_column(tab, 2).all(it => it.starts_with("Cam, the office"))
+    expect promise_column(tab, 3) == ["Mar 5, 2027", "Mar 10, 2027"]
+    expect promise_column(tab, 4) == ["Answered Mar 9, 2027", "Answered Mar 9, 2027"]
+  })
+}
+
+test "the record lists every promise, however many, and how its request stands"
+    with scenarios, test_tabs {
+  set_time_limit(2m)
+  play(() => {
+    cast = open_case()
+    (lease, task) =
+      (ask(cast.tia, cast.id, :landlord), ask(cast.cam, cast.id, :office, "Rent check"))
+    promise(cast.leo, cast.id, lease, "2027-03-04")
+    for _ in 0..120 { promise(cast.cam, cast.id, task, "2027-03-09") }
+    wait_until_march(2)
+    withdraw(cast.tia, cast.id, lease)
+    tab = cast.tia.open_tab("/cases/{cast.id}/record")
+    expect promise_column(tab, 1)[1] == "Task for the office: Rent check"
+    expect promise_column(tab, 2)[0].starts_with("Leo, the landlord")
+    expect promise_column(tab, 4)
+      == ["Withdrawn Mar 2, 2027"] + List<Text>.filled(120, "Still open")
+
+    close_case(cast.cam, cast.id, :approved)
+    tab.reload()
+    expect promise_column(tab, 4)[1] == "Open when the case closed"
   })
 }
 

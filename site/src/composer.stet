@@ -35,6 +35,7 @@ pub view Composer(thread: ShownThread, edit intent: Intent) {
   var date: time.Date? = none
   live act = act_for(thread, @intent, @date)
 
+  // allow(unchecked-edit): it adds a message, and shows nothing that it replaces.
   <form
     class="card composer"
     on.submit={

@@ -4,6 +4,7 @@ import extra/data_table { column }
 import ../../src/thread { ShownThread }
 import ./day_bar { DayBar, Legend }
 import ./layout { Shell }
+import ./promise_list { PromiseList }
 import ./request_words { label_of, words_of }
 import ./standing { ClockNotice, Figures }
 import ./stretches { Stretch, stretches_of }
@@ -36,6 +37,7 @@ view RecordScreen(id: Text) at "/cases/{id}/record" in Shell {
     <Legend timeline={@timeline}/>
   </div>
   <Stretches thread={@thread}/>
+  <PromiseList thread={@thread}/>
 }
 
 fn dates_of(stretch: Stretch) -> Text {

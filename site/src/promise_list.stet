@@ -1,0 +1,61 @@
+// Every promise in a case, oldest first, for its record.
+import fields
+import extra/data_table { column }
+import ../../src/thread { ShownThread }
+import ./request_words { label_of, words_of }
+import ./words { clock_time, full_date }
+
+// `number` is the message that gave the promise.
+pub data PromiseRow { number: Int, request: Int, promised_for: Int }
+
+pub PromiseRow is fields.Fields
+
+fn rows_of(thread: ShownThread) -> List<PromiseRow> {
+  thread.messages.filter_map(message => {
+    :promise(request, day) = message.act else return none
+    PromiseRow { number: message.number, request, promised_for: day }
+  })
+}
+
+pub view PromiseList(thread: ShownThread) {
+  live rows = rows_of(thread)
+  live columns = [
+    column("request", "Request", sortable: false, cell_class: "wrap"),
+    column("given", "Given by", width: 210, cell_class: "wrap", has_data: false),
+    column("promised_for", "Promised for", sortable: false, width: 130),
+    column("ended", "Request ended", width: 200, cell_class: "wrap", has_data: false),
+  ]
+
+  // They're all on one page, since a table with no pages draws only the rows that are in view.
+  live query = data_table.Query { page_size: max(1, @rows.size) }
+  live table = data_table.table(@rows, it => "{it.number}", @columns, query: @query)
+
+  if @rows.is_empty() { return }
+  <h2>"Promises"</h2>
+  <data_table.Table table={@table} label="Promises" class="promises">
+    view cell(row, field) {
+      (promise, request) = (thread.messages[row.number], thread.messages[row.request])
+      match field {
+        "request" => <div class="promised {promise.party.name}">
+          <strong>"{label_of(request, promise.party)}: "</strong>
+          {words_of(thread, row.request)}
+        </div>
+        "given" => <div>
+          "{promise.author}, {promise.party.phrase}"
+          <small>"{full_date(promise.day)}, {clock_time(promise.sent_at, thread.zone)}"</small>
+        </div>
+        "promised_for" => "{full_date(row.promised_for)}"
+        else => "{ending_of(thread, request.ended_by)}"
+      }
+    }
+  </data_table.Table>
+}
+
+fn ending_of(thread: ShownThread, ended_by: Int?) -> Text {
+  number = ended_by else {
+    return if thread.timeline.is_closed { "Open when the case closed" } else { "Still open" }
+  }
+
+  ending = thread.messages[number]
+  "{if ending.act is :withdrawal(_) { "Withdrawn" } else { "Answered" }} {full_date(ending.day)}"
+}
