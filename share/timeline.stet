@@ -35,9 +35,19 @@ pub fn Timeline.open_waits(self) -> List<Wait> {
   @waits.filter(wait => not @is_closed and wait.ended_on is none)
 }
 
+pub fn Timeline.open_waits_on(self, party: Party) -> List<Wait> {
+  @open_waits().filter(wait => wait.party == party)
+}
+
 // How many days ago the oldest open request to `party` was made, or none if there isn't one.
 pub fn Timeline.longest_open_wait(self, party: Party) -> Int? {
-  @open_waits().filter(wait => wait.party == party).map(wait => Int(@today) - wait.asked_on).max()
+  @open_waits_on(party).map(wait => Int(@today) - wait.asked_on).max()
+}
+
+// The same for the requests that they haven't promised.
+pub fn Timeline.longest_unpromised_wait(self, party: Party) -> Int? {
+  unpromised = @open_waits_on(party).filter(wait => @promised_for(wait.request) is none)
+  unpromised.map(wait => Int(@today) - wait.asked_on).max()
 }
 
 // A later promise replaces an earlier one.
@@ -49,6 +59,10 @@ pub fn Timeline.promised_for(self, request: Int) -> Day? {
 pub fn Timeline.days_overdue(self, request: Int) -> Int? {
   day = try @promised_for(request)
   if day < @today { Int(@today) - day } else { none }
+}
+
+pub fn Timeline.most_days_overdue(self, party: Party) -> Int? {
+  @open_waits_on(party).filter_map(wait => @days_overdue(wait.request)).max()
 }
 
 // For today, this says who will have been waited on if nothing changes before midnight.

@@ -1,12 +1,13 @@
 import test_tabs { css }
-import server/scenarios { anonymous }
+import server/scenarios { TestClient, anonymous }
 import ./account { joined }
 import ./closing { close_case }
 import ./deadline { columns, play_nine_days }
 import ./main { play }
+import ./office_time { wait_until_march }
 import ./opening { NewCase, new_case }
 import ./people { invited }
-import ./requests { ask }
+import ./requests { answer, ask, promise }
 
 test "someone with no case is told how they get one" with scenarios, test_tabs {
   play(() => {
@@ -50,5 +51,62 @@ test "a caseload begins with what waits on the office, and then what's running o
     expect tab.texts(css("tbody td:nth-child(5)")) == ["0 days", "3 days", "0 days"]
     tab.click("Closed")
     expect tab.texts(css(".row-link")) == ["Val"]
+  })
+}
+
+fn open_for(caseworker: TestClient, tenant: Str, deadline: Str = "2027-03-20") -> Text {
+  caseworker.send(Server.opening.open(new_case(tenant, "Leo", deadline)))
+}
+
+test "a caseload begins with what's overdue, and then what has no promise"
+    with scenarios, test_tabs {
+  play(() => {
+    ((leo, _), (cam, _)) = (invited("Leo"), invited("Cam", :caseworker))
+    (ann, bo, cy) = (open_for(cam, "Ann"), open_for(cam, "Bo"), open_for(cam, "Cy"))
+    _ = open_for(cam, "Di", "2027-03-12")
+    promise(cam, ann, ask(leo, ann, :office), "2027-03-12")
+    wait_until_march(4)
+    promise(cam, cy, ask(leo, cy, :office), "2027-03-08")
+    wait_until_march(6)
+    _ = ask(leo, bo, :office)
+    wait_until_march(10)
+
+    tab = cam.open_tab("/")
+    expect tab.texts(css(".row-link")) == ["Cy", "Bo", "Di", "Ann"]
+    expect tab.texts(css("tr:has(.overdue) :is(.row-link, .overdue)")) == ["Cy", "2 days overdue"]
+  })
+}
+
+test "only the reader's own open requests order a caseload, and ties go by time left"
+    with scenarios, test_tabs {
+  set_time_limit(2m)
+  play(() => {
+    ((leo, _), (cam, _)) = (invited("Leo"), invited("Cam", :caseworker))
+    (ann, bo, cy) =
+      (open_for(cam, "Ann", "2027-04-20"), open_for(cam, "Bo", "2027-03-25"), open_for(cam, "Cy"))
+    (di, ed, flo) =
+      (open_for(cam, "Di", "2027-04-20"), open_for(cam, "Ed"), open_for(cam, "Flo", "2027-03-15"))
+    gus = open_for(cam, "Gus", "2027-03-12")
+
+    // Ann's is the most overdue. Bo's and Cy's tie, whatever else has waited in Bo's.
+    for date in ["2027-03-09", "2027-03-03"] { promise(cam, ann, ask(leo, ann, :office), date) }
+    for id in [bo, cy] { promise(cam, id, ask(leo, id, :office), "2027-03-08") }
+    _ = ask(leo, bo, :office)
+
+    // Ed's has waited longer than Di's, but not without a promise.
+    promise(cam, ed, ask(leo, ed, :office), "2027-03-10")
+
+    // In Flo's the landlord is overdue, and in Gus's the late request has been answered.
+    promise(leo, flo, ask(cam, flo, :landlord), "2027-03-02")
+    promise(cam, gus, ask(leo, gus, :office), "2027-03-01")
+    wait_until_march(3)
+    answer(cam, gus, 0)
+    _ = ask(cam, di, :office)
+    wait_until_march(10)
+    _ = ask(leo, ed, :office)
+
+    tab = cam.open_tab("/")
+    expect tab.texts(css(".row-link")) == ["Ann", "Cy", "Bo", "Di", "Ed", "Gus", "Flo"]
+    expect tab.texts(css(".overdue")) == ["7 days overdue", "2 days overdue", "2 days overdue"]
   })
 }

@@ -1,4 +1,4 @@
-// A caseworker's cases, beginning with those that have waited longest on the office.
+// A caseworker's cases, beginning with those that most need their attention.
 import fields
 import extra/data_table { DataTable, column }
 import ../../src/cases { Summary }
@@ -50,6 +50,24 @@ fn row_of(index: Int, case: Summary) -> Row {
   }
 }
 
+// The lowest comes first: a broken promise, then a wait with no promise, and then the time left.
+fn urgency_of(case: Summary) -> (Int, Int, Int) {
+  days_left = case.timeline.days_to_last_day()
+  if case.timeline.most_days_overdue(case.my_party) is some(late) { return (0, -late, days_left) }
+  if case.timeline.longest_unpromised_wait(case.my_party) is some(age) {
+    return (1, -age, days_left)
+  }
+
+  (2, 0, days_left)
+}
+
+fn rows_of(cases: [Summary], are_closed: Bool) -> List<Row> {
+  rows = List.filled_by(cases.size, index => row_of(index, cases[index]))
+  if are_closed { return rows }
+  urgencies = cases.map(urgency_of)
+  rows.sorted_by(row => urgencies[row.index])
+}
+
 fn columns_for(are_closed: Bool) -> List<data_table.Column> {
   var columns: List<data_table.Column> = [
     column("tenant", "Tenant and home", cell_class: "wrap", also_shows: ["address", "landlord"]),
@@ -69,12 +87,12 @@ fn columns_for(are_closed: Bool) -> List<data_table.Column> {
 }
 
 pub view Caseload(cases: List<Summary>, are_closed: Bool = false) {
-  live rows = List.filled_by(cases.size, index => row_of(index, cases[index]))
+  live rows = rows_of(cases, are_closed)
   live table = data_table.table(
     @rows,
     row => copy cases[row.index].id,
     columns_for(are_closed),
-    default_sort: if are_closed { "-closed_on" } else { "-my_wait,days_left" },
+    default_sort: if are_closed { "-closed_on" } else { "" },
   )
 
   if cases.is_empty() {
@@ -96,7 +114,12 @@ pub view Caseload(cases: List<Summary>, are_closed: Bool = false) {
             <small>{case.address}</small>
           </div>
           "bar" => <SmallBar timeline={case.timeline}/>
-          "my_wait" => <WaitingOn case={case}/>
+          "my_wait" => <div>
+            <WaitingOn case={case}/>
+            if case.timeline.most_days_overdue(case.my_party) is some(late) {
+              <div class="overdue"><span class="badge danger">"{days(late)} overdue"</span></div>
+            }
+          </div>
           "days_left" => <span class.danger={case.timeline.is_running_short()}>
             {time_left(case.timeline)}
           </span>
