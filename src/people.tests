@@ -1,6 +1,6 @@
 import tasks
 import test_tabs { open_tab }
-import server/scenarios { TestClient, anonymous, checkpoint }
+import server/scenarios { TestClient, anonymous, checkpoint, wait }
 import ./account { email_of, mailed_code, signed_in }
 import ./closing { close_case }
 import ./main { play }
@@ -84,6 +84,18 @@ test "an invitation can be sent again, and is withdrawn only once its case is cl
     close_case(cam, id, :mistake)
     cam.send(Server.people.withdraw(typo_id))
     expect signed_in("Tia").send(Server.thread.show(id)).names.landlord == "Typo"
+  })
+}
+
+test "inviting someone again corrects their name, until they accept" with scenarios {
+  play(() => {
+    cam = invited("Cam", :caseworker).0
+    cam.send(Server.people.invite("Tea", email_of("Tia"), :member))
+    wait(1h)
+    tia = invited("Tia").0
+    expect tia.send(Server.account.my_name()) == "Tia"
+    expect cam.send(Server.people.invite("Tea", email_of("Tia"), :member)) fails _
+    expect tia.send(Server.account.my_name()) == "Tia"
   })
 }
 

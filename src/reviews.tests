@@ -7,9 +7,58 @@ import ./main { play }
 import ./notices { mail_to }
 import ./office_time { wait_until_march }
 import ./opening { Cast, open_case }
-import ./requests { answer, answer_with_next, ask, open_requests, withdraw }
+import ./requests { answer, answer_with_next, ask, open_requests, promise, withdraw }
 import ./thread { say }
 import ./posting
+
+// An ordinary March, in which neither Tia nor Leo ever asks the office for anything.
+fn play_ordinary_case() -> Cast {
+  cast = open_case(deadline: "2027-03-25")
+  id = cast.id
+  stubs = ask(cast.cam, id, :tenant, "Send your pay stubs")
+  lease = ask(cast.cam, id, :landlord, "Send the lease")
+  wait_until_march(3)
+  answer(cast.tia, id, stubs)
+  wait_until_march(4)
+  answer(cast.leo, id, lease)
+  expect open_requests(cast.cam, id) == [(2, :office), (3, :office)]
+  wait_until_march(10)
+  answer(cast.cam, id, 2, "These are fine")
+  inspection = answer_with_next(cast.cam, id, 3, :office, "Inspection")
+  wait_until_march(12)
+  promise(cast.cam, id, inspection, "2027-03-26")
+  wait_until_march(26)
+  alarm = answer_with_next(cast.cam, id, inspection, :landlord, "Fix the smoke alarm")
+  wait_until_march(29)
+  answer(cast.leo, id, alarm, "It's fixed")
+  wait_until_march(30)
+  cast
+}
+
+test "the office's own work is added back, without the tenant having to ask"
+    with scenarios, test_tabs {
+  set_time_limit(2m)
+  play(() => {
+    cast = play_ordinary_case()
+    tab = cast.tia.open_tab("/cases/{cast.id}")
+    expect tab.texts(css(".lane-totals span")) == ["2 days", "6 days", "24 days"]
+    expect tab.texts(css(".figure")) == ["Sunday, Apr 18", "19 days", "24 days"]
+    expect tab.texts(css(".request :is(.kind, .text)"))
+      == ["Review by the office", "Fix the smoke alarm"]
+
+    tab.click("Record of days")
+    expect tab.texts(css("[aria-label=Days] td:nth-child(3)"))
+      == ["None", "1 day", "6 days", "16 days", "None", "1 day"]
+    expect tab.texts(css("[aria-label=Days] td:nth-child(4)")).last() == "Apr 18"
+    expect tab.texts(css(".open p.office")) == [
+      "Review by the office: Send your pay stubs",
+      "Review by the office: Send your pay stubs",
+      "Review by the office: Send the lease",
+      "Task for the office: Inspection",
+      "Review by the office: Fix the smoke alarm",
+    ]
+  })
+}
 
 // Cam asks Tia on March 1, and she answers twice at once on March 2, at 23:58. The review is 1.
 fn answer_before_midnight() -> (Cast, Checkpoint) {
