@@ -20,10 +20,10 @@ fn rows_of(thread: ShownThread) -> List<PromiseRow> {
 pub view PromiseList(thread: ShownThread) {
   live rows = rows_of(thread)
   live columns = [
-    column("request", "Request", sortable: false, cell_class: "wrap"),
-    column("given", "Given by", width: 210, cell_class: "wrap", has_data: false),
-    column("promised_for", "Promised for", sortable: false, width: 130),
-    column("ended", "Request ended", width: 200, cell_class: "wrap", has_data: false),
+    column("words", "Request", cell_class: "wrap", has_data: false),
+    column("given", "Given by", width: 220, cell_class: "wrap", has_data: false),
+    column("date", "Promised for", width: 140, has_data: false),
+    column("ended", "Request ended", width: 220, cell_class: "wrap", has_data: false),
   ]
 
   // They're all on one page, since a table with no pages draws only the rows that are in view.
@@ -36,7 +36,7 @@ pub view PromiseList(thread: ShownThread) {
     view cell(row, field) {
       (promise, request) = (thread.messages[row.number], thread.messages[row.request])
       match field {
-        "request" => <div class="promised {promise.party.name}">
+        "words" => <div class="promised {promise.party.name}">
           <strong>"{label_of(request, promise.party)}: "</strong>
           {words_of(thread, row.request)}
         </div>
@@ -44,7 +44,7 @@ pub view PromiseList(thread: ShownThread) {
           "{promise.author}, {promise.party.phrase}"
           <small>"{full_date(promise.day)}, {clock_time(promise.sent_at, thread.zone)}"</small>
         </div>
-        "promised_for" => "{full_date(row.promised_for)}"
+        "date" => "{full_date(row.promised_for)}"
         else => "{ending_of(thread, request.ended_by)}"
       }
     }
