@@ -5,6 +5,7 @@ import ../share/timeline { Promise, Timeline, Wait }
 import ./case { Case }
 import ./message { Message }
 import ./office_time { day_at }
+import ./requests
 
 // A case's timeline when the server's clock says `now`.
 pub fn timeline_at(case: Case, messages: [Message], now: Moment) -> Timeline {
@@ -95,6 +96,65 @@ pub proof fn no_day_is_lost_in_silence(case: Case, messages: [Message], now: Mom
   spec shown = timeline_at(case, messages, now)
   claim timeline_at(case, messages, next).deadline()
     == shown.deadline() + if shown.is_ahead_of_clock() { 0 } else { 1 }
+}
+
+// From the day that the office has the answer it asked for, or records a task, every day is its own
+// until it answers. The rest of the thread may be anything that its senders were allowed to write.
+pub proof fn only_the_office_ends_its_work(
+  case: Case,
+  messages: [Message],
+  today: Day,
+  work: Int,
+  day: Int,
+) {
+  require every number, it in messages { requests.is_allowed(messages[..number], it.party, it.act) }
+  require 0 <= work < messages.size and messages[work].day <= day
+  require messages[work].act is :answer_for_review(_)
+    or (messages[work].party is :office and messages[work].act.asks() == :office)
+  require not any it in messages {
+    it.party is :office and it.act.answers() == work and it.day <= day
+  }
+
+  claim timeline_of(case, messages, today).waited_on(:office, day)
+}
+
+// A promise changes nobody's days, past or to come, and leaves every request as it was.
+pub proof fn a_promise_counts_for_nothing(
+  case: Case,
+  messages: [Message],
+  more: [Message],
+  today: Day,
+) {
+  require more.size == messages.size + 1 and more[messages.size].act is :promise(_, _)
+  require every number in 0..messages.size { identical(more[number], messages[number]) }
+
+  spec before = timeline_of(case, messages, today)
+  spec after = timeline_of(case, more, today)
+  claim every party: Party {
+    every day: Int { after.waited_on(party, day) == before.waited_on(party, day) }
+  }
+
+  claim after.deadline() == before.deadline()
+  claim every number: Int {
+    requests.ending_of(more, number) == requests.ending_of(messages, number)
+  }
+}
+
+// Messages of the kinds that earlier releases saved count by the policy as those releases had it.
+pub proof fn old_threads_count_as_before(case: Case, messages: [Message], today: Day) {
+  require every it in messages {
+    it.act is :remark | :request(_) | :answer(_) | :withdrawal(_)
+  }
+
+  claim every party: Party {
+    every day: Int {
+      timeline_of(case, messages, today).waited_on(party, day) == any number, asking in messages {
+        asking.act == :request(party) and asking.day <= day and every other in messages {
+          other.day > day or (other.act != :answer(number) and other.act != :withdrawal(number))
+        }
+      }
+    }
+  }
 }
 
 fn waits_in(messages: [Message]) -> List<Wait> {

@@ -71,6 +71,20 @@ Post is backend_uploads.Change {
       succeeds
     }
 
+    // They can always hand in what the office asked for, and that always opens its review.
+    claim if access.is_party(old db, user, @id)
+        and access.thread(old db, user, @id) returns was
+        and was.case.closing is none
+        and @act is :answer(number) | :answer_for_review(number)
+        and was.messages.get(number) is some(asking)
+        and asking.party is :office
+        and was.party is not :office
+        and asking.act.asks() == was.party
+        and (every other in was.messages { other.act.ends() != number })
+        and file is none {
+      succeeds and as_sent(was, self, file, old tx.now).act == :answer_for_review(number)
+    }
+
     thread = access.thread(db, user, @id)
     thread.check_not_closed()
     requests.check_act(thread.messages, thread.party, @act)
@@ -237,8 +251,11 @@ fn check_room(thread: Thread, act: Act, now: Moment) {
   )
 }
 
-// A request that the office has answered doesn't count, since that may not have settled it.
+// A request that the office has answered doesn't count, since that may not have settled it. Nor
+// does a review, which uses up nothing.
 fn has_asked_office(thread: Thread, now: Moment) -> Bool {
+  claim result == has_unanswered_today(thread, now)
+
   today = deadline.today_in(thread.case, thread.messages, now)
   for number, message in thread.messages {
     if message.party == thread.party

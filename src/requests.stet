@@ -55,6 +55,8 @@ pub fn check_act(messages: [Message], party: Party, act: Act) {
 // What's saved for an act that's allowed. An answer to the office opens its review whatever the
 // page sent, so that nobody has to ask.
 pub fn with_review(messages: [Message], party: Party, act: Act) -> Act {
+  claim if is_allowed(messages, party, act) { is_allowed(messages, party, result) }
+
   :answer(number) = act else return act
   if opens_review(messages[number].party, party) { :answer_for_review(number) } else { act }
 }
