@@ -1,7 +1,9 @@
 import test_tabs { css, wait }
 import server/scenarios { TestClient, anonymous, kill, start }
+import ../share/act { Act }
 import ./account { signed_in }
 import ./main { play }
+import ./office_time { day_of }
 import ./opening { open_case }
 import ./people { id_of, invited }
 import ./requests { answer, ask }
@@ -47,6 +49,28 @@ test "nobody else can read a thread or write in it, or tell that it exists" with
 
     expect texts_in(anonymous(), cast.id) fails e and e.kind is :signed_out
     expect texts_in(cast.leo, cast.id) == ["Hello"]
+  })
+}
+
+// The test of every route in access.tests can't make all of these work by itself.
+test "an outsider can't reply to a request in any way" with scenarios {
+  play(() => {
+    cast = open_case()
+    request = ask(cast.cam, cast.id, :tenant)
+    replies: List<Act> = [
+      :answer(request),
+      :answer_for_review(request),
+      :answer_with_next(request, :office),
+      :promise(request, day_of("2027-03-05")),
+      :withdrawal(request),
+    ]
+
+    for outsider in [invited("Lou").0, invited("Cole", :caseworker).0, signed_in("admin")] {
+      for act in replies {
+        expect outsider.send(Server.posting.post(cast.id, act, "Hi")) fails e
+          and e.message == "That isn't one of your cases."
+      }
+    }
   })
 }
 
