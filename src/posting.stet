@@ -71,7 +71,7 @@ Post is backend_uploads.Change {
       succeeds
     }
 
-    // They can always hand in what the office asked for, and that always opens its review.
+    // A tenant or a landlord can always hand in what the office asked for, which opens its review.
     claim if access.is_party(old db, user, @id)
         and access.thread(old db, user, @id) returns was
         and was.case.closing is none

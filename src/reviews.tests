@@ -104,6 +104,11 @@ test "an answer to the office opens one review, which only the office's answer e
     expect cam.has_text(css("#message-2 .quote"), "Send your pay stubs")
     expect open_requests(cast.tia, cast.id).is_empty()
     expect mail_to("Tia", since) == ["Your request has been answered"]
+
+    tia = cast.tia.open_tab("/cases/{cast.id}")
+    tia.click("Ask again")
+    expect tia.texts(css(".request :is(h3, .kind, .text, button)"))
+      == ["Waiting on the office", "Here", "Withdraw"]
   })
 }
 
