@@ -1,21 +1,21 @@
 # Notes
 
 ## Open questions
-- **May a caseworker who has sent 500 messages still name the office next?** The ticket allows that "whenever a tenant or a landlord could still ask it". It's taken to mean that only those two may, each when they could ask, since a caseworker could otherwise add tasks without end. The office's later work is then counted only if it's a review or someone asks for it.
+- **Should an earlier stamp on papers move the days between it and their recording?** The ticket doesn't say, and all of its accepted stamps are that day's. It's taken to mean no, since sending the form is what ends the request, and nobody can backdate a message (rules 2 and 5). So papers stamped Mar 3 and recorded on Mar 6 say "Received on paper Mar 3", but Mar 3 to 5 stay the tenant's and aren't added back, although the office had her papers. Counting from the stamp would give her those days, but would let a caseworker change days that have ended, and revive a voucher that has run out. Every stamp is saved, so such days could be added later, whereas an added day can never be taken away.
 
 ## Who may do what
 | Who | May |
 |-|-|
 | A visitor | Sign in, or reset a password. Nobody joins without an invitation. |
 | A tenant or a landlord | Read and write in the threads of their own cases: send a message, ask another party for something, answer what they were asked or promise it for a date, and withdraw what they asked. |
-| A caseworker | Do the same in their own cases, where they speak for the office, and record tasks for it. Open a case, close one of theirs, or hand it to a colleague. See the list of accounts, invite or enable tenants and landlords, and disable those who have no open case. |
+| A caseworker | Do the same in their own cases, where they speak for the office, record tasks for it, and record papers that it asked for. Open a case, close one of theirs, or hand it to a colleague. See the list of accounts, invite or enable tenants and landlords, and disable those who have no open case. |
 | A manager | Do what a caseworker does. Give out roles, set the office's time zone, see how many open cases each caseworker has, and move them to another. A manager reads no thread but their own. |
 
 ## Rules that must always hold
 1. Only a case's tenant, landlord and caseworker can read its thread or write in it. They're three different people.
 2. Nobody can backdate a message. It's dated by the server when it arrives, and never earlier than the message before it or its case's first day.
 3. Nobody can write in someone else's name, and no message is ever changed or removed.
-4. A request goes to another party, unless it's a task, which the office asks of itself. Only the party that was asked can answer it or promise it, only the party that asked can withdraw it, and it ends only once. Nobody can withdraw a review or a task.
+4. A request goes to another party, unless it's a task, which the office asks of itself. Only the party that was asked can answer it or promise it, though the caseworker can record their papers (rule 17). Only the party that asked can withdraw it, and it ends only once. Nobody can withdraw a review or a task.
 5. A day is added back once if any request to the office was open at its end, however many overlapped or whoever else was also late. No other day is added back. Reviews and tasks are requests to the office.
 6. A tenant never loses a day by waiting on the office, and a day that was added back is never taken away. A wrong clock keeps the limits that [README.md](README.md#what-it-cant-catch) gives.
 7. A case keeps the tenant, landlord, home, first day, original deadline and time zone that it was opened with.
@@ -24,10 +24,12 @@
 10. Every change of caseworker is shown to the tenant and the landlord, with whether a manager made it.
 11. No existing account joins a case unless the caseworker typed its name or confirmed it. Opening a case never renames an account.
 12. Nobody can disable the tenant or landlord of an open case, whatever their role. Someone who is only its caseworker can be disabled.
-13. Once the office has the answer that it asked for, every day of the open case is added back until the office answers, whatever the tenant or the landlord does. That answer opens a review.
+13. Once the office has the answer that it asked for, every day of the open case is added back until the office answers, whatever the tenant or the landlord does. That answer opens a review. Papers are that answer from when they're recorded.
 14. An answer and the request that it opens are saved together or refused together.
 15. A promise never ends a wait or changes any count of days.
 16. Every day that has ended in a saved case counts as it did before an upgrade. So answers that were saved before there were reviews open nothing.
+17. Only a case's caseworker can record papers, and only for an open request that the office made of the tenant or the landlord.
+18. Recorded papers end that request and open exactly one review. A refusal saves nothing and mails nobody.
 
 ## Other rules
 - A day ends at midnight in the office's time zone, which is Eastern until a manager changes it. Weekends and holidays count like any other day.
@@ -35,6 +37,10 @@
 - While an open case's day is ahead of the clock's, its thread and record give both dates and say that no days are being counted, and neither today's story nor the form for a request promises a day back. Its caseworker is told to close it as a mistake and open it again, if the clock is right now.
 - Whoever was asked decides what's an answer, even at 23:55. Whoever asked can ask again, and loses no day if that's before midnight.
 - The form says beforehand that an answer will open a review. A review is shown with the words of the request that was answered, and counts as made by whoever answered it. If they ask again, that's an ordinary request, in the words of their answer.
+- The caseworker has "Received on paper" on each open request that the office made of the tenant or the landlord. Its form takes a message, an optional scan and the day stamped on the papers, which starts at the case's today. That can be any day from the request's to the case's today.
+- Recording papers is a message from the caseworker, dated like any other. The request ends and its review begins on that day, whatever the stamp, and the form says so.
+- The review of papers counts as made by whoever handed them in. They're mailed when it's answered or promised, and can ask again, in the words of the caseworker's message.
+- The thread says "Received on paper Mar 3", with the stamped day. The record says so beside that review, which it lists even if no day has ended with it open, and beside any promise of those papers.
 - An answer that opens a review can't name who is next. Any other may name anyone whom its sender could ask, and is then also a request to them, in the same words. If the office names itself, that's a task.
 - The caseworker's form has them choose who is next, or nobody, with nothing chosen at first. For the others it starts at nobody.
 - A promise is a message that gives an open request a date, from the case's today to 366 days later. The form for an answer offers it. A later promise replaces the earlier one, and the thread keeps both.
@@ -58,7 +64,8 @@
 - A manager may move a caseload to another caseworker, but not to themselves. The app can't tell who holds an account.
 - A caseworker who hands a case over, or loses their role, can no longer read it. Closed cases aren't handed over. A caseload is moved whole, so it can't go to someone who is a tenant or a landlord in one of its cases.
 - A message has up to 4,000 characters, and may have one PDF or picture of up to 10 MB. The file is kept as it was sent, including any place that a photo records. It's shown and downloaded with the ending of its real kind, so lease.bat becomes lease.bat.pdf. One account can store 2 GB.
-- Each side can send 500 messages in a case. Promises, tasks and answers that name someone count, and other answers and withdrawals don't. After that, a tenant or a landlord can still ask the office, or name it next, once a day, and again whenever it answers. An answer that opens a review is never refused for this, and doesn't use that day's request.
-- People are emailed when a case is opened, closed or handed to them. A message mails whoever it starts a wait on, and whoever made the request that it answers or promises, which for the office is its caseworker now. It sends a person one mail at most, "waiting on you" if that applies, and none to its sender. Those mails have a link and none of the thread, and don't go to someone who hasn't accepted their invitation.
+- Each side can send 500 messages in a case. Promises, tasks and answers that name someone count, and other answers, withdrawals and recorded papers don't. After that, a tenant or a landlord can still ask the office, or name it next, once a day, and again whenever it answers. An answer that opens a review is never refused for this, and doesn't use that day's request. Recorded papers are never refused for it either.
+- Past their 500 messages, a caseworker can't name the office next.
+- People are emailed when a case is opened, closed or handed to them. A message mails whoever it starts a wait on, and whoever made the request that it answers or promises, which for the office is its caseworker now. Recorded papers mail only whoever handed them in, that the office has them. A message sends a person one mail at most, "waiting on you" if that applies, and none to its sender. Those mails have a link and none of the thread, and don't go to someone who hasn't accepted their invitation.
 - Inviting someone again under People may correct their name, until they accept.
 - An invitation can't be withdrawn while its owner is part of an open case.
