@@ -12,6 +12,9 @@ pub type Act =
   // An answer to the office is saved as this. Those that earlier releases saved are plain answers.
   | answer_for_review(request: Int)
   | promise(request: Int, day: Day)
+  // The caseworker records an answer that came on paper, which opens its review. The stamp is only
+  // shown. The waits change on the message's own day, since nobody can backdate one.
+  | papers(request: Int, stamped: Day)
 
 // The party that this starts a wait on, if it starts one.
 pub fn Act.asks(self) -> Party? {
@@ -19,12 +22,12 @@ pub fn Act.asks(self) -> Party? {
     (result == party)
       == (self == :request(party)
         or (self is :answer_with_next(_, next) and next == party)
-        or (self is :answer_for_review(_) and party is :office))
+        or (self is :answer_for_review(_) | :papers(_, _) and party is :office))
   }
 
   match self {
     :request(party) | :answer_with_next(_, party) => party
-    :answer_for_review(_) => :office
+    :answer_for_review(_) | :papers(_, _) => :office
     :remark | :answer(_) | :withdrawal(_) | :promise(_, _) => none
   }
 }
@@ -35,11 +38,13 @@ pub fn Act.answers(self) -> Int? {
     (result == number)
       == (self == :answer(number)
         or self == :answer_for_review(number)
+        or (self is :papers(request, _) and request == number)
         or any next: Party { self == :answer_with_next(number, next) })
   }
 
   match self {
     :answer(request) | :answer_with_next(request, _) | :answer_for_review(request) => request
+    :papers(request, _) => request
     :remark | :request(_) | :withdrawal(_) | :promise(_, _) => none
   }
 }
@@ -66,7 +71,7 @@ pub type Kind = request | review | task
 
 // The kind of request that this makes when `sender` sends it, if it makes one.
 pub fn Act.kind(self, sender: Party) -> Kind {
-  if self is :answer_for_review(_) { return :review }
+  if self is :answer_for_review(_) | :papers(_, _) { return :review }
   if sender is :office and @asks() == :office { :task } else { :request }
 }
 

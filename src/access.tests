@@ -11,7 +11,7 @@ import ./office
 import ./opening { NewCase, date, new_case, open_case }
 import ./people { invited }
 import ./posting { pdf }
-import ./requests { answer, answer_with_next, ask, promise, withdraw }
+import ./requests { answer, answer_with_next, ask, promise, record_papers, withdraw }
 import ./thread
 import ./unread
 
@@ -128,9 +128,10 @@ fn set_up_case(name: Str) -> Customer {
   promise(caseworker, id, papers + 1, "2027-03-20")
   answer(caseworker, id, papers + 1)
   withdraw(caseworker, id, ask(caseworker, id, :landlord))
+  today = time.date(Moment.epoch() + 1ms * checkpoint().at)
+  answer(caseworker, id, record_papers(caseworker, id, ask(caseworker, id, :landlord), "{today}"))
 
   close_case(caseworker, open_for(caseworker, "other-{name}", "landlord-{name}"), :mistake)
-  today = time.date(Moment.epoch() + 1ms * checkpoint().at)
   lapsed = open_for(caseworker, "other-{name}", "landlord-{name}", last_day: today)
   move_clock(24h)
   close_case(caseworker, lapsed, :expired)

@@ -15,8 +15,9 @@ import ./opening { Cast, open_case }
 import ./posting
 import ./thread
 
-type Few = Int where 0 <= it <= 3
+type Few = Int where 0 <= it <= 4
 type DaysAhead = Int where -1 <= it <= 3 or 365 <= it <= 367
+type DaysAgo = Int where -1 <= it <= 3
 type Hours = Int where -48 <= it <= 72
 
 // A reply picks one of the first messages, whether or not it's an open request.
@@ -27,6 +28,7 @@ type Step =
   | passes_on(by: Party, request: Few, next: Party)
   | promises(by: Party, request: Few, ahead: DaysAhead)
   | withdraws(by: Party, request: Few)
+  | records_papers(by: Party, request: Few, ago: DaysAgo)
   | clock_moves(Hours)
   | office_moves(Zone)
   | restart
@@ -87,6 +89,8 @@ fn Clerk.file(edit self, by: Party, act: Act) -> Bool {
       @is_asked(by, number) and (next != by or by is :office) and not @is_reviewed(number)
     :answer_for_review(number) => @is_asked(by, number) and @is_reviewed(number)
     :promise(number, day) => @is_asked(by, number) and 0 <= day - @first_day - @today() <= 366
+    :papers(number, stamped) =>
+      by is :office and @is_reviewed(number) and @days[number] <= stamped - @first_day <= @today()
     :withdrawal(number) => @open.any(
       request => request.number == number and request.by == by and request.may_be_withdrawn
     )
@@ -109,6 +113,16 @@ fn Clerk.file(edit self, by: Party, act: Act) -> Bool {
       }
 
       @end_wait(number)
+    }
+    :papers(number, _) => {
+      handed_in_by = @open.first_where(it => it.number == number)?.to else panic("it's open")
+      @end_wait(number)
+      @open.push(Request {
+        number: @days.size,
+        by: handed_in_by,
+        to: :office,
+        may_be_withdrawn: false,
+      })
     }
     :answer_with_next(number, next) => {
       @end_wait(number)
@@ -141,7 +155,8 @@ fn post(cast: Cast, edit clerk: Clerk, by: Party, act: Act) {
 }
 
 // The tenant and the landlord each begin with a request to the office, so that most runs have days
-// to add back and something to answer.
+// to add back and something to answer. The office then asks the tenant, so there are papers to
+// record.
 test "the server agrees with a clerk, whatever the clock and the office's zone do" (
   zone: Zone,
   steps: Steps,
@@ -154,6 +169,7 @@ test "the server agrees with a clerk, whatever the clock and the office's zone d
     choose_zone(zone)
     cast = open_case(deadline: "2027-03-21")
     for asker in [Party.tenant, :landlord] { post(cast, edit clerk, asker, :request(:office)) }
+    post(cast, edit clerk, :office, :request(:tenant))
 
     for step in steps {
       match step {
@@ -167,6 +183,8 @@ test "the server agrees with a clerk, whatever the clock and the office's zone d
           post(cast, edit clerk, by, :promise(request, day))
         }
         :withdraws(by, request) => post(cast, edit clerk, by, :withdrawal(request))
+        :records_papers(by, request, ago) =>
+          post(cast, edit clerk, by, :papers(request, Day(first_day + clerk.today() - ago)))
         :clock_moves(hours) => {
           // This stops short of the change to summer time, and of the end of a session.
           clerk.hour = (clerk.hour + hours).clamp(-96, 480)

@@ -91,6 +91,7 @@ Post is backend_uploads.Change {
     act = requests.with_review(thread.messages, thread.party, @act)
     today = deadline.today_in(thread.case, thread.messages, tx.now)
     if act is :promise(_, day) { check_promised_day(day, today) }
+    if act is :papers(number, stamped) { check_stamp(stamped, thread.messages[number].day, today) }
     check_room(thread, act, tx.now)
     if file is some(attached) { check_kind(attached) }
 
@@ -162,6 +163,9 @@ spec fn is_acceptable(thread: Thread, act: Act, file: SavedFile?, now: Moment) -
     and (if act is :promise(_, day) {
       0 <= day - deadline.today_in(thread.case, thread.messages, now) <= 366
     })
+    and (if act is :papers(number, stamped) {
+      thread.messages[number].day <= stamped <= deadline.today_in(thread.case, thread.messages, now)
+    })
     and has_room(thread, act, now)
     and if file is some(attached) {
       attached.is_picture() or attached.media_type == "application/pdf"
@@ -175,7 +179,7 @@ spec fn has_room(thread: Thread, act: Act, now: Moment) -> Bool {
   })
 
   sent < 500
-    or act is :answer(_) | :answer_for_review(_) | :withdrawal(_)
+    or act is :answer(_) | :answer_for_review(_) | :withdrawal(_) | :papers(_, _)
     or (thread.party is not :office
       and act is :request(:office) | :answer_with_next(_, :office)
       and not has_unanswered_today(thread, now))
@@ -213,6 +217,12 @@ fn check_promised_day(day: Day, today: Day) {
   }
 }
 
+fn check_stamp(stamped: Day, asked_on: Day, today: Day) {
+  if not (asked_on <= stamped <= today) {
+    fail calls.invalid("Choose a date from the day of the request to today.")
+  }
+}
+
 fn check_kind(file: SavedFile) {
   if not file.is_picture() and file.media_type != "application/pdf" {
     fail calls.invalid("Choose a PDF, or a JPEG or PNG photo.", field: "file")
@@ -225,8 +235,8 @@ const messages_per_party = 500
 // An ending that names nobody is free, or a flood of requests would use up the allowance of whoever
 // answered them.
 table uses_allowance(act: Act) -> Bool {
-  :remark or :request(_) or :answer_with_next(_, _) or :promise(_, _) => true
-  :answer(_) or :answer_for_review(_) or :withdrawal(_)               => false
+  :remark or :request(_) or :answer_with_next(_, _) or :promise(_, _)    => true
+  :answer(_) or :answer_for_review(_) or :withdrawal(_) or :papers(_, _) => false
 }
 
 fn check_room(thread: Thread, act: Act, now: Moment) {

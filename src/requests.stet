@@ -21,7 +21,15 @@ pub fn check_act(messages: [Message], party: Party, act: Act) {
   number = act.replies_to() else return
   asking = messages.get(number) else fail calls.invalid(no_such_request)
   asked = asking.act.asks() else fail calls.invalid(no_such_request)
-  if act is not :withdrawal(_) and party != asked {
+  if act is :papers(_, _) {
+    if party is not :office {
+      fail calls.forbidden("Only the caseworker can record papers.")
+    }
+
+    if not opens_review(asking.party, asked) {
+      fail calls.invalid("The office didn't ask the tenant or the landlord for that.")
+    }
+  } else if act is not :withdrawal(_) and party != asked {
     verb = if act is :promise(_, _) { "promise" } else { "answer" }
     fail calls.forbidden("Only {asked.phrase} can {verb} that request.")
   }
@@ -73,6 +81,10 @@ pub spec fn is_allowed(messages: [Message], party: Party, act: Act) -> Bool {
       and not is_answer_to_office(messages, number, party)
     :answer_for_review(number) =>
       is_waiting_on(messages, number, party) and is_answer_to_office(messages, number, party)
+    :papers(number, _) => party is :office
+      and is_open(messages, number)
+      and messages[number].party is :office
+      and messages[number].act.asks() is some(:tenant | :landlord)
     :withdrawal(number) => is_open(messages, number)
       and messages[number].party == party
       and messages[number].act is not :answer_for_review(_)

@@ -34,6 +34,12 @@ pub fn promise(promiser: TestClient, id: Str, request: Int, date: Str) {
   promiser.send(Server.posting.post(id, :promise(request, day_of(date)), "It's booked"))
 }
 
+// Returns the number of the review that this opens.
+pub fn record_papers(caseworker: TestClient, id: Str, request: Int, stamped: Str) -> Int {
+  caseworker.send(Server.posting.post(id, :papers(request, day_of(stamped)), "Left at the desk"))
+  caseworker.send(Server.thread.show(id)).messages.size - 1
+}
+
 // The number of each open request, and whom it waits on.
 pub fn open_requests(reader: TestClient, id: Str) -> List<(Int, Party)> {
   reader.send(Server.thread.show(id)).timeline.open_waits().map(it => (it.request, it.party))

@@ -139,7 +139,7 @@ pub fn follows_requests(before: State, after: State) -> Bool {
     earlier = before.messages_for(private_rows.read_as(id))
     asking = earlier.get(number) else return false
     asked = asking.act.asks() else return false
-    ender = if message.act is :withdrawal(_) { asking.party } else { asked }
+    ender = if message.act is :withdrawal(_) | :papers(_, _) { asking.party } else { asked }
     message.party == ender and earlier.all(other => other.act.ends() != number)
   })
 }
@@ -148,8 +148,21 @@ pub fn reviews_answers(before: State, after: State) -> Bool {
   all_new_messages(before, after, (id, _, message) => {
     number = message.act.answers() else return true
     earlier = before.messages_for(private_rows.read_as(id))
-    earlier.get(number) is some(asking)
-      and (message.act is :answer_for_review(_)) == opens_review(asking.party, message.party)
+    asking = earlier.get(number) else return false
+    asked = asking.act.asks() else return false
+    (message.act is :answer_for_review(_) | :papers(_, _)) == opens_review(asking.party, asked)
+  })
+}
+
+pub fn records_papers_asked_for(before: State, after: State) -> Bool {
+  all_new_messages(before, after, (id, _, message) => {
+    :papers(number, stamped) = message.act else return true
+    earlier = before.messages_for(private_rows.read_as(id))
+    asking = earlier.get(number) else return false
+    message.party is :office
+      and asking.party is :office
+      and asking.act.asks() is some(:tenant | :landlord)
+      and asking.day <= stamped <= message.day
   })
 }
 

@@ -227,6 +227,12 @@ pub State is saved_state.Stored {
     )
     proved require kept_requests
 
+    kept_papers = tx.keeps_rule(
+      "only the caseworker records papers, which the office asked for and has stamped since",
+      rules.records_papers_asked_for(before, after),
+    )
+    proved require kept_papers
+
     kept_reviews = tx.keeps_rule(
       "an answer to the office opens a review, and no other does",
       rules.reviews_answers(before, after),

@@ -243,12 +243,26 @@ test "an answer to the office opens a review, and no other does" {
   expect not may(:office, :answer_for_review(each(0, 4)), later: later)
 }
 
+test "only the caseworker records papers, which the office asked for and has stamped since" {
+  asked = each(Party.tenant, :landlord)
+  later: List<(Party, Act)> = [
+    (:office, :request(asked)),
+    (:office, :request(:office)),
+    (:tenant, :request(:landlord)),
+  ]
+  expect Party.all.filter(party => may(party, :papers(3, 10), later: later)) == [:office]
+  expect not may(:office, :papers(3, Day(each(9, 11))), later: later)
+  expect not Party.all.any(party => may(party, :papers(each(0, 2, 4, 5, 6), 10), later: later))
+  expect not may(:office, :papers(3, 10), later: later + [(asked, Act.answer_for_review(3))])
+}
+
 test "nobody withdraws a review or a task" {
   later: List<(Party, Act)> = [
     each(
       (Party.office, Act.request(:office)),
       (:office, :answer_with_next(0, :office)),
       (:tenant, :answer_for_review(1)),
+      (:office, :papers(1, 10)),
     ),
   ]
   expect Party.all.filter(party => may(party, :answer(3), later: later)) == [:office]

@@ -155,6 +155,7 @@ fn consequence(act: Act, timeline: Timeline) -> Text {
       "This ends the wait, and asks {next.phrase} in the same words. {wait_on(next, timeline)}"
     :answer_for_review(_) =>
       "This ends your wait, and asks the office to review your answer. {wait_on(:office, timeline)}"
+    :papers(_, _) => "This ends the wait and opens the office's review today, whatever day is stamped. {wait_on(:office, timeline)}"
     :promise(_, _) => "The request stays open, and the wait goes on. All three of you see the date."
     :remark | :withdrawal(_) => "A message starts no wait. If you need something, ask for it."
   }
