@@ -17,6 +17,7 @@ pub table News | subject: Str {
   handed_over  | "You've been handed a voucher case"
   closed       | "Your voucher case has been closed"
   promised     | "Your request has been promised for a date"
+  received     | "The office has your papers"
 }
 
 data Notice { recipient_id: Text, case_id: Text, news: News }

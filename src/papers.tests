@@ -1,16 +1,17 @@
 // Papers that come in by hand or by post, which the caseworker records.
 import tasks
-import server/scenarios { checkpoint, kill, start }
+import server/scenarios { checkpoint, kill, start, wait }
 import ../share/party { Party }
 import ./account { signed_in }
 import ./closing { close_case }
 import ./deadline { deadline_of }
 import ./main { play }
+import ./notices { mail_to }
 import ./office_time { day_of, wait_until_march }
 import ./opening { Cast, open_case }
 import ./people { invited }
 import ./posting { pdf }
-import ./requests { answer, answer_with_next, ask, open_requests, record_papers }
+import ./requests { answer, answer_with_next, ask, open_requests, promise, record_papers }
 import ./thread { say }
 import ./handover
 import ../share/act { Act }
@@ -144,5 +145,37 @@ test "papers use none of the 500 and are recorded past them, but not in a closed
     close_case(cast.cam, cast.id, :approved)
     expect record_papers(cast.cam, cast.id, lease, today) fails e
       and e.message == "This case has been closed."
+  })
+}
+
+test "whoever handed in the papers is mailed, and again about their review" with scenarios {
+  play(() => {
+    cast = open_case()
+    (party, name, other) = each((Party.tenant, "Tia", "Leo"), (Party.landlord, "Leo", "Tia"))
+    request = ask(cast.cam, cast.id, party)
+    wait(1m)
+    since = checkpoint()
+    review = record_papers(cast.cam, cast.id, request, "2027-03-01")
+    wait(1m)
+    promise(cast.cam, cast.id, review, "2027-03-05")
+    wait(1m)
+    is_sent_back = each(false, true)
+    if is_sent_back {
+      _ = answer_with_next(cast.cam, cast.id, review, party)
+    } else {
+      answer(cast.cam, cast.id, review)
+    }
+
+    wait(1m)
+    expect mail_to(name, since) == [
+      "The office has your papers",
+      "Your request has been promised for a date",
+      if is_sent_back {
+        "A voucher case is waiting on you"
+      } else {
+        "Your request has been answered"
+      },
+    ]
+    expect mail_to(other, since).is_empty() and mail_to("Cam", since).is_empty()
   })
 }

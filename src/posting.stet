@@ -292,6 +292,8 @@ fn notify(edit tx: Tx, thread: Thread, act: Act) {
 fn news_for(thread: Thread, act: Act, party: Party) -> News? {
   if party == thread.party { return none }
   if act.asks() == party { return :asked }
-  if act is :withdrawal(_) or thread.messages[try act.replies_to()].party != party { return none }
+  number = try act.replies_to()
+  if act is :papers(_, _) and thread.messages[number].act.asks() == party { return :received }
+  if act is :withdrawal(_) or requests.asker_of(thread.messages, number) != party { return none }
   if act is :promise(_, _) { :promised } else { :answered }
 }

@@ -9,6 +9,12 @@ pub fn ending_of(messages: [Message], request: Int) -> Int? {
   messages.find_where(message => message.act.ends() == request)
 }
 
+// Whose request this is. A review counts as made by whoever answered, even if that was on paper.
+pub fn asker_of(messages: [Message], request: Int) -> Party {
+  :papers(answered, _) = messages[request].act else return messages[request].party
+  messages[answered].act.asks() else panic("papers answer a request")
+}
+
 // Refuses what `party` may not do next in this thread.
 pub fn check_act(messages: [Message], party: Party, act: Act) {
   // The rules would all hold if everything were refused, so this says exactly what's accepted.
