@@ -1,6 +1,7 @@
 // Papers that come in by hand or by post, which the caseworker records.
 import tasks
-import server/scenarios { checkpoint, kill, start, wait }
+import test_tabs { css }
+import server/scenarios { TestClient, checkpoint, kill, start, wait }
 import ../share/party { Party }
 import ./account { signed_in }
 import ./closing { close_case }
@@ -16,10 +17,113 @@ import ./thread { say }
 import ./handover
 import ../share/act { Act }
 
+const stamp_field = "Day stamped on the papers"
+
 // The tenant's, the landlord's and the office's.
 fn days_waited(cast: Cast) -> List<Int> {
   timeline = cast.tia.send(Server.thread.show(cast.id)).timeline
   Party.all.map(party => timeline.days_waited_on(party))
+}
+
+// What one of the three sees in the thread.
+fn texts_for(party: TestClient, id: Str, selector: Str) -> List<Text> {
+  tab = party.open_tab("/cases/{id}")
+  texts = tab.texts(css(selector))
+  tab.close()
+  texts
+}
+
+test "papers that are brought to the desk end her wait and open a review"
+    with scenarios, test_tabs {
+  set_time_limit(2m)
+  play(() => {
+    cast = open_case()
+    _ = ask(cast.cam, cast.id, :tenant, "Send your pay stubs")
+    wait_until_march(3)
+    since = checkpoint()
+    cam = cast.cam.open_tab("/cases/{cast.id}")
+    cam.click("Received on paper: Send your pay stubs")
+    expect cam.value(stamp_field) == "2027-03-03"
+    cam.type("Your message", "Left at the desk")
+    cam.click("Record papers")
+    cam.close()
+    for party in [copy cast.tia, copy cast.leo, copy cast.cam] {
+      expect texts_for(party, cast.id, ".request :is(.kind, .text), #message-1 :is(.act, .text)")
+        == [
+          "Review by the office",
+          "Send your pay stubs",
+          "Received on paper Mar 3",
+          "Left at the desk",
+          "Opened a review by the office",
+          "Send your pay stubs",
+        ]
+    }
+
+    wait_until_march(8)
+    expect mail_to("Tia", since) == ["The office has your papers"]
+    expect since.outgoing_calls("MAIL").size == 1
+    tab = cast.cam.open_tab("/cases/{cast.id}")
+    expect tab.texts(css(".lane-totals span")) == ["2 days", "0 days", "5 days"]
+    expect tab.texts(css(".figure"))[0] == "Thursday, Mar 25"
+
+    tab.click("Answer: Send your pay stubs")
+    tab.type("Your message", "They're fine")
+    tab.click("Nobody")
+    tab.click("Send answer")
+    test_tabs.wait(1m)
+    expect mail_to("Tia", since) == ["The office has your papers", "Your request has been answered"]
+    expect since.outgoing_calls("MAIL").size == 2
+  })
+}
+
+test "the form takes a scan and an earlier stamp, and starts at today for each request"
+    with scenarios, test_tabs {
+  play(() => {
+    cast = open_case()
+    wait_until_march(2)
+    _ = ask(cast.cam, cast.id, :landlord, "Send the lease")
+    _ = ask(cast.cam, cast.id, :tenant, "Send your ID")
+    wait_until_march(4)
+    cam = cast.cam.open_tab("/cases/{cast.id}")
+    cam.click("Received on paper: Send your ID")
+    cam.type(stamp_field, "")
+    expect cam.is_disabled("Record papers")
+    cam.click("Received on paper: Send the lease")
+    expect cam.value(stamp_field) == "2027-03-04"
+    expect cam.has_text(css(".send p"), "today, whatever day is stamped")
+    cam.add_file("lease.pdf", "application/pdf", pdf("The lease").bytes)
+    cam.type("Attach a PDF or photo", "lease.pdf")
+    cam.type("Your message", "It came by post")
+    for refused in ["2027-03-01", "2027-03-05"] {
+      cam.type(stamp_field, refused)
+      cam.click("Record papers")
+      expect cam.count(css(".message")) == 2
+    }
+
+    cam.type(stamp_field, "2027-03-02")
+    cam.click("Record papers")
+    expect cam.texts(css("#message-2 :is(.quote .act, .attachment)"))
+      == ["Received on paper Mar 2", "lease.pdf"]
+    expect cam.texts(css("#message-0 .outcome")) == ["Answered Mar 4"]
+    cam.click("Received on paper: Send your ID")
+    expect cam.value(stamp_field) == "2027-03-04"
+  })
+}
+
+test "whoever handed in the papers can ask again once their review is answered"
+    with scenarios, test_tabs {
+  play(() => {
+    cast = open_case()
+    review = record_papers(cast.cam, cast.id, ask(cast.cam, cast.id, :tenant), "2027-03-01")
+    _ = record_papers(cast.cam, cast.id, ask(cast.cam, cast.id, :landlord), "2027-03-01")
+    answer(cast.cam, cast.id, review)
+    expect [copy cast.tia, copy cast.leo, copy cast.cam].map(
+      party => texts_for(party, cast.id, "#message-{review} button").size
+    ) == [1, 0, 0]
+    tia = cast.tia.open_tab("/cases/{cast.id}")
+    tia.click("Ask again")
+    expect tia.texts(css(".request button")) == ["Withdraw"] and not tia.is_visible("Ask again")
+  })
 }
 
 test "a stamp is from the day of the request to today, and all three can open the scan"
@@ -68,13 +172,19 @@ test "an earlier stamp backdates nothing, so it changes no day that has ended" w
   })
 }
 
-test "only the caseworker records papers, and only those that the office asked for" with scenarios {
+test "only the caseworker records papers, and only those that the office asked for"
+    with scenarios, test_tabs {
   play(() => {
     (cast, (cole, cole_id), manager) =
       (open_case(), invited("Cole", :caseworker), signed_in("admin"))
     (id, today) = (cast.id, "2027-03-01")
     others = [ask(cast.tia, id, :landlord), ask(cast.tia, id, :office), ask(cast.cam, id, :office)]
     stubs = ask(cast.cam, id, :tenant, "Send your pay stubs")
+    buttons = ".request button[aria-label^=Received]"
+    expect texts_for(cast.cam, id, buttons) == ["Received on paper"]
+    expect texts_for(cast.cam, id, ".request.tenant button") == ["Withdraw", "Received on paper"]
+    expect texts_for(cast.tia, id, buttons).is_empty()
+      and texts_for(cast.leo, id, buttons).is_empty()
     for request in others {
       expect record_papers(cast.cam, id, request, today) fails e
         and e.message == "The office didn't ask the tenant or the landlord for that."

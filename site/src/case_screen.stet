@@ -5,7 +5,7 @@ import ../../share/outcome { Outcome }
 import ../../share/party { Party }
 import ../../src/thread { ShownThread }
 import ./close_dialog { CloseDialog }
-import ./composer { Composer, Intent, start_answer }
+import ./composer { Composer, Intent, start_answer, start_papers }
 import ./handover_dialog { HandoverDialog }
 import ./layout { Shell }
 import ./messages { Messages }
@@ -42,6 +42,10 @@ view CaseScreen(id: Text) at "/cases/{id}" in Shell {
         thread={@thread}
         on.answer={
           @intent = start_answer(@thread, value)
+          Window.focus("composer")
+        }
+        on.papers={
+          @intent = start_papers(@thread, value)
           Window.focus("composer")
         }
       />

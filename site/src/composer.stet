@@ -1,4 +1,5 @@
-// The form in which a party sends a message, makes a request, or answers or promises one.
+// The form in which a party sends a message, makes a request, or answers or promises one. The
+// caseworker also records papers in it.
 import icons { Icon }
 import time
 import ../../share/act { Act, may_ask, most_days_promised, opens_review }
@@ -10,12 +11,21 @@ import ./words { date_of }
 import ../../src/posting
 
 // What the form is set to send.
-pub type Intent = sending(Act) | answering(request: Int, next: Next) | promising(request: Int)
+pub type Intent =
+  | sending(Act)
+  | answering(request: Int, next: Next)
+  | promising(request: Int)
+  | recording(request: Int, stamped: time.Date?)
+
 pub type Next = undecided | nobody | party(Party)
 
 // The office's work is lost from the count if nobody is next, so its caseworker has to choose that.
 pub fn start_answer(thread: ShownThread, request: Int) -> Intent {
   :answering(request, if thread.my_party is :office { :undecided } else { :nobody })
+}
+
+pub fn start_papers(thread: ShownThread, request: Int) -> Intent {
+  :recording(request, date_of(thread.timeline.today))
 }
 
 // This is none while there's still something to choose.
@@ -28,6 +38,7 @@ fn act_for(thread: ShownThread, intent: Intent, date: time.Date?) -> Act? {
     :answering(request, :nobody) => :answer(request)
     :answering(request, :party(next)) => :answer_with_next(request, next)
     :promising(request) => :promise(request, (try date).day_number())
+    :recording(request, stamped) => :papers(request, (try stamped).day_number())
   }
 }
 
@@ -46,18 +57,10 @@ pub view Composer(thread: ShownThread, edit intent: Intent) {
       @intent = :sending(:remark)
     }
   >
-    if @intent is :answering(number, _) | :promising(number) {
-      <div class="answering">
-        <p><strong>"Answering: "</strong> {words_of(thread, number)}</p>
-        <button
-          type="button"
-          class="ghost icon small"
-          aria-label="Send as a message instead"
-          on.click={@intent = :sending(:remark)}
-        >
-          <Icon name={icons.x}/>
-        </button>
-      </div>
+    if @intent is :recording(number, _) {
+      <Subject label="Received on paper" words={words_of(thread, number)} intent={edit @intent}/>
+    } else if @intent is :answering(number, _) | :promising(number) {
+      <Subject label="Answering" words={words_of(thread, number)} intent={edit @intent}/>
       <div class="segmented" role="group" aria-label="Is it done?">
         <Choice
           intent={edit @intent}
@@ -105,11 +108,26 @@ pub view Composer(thread: ShownThread, edit intent: Intent) {
         </label>
       </div>
     }
+    if @intent is :recording(number, stamped) {
+      <div>
+        <label class="next">
+          <strong>"Day stamped on the papers"</strong>
+          <input
+            type="date"
+            key={number}
+            value={stamped}
+            on.input={@intent = :recording(number, value)}
+            min="{date_of(thread.messages[number].day)}"
+            max="{date_of(thread.timeline.today)}"
+          />
+        </label>
+      </div>
+    }
     <div class="send">
       <p class="muted">
         match @act {
           some(act) => "{consequence(act, thread.timeline)}"
-          none if @intent is :promising(_) => "Choose a date."
+          none if @intent is :promising(_) | :recording(_, _) => "Choose a date."
           none => "Choose who's next."
         }
       </p>
@@ -120,10 +138,26 @@ pub view Composer(thread: ShownThread, edit intent: Intent) {
           :sending(_) => "Send"
           :answering(_, _) => "Send answer"
           :promising(_) => "Send promise"
+          :recording(_, _) => "Record papers"
         }
       </button>
     </div>
   </form>
+}
+
+// The request that the form is about.
+view Subject(label: Str, words: Str, edit intent: Intent) {
+  <div class="answering">
+    <p><strong>"{label}: "</strong> {words}</p>
+    <button
+      type="button"
+      class="ghost icon small"
+      aria-label="Send as a message instead"
+      on.click={@intent = :sending(:remark)}
+    >
+      <Icon name={icons.x}/>
+    </button>
+  </div>
 }
 
 view WhoIsNext(thread: ShownThread, request: Int, edit intent: Intent) {

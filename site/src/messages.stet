@@ -3,8 +3,8 @@ import avatar { Avatar }
 import icons { Icon }
 import ../../share/party { Party }
 import ../../src/thread { ShownMessage, ShownThread }
-import ./request_words { kind_of, words_of }
-import ./words { clock_time, promised_for, short_date, weekday_date }
+import ./request_words { asker_of, kind_of, words_of }
+import ./words { clock_time, promised_for, received_on_paper, short_date, weekday_date }
 import ../../src/posting
 import ../../src/unread
 
@@ -76,11 +76,11 @@ view Request(thread: ShownThread, request: ShownMessage, asked: Party) {
   live ending = request.ended_by.map(number => copy thread.messages[number])
 
   // An answer may not have settled the matter, and the app can't judge that.
-  live may_repeat = request.party == thread.my_party
+  live may_repeat = asker_of(thread, request) == thread.my_party
     and not thread.timeline.is_closed
     and @ending?.act.answers() == request.number
     and not thread.messages[request.number + 1..].any(later => {
-      later.act.asks() == asked and later.text == request.text
+      later.act.asks() == asked and later.act is not :papers(_, _) and later.text == request.text
     })
 
   <div class="asked {asked.name}">
@@ -120,6 +120,7 @@ view Quote(thread: ShownThread, reply: ShownMessage, number: Int) {
       match reply.act {
         :withdrawal(_) => "Withdrew a request"
         :promise(_, day) => "{promised_for(day, thread.timeline.today)}"
+        :papers(_, stamped) => "{received_on_paper(stamped)}"
         else => "Answered a {kind_of(thread.messages[number]).name}"
       }
     </span>

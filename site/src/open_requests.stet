@@ -1,13 +1,15 @@
 // The requests that are still open, beginning with those that wait on the reader.
 import widgets/dialog
+import ../../share/act { opens_review }
 import ../../share/party { Party }
 import ../../src/thread { ShownMessage, ShownThread }
 import ./request_words { kind_of, label_of, words_of }
 import ./words { days, promised_for, short_date }
 import ../../src/posting
 
-// `on.answer` is given the number of the request that the reader wants to answer.
-pub view OpenRequests(thread: ShownThread, on.answer: Int) {
+// `on.answer` is given the number of the request that the reader wants to answer, and `on.papers`
+// that of the one whose papers have come in.
+pub view OpenRequests(thread: ShownThread, on.answer: Int, on.papers: Int) {
   live open = thread.timeline.open_waits().sorted_by(wait => wait.party != thread.my_party)
 
   <aside class="stack" aria-label="Open requests">
@@ -19,12 +21,13 @@ pub view OpenRequests(thread: ShownThread, on.answer: Int) {
         request={thread.messages[wait.request]}
         asked={wait.party}
         on.answer={on.answer(wait.request)}
+        on.papers={on.papers(wait.request)}
       />
     }
   </aside>
 }
 
-view RequestCard(thread: ShownThread, request: ShownMessage, asked: Party, on.answer) {
+view RequestCard(thread: ShownThread, request: ShownMessage, asked: Party, on.answer, on.papers) {
   live days_open = thread.timeline.today - request.day
   live words = words_of(thread, request.number)
 
@@ -74,5 +77,10 @@ view RequestCard(thread: ShownThread, request: ShownMessage, asked: Party, on.an
         </button>
       }
     </div>
+    if thread.my_party is :office and opens_review(request.party, asked) {
+      <button class="small" aria-label="Received on paper: {@words}" on.click={on.papers()}>
+        "Received on paper"
+      </button>
+    }
   </article>
 }

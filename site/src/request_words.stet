@@ -17,9 +17,15 @@ pub fn label_of(request: ShownMessage, asked: Party) -> Text {
 // A review goes by the words of the request that was answered.
 pub fn words_of(thread: ShownThread, number: Int) -> Text {
   request = thread.messages[number]
-  if request.act is :answer_for_review(answered) {
+  if request.act is :answer_for_review(answered) | :papers(answered, _) {
     thread.messages[answered].text
   } else {
     request.text
   }
+}
+
+// Whose request this is. A review counts as made by whoever answered, even if that was on paper.
+pub fn asker_of(thread: ShownThread, request: ShownMessage) -> Party {
+  :papers(answered, _) = request.act else return request.party
+  thread.messages[answered].act.asks() else panic("papers answer a request")
 }

@@ -28,6 +28,8 @@ pub fn promised_for(day: Int, today: Int) -> Text {
   "Promised for {if is_this_year { short_date(day) } else { full_date(day) }}"
 }
 
+pub fn received_on_paper(stamped: Int) -> Text { "Received on paper {short_date(stamped)}" }
+
 pub fn time_left(timeline: Timeline) -> Text {
   left = timeline.days_to_last_day()
   if left > 0 { days(left) } else if left == 0 { "Last day" } else { "Ran out {days(-left)} ago" }
