@@ -12,7 +12,7 @@ import ./office_time { day_of, wait_until_march }
 import ./opening { Cast, open_case }
 import ./people { invited }
 import ./posting { pdf }
-import ./requests { answer, answer_with_next, ask, open_requests, promise, record_papers }
+import ./requests { answer, answer_with_next, ask, open_requests, promise, record_papers, withdraw }
 import ./thread { say }
 import ./handover
 import ../share/act { Act }
@@ -66,6 +66,13 @@ test "papers that are brought to the desk end her wait and open a review"
     expect tab.texts(css(".lane-totals span")) == ["2 days", "0 days", "5 days"]
     expect tab.texts(css(".figure"))[0] == "Thursday, Mar 25"
 
+    tab.click("Record of days")
+    expect tab.texts(css("tbody td:not(:nth-child(2))"))
+      == ["Mar 1 to Mar 2", "None", "Mar 20", "Mar 3 to Mar 7", "5 days", "Mar 25"]
+    expect tab.texts(css(".open p :is(strong, small)"))
+      == ["To the tenant:", "Review by the office:", "Received on paper Mar 3"]
+
+    tab.click("Back to the thread")
     tab.click("Answer: Send your pay stubs")
     tab.type("Your message", "They're fine")
     tab.click("Nobody")
@@ -287,5 +294,53 @@ test "whoever handed in the papers is mailed, and again about their review" with
       },
     ]
     expect mail_to(other, since).is_empty() and mail_to("Cam", since).is_empty()
+  })
+}
+
+test "papers end an overdue promise, and nobody can withdraw their review"
+    with scenarios, test_tabs {
+  play(() => {
+    cast = open_case()
+    lease = ask(cast.cam, cast.id, :landlord, "Send the lease")
+    promise(cast.leo, cast.id, lease, "2027-03-02")
+    wait_until_march(3)
+    _ = ask(cast.tia, cast.id, :office)
+    wait_until_march(4)
+    expect texts_for(cast.leo, cast.id, ".request .badge") == ["2 days overdue"]
+    review = record_papers(cast.cam, cast.id, lease, "2027-03-04")
+    for party in [copy cast.tia, copy cast.leo, copy cast.cam] {
+      expect texts_for(party, cast.id, ".request .promise").is_empty()
+      expect withdraw(party, cast.id, review) fails e
+        and e.message.contains("Nobody can withdraw a review")
+    }
+
+    wait_until_march(7)
+    expect deadline_of(cast) == "2027-03-24"
+    record = cast.leo.open_tab("/cases/{cast.id}/record")
+    expect record.texts(css(".promises td:nth-child(3)")) == ["Mar 2, 2027"]
+    expect record.has_text(css(".promises td:nth-child(4)"), "Answered Mar 4, 2027")
+  })
+}
+
+test "the record gives each stamp, even where the review has taken no day"
+    with scenarios, test_tabs {
+  play(() => {
+    cast = open_case()
+    asked = List.filled_by(3, _ => ask(cast.cam, cast.id, :tenant))
+    promise(cast.tia, cast.id, asked[0], "2027-03-02")
+    wait_until_march(5)
+    answer(cast.cam, cast.id, record_papers(cast.cam, cast.id, asked[0], "2027-03-02"))
+    review = record_papers(cast.cam, cast.id, asked[1], "2027-03-03")
+    promise(cast.cam, cast.id, review, "2027-03-09")
+    wait_until_march(6)
+    _ = record_papers(cast.cam, cast.id, asked[2], "2027-03-04")
+
+    record = cast.tia.open_tab("/cases/{cast.id}/record")
+    expect record.texts(css("[aria-label=Days] small")) == ["Received on paper Mar 3"]
+    expect record.texts(css("h2 + .open small"))
+      == ["Received on paper Mar 2", "Received on paper Mar 4"]
+    expect record.texts(css(".promised small")) == ["Received on paper Mar 3"]
+    expect record.texts(css(".promises td:nth-child(4) small")) == ["Received on paper Mar 2"]
+    expect record.texts(css(".promises td:nth-child(4)"))[0].starts_with("Answered Mar 5, 2027")
   })
 }

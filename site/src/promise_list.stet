@@ -1,9 +1,9 @@
 // Every promise in a case, oldest first, for its record.
 import fields
 import extra/data_table { column }
-import ../../src/thread { ShownThread }
+import ../../src/thread { ShownMessage, ShownThread }
 import ./request_words { label_of, words_of }
-import ./words { clock_time, full_date }
+import ./words { clock_time, full_date, received_on_paper }
 
 // `number` is the message that gave the promise.
 pub data PromiseRow { number: Int, request: Int, promised_for: Int }
@@ -39,16 +39,24 @@ pub view PromiseList(thread: ShownThread) {
         "words" => <div class="promised {promise.party.name}">
           <strong>"{label_of(request, promise.party)}: "</strong>
           {words_of(thread, row.request)}
+          <Stamp message={request}/>
         </div>
         "given" => <div>
           "{promise.author}, {promise.party.phrase}"
           <small>"{full_date(promise.day)}, {clock_time(promise.sent_at, thread.zone)}"</small>
         </div>
         "date" => "{full_date(row.promised_for)}"
-        else => "{ending_of(thread, request.ended_by)}"
+        else => <div>
+          "{ending_of(thread, request.ended_by)}"
+          if request.ended_by is some(number) { <Stamp message={thread.messages[number]}/> }
+        </div>
       }
     }
   </data_table.Table>
+}
+
+view Stamp(message: ShownMessage) {
+  if message.act is :papers(_, stamped) { <small>{received_on_paper(stamped)}</small> }
 }
 
 fn ending_of(thread: ShownThread, ended_by: Int?) -> Text {

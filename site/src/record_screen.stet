@@ -8,7 +8,7 @@ import ./promise_list { PromiseList }
 import ./request_words { label_of, words_of }
 import ./standing { ClockNotice, Figures }
 import ./stretches { Stretch, stretches_of }
-import ./words { days, full_date, short_date }
+import ./words { days, full_date, received_on_paper, short_date }
 
 view RecordScreen(id: Text) at "/cases/{id}/record" in Shell {
   live thread = await Server.thread.show(id)
@@ -37,6 +37,7 @@ view RecordScreen(id: Text) at "/cases/{id}/record" in Shell {
     <Legend timeline={@timeline}/>
   </div>
   <Stretches thread={@thread}/>
+  <UncountedPapers thread={@thread}/>
   <PromiseList thread={@thread}/>
 }
 
@@ -62,7 +63,7 @@ view Stretches(thread: ShownThread) {
       view cell(stretch, field) {
         match field {
           "dates" => "{dates_of(stretch)}"
-          "open" => <OpenAtEnd thread={thread} requests={stretch.requests}/>
+          "open" => <RequestList thread={thread} requests={stretch.requests}/>
           "added_back" => if stretch.added_back > 0 {
             <strong>{days(stretch.added_back)}</strong>
           } else {
@@ -75,7 +76,20 @@ view Stretches(thread: ShownThread) {
   }
 }
 
-view OpenAtEnd(thread: ShownThread, requests: List<Int>) {
+// The rows leave out a review that began today or ended on its first day, but its stamp still
+// matters.
+view UncountedPapers(thread: ShownThread) {
+  live reviews = thread.timeline.waits.filter(wait => {
+    is_in_a_row = wait.asked_on < thread.timeline.today and wait.is_open_at_end_of(wait.asked_on)
+    thread.messages[wait.request].act is :papers(_, _) and not is_in_a_row
+  })
+
+  if @reviews.is_empty() { return }
+  <h2>"Papers whose review has taken no day"</h2>
+  <RequestList thread={thread} requests={@reviews.map(wait => wait.request)}/>
+}
+
+view RequestList(thread: ShownThread, requests: List<Int>) {
   <div class="open">
     if requests.is_empty() { <span class="muted">"Nothing"</span> }
     for number in requests key number {
@@ -83,6 +97,7 @@ view OpenAtEnd(thread: ShownThread, requests: List<Int>) {
       if request.act.asks() is some(asked) {
         <p class={asked.name}>
           <strong>"{label_of(request, asked)}: "</strong> {words_of(thread, number)}
+          if request.act is :papers(_, stamped) { <small>{received_on_paper(stamped)}</small> }
         </p>
       }
     }
