@@ -98,8 +98,9 @@ pub proof fn no_day_is_lost_in_silence(case: Case, messages: [Message], now: Mom
     == shown.deadline() + if shown.is_ahead_of_clock() { 0 } else { 1 }
 }
 
-// From the day that the office has the answer it asked for, or records a task, every day is its own
-// until it answers. The rest of the thread may be anything that its senders were allowed to write.
+// From the day that the office has the answer it asked for, or records papers or a task, every day
+// is its own until it answers. The rest of the thread may be anything that its senders were allowed
+// to write.
 pub proof fn only_the_office_ends_its_work(
   case: Case,
   messages: [Message],
@@ -109,7 +110,7 @@ pub proof fn only_the_office_ends_its_work(
 ) {
   require every number, it in messages { requests.is_allowed(messages[..number], it.party, it.act) }
   require 0 <= work < messages.size and messages[work].day <= day
-  require messages[work].act is :answer_for_review(_)
+  require messages[work].act is :answer_for_review(_) | :papers(_, _)
     or (messages[work].party is :office and messages[work].act.asks() == :office)
   require not any it in messages {
     it.party is :office and it.act.answers() == work and it.day <= day
@@ -137,6 +138,38 @@ pub proof fn a_promise_counts_for_nothing(
   claim after.deadline() == before.deadline()
   claim every number: Int {
     requests.ending_of(more, number) == requests.ending_of(messages, number)
+  }
+}
+
+// Recorded papers end their own request and no other, and open one review. Whatever their stamp,
+// every day that has ended stays whose it was.
+pub proof fn papers_open_one_review(
+  case: Case,
+  messages: [Message],
+  more: [Message],
+  today: Day,
+  request: Int,
+  stamped: Day,
+) {
+  require more.size == messages.size + 1 and more[messages.size].day == today
+  require more[messages.size].act == :papers(request, stamped)
+  require 0 <= request < messages.size
+  require every it in messages { it.act.ends() != messages.size }
+  require every number in 0..messages.size { identical(more[number], messages[number]) }
+
+  claim more[messages.size].act.kind(:office) is :review
+  claim every number: Int {
+    requests.is_open(more, number)
+      == (number == messages.size or (requests.is_open(messages, number) and number != request))
+  }
+
+  spec before = timeline_of(case, messages, today)
+  spec after = timeline_of(case, more, today)
+  claim after.waited_on(:office, today)
+  claim every party: Party {
+    every day: Int {
+      if day < today { after.waited_on(party, day) == before.waited_on(party, day) }
+    }
   }
 }
 

@@ -85,6 +85,24 @@ Post is backend_uploads.Change {
       succeeds and as_sent(was, self, file, old tx.now).act == :answer_for_review(number)
     }
 
+    // Only the caseworker records papers, for an open request that the office made of another
+    // party. In an open case they always can, however many messages they've sent.
+    claim if @act is :papers(number, stamped) and file is none {
+      succeeds
+        == (access.is_party(old db, user, @id)
+          and access.thread(old db, user, @id) returns was
+          and was.case.caseworker.id == user.id
+          and was.case.closing is none
+          and was.messages.get(number) is some(asking)
+          and asking.party is :office
+          and asking.act.asks() is some(:tenant | :landlord)
+          and (every other in was.messages { other.act.ends() != number })
+          and asking.day <= stamped <= deadline.today_in(was.case, was.messages, old tx.now))
+    }
+
+    // A refusal saves nothing and mails nobody.
+    claim if fails { identical(db, old db) and notices.add never called }
+
     thread = access.thread(db, user, @id)
     thread.check_not_closed()
     requests.check_act(thread.messages, thread.party, @act)

@@ -93,7 +93,7 @@ pub spec fn is_allowed(messages: [Message], party: Party, act: Act) -> Bool {
       and messages[number].act.asks() is some(:tenant | :landlord)
     :withdrawal(number) => is_open(messages, number)
       and messages[number].party == party
-      and messages[number].act is not :answer_for_review(_)
+      and messages[number].act is not :answer_for_review(_) | :papers(_, _)
       and not (party is :office and messages[number].act.asks() == :office)
   }
 }
@@ -106,7 +106,7 @@ spec fn is_waiting_on(messages: [Message], number: Int, party: Party) -> Bool {
   is_open(messages, number) and messages[number].act.asks() == party
 }
 
-spec fn is_open(messages: [Message], number: Int) -> Bool {
+pub spec fn is_open(messages: [Message], number: Int) -> Bool {
   0 <= number < messages.size
     and messages[number].act.asks() is not none
     and every later in messages { later.act.ends() != number }
