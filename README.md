@@ -29,34 +29,53 @@ Open http://127.0.0.1:8081, and sign in as that first manager. Choose the time z
 - Earlier releases didn't save the order of a tenant's cases. Among the closed ones that they saved, the latest is judged by dates and outcomes, which a wrong clock can defeat.
 
 ## What's proved
-These hold for every input, for calls that don't panic. They take on trust Stet's store, and that its library says who is calling.
+These hold for every input, for calls that don't panic. They take on trust Stet's store, and that its library says who is calling. Three limits apply to all of them:
+- **They're about what the server is sent, saves and replies.** That the page sends what someone meant, and shows what it's given, is only tested. The one exception is the record's sums.
+- **They trust the clock,** except where they say otherwise. [A wrong clock](#what-it-cant-catch) can cost days, and setting it back can undo a "ran out".
+- **A person is an account.** Someone with two email addresses counts as two people.
 
 **Days**
-- **The deadline** is the voucher's own plus one day for each ended day on which a request to the office was open, however many were, and whoever else was asked. Reviews, tasks and answers that name someone are requests too. Who was waited on each day follows from the messages in the same way. No more days are added than have passed.
-- **The thread, the list of cases and the form for the next home all get that deadline,** by the case's own time zone. The form gets it only from the tenant's latest case, which is the one opened last. The rows of the printed record add up to it. Finding a zone's midnight is only tested, and so are the order of cases that an earlier release saved, and drawing any of this.
-- **A tenant who is waiting on the office at midnight has as many days left as before.** The day is added back, unless their timeline says that the case is ahead of the clock. Drawing that notice is only tested.
-- **Once the office has the answer that it asked for, every day is added back until it answers,** whatever the tenant or the landlord writes. That answer always opens a review, and a task counts in the same way, as do papers once they're recorded. The limits of a wrong clock still apply.
-- **Recorded papers end their request and no other, and open exactly one review.** Whatever their stamp, each day that has ended stays whose it was. Showing the stamp, and that the review counts as made by whoever handed them in, are only tested.
-- **A promise ends no request, and changes nobody's days or the deadline.** Which promise is shown, and how overdue it is, is only tested.
-- **The kinds of message that earlier releases saved count as they did there,** so their answers open nothing. That an earlier release's store is read back as those kinds is only tested.
-- **A voucher ran out at the end of the first day that was its last and wasn't added back.** No later wait revives it or moves that day, and the deadline is past it by just the days that were added afterwards. What each screen says of it is only tested.
-- **Neither a message nor a closing takes back a day.** Once either is saved, the deadline is never earlier than it was at that moment, even if the server's clock is then set back. For days that have ended since a case's latest message, the clock is trusted.
+
+The count is proved, given a case, its messages and today's date. Finding that date in the case's time zone is only tested, and so is the short step that passes the count on unchanged (`deadline.timeline_at`).
+- **The deadline** is the voucher's own, plus one day for each day that ended with a request to the office open. It doesn't matter how many were open, or who else was asked. Reviews, tasks and answers that name someone are requests too. The days of the tenant and the landlord are counted in the same way.
+- **The thread, the list of cases and the form for the next home all get the same deadline,** and the record's rows add up to it. The form gets it only from the case that the tenant had last. Among cases that an earlier release saved, finding that one is only tested.
+- **A tenant who is waiting on the office at midnight has as many days left as before.** The day is added back, unless the case is marked as ahead of the clock.
+- **An answer to the office always opens a review.** Every day is then added back until the office answers or the case is closed, whatever the tenant or the landlord writes. The same goes for a task, and for papers once they're recorded.
+- **Recorded papers end their request and no other, and open exactly one review.** Whatever their stamp, each day that has ended stays whose it was. That the review counts as made by whoever handed them in is only tested.
+- **A promise ends no request, and changes nobody's days or the deadline.** Which promise is the current one, and how overdue it is, is only tested.
+- **Messages that earlier releases saved count as they did then,** so their answers open no review. Reading them back from such a release's store is only tested.
+- **A voucher ran out at the end of the first day that was its last and wasn't added back.** Days that are added later move the deadline, but don't revive it or move that day.
+- **Neither a message nor a closing takes back a day.** Once either is saved, the deadline is never earlier than it was at that moment, even if the clock is then set back.
 
 **Writing**
-- **A valid message is accepted, and saved as it was sent,** along with any request or review that it opens. It's refused only if the sender isn't a party, the case is closed, the request or the reply isn't allowed, a promise isn't for today or one of the next 366 days, a stamp isn't from the request's day to today, the sender's side has used its 500 messages, or the file is of the wrong kind. Even past those 500, an answer that opens a review is accepted, and so are recorded papers, and a tenant in an open case can ask the office, unless they've already asked or named it that day and had no answer. The proof begins once the call has been read and its file stored, so the limits on size and storage aren't part of it.
-- **Only a case's caseworker can record papers, and only for an open request that the office made of the tenant or the landlord.** They use none of the 500 messages. A message of any kind that's refused changes no table and queues no mail.
-- **No mutation can backdate a message,** write one under someone else's account, or change or remove one. Its day is the latest of the clock's, the previous message's and the case's first, and its time is never before the previous message's.
-- **Only the party that was asked can answer a request or promise it, only the asker can withdraw it, and it ends once.** Recorded papers are the only other way to end one. Nobody can withdraw a review or a task, only the office can ask itself, and an answer that opens a review names nobody.
-- **A case is saved with the address and deadline that were typed, and the office's time zone. A tenant has one open case at a time.** That its tenant and landlord are the people whose email addresses were typed is only tested.
-- **No existing account becomes a case's tenant or landlord unless its name was typed or the call confirms that account for that side, and opening a case renames nobody.** That the page confirms only what was ticked, and that a refusal saves and mails nothing, is only tested.
-- **No mutation disables or removes the tenant or landlord of an open case.** That anyone else can be disabled, and that a disabled account gets no new case, is only tested. Someone whom an earlier release disabled stays so until staff enable them.
-- **No mutation can change a case's tenant, landlord, home, dates or time zone, or touch a closed case.** Only its caseworker closes it, and not as run out while it has days left or is ahead of the clock. Each change of caseworker is recorded, and a manager can't move another's case to themselves. That a valid opening, closing or handover is accepted is only tested.
+- **A valid message is accepted, and saved as it was sent,** along with any request or review that it opens. The limits on size and storage aren't part of this proof. Apart from those, a message is refused only if:
+  - its sender isn't a party, or the case is closed;
+  - it's a request or a reply that its sender may not make;
+  - a promise isn't for today or one of the next 366 days, or a stamp isn't from the request's day to today;
+  - its file isn't a PDF or a picture; or
+  - its sender's side has used its 500 messages.
+- **Past those 500, an answer that opens a review is still accepted, and so are recorded papers,** which use none of them. A tenant can still ask the office, unless they've asked it or named it next that day and had no answer.
+- **A refused message changes no table and queues no mail.**
+- **Only a case's caseworker can record papers, and only for an open request that the office made of the tenant or the landlord.**
+- **Nobody can backdate a message,** write one under someone else's account, or change or remove one. It's dated by the clock, but never before the previous message or the case's first day.
+- **Only the party that was asked can answer a request or promise it, only the asker can withdraw it, and it ends once.** Recorded papers are the only other way to end one. Nobody can withdraw a review or a task, only the office can ask itself, and an answer that opens a review names nobody next.
+
+**Cases**
+
+These say what can't happen. That a valid opening, closing or handover is accepted is only tested. So is the step that passes a new case's form on to be saved (`opening.open`).
+- **A case is saved with the address and deadline that it was given, and the office's time zone.** That its tenant and landlord are the people whose email addresses were given is only tested.
+- **A tenant has one open case at a time.**
+- **An existing account becomes a case's tenant or landlord only if its name was given, or it was confirmed for that side.** Opening a case renames nobody. That a refused one saves and mails nothing is only tested.
+- **Nobody can disable or remove the tenant or landlord of an open case.** Someone whom an earlier release disabled stays so until staff enable them. That anyone else can be disabled, and then gets no new case, is only tested.
+- **Nobody can change a case's tenant, landlord, home, dates or time zone, and a closed case never changes.**
+- **Only its caseworker closes a case,** and not as run out while it has days left or is ahead of the clock.
+- **Each change of caseworker is recorded,** and a manager can't move someone else's case to themselves.
 
 **Reading**
-- **One function opens a thread, and it does so for the three parties and nobody else.** No other code can look inside a saved message, apart from the store's rules. src/main.stet lists all that call it, and each is proved to do so for its own caller.
-- **A party is sent every message and every change of caseworker as it was saved, and each message's own file.** They're told whether a manager made the change. Their list has exactly their own cases. The names of the parties and the files, and the mark that says a request was answered, are only tested.
-- **A thread, a file or a refusal of one is the same whatever other people's cases hold,** including whether they exist, and however far anyone else has read. So is each row in the list of cases. The list's order is proved not to depend on other people's messages. A stranger who tries to write in a case, mark it read, close it or hand it over gets one fixed refusal.
-- Those proofs don't cover how long a reply takes. Any query can read the table of cases, so that the other routes hide a case's address and deadline is only tested.
+- **Only a case's three parties can open its thread or get its files.** One function opens a thread, and no other code can look inside a saved message, apart from the store's rules. src/main.stet lists all that call it.
+- **A party is sent every message and every change of caseworker as it was saved, and each message's own file.** They're told whether a manager made the change, and their list has exactly their own cases. The rest of what they're sent is only tested: the address, the outcome, the names of the parties and the files, and the mark that says a request was answered.
+- **A thread or a file tells nothing about other people's cases, and nor does being refused one.** The reply is the same whatever those cases hold, whether they exist, and however far anyone else has read. So is each row in the list of cases, and the list's order doesn't depend on other people's messages. How long a reply takes isn't covered.
+- **A stranger who tries to write in a case, mark it read, close it or hand it over always gets the same refusal.** That no other call gives away a case's address or deadline is only tested.
 
 The rules about saved data are also checked on every write, and no mutation skips their proof. They're about changes, so rows that an earlier release saved aren't checked again.
 
