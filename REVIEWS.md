@@ -30,3 +30,32 @@ README.md or NOTES.md names each of these gaps. Each was tried, and can hurt som
 5. **The office can stop its own clock.** If Cam answers a review with nobody next, later days aren't added back, whatever work is left. Past his 500 messages he can't name the office next at all.
 6. **One message under a fast clock costs days.** After one sent with the clock 10 days fast, Tia waited five days on the office and got none back, and had 9 days left where she should have had 19.
 7. **A manager with a second account can read any open thread,** by moving its caseload to that account.
+
+## January 9, 2027, at 62c6532
+A second review, of what the first left out. The code hasn't changed, so its two bugs are still open. Two more were found, both small and both in what the page draws. None was found in the count of days, in accounts or in what's saved.
+
+**Tried** on the built server with Chromium and a mail relay, and in scenes where days had to pass:
+- Accounts: one new landlord in 12 cases, odd addresses, a caseworker acting on an equal, two managers removing each other at once, and an ADMIN_EMAIL that's a tenant's.
+- Mail: a mailbox that's full or gone, which held up nobody else's, and a release with missing settings.
+- An answer that's interrupted by a link, Back, a closed tab, an ended session or a killed server, and a 6 MB upload that took 150 s. Each was saved once, or its words were quoted back.
+- A double click on "Ask again", a request answered while its withdrawal was being confirmed, a hidden tab, Back after signing out, and browsers in other zones and languages.
+- 1,000 cases moved at once, which took 64 ms, and their landlord's list, which opened in under 6 s. A record of 400 rows, from a made-up reply, printed whole.
+- A store that was cut short, on which the server refuses to start. Backups weren't tried, since this toolchain can't write out/backup.
+
+### Bugs
+**1. A deadline in the next year has no year, so a record can show a case as approved too late.**
+- *Input:* On March 1, 2027, Cam opens a case with a last day of March 1, 2028, which the form allows. Tia asks the office that day, and he answers on March 4. On March 10 he closes it as approved, and she opens its record.
+- *Right answer:* The record says that the deadline is March 4, 2028. It's printed for hearings, and a promise already gets its year when that's another.
+- *What it did:* Under "as of Mar 10, 2027" it said "Deadline Saturday, Mar 4", "It was Mar 1" and "Closed Mar 10". Its rows gave the deadline as "Mar 4", and its bar ran from "Mar 1" to "Mar 4". 2028 was nowhere on the page, so the case reads as closed six days late, when it had 360 left. This misleads only for a voucher of nearly a year.
+
+**2. One party's message can be drawn over the others'.**
+- *Input:* Leo pastes a message of 80 letters e, each followed by 49 combining acute accents (U+0301), which makes 4,000 characters. Tia then writes "The landlord has refused to let the inspector in twice, on Monday and on Tuesday."
+- *Right answer:* His message stays in its own space, or is refused. Nobody can remove a message, so nobody can undo what it covers.
+- *What it did:* On Cam's screen the accents hatched over her words, her name and her time, and made them hard to read. One e with 3,999 accents drew a line up through the form and the card with the deadline. Nothing that's saved is changed, and it takes someone who means to.
+
+### For the owner to decide
+NOTES.md gives the rule behind each of these. Each was tried, and can hurt someone.
+1. **Added days can be lost with a caseworker who leaves.** Tia earned 5 days, Cam closed her case as fallen through, and he was then disabled. Closed cases aren't moved, so neither Cole nor a manager could read it. Cole opened her next case with the voucher's March 20, and nothing told him that she had reached March 25. Only she or her last landlord could show that.
+2. **A tenant who misses her invitation hears nothing more.** Tia's link expired after a week, and Cam asked her for stubs on March 9. She got no mail for that, or from "Forgot your password?". The bar gave her 12 days, and he closed the case as run out. The thread listed her under "Who can read this", and only People said "Invited". If the relay refuses an invitation, as it did for an address with an accent, only the log says so.
+3. **The landlord can end a tenant's pause, and she isn't told.** Leo answered her request and named the office next, and she saw "3 days" and "Paused until the office answers". He then withdrew it, which mails nobody. Her voucher ran out, though the office never answered.
+4. **Requests still go to a caseworker who has lost the role.** "A voucher case is waiting on you" was mailed to Cam, who could no longer open it, and to no manager. Tia's days are added back, but her case stalls until a manager looks under Office.
