@@ -1,0 +1,84 @@
+// What the form does while a message is on its way.
+import test_tabs { BrowserTab, css, wait }
+import server/scenarios
+import ./deadline { deadline_of }
+import ./main { play }
+import ./office_time { wait_until_march }
+import ./opening { Cast, open_case }
+import ./posting { pdf }
+import ./requests { answer, ask, open_requests }
+import ./thread
+
+fn ask_for_stubs_and_id() -> Cast {
+  cast = open_case()
+  for words in ["Stubs", "ID"] { _ = ask(cast.cam, cast.id, :tenant, words) }
+  cast
+}
+
+// Presses `button` to send a message with a PDF, which takes 10 seconds to arrive.
+fn send_slowly(tab: BrowserTab, button: Str) {
+  tab.add_file("first.pdf", "application/pdf", pdf("The first").bytes)
+  tab.type("Attach a PDF or photo", "first.pdf")
+  tab.type("Your message", "The first")
+  tab.set_network(:late_request(10s), only: "posting")
+  tab.click(button)
+  tab.set_network(:ok)
+  wait(1s)
+}
+
+// Presses `choice` and types during that send, or after it if the form takes nothing until then.
+fn begin_next(tab: BrowserTab, choice: Str, words: Str) {
+  if tab.is_disabled(choice) { wait(15s) }
+  tab.click(choice)
+  tab.type("Your message", words)
+  wait(15s)
+}
+
+test "an answer that's begun during a send goes as an answer" with scenarios, test_tabs {
+  play(() => {
+    cast = ask_for_stubs_and_id()
+    tia = cast.tia.open_tab("/cases/{cast.id}")
+    tia.click("Answer: Stubs")
+    send_slowly(tia, "Send answer")
+    begin_next(tia, "Answer: ID", "Here is my ID")
+    expect tia.texts(css(".answering p")) == ["Answering: ID"]
+    expect tia.value("Your message") == "Here is my ID"
+    tia.click("Send answer")
+    expect tia.texts(css(".attachment")) == ["first.pdf"]
+    expect open_requests(cast.cam, cast.id) == [(2, :office), (3, :office)]
+    tia.close()
+
+    answer(cast.cam, cast.id, 2)
+    wait_until_march(8)
+    expect deadline_of(cast) == "2027-03-27"
+  })
+}
+
+test "papers that are begun during a send go as papers" with scenarios, test_tabs {
+  play(() => {
+    cast = ask_for_stubs_and_id()
+    cam = cast.cam.open_tab("/cases/{cast.id}")
+    cam.click("Received on paper: Stubs")
+    send_slowly(cam, "Record papers")
+    begin_next(cam, "Received on paper: ID", "Left at the desk")
+    cam.click(css(".send button"))
+    expect cast.cam.send(Server.thread.show(cast.id)).messages[3].act is :papers(1, _)
+    expect open_requests(cast.cam, cast.id) == [(2, :office), (3, :office)]
+  })
+}
+
+test "a request that's begun during a send goes as a request" with scenarios, test_tabs {
+  play(() => {
+    cast = open_case()
+    tia = cast.tia.open_tab("/cases/{cast.id}")
+    tia.click("Ask the landlord")
+    send_slowly(tia, "Send request")
+    begin_next(tia, "Ask the office", "Book the inspection")
+    tia.click(css(".send button"))
+    expect open_requests(cast.cam, cast.id) == [(0, :landlord), (1, :office)]
+    tia.close()
+
+    wait_until_march(3)
+    expect deadline_of(cast) == "2027-03-22"
+  })
+}
