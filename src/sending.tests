@@ -1,9 +1,10 @@
 // What the form does while a message is on its way.
 import test_tabs { BrowserTab, css, wait }
 import server/scenarios
+import ../share/act { Act }
 import ./deadline { deadline_of }
 import ./main { play }
-import ./office_time { wait_until_march }
+import ./office_time { day_of, wait_until_march }
 import ./opening { Cast, open_case }
 import ./posting { pdf }
 import ./requests { answer, ask, open_requests }
@@ -28,7 +29,7 @@ fn send_slowly(tab: BrowserTab, button: Str) {
 
 // Presses `choice` and types during that send, or after it if the form takes nothing until then.
 fn begin_next(tab: BrowserTab, choice: Str, words: Str) {
-  if tab.is_disabled(choice) { wait(15s) }
+  wait_until_offered(tab, choice)
   tab.click(choice)
   tab.type("Your message", words)
   wait(15s)
@@ -81,4 +82,58 @@ test "a request that's begun during a send goes as a request" with scenarios, te
     wait_until_march(3)
     expect deadline_of(cast) == "2027-03-22"
   })
+}
+
+// Each kind of thing that Cam can choose to send about a pair of requests: the buttons that choose
+// it, and what it's then saved as. Tia has asked him the first, and he has asked her the second.
+fn choices(to_office: Int, to_tenant: Int) -> List<(List<Text>, Act)> {
+  answering = "Answer: Request {to_office}"
+  [
+    ([], :remark),
+    (["Ask the landlord"], :request(:landlord)),
+    (["Office task"], :request(:office)),
+    ([answering, "Nobody"], :answer(to_office)),
+    ([answering, "Office"], :answer_with_next(to_office, :office)),
+    (["Received on paper: Request {to_tenant}"], :papers(to_tenant, day_of("2027-03-01"))),
+  ]
+}
+
+// Whatever the form doesn't show as disabled is used at once. Anything else waits for the send.
+test "whatever is chosen, typed or attached during any send is what's sent next"
+    with scenarios, test_tabs {
+  set_time_limit(2m)
+  (first_buttons, first_act) = choices(0, 1)[each(0..6)]
+  (next_buttons, next_act) = choices(2, 3)[each(0..6)]
+  play(() => {
+    cast = open_case()
+    for number in [0, 2] {
+      _ = ask(cast.tia, cast.id, :office, "Request {number}")
+      _ = ask(cast.cam, cast.id, :tenant, "Request {number + 1}")
+    }
+
+    cam = cast.cam.open_tab("/cases/{cast.id}")
+    for button in first_buttons { cam.click(button) }
+    send_slowly(cam, css(".send button"))
+
+    for button in next_buttons {
+      wait_until_offered(cam, button)
+      cam.click(button)
+    }
+
+    cam.add_file("next.pdf", "application/pdf", pdf("The next").bytes)
+    for (field, entry) in [("Your message", "The next"), ("Attach a PDF or photo", "next.pdf")] {
+      wait_until_offered(cam, field)
+      cam.type(field, entry)
+    }
+
+    wait(15s)
+    cam.click(css(".send button"))
+    sent = cast.tia.send(Server.thread.show(cast.id)).messages[4..]
+    expect sent.map(it => (it.act, copy it.text, it.file_name else ""))
+      == [(first_act, "The first", "first.pdf"), (next_act, "The next", "next.pdf")]
+  })
+}
+
+fn wait_until_offered(tab: BrowserTab, control: Str) {
+  if not tab.is_visible(control) or tab.is_disabled(control) { wait(15s) }
 }
