@@ -137,3 +137,68 @@ test "whatever is chosen, typed or attached during any send is what's sent next"
 fn wait_until_offered(tab: BrowserTab, control: Str) {
   if not tab.is_visible(control) or tab.is_disabled(control) { wait(15s) }
 }
+
+test "the form takes nothing during a send, says so, and then empties" with scenarios, test_tabs {
+  play(() => {
+    cast = ask_for_stubs_and_id()
+    tia = cast.tia.open_tab("/cases/{cast.id}")
+    tia.click("Answer: Stubs")
+    send_slowly(tia, "Send answer")
+    expect tia.texts(css(".send p")) == ["Sending. You can write again once this has arrived."]
+    for control in ["Your message", "Attach a PDF or photo", "Promise a date", "Answer: ID"] {
+      expect tia.is_disabled(control)
+    }
+
+    tia.press("x")
+    wait(15s)
+    expect tia.texts(css(".composer [aria-pressed=true]")) == ["Message"]
+    expect tia.value("Your message") == "" and tia.value("Attach a PDF or photo") == ""
+    expect tia.is_enabled("Your message") and tia.is_enabled("Answer: ID")
+  })
+}
+
+test "a send that fails leaves its choice, its words and its file, to be sent again"
+    with scenarios, test_tabs {
+  play(() => {
+    cast = ask_for_stubs_and_id()
+    tia = cast.tia.open_tab("/cases/{cast.id}")
+    tia.click("Answer: Stubs")
+    tia.type("Your message", " ")
+    tia.click("Send answer")
+    expect tia.is_visible("Write a message of up to 4,000 characters.")
+
+    tia.type("Your message", "Here they are")
+    tia.add_file("stubs.pdf", "application/pdf", "Not a PDF")
+    tia.type("Attach a PDF or photo", "stubs.pdf")
+    tia.click("Send answer")
+    expect tia.is_visible("Choose a PDF, or a JPEG or PNG photo.")
+    expect tia.is_focused("Attach a PDF or photo")
+
+    tia.add_file("real.pdf", "application/pdf", pdf("The stubs").bytes)
+    tia.type("Attach a PDF or photo", "real.pdf")
+    tia.set_network(:offline)
+    tia.click("Send answer")
+    wait(2m)
+    tia.set_network(:ok)
+    wait(10s)
+    tia.click("Send answer")
+    expect tia.texts(css("#message-2 :is(.quote .act, .body > .text, .attachment)"))
+      == ["Answered a request", "Here they are", "real.pdf"]
+  })
+}
+
+// The choice doesn't outlast the screen, so its words are quoted, and don't go back in the form.
+test "leaving the thread doesn't turn unsent words into a message" with scenarios, test_tabs {
+  (choice, way) = (each("Answer: ID", "Ask the office"), each("reload", "back", "link"))
+  play(() => {
+    cast = ask_for_stubs_and_id()
+    tia = cast.tia.open_tab("/cases/{cast.id}")
+    tia.type("Your message", "Here is my ID")
+    tia.click(choice)
+    if way == "reload" { tia.reload() } else { tia.click("Record of days") }
+    if way == "back" { tia.back() }
+    if way == "link" { tia.click("Back to the thread") }
+    wait(5s)
+    expect tia.value("Your message") == "" and tia.screen().contains("Here is my ID")
+  })
+}

@@ -17,6 +17,7 @@ import ../../src/handover
 view CaseScreen(id: Text) at "/cases/{id}" in Shell {
   live thread = await Server.thread.show(id)
   var intent = Intent.sending(:remark)
+  var is_sending = false
 
   <title>{@thread.address}</title>
   <header>
@@ -40,6 +41,7 @@ view CaseScreen(id: Text) at "/cases/{id}" in Shell {
     if @thread.outcome is none {
       <OpenRequests
         thread={@thread}
+        is_sending={@is_sending}
         on.answer={
           @intent = start_answer(@thread, value)
           Window.focus("composer")
@@ -51,7 +53,7 @@ view CaseScreen(id: Text) at "/cases/{id}" in Shell {
       />
     }
     <div class="conversation stack">
-      if @thread.outcome is none { <Composer thread={@thread} intent={edit @intent}/> }
+      if @thread.outcome is none { <Composer thread={@thread} intent={edit @intent} is_sending={edit @is_sending}/> }
       <Messages thread={@thread}/>
     </div>
     <People thread={@thread}/>

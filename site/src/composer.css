@@ -1,5 +1,7 @@
 .composer { gap: .75rem; padding: 1rem }
-.composer textarea { min-height: 4.5rem; scroll-margin-block: 9rem }
+.composer > fieldset { display: contents }
+.composer textarea { display: block; width: 100%; min-height: 4.5rem; scroll-margin-block: 9rem }
+.composer textarea:disabled { background: var(--muted) }
 .segmented { flex-wrap: wrap; justify-self: start; max-width: 100% }
 .attach { display: flex; flex-wrap: wrap; gap: .25rem .75rem; align-items: baseline }
 .attach input { width: 15rem; padding: 0; border: 0; background: none; box-shadow: none; font-size: .85rem }

@@ -42,7 +42,9 @@ fn act_for(thread: ShownThread, intent: Intent, date: time.Date?) -> Act? {
   }
 }
 
-pub view Composer(thread: ShownThread, edit intent: Intent) {
+// The form empties once it has been sent, so it takes nothing while `is_sending`. Nor may anything
+// else that sets `intent`.
+pub view Composer(thread: ShownThread, edit intent: Intent, edit is_sending: Bool) {
   var date: time.Date? = none
   live act = act_for(thread, @intent, @date)
 
@@ -51,81 +53,86 @@ pub view Composer(thread: ShownThread, edit intent: Intent) {
     class="card composer"
     on.submit={
       chosen = @act else return
+      @is_sending = true
+      on_exit(() => @is_sending = false)
       await Server.posting.post(thread.id, chosen, form)
       form.reset()
       @date = none
       @intent = :sending(:remark)
     }
   >
-    if @intent is :recording(number, _) {
-      <Subject label="Received on paper" words={words_of(thread, number)} intent={edit @intent}/>
-    } else if @intent is :answering(number, _) | :promising(number) {
-      <Subject label="Answering" words={words_of(thread, number)} intent={edit @intent}/>
-      <div class="segmented" role="group" aria-label="Is it done?">
-        <Choice
-          intent={edit @intent}
-          choice={if @intent is :promising(_) { start_answer(thread, number) } else { @intent }}
-        >
-          "It's done"
-        </Choice>
-        <Choice intent={edit @intent} choice={:promising(number)}>"Promise a date"</Choice>
-      </div>
-    } else {
-      <div class="segmented" role="group" aria-label="What to send">
-        <Choice intent={edit @intent} choice={:sending(:remark)}>"Message"</Choice>
-        for party in Party.all if may_ask(thread.my_party, party) key party {
-          <Choice intent={edit @intent} choice={:sending(:request(party))}>
-            if party == thread.my_party { "Office task" } else { "Ask {party.phrase}" }
+    <fieldset disabled={@is_sending}>
+      if @intent is :recording(number, _) {
+        <Subject label="Received on paper" words={words_of(thread, number)} intent={edit @intent}/>
+      } else if @intent is :answering(number, _) | :promising(number) {
+        <Subject label="Answering" words={words_of(thread, number)} intent={edit @intent}/>
+        <div class="segmented" role="group" aria-label="Is it done?">
+          <Choice
+            intent={edit @intent}
+            choice={if @intent is :promising(_) { start_answer(thread, number) } else { @intent }}
+          >
+            "It's done"
           </Choice>
-        }
-      </div>
-    }
-    <div><textarea id="composer" name="text" aria-label="Your message" required></textarea></div>
-    <div>
-      <label class="attach">
-        <input
-          type="file"
-          name="file"
-          aria-label="Attach a PDF or photo"
-          accept="application/pdf,image/jpeg,image/png"
-        />
-        <small>"A PDF or photo, up to 10 MB. All three of you can open it."</small>
-      </label>
-    </div>
-    if @intent is :answering(number, _) and @act is not some(:answer_for_review(_)) {
-      <WhoIsNext thread={thread} request={number} intent={edit @intent}/>
-    }
-    if @intent is :promising(_) {
+          <Choice intent={edit @intent} choice={:promising(number)}>"Promise a date"</Choice>
+        </div>
+      } else {
+        <div class="segmented" role="group" aria-label="What to send">
+          <Choice intent={edit @intent} choice={:sending(:remark)}>"Message"</Choice>
+          for party in Party.all if may_ask(thread.my_party, party) key party {
+            <Choice intent={edit @intent} choice={:sending(:request(party))}>
+              if party == thread.my_party { "Office task" } else { "Ask {party.phrase}" }
+            </Choice>
+          }
+        </div>
+      }
+      <div><textarea id="composer" name="text" aria-label="Your message" required></textarea></div>
       <div>
-        <label class="next">
-          <strong>"Promised for"</strong>
+        <label class="attach">
           <input
-            type="date"
-            value={edit @date}
-            min="{date_of(thread.timeline.today)}"
-            max="{date_of(thread.timeline.today + most_days_promised)}"
+            type="file"
+            name="file"
+            aria-label="Attach a PDF or photo"
+            accept="application/pdf,image/jpeg,image/png"
           />
+          <small>"A PDF or photo, up to 10 MB. All three of you can open it."</small>
         </label>
       </div>
-    }
-    if @intent is :recording(number, stamped) {
-      <div>
-        <label class="next">
-          <strong>"Day stamped on the papers"</strong>
-          <input
-            type="date"
-            key={number}
-            value={stamped}
-            on.input={@intent = :recording(number, value)}
-            min="{date_of(thread.messages[number].day)}"
-            max="{date_of(thread.timeline.today)}"
-          />
-        </label>
-      </div>
-    }
+      if @intent is :answering(number, _) and @act is not some(:answer_for_review(_)) {
+        <WhoIsNext thread={thread} request={number} intent={edit @intent}/>
+      }
+      if @intent is :promising(_) {
+        <div>
+          <label class="next">
+            <strong>"Promised for"</strong>
+            <input
+              type="date"
+              value={edit @date}
+              min="{date_of(thread.timeline.today)}"
+              max="{date_of(thread.timeline.today + most_days_promised)}"
+            />
+          </label>
+        </div>
+      }
+      if @intent is :recording(number, stamped) {
+        <div>
+          <label class="next">
+            <strong>"Day stamped on the papers"</strong>
+            <input
+              type="date"
+              key={number}
+              value={stamped}
+              on.input={@intent = :recording(number, value)}
+              min="{date_of(thread.messages[number].day)}"
+              max="{date_of(thread.timeline.today)}"
+            />
+          </label>
+        </div>
+      }
+    </fieldset>
     <div class="send">
       <p class="muted">
         match @act {
+          _ if @is_sending => "Sending. You can write again once this has arrived."
           some(act) => "{consequence(act, thread.timeline)}"
           none if @intent is :promising(_) | :recording(_, _) => "Choose a date."
           none => "Choose who's next."

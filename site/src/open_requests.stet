@@ -8,8 +8,8 @@ import ./words { days, promised_for, short_date }
 import ../../src/posting
 
 // `on.answer` is given the number of the request that the reader wants to answer, and `on.papers`
-// that of the one whose papers have come in.
-pub view OpenRequests(thread: ShownThread, on.answer: Int, on.papers: Int) {
+// that of the one whose papers have come in. Neither is offered while the form `is_sending`.
+pub view OpenRequests(thread: ShownThread, is_sending: Bool, on.answer: Int, on.papers: Int) {
   live open = thread.timeline.open_waits().sorted_by(wait => wait.party != thread.my_party)
 
   <aside class="stack" aria-label="Open requests">
@@ -20,6 +20,7 @@ pub view OpenRequests(thread: ShownThread, on.answer: Int, on.papers: Int) {
         thread={thread}
         request={thread.messages[wait.request]}
         asked={wait.party}
+        is_sending={is_sending}
         on.answer={on.answer(wait.request)}
         on.papers={on.papers(wait.request)}
       />
@@ -27,7 +28,7 @@ pub view OpenRequests(thread: ShownThread, on.answer: Int, on.papers: Int) {
   </aside>
 }
 
-view RequestCard(thread: ShownThread, request: ShownMessage, asked: Party, on.answer, on.papers) {
+view RequestCard(thread: ShownThread, request: ShownMessage, asked: Party, is_sending: Bool, on.answer, on.papers) {
   live days_open = thread.timeline.today - request.day
   live words = words_of(thread, request.number)
 
@@ -68,7 +69,7 @@ view RequestCard(thread: ShownThread, request: ShownMessage, asked: Party, on.an
     <div class="heading">
       <a href="#message-{request.number}">"{request.author}, {short_date(request.day)}"</a>
       if asked == thread.my_party {
-        <button class="small primary" aria-label="Answer: {@words}" on.click={on.answer()}>
+        <button class="small primary" aria-label="Answer: {@words}" disabled={is_sending} on.click={on.answer()}>
           "Answer"
         </button>
       } else if request.party == thread.my_party and kind_of(request) is :request {
@@ -78,7 +79,7 @@ view RequestCard(thread: ShownThread, request: ShownMessage, asked: Party, on.an
       }
     </div>
     if thread.my_party is :office and opens_review(request.party, asked) {
-      <button class="small" aria-label="Received on paper: {@words}" on.click={on.papers()}>
+      <button class="small" aria-label="Received on paper: {@words}" disabled={is_sending} on.click={on.papers()}>
         "Received on paper"
       </button>
     }
