@@ -31,6 +31,7 @@
 17. Only a case's caseworker can record papers, and only for an open request that the office made of the tenant or the landlord.
 18. Recorded papers end that request and open exactly one review. A refusal saves nothing and mails nobody.
 19. What is sent is what its sender last chose. The form never changes that by itself while it holds unsent words.
+20. Nobody in an open case is shown as able to read it without a word that they haven't joined.
 
 ## Other rules
 - A day ends at midnight in the office's time zone, which is Eastern until a manager changes it. Weekends and holidays count like any other day.
@@ -69,5 +70,6 @@
 - Each side can send 500 messages in a case. Promises, tasks and answers that name someone count, and other answers, withdrawals and recorded papers don't. After that, a tenant or a landlord can still ask the office, or name it next, once a day, and again whenever it answers. An answer that opens a review is never refused for this, and doesn't use that day's request. Recorded papers are never refused for it either.
 - Past their 500 messages, a caseworker can't name the office next.
 - People are emailed when a case is opened, closed or handed to them. A message mails whoever it starts a wait on, and whoever made the request that it answers or promises, which for the office is its caseworker now. Recorded papers mail only whoever handed them in, that the office has them. A message sends a person one mail at most, "waiting on you" if that applies, and none to its sender. Those mails have a link and none of the thread, and don't go to someone who hasn't accepted their invitation.
+- In an open case, all three see "Hasn't joined yet" beside a tenant or a landlord who hasn't accepted, until they do, and a caseload marks the case. Their days count like anyone's. A closed case has no such marks.
 - Inviting someone again under People may correct their name, until they accept.
 - An invitation can't be withdrawn while its owner is part of an open case.

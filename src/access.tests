@@ -6,6 +6,7 @@ import ../share/calendar { Zone }
 import ./account { joined, signed_in }
 import ./closing { close_case }
 import ./handover
+import ./invitations
 import ./main { play }
 import ./office
 import ./opening { NewCase, date, new_case, open_case }
@@ -130,6 +131,9 @@ fn set_up_case(name: Str) -> Customer {
   withdraw(caseworker, id, ask(caseworker, id, :landlord))
   today = time.date(Moment.epoch() + 1ms * checkpoint().at)
   answer(caseworker, id, record_papers(caseworker, id, ask(caseworker, id, :landlord), "{today}"))
+
+  unjoined = open_for(caseworker, "invited-{name}", "landlord-{name}")
+  _ = caseworker.send(Server.invitations.in_case(unjoined))
 
   close_case(caseworker, open_for(caseworker, "other-{name}", "landlord-{name}"), :mistake)
   lapsed = open_for(caseworker, "other-{name}", "landlord-{name}", last_day: today)

@@ -17,6 +17,7 @@ import ./access
 import ./cases
 import ./closing
 import ./handover
+import ./invitations
 import ./opening
 import ./people
 import ./posting
@@ -32,7 +33,7 @@ claim never uses private_rows.read_as except [access.thread, state.State.rules]
 // And only these ask it. Each has a claim that it does so for its own caller, which a new one needs
 // too. If that's a query, add it to privacy.stet as well.
 claim never uses access.thread except [
-  thread.show, thread.send_file, cases.mine, opening.carried_over,
+  thread.show, thread.send_file, cases.mine, opening.carried_over, invitations.invitees,
   posting.Post.save, unread.mark_read, closing.close, handover.pass_case,
 ]
 

@@ -1,8 +1,10 @@
 // Proves that what someone reads doesn't depend on the cases that they have no part in. Each proof
 // makes one call on two stores, and compares the replies or the refusals. Nothing calls this code.
 import server/backend { Now, User }
+import server/members { Members }
 import ./access
 import ./cases
+import ./invitations
 import ./state { State }
 import ./thread
 
@@ -57,6 +59,22 @@ pub fn file_hides_other_cases(
   proof opens_alike(one, other, user, id)
   first = outcome(() => thread.file_of(one, user, id, number))
   second = outcome(() => thread.file_of(other, user, id, number))
+  proof_only(identical(first, second))
+}
+
+pub fn invitees_hide_other_cases(
+  one: State,
+  other: State,
+  accounts: Members,
+  user: User,
+  id: Text,
+) -> ProofOnly<Bool> fails nothing {
+  proved require look_alike(one, other, user)
+  claim result
+
+  proof opens_alike(one, other, user, id)
+  first = outcome(() => invitations.invitees(one, accounts, user, id))
+  second = outcome(() => invitations.invitees(other, accounts, user, id))
   proof_only(identical(first, second))
 }
 

@@ -7,6 +7,7 @@ import ./account_mail
 import ./cases
 import ./closing
 import ./handover
+import ./invitations
 import ./notices
 import ./office
 import ./opening
@@ -30,6 +31,7 @@ pub fn add(edit router: backend.Router) {
   cases.add_routes(edit router)
   closing.add_routes(edit router)
   handover.add_routes(edit router)
+  invitations.add_routes(edit router)
   office.add_routes(edit router)
   opening.add_routes(edit router)
   people.add_routes(edit router)

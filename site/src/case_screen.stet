@@ -3,6 +3,7 @@ import avatar { Avatar }
 import router
 import ../../share/outcome { Outcome }
 import ../../share/party { Party }
+import ../../src/invitations { Invitee }
 import ../../src/thread { ShownThread }
 import ./close_dialog { CloseDialog }
 import ./composer { Composer, Intent, start_answer, start_papers }
@@ -16,6 +17,7 @@ import ../../src/handover
 
 view CaseScreen(id: Text) at "/cases/{id}" in Shell {
   live thread = await Server.thread.show(id)
+  live invitees = await Server.invitations.in_case(id)
   var intent = Intent.sending(:remark)
   var is_sending = false
 
@@ -56,7 +58,7 @@ view CaseScreen(id: Text) at "/cases/{id}" in Shell {
       if @thread.outcome is none { <Composer thread={@thread} intent={edit @intent} is_sending={edit @is_sending}/> }
       <Messages thread={@thread}/>
     </div>
-    <People thread={@thread}/>
+    <People thread={@thread} invitees={@invitees}/>
   </div>
 }
 
@@ -96,7 +98,7 @@ view ClosedNotice(thread: ShownThread, outcome: Outcome) {
   </div>
 }
 
-view People(thread: ShownThread) {
+view People(thread: ShownThread, invitees: List<Invitee>) {
   <aside class="people stack">
     <h2>"Who can read this"</h2>
     <ul>
@@ -112,6 +114,9 @@ view People(thread: ShownThread) {
             if party == thread.my_party { "{name} (you)" } else { {name} }
             <small>{party.title}</small>
           </div>
+          if invitees.any(it => it.party == party) {
+            <span class="badge warning">"Hasn't joined yet"</span>
+          }
         </li>
       }
     </ul>

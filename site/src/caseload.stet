@@ -86,7 +86,8 @@ fn columns_for(are_closed: Bool) -> List<data_table.Column> {
   columns
 }
 
-pub view Caseload(cases: List<Summary>, are_closed: Bool = false) {
+// `not_joined` has the ids of the cases whose tenant or landlord hasn't accepted.
+pub view Caseload(cases: List<Summary>, not_joined: List<Text> = [], are_closed: Bool = false) {
   live rows = rows_of(cases, are_closed)
   live table = data_table.table(
     @rows,
@@ -112,6 +113,7 @@ pub view Caseload(cases: List<Summary>, are_closed: Bool = false) {
             <a class="row-link" href="/cases/{case.id}">{case.tenant}</a>
             <Unread case={case}/>
             <small>{case.address}</small>
+            if not_joined.has(case.id) { <span class="badge warning">"Someone hasn't joined yet"</span> }
           </div>
           "bar" => <SmallBar timeline={case.timeline}/>
           "my_wait" => <div>

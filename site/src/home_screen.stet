@@ -3,6 +3,7 @@ import icons { Icon }
 import widgets/tabs
 import ../../src/account
 import ../../src/cases { Summary }
+import ../../src/invitations
 import ./case_cards { CaseCards }
 import ./caseload { Caseload, CaseloadStats }
 import ./layout { Shell }
@@ -11,6 +12,7 @@ type Shelf = open | closed
 
 view HomeScreen(edit shelf: Shelf = :open) at "/" in Shell {
   live open_cases = await Server.cases.mine()
+  live not_joined = await Server.invitations.case_ids()
   live is_staff = await Server.account.is_staff()
 
   <title>"Your cases"</title>
@@ -34,7 +36,7 @@ view HomeScreen(edit shelf: Shelf = :open) at "/" in Shell {
       }
     </tabs.Tabs>
     <tabs.Panel id="shelf">
-      if @shelf is :open { <Caseload cases={@open_cases}/> } else { <ClosedCaseload/> }
+      if @shelf is :open { <Caseload cases={@open_cases} not_joined={@not_joined}/> } else { <ClosedCaseload/> }
     </tabs.Panel>
   } else {
     <MemberCases open_cases={@open_cases}/>
