@@ -71,5 +71,7 @@
 - Past their 500 messages, a caseworker can't name the office next.
 - People are emailed when a case is opened, closed or handed to them. A message mails whoever it starts a wait on, and whoever made the request that it answers or promises, which for the office is its caseworker now. Recorded papers mail only whoever handed them in, that the office has them. A message sends a person one mail at most, "waiting on you" if that applies, and none to its sender. Those mails have a link and none of the thread, and don't go to someone who hasn't accepted their invitation.
 - In an open case, all three see "Hasn't joined yet" beside a tenant or a landlord who hasn't accepted, until they do, and a caseload marks the case. Their days count like anyone's. A closed case has no such marks.
+- The caseworker has "Invite again" beside that mark, unless the account is disabled, or is staff's and they aren't a manager. As under People, it ends the old link and mails a new one. It renames nobody.
+- Nothing sends an invitation by itself. Opening a case sends a new one to a tenant or a landlord who hasn't accepted, unless they were invited as staff.
 - Inviting someone again under People may correct their name, until they accept.
 - An invitation can't be withdrawn while its owner is part of an open case.

@@ -69,13 +69,15 @@ These say what can't happen. That a valid opening, closing or handover is accept
 - **Nobody can disable or remove the tenant or landlord of an open case.** Someone whom an earlier release disabled stays so until staff enable them. That anyone else can be disabled, and then gets no new case, is only tested.
 - **Nobody can change a case's tenant, landlord, home, dates or time zone, and a closed case never changes.**
 - **Only its caseworker closes a case,** and not as run out while it has days left or is ahead of the clock.
+- **Only an open case's caseworker can invite someone again from its thread,** which changes no name, case or message. Nothing sends an invitation but that, People and opening a case. Who is mailed, and whom the caseworker may invite, is only tested.
 - **Each change of caseworker is recorded,** and a manager can't move someone else's case to themselves.
 
 **Reading**
 - **Only a case's three parties can open its thread or get its files.** One function opens a thread, and no other code can look inside a saved message, apart from the store's rules. src/main.stet lists all that call it.
 - **A party is sent every message and every change of caseworker as it was saved, and each message's own file.** They're told whether a manager made the change, and their list has exactly their own cases. The rest of what they're sent is only tested: the address, the outcome, the names of the parties and the files, and the mark that says a request was answered.
+- **Each party to an open case is told of exactly those of its tenant and landlord who haven't accepted an invitation,** going by the accounts that it's given, and that tells nothing about other people's cases. Fetching the accounts and marking the caseload are only tested.
 - **A thread or a file tells nothing about other people's cases, and nor does being refused one.** The reply is the same whatever those cases hold, whether they exist, and however far anyone else has read. So is each row in the list of cases, and the list's order doesn't depend on other people's messages. How long a reply takes isn't covered.
-- **A stranger who tries to write in a case, mark it read, close it or hand it over always gets the same refusal.** That no other call gives away a case's address or deadline is only tested.
+- **A stranger who tries to write in a case, mark it read, close it, hand it over or invite someone to it always gets the same refusal.** That no other call gives away a case's address or deadline is only tested.
 
 The rules about saved data are also checked on every write, and no mutation skips their proof. They're about changes, so rows that an earlier release saved aren't checked again.
 

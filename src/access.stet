@@ -2,6 +2,7 @@
 // test the user themselves.
 import calls
 import server/backend { Tx, User }
+import server/members { Member }
 import server/private_rows
 import ../share/party { Party }
 import ./case { Case }
@@ -85,6 +86,15 @@ pub fn case_ids(db: State, user: User, are_closed: Bool) -> List<Text> {
 
 pub spec fn is_listed(db: State, user: User, id: Str, are_closed: Bool) -> Bool {
   is_party(db, user, id) and are_closed == (db.cases.row(id)?.closing is not none)
+}
+
+// A case's caseworker may invite again whom they could under People, where only a manager can
+// invite staff.
+pub fn Thread.may_invite(self, user: User, member: Member) -> Bool {
+  @party is :office
+    and member.invited
+    and not member.disabled
+    and (member.role < Role.caseworker.rank() or user.role >= Role.manager.rank())
 }
 
 // A manager who could give themselves a case could read any thread.

@@ -84,6 +84,7 @@ test "the other parties can't tell how far someone has read" with scenarios {
   two_worlds.run(play, worlds => {
     cast = open_case()
     _ = ask(cast.cam, cast.id, :tenant)
+    cast.cam.send(Server.invitations.send_again(open_for(cast.cam, "Tom", "Leo"), :tenant))
     _ = worlds.secretly(
       owner: cast.tia,
       outsiders: [copy cast.leo, copy cast.cam],
@@ -92,8 +93,7 @@ test "the other parties can't tell how far someone has read" with scenarios {
   })
 }
 
-const only_for_staff =
-  "/_calls/people/* /_calls/office/* /_calls/opening/* /_calls/closing/* /_calls/handover/*"
+const only_for_staff = "/_calls/people/* /_calls/office/* /_calls/opening/* /_calls/closing/* /_calls/handover/* /_calls/invitations/send_again"
 
 // List what a lower role may use after `except`, so that a route that's added later is refused too.
 const only_for_managers = """
@@ -132,8 +132,10 @@ fn set_up_case(name: Str) -> Customer {
   today = time.date(Moment.epoch() + 1ms * checkpoint().at)
   answer(caseworker, id, record_papers(caseworker, id, ask(caseworker, id, :landlord), "{today}"))
 
-  unjoined = open_for(caseworker, "invited-{name}", "landlord-{name}")
+  unjoined = open_for(caseworker, "new-tenant-{name}", "new-landlord-{name}")
   _ = caseworker.send(Server.invitations.in_case(unjoined))
+  caseworker.send(Server.invitations.send_again(unjoined, :tenant))
+  caseworker.send(Server.invitations.send_again(unjoined, :landlord))
 
   close_case(caseworker, open_for(caseworker, "other-{name}", "landlord-{name}"), :mistake)
   lapsed = open_for(caseworker, "other-{name}", "landlord-{name}", last_day: today)

@@ -11,6 +11,7 @@ import server/config
 import server/earlier_pages
 import server/http
 import server/members
+import server/password_reset
 import server/private_rows
 import server/saved_state
 import ./access
@@ -35,12 +36,18 @@ claim never uses private_rows.read_as except [access.thread, state.State.rules]
 claim never uses access.thread except [
   thread.show, thread.send_file, cases.mine, opening.carried_over, invitations.invitees,
   posting.Post.save, unread.mark_read, closing.close, handover.pass_case,
+  invitations.Reinvitation.save,
 ]
 
 // Only these shut anyone out, and each claims that it's no tenant or landlord of an open case.
 claim never uses members.disable except [people.set_disabled]
 claim never uses members.withdraw_invitation except [people.withdraw]
 claim never uses members.remove_account except [people.withdraw]
+
+// An invitation ends the link before it, so one is only sent when staff ask for that or open a case.
+claim never uses password_reset.invite except [
+  people.Invitation.save, opening.Opening.save, invitations.Reinvitation.save,
+]
 
 fn main() {
   system.private_file_modes()  // so that this machine's other users can't read what it saves

@@ -14,6 +14,7 @@ h1 { overflow-wrap: anywhere }
 .people ul { display: grid; gap: .6rem; margin: 0; padding: 0; list-style: none }
 .people li { display: flex; gap: .6rem; align-items: center; margin: 0; line-height: 1.25 }
 .people li small { display: block; color: var(--party-text); font-weight: 600 }
+.not-joined { --gap: .5rem; margin-top: .25rem }
 .handover { font-size: .85rem }
 
 .closed { display: flex; flex-wrap: wrap; gap: .5rem 1rem; align-items: center; justify-content: space-between }

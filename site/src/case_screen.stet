@@ -1,6 +1,7 @@
 // One case, as one of its parties sees it.
 import avatar { Avatar }
 import router
+import widgets/toasts
 import ../../share/outcome { Outcome }
 import ../../share/party { Party }
 import ../../src/invitations { Invitee }
@@ -113,10 +114,10 @@ view People(thread: ShownThread, invitees: List<Invitee>) {
           <div>
             if party == thread.my_party { "{name} (you)" } else { {name} }
             <small>{party.title}</small>
+            if invitees.first_where(it => it.party == party) is some(invitee) {
+              <NotJoined id={thread.id} invitee={invitee}/>
+            }
           </div>
-          if invitees.any(it => it.party == party) {
-            <span class="badge warning">"Hasn't joined yet"</span>
-          }
         </li>
       }
     </ul>
@@ -136,4 +137,18 @@ view People(thread: ShownThread, invitees: List<Invitee>) {
       </small>
     </p>
   </aside>
+}
+
+view NotJoined(id: Text, invitee: Invitee) {
+  fn invite_again() {
+    await Server.invitations.send_again(id, invitee.party)
+    toasts.show("A new invitation is on its way.", kind: :success)
+  }
+
+  <div class="row not-joined">
+    <span class="badge warning">"Hasn't joined yet"</span>
+    if invitee.may_invite {
+      <button class="small" on.click={await invite_again()}>"Invite again"</button>
+    }
+  </div>
 }
