@@ -44,9 +44,12 @@ claim never uses members.disable except [people.set_disabled]
 claim never uses members.withdraw_invitation except [people.withdraw]
 claim never uses members.remove_account except [people.withdraw]
 
-// An invitation ends the link before it, so one is only sent when staff ask for that or open a case.
+// An invitation ends the link before it, so one is only sent when staff ask for that or open a
+// case.
 claim never uses password_reset.invite except [
-  people.Invitation.save, opening.Opening.save, invitations.Reinvitation.save,
+  people.Invitation.save,
+  opening.Opening.save,
+  invitations.Reinvitation.save,
 ]
 
 fn main() {

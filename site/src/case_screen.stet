@@ -56,7 +56,9 @@ view CaseScreen(id: Text) at "/cases/{id}" in Shell {
       />
     }
     <div class="conversation stack">
-      if @thread.outcome is none { <Composer thread={@thread} intent={edit @intent} is_sending={edit @is_sending}/> }
+      if @thread.outcome is none {
+        <Composer thread={@thread} intent={edit @intent} is_sending={edit @is_sending}/>
+      }
       <Messages thread={@thread}/>
     </div>
     <People thread={@thread} invitees={@invitees}/>

@@ -113,7 +113,9 @@ pub view Caseload(cases: List<Summary>, not_joined: List<Text> = [], are_closed:
             <a class="row-link" href="/cases/{case.id}">{case.tenant}</a>
             <Unread case={case}/>
             <small>{case.address}</small>
-            if not_joined.has(case.id) { <span class="badge warning">"Someone hasn't joined yet"</span> }
+            if not_joined.has(case.id) {
+              <span class="badge warning">"Someone hasn't joined yet"</span>
+            }
           </div>
           "bar" => <SmallBar timeline={case.timeline}/>
           "my_wait" => <div>

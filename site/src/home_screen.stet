@@ -36,7 +36,11 @@ view HomeScreen(edit shelf: Shelf = :open) at "/" in Shell {
       }
     </tabs.Tabs>
     <tabs.Panel id="shelf">
-      if @shelf is :open { <Caseload cases={@open_cases} not_joined={@not_joined}/> } else { <ClosedCaseload/> }
+      if @shelf is :open {
+        <Caseload cases={@open_cases} not_joined={@not_joined}/>
+      } else {
+        <ClosedCaseload/>
+      }
     </tabs.Panel>
   } else {
     <MemberCases open_cases={@open_cases}/>

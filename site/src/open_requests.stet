@@ -28,7 +28,14 @@ pub view OpenRequests(thread: ShownThread, is_sending: Bool, on.answer: Int, on.
   </aside>
 }
 
-view RequestCard(thread: ShownThread, request: ShownMessage, asked: Party, is_sending: Bool, on.answer, on.papers) {
+view RequestCard(
+  thread: ShownThread,
+  request: ShownMessage,
+  asked: Party,
+  is_sending: Bool,
+  on.answer,
+  on.papers,
+) {
   live days_open = thread.timeline.today - request.day
   live words = words_of(thread, request.number)
 
@@ -69,7 +76,12 @@ view RequestCard(thread: ShownThread, request: ShownMessage, asked: Party, is_se
     <div class="heading">
       <a href="#message-{request.number}">"{request.author}, {short_date(request.day)}"</a>
       if asked == thread.my_party {
-        <button class="small primary" aria-label="Answer: {@words}" disabled={is_sending} on.click={on.answer()}>
+        <button
+          class="small primary"
+          aria-label="Answer: {@words}"
+          disabled={is_sending}
+          on.click={on.answer()}
+        >
           "Answer"
         </button>
       } else if request.party == thread.my_party and kind_of(request) is :request {
@@ -79,7 +91,12 @@ view RequestCard(thread: ShownThread, request: ShownMessage, asked: Party, is_se
       }
     </div>
     if thread.my_party is :office and opens_review(request.party, asked) {
-      <button class="small" aria-label="Received on paper: {@words}" disabled={is_sending} on.click={on.papers()}>
+      <button
+        class="small"
+        aria-label="Received on paper: {@words}"
+        disabled={is_sending}
+        on.click={on.papers()}
+      >
         "Received on paper"
       </button>
     }
