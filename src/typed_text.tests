@@ -1,19 +1,31 @@
 // What people type stays in its own space. A test can't see what's painted, so test/own_space.mjs
 // compares the pictures that these scenes take.
+import calls { Edit }
 import test_tabs { BrowserTab, css }
+import server/scenarios
+import ./account { UserName, email_of, signed_in }
+import ./closing { close_case }
 import ./main { play }
 import ./office_time { wait_until_march }
-import ./opening { open_case }
-import ./requests { ask }
+import ./opening { NewCase, new_case, open_case }
+import ./people { invited }
+import ./requests { ask, promise, record_papers }
 import ./thread { say }
-import ./posting { MessageText }
+import ./posting { MessageText, pdf }
+import ./case
+import ./handover
 
-// Each scene is pictured with bare letters, with an ordinary accent on each, and with a stack.
-pub type Marks = bare | ordinary | stacked
+// Each scene is pictured with two accents on a letter, with two others, and with a stack. A bare
+// letter wouldn't do, since it may come from another font, and so be another width.
+pub table Marks | above: Str | below: Str {
+  usual         | "\u{301}"  | "\u{323}"
+  other         | "\u{300}"  | "\u{324}"
+  stacked       | "\u{301}"  | "\u{323}"
+}
 
-// An e with `height` accents if they're stacked.
-fn Marks.letter(self, height: Int) -> Text {
-  "e{"\u{301}".repeat(match self { :bare => 0; :ordinary => 1; :stacked => height })}"
+// An e with `height` of an accent if they're stacked.
+fn Marks.letter(self, accent: Str, height: Int) -> Text {
+  "e{accent.repeat(if self is :stacked { height } else { 2 })}"
 }
 
 fn Marks.picture(self, tab: BrowserTab, screen: Str) {
@@ -23,8 +35,8 @@ fn Marks.picture(self, tab: BrowserTab, screen: Str) {
 pub fn picture_leos_messages(marks: Marks) {
   play(() => {
     cast = open_case()
-    _ = ask(cast.leo, cast.id, :office, marks.letter(49).repeat(80))
-    say(cast.leo, cast.id, MessageText(marks.letter(3_999)))
+    _ = ask(cast.leo, cast.id, :office, marks.letter(marks.above, 49).repeat(80))
+    say(cast.leo, cast.id, MessageText(marks.letter(marks.above, 3_999)))
     _ = ask(cast.tia, cast.id, :landlord, "Nguyễn Thị Hằng is my aunt")
     wait_until_march(2)
     tab = cast.cam.open_tab("/cases/{cast.id}")
@@ -32,4 +44,107 @@ pub fn picture_leos_messages(marks: Marks) {
     tab.click("Record of days")
     marks.picture(tab, "leos_record")
   })
+}
+
+const reversing = "\u{202e}"
+
+// This ends every name, address, message and file name, and has to fit in the shortest of them. The
+// stack goes up and down, and ends with a mark that reverses whatever follows it.
+fn Marks.ending(self) -> Text {
+  "{@letter(@above, 40)}{@letter(@below, 40)}{if self is :stacked { reversing } else { "" }}"
+}
+
+// Plays a case in which everything that's typed has this ending, and gives `look` each screen that
+// shows any of it.
+fn visit_every_screen(ending: Str, look: fn(BrowserTab, Str)) {
+  ((tia, _), (leo, _), manager) = (invited("Tia"), invited("Leo"), signed_in("admin"))
+  ((cam, cam_id), (cole, cole_id)) = (invited("Cam", :caseworker), invited("Cole", :caseworker))
+  for (person, name) in [
+    (tia, "Tia"),
+    (leo, "Leo"),
+    (cam, "Cam"),
+    (cole, "Cole"),
+    (manager, "Max"),
+  ] {
+    was = UserName(person.send(Server.account.my_name()))
+    _ = person.send(Server.account.rename(Edit.of(was, UserName("{name} {ending}"))))
+  }
+
+  id = cam.send(Server.opening.open(NewCase {
+    ..new_case("Tia", "Leo"),
+    address: case.Address("12 Elm {ending}"),
+    tenant_name: UserName("Tia {ending}"),
+    landlord_name: UserName("Leo {ending}"),
+  }))
+
+  cam.send(Server.handover.pass_case(id, cole_id))
+  manager.send(Server.handover.move_caseload(cole_id, cam_id))
+  stubs = ask(cam, id, :tenant, "Stubs {ending}")
+  promise(tia, id, stubs, "2027-03-05")
+  _ = ask(leo, id, :office, "Rent {ending}")
+
+  // A file's kind is part of its name, so reversing that would stay in its own space.
+  file_name = "lease {ending.replace(reversing, "")}.pdf"
+  file = calls.Upload<10_000_000> { ..pdf(""), client_file_name: file_name }
+  leo.send(Server.posting.post(id, :remark, MessageText("Lease {ending}"), file))
+  wait_until_march(2)
+  _ = record_papers(cam, id, stubs, "2027-03-02")
+
+  tab = cam.open_tab("/cases/{id}")
+  tab.click("Day before")
+  tab.click(css(".request:not(:has(.kind)) .primary"))
+  look(tab, "thread")
+  tab.click("Hand over")
+  tab.type("New caseworker", cole_id)
+  look(tab, "handover")
+  for (address, screen) in [("/", "caseload"), ("/people", "people"), ("/account", "account")] {
+    tab.visit(address)
+    look(tab, screen)
+  }
+
+  tab.visit("/cases/{id}/record")
+  look(tab, "record")
+  tab.set_printing(true)
+  look(tab, "printed")
+  tab.set_printing(false)
+  tab.close()
+
+  look(leo.open_tab("/"), "cards")
+  office = manager.open_tab("/office")
+  look(office, "office")
+  office.click(css(".list button"))
+  look(office, "moving")
+
+  // The next case's form quotes the tenant, and the account that a mistyped address belongs to.
+  close_case(cam, id, :fell_through)
+  _ = cam.send(Server.opening.open(NewCase {
+    ..new_case("Tia", "Lou"),
+    tenant_name: UserName("Tia {ending}"),
+  }))
+
+  form = cam.open_tab("/cases/new?after={id}")
+  form.type("Landlord's name", "Lee {ending}")
+  form.type("Landlord's email", email_of("Leo"))
+  form.type("Address of the home", "3 Oak St")
+  form.type("Last day of the voucher", "2027-03-20")
+  form.click("Open the case")
+  look(form, "new_case")
+}
+
+pub fn picture_every_screen(marks: Marks) {
+  play(() => visit_every_screen(marks.ending(), (tab, screen) => {
+    marks.picture(tab, screen)
+    tab.resize(390, 800)
+    marks.picture(tab, "{screen}_on_a_phone")
+    tab.resize(1280, 800)
+  }))
+}
+
+test "a word that's wider than a phone pushes no screen sideways" with scenarios, test_tabs {
+  set_time_limit(2m)
+  play(() => visit_every_screen("W".repeat(95), (tab, screen) => {
+    tab.resize(390, 800)
+    expect (screen, tab.overflows_horizontally(css("html, dialog[open]"))) == (screen, false)
+    tab.resize(1280, 800)
+  }))
 }

@@ -1,14 +1,14 @@
 #!/usr/bin/env node
 // Fails if what someone typed is painted outside its own space.
 //
-// src/typed_text.tests pictures each screen three times. Typed letters are wherever the bare and
-// the ordinary pictures differ. The stacked one may differ from the ordinary one only near those.
+// src/typed_text.tests pictures each screen three times. Typed letters are wherever the usual and
+// the other pictures differ. The stacked one may differ from the usual one only near those.
 import { execFileSync } from "node:child_process"
 import { globSync, readFileSync, rmSync } from "node:fs"
 import { inflateSync } from "node:zlib"
 
-const scenes = ["picture_leos_messages"]
-const allMarks = ["bare", "ordinary", "stacked"]
+const scenes = ["picture_leos_messages", "picture_every_screen"]
+const allMarks = ["usual", "other", "stacked"]
 
 // How many pixels a letter's line may reach past its accent.
 const reach = 14
@@ -62,14 +62,14 @@ function differences(one, other) {
 }
 
 function problemWith(screen) {
-  const [bare, ordinary, stacked] = allMarks.map(marks => readPicture(`${screen}-${marks}.png`))
-  const { width, height } = ordinary
-  if ([bare, stacked].some(it => it.width !== width || it.height !== height)) {
+  const [usual, other, stacked] = allMarks.map(marks => readPicture(`${screen}-${marks}.png`))
+  const { width, height } = usual
+  if ([other, stacked].some(it => it.width !== width || it.height !== height)) {
     return "the accents change the size of the page"
   }
 
-  const accents = differences(bare, ordinary)
-  if (accents.length === 0) return "no ordinary accent is drawn"
+  const accents = differences(usual, other)
+  if (accents.length === 0) return "no accent is drawn"
   const isOwn = new Uint8Array(width * height)
   for (const [x, y] of accents) {
     for (let row = Math.max(0, y - reach); row <= y + reach; row++) {
@@ -77,7 +77,7 @@ function problemWith(screen) {
     }
   }
 
-  const strays = differences(ordinary, stacked).filter(([x, y]) => !isOwn[y * width + x])
+  const strays = differences(usual, stacked).filter(([x, y]) => !isOwn[y * width + x])
   if (strays.length > 0) return `${strays.length} pixels stray, from ${strays[0]} to ${strays.at(-1)}`
 }
 
@@ -93,8 +93,8 @@ if (!calls.every(call => printed.includes(`${call} => ok`))) {
   throw new Error(`a scene didn't finish:\n${printed}`)
 }
 
-for (const picture of globSync(`${pictures}-bare.png`).sort()) {
-  const screen = picture.slice(0, -"-bare.png".length)
+for (const picture of globSync(`${pictures}-usual.png`).sort()) {
+  const screen = picture.slice(0, -"-usual.png".length)
   const problem = problemWith(screen)
   console.log(`${screen}: ${problem ?? "ok"}`)
   if (problem) process.exitCode = 1
