@@ -32,6 +32,7 @@
 18. Recorded papers end that request and open exactly one review. A refusal saves nothing and mails nobody.
 19. What is sent is what its sender last chose. The form never changes that by itself while it holds unsent words.
 20. Nobody in an open case is shown as able to read it without a word that they haven't joined.
+21. Whatever a person types stays in its own space, on every screen and in print, and ordinary accents stay whole.
 
 ## Other rules
 - A day ends at midnight in the office's time zone, which is Eastern until a manager changes it. Weekends and holidays count like any other day.
@@ -67,6 +68,7 @@
 - A manager may move a caseload to another caseworker, but not to themselves. The app can't tell who holds an account.
 - A caseworker who hands a case over, or loses their role, can no longer read it. Closed cases aren't handed over. A caseload is moved whole, so it can't go to someone who is a tenant or a landlord in one of its cases.
 - A message has up to 4,000 characters, and may have one PDF or picture of up to 10 MB. The file is kept as it was sent, including any place that a photo records. It's shown and downloaded with the ending of its real kind, so lease.bat becomes lease.bat.pdf. One account can store 2 GB.
+- Typed text is saved as it was sent, and accents that are stacked past its line are cut off when it's drawn. Where a refusal, a dialog's title or a list of caseworkers quotes a name, it has at most four accents on a letter, and no marks that change the direction of text.
 - Each side can send 500 messages in a case. Promises, tasks and answers that name someone count, and other answers, withdrawals and recorded papers don't. After that, a tenant or a landlord can still ask the office, or name it next, once a day, and again whenever it answers. An answer that opens a review is never refused for this, and doesn't use that day's request. Recorded papers are never refused for it either.
 - Past their 500 messages, a caseworker can't name the office next.
 - People are emailed when a case is opened, closed or handed to them. A message mails whoever it starts a wait on, and whoever made the request that it answers or promises, which for the office is its caseworker now. Recorded papers mail only whoever handed them in, that the office has them. A message sends a person one mail at most, "waiting on you" if that applies, and none to its sender. Those mails have a link and none of the thread, and don't go to someone who hasn't accepted their invitation.

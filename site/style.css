@@ -26,6 +26,7 @@
 .logo rect { fill: var(--party) }
 .brand { font-family: var(--font-heading) }
 .me { display: flex; gap: .5rem; align-items: center; color: inherit; text-decoration: none }
+.me .typed { max-width: min(18rem, 20vw); text-overflow: ellipsis; white-space: nowrap }
 .unread {
   margin-inline-start: .4rem;
   padding: .05rem .45rem;
@@ -36,6 +37,24 @@
   vertical-align: middle;
   white-space: nowrap;
 }
+
+/* Whatever a person typed goes in one of these, so that stacked accents, a long word or a change of
+   direction can't reach what's beside it. The padding leaves room for ordinary accents. */
+.typed {
+  --room: max(0px, (1.7em - 1lh) / 2);
+  display: inline-block;
+  max-width: calc(100% + .2em);
+  margin: calc(-1 * var(--room)) -.1em;
+  padding: var(--room) .1em;
+  overflow: clip;
+  overflow-wrap: anywhere;
+  text-decoration: inherit;
+}
+p.typed { display: block }
+
+/* Stet draws these, and they can quote what was typed. */
+.avatar, .field-error, .form-error, #notices > * { overflow: clip; overflow-wrap: anywhere }
+
 form > p { max-width: none; margin: 0 }
 .narrow-form { max-width: 32rem }
 

@@ -2,6 +2,7 @@
 import calls
 import server/backend { Staff, Tx, User }
 import server/members { Member }
+import ../share/quoting { quoted_name }
 import ./access
 import ./account
 import ./case { Case, Handover, Person }
@@ -76,7 +77,9 @@ fn handed_over(db: State, tx: Tx, case: Case, successor_id: Str) -> Case {
   if successor.id == case.tenant.id
       or successor.id == case.landlord.id
       or successor.id == case.caseworker.id {
-    fail calls.invalid("{successor.name} can't take over a case that they're already part of.")
+    fail calls.invalid(
+      "{quoted_name(successor.name)} can't take over a case that they're already part of."
+    )
   }
 
   handover = Handover {

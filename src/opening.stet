@@ -8,6 +8,7 @@ import server/members
 import server/password_reset
 import ../share/calendar { Day }
 import ../share/party { Party }
+import ../share/quoting { quoted_name }
 import ./access
 import ./account
 import ./account_mail
@@ -203,7 +204,7 @@ fn person_of(db: State, id: Str) -> Person { Person { id, name: account.name_of(
 fn check_meant(contact: Contact, found: Person, confirmed: [Mismatch]) {
   if contact.mismatch_with(found) is some(mismatch) and not confirmed.has(mismatch) {
     fail calls.invalid(
-      "That's {found.name}'s address. Correct it, or confirm the account.",
+      "That's {quoted_name(found.name)}'s address. Correct it, or confirm the account.",
       field: contact.email_field(),
     )
   }

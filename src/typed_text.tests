@@ -2,7 +2,7 @@
 // compares the pictures that these scenes take.
 import calls { Edit }
 import test_tabs { BrowserTab, css }
-import server/scenarios
+import server/scenarios { TestClient }
 import ./account { UserName, email_of, signed_in }
 import ./closing { close_case }
 import ./main { play }
@@ -17,10 +17,27 @@ import ./handover
 
 // Each scene is pictured with two accents on a letter, with two others, and with a stack. A bare
 // letter wouldn't do, since it may come from another font, and so be another width.
-pub table Marks | above: Str | below: Str {
-  usual         | "\u{301}"  | "\u{323}"
-  other         | "\u{300}"  | "\u{324}"
-  stacked       | "\u{301}"  | "\u{323}"
+pub type Marks = usual | other | stacked
+
+fn Marks.above(self) -> Str {
+  if self is :other { "\u{300}" } else { "\u{301}" }
+}
+
+fn Marks.below(self) -> Str {
+  if self is :other { "\u{324}" } else { "\u{323}" }
+}
+
+// Each window is as tall as its longest screen, since Chromium can leave holes in a picture of what
+// has to be scrolled to.
+pub table Device | width: Int | height: Int {
+  desktop        | 1280       | 1800
+  phone          | 390        | 2800
+}
+
+fn Device.open(self, reader: TestClient, address: Str) -> BrowserTab {
+  tab = reader.open_tab(address)
+  tab.resize(@width, @height)
+  tab
 }
 
 // An e with `height` of an accent if they're stacked.
@@ -29,20 +46,20 @@ fn Marks.letter(self, accent: Str, height: Int) -> Text {
 }
 
 fn Marks.picture(self, tab: BrowserTab, screen: Str) {
-  tab.screenshot("own_space-{screen}-{@name}", whole_page: true)
+  tab.screenshot("own_space-{screen}-{@name}")
 }
 
-pub fn picture_leos_messages(marks: Marks) {
+pub fn picture_leos_messages(marks: Marks, device: Device) {
   play(() => {
     cast = open_case()
-    _ = ask(cast.leo, cast.id, :office, marks.letter(marks.above, 49).repeat(80))
-    say(cast.leo, cast.id, MessageText(marks.letter(marks.above, 3_999)))
+    _ = ask(cast.leo, cast.id, :office, marks.letter(marks.above(), 49).repeat(80))
+    say(cast.leo, cast.id, MessageText(marks.letter(marks.above(), 3_999)))
     _ = ask(cast.tia, cast.id, :landlord, "Nguyễn Thị Hằng is my aunt")
     wait_until_march(2)
-    tab = cast.cam.open_tab("/cases/{cast.id}")
-    marks.picture(tab, "leos_thread")
+    tab = device.open(cast.cam, "/cases/{cast.id}")
+    marks.picture(tab, "leos_thread-{device.name}")
     tab.click("Record of days")
-    marks.picture(tab, "leos_record")
+    marks.picture(tab, "leos_record-{device.name}")
   })
 }
 
@@ -51,12 +68,14 @@ const reversing = "\u{202e}"
 // This ends every name, address, message and file name, and has to fit in the shortest of them. The
 // stack goes up and down, and ends with a mark that reverses whatever follows it.
 fn Marks.ending(self) -> Text {
-  "{@letter(@above, 40)}{@letter(@below, 40)}{if self is :stacked { reversing } else { "" }}"
+  initial = if self is :other { 2 } else { 1 }  // so that an avatar is part of its name's space
+  text = "{initial}{@letter(@above(), 40)}{@letter(@below(), 40)}"
+  if self is :stacked { text + reversing } else { text }
 }
 
 // Plays a case in which everything that's typed has this ending, and gives `look` each screen that
 // shows any of it.
-fn visit_every_screen(ending: Str, look: fn(BrowserTab, Str)) {
+fn visit_every_screen(device: Device, ending: Str, look: fn(BrowserTab, Str)) {
   ((tia, _), (leo, _), manager) = (invited("Tia"), invited("Leo"), signed_in("admin"))
   ((cam, cam_id), (cole, cole_id)) = (invited("Cam", :caseworker), invited("Cole", :caseworker))
   for (person, name) in [
@@ -90,7 +109,7 @@ fn visit_every_screen(ending: Str, look: fn(BrowserTab, Str)) {
   wait_until_march(2)
   _ = record_papers(cam, id, stubs, "2027-03-02")
 
-  tab = cam.open_tab("/cases/{id}")
+  tab = device.open(cam, "/cases/{id}")
   tab.click("Day before")
   tab.click(css(".request:not(:has(.kind)) .primary"))
   look(tab, "thread")
@@ -104,13 +123,14 @@ fn visit_every_screen(ending: Str, look: fn(BrowserTab, Str)) {
 
   tab.visit("/cases/{id}/record")
   look(tab, "record")
+  tab.resize(720, 1400)  // Paper is this wide, whatever it's printed from.
   tab.set_printing(true)
   look(tab, "printed")
   tab.set_printing(false)
   tab.close()
 
-  look(leo.open_tab("/"), "cards")
-  office = manager.open_tab("/office")
+  look(device.open(leo, "/"), "cards")
+  office = device.open(manager, "/office")
   look(office, "office")
   office.click(css(".list button"))
   look(office, "moving")
@@ -122,7 +142,7 @@ fn visit_every_screen(ending: Str, look: fn(BrowserTab, Str)) {
     tenant_name: UserName("Tia {ending}"),
   }))
 
-  form = cam.open_tab("/cases/new?after={id}")
+  form = device.open(cam, "/cases/new?after={id}")
   form.type("Landlord's name", "Lee {ending}")
   form.type("Landlord's email", email_of("Leo"))
   form.type("Address of the home", "3 Oak St")
@@ -131,20 +151,16 @@ fn visit_every_screen(ending: Str, look: fn(BrowserTab, Str)) {
   look(form, "new_case")
 }
 
-pub fn picture_every_screen(marks: Marks) {
-  play(() => visit_every_screen(marks.ending(), (tab, screen) => {
-    marks.picture(tab, screen)
-    tab.resize(390, 800)
-    marks.picture(tab, "{screen}_on_a_phone")
-    tab.resize(1280, 800)
+pub fn picture_every_screen(marks: Marks, device: Device) {
+  play(() => visit_every_screen(device, marks.ending(), (tab, screen) => {
+    marks.picture(tab, "{screen}-{device.name}")
   }))
 }
 
-test "a word that's wider than a phone pushes no screen sideways" with scenarios, test_tabs {
+test "a very long word pushes no screen sideways" with scenarios, test_tabs {
   set_time_limit(2m)
-  play(() => visit_every_screen("W".repeat(95), (tab, screen) => {
-    tab.resize(390, 800)
+  device = each(Device.all)
+  play(() => visit_every_screen(device, "W".repeat(95), (tab, screen) => {
     expect (screen, tab.overflows_horizontally(css("html, dialog[open]"))) == (screen, false)
-    tab.resize(1280, 800)
   }))
 }

@@ -9,6 +9,7 @@ import { inflateSync } from "node:zlib"
 
 const scenes = ["picture_leos_messages", "picture_every_screen"]
 const allMarks = ["usual", "other", "stacked"]
+const devices = ["desktop", "phone"]
 
 // How many pixels a letter's line may reach past its accent.
 const reach = 14
@@ -64,10 +65,6 @@ function differences(one, other) {
 function problemWith(screen) {
   const [usual, other, stacked] = allMarks.map(marks => readPicture(`${screen}-${marks}.png`))
   const { width, height } = usual
-  if ([other, stacked].some(it => it.width !== width || it.height !== height)) {
-    return "the accents change the size of the page"
-  }
-
   const accents = differences(usual, other)
   if (accents.length === 0) return "no accent is drawn"
   const isOwn = new Uint8Array(width * height)
@@ -84,7 +81,8 @@ function problemWith(screen) {
 process.chdir(`${import.meta.dirname}/..`)
 const pictures = "tmp/screenshots/own_space-*"
 for (const old of globSync(pictures)) rmSync(old)
-const calls = scenes.flatMap(scene => allMarks.map(marks => `${scene}(:${marks})`))
+const calls = scenes.flatMap(scene =>
+  allMarks.flatMap(marks => devices.map(device => `${scene}(:${marks}, :${device})`)))
 const printed = execFileSync("stet", ["eval", "src/typed_text.tests"], {
   input: calls.join("\n"),
   encoding: "utf8",

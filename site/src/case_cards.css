@@ -7,7 +7,7 @@
 }
 .case-card { position: relative; display: grid; gap: .75rem; align-content: start; margin: 0 }
 .case-card:hover { border-color: var(--primary) }
-.case-card h3 { font: 600 1.25rem var(--font-heading); overflow-wrap: anywhere }
+.case-card h3 { font: 600 1.25rem var(--font-heading) }
 .case-card h3, .case-card p { margin: 0 }
 .case-card a { color: inherit; text-decoration: none }
 .case-card a::after { content: ""; position: absolute; inset: 0; z-index: 1 }

@@ -15,9 +15,16 @@ view CaseCard(case: Summary) {
 
   <li class="card case-card">
     <div>
-      <h3><a href="/cases/{case.id}">{case.address}</a> <Unread case={case}/></h3>
+      <h3>
+        <a href="/cases/{case.id}"><span class="typed">{case.address}</span></a> <Unread
+          case={case}
+        />
+      </h3>
       <p class="muted">
-        if case.my_party is :tenant { "Landlord: {case.landlord}" } else { "Tenant: {case.tenant}" }
+        if case.my_party is :tenant { "Landlord: " } else { "Tenant: " }
+        <span class="typed">
+          {if case.my_party is :tenant { case.landlord } else { case.tenant }}
+        </span>
       </p>
     </div>
     <SmallBar timeline={@timeline}/>

@@ -1,6 +1,5 @@
 .case { display: grid; margin-top: 1.5rem; gap: 1.5rem 2rem; grid-template-columns: minmax(0, 1fr) }
 .opened { white-space: nowrap }
-h1 { overflow-wrap: anywhere }
 
 @media (max-width: 40rem) {
   header > button, header > .button { padding-inline: .5rem; font-size: .85rem }

@@ -25,10 +25,10 @@ view CaseScreen(id: Text) at "/cases/{id}" in Shell {
   <title>{@thread.address}</title>
   <header>
     <hgroup>
-      <h1>{@thread.address}</h1>
+      <h1><span class="typed">{@thread.address}</span></h1>
       <p>
         <a href="/">"Your cases"</a>
-        " · {@thread.names.tenant}'s voucher · "
+        " · " <span class="typed">{@thread.names.tenant}</span> "'s voucher · "
         <span class="opened">"Opened {full_date(@thread.timeline.first_day)}"</span>
       </p>
     </hgroup>
@@ -114,7 +114,8 @@ view People(thread: ShownThread, invitees: List<Invitee>) {
         <li class={party.name}>
           <Avatar name={name}/>
           <div>
-            if party == thread.my_party { "{name} (you)" } else { {name} }
+            <span class="typed">{name}</span>
+            if party == thread.my_party { " (you)" }
             <small>{party.title}</small>
             if invitees.first_where(it => it.party == party) is some(invitee) {
               <NotJoined id={thread.id} invitee={invitee}/>
@@ -127,10 +128,12 @@ view People(thread: ShownThread, invitees: List<Invitee>) {
       <p class="handover">
         "On {short_date(handover.day)}, "
         if handover.manager is some(manager) {
-          "a manager, {manager}, moved this case from {handover.from} to {handover.to}."
+          "a manager, " <span class="typed">{manager}</span> ", moved this case from "
+          <span class="typed">{handover.from}</span> " to "
         } else {
-          "{handover.from} handed this case to {handover.to}."
+          <span class="typed">{handover.from}</span> " handed this case to "
         }
+        <span class="typed">{handover.to}</span> "."
       </p>
     }
     <p class="muted">

@@ -110,9 +110,9 @@ pub view Caseload(cases: List<Summary>, not_joined: List<Text> = [], are_closed:
         case = cases.get(row.index) else return
         match field {
           "tenant" => <div>
-            <a class="row-link" href="/cases/{case.id}">{case.tenant}</a>
+            <a class="row-link" href="/cases/{case.id}"><span class="typed">{case.tenant}</span></a>
             <Unread case={case}/>
-            <small>{case.address}</small>
+            <small><span class="typed">{case.address}</span></small>
             if not_joined.has(case.id) {
               <span class="badge warning">"Someone hasn't joined yet"</span>
             }

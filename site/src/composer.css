@@ -11,7 +11,7 @@
 .send p { margin: 0; font-size: .85rem }
 .send button, .answering button { flex: none }
 .answering { padding: .35rem .35rem .35rem .75rem; border-radius: var(--radius); background: var(--muted) }
-.answering p { margin: 0; overflow: hidden; text-overflow: ellipsis; white-space: nowrap }
+.answering p { overflow: hidden; text-overflow: ellipsis; white-space: nowrap }
 
 @media (max-width: 30rem) {
   .segmented button { padding-inline: .55rem; font-size: .85rem }

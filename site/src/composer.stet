@@ -155,7 +155,7 @@ pub view Composer(thread: ShownThread, edit intent: Intent, edit is_sending: Boo
 // The request that the form is about.
 view Subject(label: Str, words: Str, edit intent: Intent) {
   <div class="answering">
-    <p><strong>"{label}: "</strong> {words}</p>
+    <p class="typed"><strong>"{label}: "</strong> {words}</p>
     <button
       type="button"
       class="ghost icon small"

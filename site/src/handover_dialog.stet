@@ -1,5 +1,6 @@
 // The dialog that asks who should take over. `on.choose` is given that caseworker's id.
 import widgets/dialog
+import ../../share/quoting { quoted_name }
 import ../../src/handover
 
 pub view HandoverDialog(title: Str, except: Str = "", children: view(), on.choose: Text, on.close) {
@@ -14,7 +15,7 @@ pub view HandoverDialog(title: Str, except: Str = "", children: view(), on.choos
 
   <dialog.Dialog aria-label={title} on.close={on.close()}>
     <form on.submit={choose(form)}>
-      <h2>{title}</h2>
+      <h2 class="typed">{title}</h2>
       <p class="muted">children()</p>
       if not @choices.is_empty() {
         <label>
@@ -22,7 +23,9 @@ pub view HandoverDialog(title: Str, except: Str = "", children: view(), on.choos
           <select name="successor" required>
             <option value="">"Choose…"</option>
             for colleague in @choices {
-              <option value={colleague.id}>"{colleague.name} ({colleague.email})"</option>
+              <option value={colleague.id}>
+                "{quoted_name(colleague.name)} ({colleague.email})"
+              </option>
             }
           </select>
         </label>

@@ -57,7 +57,7 @@ pub view Shell(children: view()) in Layout {
       <div class="row end">
         <a class="me" href="/account" aria-label="Your account">
           <Avatar name={@name}/>
-          <span class="wide-only">{@name}</span>
+          <span class="wide-only"><span class="typed">{@name}</span></span>
         </a>
         <button class="ghost small" on.click={Server.sign_out("/")}>"Sign out"</button>
       </div>

@@ -13,13 +13,14 @@
 .byline { display: flex; flex-wrap: wrap; gap: 0 .5rem; align-items: baseline }
 .side { color: var(--party-text); font-size: .8rem; font-weight: 600 }
 time { color: var(--muted-foreground); font-size: .8rem }
-.text { margin: 0; white-space: pre-wrap; overflow-wrap: anywhere }
+.text { white-space: pre-wrap }
 
 .asked { display: grid; gap: .2rem; padding: .6rem .85rem; border-radius: var(--radius); background: var(--party-tint) }
 .act { color: var(--party-text); font-size: .8rem; font-weight: 700 }
 .outcome, .asked .link { font-size: .8rem }
 .outcome { color: var(--muted-foreground) }
 .quote {
+  margin-inline: 0;
   overflow: hidden;
   padding-inline-start: .6rem;
   border-inline-start: 2px solid var(--border);
@@ -41,5 +42,4 @@ time { color: var(--muted-foreground); font-size: .8rem }
   background: var(--card);
   font-size: .85rem;
   text-decoration: none;
-  overflow-wrap: anywhere;
 }

@@ -42,7 +42,7 @@ view MessageCard(thread: ShownThread, message: ShownMessage, is_new: Bool) {
     <Avatar name={message.author}/>
     <div class="body">
       <div class="byline">
-        <strong class="author">{message.author}</strong>
+        <strong class="author typed">{message.author}</strong>
         <span class="side">{message.party.title}</span>
         <time datetime="{message.sent_at}">{clock_time(message.sent_at, thread.zone)}</time>
         if is_new { <span class="unread">"New"</span> }
@@ -52,7 +52,7 @@ view MessageCard(thread: ShownThread, message: ShownMessage, is_new: Bool) {
       }
       // A request has the message's words, unless it's a review.
       if message.act.asks() is none or kind_of(message) is :review {
-        <p class="text">{message.text}</p>
+        <p class="text typed">{message.text}</p>
       }
       if message.act.asks() is some(asked) {
         <Request thread={thread} request={message} asked={asked}/>
@@ -65,7 +65,7 @@ view MessageCard(thread: ShownThread, message: ShownMessage, is_new: Bool) {
           rel="external"
         >
           <Icon name={icons.paperclip}/>
-          {name}
+          <span class="typed">{name}</span>
         </a>
       }
     </div>
@@ -91,7 +91,7 @@ view Request(thread: ShownThread, request: ShownMessage, asked: Party) {
         :task => "Recorded a task for the office"
       }
     </span>
-    <p class="text">{words_of(thread, request.number)}</p>
+    <p class="text typed">{words_of(thread, request.number)}</p>
     <div class="byline">
       <span class="outcome">
         match @ending {
@@ -115,7 +115,7 @@ view Request(thread: ShownThread, request: ShownMessage, asked: Party) {
 
 // The request with this number, and what `reply` does to it.
 view Quote(thread: ShownThread, reply: ShownMessage, number: Int) {
-  <a class="quote" href="#message-{number}">
+  <a class="quote typed" href="#message-{number}">
     <span class="act">
       match reply.act {
         :withdrawal(_) => "Withdrew a request"

@@ -1,3 +1,3 @@
 .new-case { max-width: 46rem }
-.mismatch { display: grid; gap: .5rem; overflow-wrap: anywhere }
+.mismatch { display: grid; gap: .5rem }
 .mismatch p { margin: 0 }

@@ -69,7 +69,10 @@ view NewCaseScreen(after: Text? = none) at "/cases/new" in Shell {
     if @earlier is some(earlier) {
       if earlier.deadline is none {
         <p class="alert warning">
-          "{earlier.tenant_name} has had another case since, which may have added days back. Take the last day from the latest one."
+          <span>
+            <span class="typed">{earlier.tenant_name}</span>
+            " has had another case since, which may have added days back. Take the last day from the latest one."
+          </span>
         </p>
       } else {
         <p class="alert">
@@ -90,9 +93,9 @@ view NewCaseScreen(after: Text? = none) at "/cases/new" in Shell {
 view MismatchWarning(mismatch: Mismatch, edit confirmed: List<Mismatch>) {
   <div class="alert warning mismatch">
     <p>
-      "You typed " <strong>{mismatch.typed_name}</strong>
-      " as {mismatch.party.phrase}, but {mismatch.email} belongs to "
-      <strong>{mismatch.account_name}</strong> "."
+      "You typed " <strong class="typed">{mismatch.typed_name}</strong>
+      " as {mismatch.party.phrase}, but " <span class="typed">{mismatch.email}</span> " belongs to "
+      <strong class="typed">{mismatch.account_name}</strong> "."
     </p>
     <label>
       <input
@@ -102,7 +105,10 @@ view MismatchWarning(mismatch: Mismatch, edit confirmed: List<Mismatch>) {
           if checked { @confirmed.push(mismatch) } else { @confirmed.retain(it => it != mismatch) }
         }
       />
-      "{mismatch.account_name} is {mismatch.party.phrase}, and may read this thread"
+      <span>
+        <span class="typed">{mismatch.account_name}</span>
+        " is {mismatch.party.phrase}, and may read this thread"
+      </span>
     </label>
   </div>
 }

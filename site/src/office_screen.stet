@@ -2,6 +2,7 @@
 import editing { Draft }
 import widgets/toasts
 import ../../share/calendar { Zone }
+import ../../share/quoting { quoted_name }
 import ../../src/handover
 import ../../src/office { Caseload }
 import ./handover_dialog { HandoverDialog }
@@ -33,7 +34,9 @@ view CaseloadRow(caseload: Caseload) {
 
   <li>
     <div>
-      "{caseload.name} ({caseload.email})"
+      <span class="typed">{caseload.name}</span>
+      " ("
+      <span class="typed">{caseload.email}</span> ")"
       <small>{caseload.open_cases.with_noun("open case", "open cases")}</small>
     </div>
     if caseload.is_away { <span class="badge danger">"Needs a new caseworker"</span> }
@@ -44,7 +47,7 @@ view CaseloadRow(caseload: Caseload) {
     }
     if @is_moving {
       <HandoverDialog
-        title="Move {caseload.name}'s open cases"
+        title="Move {quoted_name(caseload.name)}'s open cases"
         except={caseload.id}
         on.close={@is_moving = false}
         on.choose={

@@ -9,14 +9,12 @@ aside { --gap: .75rem }
 }
 .heading { display: flex; gap: .75rem; align-items: center; justify-content: space-between }
 h3, .age { margin: 0; color: var(--party-text); font: 700 .85rem var(--font-sans) }
-.request > * { margin: 0 }
+.request > :not(.typed) { margin: 0 }
 .kind { color: var(--muted-foreground); font-size: .8rem; font-weight: 600 }
 .promise { flex-wrap: wrap; row-gap: .2rem; font-size: .85rem; font-weight: 600 }
-.text {
+p.text {
   display: -webkit-box;
-  margin: 0;
   overflow: hidden;
-  overflow-wrap: anywhere;
   -webkit-box-orient: vertical;
   -webkit-line-clamp: 4;
 }

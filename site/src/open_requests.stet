@@ -64,7 +64,7 @@ view RequestCard(
       </span>
     </div>
     if kind_of(request) is not :request { <p class="kind">{label_of(request, asked)}</p> }
-    <p class="text">{@words}</p>
+    <p class="text typed">{@words}</p>
     if thread.timeline.promised_for(request.number) is some(day) {
       <p class="heading promise">
         <span>{promised_for(day, thread.timeline.today)}</span>
@@ -74,7 +74,9 @@ view RequestCard(
       </p>
     }
     <div class="heading">
-      <a href="#message-{request.number}">"{request.author}, {short_date(request.day)}"</a>
+      <a href="#message-{request.number}">
+        <span class="typed">{request.author}</span> ", {short_date(request.day)}"
+      </a>
       if asked == thread.my_party {
         <button
           class="small primary"

@@ -30,7 +30,7 @@ view PeopleScreen() at "/people" in Shell {
   live everyone = await Server.people.list()
   live is_manager = await Server.account.is_manager()
   live columns = [
-    column("person.name", "Name"),
+    column("person.name", "Name", cell_class: "wrap"),
     column("person.email", "Email"),
     column("role", "Role", filter: true),
     column("status", "Status", filter: true),
@@ -58,7 +58,7 @@ view PeopleScreen() at "/people" in Shell {
   <DataTable table={@table} label="People">
     view cell(row, field) {
       if field != "actions" {
-        {@table.cell_text(row, field)}
+        <span class="typed">{@table.cell_text(row, field)}</span>
       } else if row.person.may_change {
         <PersonMenu person={row.person} is_manager={@is_manager}/>
       }

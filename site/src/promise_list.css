@@ -1,3 +1,3 @@
-.promised { overflow-wrap: anywhere }
+.promised { display: flex; flex-wrap: wrap; column-gap: .3em }
 .promised strong { color: var(--party-text) }
-small { display: block; color: var(--muted-foreground) }
+small { display: block; width: 100%; color: var(--muted-foreground) }

@@ -38,11 +38,11 @@ pub view PromiseList(thread: ShownThread) {
       match field {
         "words" => <div class="promised {promise.party.name}">
           <strong>"{label_of(request, promise.party)}: "</strong>
-          {words_of(thread, row.request)}
+          <span class="typed">{words_of(thread, row.request)}</span>
           <Stamp message={request}/>
         </div>
         "given" => <div>
-          "{promise.author}, {promise.party.phrase}"
+          <span class="typed">{promise.author}</span> ", {promise.party.phrase}"
           <small>"{full_date(promise.day)}, {clock_time(promise.sent_at, thread.zone)}"</small>
         </div>
         "date" => "{full_date(row.promised_for)}"

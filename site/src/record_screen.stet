@@ -18,7 +18,7 @@ view RecordScreen(id: Text) at "/cases/{id}/record" in Shell {
   <header>
     <hgroup>
       <h1>"Record of days"</h1>
-      <p>"{@thread.address}, as of {full_date(@timeline.today)}"</p>
+      <p><span class="typed">{@thread.address}</span> ", as of {full_date(@timeline.today)}"</p>
     </hgroup>
     <a class="button screen-only" href="/cases/{id}">"Back to the thread"</a>
     <button class="primary screen-only" on.click={Window.print()}>
@@ -28,7 +28,9 @@ view RecordScreen(id: Text) at "/cases/{id}/record" in Shell {
   </header>
   <ClockNotice thread={@thread}/>
   <p class="policy">
-    "The tenant is {@thread.names.tenant}, the landlord {@thread.names.landlord} and the caseworker {@thread.names.caseworker}. "
+    "The tenant is " <span class="typed">{@thread.names.tenant}</span>
+    ", the landlord " <span class="typed">{@thread.names.landlord}</span>
+    " and the caseworker " <span class="typed">{@thread.names.caseworker}</span> ". "
     "A day is added back once if any request to the office was open at its end, which is midnight, {@thread.zone.title}."
   </p>
   <div class="card stack">
@@ -96,7 +98,8 @@ view RequestList(thread: ShownThread, requests: List<Int>) {
       request = thread.messages[number]
       if request.act.asks() is some(asked) {
         <p class={asked.name}>
-          <strong>"{label_of(request, asked)}: "</strong> {words_of(thread, number)}
+          <strong>"{label_of(request, asked)}: "</strong>
+          <span class="typed">{words_of(thread, number)}</span>
           if request.act is :papers(_, stamped) { <small>{received_on_paper(stamped)}</small> }
         </p>
       }

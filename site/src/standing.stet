@@ -106,7 +106,7 @@ view DayDetail(thread: ShownThread, day: Int, on.pick: Int) {
       for wait in @timeline.waits
           if day < @timeline.today and wait.is_open_at_end_of(day)
           key wait.request {
-        <a class="reason {wait.party.name}" href="#message-{wait.request}">
+        <a class="reason typed {wait.party.name}" href="#message-{wait.request}">
           <strong>"{label_of(thread.messages[wait.request], wait.party)}: "</strong>
           {words_of(thread, wait.request)}
         </a>
