@@ -1,11 +1,13 @@
 // A date has its year whenever that isn't the year of the case's today.
-import test_tabs { css }
+import test_tabs { BrowserTab, css }
 import server/scenarios
 import ./closing { close_case }
 import ./main { play }
 import ./office_time { day_of, set_clock, start_of, wait_until_march }
 import ./opening { open_case }
-import ./requests { answer, ask }
+import ./people { id_of, invited }
+import ./requests { answer, ask, promise, record_papers, withdraw }
+import ./handover
 
 fn skip_to(date: Str) { set_clock(start_of(day_of(date), :eastern) + 12h) }
 
@@ -44,5 +46,63 @@ test "at New Year, the year moves from the deadline to the days before" with sce
     tab.reload()
     expect tab.texts(css(".figure"))[0] == "Monday, Jan 24"
     expect tab.texts(css(".day-heading")) == ["Thursday, Dec 30, 2027"]
+  })
+}
+
+// Reads each date on a screen as a person would, taking one with no year to be in `this_year`. The
+// cases below are all in December 2027 and January 2028.
+fn expect_true_years(tab: BrowserTab, this_year: Int) {
+  screen = tab.screen()
+  for (month, year) in [("Dec ", 2027), ("Jan ", 2028)] {
+    for after in screen.split_text(month).list()[1..] {
+      rest = after[after.bytes.skip(0, ascii_set("0123456789"))..]
+      read_as = if rest.starts_with(", 20") { rest[2..6].to_int() } else { some(this_year) }
+      expect (month + after.first_bytes(12), read_as) == (month + after.first_bytes(12), year)
+    }
+  }
+}
+
+test "no date on any screen reads as being in the wrong year" with scenarios, test_tabs {
+  set_time_limit(2m)
+  deadline = each("2027-12-28", "2028-01-20")
+  (today, is_closed) = (each("2027-12-31", "2028-01-03"), each(false, true))
+  play(() => {
+    skip_to("2027-12-27")
+    (cast, (cole, cole_id)) = (open_case(deadline), invited("Cole", :caseworker))
+    (id, cam) = (cast.id, cast.cam)
+    cam.send(Server.handover.pass_case(id, cole_id))
+    cole.send(Server.handover.pass_case(id, id_of(cole, "Cam")))
+    (stubs, lease) = (ask(cam, id, :tenant), ask(cam, id, :landlord))
+    promise(cast.tia, id, stubs, "2027-12-30")
+    promise(cast.leo, id, lease, "2028-01-10")
+    withdraw(cast.tia, id, ask(cast.tia, id, :landlord))
+    skip_to("2027-12-29")
+    _ = record_papers(cam, id, stubs, "2027-12-28")
+    answer(cam, id, record_papers(cam, id, ask(cam, id, :landlord), "2027-12-29"))
+
+    // A closed case stays at its closing day, whenever it's read.
+    skip_to(today)
+    if is_closed {
+      close_case(cam, id, :approved)
+      skip_to("2028-01-05")
+    }
+
+    this_year = if today.starts_with("2027") { 2027 } else { 2028 }
+    for reader in [cast.tia, cam] {
+      tab = reader.open_tab("/cases/{id}")
+      expect tab.screen().contains("Dec 29")
+      expect_true_years(tab, this_year)
+      for _ in 0..4 {
+        tab.click("Day before")
+        expect_true_years(tab, this_year)
+      }
+
+      for address in ["/cases/{id}/record", "/", "/?shelf=closed"] {
+        tab.visit(address)
+        expect_true_years(tab, this_year)
+      }
+
+      tab.close()
+    }
   })
 }
