@@ -36,6 +36,7 @@
 
 ## Other rules
 - A day ends at midnight in the office's time zone, which is Eastern until a manager changes it. Weekends and holidays count like any other day.
+- On every screen, a date has its year whenever that isn't the year of the case's today, which for a closed case is its closing day.
 - While the server's clock is behind a case's latest message, a new one is still accepted, and gets that one's day and time. A closing gets that day too. A handover is dated by the clock alone.
 - While an open case's day is ahead of the clock's, its thread and record give both dates and say that no days are being counted, and neither today's story nor the form for a request promises a day back. Its caseworker is told to close it as a mistake and open it again, if the clock is right now.
 - Whoever was asked decides what's an answer, even at 23:55. Whoever asked can ask again, and loses no day if that's before midnight.
@@ -48,7 +49,7 @@
 - An answer that opens a review can't name who is next. Any other may name anyone whom its sender could ask, and is then also a request to them, in the same words. If the office names itself, that's a task.
 - The caseworker's form has them choose who is next, or nobody, with nothing chosen at first. For the others it starts at nobody.
 - A promise is a message that gives an open request a date, from the case's today to 366 days later. The form for an answer offers it. A later promise replaces the earlier one, and the thread keeps both.
-- All three see "Promised for Mar 26" on the open request, with the year if it's another, and from the next day "1 day overdue" too.
+- All three see "Promised for Mar 26" on the open request, and from the next day "1 day overdue" too.
 - The record says which requests were reviews and which were tasks. It lists every promise, with who gave it and when, its date, and the day that its request ended, if it has.
 - A caseload begins with the cases where its reader is overdue, most overdue first, and marks them. Next come those with a request to the reader that has no promise, by the longest such wait, and then the rest. Ties, and the rest, go by time left.
 - Today isn't added back until it has ended, so a request that's answered the same day adds nothing.

@@ -88,6 +88,7 @@ Everything on the page, including the drawing of the bar, the printed record and
 - Scenes run the page against the server as several people, with lost replies, stale screens, simultaneous calls, midnights, restarts and a clock that's set back.
 - src/sending.tests begins a message, a request, an answer or papers during a slow send of each, and compares what's saved with what was chosen.
 - test/own_space.mjs compares pictures of the screens and the printed record, with and without stacked accents in every name, address, message and file name. It uses one machine's fonts, and that ordinary accents stay whole was only checked by eye.
+- src/years.tests reads every date on a case's screens on both sides of a New Year.
 - src/clerk.tests plays generated steps on the server and on a clerk's tally, in any zone, and compares them after each.
 - src/old_store.tests starts the server on a store that the last release without reviews wrote.
 - Generated runs of a tenant's cases check that no suggested deadline lacks a day that was added back, with their dates in any order.

@@ -106,3 +106,21 @@ test "no date on any screen reads as being in the wrong year" with scenarios, te
     }
   })
 }
+
+test "the record's columns have room for years" with scenarios, test_tabs {
+  play(() => {
+    skip_to("2027-12-20")
+    cast = open_case(deadline: "2028-05-20")
+    skip_to("2027-12-30")
+    _ = ask(cast.tia, cast.id, :landlord)
+    tab = cast.tia.open_tab("/cases/{cast.id}/record")
+    for (today, cell) in [
+      ("2027-12-31", "May 20, 2028"),
+      ("2028-01-03", "Dec 20, 2027 to Dec 29, 2027"),
+    ] {
+      skip_to(today)
+      tab.reload()
+      expect tab.texts(css("td")).has(cell) and not tab.overflows_horizontally(css("td, td *"))
+    }
+  })
+}

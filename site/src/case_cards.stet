@@ -41,7 +41,7 @@ view CaseCard(case: Summary) {
           }
         </strong>
         <span>
-          "Deadline {short_date(@timeline.deadline())}, {days(@timeline.days_added_back())} added back"
+          "Deadline {short_date(@timeline.deadline(), @timeline)}, {days(@timeline.days_added_back())} added back"
         </span>
       }
     </p>

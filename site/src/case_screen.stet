@@ -126,7 +126,7 @@ view People(thread: ShownThread, invitees: List<Invitee>) {
     </ul>
     for i, handover in thread.handovers key i {
       <p class="handover">
-        "On {short_date(handover.day)}, "
+        "On {short_date(handover.day, thread.timeline)}, "
         if handover.manager is some(manager) {
           "a manager, " <span class="typed">{manager}</span> ", moved this case from "
           <span class="typed">{handover.from}</span> " to "

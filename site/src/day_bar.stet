@@ -31,8 +31,8 @@ pub view DayBar(timeline: Timeline, picked: Int? = none, on.pick: Int) {
       }
     </div>
     <div class="axis">
-      <span>{short_date(timeline.first_day)}</span>
-      <span>{short_date(@last_day)}</span>
+      <span>{short_date(timeline.first_day, timeline)}</span>
+      <span>{short_date(@last_day, timeline)}</span>
     </div>
   </div>
 }

@@ -26,7 +26,11 @@ pub view Messages(thread: ShownThread) {
   for message in thread.messages.reversed() {
     if thread.messages.get(message.number + 1)?.day != message.day {
       <h3 class="day-heading">
-        if thread.timeline.is_today(message.day) { "Today" } else { {weekday_date(message.day)} }
+        if thread.timeline.is_today(message.day) {
+          "Today"
+        } else {
+          {weekday_date(message.day, thread.timeline)}
+        }
       </h3>
     }
     <MessageCard
@@ -95,8 +99,9 @@ view Request(thread: ShownThread, request: ShownMessage, asked: Party) {
     <div class="byline">
       <span class="outcome">
         match @ending {
-          some(ended) if ended.act is :withdrawal(_) => "Withdrawn {short_date(ended.day)}"
-          some(ended) => "Answered {short_date(ended.day)}"
+          some(ended)
+            if ended.act is :withdrawal(_) => "Withdrawn {short_date(ended.day, thread.timeline)}"
+          some(ended) => "Answered {short_date(ended.day, thread.timeline)}"
           none if thread.timeline.is_closed => "Open when the case closed"
           none => "Still open"
         }
@@ -119,8 +124,8 @@ view Quote(thread: ShownThread, reply: ShownMessage, number: Int) {
     <span class="act">
       match reply.act {
         :withdrawal(_) => "Withdrew a request"
-        :promise(_, day) => "{promised_for(day, thread.timeline.today)}"
-        :papers(_, stamped) => "{received_on_paper(stamped)}"
+        :promise(_, day) => "{promised_for(day, thread.timeline)}"
+        :papers(_, stamped) => "{received_on_paper(stamped, thread.timeline)}"
         else => "Answered a {kind_of(thread.messages[number]).name}"
       }
     </span>

@@ -67,7 +67,7 @@ view RequestCard(
     <p class="text typed">{@words}</p>
     if thread.timeline.promised_for(request.number) is some(day) {
       <p class="heading promise">
-        <span>{promised_for(day, thread.timeline.today)}</span>
+        <span>{promised_for(day, thread.timeline)}</span>
         if thread.timeline.days_overdue(request.number) is some(count) {
           <span class="badge danger">"{days(count)} overdue"</span>
         }
@@ -75,7 +75,7 @@ view RequestCard(
     }
     <div class="heading">
       <a href="#message-{request.number}">
-        <span class="typed">{request.author}</span> ", {short_date(request.day)}"
+        <span class="typed">{request.author}</span> ", {short_date(request.day, thread.timeline)}"
       </a>
       if asked == thread.my_party {
         <button

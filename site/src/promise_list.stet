@@ -39,7 +39,7 @@ pub view PromiseList(thread: ShownThread) {
         "words" => <div class="promised {promise.party.name}">
           <strong>"{label_of(request, promise.party)}: "</strong>
           <span class="typed">{words_of(thread, row.request)}</span>
-          <Stamp message={request}/>
+          <Stamp thread={thread} message={request}/>
         </div>
         "given" => <div>
           <span class="typed">{promise.author}</span> ", {promise.party.phrase}"
@@ -48,15 +48,19 @@ pub view PromiseList(thread: ShownThread) {
         "date" => "{full_date(row.promised_for)}"
         else => <div>
           "{ending_of(thread, request.ended_by)}"
-          if request.ended_by is some(number) { <Stamp message={thread.messages[number]}/> }
+          if request.ended_by is some(number) {
+            <Stamp thread={thread} message={thread.messages[number]}/>
+          }
         </div>
       }
     }
   </data_table.Table>
 }
 
-view Stamp(message: ShownMessage) {
-  if message.act is :papers(_, stamped) { <small>{received_on_paper(stamped)}</small> }
+view Stamp(thread: ShownThread, message: ShownMessage) {
+  if message.act is :papers(_, stamped) {
+    <small>{received_on_paper(stamped, thread.timeline)}</small>
+  }
 }
 
 fn ending_of(thread: ShownThread, ended_by: Int?) -> Text {

@@ -1,6 +1,7 @@
 // A case's account of its days, to print for a hearing or for the office's file.
 import icons { Icon }
 import extra/data_table { column }
+import ../../share/timeline { Timeline }
 import ../../src/thread { ShownThread }
 import ./day_bar { DayBar, Legend }
 import ./layout { Shell }
@@ -43,18 +44,22 @@ view RecordScreen(id: Text) at "/cases/{id}/record" in Shell {
   <PromiseList thread={@thread}/>
 }
 
-fn dates_of(stretch: Stretch) -> Text {
+fn dates_of(stretch: Stretch, timeline: Timeline) -> Text {
   (first, last) = (stretch.first_day, stretch.first_day + stretch.length - 1)
-  if first == last { short_date(first) } else { "{short_date(first)} to {short_date(last)}" }
+  if first == last {
+    short_date(first, timeline)
+  } else {
+    "{short_date(first, timeline)} to {short_date(last, timeline)}"
+  }
 }
 
 view Stretches(thread: ShownThread) {
   live stretches = stretches_of(thread.timeline)
   live columns = [
-    column("dates", "Days", width: 170, has_data: false),
+    column("dates", "Days", width: 170, cell_class: "wrap", has_data: false),
     column("open", "Open at each day's end", cell_class: "wrap", has_data: false),
     column("added_back", "Added back", sortable: false, width: 120),
-    column("deadline", "Deadline", sortable: false, width: 110),
+    column("deadline", "Deadline", sortable: false, width: 130),
   ]
   live table = data_table.table(@stretches, it => "{it.first_day}", @columns, is_paged: false)
 
@@ -64,14 +69,14 @@ view Stretches(thread: ShownThread) {
     <data_table.Table table={@table} label="Days">
       view cell(stretch, field) {
         match field {
-          "dates" => "{dates_of(stretch)}"
+          "dates" => "{dates_of(stretch, thread.timeline)}"
           "open" => <RequestList thread={thread} requests={stretch.requests}/>
           "added_back" => if stretch.added_back > 0 {
             <strong>{days(stretch.added_back)}</strong>
           } else {
             "None"
           }
-          else => "{short_date(stretch.deadline)}"
+          else => "{short_date(stretch.deadline, thread.timeline)}"
         }
       }
     </data_table.Table>
@@ -100,7 +105,9 @@ view RequestList(thread: ShownThread, requests: List<Int>) {
         <p class={asked.name}>
           <strong>"{label_of(request, asked)}: "</strong>
           <span class="typed">{words_of(thread, number)}</span>
-          if request.act is :papers(_, stamped) { <small>{received_on_paper(stamped)}</small> }
+          if request.act is :papers(_, stamped) {
+            <small>{received_on_paper(stamped, thread.timeline)}</small>
+          }
         </p>
       }
     }

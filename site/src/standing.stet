@@ -48,15 +48,19 @@ pub view Figures(timeline: Timeline) {
   <dl class="figures">
     <div>
       <dt>"Deadline"</dt>
-      <dd class="figure">{weekday_date(timeline.deadline())}</dd>
+      <dd class="figure">{weekday_date(timeline.deadline(), timeline)}</dd>
       <dd>
-        if @added > 0 { "It was {short_date(timeline.original_deadline)}" } else { "As first set" }
+        if @added > 0 {
+          "It was {short_date(timeline.original_deadline, timeline)}"
+        } else {
+          "As first set"
+        }
       </dd>
     </div>
     <div>
       if timeline.is_closed {
         <dt>"Closed"</dt>
-        <dd class="figure">{short_date(timeline.today)}</dd>
+        <dd class="figure">{short_date(timeline.today, timeline)}</dd>
       } else {
         <dt>"Time left"</dt>
         <dd class="figure" class.danger={timeline.is_running_short()}>{time_left(timeline)}</dd>

@@ -7,14 +7,19 @@ import ../../share/timeline { Timeline }
 
 pub fn date_of(day: Int) -> time.Date { time.Date.from_day_number(Day(day)) }
 
-// As in "Mar 4".
-pub fn short_date(day: Int) -> Text { locale.date(date_of(day), :month_and_day) }
+// As in "Mar 4", or "Mar 4, 2028" if that isn't the year of this case's today.
+pub fn short_date(day: Int, timeline: Timeline) -> Text {
+  if date_of(day).year != date_of(timeline.today).year { return full_date(day) }
+  locale.date(date_of(day), :month_and_day)
+}
 
 // As in "Mar 4, 2027".
 pub fn full_date(day: Int) -> Text { locale.date(date_of(day)) }
 
 // As in "Thursday, Mar 4".
-pub fn weekday_date(day: Int) -> Text { "{locale.date(date_of(day), :weekday)}, {short_date(day)}" }
+pub fn weekday_date(day: Int, timeline: Timeline) -> Text {
+  "{locale.date(date_of(day), :weekday)}, {short_date(day, timeline)}"
+}
 
 pub fn clock_time(moment: Moment, zone: Zone) -> Text {
   locale.moment_time(moment, zone: zone.tz_name)
@@ -22,13 +27,13 @@ pub fn clock_time(moment: Moment, zone: Zone) -> Text {
 
 pub fn days(count: Int) -> Text { count.with_noun("day", "days") }
 
-// A promise can be for a year from now, which mustn't read as tomorrow.
-pub fn promised_for(day: Int, today: Int) -> Text {
-  is_this_year = date_of(day).year == date_of(today).year
-  "Promised for {if is_this_year { short_date(day) } else { full_date(day) }}"
+pub fn promised_for(day: Int, timeline: Timeline) -> Text {
+  "Promised for {short_date(day, timeline)}"
 }
 
-pub fn received_on_paper(stamped: Int) -> Text { "Received on paper {short_date(stamped)}" }
+pub fn received_on_paper(stamped: Int, timeline: Timeline) -> Text {
+  "Received on paper {short_date(stamped, timeline)}"
+}
 
 pub fn time_left(timeline: Timeline) -> Text {
   left = timeline.days_to_last_day()
@@ -43,13 +48,14 @@ pub fn parties_phrase(parties: [Party]) -> Text {
 // Says whose day this was, and whether it's added back.
 pub fn day_story(timeline: Timeline, day: Int) -> Text {
   if timeline.is_closed and day == timeline.today {
-    return "The case was closed on {weekday_date(day)}, so the count stopped there."
+    return "The case was closed on {weekday_date(day, timeline)}, so the count stopped there."
   }
 
   parties = parties_phrase(timeline.parties_on(day))
   story = match (day < timeline.today, timeline.waited_on(:office, day)) {
-    (true, true) => "{weekday_date(day)} ended waiting on {parties}, so it was added back."
-    (true, false) => "{weekday_date(day)} ended waiting on {parties}."
+    (true, true) =>
+      "{weekday_date(day, timeline)} ended waiting on {parties}, so it was added back."
+    (true, false) => "{weekday_date(day, timeline)} ended waiting on {parties}."
     (false, true) if not timeline.is_ahead_of_clock() =>
       "Today is waiting on {parties}. It's added back if the office hasn't answered by midnight."
     (false, _) => "Today is waiting on {parties}."
