@@ -3,7 +3,8 @@ import avatar { Avatar }
 import icons { Icon }
 import ../../share/party { Party }
 import ../../src/thread { ShownMessage, ShownThread }
-import ./request_words { asker_of, kind_of, words_of }
+import ./asking_again { repeatable }
+import ./request_words { kind_of, words_of }
 import ./words { clock_time, promised_for, received_on_paper, short_date, weekday_date }
 import ../../src/posting
 import ../../src/unread
@@ -12,6 +13,7 @@ pub view Messages(thread: ShownThread) {
   // This keeps its first value, so that what's new stays marked while it's being read.
   var first_new = thread.first_unread
   live count = thread.messages.size
+  live to_repeat = repeatable(thread)
 
   task mark_read {
     restart on @count
@@ -37,11 +39,12 @@ pub view Messages(thread: ShownThread) {
       thread={thread}
       message={message}
       is_new={message.number >= @first_new and message.party != thread.my_party}
+      may_repeat={@to_repeat.has(message.number)}
     />
   }
 }
 
-view MessageCard(thread: ShownThread, message: ShownMessage, is_new: Bool) {
+view MessageCard(thread: ShownThread, message: ShownMessage, is_new: Bool, may_repeat: Bool) {
   <article class="message {message.party.name}" id="message-{message.number}">
     <Avatar name={message.author}/>
     <div class="body">
@@ -59,7 +62,7 @@ view MessageCard(thread: ShownThread, message: ShownMessage, is_new: Bool) {
         <p class="text typed">{message.text}</p>
       }
       if message.act.asks() is some(asked) {
-        <Request thread={thread} request={message} asked={asked}/>
+        <Request thread={thread} request={message} asked={asked} may_repeat={may_repeat}/>
       }
       if message.file_name is some(name) {
         <a
@@ -76,16 +79,8 @@ view MessageCard(thread: ShownThread, message: ShownMessage, is_new: Bool) {
   </article>
 }
 
-view Request(thread: ShownThread, request: ShownMessage, asked: Party) {
+view Request(thread: ShownThread, request: ShownMessage, asked: Party, may_repeat: Bool) {
   live ending = request.ended_by.map(number => copy thread.messages[number])
-
-  // An answer may not have settled the matter, and the app can't judge that.
-  live may_repeat = asker_of(thread, request) == thread.my_party
-    and not thread.timeline.is_closed
-    and @ending?.act.answers() == request.number
-    and not thread.messages[request.number + 1..].any(later => {
-      later.act.asks() == asked and later.act is not :papers(_, _) and later.text == request.text
-    })
 
   <div class="asked {asked.name}">
     <span class="act">
@@ -106,7 +101,7 @@ view Request(thread: ShownThread, request: ShownMessage, asked: Party) {
           none => "Still open"
         }
       </span>
-      if @may_repeat {
+      if may_repeat {
         <button
           class="link"
           on.click={await Server.posting.post(thread.id, :request(asked), request.text)}
