@@ -40,6 +40,7 @@
 - While the server's clock is behind a case's latest message, a new one is still accepted, and gets that one's day and time. A closing gets that day too. A handover is dated by the clock alone.
 - While an open case's day is ahead of the clock's, its thread and record give both dates and say that no days are being counted, and neither today's story nor the form for a request promises a day back. Its caseworker is told to close it as a mistake and open it again, if the clock is right now.
 - Whoever was asked decides what's an answer, even at 23:55. Whoever asked can ask again, and loses no day if that's before midnight.
+- "Ask again" is removed only by a request from the button's own side that's sent after the answer, to the same party, in the same words. Each such request removes one button at most, and an answer removes none, even if it names who is next.
 - While a message is being sent, the form says so, and its fields, its choices, "Answer" and "Received on paper" are disabled. It then empties and goes back to "Message", or keeps everything if the send failed.
 - The form says beforehand that an answer will open a review. A review is shown with the words of the request that was answered, and counts as made by whoever answered it. If they ask again, that's an ordinary request, in the words of their answer.
 - The caseworker has "Received on paper" on each open request that the office made of the tenant or the landlord. Its form takes a message, an optional scan and the day stamped on the papers, which starts at the case's today. That can be any day from the request's to the case's today.

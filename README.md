@@ -21,6 +21,8 @@ Open http://127.0.0.1:8081, and sign in as that first manager. Choose the time z
 
 **Work that nobody records.** If a caseworker answers with nobody next while the office still has work to do, those days aren't added back until someone asks it or a task is recorded. Papers that are sent as a plain message, and not as an answer, open no review. Papers that come by hand or by post count from the day that they're recorded, so the days since an earlier stamp aren't added back.
 
+**Which "Ask again" was pressed.** It sends an ordinary request, which doesn't say where it came from. If several of someone's buttons would send the same words to the same party, the one on the newest request goes, whichever was pressed. The number that are left is right.
+
 **A wrong clock.** The app can't know which clock was right, so a case's day never goes back past its first day or its latest message. It waits there for the clock, and its thread and record say so.
 - Days that a tenant waits on the office meanwhile are never added back. If the case is closed as a mistake and opened again, the suggested deadline lacks them, so the caseworker has to add them by hand. It does include any that the fast clock added, if a request to the office was open when it jumped.
 - Time left goes by the case's day, so it may say "Ran out". The lists have no notice beside that, and nobody is mailed.
@@ -89,6 +91,7 @@ Everything on the page, including the drawing of the bar, the printed record and
 - src/sending.tests begins a message, a request, an answer or papers during a slow send of each, and compares what's saved with what was chosen.
 - test/own_space.mjs compares pictures of the screens and the printed record, with and without stacked accents in every name, address, message and file name. It uses one machine's fonts, and that ordinary accents stay whole was only checked by eye.
 - src/years.tests reads every date on a case's screens on both sides of a New Year.
+- Generated threads check what each message does to each party's "Ask again" buttons.
 - src/clerk.tests plays generated steps on the server and on a clerk's tally, in any zone, and compares them after each.
 - src/old_store.tests starts the server on a store that the last release without reviews wrote.
 - Generated runs of a tenant's cases check that no suggested deadline lacks a day that was added back, with their dates in any order.

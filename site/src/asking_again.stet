@@ -6,16 +6,20 @@ import ./request_words { asker_of }
 // The numbers of the requests that have that button for the thread's reader.
 pub fn repeatable(thread: ShownThread) -> List<Int> {
   if thread.timeline.is_closed { return [] }
-  requests = thread.messages.filter(request => {
-    ending = request.ended_by else return false
-    asker_of(thread, request) == thread.my_party
-      and thread.messages[ending].act.answers() == request.number
-      and not thread.messages[request.number + 1..].any(later => {
-        later.act.asks() == request.act.asks()
-          and later.act is not :papers(_, _)
-          and later.text == request.text
+  var buttons = List<Int>()
+  for message in thread.messages {
+    if message.act.answers() is some(number) {
+      if asker_of(thread, thread.messages[number]) == thread.my_party { buttons.push(number) }
+    } else if message.act is :request(asked) and message.party == thread.my_party {
+      // A request doesn't say which button sent it, so it uses up the newest that could have.
+      matching = buttons.filter(number => {
+        request = thread.messages[number]
+        request.act.asks() == asked and request.text == message.text
       })
-  })
 
-  requests.map(request => request.number)
+      if matching.max() is some(newest) { buttons.retain(number => number != newest) }
+    }
+  }
+
+  buttons
 }
