@@ -1,14 +1,14 @@
 # Notes
 
 ## Open questions
-- **Should an earlier stamp on papers move the days between it and their recording?** The ticket doesn't say, and all of its accepted stamps are that day's. It's taken to mean no, since sending the form is what ends the request, and nobody can backdate a message (rules 2 and 5). So papers stamped Mar 3 and recorded on Mar 6 say "Received on paper Mar 3", but Mar 3 to 5 stay the tenant's and aren't added back, although the office had her papers. Counting from the stamp would give her those days, but would let a caseworker change days that have ended, and revive a voucher that has run out. Every stamp is saved, so such days could be added later, whereas an added day can never be taken away.
+- **Does opening a case count as sending an invitation "by itself"?** It's taken to mean no, since a caseworker does it and the form says that it invites. So opening a second case for a landlord who hasn't accepted still mails him a new link, which ends the first one even if that still works. Sending none would leave him with no mail about the new case if the first has expired.
 
 ## Who may do what
 | Who | May |
 |-|-|
 | A visitor | Sign in, or reset a password. Nobody joins without an invitation. |
 | A tenant or a landlord | Read and write in the threads of their own cases: send a message, ask another party for something, answer what they were asked or promise it for a date, and withdraw what they asked. |
-| A caseworker | Do the same in their own cases, where they speak for the office, record tasks for it, and record papers that it asked for. Open a case, close one of theirs, or hand it to a colleague. See the list of accounts, invite or enable tenants and landlords, and disable those who have no open case. |
+| A caseworker | Do the same in their own cases, where they speak for the office, record tasks for it, record papers that it asked for, and invite their tenant or landlord again. Open a case, close one of theirs, or hand it to a colleague. See the list of accounts, invite or enable tenants and landlords, and disable those who have no open case. |
 | A manager | Do what a caseworker does. Give out roles, set the office's time zone, see how many open cases each caseworker has, and move them to another. A manager reads no thread but their own. |
 
 ## Rules that must always hold
@@ -33,6 +33,7 @@
 19. What is sent is what its sender last chose. The form never changes that by itself while it holds unsent words.
 20. Nobody in an open case is shown as able to read it without a word that they haven't joined.
 21. Whatever a person types stays in its own space, on every screen and in print, and ordinary accents stay whole.
+22. An earlier stamp on papers is shown, and moves no day.
 
 ## Other rules
 - A day ends at midnight in the office's time zone, which is Eastern until a manager changes it. Weekends and holidays count like any other day.
