@@ -71,7 +71,7 @@ These say what can't happen. That a valid opening, closing or handover is accept
 - **Nobody can disable or remove the tenant or landlord of an open case.** Someone whom an earlier release disabled stays so until staff enable them. That anyone else can be disabled, and then gets no new case, is only tested.
 - **Nobody can change a case's tenant, landlord, home, dates or time zone, and a closed case never changes.**
 - **Only its caseworker closes a case,** and not as run out while it has days left or is ahead of the clock.
-- **Only an open case's caseworker can invite someone again from its thread,** which changes no name, case or message. Nothing sends an invitation but that, People and opening a case. Who is mailed, and whom the caseworker may invite, is only tested.
+- **Only an open case's caseworker can invite someone again from its thread,** which changes no name, case or message. Only that, People and opening a case call the library's function for inviting. Whom the caseworker may invite, and that they're then mailed, is only tested.
 - **Each change of caseworker is recorded,** and a manager can't move someone else's case to themselves.
 
 **Reading**
