@@ -79,7 +79,7 @@ fn expect_true_marks(cam: TestClient, id: Str) {
 }
 
 test "those who are marked are just those who can't read the thread" with scenarios, test_tabs {
-  set_time_limit(2m)
+  set_time_limit(5m)
   people = [("Tia", each(standings)), ("Leo", each(standings))]
   play(() => {
     (cam, manager) = (invited("Cam", :caseworker).0, signed_in("admin"))

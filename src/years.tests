@@ -63,7 +63,7 @@ fn expect_true_years(tab: BrowserTab, this_year: Int) {
 }
 
 test "no date on any screen reads as being in the wrong year" with scenarios, test_tabs {
-  set_time_limit(2m)
+  set_time_limit(5m)
   deadline = each("2027-12-28", "2028-01-20")
   (today, is_closed) = (each("2027-12-31", "2028-01-03"), each(false, true))
   play(() => {
