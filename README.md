@@ -2,7 +2,7 @@
 
 A tenant with a rental voucher has limited days to get a home approved. In this web app the tenant, the landlord and the office's caseworker share one thread, where a message can ask another party for something or answer them. A bar shows who was being waited on each day, and each day that ends with a request to the office open is added back to the deadline. The turn passes with the work: an answer to the office opens a review, other answers can name who is next, and the office can record tasks of its own, or papers that came in by hand or by post. Whoever isn't done yet can promise a date. A tenant or a landlord who hasn't joined yet is marked, and the caseworker can invite them again. Any of the three can print a record of those days.
 
-[NOTES.md](NOTES.md) has the open questions, who may do what, and the rules.
+[NOTES.md](NOTES.md) has the rules.
 
 ## Starting it
     ADMIN_EMAIL=you@example.com ADMIN_PASSWORD=a-long-password stet run --watch
