@@ -3,18 +3,20 @@ import server/access_test { Customer }
 import server/scenarios { TestClient, anonymous, checkpoint, move_clock }
 import server/two_worlds
 import ../share/calendar { Zone }
-import ./account { joined, signed_in }
-import ./closing { close_case }
+import ./account { joined }
 import ./handover
+import ./helpers {
+  answer, answer_with_next, ask, close_case, date, invited, new_case, open_case, pdf, promise,
+  record_papers, signed_in, withdraw,
+}
 import ./invitations
 import ./main { play }
 import ./office
-import ./opening { NewCase, date, new_case, open_case }
-import ./people { invited }
-import ./posting { pdf }
-import ./requests { answer, answer_with_next, ask, promise, record_papers, withdraw }
+import ./opening { NewCase }
 import ./thread
 import ./unread
+import ./people
+import ./posting
 
 // This fails if a party to one case can see or change another, or if anyone can use what's above
 // their role. It finds each export by itself.

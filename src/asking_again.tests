@@ -1,9 +1,8 @@
 // Which answered requests have "Ask again".
 import test_tabs { css, wait }
 import server/scenarios
+import ./helpers { answer, ask, open_case, open_requests, record_papers }
 import ./main { play }
-import ./opening { open_case }
-import ./requests { answer, ask, open_requests, record_papers }
 
 test "Leo's answer in the same words leaves Tia her button" with scenarios, test_tabs {
   play(() => {

@@ -1,13 +1,11 @@
 import test_tabs { css }
 import server/scenarios { TestClient, anonymous }
 import ./account { joined }
-import ./closing { close_case }
-import ./deadline { columns, play_nine_days }
+import ./helpers {
+  answer, ask, close_case, columns, invited, new_case, play_nine_days, promise, wait_until_march,
+}
 import ./main { play }
-import ./office_time { wait_until_march }
-import ./opening { NewCase, new_case }
-import ./people { invited }
-import ./requests { answer, ask, promise }
+import ./opening { NewCase }
 
 test "someone with no case is told how they get one" with scenarios, test_tabs {
   play(() => {

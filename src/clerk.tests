@@ -8,10 +8,8 @@ import ../share/outcome { Outcome }
 import ../share/party { Party }
 import ./cases
 import ./closing
+import ./helpers { Cast, choose_zone, day_of, open_case, set_clock, start_of }
 import ./main { play }
-import ./office { choose_zone }
-import ./office_time { day_of, set_clock, start_of }
-import ./opening { Cast, open_case }
 import ./posting
 import ./thread
 

@@ -1,16 +1,9 @@
 import test_tabs { css }
 import server/scenarios { TestClient, wait }
-import ./deadline { columns, play_nine_days }
+import ./helpers { answer, ask, close_case, columns, new_case, open_case, play_nine_days, say }
 import ./main { play }
-import ./opening { new_case, open_case }
-import ./requests { answer, ask }
-import ./thread { say }
 import ./cases
-
-pub fn close_case(closer: TestClient, id: Str, outcome: Outcome) {
-  open = closer.send(Server.thread.show(id)).timeline.open_waits().map(it => it.request)
-  closer.send(Server.closing.close(id, Seen.of(open), outcome))
-}
+import ./opening
 
 test "closing a case stops its count, and leaves its thread to read" with scenarios, test_tabs {
   play(() => {

@@ -1,16 +1,13 @@
 import test_tabs { BrowserTab, css, open_blank_tab }
-import time
 import server/scenarios { kill, move_clock, start, wait }
 import ../share/act { Act }
-import ./account { sign_in_by_form, signed_in }
 import ./case { Person }
-import ./closing { close_case }
+import ./helpers {
+  Cast, answer, ask, close_case, columns, day_of, deadline_of, open_case, play_nine_days,
+  sample_case, say, set_clock, sign_in_by_form, signed_in, start_of, withdraw,
+}
 import ./main { play }
-import ./office_time { day_of, set_clock, start_of }
-import ./opening { Cast, open_case }
-import ./requests { answer, ask, withdraw }
-import ./state { sample_case }
-import ./thread { say }
+import ./thread
 
 type Step = midnight | asks(Party) | ends(u8)
 
@@ -43,11 +40,6 @@ test "the deadline matches a clerk's nightly tally" (steps: List<Step>) {
 
     expect timeline_of(sample_case(), messages, today).deadline() == 65 + added
   }
-}
-
-pub fn deadline_of(cast: Cast) -> Text {
-  timeline = cast.tia.send(Server.thread.show(cast.id)).timeline
-  "{time.Date.from_day_number(Day(timeline.deadline()))}"
 }
 
 // A scene starts at 4 in the morning at the office.
@@ -142,46 +134,6 @@ test "a message from a clock that ran fast doesn't let a voucher be called expir
 }
 
 // ## On the page
-
-// Plays March 1 to 9, with a voucher that ran to March 12. These are open at each day's end:
-//
-//     March     1 2 3 4 5 6 7 8
-//     tenant    x . . . . . . .
-//     landlord  . x x x . . . x
-//     office    . . x x x . . .    (two requests on the 4th, and a quick one on the 7th)
-pub fn play_nine_days() -> Cast {
-  cast = open_case(deadline: "2027-03-12")
-  id = cast.id
-  stubs = ask(cast.cam, id, :tenant, "Send your pay stubs")
-  wait(24h)
-  answer(cast.tia, id, stubs)
-  answer(cast.cam, id, stubs + 1)  // The review ends the same day.
-  lease = ask(cast.tia, id, :landlord, "Send the lease")
-  wait(24h)
-  inspection = ask(cast.tia, id, :office, "Book the inspection")
-  wait(24h)
-  rent = ask(cast.leo, id, :office, "Approve the rent")
-  wait(24h)
-  answer(cast.leo, id, lease)
-  answer(cast.cam, id, inspection)
-  wait(24h)
-  answer(cast.cam, id, rent)
-  wait(24h)
-  answer(cast.cam, id, ask(cast.tia, id, :office, "Is it passed?"))
-  wait(24h)
-  _ = ask(cast.cam, id, :landlord, "Fix the smoke alarm")
-  wait(24h)
-  cast
-}
-
-// Which columns of the bar match `selector`, as in "x..x".
-pub fn columns(tab: BrowserTab, selector: Str) -> Text {
-  marks = List.filled_by(tab.count(css(".bar .day")), index => {
-    if tab.count(css(".bar .day:nth-child({index + 1}){selector}")) > 0 { "x" } else { "." }
-  })
-
-  marks.join("")
-}
 
 test "the figures and the bar say whose days these were" with scenarios, test_tabs {
   play(() => {

@@ -1,12 +1,8 @@
 // Cases that were moved on by a clock that ran fast, and has since been put right.
 import test_tabs { css }
 import server/scenarios { move_clock, wait }
-import ./closing { close_case }
+import ./helpers { Cast, ask, close_case, day_of, open_case, say, set_clock, start_of }
 import ./main { play }
-import ./office_time { day_of, set_clock, start_of }
-import ./opening { Cast, open_case }
-import ./requests { ask }
-import ./thread { say }
 import ./cases
 
 // It's March 1, and the case is at March 26.

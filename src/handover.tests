@@ -1,13 +1,12 @@
 import test_tabs { css }
 import server/scenarios { TestClient, wait }
-import ./account { UserName, signed_in }
-import ./closing { close_case }
+import ./account { UserName }
+import ./helpers { answer, ask, close_case, id_of, invited, new_case, open_case, signed_in }
 import ./main { play }
-import ./opening { new_case, open_case }
-import ./people { id_of, invited }
-import ./requests { answer, ask }
 import ./thread
 import ./cases
+import ./opening
+import ./people
 
 test "a caseworker hands a case over, and the office's wait goes on" with scenarios, test_tabs {
   play(() => {

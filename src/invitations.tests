@@ -2,16 +2,16 @@
 import tasks
 import test_tabs { css }
 import server/scenarios { TestClient, anonymous, checkpoint, wait }
-import ./account { email_of, mailed_code, signed_in }
-import ./closing { close_case }
+import ./helpers {
+  ask, close_case, email_of, invited, mailed_code, new_case, signed_in, wait_until_march,
+}
 import ./main { play }
-import ./office_time { wait_until_march }
-import ./opening { new_case }
-import ./people { invited }
-import ./requests { ask }
 import ./roles { Role }
 import ./reset
 import ./thread
+import ./opening
+import ./account
+import ./people
 
 // Cam opens a case for Tia and Leo, once the invitations that this sends have gone.
 fn open_inviting(cam: TestClient, invitees: [Str]) -> Text {

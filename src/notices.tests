@@ -1,17 +1,7 @@
 import server/scenarios { Checkpoint, checkpoint, kill, set_peer, start, wait }
-import ./account { email_of }
-import ./closing { close_case }
+import ./helpers { answer, ask, close_case, invited, mail_to, open_case, say }
 import ./main { play }
-import ./opening { open_case }
-import ./people { invited }
-import ./requests { answer, ask }
-import ./thread { say }
 import ./handover
-
-// The first sentence of each mail to this person.
-pub fn mail_to(name: Str, since: Checkpoint) -> List<Text> {
-  since.outgoing_calls("MAIL {email_of(name)}").map(sent => Text(sent.body.cut('.').0))
-}
 
 test "each party is told what needs them, and no mail has the thread's words" with scenarios {
   play(() => {

@@ -1,20 +1,15 @@
 import test_tabs { css }
 import server/scenarios { wait }
-import ./account { signed_in }
-import ./closing { close_case }
+import ./helpers {
+  answer, ask, choose_zone, close_case, date, day_of, id_of, invited, new_case, open_case,
+  set_clock, signed_in, start_of,
+}
 import ./main { play }
-import ./opening { date, new_case, open_case }
-import ./office_time { day_of, set_clock, start_of }
-import ./people { id_of, invited }
-import ./requests { answer, ask }
 import ./thread
 import ./cases
 import ./handover
-
-pub fn choose_zone(chosen: Zone) {
-  manager = signed_in("admin")
-  _ = manager.send(Server.office.set_zone(Edit.of(manager.send(Server.office.zone()), chosen)))
-}
+import ./opening
+import ./people
 
 test "a manager sees that a leaver's cases need someone, and moves them" with scenarios, test_tabs {
   play(() => {

@@ -1,12 +1,8 @@
 // Requests that the office makes of itself.
 import test_tabs { css }
 import server/scenarios { checkpoint, wait }
-import ./deadline { deadline_of }
+import ./helpers { answer, ask, deadline_of, invited, open_case, wait_until_march, withdraw }
 import ./main { play }
-import ./office_time { wait_until_march }
-import ./opening { open_case }
-import ./people { invited }
-import ./requests { answer, ask, withdraw }
 import ./handover
 import ./posting
 

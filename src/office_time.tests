@@ -1,10 +1,8 @@
 import test_tabs { css }
 import time
 import server/scenarios { checkpoint, move_clock, wait }
+import ./helpers { ask, choose_zone, clock_in, day_of, open_case, set_clock, start_of }
 import ./main { play }
-import ./office { choose_zone }
-import ./opening { open_case }
-import ./requests { ask }
 
 fn date_at(timestamp: Str, zone: Zone) -> Text {
   moment = time.parse(timestamp) else panic("not a timestamp")
@@ -23,33 +21,6 @@ test "every zone is known" {
   for zone in Zone.all { expect date_at("2027-03-01T12:00:00Z", zone) == "2027-03-01" }
 }
 
-// Each zone's name, and its hours ahead of UTC in winter and in summer. These are written by hand,
-// and a new zone won't compile until it has a row.
-table clock_in(zone: Zone) -> (Str, Int, Int) {
-  :eastern  => ("Eastern time", -5, -4)
-  :central  => ("Central time", -6, -5)
-  :mountain => ("Mountain time", -7, -6)
-  :arizona  => ("Arizona time", -7, -7)
-  :pacific  => ("Pacific time", -8, -7)
-  :alaska   => ("Alaska time", -9, -8)
-  :hawaii   => ("Hawaii time", -10, -10)
-  :atlantic => ("Atlantic time", -4, -4)
-  :chamorro => ("Chamorro time", 10, 10)
-}
-
-pub fn day_of(date: Str) -> Day {
-  (time.Date.parse(date) else panic("not a date")).day_number()
-}
-
-// The moment at which a day begins, for 2027 and 2028, without the tz database. Clocks change at 2
-// in the morning, so the day of a change begins on the old time.
-pub fn start_of(day: Int, zone: Zone) -> Moment {
-  (_, in_winter, in_summer) = clock_in(zone)
-  is_summer = day_of("2027-03-14") < day <= day_of("2027-11-07")
-    or day_of("2028-03-12") < day <= day_of("2028-11-05")
-  Moment.epoch() + 24h * day - 1h * if is_summer { in_summer } else { in_winter }
-}
-
 test "in every zone, each day of two years begins at that zone's midnight" {
   zone = each(Zone.all)
   expect zone.title == clock_in(zone).0
@@ -66,15 +37,6 @@ test "the hour that's skipped or repeated when clocks change moves no day" {
     expect day_at(moment, zone) == day
     moment += 15m
   }
-}
-
-// Sets the clock of a scene's server, forward or back.
-pub fn set_clock(moment: Moment) { move_clock(moment - Moment.epoch() - 1ms * checkpoint().at) }
-
-// Waits until a time of day in March 2027, at an office in Eastern time.
-pub fn wait_until_march(day: Int, time_of_day: Duration = 12h) {
-  moment = start_of(day_of("2027-03-01") + day - 1, :eastern) + time_of_day
-  wait(moment - Moment.epoch() - 1ms * checkpoint().at)
 }
 
 // It's summer, so that Arizona's midnight isn't Denver's.

@@ -2,37 +2,14 @@ import tasks
 import test_tabs { BrowserTab, css }
 import server/scenarios { TestClient, anonymous, checkpoint, kill, move_clock, start }
 import ../share/outcome { Outcome }
-import ./account { email_of, mailed_code, signed_in }
-import ./closing { close_case }
+import ./helpers {
+  ask, close_case, date, email_of, invited, mailed_code, new_case, open_case, signed_in,
+}
 import ./main { play }
-import ./people { invited }
-import ./requests { ask }
 import ./reset
 import ./cases
 import ./thread
-
-// A scene starts on March 1, 2027.
-pub fn date(text: Str) -> time.Date { time.Date.parse(text) else panic("not a date") }
-
-pub fn new_case(tenant: Str, landlord: Str, deadline: Str = "2027-03-20") -> NewCase {
-  NewCase {
-    address: "12 Elm St",
-    deadline: date(deadline),
-    tenant_name: tenant,
-    tenant_email: email_of(tenant),
-    landlord_name: landlord,
-    landlord_email: email_of(landlord),
-  }
-}
-
-// A case, and a client for each of its parties.
-pub data Cast { id: Text, tia: TestClient, leo: TestClient, cam: TestClient }
-
-// Cam opens a case for the tenant Tia and the landlord Leo.
-pub fn open_case(deadline: Str = "2027-03-20") -> Cast {
-  ((tia, _), (leo, _), (cam, _)) = (invited("Tia"), invited("Leo"), invited("Cam", :caseworker))
-  Cast { id: cam.send(Server.opening.open(new_case("Tia", "Leo", deadline))), tia, leo, cam }
-}
+import ./people
 
 fn refusal_of(caseworker: TestClient, details: NewCase, confirmed: [Mismatch] = []) -> Text {
   _ = caseworker.send(Server.opening.open(details, confirmed)) catch e { return copy e.message }

@@ -3,19 +3,15 @@ import tasks
 import test_tabs { css }
 import server/scenarios { TestClient, checkpoint, kill, start, wait }
 import ../share/party { Party }
-import ./account { signed_in }
-import ./closing { close_case }
-import ./deadline { deadline_of }
+import ./helpers {
+  Cast, answer, answer_with_next, ask, close_case, day_of, deadline_of, invited, mail_to, open_case,
+  open_requests, pdf, promise, record_papers, say, signed_in, wait_until_march, withdraw,
+}
 import ./main { play }
-import ./notices { mail_to }
-import ./office_time { day_of, wait_until_march }
-import ./opening { Cast, open_case }
-import ./people { invited }
-import ./posting { pdf }
-import ./requests { answer, answer_with_next, ask, open_requests, promise, record_papers, withdraw }
-import ./thread { say }
 import ./handover
 import ../share/act { Act }
+import ./thread
+import ./posting
 
 const stamp_field = "Day stamped on the papers"
 

@@ -1,29 +1,15 @@
 import tasks
 import test_tabs { open_tab }
 import server/scenarios { TestClient, anonymous, checkpoint, wait }
-import ./account { email_of, mailed_code, signed_in }
-import ./closing { close_case }
+import ./helpers {
+  ask, close_case, email_of, id_of, invited, mailed_code, new_case, open_case, signed_in,
+}
 import ./main { play }
-import ./opening { new_case, open_case }
 import ./people
-import ./requests { ask }
 import ./reset
-import ./roles { Role }
 import ./cases
 import ./thread
-
-// Returns someone whom the manager has invited, and their account's id.
-pub fn invited(name: Str, role: Role = :member) -> (TestClient, Text) {
-  (admin, since) = (signed_in("admin"), checkpoint())
-  admin.send(Server.people.invite(name, email_of(name), role))
-  anonymous().send(Server.reset.set_password(mailed_code(name, since), "a-password"))
-  (signed_in(name), id_of(admin, name))
-}
-
-pub fn id_of(staff: TestClient, name: Str) -> Text {
-  everyone = staff.send(Server.people.list())
-  copy (everyone.first_where(it => it.email == email_of(name)) else panic("not listed")).id
-}
+import ./opening
 
 test "a manager invites a caseworker, demotes them, and disables them" with scenarios, test_tabs {
   play(() => {

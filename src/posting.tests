@@ -2,20 +2,12 @@ import codec
 import test_tabs { css }
 import server/scenarios { anonymous, kill, start, wait }
 import ../share/party { Party }
-import ./account { signed_in }
-import ./main { play }
-import ./opening { open_case }
-import ./people { id_of, invited }
-import ./requests { answer, answer_with_next, ask, withdraw }
-import ./thread { say }
-
-pub fn pdf(contents: Str) -> calls.Upload<10_000_000> {
-  calls.Upload {
-    client_file_name: "lease.pdf",
-    client_content_type: "application/pdf",
-    bytes: concat(["%PDF-1.7\n", contents]),
-  }
+import ./helpers {
+  answer, answer_with_next, ask, id_of, invited, open_case, pdf, say, signed_in, withdraw,
 }
+import ./main { play }
+import ./thread
+import ./people
 
 test "a message's file is kept, for the three parties alone" with scenarios, test_tabs {
   play(() => {

@@ -2,14 +2,11 @@
 import test_tabs { BrowserTab, css }
 import server/scenarios { checkpoint }
 import ../share/party { Party }
-import ./closing { close_case }
-import ./deadline { deadline_of }
+import ./helpers {
+  Cast, answer, answer_with_next, ask, close_case, deadline_of, mail_to, open_case, open_requests,
+  promise, say, wait_until_march, withdraw,
+}
 import ./main { play }
-import ./notices { mail_to }
-import ./office_time { wait_until_march }
-import ./opening { Cast, open_case }
-import ./requests { answer, answer_with_next, ask, open_requests, promise, withdraw }
-import ./thread { say }
 
 // What the open requests say of their promises, which all three have to agree on.
 fn promised(cast: Cast) -> List<Text> {

@@ -1,53 +1,10 @@
 import tasks
 import test_tabs { css, wait }
 import server/scenarios { TestClient }
+import ./helpers { answer, ask, open_case, say, withdraw }
 import ./main { play }
-import ./office_time { day_of }
-import ./opening { open_case }
-import ./thread { say }
 import ./posting
-
-// Returns the request's number.
-pub fn ask(asker: TestClient, id: Str, to: Party, text: Str = "Please send the form") -> Int {
-  asker.send(Server.posting.post(id, :request(to), posting.MessageText(text)))
-  asker.send(Server.thread.show(id)).messages.size - 1
-}
-
-pub fn answer(answerer: TestClient, id: Str, request: Int, text: Str = "Here it is") {
-  answerer.send(Server.posting.post(id, :answer(request), posting.MessageText(text)))
-}
-
-// Returns the number of the request that this opens.
-pub fn answer_with_next(
-  answerer: TestClient,
-  id: Str,
-  request: Int,
-  next: Party,
-  text: Str = "Over to you",
-) -> Int {
-  act = Act.answer_with_next(request, next)
-  answerer.send(Server.posting.post(id, act, posting.MessageText(text)))
-  answerer.send(Server.thread.show(id)).messages.size - 1
-}
-
-pub fn promise(promiser: TestClient, id: Str, request: Int, date: Str) {
-  promiser.send(Server.posting.post(id, :promise(request, day_of(date)), "It's booked"))
-}
-
-// Returns the number of the review that this opens.
-pub fn record_papers(caseworker: TestClient, id: Str, request: Int, stamped: Str) -> Int {
-  caseworker.send(Server.posting.post(id, :papers(request, day_of(stamped)), "Left at the desk"))
-  caseworker.send(Server.thread.show(id)).messages.size - 1
-}
-
-// The number of each open request, and whom it waits on.
-pub fn open_requests(reader: TestClient, id: Str) -> List<(Int, Party)> {
-  reader.send(Server.thread.show(id)).timeline.open_waits().map(it => (it.request, it.party))
-}
-
-pub fn withdraw(asker: TestClient, id: Str, request: Int) {
-  asker.send(Server.posting.post(id, :withdrawal(request), "Never mind"))
-}
+import ./thread
 
 test "a tenant asks the office, which answers, and the tenant asks again"
     with scenarios, test_tabs {

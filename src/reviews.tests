@@ -2,14 +2,13 @@
 import tasks
 import test_tabs { css }
 import server/scenarios { Checkpoint, checkpoint, wait }
-import ./deadline { columns, deadline_of }
+import ./helpers {
+  Cast, answer, answer_with_next, ask, columns, deadline_of, mail_to, open_case, open_requests,
+  promise, say, wait_until_march, withdraw,
+}
 import ./main { play }
-import ./notices { mail_to }
-import ./office_time { wait_until_march }
-import ./opening { Cast, open_case }
-import ./requests { answer, answer_with_next, ask, open_requests, promise, withdraw }
-import ./thread { say }
 import ./posting
+import ./thread
 
 // An ordinary March, in which neither Tia nor Leo ever asks the office for anything.
 fn play_ordinary_case() -> Cast {

@@ -1,10 +1,9 @@
 // What the screens say of a voucher that has run out.
 import test_tabs { css }
 import server/scenarios { wait }
-import ./closing { close_case }
+import ./helpers { Cast, answer, ask, close_case, new_case, open_case }
 import ./main { play }
-import ./opening { Cast, new_case, open_case }
-import ./requests { answer, ask }
+import ./opening
 
 // The texts that match `selector`, which the thread and the record have to agree on.
 fn shown(cast: Cast, selector: Str) -> List<Text> {

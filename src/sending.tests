@@ -2,12 +2,10 @@
 import test_tabs { BrowserTab, css, wait }
 import server/scenarios
 import ../share/act { Act }
-import ./deadline { deadline_of }
+import ./helpers {
+  Cast, answer, ask, day_of, deadline_of, open_case, open_requests, pdf, wait_until_march,
+}
 import ./main { play }
-import ./office_time { day_of, wait_until_march }
-import ./opening { Cast, open_case }
-import ./posting { pdf }
-import ./requests { answer, ask, open_requests }
 import ./thread
 
 fn ask_for_stubs_and_id() -> Cast {

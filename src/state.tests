@@ -5,24 +5,12 @@ import ../share/calendar { Day }
 import ../share/outcome { Outcome }
 import ../share/party { Party }
 import ./case { Closing, Handover, Person }
+import ./helpers { sample_case }
 
 // It's noon on day 10 at the office.
 const now = Moment.epoch() + 24h * 10 + 17h
 
 fn person(id: Str) -> Person { Person { id, name: id } }
-
-pub fn sample_case() -> Case {
-  Case {
-    address: "12 Elm St",
-    tenant: person("tia"),
-    landlord: person("leo"),
-    caseworker: person("cam"),
-    zone: :eastern,
-    opened_on: 5,
-    original_deadline: 65,
-    number: 1,
-  }
-}
 
 fn message_from(party: Party) -> Message {
   Message {

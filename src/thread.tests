@@ -1,18 +1,12 @@
 import test_tabs { css, wait }
 import server/scenarios { TestClient, anonymous, kill, start }
 import ../share/act { Act }
-import ./account { signed_in }
+import ./helpers { answer, ask, day_of, id_of, invited, open_case, say, signed_in }
 import ./main { play }
-import ./office_time { day_of }
-import ./opening { open_case }
-import ./people { id_of, invited }
-import ./requests { answer, ask }
 import ./cases
 import ./posting
-
-pub fn say(writer: TestClient, id: Str, text: posting.MessageText) {
-  writer.send(Server.posting.post(id, :remark, text))
-}
+import ./people
+import ./account
 
 fn texts_in(reader: TestClient, id: Str) -> List<Text> {
   reader.send(Server.thread.show(id)).messages.map(it => copy it.text)

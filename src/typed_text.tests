@@ -3,15 +3,14 @@
 import calls { Edit }
 import test_tabs { BrowserTab, css }
 import server/scenarios { TestClient }
-import ./account { UserName, email_of, signed_in }
-import ./closing { close_case }
+import ./account { UserName }
+import ./helpers {
+  ask, close_case, email_of, invited, new_case, open_case, pdf, promise, record_papers, say,
+  signed_in, wait_until_march,
+}
 import ./main { play }
-import ./office_time { wait_until_march }
-import ./opening { NewCase, new_case, open_case }
-import ./people { invited }
-import ./requests { ask, promise, record_papers }
-import ./thread { say }
-import ./posting { MessageText, pdf }
+import ./opening { NewCase }
+import ./posting { MessageText }
 import ./case
 import ./handover
 

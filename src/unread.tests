@@ -1,8 +1,7 @@
 import test_tabs { css, wait }
 import server/scenarios
+import ./helpers { open_case, say }
 import ./main { play }
-import ./opening { open_case }
-import ./thread { say }
 import ./posting
 import ./cases
 

@@ -1,12 +1,10 @@
 // Answers that name who is next.
 import test_tabs { css }
 import server/scenarios { checkpoint }
-import ./deadline { deadline_of }
+import ./helpers {
+  answer_with_next, ask, deadline_of, mail_to, open_case, open_requests, wait_until_march, withdraw,
+}
 import ./main { play }
-import ./notices { mail_to }
-import ./office_time { wait_until_march }
-import ./opening { open_case }
-import ./requests { answer_with_next, ask, open_requests, withdraw }
 
 test "a landlord passes the turn to the office, but not to himself" with scenarios {
   play(() => {

@@ -1,12 +1,11 @@
 // A date has its year whenever that isn't the year of the case's today.
 import test_tabs { BrowserTab, css }
 import server/scenarios
-import ./closing { close_case }
+import ./helpers {
+  answer, ask, close_case, day_of, id_of, invited, open_case, promise, record_papers, set_clock,
+  start_of, wait_until_march, withdraw,
+}
 import ./main { play }
-import ./office_time { day_of, set_clock, start_of, wait_until_march }
-import ./opening { open_case }
-import ./people { id_of, invited }
-import ./requests { answer, ask, promise, record_papers, withdraw }
 import ./handover
 
 fn skip_to(date: Str) { set_clock(start_of(day_of(date), :eastern) + 12h) }
