@@ -1,13 +1,14 @@
 import time
 import server/access_test { Customer }
-import server/scenarios { TestClient, anonymous, checkpoint, move_clock }
+import server/scenarios { anonymous, move_clock }
 import server/two_worlds
 import ../share/calendar { Zone }
 import ./account { joined }
+import ./case
 import ./handover
 import ./helpers {
-  answer, answer_with_next, ask, close_case, date, invited, new_case, open_case, pdf, promise,
-  record_papers, signed_in, withdraw,
+  answer, answer_with_next, ask, close_case, invited, new_case, open_case, open_for, outsiders, pdf,
+  promise, record_papers, server_clock, signed_in, withdraw,
 }
 import ./invitations
 import ./main { play }
@@ -57,7 +58,7 @@ test "nobody outside a case can tell that something was written in it" with scen
     cast = open_case()
     _ = worlds.secretly(
       owner: cast.tia,
-      outsiders: [invited("Lou").0, invited("Cole", :caseworker).0, signed_in("admin")],
+      outsiders: outsiders(),
       () => cast.tia.post_call(
         Server.posting.post(cast.id, :request(:office), "Book the inspection")
       ),
@@ -74,7 +75,7 @@ test "nobody outside a case can tell its address or its deadline" with scenarios
     oak = NewCase { ..new_case("Tia", "Leo", deadline: "2027-04-08"), address: "3 Oak St" }
     _ = worlds.secretly_either(
       owner: cam,
-      outsiders: [invited("Lou").0, invited("Cole", :caseworker).0, signed_in("admin")],
+      outsiders: outsiders(),
       () => cam.post_call(Server.opening.open(elm)),
       () => cam.post_call(Server.opening.open(oak)),
     )
@@ -86,7 +87,7 @@ test "the other parties can't tell how far someone has read" with scenarios {
   two_worlds.run(play, worlds => {
     cast = open_case()
     _ = ask(cast.cam, cast.id, :tenant)
-    cast.cam.send(Server.invitations.send_again(open_for(cast.cam, "Tom", "Leo"), :tenant))
+    cast.cam.send(Server.invitations.send_again(open_for(cast.cam, "Tom"), :tenant))
     _ = worlds.secretly(
       owner: cast.tia,
       outsiders: [copy cast.leo, copy cast.cam],
@@ -111,12 +112,13 @@ fn set_up_case(name: Str) -> Customer {
     (joined(name), invited("landlord-{name}"), invited("caseworker-{name}", :caseworker))
   (leaver, leaver_id) = invited("left-{name}")
 
-  earlier = open_for(caseworker, name, "left-{name}")
+  address = case.Address("12 {name} St")
+  earlier = open_for(caseworker, name, "left-{name}", address: address)
   _ = leaver.send(Server.thread.show(earlier))
   close_case(caseworker, earlier, :fell_through)
   _ = caseworker.send(Server.opening.carried_over(earlier))
 
-  id = open_for(caseworker, name, "landlord-{name}")
+  id = open_for(caseworker, name, "landlord-{name}", address: address)
   (_, colleague_id) = invited("colleague-{name}", :caseworker)
   caseworker.send(Server.handover.pass_case(id, colleague_id))
   manager.send(Server.handover.move_caseload(colleague_id, caseworker_id))
@@ -131,16 +133,18 @@ fn set_up_case(name: Str) -> Customer {
   promise(caseworker, id, papers + 1, "2027-03-20")
   answer(caseworker, id, papers + 1)
   withdraw(caseworker, id, ask(caseworker, id, :landlord))
-  today = time.date(Moment.epoch() + 1ms * checkpoint().at)
-  answer(caseworker, id, record_papers(caseworker, id, ask(caseworker, id, :landlord), "{today}"))
+  today: Text = "{time.date(server_clock())}"
+  answer(caseworker, id, record_papers(caseworker, id, ask(caseworker, id, :landlord), today))
 
-  unjoined = open_for(caseworker, "new-tenant-{name}", "new-landlord-{name}")
+  unjoined = open_for(caseworker, "new-tenant-{name}", "new-landlord-{name}", address: address)
   _ = caseworker.send(Server.invitations.in_case(unjoined))
   caseworker.send(Server.invitations.send_again(unjoined, :tenant))
   caseworker.send(Server.invitations.send_again(unjoined, :landlord))
 
-  close_case(caseworker, open_for(caseworker, "other-{name}", "landlord-{name}"), :mistake)
-  lapsed = open_for(caseworker, "other-{name}", "landlord-{name}", last_day: today)
+  mistaken = open_for(caseworker, "other-{name}", "landlord-{name}", address: address)
+  close_case(caseworker, mistaken, :mistake)
+  lapsed =
+    open_for(caseworker, "other-{name}", "landlord-{name}", deadline: today, address: address)
   move_clock(24h)
   close_case(caseworker, lapsed, :expired)
   Customer {
@@ -155,14 +159,4 @@ fn set_up_case(name: Str) -> Customer {
     ],
     leavers: [(leaver, manager.new_call(Server.people.set_disabled(leaver_id, true)))],
   }
-}
-
-fn open_for(
-  caseworker: TestClient,
-  tenant: Str,
-  landlord: Str,
-  last_day: time.Date = date("2027-03-20"),
-) -> Text {
-  details = NewCase { ..new_case(tenant, landlord), address: "12 {tenant} St", deadline: last_day }
-  caseworker.send(Server.opening.open(details))
 }

@@ -1,11 +1,10 @@
 import test_tabs { css }
-import server/scenarios { TestClient, anonymous }
+import server/scenarios { anonymous }
 import ./account { joined }
 import ./helpers {
-  answer, ask, close_case, columns, invited, new_case, play_nine_days, promise, wait_until_march,
+  answer, ask, close_case, columns, invited, open_for, play_nine_days, promise, wait_until_march,
 }
 import ./main { play }
-import ./opening { NewCase }
 
 test "someone with no case is told how they get one" with scenarios, test_tabs {
   play(() => {
@@ -36,10 +35,10 @@ test "a caseload begins with what waits on the office, and then what's running o
     with scenarios, test_tabs {
   play(() => {
     cast = play_nine_days()
-    _ = cast.cam.send(Server.opening.open(new_case("Uma", "Leo", "2027-03-17")))
-    toms = cast.cam.send(Server.opening.open(new_case("Tom", "Leo", "2027-04-08")))
+    _ = open_for(cast.cam, "Uma", deadline: "2027-03-17")
+    toms = open_for(cast.cam, "Tom", deadline: "2027-04-08")
     _ = ask(cast.leo, toms, :office)
-    close_case(cast.cam, cast.cam.send(Server.opening.open(new_case("Val", "Leo"))), :mistake)
+    close_case(cast.cam, open_for(cast.cam, "Val"), :mistake)
 
     tab = cast.cam.open_tab("/")
     expect tab.texts(css(".stats dd")) == ["3", "1", "1", "3"]
@@ -52,16 +51,12 @@ test "a caseload begins with what waits on the office, and then what's running o
   })
 }
 
-fn open_for(caseworker: TestClient, tenant: Str, deadline: Str = "2027-03-20") -> Text {
-  caseworker.send(Server.opening.open(new_case(tenant, "Leo", deadline)))
-}
-
 test "a caseload begins with what's overdue, and then what has no promise"
     with scenarios, test_tabs {
   play(() => {
     ((leo, _), (cam, _)) = (invited("Leo"), invited("Cam", :caseworker))
     (ann, bo, cy) = (open_for(cam, "Ann"), open_for(cam, "Bo"), open_for(cam, "Cy"))
-    _ = open_for(cam, "Di", "2027-03-12")
+    _ = open_for(cam, "Di", deadline: "2027-03-12")
     promise(cam, ann, ask(leo, ann, :office), "2027-03-12")
     wait_until_march(4)
     promise(cam, cy, ask(leo, cy, :office), "2027-03-08")
@@ -80,11 +75,17 @@ test "only the reader's own open requests order a caseload, and ties go by time 
   set_time_limit(2m)
   play(() => {
     ((leo, _), (cam, _)) = (invited("Leo"), invited("Cam", :caseworker))
-    (ann, bo, cy) =
-      (open_for(cam, "Ann", "2027-04-20"), open_for(cam, "Bo", "2027-03-25"), open_for(cam, "Cy"))
-    (di, ed, flo) =
-      (open_for(cam, "Di", "2027-04-20"), open_for(cam, "Ed"), open_for(cam, "Flo", "2027-03-15"))
-    gus = open_for(cam, "Gus", "2027-03-12")
+    (ann, bo, cy) = (
+      open_for(cam, "Ann", deadline: "2027-04-20"),
+      open_for(cam, "Bo", deadline: "2027-03-25"),
+      open_for(cam, "Cy"),
+    )
+    (di, ed, flo) = (
+      open_for(cam, "Di", deadline: "2027-04-20"),
+      open_for(cam, "Ed"),
+      open_for(cam, "Flo", deadline: "2027-03-15"),
+    )
+    gus = open_for(cam, "Gus", deadline: "2027-03-12")
 
     // Ann's is the most overdue. Bo's and Cy's tie, whatever else has waited in Bo's.
     for date in ["2027-03-09", "2027-03-03"] { promise(cam, ann, ask(leo, ann, :office), date) }

@@ -1,9 +1,8 @@
 import test_tabs { css }
-import server/scenarios { TestClient, wait }
-import ./helpers { answer, ask, close_case, columns, new_case, open_case, play_nine_days, say }
+import server/scenarios { wait }
+import ./helpers { answer, ask, close_case, columns, open_case, open_for, play_nine_days, say }
 import ./main { play }
 import ./cases
-import ./opening
 
 test "closing a case stops its count, and leaves its thread to read" with scenarios, test_tabs {
   play(() => {
@@ -86,7 +85,7 @@ test "the days that were added back outlast a case that was opened by mistake"
   play(() => {
     cast = open_case(deadline: "2027-03-20")
     close_case(cast.cam, cast.id, :fell_through)
-    mistyped = cast.cam.send(Server.opening.open(new_case("Tia", "Typo", "2027-03-20")))
+    mistyped = open_for(cast.cam, "Tia", "Typo", "2027-03-20")
     _ = ask(cast.tia, mistyped, :office)
     wait(24h * 5)
     close_case(cast.cam, mistyped, :mistake)

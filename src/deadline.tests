@@ -1,4 +1,4 @@
-import test_tabs { BrowserTab, css, open_blank_tab }
+import test_tabs { css, open_blank_tab }
 import server/scenarios { kill, move_clock, start, wait }
 import ../share/act { Act }
 import ./case { Person }

@@ -38,7 +38,7 @@ test "all three are told that no days are being counted, until the clock catches
     _ = ask(cast.tia, cast.id, :office)
     notice = "No days are being counted. This case is at Mar 26, 2027, but the server's clock is at Mar 1, 2027."
     remedy = "If the clock is right now, close this case as a mistake and open it again."
-    for party in [copy cast.tia, copy cast.leo, copy cast.cam] {
+    for party in cast.parties() {
       tab = party.open_tab("/cases/{cast.id}{screen}")
       expect tab.texts(css(".ahead p"))[0] == notice
       expect tab.is_visible(remedy) == (party == cast.cam)

@@ -1,11 +1,9 @@
 import test_tabs { css }
-import server/scenarios { TestClient, wait }
-import ./account { UserName }
-import ./helpers { answer, ask, close_case, id_of, invited, new_case, open_case, signed_in }
+import server/scenarios { wait }
+import ./helpers { answer, ask, close_case, id_of, invited, open_case, open_for, rename, signed_in }
 import ./main { play }
 import ./thread
 import ./cases
-import ./opening
 import ./people
 
 test "a caseworker hands a case over, and the office's wait goes on" with scenarios, test_tabs {
@@ -37,7 +35,7 @@ test "a case goes only from its caseworker to another caseworker" with scenarios
       and e.kind is :forbidden
     expect cole.send(Server.handover.pass_case(cast.id, cole_id)) fails e and e.kind is :not_found
 
-    finished = cast.cam.send(Server.opening.open(new_case("Tom", "Leo")))
+    finished = open_for(cast.cam, "Tom")
     close_case(cast.cam, finished, :approved)
     expect cast.cam.send(Server.handover.pass_case(finished, cole_id)) fails e
       and e.message == "This case has been closed."
@@ -59,7 +57,7 @@ test "a manager moves a leaver's open cases, but not to themselves" with scenari
   play(() => {
     (cast, manager) = (open_case(), signed_in("admin"))
     ((cole, cole_id), cam_id) = (invited("Cole", :caseworker), id_of(manager, "Cam"))
-    close_case(cast.cam, cast.cam.send(Server.opening.open(new_case("Tom", "Leo"))), :approved)
+    close_case(cast.cam, open_for(cast.cam, "Tom"), :approved)
     manager.send(Server.people.set_disabled(cam_id, true))
 
     expect manager.send(Server.handover.move_caseload(cam_id, id_of(manager, "admin"))) fails e
@@ -71,11 +69,6 @@ test "a manager moves a leaver's open cases, but not to themselves" with scenari
     expect cole.send(Server.cases.mine(true)).is_empty()
     expect cast.tia.send(Server.thread.show(cast.id)).handovers[0].manager == "Office manager"
   })
-}
-
-fn rename(person: TestClient, name: UserName) {
-  was = UserName(person.send(Server.account.my_name()))
-  _ = person.send(Server.account.rename(calls.Edit.of(was, name)))
 }
 
 test "a manager who takes the caseworker's name can't pass a move off as theirs"

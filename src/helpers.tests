@@ -14,8 +14,8 @@ import ../share/act { Act }
 import ../share/calendar { Day, Zone }
 import ../share/outcome { Outcome }
 import ../share/party { Party }
-import ./account
-import ./case { Case, Person }
+import ./account { UserName }
+import ./case { Address, Case, Person }
 import ./closing
 import ./office
 import ./opening { NewCase }
@@ -27,12 +27,9 @@ import ./thread
 
 // ## Dates and the clock
 
-// A scene starts on March 1, 2027.
 pub fn date(text: Str) -> time.Date { time.Date.parse(text) else panic("not a date") }
 
-pub fn day_of(date: Str) -> Day {
-  (time.Date.parse(date) else panic("not a date")).day_number()
-}
+pub fn day_of(text: Str) -> Day { date(text).day_number() }
 
 // Each zone's name, and its hours ahead of UTC in winter and in summer. These are written by hand,
 // and a new zone won't compile until it has a row.
@@ -57,13 +54,16 @@ pub fn start_of(day: Int, zone: Zone) -> Moment {
   Moment.epoch() + 24h * day - 1h * if is_summer { in_summer } else { in_winter }
 }
 
-// Sets the clock of a scene's server, forward or back.
-pub fn set_clock(moment: Moment) { move_clock(moment - Moment.epoch() - 1ms * checkpoint().at) }
+// A scene starts on March 1, 2027, at 4 in the morning at the office.
+pub fn server_clock() -> Moment { Moment.epoch() + 1ms * checkpoint().at }
+
+// Sets that clock, forward or back.
+pub fn set_clock(moment: Moment) { move_clock(moment - server_clock()) }
 
 // Waits until a time of day in March 2027, at an office in Eastern time.
 pub fn wait_until_march(day: Int, time_of_day: Duration = 12h) {
   moment = start_of(day_of("2027-03-01") + day - 1, :eastern) + time_of_day
-  wait(moment - Moment.epoch() - 1ms * checkpoint().at)
+  wait(moment - server_clock())
 }
 
 pub fn choose_zone(chosen: Zone) {
@@ -79,8 +79,18 @@ pub fn email_of(name: Str) -> Text { "{name.lower_ascii()}@example.com" }
 pub fn invited(name: Str, role: Role = :member) -> (TestClient, Text) {
   (admin, since) = (signed_in("admin"), checkpoint())
   admin.send(Server.people.invite(name, email_of(name), role))
-  anonymous().send(Server.reset.set_password(mailed_code(name, since), "a-password"))
+  accept(mailed_code(name, since))
   (signed_in(name), id_of(admin, name))
+}
+
+// Follows a mailed link, and chooses the password that `signed_in` uses.
+pub fn accept(code: Str) {
+  anonymous().send(Server.reset.set_password(code, "a-password"))
+}
+
+// A member, a caseworker and a manager who have no part in any case.
+pub fn outsiders() -> List<TestClient> {
+  [invited("Lou").0, invited("Cole", :caseworker).0, signed_in("admin")]
 }
 
 // The settings in `play` add an admin, who is `signed_in("admin")`.
@@ -98,6 +108,11 @@ pub fn sign_in_by_form(tab: BrowserTab, name: Str, password: Str) {
 pub fn id_of(staff: TestClient, name: Str) -> Text {
   everyone = staff.send(Server.people.list())
   copy (everyone.first_where(it => it.email == email_of(name)) else panic("not listed")).id
+}
+
+pub fn rename(person: TestClient, name: UserName) {
+  was = UserName(person.send(Server.account.my_name()))
+  _ = person.send(Server.account.rename(Edit.of(was, name)))
 }
 
 // Returns the code in the newest mail to them, which starts with that or with a link that ends in
@@ -119,10 +134,23 @@ pub fn mail_to(name: Str, since: Checkpoint) -> List<Text> {
 // A case, and a client for each of its parties.
 pub data Cast { id: Text, tia: TestClient, leo: TestClient, cam: TestClient }
 
+pub fn Cast.parties(self) -> List<TestClient> { [copy @tia, copy @leo, copy @cam] }
+
 // Cam opens a case for the tenant Tia and the landlord Leo.
 pub fn open_case(deadline: Str = "2027-03-20") -> Cast {
   ((tia, _), (leo, _), (cam, _)) = (invited("Tia"), invited("Leo"), invited("Cam", :caseworker))
-  Cast { id: cam.send(Server.opening.open(new_case("Tia", "Leo", deadline))), tia, leo, cam }
+  Cast { id: open_for(cam, "Tia", deadline: deadline), tia, leo, cam }
+}
+
+// Returns the id of a new case. Its tenant and landlord are invited if they have no account.
+pub fn open_for(
+  caseworker: TestClient,
+  tenant: Str,
+  landlord: Str = "Leo",
+  deadline: Str = "2027-03-20",
+  address: Address = "12 Elm St",
+) -> Text {
+  caseworker.send(Server.opening.open(NewCase { ..new_case(tenant, landlord, deadline), address }))
 }
 
 pub fn new_case(tenant: Str, landlord: Str, deadline: Str = "2027-03-20") -> NewCase {
@@ -247,6 +275,21 @@ pub fn deadline_of(cast: Cast) -> Text {
 // The number of each open request, and whom it waits on.
 pub fn open_requests(reader: TestClient, id: Str) -> List<(Int, Party)> {
   reader.send(Server.thread.show(id)).timeline.open_waits().map(it => (it.request, it.party))
+}
+
+// The texts that match `selector` on a reader's screen for a case.
+pub fn texts_for(reader: TestClient, id: Str, selector: Str) -> List<Text> {
+  tab = reader.open_tab("/cases/{id}")
+  texts = tab.texts(css(selector))
+  tab.close()
+  texts
+}
+
+// The same for all three parties, who have to agree.
+pub fn texts_for_all(cast: Cast, selector: Str) -> List<Text> {
+  seen = cast.parties().map(party => texts_for(party, cast.id, selector))
+  expect seen[1] == seen[0] and seen[2] == seen[0]
+  seen[0]
 }
 
 // Which columns of the bar match `selector`, as in "x..x".

@@ -3,29 +3,27 @@ import tasks
 import test_tabs { css }
 import server/scenarios { TestClient, anonymous, checkpoint, wait }
 import ./helpers {
-  ask, close_case, email_of, invited, mailed_code, new_case, signed_in, wait_until_march,
+  accept, ask, close_case, email_of, invited, mailed_code, open_for, signed_in, texts_for,
+  wait_until_march,
 }
 import ./main { play }
 import ./roles { Role }
 import ./reset
 import ./thread
-import ./opening
 import ./account
 import ./people
 
 // Cam opens a case for Tia and Leo, once the invitations that this sends have gone.
 fn open_inviting(cam: TestClient, invitees: [Str]) -> Text {
   since = checkpoint()
-  id = cam.send(Server.opening.open(new_case("Tia", "Leo")))
+  id = open_for(cam, "Tia")
   for name in invitees { _ = mailed_code(name, since) }
   id
 }
 
 // The names under "Who can read this" that are marked as not having joined.
 fn marked_for(reader: TestClient, id: Str) -> List<Text> {
-  tab = reader.open_tab("/cases/{id}")
-  rows = tab.texts(css(".people li"))
-  tab.close()
+  rows = texts_for(reader, id, ".people li")
   expect rows.size == 3
   names: List<Text> = ["Tia", "Leo", "Cam"]
   names.filter(name => rows.any(row => row.contains(name) and row.contains("Hasn't joined yet")))
@@ -104,10 +102,6 @@ test "those who are marked are just those who can't read the thread" with scenar
 }
 
 // ## Inviting them again from the thread
-
-fn accept(code: Str) {
-  anonymous().send(Server.reset.set_password(code, "a-password"))
-}
 
 test "the caseworker invites her again, and the marks go when she accepts"
     with scenarios, test_tabs {

@@ -1,4 +1,4 @@
-import server/scenarios { Checkpoint, checkpoint, kill, set_peer, start, wait }
+import server/scenarios { checkpoint, kill, set_peer, start, wait }
 import ./helpers { answer, ask, close_case, invited, mail_to, open_case, say }
 import ./main { play }
 import ./handover

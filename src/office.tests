@@ -1,7 +1,7 @@
 import test_tabs { css }
 import server/scenarios { wait }
 import ./helpers {
-  answer, ask, choose_zone, close_case, date, day_of, id_of, invited, new_case, open_case,
+  answer, ask, choose_zone, close_case, date, day_of, id_of, invited, open_case, open_for,
   set_clock, signed_in, start_of,
 }
 import ./main { play }
@@ -14,7 +14,7 @@ import ./people
 test "a manager sees that a leaver's cases need someone, and moves them" with scenarios, test_tabs {
   play(() => {
     (cast, manager, _) = (open_case(), signed_in("admin"), invited("Cole", :caseworker))
-    _ = cast.cam.send(Server.opening.open(new_case("Tom", "Leo")))
+    _ = open_for(cast.cam, "Tom")
     manager.send(Server.people.set_disabled(id_of(manager, "Cam"), true))
     tab = manager.open_tab("/office")
     expect tab.texts(css("li small")) == ["2 open cases", "0 open cases", "0 open cases"]
@@ -41,7 +41,7 @@ test "a new time zone applies to new cases, and moves no day in the others"
     tab.click("Save")
     tab.close()
 
-    western = cast.cam.send(Server.opening.open(new_case("Tom", "Leo")))
+    western = open_for(cast.cam, "Tom")
     for id in [cast.id, western] { _ = ask(cast.leo, id, :office) }
     wait(21h)  // It's now 1 in the morning in New York, and 10 at night in Los Angeles.
     expect cast.leo.send(Server.thread.show(cast.id)).timeline.days_added_back() == 1
@@ -64,7 +64,7 @@ test "after the office changes its zone, a case's own dates all that's shown or 
     shown = cast.tia.send(Server.thread.show(cast.id))
     expect shown.zone is :eastern and shown.timeline.today == today
     expect shown.timeline.deadline() == day_of("2027-03-21")
-    for party in [copy cast.tia, copy cast.leo, copy cast.cam] {
+    for party in cast.parties() {
       expect party.send(Server.cases.mine()).map(it => copy it.timeline) == [shown.timeline]
     }
 

@@ -1,6 +1,6 @@
 // Requests that the office makes of itself.
 import test_tabs { css }
-import server/scenarios { checkpoint, wait }
+import server/scenarios { checkpoint }
 import ./helpers { answer, ask, deadline_of, invited, open_case, wait_until_march, withdraw }
 import ./main { play }
 import ./handover
@@ -19,7 +19,7 @@ test "a task adds days back until the office answers it, whoever has the case by
     expect cam.texts(css(".request :is(h3, .kind, .text, button)"))
       == ["Waiting on you", "Task for the office", "Rent check", "Answer"]
     cam.close()
-    for party in [copy cast.tia, copy cast.leo, copy cast.cam] {
+    for party in cast.parties() {
       expect withdraw(party, cast.id, 0) fails e
         and e.message.contains("Nobody can withdraw a task")
     }

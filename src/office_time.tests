@@ -1,6 +1,6 @@
 import test_tabs { css }
 import time
-import server/scenarios { checkpoint, move_clock, wait }
+import server/scenarios
 import ./helpers { ask, choose_zone, clock_in, day_of, open_case, set_clock, start_of }
 import ./main { play }
 

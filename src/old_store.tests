@@ -2,7 +2,8 @@
 // has asked Tia for pay stubs and Leo for the lease on March 1, and Tia has answered on March 3.
 import server/scenarios { TestClient, anonymous, checkpoint, kill, start, write_file }
 import ./helpers {
-  Cast, answer, deadline_of, email_of, mailed_code, open_requests, signed_in, wait_until_march,
+  Cast, accept, answer, deadline_of, email_of, mailed_code, open_requests, signed_in,
+  wait_until_march,
 }
 import ./main { play }
 import ./cases
@@ -15,7 +16,7 @@ const old_files = embed "old_store/"
 fn signed_in_again(name: Str) -> TestClient {
   since = checkpoint()
   anonymous().send(Server.reset.send_link(email_of(name)))
-  anonymous().send(Server.reset.set_password(mailed_code(name, since), "a-password"))
+  accept(mailed_code(name, since))
   signed_in(name)
 }
 

@@ -1,12 +1,12 @@
 import tasks
 import test_tabs { BrowserTab, css }
-import server/scenarios { TestClient, anonymous, checkpoint, kill, move_clock, start }
+import server/scenarios { TestClient, checkpoint, kill, move_clock, start }
 import ../share/outcome { Outcome }
 import ./helpers {
-  ask, close_case, date, email_of, invited, mailed_code, new_case, open_case, signed_in,
+  accept, ask, close_case, date, email_of, invited, mailed_code, new_case, open_case, open_for,
+  signed_in,
 }
 import ./main { play }
-import ./reset
 import ./cases
 import ./thread
 import ./people
@@ -34,7 +34,7 @@ test "a caseworker opens a case, and a new tenant accepts the invitation"
     tab.click("Open the case")
     expect tab.is_visible("12 Elm St")
 
-    anonymous().send(Server.reset.set_password(mailed_code("tia", since), "a-password"))
+    accept(mailed_code("tia", since))
     for party in [signed_in("tia"), leo] { expect party.send(Server.cases.mine()).size == 1 }
     expect signed_in("admin").send(Server.cases.mine()).is_empty()
   })
@@ -206,7 +206,7 @@ test "an invitation still works after its address was typed by mistake" with sce
     details = NewCase { ..new_case("Tom", "Leo"), landlord_email: " LOU@example.com " }
     expect cam.send(Server.opening.mismatches(details)).size == 1
     expect refusal_of(cam, details).starts_with("That's Lou's address.")
-    anonymous().send(Server.reset.set_password(code, "a-password"))
+    accept(code)
     expect signed_in("Lou").send(Server.cases.mine()).is_empty()
   })
 }
@@ -243,10 +243,10 @@ test "whichever of a tenant's cases it starts from, no suggested deadline lacks 
     var earned = date("2027-04-30"), ids = List<Text>()
 
     // A case in which she's the landlord has nothing to do with her voucher.
-    _ = cam.send(Server.opening.open(new_case("Tom", "Tia")))
+    _ = open_for(cam, "Tom", "Tia")
     for attempt in attempts {
       move_clock(24h * attempt.days_before)
-      id = cam.send(Server.opening.open(new_case("Tia", "Leo", "{earned}")))
+      id = open_for(cam, "Tia", deadline: "{earned}")
       _ = ask(tia, id, :office)
       move_clock(24h * attempt.days_waited)
       close_case(cam, id, if attempt.is_mistake { Outcome.mistake } else { :fell_through })

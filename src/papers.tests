@@ -1,11 +1,12 @@
 // Papers that come in by hand or by post, which the caseworker records.
 import tasks
 import test_tabs { css }
-import server/scenarios { TestClient, checkpoint, kill, start, wait }
+import server/scenarios { checkpoint, kill, start, wait }
 import ../share/party { Party }
 import ./helpers {
   Cast, answer, answer_with_next, ask, close_case, day_of, deadline_of, invited, mail_to, open_case,
-  open_requests, pdf, promise, record_papers, say, signed_in, wait_until_march, withdraw,
+  open_requests, pdf, promise, record_papers, say, signed_in, texts_for, texts_for_all,
+  wait_until_march, withdraw,
 }
 import ./main { play }
 import ./handover
@@ -19,14 +20,6 @@ const stamp_field = "Day stamped on the papers"
 fn days_waited(cast: Cast) -> List<Int> {
   timeline = cast.tia.send(Server.thread.show(cast.id)).timeline
   Party.all.map(party => timeline.days_waited_on(party))
-}
-
-// What one of the three sees in the thread.
-fn texts_for(party: TestClient, id: Str, selector: Str) -> List<Text> {
-  tab = party.open_tab("/cases/{id}")
-  texts = tab.texts(css(selector))
-  tab.close()
-  texts
 }
 
 test "papers that are brought to the desk end her wait and open a review"
@@ -43,17 +36,14 @@ test "papers that are brought to the desk end her wait and open a review"
     cam.type("Your message", "Left at the desk")
     cam.click("Record papers")
     cam.close()
-    for party in [copy cast.tia, copy cast.leo, copy cast.cam] {
-      expect texts_for(party, cast.id, ".request :is(.kind, .text), #message-1 :is(.act, .text)")
-        == [
-          "Review by the office",
-          "Send your pay stubs",
-          "Received on paper Mar 3",
-          "Left at the desk",
-          "Opened a review by the office",
-          "Send your pay stubs",
-        ]
-    }
+    expect texts_for_all(cast, ".request :is(.kind, .text), #message-1 :is(.act, .text)") == [
+      "Review by the office",
+      "Send your pay stubs",
+      "Received on paper Mar 3",
+      "Left at the desk",
+      "Opened a review by the office",
+      "Send your pay stubs",
+    ]
 
     wait_until_march(8)
     expect mail_to("Tia", since) == ["The office has your papers"]
@@ -120,9 +110,8 @@ test "whoever handed in the papers can ask again once their review is answered"
     review = record_papers(cast.cam, cast.id, ask(cast.cam, cast.id, :tenant), "2027-03-01")
     _ = record_papers(cast.cam, cast.id, ask(cast.cam, cast.id, :landlord), "2027-03-01")
     answer(cast.cam, cast.id, review)
-    expect [copy cast.tia, copy cast.leo, copy cast.cam].map(
-      party => texts_for(party, cast.id, "#message-{review} button").size
-    ) == [1, 0, 0]
+    expect cast.parties().map(party => texts_for(party, cast.id, "#message-{review} button").size)
+      == [1, 0, 0]
     tia = cast.tia.open_tab("/cases/{cast.id}")
     tia.click("Ask again")
     expect tia.texts(css(".request button")) == ["Withdraw"] and not tia.is_visible("Ask again")
@@ -151,9 +140,7 @@ test "a stamp is from the day of the request to today, and all three can open th
     cast.cam.send(Server.posting.post(cast.id, act, "It came by post", pdf("The lease")))
     kill()
     start([])
-    for party in [copy cast.tia, copy cast.leo, copy cast.cam] {
-      expect party.get("/files/{cast.id}/1").contains("The lease")
-    }
+    for party in cast.parties() { expect party.get("/files/{cast.id}/1").contains("The lease") }
 
     wait_until_march(6)
     expect deadline_of(cast) == "2027-03-22"
@@ -304,7 +291,7 @@ test "papers end an overdue promise, and nobody can withdraw their review"
     wait_until_march(4)
     expect texts_for(cast.leo, cast.id, ".request .badge") == ["2 days overdue"]
     review = record_papers(cast.cam, cast.id, lease, "2027-03-04")
-    for party in [copy cast.tia, copy cast.leo, copy cast.cam] {
+    for party in cast.parties() {
       expect texts_for(party, cast.id, ".request .promise").is_empty()
       expect withdraw(party, cast.id, review) fails e
         and e.message.contains("Nobody can withdraw a review")

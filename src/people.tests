@@ -1,12 +1,12 @@
 import tasks
-import test_tabs { open_tab }
-import server/scenarios { TestClient, anonymous, checkpoint, wait }
+import test_tabs
+import server/scenarios { checkpoint, wait }
 import ./helpers {
-  ask, close_case, email_of, id_of, invited, mailed_code, new_case, open_case, signed_in,
+  accept, ask, close_case, email_of, id_of, invited, mailed_code, new_case, open_case, open_for,
+  signed_in,
 }
 import ./main { play }
 import ./people
-import ./reset
 import ./cases
 import ./thread
 import ./opening
@@ -20,7 +20,7 @@ test "a manager invites a caseworker, demotes them, and disables them" with scen
     office.type("Their email", "ann@example.com")
     office.type("Their role", "caseworker")
     office.click("Invite")
-    anonymous().send(Server.reset.set_password(mailed_code("ann", since), "a-password"))
+    accept(mailed_code("ann", since))
 
     ann = signed_in("ann")
     expect ann.send(Server.people.list()).size == 2
@@ -57,12 +57,12 @@ test "an invitation can be sent again, and is withdrawn only once its case is cl
     with scenarios, test_tabs {
   play(() => {
     (cam, first) = (invited("Cam", :caseworker).0, checkpoint())
-    id = cam.send(Server.opening.open(new_case("Tia", "Typo")))
+    id = open_for(cam, "Tia", "Typo")
     _ = (mailed_code("Tia", first), mailed_code("Typo", first))
     (tab, since) = (cam.open_tab("/people"), checkpoint())
     tab.click("Change tia@example.com")
     tab.click("Invite again")
-    anonymous().send(Server.reset.set_password(mailed_code("Tia", since), "a-password"))
+    accept(mailed_code("Tia", since))
     expect signed_in("Tia").send(Server.cases.mine()).size == 1
 
     typo_id = id_of(cam, "Typo")
@@ -105,7 +105,7 @@ test "a tenant or a landlord can't be disabled until their cases are closed, and
 
     for party in [copy cast.tia, copy cast.leo] { _ = ask(party, cast.id, :office) }
 
-    _ = cast.cam.send(Server.opening.open(new_case("Tom", "Leo")))
+    _ = open_for(cast.cam, "Tom")
     close_case(cast.cam, cast.id, :approved)
     cole.send(Server.people.set_disabled(tia_id, true))
     expect cast.tia.send(Server.cases.mine()) fails e and e.kind is :signed_out
@@ -123,7 +123,7 @@ test "nor can staff who are a tenant or a landlord, and the page says why"
   play(() => {
     (cam, _, _) =
       (invited("Cam", :caseworker).0, invited("Max", :manager), invited("Cole", :caseworker))
-    _ = cam.send(Server.opening.open(new_case("Max", "Cole")))
+    _ = open_for(cam, "Max", "Cole")
     for name in ["max", "cole"] {
       tab = signed_in("admin").open_tab("/people")
       tab.click("Change {email_of(name)}")

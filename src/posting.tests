@@ -3,7 +3,7 @@ import test_tabs { css }
 import server/scenarios { anonymous, kill, start, wait }
 import ../share/party { Party }
 import ./helpers {
-  answer, answer_with_next, ask, id_of, invited, open_case, pdf, say, signed_in, withdraw,
+  answer, answer_with_next, ask, id_of, open_case, outsiders, pdf, say, signed_in, withdraw,
 }
 import ./main { play }
 import ./thread
@@ -26,10 +26,8 @@ test "a message's file is kept, for the three parties alone" with scenarios, tes
     wait(72h)
     kill()
     start([])
-    for party in [cast.tia, cast.leo, cast.cam] { expect party.get(address).contains("The lease") }
-    for outsider in [invited("Lou").0, invited("Cole", :caseworker).0, signed_in("admin")] {
-      expect outsider.get(address).status() == 404
-    }
+    for party in cast.parties() { expect party.get(address).contains("The lease") }
+    for outsider in outsiders() { expect outsider.get(address).status() == 404 }
 
     expect anonymous().get(address).status() == 401
   })

@@ -3,23 +3,13 @@ import test_tabs { BrowserTab, css }
 import server/scenarios { checkpoint }
 import ../share/party { Party }
 import ./helpers {
-  Cast, answer, answer_with_next, ask, close_case, deadline_of, mail_to, open_case, open_requests,
-  promise, say, wait_until_march, withdraw,
+  answer, answer_with_next, ask, close_case, deadline_of, mail_to, open_case, open_requests,
+  promise, say, texts_for_all, wait_until_march, withdraw,
 }
 import ./main { play }
 
-// What the open requests say of their promises, which all three have to agree on.
-fn promised(cast: Cast) -> List<Text> {
-  seen = [copy cast.tia, copy cast.leo, copy cast.cam].map(party => {
-    tab = party.open_tab("/cases/{cast.id}")
-    texts = tab.texts(css(".request .promise span"))
-    tab.close()
-    texts
-  })
-
-  expect seen[1] == seen[0] and seen[2] == seen[0]
-  seen[0]
-}
+// What the open requests say of their promises.
+const promise_texts = ".request .promise span"
 
 fn promise_column(record: BrowserTab, column: Int) -> List<Text> {
   record.texts(css(".promises tbody td:nth-child({column})"))
@@ -37,11 +27,11 @@ test "a promise is shown until it's replaced, is overdue from the next day, and 
     wait_until_march(5, 23h + 50m)
     expect mail_to("Tia", since) == ["Your request has been promised for a date"]
     expect since.outgoing_calls("MAIL").size == 1
-    expect promised(cast) == ["Promised for Mar 5"]
+    expect texts_for_all(cast, promise_texts) == ["Promised for Mar 5"]
     wait_until_march(6, 1m)
-    expect promised(cast) == ["Promised for Mar 5", "1 day overdue"]
+    expect texts_for_all(cast, promise_texts) == ["Promised for Mar 5", "1 day overdue"]
     wait_until_march(7)
-    expect promised(cast) == ["Promised for Mar 5", "2 days overdue"]
+    expect texts_for_all(cast, promise_texts) == ["Promised for Mar 5", "2 days overdue"]
 
     for date in ["2027-03-06", "2028-03-08"] {
       expect promise(cast.cam, cast.id, request, date) fails e
@@ -54,7 +44,7 @@ test "a promise is shown until it's replaced, is overdue from the next day, and 
     }
 
     promise(cast.cam, cast.id, request, "2027-03-10")
-    expect promised(cast) == ["Promised for Mar 10"]
+    expect texts_for_all(cast, promise_texts) == ["Promised for Mar 10"]
     wait_until_march(9)
     answer(cast.cam, cast.id, request)
     expect promise(cast.cam, cast.id, request, "2027-03-10") fails e
@@ -111,7 +101,7 @@ test "the form for an answer offers a promise, from today to 366 days on"
       expect leo.is_disabled("Send promise")
       leo.type("Promised for", date)
       leo.click("Send promise")
-      expect leo.texts(css(".request .promise span")) == ["Promised for {shown}"]
+      expect leo.texts(css(promise_texts)) == ["Promised for {shown}"]
       expect open_requests(cast.cam, cast.id) == [(request, :landlord)]
     }
 

@@ -1,6 +1,6 @@
 import tasks
 import test_tabs { css, wait }
-import server/scenarios { TestClient }
+import server/scenarios
 import ./helpers { answer, ask, open_case, say, withdraw }
 import ./main { play }
 import ./posting

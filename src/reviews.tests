@@ -77,7 +77,7 @@ test "an answer to the office opens one review, which only the office's answer e
     with scenarios, test_tabs {
   play(() => {
     (cast, since) = answer_before_midnight()
-    for party in [copy cast.tia, copy cast.leo, copy cast.cam] {
+    for party in cast.parties() {
       expect withdraw(party, cast.id, 1) fails e
         and e.message.contains("Nobody can withdraw a review")
     }

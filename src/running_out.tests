@@ -1,9 +1,8 @@
 // What the screens say of a voucher that has run out.
 import test_tabs { css }
 import server/scenarios { wait }
-import ./helpers { Cast, answer, ask, close_case, new_case, open_case }
+import ./helpers { Cast, answer, ask, close_case, open_case, open_for, texts_for }
 import ./main { play }
-import ./opening
 
 // The texts that match `selector`, which the thread and the record have to agree on.
 fn shown(cast: Cast, selector: Str) -> List<Text> {
@@ -20,7 +19,7 @@ test "days that are added after a voucher ran out don't move the day that it did
   set_time_limit(2m)
   play(() => {
     cast = open_case(deadline: "2027-03-05")
-    _ = cast.cam.send(Server.opening.open(new_case("Tom", "Leo", "2027-03-10")))
+    _ = open_for(cast.cam, "Tom", deadline: "2027-03-10")
     wait(24h * 7)
     _ = ask(cast.tia, cast.id, :office)
     wait(24h * 10)
@@ -50,11 +49,11 @@ test "a last day that's added back isn't the day that a voucher ran out" with sc
     wait(24h * 3)
     answer(cast.cam, cast.id, first)
     expect shown(cast, ".figure, .ran-out") == ["Monday, Mar 8", "Last day", "3 days"]
-    expect story_of(cast) == "Today is waiting on nobody."
+    expect texts_for(cast.tia, cast.id, ".story") == ["Today is waiting on nobody."]
     wait(24h)
     expect shown(cast, ".figure, .ran-out") == ["Monday, Mar 8", "Ran out 1 day ago", "3 days"]
-    expect story_of(cast)
-      == "Today is waiting on nobody. Added days won't revive a voucher that has run out."
+    expect texts_for(cast.tia, cast.id, ".story")
+      == ["Today is waiting on nobody. Added days won't revive a voucher that has run out."]
 
     second = ask(cast.tia, cast.id, :office)
     wait(48h)
@@ -68,11 +67,4 @@ test "a last day that's added back isn't the day that a voucher ran out" with sc
     wait(72h)
     expect shown(cast, ".ran-out") == [line]
   })
-}
-
-fn story_of(cast: Cast) -> Text {
-  tab = cast.tia.open_tab("/cases/{cast.id}")
-  story = tab.texts(css(".story")).join("")
-  tab.close()
-  story
 }

@@ -1,7 +1,7 @@
 import test_tabs { css, wait }
 import server/scenarios { TestClient, anonymous, kill, start }
 import ../share/act { Act }
-import ./helpers { answer, ask, day_of, id_of, invited, open_case, say, signed_in }
+import ./helpers { answer, ask, day_of, id_of, open_case, outsiders, say, signed_in }
 import ./main { play }
 import ./cases
 import ./posting
@@ -34,7 +34,7 @@ test "nobody else can read a thread or write in it, or tell that it exists" with
   play(() => {
     cast = open_case()
     say(cast.tia, cast.id, "Hello")
-    for outsider in [invited("Lou").0, invited("Cole", :caseworker).0, signed_in("admin")] {
+    for outsider in outsiders() {
       for id in [cast.id, "no-such-case"] {
         expect texts_in(outsider, id) fails e and e.message == "That isn't one of your cases."
         expect say(outsider, id, "Hi") fails e and e.message == "That isn't one of your cases."
@@ -59,7 +59,7 @@ test "an outsider can't reply to a request in any way" with scenarios {
       :withdrawal(request),
     ]
 
-    for outsider in [invited("Lou").0, invited("Cole", :caseworker).0, signed_in("admin")] {
+    for outsider in outsiders() {
       for act in replies {
         expect outsider.send(Server.posting.post(cast.id, act, "Hi")) fails e
           and e.message == "That isn't one of your cases."

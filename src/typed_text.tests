@@ -1,11 +1,11 @@
 // What people type stays in its own space. A test can't see what's painted, so test/own_space.mjs
 // compares the pictures that these scenes take.
-import calls { Edit }
+import calls
 import test_tabs { BrowserTab, css }
 import server/scenarios { TestClient }
 import ./account { UserName }
 import ./helpers {
-  ask, close_case, email_of, invited, new_case, open_case, pdf, promise, record_papers, say,
+  ask, close_case, email_of, invited, new_case, open_case, pdf, promise, record_papers, rename, say,
   signed_in, wait_until_march,
 }
 import ./main { play }
@@ -84,8 +84,7 @@ fn visit_every_screen(device: Device, ending: Str, look: fn(BrowserTab, Str)) {
     (cole, "Cole"),
     (manager, "Max"),
   ] {
-    was = UserName(person.send(Server.account.my_name()))
-    _ = person.send(Server.account.rename(Edit.of(was, UserName("{name} {ending}"))))
+    rename(person, UserName("{name} {ending}"))
   }
 
   id = cam.send(Server.opening.open(NewCase {
