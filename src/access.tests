@@ -6,10 +6,7 @@ import ../share/calendar { Zone }
 import ./account { joined }
 import ./case
 import ./handover
-import ./helpers {
-  answer, answer_with_next, ask, close_case, invited, new_case, open_case, open_for, outsiders, pdf,
-  promise, record_papers, server_clock, signed_in, withdraw,
-}
+import ./helpers { answer, answer_with_next, ask, close_case, invited, new_case, open_case, open_for, outsiders, pdf, promise, record_papers, server_clock, signed_in, withdraw }
 import ./invitations
 import ./main { play }
 import ./office

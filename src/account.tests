@@ -54,3 +54,21 @@ test "nobody joins without the code that was mailed to their address" with scena
     expect anonymous().send(Server.account.sign_in("bo@example.com", "a-password")) fails _
   })
 }
+
+test "nobody joins without an invitation" with scenarios, test_tabs {
+  play(() => {
+    tab = open_tab("/")
+    expect tab.is_visible("Sign in") and not tab.is_visible("Create an account")
+
+    since = checkpoint()
+    for code in [none, some(""), some("k7qm-2x9d-ht4b")] {
+      joining = Server.account.join("Ann", "ann@example.com", "a-password", code)
+      expect anonymous().post_call(joining).status() == 403
+      expect anonymous().send(joining) fails e and e.message == "You need an invitation to join."
+    }
+
+    test_tabs.wait(1m)
+    expect since.outgoing_calls("MAIL").is_empty()
+    expect anonymous().send(Server.account.sign_in("ann@example.com", "a-password")) fails _
+  })
+}

@@ -1,7 +1,9 @@
 // Which answered requests have "Ask again".
 import test_tabs { css, wait }
-import server/scenarios
-import ./helpers { answer, ask, open_case, open_requests, record_papers }
+import server/scenarios { checkpoint }
+import ./helpers {
+  answer, ask, deadline_of, open_case, open_requests, record_papers, texts_for, wait_until_march,
+}
 import ./main { play }
 
 test "Leo's answer in the same words leaves Tia her button" with scenarios, test_tabs {
@@ -38,5 +40,28 @@ test "two sets of papers in the same words can each be asked again" with scenari
     tia.click("Ask again")
     expect tia.count("Ask again") == 0
     expect open_requests(cam, id) == [(6, :office), (7, :office)]
+  })
+}
+
+test "a task that's asked again is a task, and mails nobody" with scenarios, test_tabs {
+  play(() => {
+    cast = open_case()
+    task = ask(cast.cam, cast.id, :office, "Rent check")
+    wait_until_march(3)
+    answer(cast.cam, cast.id, task)
+    wait_until_march(5)
+    expect cast.parties().map(party => texts_for(party, cast.id, ".message button").join(""))
+      == ["", "", "Ask again"]
+
+    (cam, since) = (cast.cam.open_tab("/cases/{cast.id}"), checkpoint())
+    cam.click("Ask again")
+    expect not cam.is_visible("Ask again")
+    expect cam.texts(css(".request :is(.kind, .text, button)"))
+      == ["Task for the office", "Rent check", "Answer"]
+    cam.close()
+
+    wait_until_march(8)
+    expect since.outgoing_calls("MAIL").is_empty()
+    expect deadline_of(cast) == "2027-03-25"
   })
 }

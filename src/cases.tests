@@ -1,9 +1,7 @@
 import test_tabs { css }
 import server/scenarios { anonymous }
 import ./account { joined }
-import ./helpers {
-  answer, ask, close_case, columns, invited, open_for, play_nine_days, promise, wait_until_march,
-}
+import ./helpers { answer, ask, close_case, columns, invited, open_for, play_nine_days, promise, wait_until_march }
 import ./main { play }
 
 test "someone with no case is told how they get one" with scenarios, test_tabs {

@@ -3,7 +3,7 @@ import tasks
 import test_tabs { css }
 import server/scenarios { TestClient, anonymous, checkpoint, wait }
 import ./helpers {
-  accept, ask, close_case, email_of, invited, mailed_code, open_for, signed_in, texts_for,
+  accept, ask, close_case, email_of, invited, mail_to, mailed_code, open_for, signed_in, texts_for,
   wait_until_march,
 }
 import ./main { play }
@@ -12,6 +12,7 @@ import ./reset
 import ./thread
 import ./account
 import ./people
+import ./cases
 
 // Cam opens a case for Tia and Leo, once the invitations that this sends have gone.
 fn open_inviting(cam: TestClient, invitees: [Str]) -> Text {
@@ -98,6 +99,25 @@ test "those who are marked are just those who can't read the thread" with scenar
       _ = invited(name)
       expect_true_marks(cam, id)
     }
+  })
+}
+
+test "a second case sends a landlord who hasn't joined a new link, which ends the first"
+    with scenarios, test_tabs {
+  play(() => {
+    (cam, first) = (invited("Cam", :caseworker).0, checkpoint())
+    tias = open_inviting(cam, ["Tia", "Leo"])
+    old_code = mailed_code("Leo", first)
+    wait(1h)
+    second = checkpoint()
+    toms = open_for(cam, "Tom")
+    wait(1m)
+    expect mail_to("Leo", second).size == 1
+    expect accept(old_code) fails _
+    accept(mailed_code("Leo", second))
+
+    expect signed_in("Leo").send(Server.cases.mine()).size == 2
+    expect marked_for(cam, tias) == ["Tia"] and not marked_for(cam, toms).has("Leo")
   })
 }
 

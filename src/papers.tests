@@ -327,3 +327,23 @@ test "the record gives each stamp, even where the review has taken no day"
     expect record.texts(css(".promises td:nth-child(4)"))[0].starts_with("Answered Mar 5, 2027")
   })
 }
+
+test "when the review of Leo's papers passes to Tia, it has still answered him"
+    with scenarios, test_tabs {
+  play(() => {
+    cast = open_case()
+    lease = ask(cast.cam, cast.id, :landlord, "Send the lease")
+    wait_until_march(3)
+    review = record_papers(cast.cam, cast.id, lease, "2027-03-02")
+    wait_until_march(5)
+    since = checkpoint()
+    _ = answer_with_next(cast.cam, cast.id, review, :tenant, "Sign page 2")
+    wait_until_march(8)
+    expect mail_to("Leo", since) == ["Your request has been answered"]
+    expect mail_to("Tia", since) == ["A voucher case is waiting on you"]
+    expect texts_for_all(cast, ".lane-totals span") == ["3 days", "2 days", "2 days"]
+    expect deadline_of(cast) == "2027-03-22"
+    expect cast.parties().map(party => texts_for(party, cast.id, ".message button").join(""))
+      == ["", "Ask again", "Ask again"]
+  })
+}

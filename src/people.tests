@@ -3,7 +3,7 @@ import test_tabs
 import server/scenarios { checkpoint, wait }
 import ./helpers {
   accept, ask, close_case, email_of, id_of, invited, mailed_code, new_case, open_case, open_for,
-  signed_in,
+  signed_in, texts_for,
 }
 import ./main { play }
 import ./people
@@ -70,6 +70,23 @@ test "an invitation can be sent again, and is withdrawn only once its case is cl
     close_case(cam, id, :mistake)
     cam.send(Server.people.withdraw(typo_id))
     expect signed_in("Tia").send(Server.thread.show(id)).names.landlord == "Typo"
+  })
+}
+
+test "withdrawing a mistyped invitation ends its link, and the closed case keeps the name"
+    with scenarios, test_tabs {
+  play(() => {
+    (tia, cam, since) = (invited("Tia").0, invited("Cam", :caseworker).0, checkpoint())
+    id = open_for(cam, "Tia", "Loe")
+    code = mailed_code("Loe", since)
+    close_case(cam, id, :mistake)
+
+    tab = cam.open_tab("/people")
+    tab.click("Change loe@example.com")
+    tab.click("Withdraw the invitation")
+    expect accept(code) fails _
+    expect tab.is_visible("Tia") and not tab.is_visible("Loe")
+    expect texts_for(tia, id, ".people .landlord .typed") == ["Loe"]
   })
 }
 

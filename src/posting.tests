@@ -3,7 +3,8 @@ import test_tabs { css }
 import server/scenarios { anonymous, kill, start, wait }
 import ../share/party { Party }
 import ./helpers {
-  answer, answer_with_next, ask, id_of, open_case, outsiders, pdf, say, signed_in, withdraw,
+  answer, answer_with_next, ask, deadline_of, id_of, open_case, outsiders, pdf, say, signed_in,
+  wait_until_march, withdraw,
 }
 import ./main { play }
 import ./thread
@@ -148,5 +149,30 @@ test "naming someone is one of the 500, and after them she can name the office a
     _ = answer_with_next(cast.cam, cast.id, today, :landlord)
     _ = answer_with_next(cast.tia, cast.id, asked[2], :office)
     answer(cast.tia, cast.id, asked[3])
+  })
+}
+
+test "past their 500, a landlord can still ask the office each day, and a caseworker can't"
+    with scenarios {
+  set_time_limit(2m)
+  play(() => {
+    cast = open_case()
+    for _ in 0..500 {
+      say(cast.cam, cast.id, "Any news?")
+      say(cast.leo, cast.id, "Not yet")
+    }
+
+    no_room = "You've sent the 500 messages that one case has room for."
+    once_a_day = "{no_room} You can still ask the office once a day, and again when it answers."
+    expect say(cast.cam, cast.id, "One more") fails e and e.message == no_room
+    expect ask(cast.cam, cast.id, :office) fails e and e.message == no_room
+    expect say(cast.leo, cast.id, "One more") fails e and e.message == once_a_day
+
+    _ = ask(cast.leo, cast.id, :office)
+    expect ask(cast.leo, cast.id, :office) fails e and e.message == once_a_day
+    wait_until_march(2)
+    _ = ask(cast.leo, cast.id, :office)
+    wait_until_march(4)
+    expect deadline_of(cast) == "2027-03-23"
   })
 }

@@ -140,3 +140,30 @@ test "past their 500, nobody can promise or name the tenant, and they can still 
     expect open_requests(cast.cam, cast.id) == [(question, :office)]
   })
 }
+
+test "a promise's date outlasts other choices in the form, until it's sent"
+    with scenarios, test_tabs {
+  play(() => {
+    cast = open_case()
+    for words in ["Lease", "Alarm"] { _ = ask(cast.cam, cast.id, :landlord, words) }
+    leo = cast.leo.open_tab("/cases/{cast.id}")
+    leo.click("Answer: Lease")
+    leo.type("Your message", "Soon")
+    leo.click("Promise a date")
+    leo.type("Promised for", "2027-03-05")
+    for other_choice in ["It's done", "Answer: Alarm"] {
+      leo.click(other_choice)
+      leo.click("Promise a date")
+      expect leo.value("Promised for") == "2027-03-05" and leo.value("Your message") == "Soon"
+    }
+
+    leo.click("Send promise")
+    expect leo.texts(css(".request .text, {promise_texts}"))
+      == ["Lease", "Alarm", "Promised for Mar 5"]
+
+    leo.click("Answer: Lease")
+    leo.click("Promise a date")
+    expect leo.value("Promised for") == "" and leo.is_disabled("Send promise")
+    expect leo.texts(css(".send p")) == ["Choose a date."]
+  })
+}

@@ -1,7 +1,10 @@
 import tasks
 import test_tabs { css, wait }
 import server/scenarios
-import ./helpers { answer, ask, open_case, say, withdraw }
+import ./helpers {
+  answer, answer_with_next, ask, open_case, promise, record_papers, say, texts_for_all,
+  wait_until_march, withdraw,
+}
 import ./main { play }
 import ./posting
 import ./thread
@@ -66,6 +69,30 @@ test "no tenant or landlord asks themselves, and nobody answers what isn't a req
     for number in [-1, 0, 1, Int.max_value()] {
       expect answer(cast.cam, cast.id, number) fails e and e.message == no_such_request
     }
+  })
+}
+
+test "a reply that's wrong in several ways gets the first of its refusals"
+    with scenarios, test_tabs {
+  play(() => {
+    cast = open_case()
+    lease = ask(cast.tia, cast.id, :landlord, "Send the lease")
+    promise(cast.leo, cast.id, lease, "2027-03-04")
+    wait_until_march(2)
+    withdraw(cast.tia, cast.id, lease)
+    expect texts_for_all(cast, "#message-0 :is(.outcome, button)") == ["Withdrawn Mar 2"]
+    expect cast.tia.open_tab("/cases/{cast.id}/record").texts(css(".promises td:nth-child(4)"))
+      == ["Withdrawn Mar 2, 2027"]
+
+    expect answer_with_next(cast.leo, cast.id, lease, :landlord) fails e
+      and e.message == "Choose one of the other two parties to ask."
+    expect promise(cast.cam, cast.id, lease, "2027-03-01") fails e
+      and e.message == "Only the landlord can promise that request."
+    expect promise(cast.leo, cast.id, lease, "2027-03-01") fails e
+      and e.message
+        == "That request has already been withdrawn. You can send this as a message instead."
+    expect record_papers(cast.cam, cast.id, lease, "2027-03-09") fails e
+      and e.message == "The office didn't ask the tenant or the landlord for that."
   })
 }
 
