@@ -3,10 +3,12 @@ import server/access_test { Customer }
 import server/scenarios { anonymous, move_clock }
 import server/two_worlds
 import ../share/calendar { Zone }
-import ./account { joined }
 import ./case
 import ./handover
-import ./helpers { answer, answer_with_next, ask, close_case, invited, new_case, open_case, open_for, outsiders, pdf, promise, record_papers, server_clock, signed_in, withdraw }
+import ./helpers {
+  answer, answer_with_next, ask, close_case, invited, new_case, open_case, open_for, outsiders, pdf,
+  promise, record_papers, server_clock, signed_in, withdraw,
+}
 import ./invitations
 import ./main { play }
 import ./office
@@ -103,10 +105,10 @@ const only_for_managers = """
 
 // This is called twice on one server. Each call makes a case with three parties of its own.
 fn set_up_case(name: Str) -> Customer {
-  (manager, signed_out) = (signed_in("admin"), joined("old-{name}"))
+  (manager, signed_out) = (signed_in("admin"), invited("old-{name}").0)
   expect signed_out.post("/_calls/sign_out", "").status() == 204
   (tenant, (landlord, _), (caseworker, caseworker_id)) =
-    (joined(name), invited("landlord-{name}"), invited("caseworker-{name}", :caseworker))
+    (invited(name).0, invited("landlord-{name}"), invited("caseworker-{name}", :caseworker))
   (leaver, leaver_id) = invited("left-{name}")
 
   address = case.Address("12 {name} St")

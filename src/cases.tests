@@ -1,12 +1,13 @@
 import test_tabs { css }
 import server/scenarios { anonymous }
-import ./account { joined }
-import ./helpers { answer, ask, close_case, columns, invited, open_for, play_nine_days, promise, wait_until_march }
+import ./helpers {
+  answer, ask, close_case, columns, invited, open_for, play_nine_days, promise, wait_until_march,
+}
 import ./main { play }
 
 test "someone with no case is told how they get one" with scenarios, test_tabs {
   play(() => {
-    expect joined("ann").open_tab("/").is_visible("You have no open case")
+    expect invited("ann").0.open_tab("/").is_visible("You have no open case")
     caseworker = invited("Cam", :caseworker).0.open_tab("/")
     expect caseworker.is_visible("When a tenant finds a home, open a case for it.")
     expect anonymous().send(Server.cases.mine()) fails e and e.kind is :signed_out

@@ -2,7 +2,10 @@ import test_tabs { css, open_blank_tab }
 import server/scenarios { kill, move_clock, start, wait }
 import ../share/act { Act }
 import ./case { Person }
-import ./helpers { Cast, answer, ask, close_case, columns, day_of, deadline_of, open_case, play_nine_days, sample_case, say, set_clock, sign_in_by_form, signed_in, start_of, withdraw }
+import ./helpers {
+  Cast, answer, ask, close_case, columns, day_of, deadline_of, open_case, play_nine_days,
+  sample_case, say, set_clock, sign_in_by_form, signed_in, start_of, withdraw,
+}
 import ./main { play }
 import ./thread
 

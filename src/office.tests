@@ -1,6 +1,9 @@
 import test_tabs { css }
 import server/scenarios { wait }
-import ./helpers { answer, ask, choose_zone, close_case, date, day_of, id_of, invited, open_case, open_for, set_clock, signed_in, start_of }
+import ./helpers {
+  answer, ask, choose_zone, close_case, date, day_of, id_of, invited, open_case, open_for,
+  set_clock, signed_in, start_of,
+}
 import ./main { play }
 import ./thread
 import ./cases

@@ -1,7 +1,10 @@
 // Starts this build on a store that the last release without reviews wrote, in a scene. In it Cam
 // has asked Tia for pay stubs and Leo for the lease on March 1, and Tia has answered on March 3.
 import server/scenarios { TestClient, anonymous, checkpoint, kill, start, write_file }
-import ./helpers { Cast, accept, answer, deadline_of, email_of, mailed_code, open_requests, signed_in, wait_until_march }
+import ./helpers {
+  Cast, accept, answer, deadline_of, email_of, mailed_code, open_requests, signed_in,
+  wait_until_march,
+}
 import ./main { play }
 import ./cases
 import ./reset

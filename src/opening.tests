@@ -2,7 +2,10 @@ import tasks
 import test_tabs { BrowserTab, css }
 import server/scenarios { TestClient, checkpoint, kill, move_clock, start }
 import ../share/outcome { Outcome }
-import ./helpers { accept, ask, close_case, date, email_of, invited, mailed_code, new_case, open_case, open_for, signed_in }
+import ./helpers {
+  accept, ask, close_case, date, email_of, invited, mailed_code, new_case, open_case, open_for,
+  signed_in,
+}
 import ./main { play }
 import ./cases
 import ./thread

@@ -2,7 +2,10 @@
 import tasks
 import test_tabs { css }
 import server/scenarios { Checkpoint, checkpoint, wait }
-import ./helpers { Cast, answer, answer_with_next, ask, columns, deadline_of, mail_to, open_case, open_requests, promise, say, wait_until_march, withdraw }
+import ./helpers {
+  Cast, answer, answer_with_next, ask, columns, deadline_of, mail_to, open_case, open_requests,
+  promise, say, wait_until_march, withdraw,
+}
 import ./main { play }
 import ./posting
 import ./thread

@@ -41,7 +41,6 @@ pub fn add(edit router: backend.Router) {
   unread.add_routes(edit router)
   router.stream("GET /files/:id/:number", thread.send_file)
   backend.add_sign_out(edit router, database)
-  router.background(() => account_mail.send_codes(database))
   router.background(() => account_mail.send_links(database))
   router.background(() => notices.send_all())
 }

@@ -2,7 +2,9 @@
 import test_tabs { BrowserTab, css, wait }
 import server/scenarios
 import ../share/act { Act }
-import ./helpers { Cast, answer, ask, day_of, deadline_of, open_case, open_requests, pdf, wait_until_march }
+import ./helpers {
+  Cast, answer, ask, day_of, deadline_of, open_case, open_requests, pdf, wait_until_march,
+}
 import ./main { play }
 import ./thread
 

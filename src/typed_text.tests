@@ -4,7 +4,10 @@ import calls
 import test_tabs { BrowserTab, css }
 import server/scenarios { TestClient }
 import ./account { UserName }
-import ./helpers { ask, close_case, email_of, invited, new_case, open_case, pdf, promise, record_papers, rename, say, signed_in, wait_until_march }
+import ./helpers {
+  ask, close_case, email_of, invited, new_case, open_case, pdf, promise, record_papers, rename, say,
+  signed_in, wait_until_march,
+}
 import ./main { play }
 import ./opening { NewCase }
 import ./posting { MessageText }

@@ -1,7 +1,9 @@
 // Answers that name who is next.
 import test_tabs { css }
 import server/scenarios { checkpoint }
-import ./helpers { answer_with_next, ask, deadline_of, mail_to, open_case, open_requests, wait_until_march, withdraw }
+import ./helpers {
+  answer_with_next, ask, deadline_of, mail_to, open_case, open_requests, wait_until_march, withdraw,
+}
 import ./main { play }
 
 test "a landlord passes the turn to the office, but not to himself" with scenarios {

@@ -1,7 +1,10 @@
 // A date has its year whenever that isn't the year of the case's today.
 import test_tabs { BrowserTab, css }
 import server/scenarios
-import ./helpers { answer, ask, close_case, day_of, id_of, invited, open_case, promise, record_papers, set_clock, start_of, wait_until_march, withdraw }
+import ./helpers {
+  answer, ask, close_case, day_of, id_of, invited, open_case, promise, record_papers, set_clock,
+  start_of, wait_until_march, withdraw,
+}
 import ./main { play }
 import ./handover
 
