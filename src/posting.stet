@@ -3,8 +3,7 @@ import calls
 import server/backend { After, Tx, User }
 import server/backend_uploads { SavedFile }
 import server/private_rows { Private }
-import ../share/act { Act, most_days_promised }
-import ../share/calendar { Day }
+import ../share/act { Act }
 import ../share/party { Party }
 import ./access { Thread }
 import ./deadline
@@ -105,11 +104,9 @@ Post is backend_uploads.Change {
 
     thread = access.thread(db, user, @id)
     thread.check_not_closed()
-    requests.check_act(thread.messages, thread.party, @act)
-    act = requests.with_review(thread.messages, thread.party, @act)
     today = deadline.today_in(thread.case, thread.messages, tx.now)
-    if act is :promise(_, day) { check_promised_day(day, today) }
-    if act is :papers(number, stamped) { check_stamp(stamped, thread.messages[number].day, today) }
+    requests.check_act(thread.messages, thread.party, @act, today)
+    act = requests.with_review(thread.messages, thread.party, @act)
     check_room(thread, act, tx.now)
     if file is some(attached) { check_kind(attached) }
 
@@ -178,12 +175,7 @@ proof fn adds_one(
 spec fn is_acceptable(thread: Thread, act: Act, file: SavedFile?, now: Moment) -> Bool {
   thread.case.closing is none
     and requests.is_allowed(thread.messages, thread.party, act)
-    and (if act is :promise(_, day) {
-      0 <= day - deadline.today_in(thread.case, thread.messages, now) <= 366
-    })
-    and (if act is :papers(number, stamped) {
-      thread.messages[number].day <= stamped <= deadline.today_in(thread.case, thread.messages, now)
-    })
+    and requests.has_fair_date(thread.messages, act, deadline.today_in(thread.case, thread.messages, now))
     and has_room(thread, act, now)
     and if file is some(attached) {
       attached.is_picture() or attached.media_type == "application/pdf"
@@ -226,18 +218,6 @@ spec fn as_sent(thread: Thread, post: Post, file: SavedFile?, now: Moment) -> Me
     },
     text: post.text,
     file,
-  }
-}
-
-fn check_promised_day(day: Day, today: Day) {
-  if not (today <= day <= today + most_days_promised) {
-    fail calls.invalid("Choose a date from today to {most_days_promised} days from now.")
-  }
-}
-
-fn check_stamp(stamped: Day, asked_on: Day, today: Day) {
-  if not (asked_on <= stamped <= today) {
-    fail calls.invalid("Choose a date from the day of the request to today.")
   }
 }
 
