@@ -75,6 +75,13 @@ pub fn Act.kind(self, sender: Party) -> Kind {
   if sender is :office and @asks() == :office { :task } else { :request }
 }
 
+// Whose request that is. A review counts as made by whoever answered, even if that was on paper.
+// `act_at` gives the act of the thread's message with that number.
+pub fn Act.asker(self, sender: Party, act_at: fn(Int) -> Act) -> Party {
+  :papers(answered, _) = self else return sender
+  act_at(answered).asks() else panic("papers answer a request")
+}
+
 pub fn may_ask(asker: Party, asked: Party) -> Bool { asker != asked or asker is :office }
 
 pub fn opens_review(asker: Party, answerer: Party) -> Bool {

@@ -175,7 +175,11 @@ proof fn adds_one(
 spec fn is_acceptable(thread: Thread, act: Act, file: SavedFile?, now: Moment) -> Bool {
   thread.case.closing is none
     and requests.is_allowed(thread.messages, thread.party, act)
-    and requests.has_fair_date(thread.messages, act, deadline.today_in(thread.case, thread.messages, now))
+    and requests.has_fair_date(
+      thread.messages,
+      act,
+      deadline.today_in(thread.case, thread.messages, now),
+    )
     and has_room(thread, act, now)
     and if file is some(attached) {
       attached.is_picture() or attached.media_type == "application/pdf"
@@ -291,7 +295,9 @@ fn news_for(thread: Thread, act: Act, party: Party) -> News? {
   if party == thread.party { return none }
   if act.asks() == party { return :asked }
   number = try act.replies_to()
-  if act is :papers(_, _) and thread.messages[number].act.asks() == party { return :received }
-  if act is :withdrawal(_) or requests.asker_of(thread.messages, number) != party { return none }
+  request = thread.messages[number]
+  if act is :papers(_, _) and request.act.asks() == party { return :received }
+  asker = request.act.asker(request.party, earlier => thread.messages[earlier].act)
+  if act is :withdrawal(_) or asker != party { return none }
   if act is :promise(_, _) { :promised } else { :answered }
 }

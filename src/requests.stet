@@ -10,12 +10,6 @@ pub fn ending_of(messages: [Message], request: Int) -> Int? {
   messages.find_where(message => message.act.ends() == request)
 }
 
-// Whose request this is. A review counts as made by whoever answered, even if that was on paper.
-pub fn asker_of(messages: [Message], request: Int) -> Party {
-  :papers(answered, _) = messages[request].act else return messages[request].party
-  messages[answered].act.asks() else panic("papers answer a request")
-}
-
 // Refuses what `party` may not do next in this thread. An act that's wrong in several ways gets the
 // first refusal that its kind lists.
 pub fn check_act(messages: [Message], party: Party, act: Act, today: Day) {

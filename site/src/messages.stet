@@ -4,7 +4,7 @@ import icons { Icon }
 import ../../share/party { Party }
 import ../../src/thread { ShownMessage, ShownThread }
 import ./asking_again { repeatable }
-import ./request_words { kind_of, words_of }
+import ./request_words { kind_of, status_of, words_of }
 import ./words { clock_time, promised_for, received_on_paper, short_date, weekday_date }
 import ../../src/posting
 import ../../src/unread
@@ -80,8 +80,6 @@ view MessageCard(thread: ShownThread, message: ShownMessage, is_new: Bool, may_r
 }
 
 view Request(thread: ShownThread, request: ShownMessage, asked: Party, may_repeat: Bool) {
-  live ending = request.ended_by.map(number => copy thread.messages[number])
-
   <div class="asked {asked.name}">
     <span class="act">
       match kind_of(request) {
@@ -93,13 +91,7 @@ view Request(thread: ShownThread, request: ShownMessage, asked: Party, may_repea
     <p class="text typed">{words_of(thread, request.number)}</p>
     <div class="byline">
       <span class="outcome">
-        match @ending {
-          some(ended)
-            if ended.act is :withdrawal(_) => "Withdrawn {short_date(ended.day, thread.timeline)}"
-          some(ended) => "Answered {short_date(ended.day, thread.timeline)}"
-          none if thread.timeline.is_closed => "Open when the case closed"
-          none => "Still open"
-        }
+        {status_of(thread, request, day => short_date(day, thread.timeline))}
       </span>
       if may_repeat {
         <button

@@ -2,8 +2,9 @@
 import fields
 import extra/data_table { column }
 import ../../src/thread { ShownMessage, ShownThread }
-import ./request_words { label_of, words_of }
-import ./words { clock_time, full_date, received_on_paper }
+import ./request_words { label_of, status_of, words_of }
+import ./stamp { Stamp }
+import ./words { clock_time, full_date }
 
 // `number` is the message that gave the promise.
 pub data PromiseRow { number: Int, request: Int, promised_for: Int }
@@ -47,7 +48,7 @@ pub view PromiseList(thread: ShownThread) {
         </div>
         "date" => "{full_date(row.promised_for)}"
         else => <div>
-          "{ending_of(thread, request.ended_by)}"
+          {status_of(thread, request, full_date)}
           if request.ended_by is some(number) {
             <Stamp thread={thread} message={thread.messages[number]}/>
           }
@@ -55,19 +56,4 @@ pub view PromiseList(thread: ShownThread) {
       }
     }
   </data_table.Table>
-}
-
-view Stamp(thread: ShownThread, message: ShownMessage) {
-  if message.act is :papers(_, stamped) {
-    <small>{received_on_paper(stamped, thread.timeline)}</small>
-  }
-}
-
-fn ending_of(thread: ShownThread, ended_by: Int?) -> Text {
-  number = ended_by else {
-    return if thread.timeline.is_closed { "Open when the case closed" } else { "Still open" }
-  }
-
-  ending = thread.messages[number]
-  "{if ending.act is :withdrawal(_) { "Withdrawn" } else { "Answered" }} {full_date(ending.day)}"
 }

@@ -3,4 +3,3 @@
 /* As a flex item, a long request can run on over a printed page, which an inline block can't. */
 .open p { display: flex; flex-wrap: wrap; column-gap: .3em; margin: 0 }
 .open strong { color: var(--party-text) }
-.open small { width: 100%; color: var(--muted-foreground) }

@@ -7,9 +7,10 @@ import ./day_bar { DayBar, Legend }
 import ./layout { Shell }
 import ./promise_list { PromiseList }
 import ./request_words { label_of, words_of }
+import ./stamp { Stamp }
 import ./standing { ClockNotice, Figures }
 import ./stretches { Stretch, stretches_of }
-import ./words { days, full_date, received_on_paper, short_date }
+import ./words { days, full_date, short_date }
 
 view RecordScreen(id: Text) at "/cases/{id}/record" in Shell {
   live thread = await Server.thread.show(id)
@@ -105,9 +106,7 @@ view RequestList(thread: ShownThread, requests: List<Int>) {
         <p class={asked.name}>
           <strong>"{label_of(request, asked)}: "</strong>
           <span class="typed">{words_of(thread, number)}</span>
-          if request.act is :papers(_, stamped) {
-            <small>{received_on_paper(stamped, thread.timeline)}</small>
-          }
+          <Stamp thread={thread} message={request}/>
         </p>
       }
     }

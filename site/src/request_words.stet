@@ -1,4 +1,4 @@
-// What a request is called, which is the same on every screen.
+// What a request is called and how it stands, which are the same on every screen.
 import ../../share/act { Kind }
 import ../../share/party { Party }
 import ../../src/thread { ShownMessage, ShownThread }
@@ -24,8 +24,12 @@ pub fn words_of(thread: ShownThread, number: Int) -> Text {
   }
 }
 
-// Whose request this is. A review counts as made by whoever answered, even if that was on paper.
-pub fn asker_of(thread: ShownThread, request: ShownMessage) -> Party {
-  :papers(answered, _) = request.act else return request.party
-  thread.messages[answered].act.asks() else panic("papers answer a request")
+// As in "Answered Mar 4" or "Still open". `write_date` writes the day on which it ended.
+pub fn status_of(thread: ShownThread, request: ShownMessage, write_date: fn(Int) -> Text) -> Text {
+  number = request.ended_by else {
+    return if thread.timeline.is_closed { "Open when the case closed" } else { "Still open" }
+  }
+
+  ending = thread.messages[number]
+  "{if ending.act is :withdrawal(_) { "Withdrawn" } else { "Answered" }} {write_date(ending.day)}"
 }

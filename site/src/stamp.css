@@ -1,0 +1,1 @@
+small { display: block; width: 100%; color: var(--muted-foreground) }
