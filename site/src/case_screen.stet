@@ -7,8 +7,9 @@ import ../../share/party { Party }
 import ../../src/invitations { Invitee }
 import ../../src/thread { ShownThread }
 import ./close_dialog { CloseDialog }
-import ./composer { Composer, Intent, start_answer, start_papers }
+import ./composer { Composer }
 import ./handover_dialog { HandoverDialog }
+import ./intent { Intent, start_answer, start_papers }
 import ./layout { Shell }
 import ./messages { Messages }
 import ./open_requests { OpenRequests }
@@ -19,7 +20,7 @@ import ../../src/handover
 view CaseScreen(id: Text) at "/cases/{id}" in Shell {
   live thread = await Server.thread.show(id)
   live invitees = await Server.invitations.in_case(id)
-  var intent = Intent.sending(:remark)
+  var intent = Intent.remarking
   var is_sending = false
 
   <title>{@thread.address}</title>
