@@ -7,6 +7,9 @@ import smtp
 import server/jobs
 import server/mail
 import server/saved_state { Tx }
+import ../share/act { Act }
+import ../share/party { Party }
+import ./access { Thread }
 import ./mail_settings
 import ./state { database }
 
@@ -34,6 +37,27 @@ Notices is jobs.Queue {
 // The mail is saved with the change that it's about, so it's sent only if that is.
 pub fn add(edit tx: Tx, recipient_id: Str, case_id: Str, news: News) {
   Notices {}.add(edit tx, recipient_id, Notice { recipient_id, case_id, news })
+}
+
+// `thread` is as it was before the message.
+pub fn add_for_message(edit tx: Tx, thread: Thread, act: Act) {
+  for party in Party.all {
+    if news_for(thread, act, party) is some(news) {
+      add(edit tx, thread.case.person(party).id, thread.id, news)
+    }
+  }
+}
+
+// The one mail, if any, that `party` gets about a new message.
+fn news_for(thread: Thread, act: Act, party: Party) -> News? {
+  if party == thread.party { return none }
+  if act.asks() == party { return :asked }
+  number = try act.replies_to()
+  request = thread.messages[number]
+  if act is :papers(_, _) and request.act.asks() == party { return :received }
+  asker = request.act.asker(request.party, earlier => thread.messages[earlier].act)
+  if act is :withdrawal(_) or asker != party { return none }
+  if act is :promise(_, _) { :promised } else { :answered }
 }
 
 // Sends until the server stops. If the mail settings are wrong, account_mail logs that.

@@ -4,11 +4,11 @@ import server/backend { After, Tx, User }
 import server/backend_uploads { SavedFile }
 import server/private_rows { Private }
 import ../share/act { Act }
-import ../share/party { Party }
 import ./access { Thread }
+import ./allowance
 import ./deadline
 import ./message { Message }
-import ./notices { News }
+import ./notices
 import ./requests
 import ./state { State }
 
@@ -64,7 +64,7 @@ Post is backend_uploads.Change {
         and was.case.tenant.id == user.id
         and was.case.closing is none
         and (was.messages.count(it => it.party is :tenant) < 500
-          or not has_unanswered_today(was, old tx.now))
+          or not allowance.has_unanswered_today(was, old tx.now))
         and @act == :request(:office)
         and file is none {
       succeeds
@@ -107,7 +107,7 @@ Post is backend_uploads.Change {
     today = deadline.today_in(thread.case, thread.messages, tx.now)
     requests.check_act(thread.messages, thread.party, @act, today)
     act = requests.with_review(thread.messages, thread.party, @act)
-    check_room(thread, act, tx.now)
+    allowance.check_room(thread, act, tx.now)
     if file is some(attached) { check_kind(attached) }
 
     message = Message {
@@ -121,7 +121,7 @@ Post is backend_uploads.Change {
     }
 
     db.messages.insert((@id, thread.messages.size), Private(@id, message))
-    notify(edit tx, thread, act)
+    notices.add_for_message(edit tx, thread, act)
   }
 }
 
@@ -180,33 +180,10 @@ spec fn is_acceptable(thread: Thread, act: Act, file: SavedFile?, now: Moment) -
       act,
       deadline.today_in(thread.case, thread.messages, now),
     )
-    and has_room(thread, act, now)
+    and allowance.has_room(thread, act, now)
     and if file is some(attached) {
       attached.is_picture() or attached.media_type == "application/pdf"
     }
-}
-
-spec fn has_room(thread: Thread, act: Act, now: Moment) -> Bool {
-  sent = thread.messages.count(it => {
-    it.party == thread.party
-      and it.act is :remark | :request(_) | :answer_with_next(_, _) | :promise(_, _)
-  })
-
-  sent < 500
-    or act is :answer(_) | :answer_for_review(_) | :withdrawal(_) | :papers(_, _)
-    or (thread.party is not :office
-      and act is :request(:office) | :answer_with_next(_, :office)
-      and not has_unanswered_today(thread, now))
-}
-
-// This party has asked the office for something today, other than a review, and it hasn't answered.
-spec fn has_unanswered_today(thread: Thread, now: Moment) -> Bool {
-  any number, asking in thread.messages {
-    asking.party == thread.party
-      and asking.act is :request(:office) | :answer_with_next(_, :office)
-      and asking.day == deadline.today_in(thread.case, thread.messages, now)
-      and every other in thread.messages { other.act.answers() != number }
-  }
 }
 
 spec fn as_sent(thread: Thread, post: Post, file: SavedFile?, now: Moment) -> Message {
@@ -229,75 +206,4 @@ fn check_kind(file: SavedFile) {
   if not file.is_picture() and file.media_type != "application/pdf" {
     fail calls.invalid("Choose a PDF, or a JPEG or PNG photo.", field: "file")
   }
-}
-
-// Each party has their own allowance, so that nobody can fill a thread and silence the others.
-const messages_per_party = 500
-
-// An ending that names nobody is free, or a flood of requests would use up the allowance of whoever
-// answered them.
-table uses_allowance(act: Act) -> Bool {
-  :remark or :request(_) or :answer_with_next(_, _) or :promise(_, _)    => true
-  :answer(_) or :answer_for_review(_) or :withdrawal(_) or :papers(_, _) => false
-}
-
-fn check_room(thread: Thread, act: Act, now: Moment) {
-  claim succeeds == has_room(thread, act, now)
-
-  sent = thread.messages.count(it => it.party == thread.party and uses_allowance(it.act))
-  if sent < messages_per_party or not uses_allowance(act) { return }
-
-  // A wait that couldn't be recorded would add no days back. One request a day is enough for that,
-  // and keeps a thread from being filled by asking and withdrawing.
-  if thread.party is not :office and act.asks() == :office and not has_asked_office(thread, now) {
-    return
-  }
-
-  fail calls.invalid(
-    "You've sent the {messages_per_party} messages that one case has room for."
-      + if thread.party is :office {
-        ""
-      } else {
-        " You can still ask the office once a day, and again when it answers."
-      }
-  )
-}
-
-// A request that the office has answered doesn't count, since that may not have settled it. Nor
-// does a review, which uses up nothing.
-fn has_asked_office(thread: Thread, now: Moment) -> Bool {
-  claim result == has_unanswered_today(thread, now)
-
-  today = deadline.today_in(thread.case, thread.messages, now)
-  for number, message in thread.messages {
-    if message.party == thread.party
-        and message.act.asks() == :office
-        and uses_allowance(message.act)
-        and message.day == today
-        and thread.messages.all(other => other.act.answers() != number) {
-      return true
-    }
-  }
-
-  false
-}
-
-fn notify(edit tx: Tx, thread: Thread, act: Act) {
-  for party in Party.all {
-    if news_for(thread, act, party) is some(news) {
-      notices.add(edit tx, thread.case.person(party).id, thread.id, news)
-    }
-  }
-}
-
-// The one mail, if any, that `party` gets about a new message.
-fn news_for(thread: Thread, act: Act, party: Party) -> News? {
-  if party == thread.party { return none }
-  if act.asks() == party { return :asked }
-  number = try act.replies_to()
-  request = thread.messages[number]
-  if act is :papers(_, _) and request.act.asks() == party { return :received }
-  asker = request.act.asker(request.party, earlier => thread.messages[earlier].act)
-  if act is :withdrawal(_) or asker != party { return none }
-  if act is :promise(_, _) { :promised } else { :answered }
 }

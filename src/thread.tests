@@ -1,7 +1,7 @@
 import test_tabs { css, wait }
 import server/scenarios { TestClient, anonymous, kill, start }
 import ../share/act { Act }
-import ./helpers { answer, ask, day_of, id_of, open_case, outsiders, say, signed_in }
+import ./helpers { ask, day_of, id_of, open_case, outsiders, say, signed_in }
 import ./main { play }
 import ./cases
 import ./posting
@@ -89,20 +89,6 @@ test "a message is saved once if its reply is lost, and outlasts a restart"
     kill()
     start([])
     expect texts_in(cast.cam, cast.id) == ["Hello"]
-  })
-}
-
-test "a party who floods the thread doesn't silence the others" with scenarios {
-  set_time_limit(2m)
-  play(() => {
-    cast = open_case()
-    for round in 0..500 {
-      cast.leo.send(Server.posting.post(cast.id, :request(:tenant), "Again"))
-      answer(cast.tia, cast.id, round * 2)
-    }
-
-    expect say(cast.leo, cast.id, "Again") fails e and e.message.contains("500 messages")
-    answer(cast.leo, cast.id, ask(cast.tia, cast.id, :landlord))
   })
 }
 
