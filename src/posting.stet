@@ -4,6 +4,7 @@ import server/backend { After, Tx, User }
 import server/backend_uploads { SavedFile }
 import server/private_rows { Private }
 import ../share/act { Act }
+import ../share/calendar { Day }
 import ./access { Thread }
 import ./allowance
 import ./deadline
@@ -11,6 +12,8 @@ import ./message { Message }
 import ./notices
 import ./requests
 import ./state { State }
+
+part proofs/posting
 
 pub type MessageText = message.MessageText
 
@@ -57,15 +60,10 @@ Post is backend_uploads.Change {
       db.messages.count_in(:under(@id)) == (old db.messages).count_in(:under(@id)) + 1
     }
 
-    // A refusal could cost a tenant days. In an open case they can always ask the office, unless
-    // they've both sent 500 messages and made a request of it today that it hasn't answered.
+    // A refusal could cost a tenant days, so they can always ask the office.
     claim if access.is_party(old db, user, @id)
         and access.thread(old db, user, @id) returns was
-        and was.case.tenant.id == user.id
-        and was.case.closing is none
-        and (was.messages.count(it => it.party is :tenant) < 500
-          or not allowance.has_unanswered_today(was, old tx.now))
-        and @act == :request(:office)
+        and is_tenant_asking_office(was, user, @act, old tx.now)
         and file is none {
       succeeds
     }
@@ -73,30 +71,18 @@ Post is backend_uploads.Change {
     // A tenant or a landlord can always hand in what the office asked for, which opens its review.
     claim if access.is_party(old db, user, @id)
         and access.thread(old db, user, @id) returns was
-        and was.case.closing is none
         and @act is :answer(number) | :answer_for_review(number)
-        and was.messages.get(number) is some(asking)
-        and asking.party is :office
-        and was.party is not :office
-        and asking.act.asks() == was.party
-        and (every other in was.messages { other.act.ends() != number })
+        and is_owed_to_office(was, number)
         and file is none {
       succeeds and as_sent(was, self, file, old tx.now).act == :answer_for_review(number)
     }
 
-    // Only the caseworker records papers, for an open request that the office made of another
-    // party. In an open case they always can, however many messages they've sent.
+    // Only the caseworker records papers, and they can however many messages they've sent.
     claim if @act is :papers(number, stamped) and file is none {
       succeeds
         == (access.is_party(old db, user, @id)
           and access.thread(old db, user, @id) returns was
-          and was.case.caseworker.id == user.id
-          and was.case.closing is none
-          and was.messages.get(number) is some(asking)
-          and asking.party is :office
-          and asking.act.asks() is some(:tenant | :landlord)
-          and (every other in was.messages { other.act.ends() != number })
-          and asking.day <= stamped <= deadline.today_in(was.case, was.messages, old tx.now))
+          and may_record_papers(was, user, number, stamped, old tx.now))
     }
 
     // A refusal saves nothing and mails nobody.
@@ -122,83 +108,6 @@ Post is backend_uploads.Change {
 
     db.messages.insert((@id, thread.messages.size), Private(@id, message))
     notices.add_for_message(edit tx, thread, act)
-  }
-}
-
-// After a post, the thread has that one message more. Its deadline is never again earlier than it
-// was just before, whatever the clock says later. Nothing calls this: `stet prove` proves it.
-pub fn posting_takes_back_no_day(
-  edit db: State,
-  edit tx: Tx,
-  user: User,
-  id: Text,
-  act: Act,
-  text: MessageText,
-  upload: calls.Upload<10_000_000>?,
-  file: SavedFile?,
-  later: Moment,
-) -> Bool fails nothing {
-  claim result
-
-  was = access.thread(db, user, id) catch _ { return true }
-  now = tx.now
-  today = deadline.today_in(was.case, was.messages, now)
-  post = Post { id, act, text, file: upload }
-  post.save(user, edit db, edit tx, file) catch _ { return true }
-  saved = access.thread(db, user, id) catch _ { return false }
-  earned = deadline.timeline_at(was.case, was.messages, now).deadline()
-  shown = deadline.timeline_at(saved.case, saved.messages, later).deadline()
-  proof adds_one(old db, db, id, was.messages, saved.messages, as_sent(was, post, file, now))
-  prove saved.messages[was.messages.size].day == today
-  proof deadline.no_message_takes_back_a_day(was.case, was.messages, saved.messages, now, later)
-  saved.messages.size == was.messages.size + 1
-    and saved.messages[was.messages.size].day == today
-    and shown >= earned
-}
-
-proof fn adds_one(
-  before: State,
-  after: State,
-  id: Str,
-  messages: [Message],
-  more: [Message],
-  added: Message,
-) {
-  require before.holds_messages(id, messages) and after.holds_messages(id, more)
-  require after.messages.count_in(:under(id)) == before.messages.count_in(:under(id)) + 1
-  require after.messages.differs_only_at(before.messages, (id, messages.size))
-  require identical(after.messages.row((id, messages.size)), some(Private(id, added)))
-  claim more.size == messages.size + 1 and identical(more[messages.size], added)
-  claim every number in 0..messages.size { identical(more[number], messages[number]) }
-}
-
-spec fn is_acceptable(thread: Thread, act: Act, file: SavedFile?, now: Moment) -> Bool {
-  thread.case.closing is none
-    and requests.is_allowed(thread.messages, thread.party, act)
-    and requests.has_fair_date(
-      thread.messages,
-      act,
-      deadline.today_in(thread.case, thread.messages, now),
-    )
-    and allowance.has_room(thread, act, now)
-    and if file is some(attached) {
-      attached.is_picture() or attached.media_type == "application/pdf"
-    }
-}
-
-spec fn as_sent(thread: Thread, post: Post, file: SavedFile?, now: Moment) -> Message {
-  Message {
-    author: thread.case.person(thread.party),
-    party: thread.party,
-    sent_at: max(now, thread.messages.last()?.sent_at else now),
-    day: deadline.today_in(thread.case, thread.messages, now),
-    act: match post.act {
-      :answer(number) if requests.is_answer_to_office(thread.messages, number, thread.party) =>
-        :answer_for_review(number)
-      else => post.act
-    },
-    text: post.text,
-    file,
   }
 }
 
