@@ -75,7 +75,7 @@ pub spec fn tells_nothing(refusal: calls.CallError) -> Bool {
 }
 
 // The ids of the cases that a user is a party to, either the closed ones or the open ones.
-pub fn case_ids(db: State, user: User, are_closed: Bool) -> List<Text> {
+pub fn ids_of_own_cases(db: State, user: User, are_closed: Bool) -> List<Text> {
   claim every id: Text { result.has(id) == is_listed(db, user, id, are_closed) }
 
   db.cases.all_with_key(it => it.person, user.id).keys().filter(id => {

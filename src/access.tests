@@ -86,6 +86,8 @@ test "the other parties can't tell how far someone has read" with scenarios {
   two_worlds.run(play, worlds => {
     cast = open_case()
     _ = ask(cast.cam, cast.id, :tenant)
+
+    // `two_worlds` can't make up a call to `send_again` that works, and would leave it untested.
     cast.cam.send(Server.invitations.send_again(open_for(cast.cam, "Tom"), :tenant))
     _ = worlds.secretly(
       owner: cast.tia,
@@ -148,7 +150,7 @@ fn set_up_case(name: Str) -> Customer {
   close_case(caseworker, lapsed, :expired)
   Customer {
     people: [copy caseworker, copy tenant, copy landlord],
-    // The last test above shows that a manager learns nothing of a thread.
+    // The two tests that begin "nobody outside a case" show that a manager learns nothing of it.
     staff: [copy manager],
     refused: [
       (signed_out, "/_calls/account/my_name"),

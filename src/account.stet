@@ -10,7 +10,8 @@ pub fn name_of(db: State, user_id: Str) -> Text { db.names.get(user_id) else "" 
 
 export query my_name(user: User, db: State) -> Text { name_of(db, user.id) }
 
-// A case keeps the names that it was opened with, so this can't change who a message was from.
+// A case keeps the name that each person had when it was opened or handed to them, so this can't
+// change who a message was from.
 export mutation rename(user: User, edit db: State, change: Edit<UserName>) -> UserName {
   name = change.over(db.names.get(user.id) else panic("every account has a name"))
   db.names.put(user.id, name)

@@ -39,7 +39,7 @@ export query mine(user: User, now: Now, db: State, are_closed: Bool = false) -> 
     }
   }
 
-  summaries = access.case_ids(db, user, are_closed).map(id => summary_of(db, user, now, id))
+  summaries = access.ids_of_own_cases(db, user, are_closed).map(id => summary_of(db, user, now, id))
   summaries.sorted_by(summary => summary.timeline.deadline())
 }
 

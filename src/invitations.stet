@@ -47,7 +47,7 @@ pub fn invitees(db: State, accounts: Members, user: User, id: Str) -> List<Invit
 // The ids of the caller's open cases that someone hasn't joined.
 export query case_ids(user: User) -> List<Text> {
   (db, accounts) = (database.state(), database.members())
-  access.case_ids(db, user, false).filter(id => {
+  access.ids_of_own_cases(db, user, false).filter(id => {
     db.cases.get(id) is some(case) and not not_joined(accounts, case).is_empty()
   })
 }

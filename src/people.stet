@@ -27,7 +27,7 @@ pub fn add_first_manager() {
   )
 }
 
-pub data Person {
+pub data ListedPerson {
   key id: Text,
   name: Text,
   email: Text,
@@ -37,8 +37,8 @@ pub data Person {
   may_change: Bool,
 }
 
-export query list(staff: Staff) -> List<Person> {
-  database.members().list().items.map(member => Person {
+export query list(staff: Staff) -> List<ListedPerson> {
+  database.members().list().items.map(member => ListedPerson {
     id: member.id,
     name: account.name_of(database.state(), member.id),
     email: member.name,

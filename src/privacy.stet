@@ -24,9 +24,9 @@ spec fn look_alike(one: State, other: State, user: User) -> Bool {
   }
 }
 
-type Outcome<T, E> = replied(T) | refused(E)
+type CallResult<T, E> = replied(T) | refused(E)
 
-fn outcome<T, E>(ask: fn() -> T fails E) -> Outcome<T, E> {
+fn result_of<T, E>(ask: fn() -> T fails E) -> CallResult<T, E> {
   :replied(ask() catch refusal { return :refused(refusal) })
 }
 
@@ -41,8 +41,8 @@ pub fn thread_hides_other_cases(
   claim result
 
   proof opens_alike(one, other, user, id)
-  first = outcome(() => thread.show(user, now, one, id))
-  second = outcome(() => thread.show(user, now, other, id))
+  first = result_of(() => thread.show(user, now, one, id))
+  second = result_of(() => thread.show(user, now, other, id))
   proof_only(identical(first, second))
 }
 
@@ -57,8 +57,8 @@ pub fn file_hides_other_cases(
   claim result
 
   proof opens_alike(one, other, user, id)
-  first = outcome(() => thread.file_of(one, user, id, number))
-  second = outcome(() => thread.file_of(other, user, id, number))
+  first = result_of(() => thread.file_of(one, user, id, number))
+  second = result_of(() => thread.file_of(other, user, id, number))
   proof_only(identical(first, second))
 }
 
@@ -73,8 +73,8 @@ pub fn invitees_hide_other_cases(
   claim result
 
   proof opens_alike(one, other, user, id)
-  first = outcome(() => invitations.invitees(one, accounts, user, id))
-  second = outcome(() => invitations.invitees(other, accounts, user, id))
+  first = result_of(() => invitations.invitees(one, accounts, user, id))
+  second = result_of(() => invitations.invitees(other, accounts, user, id))
   proof_only(identical(first, second))
 }
 
@@ -97,8 +97,8 @@ pub fn list_hides_other_threads(
     summarizes_alike(one, other, user, now, id)
   }
 
-  first = outcome(() => cases.mine(user, now, one, are_closed))
-  second = outcome(() => cases.mine(user, now, other, are_closed))
+  first = result_of(() => cases.mine(user, now, one, are_closed))
+  second = result_of(() => cases.mine(user, now, other, are_closed))
   proof_only(identical(first, second))
 }
 

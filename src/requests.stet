@@ -93,13 +93,13 @@ fn check_papers(messages: [Message], party: Party, number: Int, stamped: Day, to
   }
 }
 
-data Request { sender: Party, asked: Party, kind: Kind, day: Day }
+data RequestFacts { sender: Party, asked: Party, kind: Kind, day: Day }
 
 // Refuses a number that isn't a request's.
-fn request_at(messages: [Message], number: Int) -> Request {
+fn request_at(messages: [Message], number: Int) -> RequestFacts {
   asking = messages.get(number) else fail calls.invalid(no_such_request)
   asked = asking.act.asks() else fail calls.invalid(no_such_request)
-  Request { sender: asking.party, asked, kind: asking.act.kind(asking.party), day: asking.day }
+  RequestFacts { sender: asking.party, asked, kind: asking.act.kind(asking.party), day: asking.day }
 }
 
 const no_such_request = "There's no such request in this thread."
@@ -110,7 +110,7 @@ fn check_may_ask(party: Party, to: Party) {
   }
 }
 
-fn check_was_asked(request: Request, party: Party, verb: Str) {
+fn check_was_asked(request: RequestFacts, party: Party, verb: Str) {
   if party != request.asked {
     fail calls.forbidden("Only {request.asked.phrase} can {verb} that request.")
   }

@@ -87,7 +87,11 @@ fn columns_for(are_closed: Bool) -> List<data_table.Column> {
 }
 
 // `not_joined` has the ids of the cases whose tenant or landlord hasn't accepted.
-pub view Caseload(cases: List<Summary>, not_joined: List<Text> = [], are_closed: Bool = false) {
+pub view CaseloadTable(
+  cases: List<Summary>,
+  not_joined: List<Text> = [],
+  are_closed: Bool = false,
+) {
   live rows = rows_of(cases, are_closed)
   live table = data_table.table(
     @rows,

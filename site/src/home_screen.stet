@@ -5,7 +5,7 @@ import ../../src/account
 import ../../src/cases { Summary }
 import ../../src/invitations
 import ./case_cards { CaseCards }
-import ./caseload { Caseload, CaseloadStats }
+import ./caseload { CaseloadTable, CaseloadStats }
 import ./layout { Shell }
 
 type Shelf = open | closed
@@ -37,7 +37,7 @@ view HomeScreen(edit shelf: Shelf = :open) at "/" in Shell {
     </tabs.Tabs>
     <tabs.Panel id="shelf">
       if @shelf is :open {
-        <Caseload cases={@open_cases} not_joined={@not_joined}/>
+        <CaseloadTable cases={@open_cases} not_joined={@not_joined}/>
       } else {
         <ClosedCaseload/>
       }
@@ -50,7 +50,7 @@ view HomeScreen(edit shelf: Shelf = :open) at "/" in Shell {
 view ClosedCaseload() {
   live closed_cases = Server.cases.mine(true)
 
-  if @closed_cases is some(cases) { <Caseload cases={cases} are_closed={true}/> }
+  if @closed_cases is some(cases) { <CaseloadTable cases={cases} are_closed={true}/> }
 }
 
 view MemberCases(open_cases: List<Summary>) {

@@ -6,15 +6,15 @@ import widgets/dialog
 import widgets/menus
 import widgets/toasts
 import ../../src/account
-import ../../src/people { Person }
+import ../../src/people { ListedPerson }
 import ../../src/roles { Role }
 import ./layout { Field, Shell }
 
-pub data Row { person: Person, role: Text, status: Text }
+pub data Row { person: ListedPerson, role: Text, status: Text }
 
 pub Row is fields.Fields
 
-fn row_of(person: Person) -> Row {
+fn row_of(person: ListedPerson) -> Row {
   status = if person.is_disabled {
     "Disabled"
   } else if person.is_invited {
@@ -66,7 +66,7 @@ view PeopleScreen() at "/people" in Shell {
   </DataTable>
 }
 
-view PersonMenu(person: Person, is_manager: Bool) {
+view PersonMenu(person: ListedPerson, is_manager: Bool) {
   fn invite_again() {
     await Server.people.invite(account.UserName(person.name), person.email, person.role)
     toasts.show("A new invitation is on its way.", kind: :success)

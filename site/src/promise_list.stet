@@ -1,7 +1,7 @@
 // Every promise in a case, oldest first, for its record.
 import fields
 import extra/data_table { column }
-import ../../src/thread { ShownMessage, ShownThread }
+import ../../src/thread { ShownThread }
 import ./request_words { label_of, status_of, words_of }
 import ./stamp { Stamp }
 import ./words { clock_time, full_date }
