@@ -1,105 +1,104 @@
 # Whose Days Were These
 
-A tenant with a rental voucher has limited days to get a home approved. In this web app the tenant, the landlord and the office's caseworker share one thread, where a message can ask another party for something or answer them. A bar shows who was being waited on each day, and each day that ends with a request to the office open is added back to the deadline. The turn passes with the work: an answer to the office opens a review, other answers can name who is next, and the office can record tasks of its own, or papers that came in by hand or by post. Whoever isn't done yet can promise a date. A tenant or a landlord who hasn't joined yet is marked, and the caseworker can invite them again. Any of the three can print a record of those days.
+A tenant with a rental voucher has a limited number of days to get a home approved, and shouldn't lose them by waiting on the voucher office. In this web app the tenant, the landlord and the office's caseworker share one thread for each case. A message can ask another party for something, answer a request, or promise it for a date. A bar shows who was being waited on each day, and every day that ends with a request to the office open is added back to the deadline.
 
-[NOTES.md](NOTES.md) has the rules.
+The office's own work counts too. An answer to the office opens a *review*, and so do papers that the caseworker records when they come by hand or by post. The office can also give itself a *task*. Any of the three parties can print a record of the days.
 
-## Starting it
-    ADMIN_EMAIL=you@example.com ADMIN_PASSWORD=a-long-password stet run --watch
+## Try a case
+Start the server, and give it its first manager:
 
-Open http://127.0.0.1:8081, and sign in as that first manager. Choose the time zone under Office, and invite caseworkers under People. A caseworker or a manager then opens a case, which invites its tenant and landlord. `stet run` prints each mail, with its link. Managers can demote or disable each other.
+    ADMIN_EMAIL=you@example.com ADMIN_PASSWORD=a-long-password stet run
 
-`stet prove` checks the claims, and `stet test --scripts` runs the tests. Those and `--watch` need Node 22.15 or later, and some tests need Chromium.
+1. Open http://127.0.0.1:8080, and sign in with that address and password.
+2. Press **Open a case**. Enter the tenant Tia at tia@example.com, the landlord Leo at leo@example.com, the home 12 Elm St, and a last day a few weeks away. Press **Open the case**. You're now its caseworker.
+3. The terminal prints an invitation for each of them, in place of mailing it. Open Tia's link in a private window, choose a password, and sign in as her.
+4. As Tia, open **12 Elm St**, choose **Ask the office**, type "Book the inspection", and press **Send request**. Her time left now says "Paused until the office answers".
+5. Wait until midnight has passed in Eastern time. In your first window, press **Answer** on her request, type "It's booked", choose **Nobody** as next, and press **Send answer**.
 
-## What it can't catch
-**Some mistyped email addresses.** The caseworker is asked only when an address belongs to an account with another name. So these slips get through, and whoever they let in can read the thread even once it's closed as a mistake:
-- The wrong address has no account. Its owner is invited under the name that was typed, so the same slip passes next time too. Inviting an address under People names it in the same way, and doing so again corrects that name until they accept.
-- The wrong account has the same name. People choose their own names.
-- The name and the address are both the wrong person's, or the caseworker confirms the wrong account.
+The deadline is now one day later than the last day that you entered, and it stays there. An answer on the same day would have added nothing, since a day counts only once it has ended.
 
-**Who holds an account.** A manager may move a caseload, so one who also holds a caseworker's account can move cases to it and read them. Each thread then says that a manager moved it. But it shows only names, so that account can go by the first caseworker's.
+To see that without waiting, run it on a simulated clock, which starts on March 1, 2027. Here the last day is March 20, Tia asks on March 1, and her caseworker Cam answers on March 4:
 
-**Work that nobody records.** If a caseworker answers with nobody next while the office still has work to do, those days aren't added back until someone asks it or a task is recorded. Papers that are sent as a plain message, and not as an answer, open no review. Papers that come by hand or by post count from the day that they're recorded, so the days since an earlier stamp aren't added back.
+    stet eval src/main.stet <<'END'
+    cast = open_case(deadline: "2027-03-20"); request = ask(cast.tia, cast.id, :office); wait_until_march(4); answer(cast.cam, cast.id, request); deadline_of(cast)
+    END
 
-**Which "Ask again" was pressed.** It sends an ordinary request, which doesn't say where it came from. If several of someone's buttons would send the same words to the same party, the one on the newest request goes, whichever was pressed. The number that are left is right.
+That prints `=> "2027-03-23"`, and then the rows that were saved. March 1, 2 and 3 ended waiting on the office, so all three were added back.
 
-**A wrong clock.** The app can't know which clock was right, so a case's day never goes back past its first day or its latest message. It waits there for the clock, and its thread and record say so.
-- Days that a tenant waits on the office meanwhile are never added back. If the case is closed as a mistake and opened again, the suggested deadline lacks them, so the caseworker has to add them by hand. It does include any that the fast clock added, if a request to the office was open when it jumped.
-- Time left goes by the case's day, so it may say "Ran out". The lists have no notice beside that, and nobody is mailed.
-- While the clock is still fast, and once it has caught up, there's no notice, and the case can be closed as "ran out".
-- A day that has ended since the latest message can be lost, if the clock is set back into it and the request is ended or the case closed before it catches up.
-- Earlier releases didn't save the order of a tenant's cases. Among the closed ones that they saved, the latest is judged by dates and outcomes, which a wrong clock can defeat.
+In a real office, the manager first chooses the time zone under **Office**, and invites caseworkers under **People**. Nobody joins without an invitation, and managers can demote or disable each other. [NOTES.md](NOTES.md) has the rest of the rules.
 
 ## What's proved
-These hold for every input, for calls that don't panic. They take on trust Stet's store, and that its library says who is calling. Three limits apply to all of them:
-- **They're about what the server is sent, saves and replies.** That the page sends what someone meant, and shows what it's given, is only tested. The one exception is the record's sums.
-- **They trust the clock,** except where they say otherwise. [A wrong clock](#what-it-cant-catch) can cost days, and setting it back can undo a "ran out".
-- **A person is an account.** Someone with two email addresses counts as two people.
+`stet prove` shows that these hold for every input, in calls that don't panic. They're about what the server is sent, saves and replies, and they trust Stet's store, its sign-in and, unless they say otherwise, the clock. A person here means an account.
 
 **Days**
-
-The count is proved, given a case, its messages and today's date. Finding that date in the case's time zone is only tested, and so is the short step that passes the count on unchanged (`deadline.timeline_at`).
-- **The deadline** is the voucher's own, plus one day for each day that ended with a request to the office open. It doesn't matter how many were open, or who else was asked. Reviews, tasks and answers that name someone are requests too. The days of the tenant and the landlord are counted in the same way.
-- **The thread, the list of cases and the form for the next home all get the same deadline,** and the record's rows add up to it. The form gets it only from the case that the tenant had last. Among cases that an earlier release saved, finding that one is only tested.
-- **A tenant who is waiting on the office at midnight has as many days left as before.** The day is added back, unless the case is marked as ahead of the clock.
-- **An answer to the office always opens a review.** Every day is then added back until the office answers or the case is closed, whatever the tenant or the landlord writes. The same goes for a task, and for papers once they're recorded.
-- **Recorded papers end their request and no other, and open exactly one review.** Whatever their stamp, each day that has ended stays whose it was. That the review counts as made by whoever handed them in is only tested.
-- **A promise ends no request, and changes nobody's days or the deadline.** Which promise is the current one, and how overdue it is, is only tested.
-- **Messages that earlier releases saved count as they did then,** so their answers open no review. Reading them back from such a release's store is only tested.
-- **A voucher ran out at the end of the first day that was its last and wasn't added back.** Days that are added later move the deadline, but don't revive it or move that day.
-- **Neither a message nor a closing takes back a day.** Once either is saved, the deadline is never earlier than it was at that moment, even if the clock is then set back.
+- The deadline is the voucher's own, plus one day for each day that ended with any request to the office open. The tenant's and the landlord's days are counted in the same way.
+- The thread and the list of cases get the same deadline, and the record's rows add up to it. The form for a tenant's next case gets it too, but only from their latest.
+- A tenant who is waiting on the office at midnight has as many days left as before, unless the case is marked as ahead of the clock.
+- An answer to the office opens a review, and can't name anyone as next. Recorded papers end their own request and open one review, and their stamp changes no day. After a review or a task begins, every day is added back until the office answers or the case is closed.
+- A promise ends no request and changes nobody's days, and the kinds of message that earlier releases saved count as they did then.
+- A voucher ran out at the end of the first day that was its last and wasn't added back. Later days move the deadline, but don't revive it.
+- Once a message or a closing is saved, the deadline is never earlier than it was then, even if the clock is set back.
 
 **Writing**
-- **A valid message is accepted, and saved as it was sent,** along with any request or review that it opens. The limits on size and storage aren't part of this proof. Apart from those, a message is refused only if:
-  - its sender isn't a party, or the case is closed;
-  - it's a request or a reply that its sender may not make;
-  - a promise isn't for today or one of the next 366 days, or a stamp isn't from the request's day to today;
-  - its file isn't a PDF or a picture; or
-  - its sender's side has used its 500 messages.
-- **Past those 500, an answer that opens a review is still accepted, and so are recorded papers,** which use none of them. A tenant can still ask the office, unless they've asked it or named it next that day and had no answer.
-- **A refused message changes no table and queues no mail.**
-- **Only a case's caseworker can record papers, and only for an open request that the office made of the tenant or the landlord.**
-- **Nobody can backdate a message,** write one under someone else's account, or change or remove one. It's dated by the clock, but never before the previous message or the case's first day.
-- **Only the party that was asked can answer a request or promise it, only the asker can withdraw it, and it ends once.** Recorded papers are the only other way to end one. Nobody can withdraw a review or a task, only the office can ask itself, and an answer that opens a review names nobody next.
+- A party's message in an open case is saved as it was sent, with any request or review that it opens. Apart from the limits on size and storage, it's refused only for a request or a reply that its sender may not make, a date that's out of range, a file that isn't a PDF or a picture, or its side's 500 messages. A refusal saves nothing and mails nobody.
+- Past those 500, an answer to the office and recorded papers are still accepted, and a tenant can still ask the office once a day.
+- Nobody can backdate a message, write one as someone else, or change or remove one.
+- Only the party that was asked can answer or promise a request, only the asker can withdraw it, and it ends once. Nobody can withdraw a review or a task. Only the caseworker can record papers, and only for an open request that the office made of another party.
 
 **Cases**
-
-These say what can't happen. That a valid opening, closing or handover is accepted is only tested. So is the step that passes a new case's form on to be saved (`opening.open`).
-- **A case is saved with the address and deadline that it was given, and the office's time zone.** That its tenant and landlord are the people whose email addresses were given is only tested.
-- **A tenant has one open case at a time.**
-- **An existing account becomes a case's tenant or landlord only if its name was given, or it was confirmed for that side.** Opening a case renames nobody. That a refused one saves and mails nothing is only tested.
-- **Nobody can disable or remove the tenant or landlord of an open case.** Someone whom an earlier release disabled stays so until staff enable them. That anyone else can be disabled, and then gets no new case, is only tested.
-- **Nobody can change a case's tenant, landlord, home, dates or time zone, and a closed case never changes.**
-- **Only its caseworker closes a case,** and not as run out while it has days left or is ahead of the clock.
-- **Only an open case's caseworker can invite someone again from its thread,** which changes no name, case or message. Only that, People and opening a case call the library's function for inviting. Whom the caseworker may invite, and that they're then mailed, is only tested.
-- **Each change of caseworker is recorded,** and a manager can't move someone else's case to themselves.
+- A tenant has one open case at a time. It's saved with the home and deadline that it was given, and nobody can change those, its tenant, its landlord or its time zone.
+- An existing account joins a case only if its name was given or it was confirmed, and opening a case renames nobody.
+- Nobody can disable or remove the tenant or landlord of an open case, though someone whom an earlier release disabled stays so until staff enable them.
+- Only its caseworker closes a case, and not as run out while it has days left or is ahead of the clock. A closed case never changes.
+- Each change of caseworker is recorded, and a manager can't move someone else's case to themselves.
+- An invitation is made only under People, by opening a case, or from an open case's thread by its caseworker. The last of those changes no name, case or message.
 
 **Reading**
-- **Only a case's three parties can open its thread or get its files.** One function opens a thread, and no other code can look inside a saved message, apart from the store's rules. src/main.stet lists all that call it.
-- **A party is sent every message and every change of caseworker as it was saved, and each message's own file.** They're told whether a manager made the change, and their list has exactly their own cases. The rest of what they're sent is only tested: the address, the outcome, the names of the parties and the files, and the mark that says a request was answered.
-- **Each party to an open case is told of exactly those of its tenant and landlord who haven't accepted an invitation,** going by the accounts that it's given, and that tells nothing about other people's cases. Fetching the accounts and marking the caseload are only tested.
-- **A thread or a file tells nothing about other people's cases, and nor does being refused one.** The reply is the same whatever those cases hold, whether they exist, and however far anyone else has read. So is each row in the list of cases, and the list's order doesn't depend on other people's messages. How long a reply takes isn't covered.
-- **A stranger who tries to write in a case, mark it read, close it, hand it over or invite someone to it always gets the same refusal.** That no other call gives away a case's address or deadline is only tested.
+- Only a case's three parties can open its thread or get its files, and a manager is no exception. They're sent every message and change of caseworker as it was saved, and each message's own file. Their list has exactly their own cases.
+- Each party to an open case is told exactly which of its tenant and landlord haven't accepted an invitation.
+- A thread, a file or a row in that list tells nothing about other people's cases, or about how far anyone else has read. A stranger who tries to read a case, write in it, close it, hand it over or invite someone to it gets the same refusal whether or not it exists. How long a reply takes isn't covered.
 
-The rules about saved data are also checked on every write, and no mutation skips their proof. They're about changes, so rows that an earlier release saved aren't checked again.
+The rules about saved data are also checked on every write. They're about changes, so rows that an earlier release saved aren't checked again.
 
 ## What's only tested
-Everything on the page, including the drawing of the bar, the printed record and a caseload's order. That a caseworker has to choose who is next is a rule of the page alone. Accounts are only tested too, and so are invitations, who is mailed, storing files, the marks on new messages and the other limits.
+`stet test --scripts` runs the tests, which need Node 22.15 or later, and Chromium. They cover what the proofs leave out:
+- Everything on the page is only tested, apart from the record's sums. That includes the bar, a caseload's order, which promise is current or overdue, and the rule that a caseworker has to choose who is next.
+- So are finding today's date in a case's time zone, passing the count on from there (`deadline.timeline_at`), and reading an earlier release's store and ordering its cases.
+- So are accounts, invitations, who is mailed, whom a review counts as made by, storing files, the marks on new messages and on a caseload, and the limits on size.
+- The proofs about cases say what can't happen. That a valid opening, closing, handover or disabling is accepted is only tested. So is passing a new case's form on to be saved, finding its people by their addresses, and that a refused one saves and mails nothing.
+- The rest of what a party is sent is only tested: the home, the outcome, the names, and the mark on an answered request. So is fetching the accounts that say who has joined, and that no other call gives away a case's home or deadline.
 
-- Each zone's midnight is compared with offsets that were written by hand, for every day of 2027 and 2028.
-- Scenes run the page against the server as several people, with lost replies, stale screens, simultaneous calls, midnights, restarts and a clock that's set back.
-- src/sending.tests begins a message, a request, an answer or papers during a slow send of each, and compares what's saved with what was chosen.
-- test/own_space.mjs compares pictures of the screens and the printed record, with and without stacked accents in every name, address, message and file name. It uses one machine's fonts, and that ordinary accents stay whole was only checked by eye.
-- src/years.tests reads every date on a case's screens on both sides of a New Year.
-- Generated threads check what each message does to each party's "Ask again" buttons.
-- src/clerk.tests plays generated steps on the server and on a clerk's tally, in any zone, and compares them after each.
-- src/old_store.tests starts the server on a store that the last release without reviews wrote.
-- Generated runs of a tenant's cases check that no suggested deadline lacks a day that was added back, with their dates in any order.
-- One test tries every route as a party to another case. Others check that outsiders, including a manager, get the same replies whatever was written and whatever a case's address and deadline are, and that nobody can tell how far another party has read.
+Most tests run the page against the server as several people, with lost replies, simultaneous calls, midnights, restarts and a clock that's set back. src/clerk.tests compares the server with a clerk's tally on generated steps, and src/access.tests tries every route as an outsider. test/own_space.mjs compares pictures of the screens with and without stacked accents, in one machine's fonts. That ordinary accents stay whole was only checked by eye.
+
+## What it can't catch
+**A mistyped address can let a stranger read a thread.** The caseworker is warned only when the address belongs to an account with another name. So there's no warning if it has no account, if that account has the same name, or if the name and the address are both the wrong person's. The caseworker can also confirm the wrong account. A new address is invited under the name that was typed, so the same slip passes next time, though inviting it again under People corrects the name until they accept.
+
+A case can't be corrected, so the caseworker closes it as a mistake and opens another. Its parties can still read the closed one, so after closing a case for a mistyped address, the caseworker has to withdraw that invitation or disable that account.
+
+**It can't tell who holds an account.** A manager who also holds a caseworker's account can move cases to it and read them. Each thread says that a manager moved it, but shows only names, and people choose their own.
+
+**It counts only the waits that are recorded.** If a caseworker answers with nobody next while the office still has work to do, those days aren't added back. Papers that are sent as a plain message open no review, and those that come by hand or by post count from the day that they're recorded, whatever their stamp.
+
+**A tenant isn't always told that her pause has ended.** A landlord's request to the office pauses her time too. His withdrawal, or the office's answer to him, can end that pause without a mail to her.
+
+**A caseworker who leaves can leave gaps.** No staff can read their closed cases, which aren't handed over, so a tenant's next case has no word of the days that were earned. Until their open cases are moved, requests are still mailed to a caseworker who has lost the role, and to no manager.
+
+**Storage runs out.** Each account can store 2 GB of files. A caseworker's covers the scans of all their cases, and is never freed. Papers can still be recorded without a scan.
+
+**It doesn't know which "Ask again" was pressed.** If several of someone's buttons would send the same words to the same party, the one on the newest request goes.
+
+**It can't know which clock was right.** A case's day never goes back past its first day or its latest message. After a clock that ran fast, the case waits for the clock to catch up, and its thread and record say so.
+- Days that a tenant waits on the office meanwhile are never added back. If the case is opened again, the caseworker has to add them to the suggested deadline, which does include any that the fast clock added.
+- Time left goes by the case's day, so it may say "Ran out". The lists have no notice beside that, and nobody is mailed.
+- While the clock is still fast, and once it has caught up, there's no notice, and the case can be closed as run out.
+- Setting the clock back can undo a "ran out". It can also lose a day that has ended since the latest message, if the request is ended or the case closed before the clock catches up.
+- Earlier releases didn't save the order of a tenant's cases. The latest of those is judged by dates and outcomes, which a wrong clock can defeat.
 
 ## Where things are
 - share/timeline.stet is the office's policy, and src/deadline.stet feeds it from the messages. share/act.stet says which wait each kind of message starts or ends.
-- src/state.stet has the tables, src/rules.stet what every change must obey, src/access.stet who may see what, and src/privacy.stet the proofs that nothing else shows. Each other feature has a file in src/, with its tests beside it.
+- src/posting.stet saves a message. src/requests.stet and src/allowance.stet say what refuses one, and src/notices.stet says who is mailed.
+- src/state.stet has the tables, src/rules.stet has what every change must obey, and src/access.stet says who may see what. The longer proofs are in src/proofs/ and src/privacy.stet.
+- Each other feature has a file in src/, with its tests beside it. The helpers that tests share are in src/helpers.tests.
 - site/ is the page, which starts in site/src/app.stet.
 
 The page uses Stet's look, data tables, dialogs, menus, tabs, toasts, tooltips, avatars and icons. It leaves out `uploads`, whose queue sends each file by itself, since a file here is saved with its message or not at all. It leaves out `combobox`, since the only people to pick from are a few caseworkers. Stet has no chart, so the bar is drawn here.

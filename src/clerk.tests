@@ -1,5 +1,5 @@
-// Plays generated steps on the real server and on a clerk's tally, which is written from NOTES.md
-// and shares no code with the server's.
+// Plays generated steps on the real server and on a clerk's tally, which is written from the rules
+// in NOTES.md and README.md, and shares no code with the server's.
 import calls { Seen }
 import server/scenarios { TestClient, kill, start }
 import ../share/act { Act }
